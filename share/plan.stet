@@ -1,0 +1,14 @@
+// What a supervisor says about a period. A form shows the message that follows each `where`.
+import time
+
+pub type Places = Int where 1 <= it <= 9_999, "Enter a number from 1 to 9,999."
+pub type Note = Text where it.char_count() <= 500, "Keep the note to 500 characters."
+
+pub data Plan {
+  first_day: time.Date,
+  last_day: time.Date,
+  places: Places,
+  closing_day: time.Date,
+  closing_time: time.TimeOfDay,
+  note: Note = "",
+}
