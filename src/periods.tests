@@ -1,10 +1,10 @@
 import test_tabs
 import server/scenarios
-import ./account { joined }
+import ./people { invited }
 import ./main { play }
 
 test "a new book has no holidays" with scenarios, test_tabs {
   play(() => {
-    expect joined("ann").open_tab("/").is_visible("No holidays are listed yet.")
+    expect invited("ann").open_tab("/").is_visible("No holidays are listed yet.")
   })
 }
