@@ -1,0 +1,18 @@
+// Where someone stands on a confirmed list.
+pub type Status =
+  | granted     // They got a place when the list was confirmed.
+  | promoted    // They were waiting, and a place reached them.
+  | waiting     // They were refused, and would take a place that came free.
+  | stood_down  // They were refused, and no longer want a place.
+  | returned    // They were granted a place, and gave it back.
+
+pub fn Status.is_away(self) -> Bool { self is :granted | :promoted }
+pub fn Status.is_refusal(self) -> Bool { self is :waiting | :stood_down }
+
+// What becomes of someone who gives up their place, or their turn on the waiting list. It's none if
+// they have neither. A place that came late may be no use, so giving it back restores the refusal.
+pub table Status.after_giving_up(self) -> Status? {
+  :granted                 => :returned
+  :promoted or :waiting    => :stood_down
+  :stood_down or :returned => none
+}

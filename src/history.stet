@@ -1,0 +1,44 @@
+// What one person's earlier requests are worth to them now.
+import time
+import ../share/status { Status }
+
+// What came of one request. Someone who didn't ask has no outcome.
+pub data Outcome { holiday_id: Text, first_day: time.Date, status: Status }
+
+// Everyone's outcomes, by their id. They needn't be in any order.
+pub type History = Map<Text, List<Outcome>>
+
+// The times that they've been refused this holiday since they last got it.
+pub fn refusals(outcomes: [Outcome], holiday_id: Str) -> List<Outcome> {
+  claim every outcome in outcomes {
+    result.has(outcome)
+      == (outcome.holiday_id == holiday_id
+        and outcome.status is :waiting | :stood_down
+        and every other in outcomes {
+          if other.holiday_id == holiday_id and other.status is :granted | :promoted {
+            other.first_day <= outcome.first_day
+          }
+        })
+  }
+
+  // Nobody is owed more turns at a holiday than they've asked for.
+  claim result.size <= outcomes.count(outcome => outcome.holiday_id == holiday_id)
+
+  asked = outcomes.filter(outcome => outcome.holiday_id == holiday_id)
+  asked.filter(
+    outcome => outcome.status.is_refusal() and not was_away_after(asked, outcome.first_day)
+  )
+}
+
+fn was_away_after(outcomes: [Outcome], day: time.Date) -> Bool {
+  outcomes.any(outcome => outcome.status.is_away() and outcome.first_day > day)
+}
+
+// The holidays that they've been granted in a year, and haven't given back.
+pub fn grants(outcomes: [Outcome], year: Int) -> List<Outcome> {
+  claim result.size == outcomes.count(outcome => {
+    outcome.first_day.year == year and outcome.status is :granted | :promoted
+  })
+
+  outcomes.filter(outcome => outcome.status.is_away() and outcome.first_day.year == year)
+}
