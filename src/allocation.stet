@@ -1,0 +1,106 @@
+// A confirmed list, and how its places move along it.
+must not panic
+
+import ../share/status { Status }
+import ./ranking { Candidate }
+
+pub data Entry { candidate: Candidate, status: Status }
+
+pub data Allocation { places: Size, entries: List<Entry> } where is_fair(places, entries)
+
+// No more are away than there are places, and nobody waits while a place is free or while someone
+// ranked below them has one.
+fn is_fair(places: Int, entries: [Entry]) -> Bool {
+  claim result
+    == (away_count(entries) <= places and every i in 0..entries.size {
+      if entries[i].status is :waiting {
+        away_count(entries) == places
+          and every j in i..entries.size { not entries[j].status.is_away() }
+      }
+    })
+
+  next = next_in_line(entries) else return away_count(entries) <= places
+  last_away = entries.find_last_where(entry => entry.status.is_away()) else -1
+  away_count(entries) == places and last_away < next
+}
+
+fn away_count(entries: [Entry]) -> Size { entries.count(entry => entry.status.is_away()) }
+
+fn next_in_line(entries: [Entry]) -> Size? { entries.find_where(entry => entry.status is :waiting) }
+
+// Gives the places to the top of the ranking.
+pub fn Allocation.new(places: Size, ranked: [Candidate]) -> Allocation {
+  claim result.places == places and result.entries.size == ranked.size
+  claim every i in 0..ranked.size {
+    result.entries[i].candidate == ranked[i]
+      and if i < places {
+        result.entries[i].status is :granted
+      } else {
+        result.entries[i].status is :waiting
+      }
+  }
+
+  var entries = List<Entry>()
+  for i, candidate in ranked {
+    entries.push(Entry { candidate, status: if i < places { :granted } else { :waiting } })
+  }
+
+  Allocation { places, entries }
+}
+
+pub fn Allocation.index_of(self, person_id: Str) -> Size? {
+  @entries.find_where(entry => entry.candidate.person_id == person_id)
+}
+
+// The list once the person at `index` has given up their place or their turn. It's none if they
+// have neither.
+pub fn Allocation.without(self, index: Size) -> Allocation? {
+  require index < @entries.size
+  claim (result is none) == (@entries[index].status is :returned | :stood_down)
+  claim if result is some(after) {
+    after.places == @places
+      and after.entries.size == @entries.size
+      and after.entries[index].candidate == @entries[index].candidate
+      and after.entries[index].status == @entries[index].status.after_giving_up()
+      and every i in 0..@entries.size {
+        i == index or after.entries[i] == entry_after(@entries, i, @entries[index].status.is_away())
+      }
+  }
+
+  var entries = copy @entries
+  entries[index].status = try @entries[index].status.after_giving_up()
+  if @entries[index].status.is_away() { pass_on(edit entries) }
+  Allocation { places: @places, entries }
+}
+
+// The list with one more place. It's none if nobody is waiting for that.
+pub fn Allocation.with_another_place(self) -> Allocation? {
+  claim (result is none) == every entry in @entries { entry.status is not :waiting }
+  claim if result is some(after) {
+    after.places == @places + 1
+      and after.entries.size == @entries.size
+      and every i in 0..@entries.size { after.entries[i] == entry_after(@entries, i, true) }
+  }
+
+  if next_in_line(@entries) is none { return none }
+  var entries = copy @entries
+  pass_on(edit entries)
+  Allocation { places: @places + 1, entries }
+}
+
+fn pass_on(edit entries: List<Entry>) {
+  if next_in_line(entries) is some(next) { entries[next].status = :promoted }
+}
+
+// A free place goes to the highest ranked of those who are waiting, and nobody else is touched.
+spec fn entry_after(entries: [Entry], index: Int, is_place_free: Bool) -> Entry {
+  require 0 <= index < entries.size
+
+  is_next = entries[index].status is :waiting
+    and every i in 0..index { entries[i].status is not :waiting }
+  if is_place_free and is_next {
+    Entry { ..entries[index], status: :promoted }
+  } else {
+    entries[index]
+  }
+}
