@@ -1,6 +1,9 @@
 // What a supervisor says about a period. A form shows the message that follows each `where`.
 import time
 
+pub type HolidayName = Text
+  where not it.is_blank() and it.char_count() <= 60, "Name the holiday, in up to 60 characters."
+
 pub type Places = Int where 1 <= it <= 9_999, "Enter a number from 1 to 9,999."
 pub type Note = Text where it.char_count() <= 500, "Keep the note to 500 characters."
 

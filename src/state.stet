@@ -1,22 +1,43 @@
-// What the server saves, and the rules that it follows. Rows are held in memory, and each change is
-// synced to a log on disk before the reply is sent.
+// What the server saves. Rows are held in memory, and each change is synced to a log on disk before
+// the reply is sent.
+part state_rules
+
+import unicode
 import server/members
 import server/saved_state
 import server/store
-import ../share/plan { Plan }
+import ../share/plan { HolidayName, Plan }
 import ./roles { Role }
 
-// A form shows the message that follows each `where`.
 pub type UserName = Text
   where not it.is_blank() and it.char_count() <= 100, "Enter a name of up to 100 characters."
 
-// One stretch of dates that people can ask for.
-pub data Period { plan: Plan }
+// Something that comes round again, such as Christmas. Refusals are remembered for each holiday.
+pub data Holiday { name: HolidayName }
+
+pub data HolidayIndexes { name: store.Index<Text> }
+
+pub HolidayIndexes is store.Indexes<Text, Holiday> {
+  fn add_keys(edit self, _id: Text, holiday: Holiday) {
+    @name.add_unique(unicode.name_key(holiday.name))
+  }
+}
+
+// One stretch of dates for a holiday. The three moments are the plan's dates in the period's zone.
+pub data Period {
+  holiday_id: Text,
+  plan: Plan,
+  zone_name: Text,
+  closes: Moment,
+  starts: Moment,
+  ends: Moment,
+}
 
 pub type State {
   // By user id. Show these to others, and not email addresses.
   pub names: store.Table<Text, UserName> = store.Table(),
-  pub periods: store.Table<Text, Period> = store.Table(),  // by id
+  pub holidays: store.Table<Text, Holiday, store.InMemory, HolidayIndexes> = store.Table(),
+  pub periods: store.Table<Text, Period> = store.Table(),
 }
 
 pub State is store.Tables
@@ -32,25 +53,10 @@ pub const store_options: saved_state.Options = saved_state.Options {
   },
 }
 
-pub State is saved_state.Stored {
-  keeps_members = true
-  keeps_jobs = true
-  staff_role = Role.supervisor.rank()  // This is who an export that takes a `Supervisor` lets in.
-
-  // This runs after every change, whichever mutation, job or sign-up made it. If a rule is broken,
-  // nothing is saved. To add a rule, copy one of these, and test it in state.tests.
-  fn rules(before: State, after: State, edit tx: saved_state.Tx) {
-    // A new table won't compile until it's listed here. Give it a rule, or write `name: _`.
-    State { names, periods: _ } = after
-
-    only_own_name = names.all_changes(before.names, (member_id, _, _) => member_id == tx.user_id)
-    tx.guard_rule(
-      "only a supervisor can set someone else's name",
-      only_own_name or roles.is_supervisor(tx.role),
-    )
-  }
-}
-
 pub fn State.name_of(self, person_id: Str) -> UserName {
   @names.get(person_id) else panic("every account is given a name")
+}
+
+pub fn State.holiday_name(self, holiday_id: Str) -> HolidayName {
+  @holidays.get(holiday_id)?.name else panic("a holiday is never removed")
 }

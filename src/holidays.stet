@@ -1,0 +1,36 @@
+// The holidays that come round each year.
+import calls
+import unicode
+import server/backend { Tx }
+import ../share/plan { HolidayName }
+import ./roles { Supervisor }
+import ./state { State }
+
+pub data Holiday { key id: Text, name: HolidayName }
+
+export query list(_: Supervisor, db: State) -> List<Holiday> { in_use(db) }
+
+// These are in the order of the calendar. One whose periods were all canceled is left out.
+pub fn in_use(db: State) -> List<Holiday> {
+  periods = db.periods.all().values().sorted_by(period => period.plan.first_day.day_of_year())
+  ids = Set.of(periods.map(period => period.holiday_id))
+  ids.map(id => Holiday { id, name: db.holiday_name(id) })
+}
+
+// Returns the id of the holiday with this name, whatever its capitals, and adds one if there's
+// none.
+pub fn find_or_add(edit db: State, edit tx: Tx, name: HolidayName) -> Text {
+  if id_named(db, name) is some(known_id) { return known_id }
+  id = tx.new_id()
+  db.holidays.insert(id, named(name))
+  id
+}
+
+fn id_named(db: State, name: Str) -> Text? {
+  db.holidays.find(it => it.name, unicode.name_key(name))?.0
+}
+
+fn named(typed: Str) -> state.Holiday {
+  name = HolidayName.of(unicode.trim(typed)) else fail calls.invalid("Name the holiday.")
+  state.Holiday { name }
+}

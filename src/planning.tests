@@ -1,0 +1,72 @@
+import time
+import server/scenarios { TestClient }
+import ./account { first_supervisor }
+import ./main { play }
+import ./people { invited }
+
+with scenarios
+
+pub fn day(text: Str) -> time.Date { time.Date.parse(text) else panic("not a date") }
+
+// Three days off. A scene starts on 2027-03-01 at 09:00 UTC, so requests close after 27 hours.
+pub fn plan_from(first_day: Str, places: Int = 1, closing_day: Str = "2027-03-02") -> Plan {
+  Plan {
+    first_day: day(first_day),
+    last_day: day(first_day).plus_days(2) else panic("too late"),
+    places,
+    closing_day: day(closing_day),
+    closing_time: time.TimeOfDay.of(12, 0, 0) else panic("not a time"),
+  }
+}
+
+pub fn list_period(
+  supervisor: TestClient,
+  holiday: HolidayName,
+  first_day: Str,
+  places: Int = 1,
+) -> Text {
+  supervisor.send(Server.planning.add("UTC", holiday, plan_from(first_day, places)))
+}
+
+fn refusal(supervisor: TestClient, plan: Plan, zone_name: Str = "UTC") -> Text {
+  _ = supervisor.send(Server.planning.add(zone_name, "Christmas", plan)) catch e {
+    return e.message
+  }
+
+  "accepted"
+}
+
+test "dates that make no sense are refused, and leave no holiday behind" {
+  play(() => {
+    (sue, plan) = (first_supervisor(), plan_from("2027-12-24"))
+    expect refusal(sue, Plan { ..plan, last_day: day("2027-12-23") })
+      == "The last day can't be before the first."
+    expect refusal(sue, Plan { ..plan, closing_day: day("2027-12-24") })
+      == "Requests have to close before the first day."
+    expect refusal(sue, Plan { ..plan, closing_day: day("2027-02-28") })
+      == "That time has passed, so nobody could ask."
+    expect refusal(sue, Plan { ..plan, last_day: day("9999-12-31") }) == "That's too far ahead."
+    expect refusal(sue, plan, "Mars/Olympus") == "Your device's time zone isn't known here."
+    expect sue.send(Server.holidays.list()).is_empty()
+  })
+}
+
+test "a holiday is known by its name, and can't be listed twice for one day" {
+  play(() => {
+    sue = first_supervisor()
+    _ = list_period(sue, "Christmas", "2027-12-24")
+    _ = list_period(sue, " christmas ", "2028-12-24")
+    _ = list_period(sue, "Hanukkah", "2027-12-25")
+    expect sue.send(Server.holidays.list()).map(it => Text(it.name)) == ["Christmas", "Hanukkah"]
+    for first_day in ["2027-12-22", "2027-12-26"] {
+      expect refusal(sue, plan_from(first_day))
+        == "Christmas is already listed for some of those days."
+    }
+  })
+}
+
+test "staff can't list a period" {
+  play(() => {
+    expect list_period(invited("Ann"), "Christmas", "2027-12-24") fails e and e.kind is :forbidden
+  })
+}

@@ -1,0 +1,54 @@
+// Turns a supervisor's plan into a period, or says what's wrong with its dates.
+import calls
+import tzdata
+import zone { LocalTime }
+import ../share/plan { Plan }
+import ./state { Period, State }
+
+pub fn period_for(holiday_id: Str, plan: Plan, zone_name: Str) -> Period {
+  if plan.last_day < plan.first_day {
+    fail calls.invalid("The last day can't be before the first.", field: "last_day")
+  }
+
+  if plan.closing_day >= plan.first_day {
+    fail calls.invalid("Requests have to close before the first day.", field: "closing_day")
+  }
+
+  local =
+    tzdata.load(zone_name) else fail calls.invalid("Your device's time zone isn't known here.")
+  day_after =
+    plan.last_day.plus_days(1) else fail calls.invalid("That's too far ahead.", field: "last_day")
+
+  // If the clocks change at the closing time, people get the later of its two meanings.
+  closes = match local.to_moment(LocalTime { date: plan.closing_day, time: plan.closing_time }) {
+    :unique(moment) | :ambiguous(_, moment) | :skipped(_, moment) => moment
+  }
+
+  Period {
+    holiday_id,
+    plan,
+    zone_name,
+    closes,
+    starts: local.start_of_day(plan.first_day),
+    ends: local.start_of_day(day_after),
+  }
+}
+
+pub fn check_can_be_asked_for(period: Period, now: Moment) {
+  if period.closes <= now {
+    fail calls.invalid("That time has passed, so nobody could ask.", field: "closing_day")
+  }
+}
+
+// If a holiday were listed twice for the same days, missing it once would earn two refusals.
+pub fn check_fits(db: State, id: Str, period: Period) {
+  name = db.holiday_name(period.holiday_id)
+  for row in db.periods.all() {
+    other = row.value()
+    if row.key() == id or other.holiday_id != period.holiday_id { continue }
+    if other.plan.first_day <= period.plan.last_day
+        and period.plan.first_day <= other.plan.last_day {
+      fail calls.invalid("{name} is already listed for some of those days.", field: "first_day")
+    }
+  }
+}

@@ -1,0 +1,42 @@
+// These tests break each rule on purpose. The mutations never do, so nothing else would notice if
+// one were weakened.
+import ./planning { plan_from }
+import ./scheduling
+
+fn christmas() -> Period {
+  scheduling.period_for("holiday", plan_from("2027-12-24"), "UTC")
+}
+
+fn open_book() -> State {
+  var book = State {}
+  book.holidays.put("holiday", Holiday { name: "Christmas" })
+  book.periods.put("period", christmas())
+  book
+}
+
+// Returns the name of the rule that an edit breaks, or "" if it's allowed. Sue is a supervisor.
+fn broken_rule(
+  before: State,
+  user_id: Str,
+  now: Moment = Moment.epoch(),
+  make_edit: fn(edit State),
+) -> Text {
+  role = if user_id == "sue" { Role.supervisor } else { Role.staff }
+  var after = copy before, tx = saved_state.fake_tx(user_id, now, role.rank())
+  make_edit(edit after)
+  saved_state.run_rules(before, after, edit tx)
+  "{(tx.broken_rule else return "").text()}"
+}
+
+test "only a supervisor can set someone else's name" {
+  expect broken_rule(open_book(), each("ann", "sue"), db => db.names.put("ann", "Ann")) == ""
+  expect broken_rule(open_book(), "bo", db => db.names.put("ann", "Ann")).contains("else's name")
+}
+
+test "only a supervisor can change what's listed" {
+  expect broken_rule(open_book(), "sue", db => db.periods.remove("period")) == ""
+  expect broken_rule(open_book(), "ann", db => db.periods.remove("period"))
+    .contains("what's listed")
+  expect broken_rule(open_book(), "ann", db => db.holidays.remove("holiday"))
+    .contains("what's listed")
+}
