@@ -1,10 +1,41 @@
-// The periods that people can ask for.
-import server/backend { User }
+// The periods, as everyone on the team sees them.
+import server/backend { Now, User }
 import ../share/plan { Plan }
-import ./state { State }
+import ./state { Period, State }
 
-pub data Listing { key id: Text, plan: Plan }
+// A period that's never confirmed stays `closed`, even once its dates have passed.
+pub type Stage = open | closed | confirmed | under_way | over
 
-export query list(_: User, db: State) -> List<Listing> {
-  db.periods.all().map(row => Listing { id: row.key(), plan: row.value().plan })
+pub data Listing {
+  key id: Text,
+  title: Text,
+  holiday: Text,
+  plan: Plan,
+  zone_name: Text,
+  closes: Moment,
+  stage: Stage,
+}
+
+// Gives the earliest first.
+export query list(_: User, db: State, now: Now) -> List<Listing> {
+  db.periods.all().keys().map(id => listing(db, now, id)).sorted_by(it => it.plan.first_day)
+}
+
+export query one(_: User, db: State, now: Now, id: Text) -> Listing { listing(db, now, id) }
+
+fn listing(db: State, now: Moment, id: Str) -> Listing {
+  period = db.period(id)
+  Listing {
+    id,
+    title: db.title_of(period),
+    holiday: db.holiday_name(period.holiday_id),
+    plan: period.plan,
+    zone_name: period.zone_name,
+    closes: period.closes,
+    stage: stage_of(period, now),
+  }
+}
+
+fn stage_of(period: Period, now: Moment) -> Stage {
+  if now < period.closes { :open } else { :closed }
 }

@@ -1,10 +1,68 @@
-import test_tabs
-import server/scenarios
-import ./people { invited }
+import test_tabs { BrowserTab, css }
+import server/scenarios { wait }
+import ./account { first_supervisor }
 import ./main { play }
+import ./people { invited }
+import ./planning { list_period, plan_from }
 
-test "a new book has no holidays" with scenarios, test_tabs {
+with scenarios, test_tabs
+
+test "a new book has no holidays, and staff aren't offered to list one" {
   play(() => {
-    expect invited("ann").open_tab("/").is_visible("No holidays are listed yet.")
+    tab = invited("Ann").open_tab("/")
+    expect tab.is_visible("No holidays are coming up") and not tab.is_visible("List a holiday")
+  })
+}
+
+fn fill_in_christmas(tab: BrowserTab) {
+  tab.click("List a holiday")
+  tab.type("Holiday", "Christmas")
+  tab.type("First day", "2027-12-24")
+  tab.type("Last day", "2027-12-27")
+  tab.type("How many may be away", "2")
+  tab.type("Closing date", "2027-10-01")
+  tab.type("Closing time", "17:00")
+}
+
+test "a supervisor lists a holiday, and is told of a mistake on the way" {
+  play(() => {
+    tab = first_supervisor().open_tab("/")
+    fill_in_christmas(tab)
+    expect tab.is_visible("This is a new holiday, so nobody has priority for it yet.")
+    tab.type("Last day", "2027-12-20")
+    tab.click("Open requests")
+    expect tab.is_visible("The last day can't be before the first.")
+    tab.type("Last day", "2027-12-27")
+    tab.click("Open requests")
+    expect tab.texts(css("h1")) == ["Christmas 2027"]
+    expect tab.has_text(css(".closing"), "Oct 1, 2027, 5:00")
+    expect invited("Ann").open_tab("/").texts(css(".dates")) == ["Fri Dec 24 – Mon Dec 27"]
+
+    tab.visit("/")
+    fill_in_christmas(tab)
+    expect tab.is_visible("Earlier refusals of this holiday will count.")
+  })
+}
+
+test "periods are in date order, and close by the clock where they were listed" {
+  play(() => {
+    sue = first_supervisor()
+    _ = list_period(sue, "Christmas", "2027-12-24")
+    _ = list_period(sue, "Easter", "2027-03-26")
+    _ = sue.send(Server.planning.add("Asia/Tokyo", plan_from("2027-08-13"), "Obon"))
+
+    // Noon in Tokyo is 03:00 UTC, which is 18 hours after the scene starts.
+    wait(17h + 58m)
+    tab = sue.open_tab("/")
+    expect tab.texts(css("h2, h3"))
+      == ["Open for requests", "Easter 2027", "Obon 2027", "Christmas 2027"]
+    wait(4m)
+    expect tab.texts(css("h2, h3")) == [
+      "Waiting to be confirmed",
+      "Obon 2027",
+      "Open for requests",
+      "Easter 2027",
+      "Christmas 2027",
+    ]
   })
 }

@@ -12,8 +12,8 @@ export mutation add(
   edit db: State,
   edit tx: Tx,
   zone_name: Text,
-  holiday: HolidayName,
   plan: Plan,
+  holiday: HolidayName,
 ) -> Text {
   period = scheduling.period_for(holidays.find_or_add(edit db, edit tx, holiday), plan, zone_name)
   id = tx.new_id()

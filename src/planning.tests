@@ -25,11 +25,11 @@ pub fn list_period(
   first_day: Str,
   places: Int = 1,
 ) -> Text {
-  supervisor.send(Server.planning.add("UTC", holiday, plan_from(first_day, places)))
+  supervisor.send(Server.planning.add("UTC", plan_from(first_day, places), holiday))
 }
 
 fn refusal(supervisor: TestClient, plan: Plan, zone_name: Str = "UTC") -> Text {
-  _ = supervisor.send(Server.planning.add(zone_name, "Christmas", plan)) catch e {
+  _ = supervisor.send(Server.planning.add(zone_name, plan, "Christmas")) catch e {
     return e.message
   }
 

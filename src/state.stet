@@ -2,6 +2,7 @@
 // the reply is sent.
 part state_rules
 
+import calls
 import unicode
 import server/members
 import server/saved_state
@@ -59,4 +60,13 @@ pub fn State.name_of(self, person_id: Str) -> UserName {
 
 pub fn State.holiday_name(self, holiday_id: Str) -> HolidayName {
   @holidays.get(holiday_id)?.name else panic("a holiday is never removed")
+}
+
+pub fn State.period(self, id: Str) -> Period {
+  @periods.get(id)
+    else fail calls.not_found("That holiday isn't listed. It may have been canceled.")
+}
+
+pub fn State.title_of(self, period: Period) -> Text {
+  "{@holiday_name(period.holiday_id)} {period.plan.first_day.year}"
 }

@@ -1,12 +1,70 @@
-// The first screen, which has every period.
-import locale
-import ../../src/periods
+// The first screen, which has every period, grouped by what happens to it next.
+import icons { Icon }
+import ../../src/account
+import ../../src/periods { Listing }
 import ./layout { Shell }
+import ./period_forms { NewPeriodDialog }
+import ./period_parts { DateLeaf, StageBadge, date_range }
 
 view HomeScreen() at "/" in Shell {
+  live me = await Server.account.me()
   live listings = await Server.periods.list()
+  live past = @listings.filter(it => it.stage is :over).reversed()
+  var is_adding = false
 
-  <h1>"Holidays"</h1>
-  if @listings.is_empty() { <p class="empty">"No holidays are listed yet."</p> }
-  for listing in @listings { <p>{locale.date(listing.plan.first_day)}</p> }
+  <title>"Holidays · Whose Turn"</title>
+  <header>
+    <hgroup>
+      <h1>"Holidays"</h1>
+      <p>"Ask for the ones you want. Miss one, and you move up the list for it next time."</p>
+    </hgroup>
+    if @me.is_supervisor {
+      <button class="primary" on.click={@is_adding = true}>
+        <Icon name={icons.plus}/>"List a holiday"
+      </button>
+    }
+  </header>
+  if @past.size == @listings.size {
+    <div class="empty">
+      <Icon name={icons.calendar_days}/>
+      <h2>"No holidays are coming up"</h2>
+      if @me.is_supervisor {
+        <p>"List the dates that everyone wants, and invite your team from People."</p>
+      } else {
+        <p>"They'll be here as soon as your supervisor lists them."</p>
+      }
+    </div>
+  }
+  <Group title="Waiting to be confirmed" listings={@listings.filter(it => it.stage is :closed)}/>
+  <Group title="Open for requests" listings={@listings.filter(it => it.stage is :open)}/>
+  <Group title="Decided" listings={@listings.filter(it => it.stage is :confirmed | :under_way)}/>
+  if not @past.is_empty() {
+    <details><summary>"Past holidays ({@past.size})"</summary><Cards listings={@past}/></details>
+  }
+  if @is_adding { <NewPeriodDialog on.close={@is_adding = false}/> }
+}
+
+view Group(title: Str, listings: List<Listing>) {
+  if not listings.is_empty() {
+    <section><h2>{title}</h2><Cards listings={listings}/></section>
+  }
+}
+
+view Cards(listings: List<Listing>) {
+  <div class="cards">
+    for listing in listings { <PeriodCard listing={listing}/> }
+  </div>
+}
+
+view PeriodCard(listing: Listing) {
+  <article class="card period">
+    <div class="titled">
+      <DateLeaf day={listing.plan.first_day}/>
+      <div>
+        <h3><a href="/periods/{listing.id}">{listing.title}</a></h3>
+        <p class="muted dates">{date_range(listing.plan)}</p>
+      </div>
+    </div>
+    <footer><StageBadge listing={listing}/></footer>
+  </article>
 }

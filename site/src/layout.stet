@@ -41,6 +41,14 @@ pub view Shell(children: view()) in Layout {
 
   task live { await Server.follow_changes() }
 
+  // Nothing is saved when a closing time passes, so following the changes would miss it.
+  task follow_clock {
+    loop {
+      await sleep(1m)
+      Server.refresh()
+    }
+  }
+
   <div class="shell">
     <header>
       <a class="brand wordmark" href="/"><Icon name={icons.calendar_heart}/>"Whose Turn"</a>

@@ -1,0 +1,82 @@
+// The supervisor's forms for a period.
+import editing { Draft }
+import locale
+import router
+import text_search
+import unicode
+import widgets/combobox
+import widgets/dialog
+import ../../share/plan { Plan }
+import ../../src/holidays
+import ../../src/planning
+import ./layout { Field, FormButtons }
+
+pub view NewPeriodDialog(on.close) {
+  var draft = Draft<Plan>.blank()
+  var zone_name = locale.zone_name() else "UTC"
+
+  <dialog.Dialog class="roomy" aria-label="New period" on.close={on.close()}>
+    <form
+      edits={edit @draft}
+      key="new"
+      on.submit={
+        id = await Server.planning.add(@zone_name, form)
+        router.push("/periods/{id}")
+      }
+    >
+      <h2>"List a holiday"</h2>
+      <HolidayField/>
+      <PlanFields plan={edit @draft} zone_name={@zone_name}/>
+      <FormButtons save="Open requests" on.cancel={on.close()}/>
+    </form>
+  </dialog.Dialog>
+}
+
+// A second spelling would start a second history, so this says whether the name is a known one.
+pub view HolidayField() {
+  var typed = ""
+  live listed = Server.holidays.list()
+  live names = (@listed else []).map(holiday => Text(holiday.name))
+
+  <div class="hinted">
+    <label for="holiday">"Holiday"</label>
+    <combobox.Combobox
+      id="holiday"
+      name="holiday"
+      required
+      autofocus
+      text={@typed}
+      options={@names.filter(name => text_search.contains(name, @typed))}
+      no_options=""
+      on.input={@typed = value}
+      on.pick={@typed = value}
+    >
+      view row(name) { {name} }
+    </combobox.Combobox>
+    <small class="muted">
+      if @typed.is_blank() {
+        "Use the same name every year, such as Christmas, and leave the year out."
+      } else if @names.any(name => unicode.name_key(name) == unicode.name_key(@typed)) {
+        "Earlier refusals of this holiday will count."
+      } else {
+        "This is a new holiday, so nobody has priority for it yet."
+      }
+    </small>
+  </div>
+}
+
+view PlanFields(edit plan: Draft<Plan>, zone_name: Str) {
+  <div class="fields">
+    <Field label="First day" type="date" value={edit @plan.first_day} required/>
+    <Field label="Last day" type="date" value={edit @plan.last_day} required/>
+  </div>
+  <Field label="How many may be away" type="number" min="1" value={edit @plan.places} required/>
+  <div class="fields">
+    <Field label="Closing date" type="date" value={edit @plan.closing_day} required/>
+    <Field label="Closing time" type="time" value={edit @plan.closing_time} required/>
+  </div>
+  <small class="muted">"Dates and times are in {zone_name}."</small>
+  <div>
+    <label>"Note to the team (optional)" <textarea value={edit @plan.note}></textarea></label>
+  </div>
+}

@@ -1,0 +1,35 @@
+// What a period's card and its own screen both show.
+import locale
+import time
+import widgets/relative_time { RelativeTime }
+import ../../share/plan { Plan }
+import ../../src/periods { Listing }
+
+pub fn date_range(plan: Plan) -> Text {
+  if plan.first_day == plan.last_day { return short_date(plan.first_day) }
+  "{short_date(plan.first_day)} – {short_date(plan.last_day)}"
+}
+
+fn short_date(day: time.Date) -> Text {
+  "{locale.date(day, :short_weekday)} {locale.date(day, :month_and_day)}"
+}
+
+// A leaf from a tear-off calendar, in a color for its quarter of the year.
+pub view DateLeaf(day: time.Date) {
+  <div class="leaf quarter-{(day.month + 2) / 3}" aria-hidden="true">
+    <span>{locale.date(day, :short_month)}</span>
+    <b>"{day.day}"</b>
+  </div>
+}
+
+pub view StageBadge(listing: Listing) {
+  match listing.stage {
+    :open => <span class="badge primary stage">
+      <span>"Closes " <RelativeTime at={listing.closes}/></span>
+    </span>
+    :closed => <span class="badge warning stage">"To be confirmed"</span>
+    :confirmed => <span class="badge stage">"Confirmed"</span>
+    :under_way => <span class="badge stage">"Under way"</span>
+    :over => <span class="badge stage">"Over"</span>
+  }
+}

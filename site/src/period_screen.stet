@@ -1,0 +1,46 @@
+// One period.
+import icons { Icon }
+import locale
+import ../../src/periods { Listing }
+import ./layout { Shell }
+import ./period_parts { DateLeaf, StageBadge, date_range }
+
+view PeriodScreen(id: Text) at "/periods/{id}" in Shell {
+  live listing = await Server.periods.one(id)
+
+  <title>"{@listing.title} · Whose Turn"</title>
+  <header>
+    <div class="titled">
+      <DateLeaf day={@listing.plan.first_day}/>
+      <hgroup>
+        <h1>{@listing.title}</h1>
+        <p class="row">{date_range(@listing.plan)} <StageBadge listing={@listing}/></p>
+      </hgroup>
+    </div>
+  </header>
+  if not @listing.plan.note.is_blank() {
+    <p class="alert note"><Icon name={icons.info}/><span>{@listing.plan.note}</span></p>
+  }
+  <div class="columns">
+    <Facts listing={@listing}/>
+  </div>
+}
+
+view Facts(listing: Listing) {
+  <aside class="card stack facts">
+    <div>
+      <h3>
+        if listing.stage is :open { "Requests close" } else { "Requests closed" }
+      </h3>
+      <p class="closing">{locale.date_time(listing.closes)}</p>
+    </div>
+    <div>
+      <h3>"Who goes first"</h3>
+      <ol>
+        <li>"Most refusals of {listing.holiday} since last getting it"</li>
+        <li>"Fewest holidays granted in {listing.plan.first_day.year}"</li>
+        <li>"Whoever asked first"</li>
+      </ol>
+    </div>
+  </aside>
+}
