@@ -10,10 +10,22 @@ import server/compression
 import server/config
 import server/earlier_pages
 import server/http
+import server/private_rows
 import server/saved_state
+import ./access
 import ./people
+import ./requests
 import ./routes
 import ./state { database }
+
+// Only these can read who asked and who was refused. Those in access.stet decide what a caller may
+// see, and the rest make or check a change, and return nothing.
+claim never uses private_rows.read_as except [
+  access.overview,
+  requests.ask,
+  requests.withdraw,
+  state.State.rules,
+]
 
 fn main() {
   system.private_file_modes()  // so that this machine's other users can't read what it saves

@@ -1,6 +1,7 @@
 // The periods, as everyone on the team sees them.
 import server/backend { Now, User }
 import ../share/plan { Plan }
+import ./access { Overview }
 import ./state { Period, State }
 
 // A period that's never confirmed stays `closed`, even once its dates have passed.
@@ -14,16 +15,19 @@ pub data Listing {
   zone_name: Text,
   closes: Moment,
   stage: Stage,
+  overview: Overview,
 }
 
 // Gives the earliest first.
-export query list(_: User, db: State, now: Now) -> List<Listing> {
-  db.periods.all().keys().map(id => listing(db, now, id)).sorted_by(it => it.plan.first_day)
+export query list(user: User, db: State, now: Now) -> List<Listing> {
+  db.periods.all().keys().map(id => listing(db, user, now, id)).sorted_by(it => it.plan.first_day)
 }
 
-export query one(_: User, db: State, now: Now, id: Text) -> Listing { listing(db, now, id) }
+export query one(user: User, db: State, now: Now, id: Text) -> Listing {
+  listing(db, user, now, id)
+}
 
-fn listing(db: State, now: Moment, id: Str) -> Listing {
+fn listing(db: State, user: User, now: Moment, id: Str) -> Listing {
   period = db.period(id)
   Listing {
     id,
@@ -33,6 +37,7 @@ fn listing(db: State, now: Moment, id: Str) -> Listing {
     zone_name: period.zone_name,
     closes: period.closes,
     stage: stage_of(period, now),
+    overview: access.overview(db, user, id),
   }
 }
 

@@ -7,6 +7,7 @@ import ./periods
 import ./people
 import ./holidays
 import ./planning
+import ./requests
 import ./reset
 import ./state { database }
 
@@ -24,6 +25,7 @@ pub fn add(edit router: backend.Router) {
   people.add_routes(edit router)
   periods.add_routes(edit router)
   planning.add_routes(edit router)
+  requests.add_routes(edit router)
   reset.add_routes(edit router)
   backend.add_sign_out(edit router, database)
   router.background(() => account_mail.send_links(database))

@@ -1,10 +1,12 @@
 // What the server saves. Rows are held in memory, and each change is synced to a log on disk before
 // the reply is sent.
+part state_lists
 part state_rules
 
 import calls
 import unicode
 import server/members
+import server/private_rows { Private }
 import server/saved_state
 import server/store
 import ../share/plan { HolidayName, Plan }
@@ -34,11 +36,16 @@ pub data Period {
   ends: Moment,
 }
 
+data Requests { person_ids: List<Text> }
+
 pub type State {
   // By user id. Show these to others, and not email addresses.
   pub names: store.Table<Text, UserName> = store.Table(),
   pub holidays: store.Table<Text, Holiday, store.InMemory, HolidayIndexes> = store.Table(),
   pub periods: store.Table<Text, Period> = store.Table(),
+
+  // Who asked for each period and what came of it, by the period's id.
+  requests: store.Table<Text, Private<Requests>> = store.Table(),
 }
 
 pub State is store.Tables

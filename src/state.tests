@@ -11,6 +11,7 @@ fn open_book() -> State {
   var book = State {}
   book.holidays.put("holiday", Holiday { name: "Christmas" })
   book.periods.put("period", christmas())
+  book.set_requests("period", ["ann", "bo", "cy"])
   book
 }
 
@@ -39,4 +40,25 @@ test "only a supervisor can change what's listed" {
     .contains("what's listed")
   expect broken_rule(open_book(), "ann", db => db.holidays.remove("holiday"))
     .contains("what's listed")
+}
+
+fn setting_requests(user_id: Str, requests: List<Text>, now: Moment = Moment.epoch()) -> Text {
+  broken_rule(open_book(), user_id, now, db => db.set_requests("period", requests))
+}
+
+test "people ask for themselves, before the closing time" {
+  with_di: List<Text> = ["ann", "bo", "cy", "di"]
+  expect setting_requests("di", with_di, christmas().closes - 1ms) == ""
+  expect setting_requests("di", with_di, christmas().closes).contains("before the closing time")
+  expect setting_requests(each("ann", "sue"), with_di).contains("ask for themselves")
+}
+
+test "staff can't remove or reorder other people's requests" {
+  expect setting_requests(each("ann", "sue"), ["bo", "cy"]) == ""
+  expect setting_requests("cy", ["bo", "cy"]).contains("other people's requests")
+  expect setting_requests("cy", ["bo", "ann", "cy"]).contains("other people's requests")
+}
+
+test "nobody asks twice for one period" {
+  expect setting_requests("ann", ["ann", "bo", "cy", "ann"]).contains("asks twice")
 }

@@ -9,7 +9,7 @@ pub State is saved_state.Stored {
 
   fn rules(before: State, after: State, edit tx: saved_state.Tx) {
     // A new table won't compile until it's listed here.
-    State { names, holidays, periods } = after
+    State { names, holidays, periods, requests } = after
     is_supervisor = roles.is_supervisor(tx.role)
 
     only_own_name = names.all_changes(before.names, (id, _, _) => id == tx.user_id)
@@ -22,5 +22,32 @@ pub State is saved_state.Stored {
       is_supervisor or is_book_unchanged,
     )
     proved require kept_book
+
+    is_asked_in_person = requests.all_changes(before.requests, (id, old_row, new_row) => {
+      earlier = requests_in(old_row)
+      is_open = periods.get(id) is some(period) and tx.now < period.closes
+      requests_in(new_row)
+        .all(person_id => earlier.has(person_id) or (person_id == tx.user_id and is_open))
+    })
+
+    kept_asking =
+      tx.keeps_rule("people ask for themselves, before the closing time", is_asked_in_person)
+    proved require kept_asking
+
+    are_others_in_place = requests.all_changes(before.requests, (_, old_row, new_row) => {
+      requests_in(old_row).filter(id => id != tx.user_id)
+        == requests_in(new_row).filter(id => id != tx.user_id)
+    })
+
+    tx.guard_rule(
+      "staff can't remove or reorder other people's requests",
+      is_supervisor or are_others_in_place,
+    )
+
+    is_asked_once = requests.all_changes(before.requests, (_, _, row) => {
+      Set.of(requests_in(row)).size == requests_in(row).size
+    })
+
+    tx.guard_rule("nobody asks twice for one period", is_asked_once)
   }
 }

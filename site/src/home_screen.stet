@@ -4,7 +4,8 @@ import ../../src/account
 import ../../src/periods { Listing }
 import ./layout { Shell }
 import ./period_forms { NewPeriodDialog }
-import ./period_parts { DateLeaf, StageBadge, date_range }
+import ./period_parts { DateLeaf, Demand, StageBadge, date_range }
+import ./request_button { RequestButton }
 
 view HomeScreen() at "/" in Shell {
   live me = await Server.account.me()
@@ -65,6 +66,7 @@ view PeriodCard(listing: Listing) {
         <p class="muted dates">{date_range(listing.plan)}</p>
       </div>
     </div>
-    <footer><StageBadge listing={listing}/></footer>
+    <Demand listing={listing}/>
+    <footer><StageBadge listing={listing}/><RequestButton listing={listing}/></footer>
   </article>
 }

@@ -33,3 +33,9 @@ pub view StageBadge(listing: Listing) {
     :over => <span class="badge stage">"Over"</span>
   }
 }
+
+pub view Demand(listing: Listing) {
+  <p class="demand">
+    "{listing.overview.asked} asked for {listing.plan.places.with_noun("place", "places")}"
+  </p>
+}

@@ -1,0 +1,40 @@
+// The button by which someone asks for a period, or withdraws.
+import calls
+import widgets/dialog
+import ../../src/periods { Listing }
+import ../../src/requests
+
+pub view RequestButton(listing: Listing) {
+  live decision = calls.deciding_on(listing.plan)
+
+  fn withdraw() {
+    detail = if listing.stage is :open {
+      "It won't count as a refusal. You can ask again until requests close, but ties go to whoever asked first."
+    } else {
+      "It won't count as a refusal. Requests have closed, so you can't ask again."
+    }
+
+    if await dialog.confirm(
+      "Withdraw from {listing.title}?",
+      detail,
+      accept: "Withdraw my request",
+      decline: "Keep it",
+    ) {
+      await Server.requests.withdraw(listing.id)
+    }
+  }
+
+  if listing.overview.has_asked {
+    <button class="small" aria-label="Withdraw from {listing.title}" on.click={await withdraw()}>
+      "Withdraw"
+    </button>
+  } else if listing.stage is :open {
+    <button
+      class="primary small"
+      aria-label="Ask for {listing.title}"
+      on.click={await Server.requests.ask(listing.id, @decision.seen)}
+    >
+      "Ask for it"
+    </button>
+  }
+}

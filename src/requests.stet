@@ -1,0 +1,26 @@
+// Asking for a period, and thinking better of it.
+import calls { Seen }
+import server/backend { Tx }
+import ../share/plan { Plan }
+import ./state { State }
+
+// `seen` keeps someone from asking for dates that they haven't been shown. Asking again changes
+// nothing, so it can't cost them their place in a tie.
+export mutation ask(edit db: State, edit tx: Tx, id: Text, seen: Seen<Plan>) {
+  period = db.period(id)
+  if tx.now >= period.closes {
+    fail calls.invalid("Requests for {db.title_of(period)} have closed.")
+  }
+
+  seen.check_unchanged(period.plan)
+
+  var requests = db.requests_for(id)
+  if requests.has(tx.user_id) { return }
+  requests.push(tx.user_id)
+  db.set_requests(id, requests)
+}
+
+export mutation withdraw(edit db: State, edit tx: Tx, id: Text) {
+  _ = db.period(id)
+  db.set_requests(id, db.requests_for(id).filter(person_id => person_id != tx.user_id))
+}

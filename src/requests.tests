@@ -1,0 +1,79 @@
+import tasks
+import test_tabs { css }
+import server/scenarios { TestClient, anonymous, wait }
+import ./account { first_supervisor }
+import ./main { play }
+import ./people { invited }
+import ./planning { list_period, plan_from }
+import ./periods
+
+with scenarios, test_tabs
+
+// Has each of them ask, in order.
+pub fn ask_for(id: Str, people: [TestClient]) {
+  for person in people {
+    person.send(Server.requests.ask(id, Seen.of(person.send(Server.periods.one(id)).plan)))
+  }
+}
+
+test "someone asks and withdraws, and a colleague's count follows" {
+  play(() => {
+    _ = list_period(first_supervisor(), "Christmas", "2027-12-24", places: 2)
+    (ann, bo) = (invited("Ann").open_tab("/"), invited("Bo").open_tab("/"))
+    bo.click("Ask for Christmas 2027")
+    ann.click("Ask for Christmas 2027")
+    wait(5s)
+    expect bo.texts(css(".demand")) == ["2 asked for 2 places"]
+    ann.click("Withdraw from Christmas 2027")
+    ann.click("Withdraw my request")
+    expect ann.texts(css(".demand")) == ["1 asked for 2 places"]
+    expect ann.is_visible("Ask for Christmas 2027")
+      and bo.is_visible("Withdraw from Christmas 2027")
+  })
+}
+
+test "a request counts once, whatever the network does" {
+  play(() => {
+    (id, ann) = (list_period(first_supervisor(), "Christmas", "2027-12-24"), invited("Ann"))
+    tab = ann.open_tab("/")
+    tab.set_network(each(:lost_request(1), :lost_reply(1), :repeat(5s)))
+    tab.click("Ask for Christmas 2027")
+    wait(45s)
+    expect tab.texts(css(".demand")) == ["1 asked for 1 place"]
+    ask_for(id, [copy ann])
+    expect ann.send(Server.periods.one(id)).overview.asked == 1
+  })
+}
+
+test "nobody's request is lost when several ask at once" {
+  play(() => {
+    id = list_period(first_supervisor(), "Christmas", "2027-12-24")
+    team = ["Ann", "Bo", "Cy", "Di"].map(name => invited(name))
+    asking = Server.requests.ask(id, Seen.of(plan_from("2027-12-24")))
+    _ = tasks.map_index(team.size, i => team[i].post_call(asking))
+    expect team[0].send(Server.periods.one(id)).overview.asked == 4
+  })
+}
+
+test "once requests close nobody can ask, but they can still withdraw" {
+  play(() => {
+    id = list_period(first_supervisor(), "Christmas", "2027-12-24")
+    (ann, bo) = (invited("Ann"), invited("Bo"))
+    wait(26h + 58m)
+    ask_for(id, [copy ann])
+    wait(2m)
+    expect not bo.open_tab("/").is_visible("Ask for Christmas 2027")
+    expect ask_for(id, [bo]) fails e and e.message == "Requests for Christmas 2027 have closed."
+    ann.send(Server.requests.withdraw(id))
+    expect ann.send(Server.periods.one(id)).overview.asked == 0
+  })
+}
+
+test "a visitor can't look or ask" {
+  play(() => {
+    id = list_period(first_supervisor(), "Christmas", "2027-12-24")
+    asking = Server.requests.ask(id, Seen.of(plan_from("2027-12-24")))
+    expect anonymous().send(asking) fails e and e.kind is :signed_out
+    expect anonymous().send(Server.periods.list()) fails e and e.kind is :signed_out
+  })
+}
