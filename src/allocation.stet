@@ -1,12 +1,16 @@
 // A confirmed list, and how its places move along it.
 must not panic
 
+import server/store
 import ../share/status { Status }
 import ./ranking { Candidate }
 
 pub data Entry { candidate: Candidate, status: Status }
 
-pub data Allocation { places: Size, entries: List<Entry> } where is_fair(places, entries)
+pub type Allocation { pub readonly places: Size, pub readonly entries: List<Entry> }
+  claim is_fair(@places, @entries)
+
+pub Allocation is store.Row
 
 // No more are away than there are places, and nobody waits while a place is free or while someone
 // ranked below them has one.

@@ -13,6 +13,7 @@ import server/http
 import server/private_rows
 import server/saved_state
 import ./access
+import ./lists
 import ./people
 import ./requests
 import ./routes
@@ -22,6 +23,8 @@ import ./state { database }
 // see, and the rest make or check a change, and return nothing.
 claim never uses private_rows.read_as except [
   access.overview,
+  access.whole_list,
+  lists.confirm,
   requests.ask,
   requests.withdraw,
   state.State.rules,

@@ -21,6 +21,10 @@ export mutation ask(edit db: State, edit tx: Tx, id: Text, seen: Seen<Plan>) {
 }
 
 export mutation withdraw(edit db: State, edit tx: Tx, id: Text) {
-  _ = db.period(id)
+  period = db.period(id)
+  if db.is_confirmed(id) {
+    fail calls.invalid("{db.title_of(period)} has been confirmed. See where you stand first.")
+  }
+
   db.set_requests(id, db.requests_for(id).filter(person_id => person_id != tx.user_id))
 }

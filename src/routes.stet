@@ -4,6 +4,7 @@ import server/http
 import ./account
 import ./account_mail
 import ./periods
+import ./lists
 import ./people
 import ./holidays
 import ./planning
@@ -22,6 +23,7 @@ pub fn config() -> http.Config {
 pub fn add(edit router: backend.Router) {
   account.add_routes(edit router)
   holidays.add_routes(edit router)
+  lists.add_routes(edit router)
   people.add_routes(edit router)
   periods.add_routes(edit router)
   planning.add_routes(edit router)

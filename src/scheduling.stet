@@ -40,7 +40,8 @@ pub fn check_can_be_asked_for(period: Period, now: Moment) {
   }
 }
 
-// If a holiday were listed twice for the same days, missing it once would earn two refusals.
+// If a holiday were listed twice for the same days, missing it once would earn two refusals. And
+// its periods have to be decided in order, since each one's result ranks the next.
 pub fn check_fits(db: State, id: Str, period: Period) {
   name = db.holiday_name(period.holiday_id)
   for row in db.periods.all() {
@@ -49,6 +50,10 @@ pub fn check_fits(db: State, id: Str, period: Period) {
     if other.plan.first_day <= period.plan.last_day
         and period.plan.first_day <= other.plan.last_day {
       fail calls.invalid("{name} is already listed for some of those days.", field: "first_day")
+    }
+
+    if other.plan.first_day > period.plan.first_day and db.is_confirmed(row.key()) {
+      fail calls.invalid("A later {name} has already been confirmed.", field: "first_day")
     }
   }
 }

@@ -10,6 +10,9 @@ import server/private_rows { Private }
 import server/saved_state
 import server/store
 import ../share/plan { HolidayName, Plan }
+import ./allocation { Allocation }
+import ./history { History, Outcome }
+import ./ranking
 import ./roles { Role }
 
 pub type UserName = Text
@@ -46,6 +49,7 @@ pub type State {
 
   // Who asked for each period and what came of it, by the period's id.
   requests: store.Table<Text, Private<Requests>> = store.Table(),
+  allocations: store.Table<Text, Private<Allocation>> = store.Table(),
 }
 
 pub State is store.Tables

@@ -4,7 +4,9 @@ import ./planning { plan_from }
 import ./scheduling
 
 fn christmas() -> Period {
-  scheduling.period_for("holiday", plan_from("2027-12-24"), "UTC")
+  scheduling.period_for("holiday", plan_from("2027-12-24"), "UTC") catch _ {
+    panic("those dates are sound")
+  }
 }
 
 fn open_book() -> State {
@@ -61,4 +63,36 @@ test "staff can't remove or reorder other people's requests" {
 
 test "nobody asks twice for one period" {
   expect setting_requests("ann", ["ann", "bo", "cy", "ann"]).contains("asks twice")
+}
+
+fn confirm(edit db: State) {
+  db.set_allocation("period", db.proposal("period", christmas()))
+}
+
+// Ann has the one place, and Bo and Cy are waiting.
+fn confirmed_book() -> State {
+  var book = open_book()
+  confirm(edit book)
+  book
+}
+
+fn reversed_list() -> Allocation {
+  Allocation(1, ranking.rank(["cy", "bo", "ann"], Map(), "holiday", 2027))
+}
+
+test "a supervisor confirms a list as it's ranked, once it has closed" {
+  (closes, rule) = (christmas().closes, "a supervisor confirms a list")
+  expect broken_rule(open_book(), "sue", closes, confirm) == ""
+  expect broken_rule(open_book(), "ann", closes, confirm).contains(rule)
+  expect broken_rule(open_book(), "sue", closes - 1ms, confirm).contains(rule)
+  expect broken_rule(open_book(), "sue", closes, db => db.set_allocation("period", reversed_list()))
+    .contains(rule)
+}
+
+test "a confirmed list keeps its dates, its order and its reasons" {
+  (book, rule) = (confirmed_book(), "a confirmed list keeps")
+  expect broken_rule(book, "sue", db => db.periods.remove("period")).contains(rule)
+  expect broken_rule(book, "sue", db => db.set_requests("period", [])).contains(rule)
+  expect broken_rule(book, "sue", db => db.allocations.remove("period")).contains(rule)
+  expect broken_rule(book, "sue", db => db.set_allocation("period", reversed_list())).contains(rule)
 }

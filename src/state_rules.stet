@@ -9,7 +9,7 @@ pub State is saved_state.Stored {
 
   fn rules(before: State, after: State, edit tx: saved_state.Tx) {
     // A new table won't compile until it's listed here.
-    State { names, holidays, periods, requests } = after
+    State { names, holidays, periods, requests, allocations } = after
     is_supervisor = roles.is_supervisor(tx.role)
 
     only_own_name = names.all_changes(before.names, (id, _, _) => id == tx.user_id)
@@ -49,5 +49,27 @@ pub State is saved_state.Stored {
     })
 
     tx.guard_rule("nobody asks twice for one period", is_asked_once)
+
+    is_as_ranked = allocations.all_changes(before.allocations, (id, old_row, new_row) => {
+      if old_row is not none { return true }
+      period = before.periods.get(id) else return false
+      is_supervisor
+        and tx.now >= period.closes
+        and allocation_in(new_row) == before.proposal(id, period)
+    })
+
+    tx.guard_rule("a supervisor confirms a list as it's ranked, once it has closed", is_as_ranked)
+
+    is_settled = periods.all_changes(before.periods, (id, _, _) => not after.is_confirmed(id))
+      and requests.all_changes(before.requests, (id, _, _) => not after.is_confirmed(id))
+      and allocations.all_changes(before.allocations, (_, old_row, new_row) => {
+        old_row is none or candidates_in(old_row) == candidates_in(new_row)
+      })
+
+    tx.guard_rule("a confirmed list keeps its dates, its order and its reasons", is_settled)
   }
+}
+
+fn candidates_in(row: Private<Allocation>?) -> List<ranking.Candidate>? {
+  (try allocation_in(row)).entries.map(entry => entry.candidate)
 }

@@ -1,0 +1,138 @@
+import tasks
+import server/scenarios { TestClient, kill, start, wait }
+import ./account { first_supervisor }
+import ./main { play }
+import ./people { invited }
+import ./planning { list_period, plan_from }
+import ./requests { ask_for }
+
+with scenarios
+
+pub fn wait_for_closing() { wait(28h) }
+
+pub fn list_of(supervisor: TestClient, id: Str) -> RankedList {
+  supervisor.send(Server.lists.review(id)).list
+}
+
+pub fn confirm_list(supervisor: TestClient, id: Str) {
+  supervisor.send(Server.lists.confirm(Seen.of(list_of(supervisor, id))))
+}
+
+// Gives the list as in "Ann granted, Bo waiting".
+pub fn summary(supervisor: TestClient, id: Str) -> Text {
+  list_of(supervisor, id).lines.map(line => "{line.name} {line.status.name}").join(", ")
+}
+
+test "three people who always ask for one place take turns" {
+  play(() => {
+    (sue, team) = (first_supervisor(), ["Ann", "Bo", "Cy"].map(name => invited(name)))
+    years = [2027, 2028, 2029, 2030].map(year => list_period(sue, "Christmas", "{year}-12-24"))
+    for id in years { ask_for(id, team) }
+    wait_for_closing()
+    for id in years { confirm_list(sue, id) }
+
+    expect years.map(id => summary(sue, id)) == [
+      "Ann granted, Bo waiting, Cy waiting",
+      "Bo granted, Cy waiting, Ann waiting",
+      "Cy granted, Ann waiting, Bo waiting",
+      "Ann granted, Bo waiting, Cy waiting",
+    ]
+  })
+}
+
+test "not asking earns no priority, and loses none" {
+  play(() => {
+    (sue, ann, bo, cy) = (first_supervisor(), invited("Ann"), invited("Bo"), invited("Cy"))
+    years = [2027, 2028, 2029].map(year => list_period(sue, "Christmas", "{year}-12-24"))
+    ask_for(years[0], [ann, bo])
+    ask_for(years[1], [ann])
+    ask_for(years[2], [ann, cy, bo])
+    wait_for_closing()
+    for id in years { confirm_list(sue, id) }
+    expect summary(sue, years[2]) == "Bo granted, Ann waiting, Cy waiting"
+  })
+}
+
+test "a list can't be confirmed if confirming another has reordered it" {
+  play(() => {
+    (sue, team) = (first_supervisor(), [invited("Ann"), invited("Bo")])
+    easter = list_period(sue, "Easter", "2027-03-26")
+    christmas = list_period(sue, "Christmas", "2027-12-24")
+    for id in [easter, christmas] { ask_for(id, team) }
+    wait_for_closing()
+
+    shown = list_of(sue, christmas)
+    confirm_list(sue, easter)
+    expect sue.send(Server.lists.confirm(Seen.of(shown))) fails e
+      and e.message.contains("changed since it was shown")
+    confirm_list(sue, christmas)
+    expect summary(sue, christmas) == "Bo granted, Ann waiting"
+    expect list_of(sue, easter).lines.all(line => line.granted.is_empty())
+  })
+}
+
+test "a list isn't confirmed early, by staff, or in an order of the supervisor's own" {
+  play(() => {
+    (sue, ann) = (first_supervisor(), invited("Ann"))
+    id = list_period(sue, "Christmas", "2027-12-24")
+    ask_for(id, [ann, sue])
+    expect confirm_list(sue, id) fails e and e.message.contains("once requests have closed")
+
+    wait_for_closing()
+    var list = list_of(sue, id)
+    expect ann.send(Server.lists.review(id)) fails e and e.kind is :forbidden
+    expect ann.send(Server.lists.confirm(Seen.of(list))) fails e and e.kind is :forbidden
+    list.lines.reverse()
+    expect sue.send(Server.lists.confirm(Seen.of(list))) fails e and e.code == "changed_elsewhere"
+  })
+}
+
+test "a holiday's periods are decided in the order of their dates" {
+  play(() => {
+    sue = first_supervisor()
+    later = list_period(sue, "Christmas", "2029-12-24")
+    earlier = list_period(sue, "Christmas", "2028-12-24")
+    wait_for_closing()
+    expect confirm_list(sue, later) fails e and e.message.contains("cancel Christmas 2028 first")
+    confirm_list(sue, earlier)
+
+    earliest = plan_from("2027-12-24", closing_day: "2027-10-01")
+    expect sue.send(Server.planning.add("UTC", earliest, "Christmas")) fails e
+      and e.message == "A later Christmas has already been confirmed."
+  })
+}
+
+test "when two supervisors confirm as someone withdraws, only one of the three succeeds" {
+  play(() => {
+    (sue, tom, ann) = (first_supervisor(), invited("Tom", :supervisor), invited("Ann"))
+    id = list_period(sue, "Christmas", "2027-12-24")
+    ask_for(id, [ann, tom])
+    wait_for_closing()
+    confirming = Server.lists.confirm(Seen.of(list_of(sue, id)))
+    simulate(only: [], () => {
+      replies = tasks.map_index(3, i => match i {
+        0 => sue.post_call(confirming)
+        1 => tom.post_call(confirming)
+        else => ann.post_call(Server.requests.withdraw(id))
+      })
+
+      expect replies.count(reply => reply.status() == 200) == 1
+    })
+  })
+}
+
+test "a confirmation outlives a restart, and can be sent again after it" {
+  play(() => {
+    sue = first_supervisor()
+    id = list_period(sue, "Christmas", "2027-12-24")
+    ask_for(id, [invited("Ann"), invited("Bo")])
+    wait_for_closing()
+    (same_call, seen) = (sue.with_header("idempotency-key", "k1"), Seen.of(list_of(sue, id)))
+    same_call.send(Server.lists.confirm(seen))
+    kill()
+    start([])
+    expect confirm_list(sue, id) fails e and e.message.contains("already been confirmed")
+    same_call.send(Server.lists.confirm(seen))
+    expect summary(sue, id) == "Ann granted, Bo waiting"
+  })
+}
