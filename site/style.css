@@ -51,3 +51,7 @@ dialog.roomy { width: 34rem }
 .quarter-2 { --leaf: #39744a }
 .quarter-3 { --leaf: #a85a12 }
 .quarter-4 { --leaf: #9a3457 }
+
+/* The whole list */
+.rank { min-width: 1.5rem; font-variant-numeric: tabular-nums }
+.whole-list tr:has(.status.success) { --row-background: color-mix(in oklab, var(--success) 7%, var(--background)) }

@@ -5,11 +5,22 @@ import ./roles { Supervisor }
 import ./state { State }
 
 // All that someone may know of a period's list, whoever they are.
-pub data Overview { asked: Size, has_asked: Bool }
+pub data Overview {
+  places: Size,
+  asked: Size,
+  has_asked: Bool,
+  away: List<Text>,  // These names are in alphabetical order, and only given once it's confirmed.
+}
 
 pub fn overview(db: State, user: User, period_id: Str) -> Overview {
-  requests = db.requests_for(period_id)
-  Overview { asked: requests.size, has_asked: requests.has(user.id) }
+  list = current_list(db, period_id)
+  away = list.entries.filter(entry => db.is_confirmed(period_id) and entry.status.is_away())
+  Overview {
+    places: list.places,
+    asked: list.entries.size,
+    has_asked: list.index_of(user.id) is not none,
+    away: away.map(entry => Text(db.name_of(entry.candidate.person_id))).sorted(),
+  }
 }
 
 // Only the server library can make a Supervisor, so a query for staff can't call this.

@@ -1,10 +1,12 @@
 import tasks
+import test_tabs { css }
 import server/scenarios { TestClient, kill, start, wait }
 import ./account { first_supervisor }
 import ./main { play }
 import ./people { invited }
 import ./planning { list_period, plan_from }
 import ./requests { ask_for }
+import ./periods
 
 with scenarios
 
@@ -134,5 +136,84 @@ test "a confirmation outlives a restart, and can be sent again after it" {
     expect confirm_list(sue, id) fails e and e.message.contains("already been confirmed")
     same_call.send(Server.lists.confirm(seen))
     expect summary(sue, id) == "Ann granted, Bo waiting"
+  })
+}
+
+// ## Through the page
+
+test "a supervisor reads the ranking and confirms it, and the team sees who is away"
+    with test_tabs {
+  play(() => {
+    (sue, ann, bo, cy) = (first_supervisor(), invited("Ann"), invited("Bo"), invited("Cy"))
+    last_time = list_period(sue, "Christmas", "2027-12-24")
+    easter = list_period(sue, "Easter", "2028-04-14")
+    id = list_period(sue, "Christmas", "2028-12-24", places: 2)
+    ask_for(last_time, [ann, cy])
+    ask_for(easter, [ann])
+    ask_for(id, [ann, bo, cy])
+    wait_for_closing()
+    for earlier in [last_time, easter] { confirm_list(sue, earlier) }
+
+    (office, tab) = (sue.open_tab("/periods/{id}"), ann.open_tab("/periods/{id}"))
+    expect office.texts(css("tbody .rank, tbody .name, .tally, tbody .status"))
+        .chunks(5)
+        .map(row => row.join(" | "))
+      == [
+        "1 | Cy | 1 (2027) | 0 | Would be granted",
+        "2 | Bo | 0 | 0 | Would be granted",
+        "3 | Ann | 0 | 1 (Easter) | Would be refused",
+      ]
+    expect not tab.is_visible("The whole list") and tab.count(css(".away")) == 0
+
+    office.click("Confirm this list")
+    expect office.has_text(css("dialog"), "2 will be granted and 1 refused.")
+    office.click("Confirm")
+    expect office.texts(css("tbody .status")) == ["Granted", "Granted", "Refused"]
+    wait(5s)
+    expect tab.texts(css(".away .name")) == ["Bo", "Cy"]
+  })
+}
+
+test "a list that changes while the supervisor is deciding isn't confirmed" with test_tabs {
+  play(() => {
+    (sue, ann) = (first_supervisor(), invited("Ann"))
+    id = list_period(sue, "Christmas", "2027-12-24")
+    ask_for(id, [ann, invited("Bo")])
+    wait_for_closing()
+    office = sue.open_tab("/periods/{id}")
+    office.click("Confirm this list")
+    ann.send(Server.requests.withdraw(id))
+    wait(each(0s, 10s))
+    office.click("Confirm")
+    expect office.has_text(css("body"), "has changed since")
+    expect sue.send(Server.periods.one(id)).stage is :closed
+
+    office.click("Confirm this list")
+    office.click("Confirm")
+    expect office.texts(css(".away .name")) == ["Bo"]
+  })
+}
+
+test "a confirmed period is under way from its first day through its last" with test_tabs {
+  play(() => {
+    sue = first_supervisor()
+    id = list_period(sue, "Carnival", "2027-03-04")
+    wait_for_closing()
+    confirm_list(sue, id)
+
+    // It's now 13:00 on March 2, and the period is March 4 to 6.
+    for (delay, stage) in [
+      (34h, "Confirmed"),
+      (2h, "Under way"),
+      (70h, "Under way"),
+      (2h, "Over"),
+    ] {
+      wait(delay)
+      tab = sue.open_tab("/periods/{id}")
+      expect tab.texts(css(".stage")) == [stage]
+      tab.close()
+    }
+
+    expect sue.open_tab("/").is_visible("Past holidays (1)")
   })
 }

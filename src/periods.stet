@@ -36,11 +36,15 @@ fn listing(db: State, user: User, now: Moment, id: Str) -> Listing {
     plan: period.plan,
     zone_name: period.zone_name,
     closes: period.closes,
-    stage: stage_of(period, now),
+    stage: stage_of(period, db.is_confirmed(id), now),
     overview: access.overview(db, user, id),
   }
 }
 
-fn stage_of(period: Period, now: Moment) -> Stage {
-  if now < period.closes { :open } else { :closed }
+fn stage_of(period: Period, is_confirmed: Bool, now: Moment) -> Stage {
+  if not is_confirmed {
+    return if now < period.closes { :open } else { :closed }
+  }
+
+  if now < period.starts { :confirmed } else if now < period.ends { :under_way } else { :over }
 }

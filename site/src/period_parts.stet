@@ -36,6 +36,6 @@ pub view StageBadge(listing: Listing) {
 
 pub view Demand(listing: Listing) {
   <p class="demand">
-    "{listing.overview.asked} asked for {listing.plan.places.with_noun("place", "places")}"
+    "{listing.overview.asked} asked for {listing.overview.places.with_noun("place", "places")}"
   </p>
 }

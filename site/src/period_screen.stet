@@ -1,11 +1,15 @@
 // One period.
+import avatar { Avatar }
 import icons { Icon }
 import locale
+import ../../src/account
 import ../../src/periods { Listing }
 import ./layout { Shell }
 import ./period_parts { DateLeaf, StageBadge, date_range }
+import ./whole_list { WholeList }
 
 view PeriodScreen(id: Text) at "/periods/{id}" in Shell {
+  live me = await Server.account.me()
   live listing = await Server.periods.one(id)
 
   <title>"{@listing.title} · Whose Turn"</title>
@@ -24,10 +28,21 @@ view PeriodScreen(id: Text) at "/periods/{id}" in Shell {
   <div class="columns">
     <Facts listing={@listing}/>
   </div>
+  if @me.is_supervisor { <WholeList listing={@listing}/> }
 }
 
 view Facts(listing: Listing) {
   <aside class="card stack facts">
+    if not listing.overview.away.is_empty() {
+      <div>
+        <h3>"Away"</h3>
+        <p class="row away">
+          for i, name in listing.overview.away key i {
+            <span class="person"><Avatar name={name}/><span class="name">{name}</span></span>
+          }
+        </p>
+      </div>
+    }
     <div>
       <h3>
         if listing.stage is :open { "Requests close" } else { "Requests closed" }

@@ -1,0 +1,91 @@
+// The supervisor's part of a period's screen, which has everyone who asked.
+import avatar { Avatar }
+import calls
+import locale
+import extra/data_table
+import widgets/dialog
+import ../../src/lists { Line, Review }
+import ../../src/periods { Listing }
+import ./wording { status_label, status_tone, year_list }
+
+pub view WholeList(listing: Listing) {
+  live review = Server.lists.review(listing.id)
+
+  <section class="whole-list">
+    <header>
+      <hgroup>
+        <h2>"The whole list"</h2>
+        <p>"Only supervisors see this."</p>
+      </hgroup>
+      if @review is some(review) and listing.stage is :open | :closed {
+        <ConfirmButton title={listing.title} review={review}/>
+      }
+    </header>
+    <Lines listing={listing} lines={@review?.list.lines}/>
+  </section>
+}
+
+view ConfirmButton(title: Str, review: Review) {
+  live decision = calls.deciding_on(review.list)
+
+  fn confirm() {
+    granted = review.list.lines.count(line => line.status.is_away())
+    detail = "{granted} will be granted and {review.list.lines.size - granted} refused. The order can't be changed afterward."
+    if await dialog.confirm("Confirm {title}?", detail, accept: "Confirm") {
+      await Server.lists.confirm(@decision.seen)
+    }
+  }
+
+  if review.obstacle is some(obstacle) { <p class="muted">{obstacle}</p> }
+  <button class="primary" disabled={review.obstacle is not none} on.click={await confirm()}>
+    "Confirm this list"
+  </button>
+}
+
+view Lines(listing: Listing, lines: List<Line>?) {
+  live columns = [
+    data_table.column("position", "Position", sortable: false, has_data: false),
+    data_table.column("refused_in", "Refused since last had", has_data: false),
+    data_table.column("granted", "Granted in {listing.plan.first_day.year}", has_data: false),
+    data_table.column("status", "Result", has_data: false),
+  ]
+  live table = data_table.table(lines, line => line.person_id, @columns)
+
+  <data_table.Table table={@table} label="Ranked requests" empty="Nobody has asked.">
+    view cell(line, field) {
+      match field {
+        "position" => <span class="person">
+          <b class="rank">"{line.position}"</b>
+          <Avatar name={line.name}/>
+          <span class="name">{line.name}</span>
+        </span>
+        "refused_in" => <Tally count={line.refused_in.size} detail={year_list(line.refused_in)}/>
+        "granted" => <Tally count={line.granted.size} detail={locale.list(line.granted)}/>
+        else => <Result line={line} is_confirmed={listing.stage is not :open | :closed}/>
+      }
+    }
+  </data_table.Table>
+  if @table.page_count > 1 { <data_table.Footer table={@table}/> }
+}
+
+view Tally(count: Int, detail: Str) {
+  <span class="tally">
+    if count == 0 {
+      <span class="muted">"0"</span>
+    } else {
+      <b>"{count}"</b> <span class="muted">" ({detail})"</span>
+    }
+  </span>
+}
+
+view Result(line: Line, is_confirmed: Bool) {
+  <span class="status {status_tone(line.status)}">
+    if is_confirmed {
+      "{status_label(line.status)}"
+    } else if line.status.is_away() {
+      "Would be granted"
+    } else {
+      "Would be refused"
+    }
+  </span>
+}
