@@ -55,3 +55,24 @@ dialog.roomy { width: 34rem }
 /* The whole list */
 .rank { min-width: 1.5rem; font-variant-numeric: tabular-nums }
 .whole-list tr:has(.status.success) { --row-background: color-mix(in oklab, var(--success) 7%, var(--background)) }
+
+/* Someone's own position */
+.position { --gap: 1.25rem }
+.position h2 { margin-bottom: 0.25rem; font-size: 1.9rem; line-height: 1.2 }
+.verdict { font-weight: 600 }
+.reasons { display: grid; gap: 1rem; padding: 0; list-style: none }
+.reasons li { display: grid; grid-template-columns: auto 1fr; column-gap: 0.75rem }
+.reasons svg { grid-row: span 2; box-sizing: content-box; padding: 0.55rem; border-radius: 50%; background: var(--muted); color: var(--primary-text) }
+.reasons small { font-size: inherit; color: var(--muted-foreground) }
+.outlook { padding-top: 1rem; border-top: 1px solid var(--border) }
+
+.queue { --seat: 1.75rem; display: grid; gap: 0.375rem }
+.position .queue { --seat: 2.5rem }
+.seats, .within, .beyond { display: flex; flex-wrap: wrap; align-items: center; gap: 0.2rem }
+.within, .beyond { padding: 0.2rem }
+.within { border-radius: var(--seat); background: color-mix(in oklab, var(--success) 18%, transparent) }
+.seat { display: grid; place-items: center; min-width: var(--seat); height: var(--seat); border-radius: var(--seat); background: var(--muted); color: var(--muted-foreground); font-size: calc(var(--seat) * 0.42); font-weight: 600 }
+.within .seat { background: var(--card) }
+.seats .seat.mine { padding-inline: 0.7em; background: var(--primary); color: var(--primary-foreground) }
+.seats .seat.free { border: 1.5px dashed var(--success); background: none }
+.more { padding-inline: 0.4rem; font-size: 0.8rem }

@@ -1,6 +1,8 @@
 // Who may see and do what. Queries can only read the private tables through this file.
 import server/backend { User }
-import ./allocation { Allocation }
+import ../share/status { Status }
+import ./allocation { Allocation, Entry }
+import ./reasons { Reasons }
 import ./roles { Supervisor }
 import ./state { State }
 
@@ -8,8 +10,19 @@ import ./state { State }
 pub data Overview {
   places: Size,
   asked: Size,
-  has_asked: Bool,
+  mine: Position?,
+  placed: List<Size>,  // the indexes in the list that have a place
+  waiting: List<Size>,
   away: List<Text>,  // These names are in alphabetical order, and only given once it's confirmed.
+}
+
+pub data Position {
+  index: Size,
+  status: Status,
+  refused_in: List<Int>,
+  granted: List<Text>,
+  reasons: Reasons,
+  waiting_ahead: Size,
 }
 
 pub fn overview(db: State, user: User, period_id: Str) -> Overview {
@@ -18,8 +31,22 @@ pub fn overview(db: State, user: User, period_id: Str) -> Overview {
   Overview {
     places: list.places,
     asked: list.entries.size,
-    has_asked: list.index_of(user.id) is not none,
+    mine: list.index_of(user.id).map(index => position(db, list, index)),
+    placed: list.indexes_where(status => status.is_away()),
+    waiting: list.indexes_where(status => status is :waiting),
     away: away.map(entry => Text(db.name_of(entry.candidate.person_id))).sorted(),
+  }
+}
+
+fn position(db: State, list: Allocation, index: Size) -> Position {
+  Entry { candidate, status } = list.entries[index]
+  Position {
+    index,
+    status,
+    refused_in: candidate.refused_in,
+    granted: db.holiday_names(candidate.granted_ids),
+    reasons: reasons.explain(candidate, list.entries.map(entry => entry.candidate)),
+    waiting_ahead: list.entries[..index].count(entry => entry.status is :waiting),
   }
 }
 

@@ -56,6 +56,15 @@ pub fn Allocation.index_of(self, person_id: Str) -> Size? {
   @entries.find_where(entry => entry.candidate.person_id == person_id)
 }
 
+pub fn Allocation.indexes_where(self, is_wanted: fn(Status) -> Bool) -> List<Size> {
+  var indexes = List<Size>()
+  for index, entry in @entries {
+    if is_wanted(entry.status) { indexes.push(index) }
+  }
+
+  indexes
+}
+
 // The list once the person at `index` has given up their place or their turn. It's none if they
 // have neither.
 pub fn Allocation.without(self, index: Size) -> Allocation? {

@@ -55,7 +55,7 @@ fn ranked_list(db: State, supervisor: Supervisor, id: Str) -> RankedList {
       position: index + 1,
       name: db.name_of(candidate.person_id),
       refused_in: candidate.refused_in,
-      granted: candidate.granted_ids.map(it => Text(db.holiday_name(it))),
+      granted: db.holiday_names(candidate.granted_ids),
       status: entry.status,
     })
   }

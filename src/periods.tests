@@ -66,3 +66,13 @@ test "periods are in date order, and close by the clock where they were listed" 
     ]
   })
 }
+
+test "free places are drawn, and counted when there are many" {
+  play(() => {
+    _ = list_period(first_supervisor(), "Christmas", "2027-12-24", places: 20)
+    tab = invited("Ann").open_tab("/")
+    tab.click("Ask for Christmas 2027")
+    expect tab.texts(css(".seat.mine, .more")) == ["You", "+12"]
+      and tab.count(css(".seat.free")) == 7
+  })
+}

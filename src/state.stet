@@ -73,6 +73,10 @@ pub fn State.holiday_name(self, holiday_id: Str) -> HolidayName {
   @holidays.get(holiday_id)?.name else panic("a holiday is never removed")
 }
 
+pub fn State.holiday_names(self, ids: [Text]) -> List<Text> {
+  ids.map(id => Text(@holiday_name(id)))
+}
+
 pub fn State.period(self, id: Str) -> Period {
   @periods.get(id)
     else fail calls.not_found("That holiday isn't listed. It may have been canceled.")

@@ -4,7 +4,9 @@ import ../../src/account
 import ../../src/periods { Listing }
 import ./layout { Shell }
 import ./period_forms { NewPeriodDialog }
-import ./period_parts { DateLeaf, Demand, StageBadge, date_range }
+import ./period_parts { DateLeaf, StageBadge, date_range }
+import ./position { Verdict }
+import ./queue { Queue }
 import ./request_button { RequestButton }
 
 view HomeScreen() at "/" in Shell {
@@ -66,7 +68,8 @@ view PeriodCard(listing: Listing) {
         <p class="muted dates">{date_range(listing.plan)}</p>
       </div>
     </div>
-    <Demand listing={listing}/>
+    <Queue overview={listing.overview}/>
+    <Verdict listing={listing}/>
     <footer><StageBadge listing={listing}/><RequestButton listing={listing}/></footer>
   </article>
 }

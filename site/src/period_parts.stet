@@ -5,6 +5,8 @@ import widgets/relative_time { RelativeTime }
 import ../../share/plan { Plan }
 import ../../src/periods { Listing }
 
+pub fn is_confirmed(listing: Listing) -> Bool { listing.stage is :confirmed | :under_way | :over }
+
 pub fn date_range(plan: Plan) -> Text {
   if plan.first_day == plan.last_day { return short_date(plan.first_day) }
   "{short_date(plan.first_day)} – {short_date(plan.last_day)}"
@@ -32,10 +34,4 @@ pub view StageBadge(listing: Listing) {
     :under_way => <span class="badge stage">"Under way"</span>
     :over => <span class="badge stage">"Over"</span>
   }
-}
-
-pub view Demand(listing: Listing) {
-  <p class="demand">
-    "{listing.overview.asked} asked for {listing.overview.places.with_noun("place", "places")}"
-  </p>
 }

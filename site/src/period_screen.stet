@@ -6,6 +6,7 @@ import ../../src/account
 import ../../src/periods { Listing }
 import ./layout { Shell }
 import ./period_parts { DateLeaf, StageBadge, date_range }
+import ./position { PositionCard }
 import ./whole_list { WholeList }
 
 view PeriodScreen(id: Text) at "/periods/{id}" in Shell {
@@ -26,7 +27,7 @@ view PeriodScreen(id: Text) at "/periods/{id}" in Shell {
     <p class="alert note"><Icon name={icons.info}/><span>{@listing.plan.note}</span></p>
   }
   <div class="columns">
-    <Facts listing={@listing}/>
+    <PositionCard listing={@listing}/><Facts listing={@listing}/>
   </div>
   if @me.is_supervisor { <WholeList listing={@listing}/> }
 }

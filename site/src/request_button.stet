@@ -24,7 +24,7 @@ pub view RequestButton(listing: Listing) {
     }
   }
 
-  if listing.overview.has_asked and listing.stage is :open | :closed {
+  if listing.overview.mine is not none and listing.stage is :open | :closed {
     <button class="small" aria-label="Withdraw from {listing.title}" on.click={await withdraw()}>
       "Withdraw"
     </button>

@@ -6,6 +6,7 @@ import extra/data_table
 import widgets/dialog
 import ../../src/lists { Line, Review }
 import ../../src/periods { Listing }
+import ./period_parts { is_confirmed }
 import ./wording { status_label, status_tone, year_list }
 
 pub view WholeList(listing: Listing) {
@@ -17,7 +18,7 @@ pub view WholeList(listing: Listing) {
         <h2>"The whole list"</h2>
         <p>"Only supervisors see this."</p>
       </hgroup>
-      if @review is some(review) and listing.stage is :open | :closed {
+      if @review is some(review) and not is_confirmed(listing) {
         <ConfirmButton title={listing.title} review={review}/>
       }
     </header>
@@ -61,7 +62,7 @@ view Lines(listing: Listing, lines: List<Line>?) {
         </span>
         "refused_in" => <Tally count={line.refused_in.size} detail={year_list(line.refused_in)}/>
         "granted" => <Tally count={line.granted.size} detail={locale.list(line.granted)}/>
-        else => <Result line={line} is_confirmed={listing.stage is not :open | :closed}/>
+        else => <Result line={line} is_final={is_confirmed(listing)}/>
       }
     }
   </data_table.Table>
@@ -78,9 +79,9 @@ view Tally(count: Int, detail: Str) {
   </span>
 }
 
-view Result(line: Line, is_confirmed: Bool) {
+view Result(line: Line, is_final: Bool) {
   <span class="status {status_tone(line.status)}">
-    if is_confirmed {
+    if is_final {
       "{status_label(line.status)}"
     } else if line.status.is_away() {
       "Would be granted"

@@ -1,0 +1,143 @@
+// Where someone stands on one list, and why.
+import icons { Icon }
+import locale
+import ../../src/access { Position }
+import ../../src/periods { Listing }
+import ../../src/reasons { Split }
+import ./period_parts { is_confirmed }
+import ./queue { Queue }
+import ./request_button { RequestButton }
+import ./wording { ordinal, status_tone, year_list }
+
+// The answer in a few words.
+pub view Verdict(listing: Listing) {
+  if listing.overview.mine is some(mine) {
+    <p class="verdict status {status_tone(mine.status)}">{verdict(listing, mine)}</p>
+  } else {
+    <p class="verdict status muted">
+      if listing.stage is :open { "You haven't asked" } else { "You didn't ask" }
+    </p>
+  }
+}
+
+fn verdict(listing: Listing, mine: Position) -> Text {
+  match mine.status {
+    :granted if not is_confirmed(listing) => "You'd get it as things stand"
+    :waiting if not is_confirmed(listing) => "You'd miss out as things stand"
+    :granted => "It's yours"
+    :promoted => "A place came free, and it's yours"
+    :waiting if listing.stage is :confirmed =>
+      "You're {ordinal(mine.waiting_ahead + 1)} on the waiting list"
+    :waiting => "You missed out"
+    :stood_down => "You stood down"
+    :returned => "You gave it back"
+  }
+}
+
+pub view PositionCard(listing: Listing) {
+  <article class="card stack wide position">
+    <header>
+      <hgroup>
+        <h2>
+          if listing.overview.mine is some(mine) {
+            "You're {ordinal(mine.index + 1)} of {listing.overview.asked}"
+          } else if listing.stage is :open {
+            "Want these days off?"
+          } else {
+            "You're not on this list"
+          }
+        </h2>
+        <Verdict listing={listing}/>
+      </hgroup>
+      <RequestButton listing={listing}/>
+    </header>
+    <Queue overview={listing.overview}/>
+    if listing.overview.mine is some(mine) { <ReasonList listing={listing} mine={mine}/> }
+    <p class="muted outlook">{outlook(listing)}</p>
+  </article>
+}
+
+fn outlook(listing: Listing) -> Text {
+  mine = listing.overview.mine
+    else return "Not asking earns you no priority for next time, and costs you none."
+  if not is_confirmed(listing) {
+    return "This can change until the list is confirmed, as people ask or withdraw and as other holidays are decided."
+  }
+
+  match mine.status {
+    :granted | :promoted => "Having {listing.holiday} clears your refusals of it."
+    :waiting | :stood_down =>
+      "This refusal moves you up the list the next time you ask for {listing.holiday}."
+    :returned =>
+      "This counts as neither granted nor refused, and your earlier refusals still stand."
+  }
+}
+
+view ReasonList(listing: Listing, mine: Position) {
+  live tie = mine.reasons.by_request_order
+
+  <h3>
+    if is_confirmed(listing) { "Why, as things stood when it was confirmed" } else { "Why" }
+  </h3>
+  <ol class="reasons">
+    <li>
+      <Icon name={icons.history}/>
+      <p>
+        "You have {counted(mine.refused_in.size, "refusal", "refusals")} of {listing.holiday} to carry over{aside(year_list(mine.refused_in))}."
+      </p>
+      <small>{effect(mine.reasons.by_refusals, "with more refusals", "with fewer refusals")}</small>
+    </li>
+    <li>
+      <Icon name={icons.scale}/>
+      <p>
+        "You have {counted(mine.granted.size, "other holiday", "other holidays")} granted in {listing.plan.first_day.year}{aside(locale.list(mine.granted))}."
+      </p>
+      <small>
+        {effect(
+          mine.reasons.by_grants,
+          "with fewer",
+          "with more",
+          opening: "Of those level with you on refusals, ",
+        )}
+      </small>
+    </li>
+    if @tie.ahead + @tie.behind > 0 {
+      <li>
+        <Icon name={icons.clock}/>
+        <p>
+          "You're level with {counted(@tie.ahead + @tie.behind, "other", "others")} on both counts."
+        </p>
+        <small>{effect(@tie, "who asked earlier", "who asked later")}</small>
+      </li>
+    }
+  </ol>
+}
+
+fn effect(split: Split, why_ahead: Str, why_behind: Str, opening: Str = "") -> Text {
+  var clauses = List<Text>()
+  if split.ahead > 0 {
+    clauses.push("{people_are(split.ahead, why_ahead)} ahead of you")
+  }
+
+  if split.behind > 0 {
+    clauses.push("{people_are(split.behind, why_behind)} behind you")
+  }
+
+  if clauses.is_empty() {
+    "That makes no difference here."
+  } else {
+    "{opening}{clauses.join(", and ")}."
+  }
+}
+
+fn people_are(count: Int, which: Str) -> Text {
+  if count == 1 { "1 person {which} is" } else { "{count} people {which} are" }
+}
+
+fn counted(count: Int, one: Str, many: Str) -> Text {
+  if count == 0 { "no {many}" } else { count.with_noun(one, many) }
+}
+
+fn aside(detail: Str) -> Text {
+  if detail.is_empty() { "" } else { " ({detail})" }
+}
