@@ -1,10 +1,19 @@
 // Who may see and do what. Queries can only read the private tables through this file.
+import calls
 import server/backend { User }
 import ../share/status { Status }
 import ./allocation { Allocation, Entry }
 import ./reasons { Reasons }
 import ./roles { Supervisor }
 import ./state { State }
+
+pub fn check_may_act_for(user: User, person_id: Str) {
+  claim succeeds == (person_id == user.id or user.role >= roles.Role.supervisor.rank())
+
+  if person_id != user.id and not roles.is_supervisor(user.role) {
+    fail calls.forbidden("That's only for them or a supervisor.")
+  }
+}
 
 // All that someone may know of a period's list, whoever they are.
 pub data Overview {
@@ -17,6 +26,7 @@ pub data Overview {
 }
 
 pub data Position {
+  person_id: Text,
   index: Size,
   status: Status,
   refused_in: List<Int>,
@@ -41,6 +51,7 @@ pub fn overview(db: State, user: User, period_id: Str) -> Overview {
 fn position(db: State, list: Allocation, index: Size) -> Position {
   Entry { candidate, status } = list.entries[index]
   Position {
+    person_id: candidate.person_id,
     index,
     status,
     refused_in: candidate.refused_in,

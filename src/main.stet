@@ -15,6 +15,7 @@ import server/saved_state
 import ./access
 import ./lists
 import ./people
+import ./places
 import ./requests
 import ./routes
 import ./state { database }
@@ -25,6 +26,8 @@ claim never uses private_rows.read_as except [
   access.overview,
   access.whole_list,
   lists.confirm,
+  places.add_one,
+  places.give_up,
   requests.ask,
   requests.withdraw,
   state.State.rules,

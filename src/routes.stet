@@ -7,6 +7,7 @@ import ./periods
 import ./lists
 import ./people
 import ./holidays
+import ./places
 import ./planning
 import ./requests
 import ./reset
@@ -26,6 +27,7 @@ pub fn add(edit router: backend.Router) {
   lists.add_routes(edit router)
   people.add_routes(edit router)
   periods.add_routes(edit router)
+  places.add_routes(edit router)
   planning.add_routes(edit router)
   requests.add_routes(edit router)
   reset.add_routes(edit router)

@@ -96,3 +96,28 @@ test "a confirmed list keeps its dates, its order and its reasons" {
   expect broken_rule(book, "sue", db => db.allocations.remove("period")).contains(rule)
   expect broken_rule(book, "sue", db => db.set_allocation("period", reversed_list())).contains(rule)
 }
+
+fn give_back_anns(edit db: State) {
+  db.set_allocation("period", db.allocation("period")?.without(0) else panic("she has a place"))
+}
+
+fn add_place(edit db: State) {
+  db.set_allocation(
+    "period",
+    db.allocation("period")?.with_another_place() else panic("Bo is waiting"),
+  )
+}
+
+test "places don't move once a period has begun" {
+  starts = christmas().starts
+  expect broken_rule(confirmed_book(), "ann", starts - 1ms, give_back_anns) == ""
+  expect broken_rule(confirmed_book(), each("ann", "sue"), starts, give_back_anns)
+    .contains("has begun")
+}
+
+test "staff can only give up their own place, and can't add one" {
+  expect broken_rule(confirmed_book(), "sue", give_back_anns) == ""
+  expect broken_rule(confirmed_book(), "sue", add_place) == ""
+  expect broken_rule(confirmed_book(), "bo", give_back_anns).contains("their own place")
+  expect broken_rule(confirmed_book(), "bo", add_place).contains("can't add one")
+}

@@ -67,9 +67,33 @@ pub State is saved_state.Stored {
       })
 
     tx.guard_rule("a confirmed list keeps its dates, its order and its reasons", is_settled)
+
+    is_in_time = allocations.all_changes(before.allocations, (id, old_row, _) => {
+      old_row is none or (periods.get(id) is some(period) and tx.now < period.starts)
+    })
+
+    tx.guard_rule("places don't move once a period has begun", is_in_time)
+
+    is_own_place = allocations.all_changes(before.allocations, (_, old_row, new_row) => {
+      old_list = allocation_in(old_row) else return true
+      new_list = allocation_in(new_row) else return false
+      is_supervisor or costs_only(tx.user_id, old_list, new_list)
+    })
+
+    tx.guard_rule("staff can only give up their own place, and can't add one", is_own_place)
   }
 }
 
 fn candidates_in(row: Private<Allocation>?) -> List<ranking.Candidate>? {
   (try allocation_in(row)).entries.map(entry => entry.candidate)
+}
+
+fn costs_only(person_id: Str, before: Allocation, after: Allocation) -> Bool {
+  if after.places != before.places or after.entries.size != before.entries.size { return false }
+  every i in 0..before.entries.size {
+    (was, now) = (before.entries[i].status, after.entries[i].status)
+    now == was
+      or (was is :waiting and now is :promoted)
+      or (before.entries[i].candidate.person_id == person_id and now == was.after_giving_up())
+  }
 }

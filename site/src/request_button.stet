@@ -1,8 +1,10 @@
-// The button by which someone asks for a period, or withdraws.
+// The button by which someone asks for a period, withdraws, or gives it up.
 import calls
 import widgets/dialog
 import ../../src/periods { Listing }
 import ../../src/requests
+import ./period_parts { is_confirmed }
+import ./place_buttons { GiveUpButton }
 
 pub view RequestButton(listing: Listing) {
   live decision = calls.deciding_on(listing.plan)
@@ -24,7 +26,9 @@ pub view RequestButton(listing: Listing) {
     }
   }
 
-  if listing.overview.mine is not none and listing.stage is :open | :closed {
+  if listing.overview.mine is some(mine) and is_confirmed(listing) {
+    <GiveUpButton listing={listing} person_id={mine.person_id} status={mine.status}/>
+  } else if listing.overview.mine is not none {
     <button class="small" aria-label="Withdraw from {listing.title}" on.click={await withdraw()}>
       "Withdraw"
     </button>

@@ -7,6 +7,7 @@ import widgets/dialog
 import ../../src/lists { Line, Review }
 import ../../src/periods { Listing }
 import ./period_parts { is_confirmed }
+import ./place_buttons { AddPlaceButton, GiveUpButton }
 import ./wording { status_label, status_tone, year_list }
 
 pub view WholeList(listing: Listing) {
@@ -21,6 +22,7 @@ pub view WholeList(listing: Listing) {
       if @review is some(review) and not is_confirmed(listing) {
         <ConfirmButton title={listing.title} review={review}/>
       }
+      <AddPlaceButton listing={listing}/>
     </header>
     <Lines listing={listing} lines={@review?.list.lines}/>
   </section>
@@ -49,6 +51,7 @@ view Lines(listing: Listing, lines: List<Line>?) {
     data_table.column("refused_in", "Refused since last had", has_data: false),
     data_table.column("granted", "Granted in {listing.plan.first_day.year}", has_data: false),
     data_table.column("status", "Result", has_data: false),
+    data_table.actions_column("Actions", width: 140),
   ]
   live table = data_table.table(lines, line => line.person_id, @columns)
 
@@ -62,7 +65,13 @@ view Lines(listing: Listing, lines: List<Line>?) {
         </span>
         "refused_in" => <Tally count={line.refused_in.size} detail={year_list(line.refused_in)}/>
         "granted" => <Tally count={line.granted.size} detail={locale.list(line.granted)}/>
-        else => <Result line={line} is_final={is_confirmed(listing)}/>
+        "status" => <Result line={line} is_final={is_confirmed(listing)}/>
+        else => <GiveUpButton
+          listing={listing}
+          person_id={line.person_id}
+          status={line.status}
+          name={line.name}
+        />
       }
     }
   </data_table.Table>

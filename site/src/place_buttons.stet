@@ -1,0 +1,61 @@
+// The buttons that move a confirmed list's places.
+import calls
+import widgets/dialog
+import ../../share/status { Status }
+import ../../src/periods { Listing }
+import ../../src/places
+
+// `name` is given when a supervisor is acting for someone.
+pub view GiveUpButton(listing: Listing, person_id: Text, status: Status, name: Text? = none) {
+  live decision = calls.deciding_on(status)
+  live verb = if status.is_away() { "Give back" } else { "Stop waiting" }
+  live whose = if name is some(theirs) { "{theirs}'s" } else { "your" }
+  live label = if name is some(theirs) {
+    "{@verb} for {theirs}"
+  } else {
+    "{@verb}: {listing.title}"
+  }
+
+  fn give_up() {
+    is_sure = if status.is_away() {
+      await dialog.confirm(
+        "Give back {@whose} place for {listing.title}?",
+        "It goes straight to the next person waiting, if there is one. This can't be undone.",
+        accept: "Give it back",
+        decline: "Keep it",
+        is_destructive: true,
+      )
+    } else {
+      await dialog.confirm(
+        "Give up {@whose} turn on the waiting list for {listing.title}?",
+        "The refusal still counts next time. This can't be undone.",
+        accept: "Give it up",
+        decline: "Keep waiting",
+        is_destructive: true,
+      )
+    }
+
+    if is_sure {
+      await Server.places.give_up(listing.id, person_id, @decision.seen)
+    }
+  }
+
+  if listing.stage is :confirmed and status.after_giving_up() is not none {
+    <button class="small" aria-label={@label} on.click={await give_up()}>{@verb}</button>
+  }
+}
+
+pub view AddPlaceButton(listing: Listing) {
+  live decision = calls.deciding_on(listing.overview.places)
+
+  fn add_place() {
+    detail = "It goes straight to the next person waiting, and can't be taken away again."
+    if await dialog.confirm("Add a place to {listing.title}?", detail, accept: "Add it") {
+      await Server.places.add_one(listing.id, @decision.seen)
+    }
+  }
+
+  if listing.stage is :confirmed and not listing.overview.waiting.is_empty() {
+    <button on.click={await add_place()}>"Add a place"</button>
+  }
+}

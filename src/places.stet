@@ -1,0 +1,49 @@
+// How places move once a list is confirmed.
+import calls { Seen }
+import server/backend { Tx, User }
+import ../share/status { Status }
+import ./access
+import ./allocation { Allocation }
+import ./roles { Supervisor }
+import ./state { State }
+
+// Gives back someone's place, or takes them off the waiting list. `seen` keeps a person who only
+// meant to stop waiting from giving back a place that has just reached them.
+export mutation give_up(
+  user: User,
+  edit db: State,
+  edit tx: Tx,
+  id: Text,
+  person_id: Text,
+  seen: Seen<Status>,
+) {
+  access.check_may_act_for(user, person_id)
+  list = movable_list(db, id, tx.now)
+  index = list.index_of(person_id) else fail calls.invalid("There's no request to give up.")
+  changed = list.without(index) else fail calls.invalid("That has already been given up.")
+  seen.check_unchanged(
+    list.entries[index].status,
+    "A place has just come free. Look again before you give it up.",
+  )
+  db.set_allocation(id, changed)
+}
+
+// `seen` is the number of places, so two supervisors with the same idea add only one.
+export mutation add_one(_: Supervisor, edit db: State, edit tx: Tx, id: Text, seen: Seen<Size>) {
+  list = movable_list(db, id, tx.now)
+  seen.check_unchanged(list.places, "Someone has just added a place.")
+  changed = list.with_another_place() else fail calls.invalid("Nobody is waiting for a place.")
+  db.set_allocation(id, changed)
+}
+
+// If a place could be given back later, someone could take the holiday and keep their priority.
+fn movable_list(db: State, id: Str, now: Moment) -> Allocation {
+  period = db.period(id)
+  list =
+    db.allocation(id) else fail calls.invalid("{db.title_of(period)} hasn't been confirmed yet.")
+  if now >= period.starts {
+    fail calls.invalid("{db.title_of(period)} has begun, so its places can't change.")
+  }
+
+  list
+}

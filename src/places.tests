@@ -1,0 +1,134 @@
+import calls { ExportCall }
+import tasks
+import test_tabs { css }
+import server/scenarios { TestClient, wait }
+import ./account { first_supervisor }
+import ./lists { confirm_list, list_of, summary, wait_for_closing }
+import ./main { play }
+import ./people { id_of, invited }
+import ./planning { list_period }
+import ./requests { ask_for }
+
+with scenarios, test_tabs
+
+pub data Carnival {
+  id: Text,
+  next_id: Text,
+  sue: TestClient,
+  ann: TestClient,
+  bo: TestClient,
+  cy: TestClient,
+  di: TestClient,
+}
+
+// Ann and Bo have the two places from March 4, and Cy and Di are waiting. All four have also asked
+// for next year's.
+pub fn confirmed_carnival() -> Carnival {
+  (sue, ann, bo, cy, di) =
+    (first_supervisor(), invited("Ann"), invited("Bo"), invited("Cy"), invited("Di"))
+  id = list_period(sue, "Carnival", "2027-03-04", places: 2)
+  next_id = list_period(sue, "Carnival", "2028-03-04")
+  for period_id in [id, next_id] { ask_for(period_id, [ann, bo, cy, di]) }
+  wait_for_closing()
+  confirm_list(sue, id)
+  Carnival { id, next_id, sue, ann, bo, cy, di }
+}
+
+pub fn giving_up(id: Str, person: TestClient, status: Status = :granted) -> ExportCall<()> {
+  Server.places.give_up(id, id_of(person), Seen.of(status))
+}
+
+test "returned leave goes to the next person ranked, who sees it arrive" {
+  play(() => {
+    Carnival { id, sue, ann, cy, di, .. } = confirmed_carnival()
+    (anns, cys, dis) =
+      (ann.open_tab("/"), cy.open_tab("/periods/{id}"), di.open_tab("/periods/{id}"))
+    anns.click("Give back: Carnival 2027")
+    anns.set_network(each(:ok, :lost_reply(1)))
+    anns.click("Give it back")
+    wait(45s)
+    expect summary(sue, id) == "Ann returned, Bo granted, Cy promoted, Di waiting"
+    expect anns.is_visible("You gave it back") and not anns.is_visible("Give back: Carnival 2027")
+    expect cys.is_visible("A place came free, and it's yours")
+    expect dis.is_visible("You're 1st on the waiting list")
+    expect dis.texts(css(".away .name")) == ["Bo", "Cy"]
+      and dis.texts(css(".seat")) == ["2", "3", "You"]
+  })
+}
+
+test "next year, only someone who never had a place to use is owed a turn" {
+  play(() => {
+    Carnival { id, next_id, sue, ann, cy, .. } = confirmed_carnival()
+    cy.send(giving_up(id, cy, :waiting))
+    ann.send(giving_up(id, ann))
+    expect summary(sue, id) == "Ann returned, Bo granted, Cy stood_down, Di promoted"
+    expect list_of(sue, next_id).lines.map(it => "{it.name} {it.refused_in.size}")
+      == ["Cy 1", "Ann 0", "Bo 0", "Di 0"]
+  })
+}
+
+test "two places that are returned at once go to two people" {
+  play(() => {
+    Carnival { id, sue, ann, bo, .. } = confirmed_carnival()
+    (people, returns) = ([copy ann, copy bo], [giving_up(id, ann), giving_up(id, bo)])
+    _ = simulate(only: [], () => tasks.map_index(2, i => people[i].post_call(returns[i])))
+    expect summary(sue, id) == "Ann returned, Bo returned, Cy promoted, Di promoted"
+  })
+}
+
+test "a place is passed on once, even if the server crashes or its disk fails" {
+  set_time_limit(2m)
+  play(() => {
+    Carnival { id, sue, ann, .. } = confirmed_carnival()
+    (same_call, returning) = (ann.with_header("idempotency-key", "k1"), giving_up(id, ann))
+    _ = simulate(() => same_call.post_call(returning))
+    same_call.send(returning)
+    expect ann.send(returning) fails e and e.message == "That has already been given up."
+    expect summary(sue, id) == "Ann returned, Bo granted, Cy promoted, Di waiting"
+  })
+}
+
+test "a screen that's behind can't lose someone a place that they haven't seen" {
+  play(() => {
+    Carnival { id, sue, ann, bo, cy, .. } = confirmed_carnival()
+    expect bo.send(Server.requests.withdraw(id)) fails e
+      and e.message.contains("has been confirmed")
+    ann.send(giving_up(id, ann))
+    expect cy.send(giving_up(id, cy, :waiting)) fails e and e.message.contains("just come free")
+    expect summary(sue, id) == "Ann returned, Bo granted, Cy promoted, Di waiting"
+  })
+}
+
+test "a supervisor can give back a place for someone and add another, and staff can't" {
+  play(() => {
+    Carnival { id, sue, ann, cy, .. } = confirmed_carnival()
+    expect cy.send(giving_up(id, ann)) fails e and e.kind is :forbidden
+    expect cy.send(Server.places.add_one(id, Seen.of(2))) fails e and e.kind is :forbidden
+
+    office = sue.open_tab("/periods/{id}")
+    office.click("Add a place")
+    office.click("Add it")
+    expect sue.send(Server.places.add_one(id, Seen.of(2))) fails e
+      and e.message.contains("just added")
+    office.click("Give back for Ann")
+    office.click("Give it back")
+    expect office.texts(css("tbody .status"))
+      == ["Gave it back", "Granted", "Granted later", "Granted later"]
+    expect office.is_visible("4 asked for 3 places") and not office.is_visible("Add a place")
+    expect sue.send(Server.places.add_one(id, Seen.of(3))) fails e
+      and e.message.contains("Nobody is waiting")
+  })
+}
+
+test "places only move between the confirmation and the first day" {
+  play(() => {
+    Carnival { id, next_id, sue, ann, di, .. } = confirmed_carnival()
+    expect ann.send(giving_up(next_id, ann)) fails e and e.message.contains("hasn't been confirmed")
+    wait(36h)
+    expect not ann.open_tab("/").is_visible("Give back: Carnival 2027")
+    expect di.open_tab("/").is_visible("You missed out")
+    expect ann.send(giving_up(id, ann)) fails e and e.message.contains("has begun")
+    expect sue.send(Server.places.add_one(id, Seen.of(2))) fails e
+      and e.message.contains("has begun")
+  })
+}
