@@ -1,10 +1,11 @@
-// How a supervisor lists periods.
+// How a supervisor lists, changes and cancels periods.
+import calls { Edit, Seen }
 import server/backend { Tx }
 import ../share/plan { HolidayName, Plan }
 import ./holidays
 import ./roles { Supervisor }
 import ./scheduling
-import ./state { State }
+import ./state { Period, State }
 
 // `zone_name` is the time zone of the supervisor's device. Returns the new period's id.
 export mutation add(
@@ -21,4 +22,37 @@ export mutation add(
   scheduling.check_fits(db, id, period)
   db.periods.insert(id, period)
   id
+}
+
+// The requests stay. Moving the closing time into the future opens a closed period again.
+export mutation update(
+  _: Supervisor,
+  edit db: State,
+  edit tx: Tx,
+  id: Text,
+  change: Edit<Plan>,
+) -> Plan {
+  saved = unconfirmed_period(db, id)
+  period = scheduling.period_for(saved.holiday_id, change.over(saved.plan), saved.zone_name)
+  if period.closes != saved.closes { scheduling.check_can_be_asked_for(period, tx.now) }
+  scheduling.check_fits(db, id, period)
+  db.periods.put(id, period)
+  period.plan
+}
+
+// Nobody is refused by a cancellation, so it earns nobody priority.
+export mutation cancel(_: Supervisor, edit db: State, id: Text, seen: Seen<Plan>) {
+  seen.check_unchanged(unconfirmed_period(db, id).plan)
+  db.remove_period(id)
+}
+
+fn unconfirmed_period(db: State, id: Str) -> Period {
+  period = db.period(id)
+  if db.is_confirmed(id) {
+    fail calls.invalid(
+      "{db.title_of(period)} has been confirmed, so it can't be changed or canceled."
+    )
+  }
+
+  period
 }

@@ -1,8 +1,11 @@
+import test_tabs { css }
 import time
 import server/scenarios { TestClient }
 import ./account { first_supervisor }
+import ./lists { confirm_list, list_of, summary, wait_for_closing }
 import ./main { play }
 import ./people { invited }
+import ./requests { ask_for }
 
 with scenarios
 
@@ -68,5 +71,71 @@ test "a holiday is known by its name, and can't be listed twice for one day" {
 test "staff can't list a period" {
   play(() => {
     expect list_period(invited("Ann"), "Christmas", "2027-12-24") fails e and e.kind is :forbidden
+  })
+}
+
+test "a supervisor opens requests again with more places, and the requests stay" with test_tabs {
+  play(() => {
+    sue = first_supervisor()
+    id = list_period(sue, "Christmas", "2027-12-24")
+    ask_for(id, [invited("Ann")])
+    wait_for_closing()
+    tab = sue.open_tab("/periods/{id}")
+    tab.click("Edit")
+    tab.type("How many may be away", "2")
+    tab.type("Closing date", "2027-03-01")
+    tab.click("Save")
+    expect tab.is_visible("That time has passed, so nobody could ask.")
+    tab.type("Closing date", "2027-04-01")
+    tab.click("Save")
+    ask_for(id, [invited("Bo")])
+    expect summary(sue, id) == "Ann granted, Bo granted"
+  })
+}
+
+test "a changed plan stops whatever was decided from the old one" {
+  play(() => {
+    (sue, ann, plan) = (first_supervisor(), invited("Ann"), plan_from("2027-12-24"))
+    (id, moved) = (list_period(sue, "Christmas", "2027-12-24"), plan_from("2027-12-27"))
+    _ = sue.send(Server.planning.update(id, Edit.of(plan, moved)))
+    expect ann.send(Server.requests.ask(id, Seen.of(plan))) fails e
+      and e.code == "changed_elsewhere"
+    expect sue.send(Server.planning.cancel(id, Seen.of(plan))) fails e
+      and e.code == "changed_elsewhere"
+
+    wait_for_closing()
+    shown = list_of(sue, id)
+    _ = sue.send(Server.planning.update(id, Edit.of(moved, Plan { ..moved, places: 2 })))
+    expect sue.send(Server.lists.confirm(Seen.of(shown))) fails e and e.code == "changed_elsewhere"
+  })
+}
+
+test "a canceled period earns nobody priority" with test_tabs {
+  play(() => {
+    (sue, team) = (first_supervisor(), [invited("Ann"), invited("Bo")])
+    years = [2027, 2028].map(year => list_period(sue, "Christmas", "{year}-12-24"))
+    for id in years { ask_for(id, team) }
+    tab = sue.open_tab("/periods/{years[0]}")
+    tab.click("Cancel this holiday")
+    tab.click("Cancel it")
+    expect tab.texts(css("h3")) == ["Christmas 2028"]
+    expect summary(sue, years[1]) == "Ann granted, Bo waiting"
+    expect ask_for(years[0], team) fails e and e.message.contains("may have been canceled")
+  })
+}
+
+test "staff can't change or cancel a period, and nobody can once it's confirmed" {
+  play(() => {
+    (sue, ann, plan) = (first_supervisor(), invited("Ann"), plan_from("2027-12-24"))
+    id = list_period(sue, "Christmas", "2027-12-24")
+    changing = Server.planning.update(id, Edit.of(plan, plan_from("2027-12-27")))
+    canceling = Server.planning.cancel(id, Seen.of(plan))
+    expect ann.send(changing) fails e and e.kind is :forbidden
+    expect ann.send(canceling) fails e and e.kind is :forbidden
+
+    wait_for_closing()
+    confirm_list(sue, id)
+    expect sue.send(changing) fails e and e.message.contains("has been confirmed")
+    expect sue.send(canceling) fails e and e.message.contains("has been confirmed")
   })
 }

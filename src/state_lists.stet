@@ -23,6 +23,11 @@ pub fn State.set_requests(edit self, period_id: Str, take person_ids: List<Text>
   @requests.put(period_id, Private(team, Requests { person_ids }))
 }
 
+pub fn State.remove_period(edit self, period_id: Str) {
+  @periods.remove(period_id)
+  @requests.remove(period_id)
+}
+
 pub fn State.is_confirmed(self, period_id: Str) -> Bool { @allocations.has(period_id) }
 
 // This is none until the period's list is confirmed.

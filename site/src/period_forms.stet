@@ -1,4 +1,5 @@
 // The supervisor's forms for a period.
+import calls
 import editing { Draft }
 import locale
 import router
@@ -8,6 +9,7 @@ import widgets/combobox
 import widgets/dialog
 import ../../share/plan { Plan }
 import ../../src/holidays
+import ../../src/periods { Listing }
 import ../../src/planning
 import ./layout { Field, FormButtons }
 
@@ -28,6 +30,52 @@ pub view NewPeriodDialog(on.close) {
       <HolidayField/>
       <PlanFields plan={edit @draft} zone_name={@zone_name}/>
       <FormButtons save="Open requests" on.cancel={on.close()}/>
+    </form>
+  </dialog.Dialog>
+}
+
+pub view PeriodButtons(listing: Listing) {
+  live decision = calls.deciding_on(listing.plan)
+  var is_editing = false
+
+  fn cancel() {
+    detail = "Its requests will be dropped, and won't count as refusals."
+    if await dialog.confirm(
+      "Cancel {listing.title}?",
+      detail,
+      accept: "Cancel it",
+      decline: "Keep it",
+      is_destructive: true,
+    ) {
+      await Server.planning.cancel(listing.id, @decision.seen)
+      router.replace("/")
+    }
+  }
+
+  <div class="row">
+    <button on.click={@is_editing = true}>"Edit"</button>
+    <button class="ghost" on.click={await cancel()}>"Cancel this holiday"</button>
+  </div>
+  if @is_editing {
+    <EditPeriodDialog listing={listing} on.close={@is_editing = false}/>
+  }
+}
+
+view EditPeriodDialog(listing: Listing, on.close) {
+  var draft = Draft.of(listing.plan)
+
+  <dialog.Dialog class="roomy" aria-label="Edit {listing.title}" on.close={on.close()}>
+    <form
+      edits={edit @draft}
+      key={listing.id}
+      on.submit={
+        await Server.planning.update(listing.id, form)
+        on.close()
+      }
+    >
+      <h2>"Edit {listing.title}"</h2>
+      <PlanFields plan={edit @draft} zone_name={listing.zone_name}/>
+      <FormButtons save="Save" on.cancel={on.close()}/>
     </form>
   </dialog.Dialog>
 }

@@ -5,7 +5,8 @@ import locale
 import ../../src/account
 import ../../src/periods { Listing }
 import ./layout { Shell }
-import ./period_parts { DateLeaf, StageBadge, date_range }
+import ./period_forms { PeriodButtons }
+import ./period_parts { DateLeaf, StageBadge, date_range, is_confirmed }
 import ./position { PositionCard }
 import ./whole_list { WholeList }
 
@@ -22,6 +23,7 @@ view PeriodScreen(id: Text) at "/periods/{id}" in Shell {
         <p class="row">{date_range(@listing.plan)} <StageBadge listing={@listing}/></p>
       </hgroup>
     </div>
+    if @me.is_supervisor and not is_confirmed(@listing) { <PeriodButtons listing={@listing}/> }
   </header>
   if not @listing.plan.note.is_blank() {
     <p class="alert note"><Icon name={icons.info}/><span>{@listing.plan.note}</span></p>
