@@ -26,7 +26,7 @@
 .sign-in-again::backdrop { background: var(--background) }
 
 /* Forms */
-dialog.roomy { width: 34rem }
+dialog.roomy { width: 34rem; text-align: start; white-space: normal }
 .fields { display: grid; grid-template-columns: repeat(auto-fit, minmax(9rem, 1fr)); gap: 1rem }
 .hinted { display: grid; gap: 0.375rem }
 

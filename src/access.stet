@@ -5,7 +5,7 @@ import ../share/status { Status }
 import ./allocation { Allocation, Entry }
 import ./reasons { Reasons }
 import ./roles { Supervisor }
-import ./state { State }
+import ./state { CopiedResult, State }
 
 pub fn check_may_act_for(user: User, person_id: Str) {
   claim succeeds == (person_id == user.id or user.role >= roles.Role.supervisor.rank())
@@ -64,6 +64,10 @@ fn position(db: State, list: Allocation, index: Size) -> Position {
 // Only the server library can make a Supervisor, so a query for staff can't call this.
 pub fn whole_list(db: State, _: Supervisor, period_id: Str) -> Allocation {
   current_list(db, period_id)
+}
+
+pub fn copied_result(db: State, _: Supervisor, holiday_id: Str, year: Int) -> CopiedResult {
+  db.copied_result(holiday_id, year) else fail calls.not_found("That year has been removed.")
 }
 
 // The confirmed list, or else the one that's proposed.

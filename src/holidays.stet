@@ -13,7 +13,7 @@ export query list(_: Supervisor, db: State) -> List<Holiday> { in_use(db) }
 // These are in the order of the calendar. One whose periods were all canceled is left out.
 pub fn in_use(db: State) -> List<Holiday> {
   periods = db.periods.all().values().sorted_by(period => period.plan.first_day.day_of_year())
-  ids = Set.of(periods.map(period => period.holiday_id))
+  ids = Set.of(periods.map(period => period.holiday_id) + db.copied_years().map(it => it.0))
   ids.map(id => Holiday { id, name: db.holiday_name(id) })
 }
 

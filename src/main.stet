@@ -23,6 +23,7 @@ import ./state { database }
 // Only these can read who asked and who was refused. Those in access.stet decide what a caller may
 // see, and the rest make or check a change, and return nothing.
 claim never uses private_rows.read_as except [
+  access.copied_result,
   access.overview,
   access.whole_list,
   lists.confirm,

@@ -44,6 +44,11 @@ pub fn check_can_be_asked_for(period: Period, now: Moment) {
 // its periods have to be decided in order, since each one's result ranks the next.
 pub fn check_fits(db: State, id: Str, period: Period) {
   name = db.holiday_name(period.holiday_id)
+  year = period.plan.first_day.year
+  if db.is_copied(period.holiday_id, year) {
+    fail calls.invalid("{name} {year} has been copied in as an earlier year.", field: "first_day")
+  }
+
   for row in db.periods.all() {
     other = row.value()
     if row.key() == id or other.holiday_id != period.holiday_id { continue }

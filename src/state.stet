@@ -4,6 +4,7 @@ part state_lists
 part state_rules
 
 import calls
+import time
 import unicode
 import server/members
 import server/private_rows { Private }
@@ -41,6 +42,9 @@ pub data Period {
 
 data Requests { person_ids: List<Text> }
 
+// What came of a holiday in a year before the team used this book.
+pub data CopiedResult { granted_ids: List<Text>, refused_ids: List<Text> }
+
 pub type State {
   // By user id. Show these to others, and not email addresses.
   pub names: store.Table<Text, UserName> = store.Table(),
@@ -50,6 +54,9 @@ pub type State {
   // Who asked for each period and what came of it, by the period's id.
   requests: store.Table<Text, Private<Requests>> = store.Table(),
   allocations: store.Table<Text, Private<Allocation>> = store.Table(),
+
+  // By the holiday's id and the year.
+  copied: store.Table<(Text, Int), Private<CopiedResult>> = store.Table(),
 }
 
 pub State is store.Tables

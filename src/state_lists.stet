@@ -41,6 +41,22 @@ pub fn State.set_allocation(edit self, period_id: Str, take list: Allocation) {
   @allocations.put(period_id, Private(team, list))
 }
 
+pub fn State.copied_years(self) -> List<(Text, Int)> { @copied.all().keys() }
+
+pub fn State.is_copied(self, holiday_id: Str, year: Int) -> Bool { @copied.has((holiday_id, year)) }
+
+pub fn State.copied_result(self, holiday_id: Str, year: Int) -> CopiedResult? {
+  opened(try @copied.get((holiday_id, year)))
+}
+
+pub fn State.set_copied_result(edit self, holiday_id: Str, year: Int, take copied: CopiedResult) {
+  @copied.put((holiday_id, year), Private(team, copied))
+}
+
+pub fn State.remove_copied_result(edit self, holiday_id: Str, year: Int) {
+  @copied.remove((holiday_id, year))
+}
+
 // The list that confirming a period would give now.
 pub fn State.proposal(self, period_id: Str, period: Period) -> Allocation {
   year = period.plan.first_day.year
@@ -62,5 +78,23 @@ pub fn State.history(self) -> History {
     }
   }
 
+  for (holiday_id, year) in @copied_years() {
+    @add_copied_outcomes(edit everyone, holiday_id, year)
+  }
+
   everyone
+}
+
+fn State.add_copied_outcomes(self, edit everyone: History, holiday_id: Str, year: Int) {
+  copied = @copied_result(holiday_id, year) else return
+
+  // Any day will do, since a holiday has no period in a year that was copied in.
+  first_day = time.Date.of(year, 1, 1) else panic("the year was checked when it was copied in")
+  for id in copied.granted_ids {
+    everyone.get_or_insert(id, []).push(Outcome { holiday_id, first_day, status: :granted })
+  }
+
+  for id in copied.refused_ids {
+    everyone.get_or_insert(id, []).push(Outcome { holiday_id, first_day, status: :waiting })
+  }
 }

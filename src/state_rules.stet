@@ -9,7 +9,7 @@ pub State is saved_state.Stored {
 
   fn rules(before: State, after: State, edit tx: saved_state.Tx) {
     // A new table won't compile until it's listed here.
-    State { names, holidays, periods, requests, allocations } = after
+    State { names, holidays, periods, requests, allocations, copied } = after
     is_supervisor = roles.is_supervisor(tx.role)
 
     only_own_name = names.all_changes(before.names, (id, _, _) => id == tx.user_id)
@@ -17,6 +17,7 @@ pub State is saved_state.Stored {
 
     is_book_unchanged = holidays.all_changes(before.holidays, (_, _, _) => false)
       and periods.all_changes(before.periods, (_, _, _) => false)
+      and copied.all_changes(before.copied, (_, _, _) => false)
     kept_book = tx.keeps_rule(
       "only a supervisor can change what's listed",
       is_supervisor or is_book_unchanged,

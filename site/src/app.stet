@@ -4,6 +4,7 @@ import calls { CallError }
 import site
 import ./layout { Porch }
 import ./account_screen
+import ./earlier_years_screen
 import ./home_screen
 import ./people_screen
 import ./period_screen

@@ -1,0 +1,138 @@
+// Where a supervisor copies in the results from before the team used this book.
+import calls { Seen }
+import icons { Icon }
+import text_search
+import extra/data_table
+import widgets/combobox
+import widgets/dialog
+import ../../src/earlier_years { Colleague, EarlierYear }
+import ../../src/people
+import ./layout { Field, FormButtons, Shell }
+import ./period_forms { HolidayField }
+
+view EarlierYearsScreen() at "/book/earlier-years" in Shell {
+  live years = await Server.earlier_years.list()
+  live columns = [
+    data_table.column("holiday", "Holiday"),
+    data_table.column("year", "Year"),
+    data_table.column("had", "Had it", cell_class: "wrap", has_data: false),
+    data_table.column("missed", "Refused", cell_class: "wrap", has_data: false),
+    data_table.actions_column("Actions", width: 170),
+  ]
+  live table =
+    data_table.table(@years, it => "{it.holiday_id} {it.year}", @columns, default_sort: "-year")
+  var is_adding = false
+
+  <title>"Earlier years · Whose Turn"</title>
+  <header>
+    <hgroup>
+      <h1>"Earlier years"</h1>
+      <p>
+        "Copy in results from before you used this book. They count like any others, and each person sees their own."
+      </p>
+    </hgroup>
+    <button class="primary" on.click={@is_adding = true}>
+      <Icon name={icons.plus}/>"Copy in a year"
+    </button>
+  </header>
+  <data_table.Table
+    table={@table}
+    label="Copied results"
+    empty="Nothing has been copied in."
+    cell={YearCell}
+  />
+  if @table.page_count > 1 { <data_table.Footer table={@table}/> }
+  if @is_adding { <AddDialog on.close={@is_adding = false}/> }
+}
+
+view YearCell(copied: EarlierYear, field: Text) {
+  match field {
+    "holiday" => "{copied.holiday}"
+    "year" => "{copied.year}"
+    "had" => "{names(copied.granted)}"
+    "missed" => "{names(copied.refused)}"
+    else => <YearButtons copied={copied}/>
+  }
+}
+
+fn names(colleagues: [Colleague]) -> Text {
+  if colleagues.is_empty() { "Nobody" } else { colleagues.map(it => it.name).join(", ") }
+}
+
+view YearButtons(copied: EarlierYear) {
+  live decision = calls.deciding_on(copied)
+  live title = "{copied.holiday} {copied.year}"
+  var correcting: EarlierYear? = none  // This is the year as it was when the form opened.
+
+  fn remove() {
+    detail = "It will stop counting for lists that aren't confirmed yet."
+    if await dialog.confirm("Remove {@title}?", detail, accept: "Remove it", is_destructive: true) {
+      await Server.earlier_years.remove(@decision.seen)
+    }
+  }
+
+  <button class="ghost small" aria-label="Correct {@title}" on.click={@correcting = copied}>
+    "Correct"
+  </button>
+  <button class="ghost small" aria-label="Remove {@title}" on.click={await remove()}>
+    "Remove"
+  </button>
+  if @correcting is some(original) {
+    <CorrectDialog original={original} on.close={@correcting = none}/>
+  }
+}
+
+view AddDialog(on.close) {
+  <dialog.Dialog class="roomy" aria-label="Earlier year" on.close={on.close()}>
+    <form
+      on.submit={
+        await Server.earlier_years.add(form)
+        on.close()
+      }
+    >
+      <h2>"Copy in a year"</h2>
+      <HolidayField/>
+      <Field label="Year it began in" name="year" inputmode="numeric" required/>
+      <PeopleField label="Who had it" name="granted"/>
+      <PeopleField label="Who asked and was refused" name="refused"/>
+      <FormButtons save="Save" on.cancel={on.close()}/>
+    </form>
+  </dialog.Dialog>
+}
+
+view CorrectDialog(original: EarlierYear, on.close) {
+  <dialog.Dialog class="roomy" aria-label="Correction" on.close={on.close()}>
+    <form
+      on.submit={
+        await Server.earlier_years.correct(Seen.of(original), form)
+        on.close()
+      }
+    >
+      <h2>"{original.holiday} {original.year}"</h2>
+      <PeopleField label="Who had it" name="granted" initial={original.granted}/>
+      <PeopleField label="Who asked and was refused" name="refused" initial={original.refused}/>
+      <FormButtons save="Save" on.cancel={on.close()}/>
+    </form>
+  </dialog.Dialog>
+}
+
+view PeopleField(label: Str, name: HtmlName, initial: List<Colleague> = []) {
+  var chosen = initial.map(it => combobox.Option { value: it.id, label: it.name })
+  var search = ""
+  live everyone = Server.people.list()
+  live options = @everyone
+    ?.filter(it => text_search.contains(it.name, @search))
+    .map(it => combobox.Option { value: it.id, label: it.name })
+
+  <div class="hinted">
+    <label for={name}>{label}</label>
+    <combobox.MultiSelect
+      id={name}
+      name={name}
+      chosen={@chosen}
+      options={@options}
+      on.search={@search = value}
+      on.change={@chosen = value}
+    />
+  </div>
+}

@@ -1,0 +1,103 @@
+// Results from before the team used this book, which a supervisor copies in. Without them, whoever
+// missed out last year would start level with whoever didn't.
+import calls { Seen }
+import fields
+import time
+import server/backend { Tx }
+import ../share/plan { HolidayName }
+import ./access
+import ./holidays
+import ./roles { Supervisor }
+import ./state { CopiedResult, State }
+
+pub type Year = Int where 1900 <= it <= 9999, "Enter a year with four digits."
+
+pub data Colleague { id: Text, name: Text }
+
+pub data EarlierYear {
+  holiday_id: Text,
+  holiday: Text,
+  year: Int,
+  granted: List<Colleague>,
+  refused: List<Colleague>,
+}
+
+pub Colleague is fields.Fields
+pub EarlierYear is fields.Fields
+
+export query list(supervisor: Supervisor, db: State) -> List<EarlierYear> {
+  db.copied_years().map(((holiday_id, year)) => shown(db, supervisor, holiday_id, year))
+}
+
+export mutation add(
+  _: Supervisor,
+  edit db: State,
+  edit tx: Tx,
+  holiday: HolidayName,
+  year: Year,
+  granted: List<Text>,
+  refused: List<Text>,
+) {
+  if year > time.date(tx.now).year {
+    fail calls.invalid("That year hasn't come yet.", field: "year")
+  }
+
+  holiday_id = holidays.find_or_add(edit db, edit tx, holiday)
+  is_listed = db.periods.all().values().any(period => {
+    period.holiday_id == holiday_id and period.plan.first_day.year == year
+  })
+
+  if is_listed or db.is_copied(holiday_id, year) {
+    fail calls.invalid(
+      "{db.holiday_name(holiday_id)} {year} is already in the book.",
+      field: "year",
+    )
+  }
+
+  db.set_copied_result(holiday_id, year, checked_result(db, granted, refused))
+}
+
+export mutation correct(
+  supervisor: Supervisor,
+  edit db: State,
+  seen: Seen<EarlierYear>,
+  granted: List<Text>,
+  refused: List<Text>,
+) {
+  EarlierYear { holiday_id, year, .. } = seen.value
+  seen.check_unchanged(
+    shown(db, supervisor, holiday_id, year),
+    "Someone else has changed this year. Close this form, and open it again.",
+  )
+  db.set_copied_result(holiday_id, year, checked_result(db, granted, refused))
+}
+
+export mutation remove(supervisor: Supervisor, edit db: State, seen: Seen<EarlierYear>) {
+  EarlierYear { holiday_id, year, .. } = seen.value
+  seen.check_unchanged(shown(db, supervisor, holiday_id, year))
+  db.remove_copied_result(holiday_id, year)
+}
+
+fn checked_result(db: State, granted: List<Text>, refused: List<Text>) -> CopiedResult {
+  everyone = granted + refused
+  if everyone.is_empty() { fail calls.invalid("Choose at least one person.") }
+  for id in everyone {
+    if not db.names.has(id) { fail calls.invalid("One of those people isn't on the team.") }
+    if everyone.count(other => other == id) > 1 {
+      fail calls.invalid("{db.name_of(id)} is there twice.")
+    }
+  }
+
+  CopiedResult { granted_ids: granted, refused_ids: refused }
+}
+
+fn shown(db: State, supervisor: Supervisor, holiday_id: Str, year: Int) -> EarlierYear {
+  copied = access.copied_result(db, supervisor, holiday_id, year)
+  EarlierYear {
+    holiday_id,
+    holiday: db.holiday_name(holiday_id),
+    year,
+    granted: copied.granted_ids.map(id => Colleague { id, name: db.name_of(id) }),
+    refused: copied.refused_ids.map(id => Colleague { id, name: db.name_of(id) }),
+  }
+}

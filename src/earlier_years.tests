@@ -1,0 +1,95 @@
+import test_tabs { BrowserTab, css }
+import server/scenarios { TestClient }
+import ./account { first_supervisor }
+import ./lists { confirm_list, list_of, summary, wait_for_closing }
+import ./main { play }
+import ./people { id_of, invited }
+import ./planning { list_period }
+import ./requests { ask_for }
+
+with scenarios, test_tabs
+
+pub fn copy_in(
+  supervisor: TestClient,
+  holiday: HolidayName,
+  year: Year,
+  granted: [TestClient] = [],
+  refused: [TestClient] = [],
+) {
+  supervisor.send(
+    Server.earlier_years.add(
+      holiday,
+      year,
+      granted.map(it => id_of(it)),
+      refused.map(it => id_of(it)),
+    )
+  )
+}
+
+fn choose(tab: BrowserTab, label: Str, name: Str) {
+  tab.type(label, name)
+  tab.click(css("[role=option]", text: name))
+}
+
+test "a supervisor copies in a year, corrects it and removes it, and the ranking follows" {
+  play(() => {
+    sue = first_supervisor()
+    id = list_period(sue, "Christmas", "2027-12-24")
+    ask_for(id, ["Ann", "Bo", "Cy"].map(name => invited(name)))
+
+    tab = sue.open_tab("/book/earlier-years")
+    tab.click("Copy in a year")
+    tab.type(css("#holiday"), "christmas")
+    tab.type("Year it began in", "2026")
+    choose(tab, "Who had it", "Ann")
+    choose(tab, "Who asked and was refused", "Cy")
+    tab.click("Save")
+    expect tab.texts(css("td"))[..4] == ["Christmas", "2026", "Ann", "Cy"]
+    expect summary(sue, id) == "Cy granted, Ann waiting, Bo waiting"
+
+    tab.click("Correct Christmas 2026")
+    choose(tab, "Who asked and was refused", "Bo")
+    tab.click("Save")
+    expect summary(sue, id) == "Bo granted, Cy waiting, Ann waiting"
+
+    tab.click("Remove Christmas 2026")
+    tab.click("Remove it")
+    expect summary(sue, id) == "Ann granted, Bo waiting, Cy waiting"
+  })
+}
+
+test "no year or person counts twice, and staff can't give themselves a refusal" {
+  play(() => {
+    (sue, ann) = (first_supervisor(), invited("Ann"))
+    _ = list_period(sue, "Christmas", "2027-12-24")
+    copy_in(sue, "Easter", 2027, refused: [ann])
+    expect copy_in(sue, "Easter", 2027, [ann]) fails e
+      and e.message == "Easter 2027 is already in the book."
+    expect copy_in(sue, "Christmas", 2027, [ann]) fails e
+      and e.message.contains("already in the book")
+    expect list_period(sue, "Easter", "2027-03-26") fails e and e.message.contains("copied in")
+    expect copy_in(sue, "Easter", 2028, [ann]) fails e and e.message == "That year hasn't come yet."
+    expect copy_in(sue, "Easter", 2026, [ann], [ann]) fails e and e.message == "Ann is there twice."
+    expect copy_in(sue, "Easter", 2026) fails e and e.message == "Choose at least one person."
+    expect sue.send(Server.earlier_years.add("Easter", 2026, ["nobody"], [])) fails e
+      and e.message.contains("isn't on the team")
+    expect copy_in(ann, "Easter", 2026, refused: [ann]) fails e and e.kind is :forbidden
+  })
+}
+
+test "an earlier year stops a confirmation that didn't count it, and can't alter one that did" {
+  play(() => {
+    (sue, ann, bo) = (first_supervisor(), invited("Ann"), invited("Bo"))
+    id = list_period(sue, "Christmas", "2027-12-24")
+    ask_for(id, [ann, bo])
+    wait_for_closing()
+    stale = list_of(sue, id)
+    copy_in(sue, "New Year", 2027, granted: [ann])
+    expect sue.send(Server.lists.confirm(Seen.of(stale))) fails e and e.code == "changed_elsewhere"
+
+    confirm_list(sue, id)
+    sue.send(Server.earlier_years.remove(Seen.of(sue.send(Server.earlier_years.list())[0])))
+    expect summary(sue, id) == "Bo granted, Ann waiting"
+    expect list_of(sue, id).lines[1].granted == ["New Year"]
+  })
+}
