@@ -76,3 +76,12 @@ dialog.roomy { width: 34rem; text-align: start; white-space: normal }
 .seats .seat.mine { padding-inline: 0.7em; background: var(--primary); color: var(--primary-foreground) }
 .seats .seat.free { border: 1.5px dashed var(--success); background: none }
 .more { padding-inline: 0.4rem; font-size: 0.8rem }
+
+/* Records */
+.marks { display: grid; gap: 0.5rem; padding: 0; list-style: none }
+.marks li { display: grid; grid-template-columns: 3.5rem 1fr auto; align-items: center }
+.owed { display: inline-grid; place-items: center; min-width: 1.9rem; height: 1.9rem; border-radius: 0.5rem; font-weight: 600 }
+.owed-0 { color: var(--muted-foreground); font-weight: 400 }
+.owed-1 { background: color-mix(in oklab, var(--primary) 16%, transparent) }
+.owed-2 { background: color-mix(in oklab, var(--primary) 38%, transparent) }
+.owed-3 { background: var(--primary); color: var(--primary-foreground) }

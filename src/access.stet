@@ -3,6 +3,7 @@ import calls
 import server/backend { User }
 import ../share/status { Status }
 import ./allocation { Allocation, Entry }
+import ./history { History, Outcome }
 import ./reasons { Reasons }
 import ./roles { Supervisor }
 import ./state { CopiedResult, State }
@@ -61,10 +62,20 @@ fn position(db: State, list: Allocation, index: Size) -> Position {
   }
 }
 
-// Only the server library can make a Supervisor, so a query for staff can't call this.
+pub fn outcomes_of(db: State, user: User, person_id: Str) -> List<Outcome> {
+  claim if succeeds { person_id == user.id or roles.is_supervisor(user.role) }
+
+  check_may_act_for(user, person_id)
+  if not db.names.has(person_id) { fail calls.not_found() }
+  db.history().get(person_id) else []
+}
+
+// Only the server library can make a Supervisor, so a query for staff can't call these.
 pub fn whole_list(db: State, _: Supervisor, period_id: Str) -> Allocation {
   current_list(db, period_id)
 }
+
+pub fn whole_history(db: State, _: Supervisor) -> History { db.history() }
 
 pub fn copied_result(db: State, _: Supervisor, holiday_id: Str, year: Int) -> CopiedResult {
   db.copied_result(holiday_id, year) else fail calls.not_found("That year has been removed.")

@@ -3,7 +3,12 @@ import time
 import ../share/status { Status }
 
 // What came of one request. Someone who didn't ask has no outcome.
-pub data Outcome { holiday_id: Text, first_day: time.Date, status: Status }
+pub data Outcome {
+  holiday_id: Text,
+  first_day: time.Date,
+  status: Status,
+  period_id: Text? = none,  // This is none for a year that was copied in.
+}
 
 // Everyone's outcomes, by their id. They needn't be in any order.
 pub type History = Map<Text, List<Outcome>>

@@ -1,5 +1,5 @@
 // The holidays that come round each year.
-import calls
+import calls { Edit }
 import unicode
 import server/backend { Tx }
 import ../share/plan { HolidayName }
@@ -9,6 +9,22 @@ import ./state { State }
 pub data Holiday { key id: Text, name: HolidayName }
 
 export query list(_: Supervisor, db: State) -> List<Holiday> { in_use(db) }
+
+export mutation rename(
+  _: Supervisor,
+  edit db: State,
+  id: Text,
+  name: Edit<HolidayName>,
+) -> HolidayName {
+  saved = db.holidays.get(id) else fail calls.not_found()
+  renamed = named(name.over(saved.name))
+  if id_named(db, renamed.name) is some(other_id) and other_id != id {
+    fail calls.invalid("Another holiday has that name.")
+  }
+
+  db.holidays.put(id, renamed)
+  renamed.name
+}
 
 // These are in the order of the calendar. One whose periods were all canceled is left out.
 pub fn in_use(db: State) -> List<Holiday> {
@@ -27,7 +43,7 @@ pub fn find_or_add(edit db: State, edit tx: Tx, name: HolidayName) -> Text {
 }
 
 fn id_named(db: State, name: Str) -> Text? {
-  db.holidays.find(it => it.name, unicode.name_key(name))?.0
+  in_use(db).first_where(it => unicode.name_key(it.name) == unicode.name_key(name))?.id
 }
 
 fn named(typed: Str) -> state.Holiday {

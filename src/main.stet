@@ -24,7 +24,9 @@ import ./state { database }
 // see, and the rest make or check a change, and return nothing.
 claim never uses private_rows.read_as except [
   access.copied_result,
+  access.outcomes_of,
   access.overview,
+  access.whole_history,
   access.whole_list,
   lists.confirm,
   places.add_one,

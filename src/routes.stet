@@ -10,6 +10,7 @@ import ./earlier_years
 import ./holidays
 import ./places
 import ./planning
+import ./records
 import ./requests
 import ./reset
 import ./state { database }
@@ -31,6 +32,7 @@ pub fn add(edit router: backend.Router) {
   periods.add_routes(edit router)
   places.add_routes(edit router)
   planning.add_routes(edit router)
+  records.add_routes(edit router)
   requests.add_routes(edit router)
   reset.add_routes(edit router)
   backend.add_sign_out(edit router, database)

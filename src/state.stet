@@ -5,7 +5,6 @@ part state_rules
 
 import calls
 import time
-import unicode
 import server/members
 import server/private_rows { Private }
 import server/saved_state
@@ -21,14 +20,6 @@ pub type UserName = Text
 
 // Something that comes round again, such as Christmas. Refusals are remembered for each holiday.
 pub data Holiday { name: HolidayName }
-
-pub data HolidayIndexes { name: store.Index<Text> }
-
-pub HolidayIndexes is store.Indexes<Text, Holiday> {
-  fn add_keys(edit self, _id: Text, holiday: Holiday) {
-    @name.add_unique(unicode.name_key(holiday.name))
-  }
-}
 
 // One stretch of dates for a holiday. The three moments are the plan's dates in the period's zone.
 pub data Period {
@@ -48,7 +39,7 @@ pub data CopiedResult { granted_ids: List<Text>, refused_ids: List<Text> }
 pub type State {
   // By user id. Show these to others, and not email addresses.
   pub names: store.Table<Text, UserName> = store.Table(),
-  pub holidays: store.Table<Text, Holiday, store.InMemory, HolidayIndexes> = store.Table(),
+  pub holidays: store.Table<Text, Holiday> = store.Table(),
   pub periods: store.Table<Text, Period> = store.Table(),
 
   // Who asked for each period and what came of it, by the period's id.

@@ -74,6 +74,7 @@ pub fn State.history(self) -> History {
         holiday_id: period.holiday_id,
         first_day: period.plan.first_day,
         status: entry.status,
+        period_id: row.key(),
       })
     }
   }

@@ -4,10 +4,12 @@ import calls { CallError }
 import site
 import ./layout { Porch }
 import ./account_screen
+import ./book_screen
 import ./earlier_years_screen
 import ./home_screen
 import ./people_screen
 import ./period_screen
+import ./record_screens
 import ./reset_screens
 import ./sign_in { SignInForm }
 

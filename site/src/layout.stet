@@ -56,7 +56,13 @@ pub view Shell(children: view()) in Layout {
         <a href="/" aria-current={if @section == "periods" { "page" }}>
           <Icon name={icons.calendar_days}/>"Holidays"
         </a>
+        <a href="/record" aria-current={if @section == "record" { "page" }}>
+          <Icon name={icons.history}/>"My record"
+        </a>
         if @me.is_supervisor {
+          <a href="/book" aria-current={if @section == "book" { "page" }}>
+            <Icon name={icons.book_open}/>"The book"
+          </a>
           <a href="/people" aria-current={if @section == "people" { "page" }}>
             <Icon name={icons.users}/>"People"
           </a>

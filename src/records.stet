@@ -1,0 +1,59 @@
+// What the book remembers of each person.
+import fields
+import time
+import server/backend { Now, User }
+import ../share/status { Status }
+import ./access
+import ./history
+import ./history { Outcome }
+import ./holidays
+import ./holidays { Holiday }
+import ./roles { Supervisor }
+import ./state { State }
+
+// `period_id` is none for a year that was copied in.
+pub data Mark { year: Int, status: Status, period_id: Text? }
+pub data HolidayRecord { holiday: Holiday, refusals: Size, marks: List<Mark> }
+pub data Record { name: Text, holidays: List<HolidayRecord> }
+
+export query mine(user: User, db: State) -> Record { record_of(db, user, user.id) }
+
+export query of_person(user: User, db: State, id: Text) -> Record { record_of(db, user, id) }
+
+// The holidays that they're owed most come first.
+fn record_of(db: State, user: User, person_id: Str) -> Record {
+  outcomes = access.outcomes_of(db, user, person_id).sorted_by(outcome => outcome.first_day)
+  asked_for = holidays.in_use(db)
+    .map(it => holiday_record(it, outcomes))
+    .filter(it => not it.marks.is_empty())
+  Record { name: db.name_of(person_id), holidays: asked_for.sorted_by(it => -it.refusals) }
+}
+
+fn holiday_record(holiday: Holiday, outcomes: [Outcome]) -> HolidayRecord {
+  marks = outcomes
+    .filter(it => it.holiday_id == holiday.id)
+    .map(it => Mark { year: it.first_day.year, status: it.status, period_id: it.period_id })
+  HolidayRecord { holiday, refusals: history.refusals(outcomes, holiday.id).size, marks }
+}
+
+// `refusals` has a count for each of the book's `holidays`.
+pub data TeamRow { id: Text, name: Text, granted: Int, refusals: List<Int> }
+pub data TeamBook { year: Int, holidays: List<Holiday>, rows: List<TeamRow> }
+
+pub TeamRow is fields.Fields
+
+export query team(supervisor: Supervisor, db: State, now: Now) -> TeamBook {
+  (year, listed) = (time.date(now).year, holidays.in_use(db))
+  past = access.whole_history(db, supervisor)
+  rows = db.names.all().keys().map(id => {
+    outcomes = past.get(id) else []
+    TeamRow {
+      id,
+      name: db.name_of(id),
+      granted: history.grants(outcomes, year).size,
+      refusals: listed.map(holiday => Int(history.refusals(outcomes, holiday.id).size)),
+    }
+  })
+
+  TeamBook { year, holidays: listed, rows }
+}
