@@ -6,7 +6,7 @@ import ./allocation { Allocation, Entry }
 import ./history { History, Outcome }
 import ./reasons { Reasons }
 import ./roles { Supervisor }
-import ./state { CopiedResult, State }
+import ./state { CopiedResult, Event, State }
 
 pub fn check_may_act_for(user: User, person_id: Str) {
   claim succeeds == (person_id == user.id or user.role >= roles.Role.supervisor.rank())
@@ -68,6 +68,15 @@ pub fn outcomes_of(db: State, user: User, person_id: Str) -> List<Outcome> {
   check_may_act_for(user, person_id)
   if not db.names.has(person_id) { fail calls.not_found() }
   db.history().get(person_id) else []
+}
+
+// Staff are only told of what happened to the whole list, or to them.
+pub fn events(db: State, user: User, period_id: Str) -> List<Event> {
+  db.events_for(period_id).filter(event => match event.what {
+    :confirmed | :added_place => true
+    :got_place(id) | :gave_back(id) | :stopped_waiting(id) =>
+      id == user.id or roles.is_supervisor(user.role)
+  })
 }
 
 // Only the server library can make a Supervisor, so a query for staff can't call these.

@@ -44,6 +44,7 @@ export mutation confirm(
   )
 
   db.set_allocation(id, db.proposal(id, db.period(id)))
+  db.add_event(edit tx, id, :confirmed)
 }
 
 fn ranked_list(db: State, supervisor: Supervisor, id: Str) -> RankedList {

@@ -24,6 +24,7 @@ import ./state { database }
 // see, and the rest make or check a change, and return nothing.
 claim never uses private_rows.read_as except [
   access.copied_result,
+  access.events,
   access.outcomes_of,
   access.overview,
   access.whole_history,

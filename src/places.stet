@@ -25,7 +25,7 @@ export mutation give_up(
     list.entries[index].status,
     "A place has just come free. Look again before you give it up.",
   )
-  db.set_allocation(id, changed)
+  save_moves(edit db, edit tx, id, list, changed)
 }
 
 // `seen` is the number of places, so two supervisors with the same idea add only one.
@@ -33,7 +33,8 @@ export mutation add_one(_: Supervisor, edit db: State, edit tx: Tx, id: Text, se
   list = movable_list(db, id, tx.now)
   seen.check_unchanged(list.places, "Someone has just added a place.")
   changed = list.with_another_place() else fail calls.invalid("Nobody is waiting for a place.")
-  db.set_allocation(id, changed)
+  db.add_event(edit tx, id, :added_place)
+  save_moves(edit db, edit tx, id, list, changed)
 }
 
 // If a place could be given back later, someone could take the holiday and keep their priority.
@@ -46,4 +47,18 @@ fn movable_list(db: State, id: Str, now: Moment) -> Allocation {
   }
 
   list
+}
+
+// Saves a list, and records what has happened to each person whose status has changed.
+fn save_moves(edit db: State, edit tx: Tx, id: Str, before: Allocation, after: Allocation) {
+  db.set_allocation(id, after)
+  for index, entry in after.entries {
+    (person_id, was) = (entry.candidate.person_id, before.entries[index].status)
+    if entry.status == was { continue }
+    db.add_event(edit tx, id, match (was, entry.status) {
+      (_, :promoted) => :got_place(person_id)
+      (:waiting, _) => :stopped_waiting(person_id)
+      else => :gave_back(person_id)
+    })
+  }
 }

@@ -6,6 +6,7 @@ import ./account_mail
 import ./periods
 import ./lists
 import ./people
+import ./activity
 import ./earlier_years
 import ./holidays
 import ./places
@@ -25,6 +26,7 @@ pub fn config() -> http.Config {
 // A file's add_routes serves its queries and mutations.
 pub fn add(edit router: backend.Router) {
   account.add_routes(edit router)
+  activity.add_routes(edit router)
   earlier_years.add_routes(edit router)
   holidays.add_routes(edit router)
   lists.add_routes(edit router)

@@ -33,6 +33,16 @@ pub data Period {
 
 data Requests { person_ids: List<Text> }
 
+// A case that holds a Text has the id of the person whom it happened to.
+pub type EventKind =
+  | confirmed
+  | added_place
+  | got_place(Text)
+  | gave_back(Text)
+  | stopped_waiting(Text)
+
+pub data Event { at: Moment, by_id: Text, what: EventKind }
+
 // What came of a holiday in a year before the team used this book.
 pub data CopiedResult { granted_ids: List<Text>, refused_ids: List<Text> }
 
@@ -45,6 +55,9 @@ pub type State {
   // Who asked for each period and what came of it, by the period's id.
   requests: store.Table<Text, Private<Requests>> = store.Table(),
   allocations: store.Table<Text, Private<Allocation>> = store.Table(),
+
+  // By the period's id and the event's own.
+  events: store.Table<(Text, Text), Private<Event>> = store.Table(),
 
   // By the holiday's id and the year.
   copied: store.Table<(Text, Int), Private<CopiedResult>> = store.Table(),

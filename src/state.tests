@@ -121,3 +121,9 @@ test "staff can only give up their own place, and can't add one" {
   expect broken_rule(confirmed_book(), "bo", give_back_anns).contains("their own place")
   expect broken_rule(confirmed_book(), "bo", add_place).contains("can't add one")
 }
+
+test "what has happened to a list is never erased" {
+  var book = confirmed_book(), tx = saved_state.fake_tx("sue", Moment.epoch())
+  book.add_event(edit tx, "period", :confirmed)
+  expect broken_rule(book, "sue", db => db.events.clear()).contains("never erased")
+}

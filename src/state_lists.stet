@@ -41,6 +41,18 @@ pub fn State.set_allocation(edit self, period_id: Str, take list: Allocation) {
   @allocations.put(period_id, Private(team, list))
 }
 
+pub fn State.events_for(self, period_id: Str) -> List<Event> {
+  @events.all().under(period_id).values().filter_map(row => copy opened(row))
+}
+
+pub fn State.add_event(edit self, edit tx: saved_state.Tx, period_id: Str, what: EventKind) {
+  @events.insert((period_id, tx.new_id()), Private(team, Event {
+    at: tx.now,
+    by_id: tx.user_id,
+    what,
+  }))
+}
+
 pub fn State.copied_years(self) -> List<(Text, Int)> { @copied.all().keys() }
 
 pub fn State.is_copied(self, holiday_id: Str, year: Int) -> Bool { @copied.has((holiday_id, year)) }

@@ -9,7 +9,7 @@ pub State is saved_state.Stored {
 
   fn rules(before: State, after: State, edit tx: saved_state.Tx) {
     // A new table won't compile until it's listed here.
-    State { names, holidays, periods, requests, allocations, copied } = after
+    State { names, holidays, periods, requests, allocations, events, copied } = after
     is_supervisor = roles.is_supervisor(tx.role)
 
     only_own_name = names.all_changes(before.names, (id, _, _) => id == tx.user_id)
@@ -82,6 +82,9 @@ pub State is saved_state.Stored {
     })
 
     tx.guard_rule("staff can only give up their own place, and can't add one", is_own_place)
+
+    is_log_fixed = events.all_old_rows(before.events, _ => false)
+    tx.guard_rule("what has happened to a list is never erased", is_log_fixed)
   }
 }
 

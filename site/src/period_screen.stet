@@ -3,6 +3,7 @@ import avatar { Avatar }
 import icons { Icon }
 import locale
 import ../../src/account
+import ../../src/activity { Happening }
 import ../../src/periods { Listing }
 import ./layout { Shell }
 import ./period_forms { PeriodButtons }
@@ -13,6 +14,7 @@ import ./whole_list { WholeList }
 view PeriodScreen(id: Text) at "/periods/{id}" in Shell {
   live me = await Server.account.me()
   live listing = await Server.periods.one(id)
+  live happenings = await Server.activity.list(id)
 
   <title>"{@listing.title} · Whose Turn"</title>
   <header>
@@ -32,6 +34,20 @@ view PeriodScreen(id: Text) at "/periods/{id}" in Shell {
     <PositionCard listing={@listing}/><Facts listing={@listing}/>
   </div>
   if @me.is_supervisor { <WholeList listing={@listing}/> }
+  if not @happenings.is_empty() { <Activity happenings={@happenings}/> }
+}
+
+view Activity(happenings: List<Happening>) {
+  <section>
+    <h2>"What has happened"</h2>
+    <ul class="list activity">
+      for i, happening in happenings key i {
+        <li>
+          <p>{happening.text}</p><small class="muted">{locale.date_time(happening.at)}</small>
+        </li>
+      }
+    </ul>
+  </section>
 }
 
 view Facts(listing: Listing) {

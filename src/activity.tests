@@ -1,0 +1,30 @@
+import calls { Seen }
+import test_tabs { css }
+import server/scenarios
+import ./main { play }
+import ./places { Carnival, confirmed_carnival, giving_up }
+
+test "a supervisor sees all that has happened to a list, and staff see what concerns them"
+    with scenarios, test_tabs {
+  play(() => {
+    Carnival { id, sue, ann, cy, di, .. } = confirmed_carnival()
+    cy.send(giving_up(id, cy, :waiting))
+    sue.send(Server.places.add_one(id, Seen.of(2)))
+    sue.send(giving_up(id, ann))
+    di.send(giving_up(id, di, :promoted))
+
+    expect sue.open_tab("/periods/{id}").texts(css(".activity p")) == [
+      "Supervisor confirmed the list.",
+      "Cy left the waiting list.",
+      "Supervisor added a place.",
+      "A place went to Di.",
+      "Supervisor gave back Ann's place.",
+      "Di gave their place back.",
+    ]
+    expect ann.open_tab("/periods/{id}").texts(css(".activity p")) == [
+      "Supervisor confirmed the list.",
+      "Supervisor added a place.",
+      "Supervisor gave back Ann's place.",
+    ]
+  })
+}
