@@ -32,6 +32,7 @@ claim never uses private_rows.read_as except [
   lists.confirm,
   places.add_one,
   places.give_up,
+  places.release_all,
   requests.ask,
   requests.withdraw,
   state.State.rules,

@@ -8,6 +8,7 @@ import server/backend { After, Tx }
 import server/members
 import server/password_reset
 import ./account_mail
+import ./places
 import ./roles
 import ./roles { Role, Supervisor }
 import ./state { database, State, UserName }
@@ -82,8 +83,9 @@ export mutation set_role(
 }
 
 // For someone who has left. They're signed out and can't sign in, and their record stays.
-export mutation remove(supervisor: Supervisor, edit _db: State, edit tx: Tx, id: Text) {
+export mutation remove(supervisor: Supervisor, edit db: State, edit tx: Tx, id: Text) {
   members.disable(edit tx, id, members.as_staff(supervisor), database)
+  places.release_all(edit db, edit tx, id)
 }
 
 export mutation bring_back(supervisor: Supervisor, edit _db: State, edit tx: Tx, id: Text) {

@@ -37,6 +37,19 @@ export mutation add_one(_: Supervisor, edit db: State, edit tx: Tx, id: Text, se
   save_moves(edit db, edit tx, id, list, changed)
 }
 
+// Takes someone who has left off every list that can still change, so that no place is wasted.
+pub fn release_all(edit db: State, edit tx: Tx, person_id: Str) {
+  for (id, period) in db.periods.all().to_list() {
+    if db.allocation(id) is some(list) {
+      if tx.now >= period.starts { continue }
+      changed = list.without(list.index_of(person_id) else continue) else continue
+      save_moves(edit db, edit tx, id, list, changed)
+    } else {
+      db.remove_request(id, person_id)
+    }
+  }
+}
+
 // If a place could be given back later, someone could take the holiday and keep their priority.
 fn movable_list(db: State, id: Str, now: Moment) -> Allocation {
   period = db.period(id)

@@ -132,3 +132,16 @@ test "places only move between the confirmation and the first day" {
       and e.message.contains("has begun")
   })
 }
+
+test "someone who leaves is passed over, gives up their place, and drops out of open lists" {
+  play(() => {
+    Carnival { id, next_id, sue, ann, bo, cy, .. } = confirmed_carnival()
+    for leaver in [cy, ann] { sue.send(Server.people.remove(id_of(leaver))) }
+    expect summary(sue, next_id) == "Bo granted, Di waiting"
+
+    // Bo's holiday has begun, so it stays on their record.
+    wait(36h)
+    sue.send(Server.people.remove(id_of(bo)))
+    expect summary(sue, id) == "Ann returned, Bo granted, Cy stood_down, Di promoted"
+  })
+}

@@ -31,12 +31,12 @@ test "someone's record has each year that they asked, and what it's worth now" {
 
 test "the book has the refusals and grants of everyone who is still on the team" {
   play(() => {
-    Carnival { sue, bo, .. } = carnival_with_a_past()
-    sue.send(Server.people.remove(id_of(bo)))
+    sue = carnival_with_a_past().sue
+    sue.send(Server.people.remove(id_of(invited("Ed"))))
     tab = sue.open_tab("/book")
     expect tab.texts(css("th")) == ["Name", "Carnival", "Easter", "Granted in 2027"]
     expect tab.texts(css("td a, .figure")).chunks(4).map(row => row.join(" "))
-      == ["Ann 0 0 2", "Cy 3 0 1", "Di 1 1 0", "Supervisor 0 0 0"]
+      == ["Ann 0 0 2", "Bo 0 0 1", "Cy 3 0 1", "Di 1 1 0", "Supervisor 0 0 0"]
     tab.click(css("a", text: "Cy"))
     expect tab.texts(css("h1, .record .badge"))
       == ["Cy's record", "3 refusals to carry over", "Nothing to carry over"]

@@ -26,5 +26,5 @@ export mutation withdraw(edit db: State, edit tx: Tx, id: Text) {
     fail calls.invalid("{db.title_of(period)} has been confirmed. See where you stand first.")
   }
 
-  db.set_requests(id, db.requests_for(id).filter(person_id => person_id != tx.user_id))
+  db.remove_request(id, tx.user_id)
 }

@@ -23,6 +23,10 @@ pub fn State.set_requests(edit self, period_id: Str, take person_ids: List<Text>
   @requests.put(period_id, Private(team, Requests { person_ids }))
 }
 
+pub fn State.remove_request(edit self, period_id: Str, person_id: Str) {
+  @set_requests(period_id, @requests_for(period_id).filter(id => id != person_id))
+}
+
 pub fn State.remove_period(edit self, period_id: Str) {
   @periods.remove(period_id)
   @requests.remove(period_id)
