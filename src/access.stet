@@ -90,6 +90,12 @@ pub fn copied_result(db: State, _: Supervisor, holiday_id: Str, year: Int) -> Co
   db.copied_result(holiday_id, year) else fail calls.not_found("That year has been removed.")
 }
 
+// This is only for a mail to that same person, as a claim in main.stet says.
+pub fn status_to_mail(db: State, person_id: Str, period_id: Str) -> Status? {
+  list = try db.allocation(period_id)
+  list.entries[try list.index_of(person_id)].status
+}
+
 // The confirmed list, or else the one that's proposed.
 fn current_list(db: State, period_id: Str) -> Allocation {
   db.allocation(period_id) else db.proposal(period_id, db.period(period_id))

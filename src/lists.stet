@@ -5,6 +5,7 @@ import server/backend { Now, Tx }
 import ../share/plan { Plan }
 import ../share/status { Status }
 import ./access
+import ./notices
 import ./roles { Supervisor }
 import ./state { State }
 
@@ -45,6 +46,7 @@ export mutation confirm(
 
   db.set_allocation(id, db.proposal(id, db.period(id)))
   db.add_event(edit tx, id, :confirmed)
+  notices.tell(db, edit tx, db.requests_for(id), id, :decided)
 }
 
 fn ranked_list(db: State, supervisor: Supervisor, id: Str) -> RankedList {

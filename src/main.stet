@@ -14,6 +14,7 @@ import server/private_rows
 import server/saved_state
 import ./access
 import ./lists
+import ./notices
 import ./people
 import ./places
 import ./requests
@@ -27,6 +28,7 @@ claim never uses private_rows.read_as except [
   access.events,
   access.outcomes_of,
   access.overview,
+  access.status_to_mail,
   access.whole_history,
   access.whole_list,
   lists.confirm,
@@ -37,6 +39,8 @@ claim never uses private_rows.read_as except [
   requests.withdraw,
   state.State.rules,
 ]
+
+claim never uses access.status_to_mail except [notices.send_all]
 
 fn main() {
   system.private_file_modes()  // so that this machine's other users can't read what it saves

@@ -4,6 +4,7 @@ import server/backend { Tx, User }
 import ../share/status { Status }
 import ./access
 import ./allocation { Allocation }
+import ./notices
 import ./roles { Supervisor }
 import ./state { State }
 
@@ -68,6 +69,7 @@ fn save_moves(edit db: State, edit tx: Tx, id: Str, before: Allocation, after: A
   for index, entry in after.entries {
     (person_id, was) = (entry.candidate.person_id, before.entries[index].status)
     if entry.status == was { continue }
+    notices.tell(db, edit tx, [person_id], id, :decided)
     db.add_event(edit tx, id, match (was, entry.status) {
       (_, :promoted) => :got_place(person_id)
       (:waiting, _) => :stopped_waiting(person_id)

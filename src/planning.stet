@@ -3,6 +3,7 @@ import calls { Edit, Seen }
 import server/backend { Tx }
 import ../share/plan { HolidayName, Plan }
 import ./holidays
+import ./notices
 import ./roles { Supervisor }
 import ./scheduling
 import ./state { Period, State }
@@ -21,6 +22,7 @@ export mutation add(
   scheduling.check_can_be_asked_for(period, tx.now)
   scheduling.check_fits(db, id, period)
   db.periods.insert(id, period)
+  notices.tell_everyone(db, edit tx, id, :listed)
   id
 }
 
@@ -37,12 +39,17 @@ export mutation update(
   if period.closes != saved.closes { scheduling.check_can_be_asked_for(period, tx.now) }
   scheduling.check_fits(db, id, period)
   db.periods.put(id, period)
+  if (period.closes, period.starts, period.ends) != (saved.closes, saved.starts, saved.ends) {
+    notices.tell_everyone(db, edit tx, id, :rescheduled)
+  }
+
   period.plan
 }
 
 // Nobody is refused by a cancellation, so it earns nobody priority.
-export mutation cancel(_: Supervisor, edit db: State, id: Text, seen: Seen<Plan>) {
+export mutation cancel(_: Supervisor, edit db: State, edit tx: Tx, id: Text, seen: Seen<Plan>) {
   seen.check_unchanged(unconfirmed_period(db, id).plan)
+  notices.tell_everyone(db, edit tx, id, :canceled)
   db.remove_period(id)
 }
 

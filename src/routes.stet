@@ -5,6 +5,7 @@ import ./account
 import ./account_mail
 import ./periods
 import ./lists
+import ./notices
 import ./people
 import ./activity
 import ./earlier_years
@@ -39,6 +40,7 @@ pub fn add(edit router: backend.Router) {
   reset.add_routes(edit router)
   backend.add_sign_out(edit router, database)
   router.background(() => account_mail.send_links(database))
+  router.background(() => notices.send_all())
 }
 
 // Says who sent each request.

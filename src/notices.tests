@@ -1,0 +1,58 @@
+import calls { Edit, Seen }
+import server/scenarios { Checkpoint, checkpoint, last_as_reply, wait }
+import ./account { first_supervisor }
+import ./main { play }
+import ./people { id_of, invited }
+import ./places { Carnival, confirmed_carnival, giving_up }
+import ./planning { list_period, plan_from }
+
+with scenarios
+
+fn subjects(since: Checkpoint, name: Str) -> List<Text> {
+  wait(1m)
+  since.outgoing_calls("MAIL {name}@example.com")
+    .map(call => last_as_reply([call]).header("subject"))
+}
+
+test "the team hears of a new period, new dates and a cancellation, and a leaver doesn't" {
+  play(() => {
+    (sue, _, bo) = (first_supervisor(), invited("Ann"), invited("Bo"))
+    sue.send(Server.people.remove(id_of(bo)))
+    since = checkpoint()
+    id = list_period(sue, "Christmas", "2027-12-24")
+    wait(1m)
+    expect last_as_reply(since.outgoing_calls("MAIL ann@example.com")).body.lines() == [
+      "Christmas 2027 is from Friday, December 24, 2027 to Sunday, December 26, 2027.",
+      "The closing time is 12:00 on Tuesday, March 2, 2027 (UTC).",
+      "",
+      "https://app.example/periods/{id}",
+    ]
+
+    (roomier, moved) = (plan_from("2027-12-24", places: 2), plan_from("2027-12-27"))
+    _ = sue.send(Server.planning.update(id, Edit.of(plan_from("2027-12-24"), roomier)))
+    _ = sue.send(Server.planning.update(id, Edit.of(roomier, moved)))
+    wait(1m)
+    sue.send(Server.planning.cancel(id, Seen.of(moved)))
+    expect subjects(since, "ann") == [
+      "Christmas 2027: open for requests",
+      "Christmas 2027: the dates have changed",
+      "Christmas 2027: canceled",
+    ]
+    expect subjects(since, "bo").is_empty() and subjects(since, "admin").is_empty()
+  })
+}
+
+test "each person is mailed their own result, and again if a place reaches them" {
+  play(() => {
+    start = checkpoint()
+    Carnival { id, sue, ann, .. } = confirmed_carnival()
+    expect subjects(start, "bo").last() == "Carnival 2027: it's yours"
+    expect subjects(start, "cy").last() == "Carnival 2027: you're on the waiting list"
+
+    since = checkpoint()
+    sue.send(giving_up(id, ann))
+    expect subjects(since, "ann") == ["Carnival 2027: your place has been given back"]
+    expect subjects(since, "cy") == ["Carnival 2027: a place came free, and it's yours"]
+    expect subjects(since, "di").is_empty()
+  })
+}
