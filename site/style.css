@@ -4,13 +4,18 @@
 
 :root {
   --font-heading: "Iowan Old Style", "Palatino Linotype", Charter, Georgia, serif;
+  --font-size: 0.9375rem;
   --radius: 0.75rem;
 }
 
 /* The frame */
-.shell > main { max-width: 70rem }
+main > section { padding-top: 0; border-top: 0 }
+main h1 { font-size: 2rem }
+main h2 { font: 700 1.3rem var(--font-heading) }
 .wordmark { font: 700 1.25rem var(--font-heading); color: var(--primary-text) }
 .account, .person { display: inline-flex; align-items: center; gap: 0.5rem }
+.person .avatar { width: 1.75rem; height: 1.75rem; font-size: 0.7rem }
+.card.stack > header { margin-bottom: 0 }
 .account { color: inherit; text-decoration: none }
 .columns { align-items: start }
 
@@ -29,18 +34,24 @@
 dialog.roomy { width: 34rem; text-align: start; white-space: normal }
 .fields { display: grid; grid-template-columns: repeat(auto-fit, minmax(9rem, 1fr)); gap: 1rem }
 .hinted { display: grid; gap: 0.375rem }
+.hinted > small { margin: 0 }
 
 /* Periods */
-.cards { display: grid; grid-template-columns: repeat(auto-fill, minmax(min(19rem, 100%), 1fr)); gap: 1rem }
-.period { position: relative; display: flex; flex-direction: column; gap: 1rem }
+.periods { display: grid; gap: 0.625rem }
+.period { position: relative; display: grid; grid-template-columns: 1.2fr 1.1fr 1fr 7rem; align-items: center; gap: 1rem; padding-block: 1rem }
+.period > *, .standing > *, .dates { margin: 0 }
 .period:hover { border-color: var(--primary) }
-.period h3 { font: 700 1.2rem/1.25 var(--font-heading) }
+.period h3 { font: 700 1.2rem/1.4 var(--font-heading) }
 .period h3 a { color: inherit; text-decoration: none }
 .period h3 a::after { content: ""; position: absolute; inset: 0 }
-.period footer { display: flex; flex-wrap: wrap; align-items: center; justify-content: space-between; gap: 0.5rem; min-height: 2rem; margin-top: auto }
-.period button { position: relative }
+.period :is(button, .button) { position: relative; justify-self: end }
+.standing { display: grid; justify-items: start; gap: 0.375rem }
+@media (width < 56rem) {
+  .period { grid-template-columns: 1fr auto }
+  .period > :is(.titled, .queue) { grid-column: 1 / -1 }
+}
 .titled { display: flex; align-items: center; gap: 1rem; overflow-wrap: anywhere }
-.note { white-space: pre-line; overflow-wrap: anywhere }
+.note { max-width: none; white-space: pre-line; overflow-wrap: anywhere }
 .facts h3 { margin-bottom: 0.375rem; font: 600 0.75rem var(--font-sans); letter-spacing: 0.05em; text-transform: uppercase; color: var(--muted-foreground) }
 .facts ol { padding-inline-start: 1.25rem }
 
@@ -52,19 +63,32 @@ dialog.roomy { width: 34rem; text-align: start; white-space: normal }
 .quarter-3 { --leaf: #a85a12 }
 .quarter-4 { --leaf: #9a3457 }
 
+/* The year at a glance */
+.year { display: grid; gap: 0.5rem }
+.year > small { --gap: 1rem; margin: 0 }
+.year ol { display: flex; padding: 0; overflow-x: auto; border: 1px solid var(--border); border-radius: var(--radius); background: var(--card); list-style: none }
+.year li { display: flex; flex: 1 0 3rem; flex-direction: column; gap: 0.25rem; margin: 0; padding: 0.5rem; text-align: center }
+.year li + li { border-inline-start: 1px solid var(--border) }
+.year li:has(.pin) { flex-basis: 7rem }
+.pin { padding: 0.2rem 0.4rem; border: 1.5px solid transparent; border-radius: 0.4rem; background: var(--muted); color: inherit; font-size: 0.8rem; line-height: 1.2; text-decoration: none; overflow-wrap: anywhere }
+.pin-mine { background: var(--primary); color: var(--primary-foreground) }
+.pin-asked { border: 1.5px dashed var(--primary-text); background: none; color: var(--primary-text) }
+i.pin { display: inline-block; margin-inline-end: 0.375rem; padding: 0.3rem; border-radius: 0.2rem; vertical-align: -1px }
+
 /* The whole list */
-.rank { min-width: 1.5rem; font-variant-numeric: tabular-nums }
-.whole-list tr:has(.status.success) { --row-background: color-mix(in oklab, var(--success) 7%, var(--background)) }
+.whole-list { margin-bottom: 2rem }
+.rank { display: grid; place-items: center; min-width: 1.75rem; height: 1.75rem; border-radius: 0.5rem }
+.whole-list tr:has(.status.success) .rank { background: color-mix(in oklab, var(--success) 22%, transparent) }
 
 /* Someone's own position */
 .position { --gap: 1.25rem }
 .position h2 { margin-bottom: 0.25rem; font-size: 1.9rem; line-height: 1.2 }
-.verdict { font-weight: 600 }
+.verdict { white-space: normal; font-weight: 600 }
 .reasons { display: grid; gap: 1rem; padding: 0; list-style: none }
 .reasons li { display: grid; grid-template-columns: auto 1fr; column-gap: 0.75rem }
 .reasons svg { grid-row: span 2; box-sizing: content-box; padding: 0.55rem; border-radius: 50%; background: var(--muted); color: var(--primary-text) }
-.reasons small { font-size: inherit; color: var(--muted-foreground) }
-.outlook { padding-top: 1rem; border-top: 1px solid var(--border) }
+.reasons small { margin: 0; font-size: inherit; color: var(--muted-foreground) }
+.outlook { max-width: none; padding-top: 1rem; border-top: 1px solid var(--border) }
 
 .queue { --seat: 1.75rem; display: grid; gap: 0.375rem }
 .position .queue { --seat: 2.5rem }
@@ -78,6 +102,7 @@ dialog.roomy { width: 34rem; text-align: start; white-space: normal }
 .more { padding-inline: 0.4rem; font-size: 0.8rem }
 
 /* Records */
+.cards { display: grid; grid-template-columns: repeat(auto-fill, minmax(min(20rem, 100%), 1fr)); gap: 1rem }
 .marks { display: grid; gap: 0.5rem; padding: 0; list-style: none }
 .marks li { display: grid; grid-template-columns: 3.5rem 1fr auto; align-items: center }
 .owed { display: inline-grid; place-items: center; min-width: 1.9rem; height: 1.9rem; border-radius: 0.5rem; font-weight: 600 }

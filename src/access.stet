@@ -20,6 +20,7 @@ pub fn check_may_act_for(user: User, person_id: Str) {
 pub data Overview {
   places: Size,
   asked: Size,
+  my_refusals: Size,  // what they carry for this holiday today, whether or not they've asked
   mine: Position?,
   placed: List<Size>,  // the indexes in the list that have a place
   waiting: List<Size>,
@@ -36,12 +37,19 @@ pub data Position {
   waiting_ahead: Size,
 }
 
-pub fn overview(db: State, user: User, period_id: Str) -> Overview {
-  list = current_list(db, period_id)
+// This takes several periods, so that the history is only worked out once for them all.
+pub fn overviews(db: State, user: User, period_ids: [Text]) -> List<Overview> {
+  past = db.history()
+  period_ids.map(id => overview(db, user, id, past))
+}
+
+fn overview(db: State, user: User, period_id: Str, past: History) -> Overview {
+  list = current_list(db, period_id, past)
   away = list.entries.filter(entry => db.is_confirmed(period_id) and entry.status.is_away())
   Overview {
     places: list.places,
     asked: list.entries.size,
+    my_refusals: history.refusals(past.get(user.id) else [], db.period(period_id).holiday_id).size,
     mine: list.index_of(user.id).map(index => position(db, list, index)),
     placed: list.indexes_where(status => status.is_away()),
     waiting: list.indexes_where(status => status is :waiting),
@@ -81,7 +89,7 @@ pub fn events(db: State, user: User, period_id: Str) -> List<Event> {
 
 // Only the server library can make a Supervisor, so a query for staff can't call these.
 pub fn whole_list(db: State, _: Supervisor, period_id: Str) -> Allocation {
-  current_list(db, period_id)
+  current_list(db, period_id, db.history())
 }
 
 pub fn whole_history(db: State, _: Supervisor) -> History { db.history() }
@@ -97,6 +105,6 @@ pub fn status_to_mail(db: State, person_id: Str, period_id: Str) -> Status? {
 }
 
 // The confirmed list, or else the one that's proposed.
-fn current_list(db: State, period_id: Str) -> Allocation {
-  db.allocation(period_id) else db.proposal(period_id, db.period(period_id))
+fn current_list(db: State, period_id: Str, past: History) -> Allocation {
+  db.allocation(period_id) else db.proposal(period_id, db.period(period_id), past)
 }

@@ -93,3 +93,14 @@ test "an earlier year stops a confirmation that didn't count it, and can't alter
     expect list_of(sue, id).lines[1].granted == ["New Year"]
   })
 }
+
+test "someone is reminded of their refusals before they ask, for that holiday alone" {
+  play(() => {
+    (sue, ann) = (first_supervisor(), invited("Ann"))
+    _ = list_period(sue, "Easter", "2027-03-26")
+    _ = list_period(sue, "Christmas", "2027-12-24")
+    for year in 2025..=2026 { copy_in(sue, "Christmas", year, refused: [ann]) }
+    expect ann.open_tab("/").texts(css(".verdict"))
+      == ["You haven't asked", "You have 2 refusals in your favor"]
+  })
+}

@@ -44,7 +44,7 @@ export mutation confirm(
     "This list has changed since it was shown. Read it again before you confirm.",
   )
 
-  db.set_allocation(id, db.proposal(id, db.period(id)))
+  db.set_allocation(id, db.proposal(id, db.period(id), db.history()))
   db.add_event(edit tx, id, :confirmed)
   notices.tell(db, edit tx, db.requests_for(id), id, :decided)
 }

@@ -27,7 +27,7 @@ claim never uses private_rows.read_as except [
   access.copied_result,
   access.events,
   access.outcomes_of,
-  access.overview,
+  access.overviews,
   access.status_to_mail,
   access.whole_history,
   access.whole_list,

@@ -20,14 +20,18 @@ pub data Listing {
 
 // Gives the earliest first.
 export query list(user: User, db: State, now: Now) -> List<Listing> {
-  db.periods.all().keys().map(id => listing(db, user, now, id)).sorted_by(it => it.plan.first_day)
+  ids = db.periods.all().keys()
+  overviews = access.overviews(db, user, ids)
+  List
+    .filled_by(ids.size, i => listing(db, now, ids[i], overviews[i]))
+    .sorted_by(it => it.plan.first_day)
 }
 
 export query one(user: User, db: State, now: Now, id: Text) -> Listing {
-  listing(db, user, now, id)
+  listing(db, now, id, access.overviews(db, user, [id])[0])
 }
 
-fn listing(db: State, user: User, now: Moment, id: Str) -> Listing {
+fn listing(db: State, now: Moment, id: Str, overview: Overview) -> Listing {
   period = db.period(id)
   Listing {
     id,
@@ -37,7 +41,7 @@ fn listing(db: State, user: User, now: Moment, id: Str) -> Listing {
     zone_name: period.zone_name,
     closes: period.closes,
     stage: stage_of(period, db.is_confirmed(id), now),
-    overview: access.overview(db, user, id),
+    overview,
   }
 }
 

@@ -3,6 +3,7 @@ import server/scenarios { wait }
 import ./account { first_supervisor }
 import ./main { play }
 import ./people { invited }
+import ./places { Carnival, confirmed_carnival }
 import ./planning { list_period, plan_from }
 
 with scenarios, test_tabs
@@ -58,7 +59,7 @@ test "periods are in date order, and close by the clock where they were listed" 
       == ["Open for requests", "Easter 2027", "Obon 2027", "Christmas 2027"]
     wait(4m)
     expect tab.texts(css("h2, h3")) == [
-      "Waiting to be confirmed",
+      "For you to confirm",
       "Obon 2027",
       "Open for requests",
       "Easter 2027",
@@ -74,5 +75,19 @@ test "free places are drawn, and counted when there are many" {
     tab.click("Ask for Christmas 2027")
     expect tab.texts(css(".seat.mine, .more")) == ["You", "+12"]
       and tab.count(css(".seat.free")) == 7
+  })
+}
+
+test "the year shows each period under its month, and which are the reader's" {
+  play(() => {
+    Carnival { sue, ann, cy, .. } = confirmed_carnival()
+    _ = sue.send(
+      Server.planning.add("UTC", plan_from("2028-01-26", closing_day: "2027-11-01"), "Tet")
+    )
+    (anns, cys) = (ann.open_tab("/"), cy.open_tab("/"))
+    expect anns.texts(css(".year li > *")).join(" ")
+      == "Mar Carnival Apr May Jun Jul Aug Sep Oct Nov Dec Jan Tet Feb"
+    expect anns.texts(css("a.pin-mine")) == ["Carnival"] and anns.count(css("a.pin-asked")) == 0
+    expect cys.texts(css("a.pin-asked")) == ["Carnival"] and cys.count(css("a.pin-mine")) == 0
   })
 }

@@ -66,7 +66,7 @@ test "nobody asks twice for one period" {
 }
 
 fn confirm(edit db: State) {
-  db.set_allocation("period", db.proposal("period", christmas()))
+  db.set_allocation("period", db.proposal("period", christmas(), db.history()))
 }
 
 // Ann has the one place, and Bo and Cy are waiting.

@@ -73,10 +73,10 @@ pub fn State.remove_copied_result(edit self, holiday_id: Str, year: Int) {
   @copied.remove((holiday_id, year))
 }
 
-// The list that confirming a period would give now.
-pub fn State.proposal(self, period_id: Str, period: Period) -> Allocation {
+// The list that confirming a period would give now. `past` is what `history` returns.
+pub fn State.proposal(self, period_id: Str, period: Period, past: History) -> Allocation {
   year = period.plan.first_day.year
-  ranked = ranking.rank(@requests_for(period_id), @history(), period.holiday_id, year)
+  ranked = ranking.rank(@requests_for(period_id), past, period.holiday_id, year)
   Allocation(period.plan.places, ranked)
 }
 

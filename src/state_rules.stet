@@ -56,7 +56,7 @@ pub State is saved_state.Stored {
       period = before.periods.get(id) else return false
       is_supervisor
         and tx.now >= period.closes
-        and allocation_in(new_row) == before.proposal(id, period)
+        and allocation_in(new_row) == before.proposal(id, period, before.history())
     })
 
     tx.guard_rule("a supervisor confirms a list as it's ranked, once it has closed", is_as_ranked)

@@ -8,10 +8,12 @@ import ./period_parts { DateLeaf, StageBadge, date_range }
 import ./position { Verdict }
 import ./queue { Queue }
 import ./request_button { RequestButton }
+import ./year_strip { YearStrip }
 
 view HomeScreen() at "/" in Shell {
   live me = await Server.account.me()
   live listings = await Server.periods.list()
+  live closed = @listings.filter(it => it.stage is :closed)
   live past = @listings.filter(it => it.stage is :over).reversed()
   var is_adding = false
 
@@ -37,30 +39,37 @@ view HomeScreen() at "/" in Shell {
         <p>"They'll be here as soon as your supervisor lists them."</p>
       }
     </div>
+  } else {
+    <YearStrip listings={@listings}/>
   }
-  <Group title="Waiting to be confirmed" listings={@listings.filter(it => it.stage is :closed)}/>
+  if @me.is_supervisor {
+    <Group title="For you to confirm" listings={@closed} is_to_review={true}/>
+  }
   <Group title="Open for requests" listings={@listings.filter(it => it.stage is :open)}/>
+  if not @me.is_supervisor { <Group title="With your supervisor" listings={@closed}/> }
   <Group title="Decided" listings={@listings.filter(it => it.stage is :confirmed | :under_way)}/>
   if not @past.is_empty() {
-    <details><summary>"Past holidays ({@past.size})"</summary><Cards listings={@past}/></details>
+    <details><summary>"Past holidays ({@past.size})"</summary><Rows listings={@past}/></details>
   }
   if @is_adding { <NewPeriodDialog on.close={@is_adding = false}/> }
 }
 
-view Group(title: Str, listings: List<Listing>) {
+view Group(title: Str, listings: List<Listing>, is_to_review: Bool = false) {
   if not listings.is_empty() {
-    <section><h2>{title}</h2><Cards listings={listings}/></section>
+    <section><h2>{title}</h2><Rows listings={listings} is_to_review={is_to_review}/></section>
   }
 }
 
-view Cards(listings: List<Listing>) {
-  <div class="cards">
-    for listing in listings { <PeriodCard listing={listing}/> }
+view Rows(listings: List<Listing>, is_to_review: Bool = false) {
+  <div class="periods">
+    for listing in listings {
+      <PeriodRow listing={listing} is_to_review={is_to_review}/>
+    }
   </div>
 }
 
-view PeriodCard(listing: Listing) {
-  <article class="card period">
+view PeriodRow(listing: Listing, is_to_review: Bool) {
+  <div class="card period">
     <div class="titled">
       <DateLeaf day={listing.plan.first_day}/>
       <div>
@@ -69,7 +78,13 @@ view PeriodCard(listing: Listing) {
       </div>
     </div>
     <Queue overview={listing.overview}/>
-    <Verdict listing={listing}/>
-    <footer><StageBadge listing={listing}/><RequestButton listing={listing}/></footer>
-  </article>
+    <div class="standing"><Verdict listing={listing}/><StageBadge listing={listing}/></div>
+    if is_to_review {
+      <a class="button small" href="/periods/{listing.id}" aria-label="Review {listing.title}">
+        "Review"
+      </a>
+    } else {
+      <RequestButton listing={listing}/>
+    }
+  </div>
 }

@@ -4,6 +4,7 @@ import editing { Draft }
 import locale
 import router
 import text_search
+import time
 import unicode
 import widgets/combobox
 import widgets/dialog
@@ -13,8 +14,10 @@ import ../../src/periods { Listing }
 import ../../src/planning
 import ./layout { Field, FormButtons }
 
+const end_of_day = time.TimeOfDay { hour: 23, minute: 59, second: 0, ms: 0 }
+
 pub view NewPeriodDialog(on.close) {
-  var draft = Draft<Plan>.blank()
+  var draft = Draft<Plan>.blank().preset((edit new) => new.closing_time.set(end_of_day))
   var zone_name = locale.zone_name() else "UTC"
 
   <dialog.Dialog class="roomy" aria-label="New period" on.close={on.close()}>

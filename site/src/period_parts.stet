@@ -1,4 +1,4 @@
-// What a period's card and its own screen both show.
+// What a period's row and its own screen both show.
 import locale
 import time
 import widgets/relative_time { RelativeTime }

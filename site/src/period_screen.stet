@@ -30,10 +30,10 @@ view PeriodScreen(id: Text) at "/periods/{id}" in Shell {
   if not @listing.plan.note.is_blank() {
     <p class="alert note"><Icon name={icons.info}/><span>{@listing.plan.note}</span></p>
   }
+  if @me.is_supervisor { <WholeList listing={@listing}/> }
   <div class="columns">
     <PositionCard listing={@listing}/><Facts listing={@listing}/>
   </div>
-  if @me.is_supervisor { <WholeList listing={@listing}/> }
   if not @happenings.is_empty() { <Activity happenings={@happenings}/> }
 }
 

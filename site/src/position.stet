@@ -13,6 +13,10 @@ import ./wording { ordinal, status_tone, year_list }
 pub view Verdict(listing: Listing) {
   if listing.overview.mine is some(mine) {
     <p class="verdict status {status_tone(mine.status)}">{verdict(listing, mine)}</p>
+  } else if listing.stage is :open and listing.overview.my_refusals > 0 {
+    <p class="verdict status primary">
+      "You have {listing.overview.my_refusals.with_noun("refusal", "refusals")} in your favor"
+    </p>
   } else {
     <p class="verdict status muted">
       if listing.stage is :open { "You haven't asked" } else { "You didn't ask" }
@@ -35,7 +39,7 @@ fn verdict(listing: Listing, mine: Position) -> Text {
 }
 
 pub view PositionCard(listing: Listing) {
-  <article class="card stack wide position">
+  <div class="card stack wide position">
     <header>
       <hgroup>
         <h2>
@@ -54,7 +58,7 @@ pub view PositionCard(listing: Listing) {
     <Queue overview={listing.overview}/>
     if listing.overview.mine is some(mine) { <ReasonList listing={listing} mine={mine}/> }
     <p class="muted outlook">{outlook(listing)}</p>
-  </article>
+  </div>
 }
 
 fn outlook(listing: Listing) -> Text {

@@ -1,7 +1,7 @@
 // A drawing of a list, with a seat for each place and then those who are waiting for one.
 import ../../src/access { Overview }
 
-// A longer row would crowd a card, so the rest are given as a number.
+// More would crowd the screen, so the rest are given as a number.
 const max_seats = 8
 
 pub view Queue(overview: Overview) {

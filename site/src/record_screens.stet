@@ -35,7 +35,7 @@ view RecordSheet(title: Str, record: Record) {
 }
 
 view HolidayCard(entry: HolidayRecord) {
-  <article class="card stack record">
+  <div class="card stack record">
     <header>
       <h2>{entry.holiday.name}</h2>
       if entry.refusals > 0 {
@@ -59,5 +59,5 @@ view HolidayCard(entry: HolidayRecord) {
         </li>
       }
     </ul>
-  </article>
+  </div>
 }

@@ -17,7 +17,9 @@ pub view WholeList(listing: Listing) {
     <header>
       <hgroup>
         <h2>"The whole list"</h2>
-        <p>"Only supervisors see this."</p>
+        <p>
+          "{listing.overview.places} may be away. Ties go to whoever asked first. Only supervisors see this list."
+        </p>
       </hgroup>
       if @review is some(review) and not is_confirmed(listing) {
         <ConfirmButton title={listing.title} review={review}/>
