@@ -24,6 +24,8 @@ main h2 { font: 700 1.3rem var(--font-heading) }
 .porch > hgroup { text-align: center }
 .porch .wordmark { display: flex; justify-content: center; align-items: center; gap: 0.5rem; font-size: 2.25rem }
 .sign-in { width: 100%; margin-inline: auto }
+.porch h1 { font-size: 1.5rem }
+.sign-in h1 { margin: 0 }
 .signed-out { visibility: hidden }
 .sign-in-again { width: 26rem; border: 0; background: none; box-shadow: none }
 .sign-in-again[open] { display: grid; gap: 1rem }

@@ -23,8 +23,9 @@ pub view Layout(children: view()) {
   if Server.session_ended { <title>"Sign in again"</title> }
 }
 
-// Goes around the screens that a visitor can reach.
-pub view Porch(children: view()) in Layout {
+// Goes around the screens that a visitor can reach. It isn't a layout, since the error page only
+// keeps the layouts that it shares with the screen that was refused.
+pub view Porch(children: view()) {
   <main class="flow narrow porch">
     <hgroup>
       <p class="wordmark"><Icon name={icons.calendar_heart}/>"Whose Turn"</p>
