@@ -61,6 +61,9 @@ test "each person reads their own position and the reasons for it" with scenario
     ]
 
     confirm_list(sue, id)
+    bos.reload()
+    expect bos.is_visible("You had no refusals of Christmas to carry over.")
+    expect bos.is_visible("This refusal moves you up the list the next time you ask for Christmas.")
     bos.visit("/")
     expect bos.texts(css(".verdict"))
       == ["You didn't ask", "It's yours", "You're 2nd on the waiting list"]

@@ -78,6 +78,7 @@ fn outlook(listing: Listing) -> Text {
 }
 
 view ReasonList(listing: Listing, mine: Position) {
+  live have = if is_confirmed(listing) { "had" } else { "have" }
   live tie = mine.reasons.by_request_order
 
   <h3>
@@ -87,14 +88,14 @@ view ReasonList(listing: Listing, mine: Position) {
     <li>
       <Icon name={icons.history}/>
       <p>
-        "You have {counted(mine.refused_in.size, "refusal", "refusals")} of {listing.holiday} to carry over{aside(year_list(mine.refused_in))}."
+        "You {@have} {counted(mine.refused_in.size, "refusal", "refusals")} of {listing.holiday} to carry over{aside(year_list(mine.refused_in))}."
       </p>
       <small>{effect(mine.reasons.by_refusals, "with more refusals", "with fewer refusals")}</small>
     </li>
     <li>
       <Icon name={icons.scale}/>
       <p>
-        "You have {counted(mine.granted.size, "other holiday", "other holidays")} granted in {listing.plan.first_day.year}{aside(locale.list(mine.granted))}."
+        "You {@have} {counted(mine.granted.size, "other holiday", "other holidays")} granted in {listing.plan.first_day.year}{aside(locale.list(mine.granted))}."
       </p>
       <small>
         {effect(
