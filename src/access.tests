@@ -1,9 +1,17 @@
+import calls { Seen }
+import time
 import server/access_test { Customer }
-import server/scenarios { anonymous }
+import server/scenarios { TestClient, anonymous, wait }
 import server/two_worlds
+import ../share/plan { HolidayName }
 import ./account { first_supervisor }
+import ./earlier_years { copy_in }
+import ./lists { confirm_list, wait_for_closing }
 import ./main { play }
 import ./people { id_of, invited }
+import ./places { giving_up }
+import ./planning { list_period, plan_from }
+import ./requests { ask_for }
 
 // This fails if a user can see or change what's another's, or use what's only for staff. It finds
 // each export by itself, and the list has those that are meant for everyone.
@@ -32,12 +40,67 @@ test "only a supervisor can tell what someone's email address is" with scenarios
   })
 }
 
+test "staff can't tell which colleague asked, was refused or stopped waiting" with scenarios {
+  set_time_limit(5m)
+  is_confirmed = each(false, true)
+  two_worlds.run(play, worlds => {
+    (sue, ann, bo, cy) = (first_supervisor(), invited("Ann"), invited("Bo"), invited("Cy"))
+    id = list_period(sue, "Christmas", "2027-12-24")
+    ask_for(id, [ann])
+    _ = worlds.secretly_either(
+      owner: sue,
+      outsiders: [ann, anonymous()],
+      () => miss_out(sue, bo, id, is_confirmed),
+      () => miss_out(sue, cy, id, is_confirmed),
+    )
+  })
+}
+
+fn miss_out(
+  supervisor: TestClient,
+  person: TestClient,
+  id: Str,
+  is_confirmed: Bool,
+) -> scenarios.Reply {
+  reply = person.post_call(Server.requests.ask(id, Seen.of(plan_from("2027-12-24"))))
+  if not is_confirmed { return reply }
+  wait_for_closing()
+  confirm_list(supervisor, id)
+  person.post_call(giving_up(id, person, :waiting))
+}
+
+test "staff can't tell which colleague was refused in an earlier year" with scenarios {
+  set_time_limit(5m)
+  two_worlds.run(play, worlds => {
+    (sue, ann) = (first_supervisor(), invited("Ann"))
+    (bo_id, cy_id) = (id_of(invited("Bo")), id_of(invited("Cy")))
+    _ = worlds.secretly_either(
+      owner: sue,
+      outsiders: [ann],
+      () => sue.post_call(Server.earlier_years.add("Easter", 2026, [], [bo_id])),
+      () => sue.post_call(Server.earlier_years.add("Easter", 2026, [], [cy_id])),
+    )
+  })
+}
+
+// Gives someone a record and a place, which they return.
+fn take_a_turn(supervisor: TestClient, person: TestClient, holiday: HolidayName) {
+  copy_in(supervisor, holiday, 2026, refused: [person])
+  plan = plan_from("2027-12-24", closing_day: "{time.date(Clock.now() + 24h)}")
+  id = supervisor.send(Server.planning.add("UTC", plan, holiday))
+  ask_for(id, [person])
+  wait(48h)
+  confirm_list(supervisor, id)
+  person.send(giving_up(id, person))
+}
+
 // This is called for each of two users, on one server. If the test can't make an export work, it
 // prints a line to add here.
 fn set_up_users(name: Str) -> Customer {
   (user, signed_out, supervisor) = (invited(name), invited("old-{name}"), first_supervisor())
   expect signed_out.post("/_calls/sign_out", "").status() == 204
   leaver = invited("left-{name}", :supervisor)
+  take_a_turn(supervisor, user, if name == access_test.names[0] { "Christmas" } else { "Hanukkah" })
   Customer {
     people: [user],
     staff: [copy supervisor],  // They may see every user's data.
