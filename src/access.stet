@@ -65,7 +65,7 @@ fn position(db: State, list: Allocation, index: Size) -> Position {
     status,
     refused_in: candidate.refused_in,
     granted: db.holiday_names(candidate.granted_ids),
-    reasons: reasons.explain(candidate, list.entries.map(entry => entry.candidate)),
+    reasons: reasons.explain(candidate, list.candidates()),
     waiting_ahead: list.entries[..index].count(entry => entry.status is :waiting),
   }
 }

@@ -52,6 +52,8 @@ pub fn Allocation.new(places: Size, ranked: [Candidate]) -> Allocation {
   Allocation { places, entries }
 }
 
+pub fn Allocation.candidates(self) -> List<Candidate> { @entries.map(entry => entry.candidate) }
+
 pub fn Allocation.index_of(self, person_id: Str) -> Size? {
   @entries.find_where(entry => entry.candidate.person_id == person_id)
 }
@@ -69,6 +71,7 @@ pub fn Allocation.indexes_where(self, is_wanted: fn(Status) -> Bool) -> List<Siz
 // have neither.
 pub fn Allocation.without(self, index: Size) -> Allocation? {
   require index < @entries.size
+  claim if result is some(after) { identical(after.candidates(), @candidates()) }
   claim (result is none) == (@entries[index].status is :returned | :stood_down)
   claim if result is some(after) {
     after.places == @places

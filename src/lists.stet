@@ -37,6 +37,8 @@ export mutation confirm(
   edit tx: Tx,
   seen: Seen<RankedList>,
 ) {
+  claim before State.set_allocation { Seen.check_unchanged returned _ }
+
   id = seen.value.period_id
   if obstacle_to_confirming(db, id, tx.now) is some(obstacle) { fail calls.invalid(obstacle) }
   seen.check_unchanged(

@@ -40,15 +40,22 @@ export mutation add_one(_: Supervisor, edit db: State, edit tx: Tx, id: Text, se
 
 // Takes someone who has left off every list that can still change, so that no place is wasted.
 pub fn release_all(edit db: State, edit tx: Tx, person_id: Str) {
-  for (id, period) in db.periods.all().to_list() {
-    if db.allocation(id) is some(list) {
-      if tx.now >= period.starts { continue }
-      changed = list.without(list.index_of(person_id) else continue) else continue
-      save_moves(edit db, edit tx, id, list, changed)
-    } else {
-      db.remove_request(id, person_id)
-    }
+  db.remove_undecided_requests(person_id)
+  for id in db.periods.all().keys() {
+    invariant db.has_rankings_of(old db)
+
+    release(edit db, edit tx, id, person_id)
   }
+}
+
+fn release(edit db: State, edit tx: Tx, id: Str, person_id: Str) {
+  claim db.has_rankings_of(old db)
+
+  if tx.now >= db.period(id).starts { return }
+  list = db.allocation(id) else return
+  index = list.index_of(person_id) else return
+  changed = list.without(index) else return
+  save_moves(edit db, edit tx, id, list, changed)
 }
 
 // If a place could be given back later, someone could take the holiday and keep their priority.

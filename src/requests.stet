@@ -8,7 +8,9 @@ import ./state { State }
 // nothing, so it can't cost them their place in a tie.
 export mutation ask(edit db: State, edit tx: Tx, id: Text, seen: Seen<Plan>) {
   period = db.period(id)
-  if tx.now >= period.closes {
+
+  // A confirmed period could look open if the clock were set back.
+  if tx.now >= period.closes or db.is_confirmed(id) {
     fail calls.invalid("Requests for {db.title_of(period)} have closed.")
   }
 

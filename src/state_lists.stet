@@ -27,6 +27,22 @@ pub fn State.remove_request(edit self, period_id: Str, person_id: Str) {
   @set_requests(period_id, @requests_for(period_id).filter(id => id != person_id))
 }
 
+pub fn State.remove_undecided_requests(edit self, person_id: Str) {
+  for period_id in @requests.all().keys() {
+    invariant every id: Text {
+      if @is_confirmed(id) { @requests.row(id) == (old @requests).row(id) }
+    }
+
+    invariant every id: Text {
+      every asker in requests_in(@requests.row(id)) {
+        requests_in((old @requests).row(id)).has(asker)
+      }
+    }
+
+    if not @is_confirmed(period_id) { @remove_request(period_id, person_id) }
+  }
+}
+
 pub fn State.remove_period(edit self, period_id: Str) {
   @periods.remove(period_id)
   @requests.remove(period_id)

@@ -8,88 +8,159 @@ pub State is saved_state.Stored {
   staff_role = Role.supervisor.rank()  // This is who an export that takes a `Supervisor` lets in.
 
   fn rules(before: State, after: State, edit tx: saved_state.Tx) {
-    // A new table won't compile until it's listed here.
-    State { names, holidays, periods, requests, allocations, events, copied } = after
-    is_supervisor = roles.is_supervisor(tx.role)
+    // A new table won't compile until it's listed here. Give it a rule.
+    State { names: _, holidays: _, periods: _, requests: _, allocations: _, events, copied: _ } =
+      after
+    (user_id, now, is_supervisor) = (copy tx.user_id, tx.now, roles.is_supervisor(tx.role))
 
-    only_own_name = names.all_changes(before.names, (id, _, _) => id == tx.user_id)
-    tx.guard_rule("only a supervisor can set someone else's name", only_own_name or is_supervisor)
+    kept_names = tx.keeps_rule(
+      "only a supervisor can set someone else's name",
+      is_supervisor or after.names.all_changes(before.names, (id, _, _) => id == user_id),
+    )
+    proved require kept_names
 
-    is_book_unchanged = holidays.all_changes(before.holidays, (_, _, _) => false)
-      and periods.all_changes(before.periods, (_, _, _) => false)
-      and copied.all_changes(before.copied, (_, _, _) => false)
     kept_book = tx.keeps_rule(
       "only a supervisor can change what's listed",
-      is_supervisor or is_book_unchanged,
+      is_supervisor or is_book_unchanged(before, after),
     )
     proved require kept_book
 
-    is_asked_in_person = requests.all_changes(before.requests, (id, old_row, new_row) => {
-      earlier = requests_in(old_row)
-      is_open = periods.get(id) is some(period) and tx.now < period.closes
-      requests_in(new_row)
-        .all(person_id => earlier.has(person_id) or (person_id == tx.user_id and is_open))
-    })
-
-    kept_asking =
-      tx.keeps_rule("people ask for themselves, before the closing time", is_asked_in_person)
+    kept_asking = tx.keeps_rule(
+      "people ask for themselves, before the closing time",
+      only_asks_for(user_id, now, before, after),
+    )
     proved require kept_asking
 
-    are_others_in_place = requests.all_changes(before.requests, (_, old_row, new_row) => {
-      requests_in(old_row).filter(id => id != tx.user_id)
-        == requests_in(new_row).filter(id => id != tx.user_id)
-    })
+    kept_requests = tx.keeps_rule(
+      "staff can't remove or reorder other people's requests",
+      is_supervisor or keeps_requests_except(user_id, before, after),
+    )
+    proved require kept_requests
+
+    tx.guard_rule("nobody asks twice for one period", has_no_repeated_request(before, after))
+
+    kept_confirming = tx.keeps_rule(
+      "a supervisor confirms a list, once it has closed",
+      only_confirms_when_allowed(is_supervisor, now, before, after),
+    )
+    proved require kept_confirming
 
     tx.guard_rule(
-      "staff can't remove or reorder other people's requests",
-      is_supervisor or are_others_in_place,
+      "a supervisor confirms a list as it's ranked",
+      is_confirmed_as_ranked(before, after),
     )
 
-    is_asked_once = requests.all_changes(before.requests, (_, _, row) => {
-      Set.of(requests_in(row)).size == requests_in(row).size
+    kept_results = tx.keeps_rule(
+      "a confirmed list keeps its dates, its order and its reasons",
+      keeps_confirmed_lists(before, after),
+    )
+    proved require kept_results
+
+    kept_deadline = tx.keeps_rule(
+      "places don't move once a period has begun",
+      only_moves_places_in_time(now, before, after),
+    )
+    proved require kept_deadline
+
+    kept_places = tx.keeps_rule(
+      "staff can only give up their own place, and can't add one",
+      is_supervisor or keeps_places_except(user_id, before, after),
+    )
+    proved require kept_places
+
+    kept_events = tx.keeps_rule(
+      "what has happened to a list is never erased",
+      events.all_old_rows(before.events, _ => false),
+    )
+    proved require kept_events
+  }
+}
+
+fn is_book_unchanged(before: State, after: State) -> Bool {
+  after.holidays.all_changes(before.holidays, (_, _, _) => false)
+    and after.periods.all_changes(before.periods, (_, _, _) => false)
+    and after.copied.all_changes(before.copied, (_, _, _) => false)
+}
+
+// ## Requests
+
+fn only_asks_for(person_id: Str, now: Moment, before: State, after: State) -> Bool {
+  after.requests.all_changes(before.requests, (period_id, old_row, new_row) => {
+    earlier = requests_in(old_row)
+    is_open = after.periods.get(period_id) is some(period) and now < period.closes
+    requests_in(new_row).all(id => earlier.has(id) or (id == person_id and is_open))
+  })
+}
+
+fn keeps_requests_except(person_id: Str, before: State, after: State) -> Bool {
+  after.requests.all_changes(before.requests, (_, old_row, new_row) => {
+    requests_in(old_row).filter(id => id != person_id)
+      == requests_in(new_row).filter(id => id != person_id)
+  })
+}
+
+fn has_no_repeated_request(before: State, after: State) -> Bool {
+  after.requests.all_changes(before.requests, (_, _, row) => {
+    Set.of(requests_in(row)).size == requests_in(row).size
+  })
+}
+
+// ## Confirmed lists
+// In these, `old_row` is none for a list that's being confirmed.
+
+fn only_confirms_when_allowed(
+  is_supervisor: Bool,
+  now: Moment,
+  before: State,
+  after: State,
+) -> Bool {
+  after.allocations.all_changes(before.allocations, (id, old_row, _) => {
+    old_row is not none
+      or (is_supervisor and after.periods.get(id) is some(period) and now >= period.closes)
+  })
+}
+
+fn is_confirmed_as_ranked(before: State, after: State) -> Bool {
+  after.allocations.all_changes(before.allocations, (id, old_row, new_row) => {
+    if old_row is not none { return true }
+    period = before.periods.get(id) else return false
+    allocation_in(new_row) == before.proposal(id, period, before.history())
+  })
+}
+
+fn keeps_confirmed_lists(before: State, after: State) -> Bool {
+  after.periods.all_changes(
+    before.periods,
+    (id, old_period, _) => old_period is none or not after.is_confirmed(id),
+  )
+    and after.requests.all_changes(before.requests, (id, _, _) => not after.is_confirmed(id))
+    and after.allocations.all_changes(before.allocations, (_, old_row, new_row) => {
+      old_row is none or candidates_in(old_row) == candidates_in(new_row)
     })
+}
 
-    tx.guard_rule("nobody asks twice for one period", is_asked_once)
+fn only_moves_places_in_time(now: Moment, before: State, after: State) -> Bool {
+  after.allocations.all_changes(before.allocations, (id, old_row, _) => {
+    old_row is none or (after.periods.get(id) is some(period) and now < period.starts)
+  })
+}
 
-    is_as_ranked = allocations.all_changes(before.allocations, (id, old_row, new_row) => {
-      if old_row is not none { return true }
-      period = before.periods.get(id) else return false
-      is_supervisor
-        and tx.now >= period.closes
-        and allocation_in(new_row) == before.proposal(id, period, before.history())
-    })
+fn keeps_places_except(person_id: Str, before: State, after: State) -> Bool {
+  after.allocations.all_changes(before.allocations, (_, old_row, new_row) => {
+    old_list = allocation_in(old_row) else return true
+    allocation_in(new_row) is some(new_list) and costs_only(person_id, old_list, new_list)
+  })
+}
 
-    tx.guard_rule("a supervisor confirms a list as it's ranked, once it has closed", is_as_ranked)
-
-    is_settled = periods.all_changes(before.periods, (id, _, _) => not after.is_confirmed(id))
-      and requests.all_changes(before.requests, (id, _, _) => not after.is_confirmed(id))
-      and allocations.all_changes(before.allocations, (_, old_row, new_row) => {
-        old_row is none or candidates_in(old_row) == candidates_in(new_row)
-      })
-
-    tx.guard_rule("a confirmed list keeps its dates, its order and its reasons", is_settled)
-
-    is_in_time = allocations.all_changes(before.allocations, (id, old_row, _) => {
-      old_row is none or (periods.get(id) is some(period) and tx.now < period.starts)
-    })
-
-    tx.guard_rule("places don't move once a period has begun", is_in_time)
-
-    is_own_place = allocations.all_changes(before.allocations, (_, old_row, new_row) => {
-      old_list = allocation_in(old_row) else return true
-      new_list = allocation_in(new_row) else return false
-      is_supervisor or costs_only(tx.user_id, old_list, new_list)
-    })
-
-    tx.guard_rule("staff can only give up their own place, and can't add one", is_own_place)
-
-    is_log_fixed = events.all_old_rows(before.events, _ => false)
-    tx.guard_rule("what has happened to a list is never erased", is_log_fixed)
+// A loop that moves places keeps this, for the proof of `keeps_confirmed_lists`.
+pub spec fn State.has_rankings_of(self, other: State) -> Bool {
+  every id: Text {
+    identical(candidates_in(@allocations.row(id)), candidates_in(other.allocations.row(id)))
   }
 }
 
 fn candidates_in(row: Private<Allocation>?) -> List<ranking.Candidate>? {
-  (try allocation_in(row)).entries.map(entry => entry.candidate)
+  allocation_in(row)?.candidates()
 }
 
 fn costs_only(person_id: Str, before: Allocation, after: Allocation) -> Bool {

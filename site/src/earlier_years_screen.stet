@@ -104,6 +104,7 @@ view CorrectDialog(original: EarlierYear, on.close) {
   <dialog.Dialog class="roomy" aria-label="Correction" on.close={on.close()}>
     <form
       on.submit={
+        // allow(unchecked-edit): `original` is a copy from when the form opened, which no refresh changes.
         await Server.earlier_years.correct(Seen.of(original), form)
         on.close()
       }
