@@ -104,3 +104,14 @@ test "someone is reminded of their refusals before they ask, for that holiday al
       == ["You haven't asked", "You have 2 refusals in your favor"]
   })
 }
+
+test "two people with one name are told apart by their addresses" {
+  play(() => {
+    (sue, _) = (first_supervisor(), invited("Ann"))
+    sue.send(Server.people.invite("Ann", "annie@example.com", :staff))
+    tab = sue.open_tab("/book/earlier-years")
+    tab.click("Copy in a year")
+    tab.type("Who had it", "Ann")
+    expect tab.texts(css("[role=option]")) == ["Ann (ann@example.com)", "Ann (annie@example.com)"]
+  })
+}

@@ -145,3 +145,16 @@ test "someone who leaves is passed over, gives up their place, and drops out of 
     expect summary(sue, id) == "Ann returned, Bo granted, Cy stood_down, Di promoted"
   })
 }
+
+test "a place that arrives while someone is deciding to stop waiting isn't lost" {
+  play(() => {
+    Carnival { id, sue, ann, cy, .. } = confirmed_carnival()
+    tab = cy.open_tab("/periods/{id}")
+    tab.click("Stop waiting: Carnival 2027")
+    ann.send(giving_up(id, ann))
+    wait(each(0s, 10s))
+    tab.click("Give it up")
+    expect summary(sue, id) == "Ann returned, Bo granted, Cy promoted, Di waiting"
+    expect tab.is_visible("A place came free, and it's yours")
+  })
+}

@@ -6,7 +6,7 @@ import extra/data_table
 import widgets/combobox
 import widgets/dialog
 import ../../src/earlier_years { Colleague, EarlierYear }
-import ../../src/people
+import ../../src/people { Person }
 import ./layout { Field, FormButtons, Shell }
 import ./period_forms { HolidayField }
 
@@ -121,9 +121,7 @@ view PeopleField(label: Str, name: HtmlName, initial: List<Colleague> = []) {
   var chosen = initial.map(it => combobox.Option { value: it.id, label: it.name })
   var search = ""
   live everyone = Server.people.list()
-  live options = @everyone
-    ?.filter(it => text_search.contains(it.name, @search))
-    .map(it => combobox.Option { value: it.id, label: it.name })
+  live options = @everyone.map(team => options_for(team, @search))
 
   <div class="hinted">
     <label for={name}>{label}</label>
@@ -136,4 +134,12 @@ view PeopleField(label: Str, name: HtmlName, initial: List<Colleague> = []) {
       on.change={@chosen = value}
     />
   </div>
+}
+
+fn options_for(team: [Person], search: Str) -> List<combobox.Option> {
+  team.filter(person => text_search.contains(person.name, search)).map(person => {
+    has_namesake = team.count(other => other.name == person.name) > 1
+    label: Text = if has_namesake { "{person.name} ({person.email})" } else { person.name }
+    combobox.Option { value: person.id, label }
+  })
 }
