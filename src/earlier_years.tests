@@ -115,3 +115,15 @@ test "two people with one name are told apart by their addresses" {
     expect tab.texts(css("[role=option]")) == ["Ann (ann@example.com)", "Ann (annie@example.com)"]
   })
 }
+
+test "a screen that's behind can't undo another supervisor's correction" {
+  play(() => {
+    (sue, ann) = (first_supervisor(), invited("Ann"))
+    copy_in(sue, "Easter", 2026, granted: [ann])
+    seen = Seen.of(sue.send(Server.earlier_years.list())[0])
+    invited("Tom", :supervisor).send(Server.earlier_years.correct(seen, [], [id_of(ann)]))
+    expect sue.send(Server.earlier_years.correct(seen, [id_of(ann)], [])) fails e
+      and e.code == "changed_elsewhere"
+    expect sue.send(Server.earlier_years.remove(seen)) fails e and e.code == "changed_elsewhere"
+  })
+}

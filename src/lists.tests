@@ -55,6 +55,18 @@ test "not asking earns no priority, and loses none" {
   })
 }
 
+test "a break that runs into January is ranked by the year that it starts in" {
+  play(() => {
+    (sue, team) = (first_supervisor(), [invited("Ann"), invited("Bo")])
+    christmas = list_period(sue, "Christmas", "2027-12-24")
+    new_year = list_period(sue, "New Year", "2027-12-31")
+    for id in [christmas, new_year] { ask_for(id, team) }
+    wait_for_closing()
+    confirm_list(sue, christmas)
+    expect summary(sue, new_year) == "Bo granted, Ann waiting"
+  })
+}
+
 test "a list can't be confirmed if confirming another has reordered it" {
   play(() => {
     (sue, team) = (first_supervisor(), [invited("Ann"), invited("Bo")])

@@ -5,6 +5,7 @@ import ./main { play }
 import ./people { invited }
 import ./places { Carnival, confirmed_carnival }
 import ./planning { list_period, plan_from }
+import ./requests { ask_for }
 
 with scenarios, test_tabs
 
@@ -89,5 +90,14 @@ test "the year shows each period under its month, and which are the reader's" {
       == "Mar Carnival Apr May Jun Jul Aug Sep Oct Nov Dec Jan Tet Feb"
     expect anns.texts(css("a.pin-mine")) == ["Carnival"] and anns.count(css("a.pin-asked")) == 0
     expect cys.texts(css("a.pin-asked")) == ["Carnival"] and cys.count(css("a.pin-mine")) == 0
+  })
+}
+
+test "someone far down a long list still has a seat in the drawing" {
+  play(() => {
+    id = list_period(first_supervisor(), "Christmas", "2027-12-24")
+    team = List.filled_by(11, i => invited("Person{i}"))
+    ask_for(id, team)
+    expect team[10].open_tab("/").texts(css(".beyond > *")).join(" ") == "2 3 4 5 6 7 8 9 You +1"
   })
 }

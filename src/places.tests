@@ -158,3 +158,11 @@ test "a place that arrives while someone is deciding to stop waiting isn't lost"
     expect tab.is_visible("A place came free, and it's yours")
   })
 }
+
+test "when someone stops waiting, those behind them move up" {
+  play(() => {
+    Carnival { id, cy, di, .. } = confirmed_carnival()
+    cy.send(giving_up(id, cy, :waiting))
+    expect di.open_tab("/periods/{id}").is_visible("You're 1st on the waiting list")
+  })
+}

@@ -139,3 +139,13 @@ test "staff can't change or cancel a period, and nobody can once it's confirmed"
     expect sue.send(canceling) fails e and e.message.contains("has been confirmed")
   })
 }
+
+test "a period can't be moved onto another of the same holiday" {
+  play(() => {
+    sue = first_supervisor()
+    years = [2027, 2028].map(year => list_period(sue, "Christmas", "{year}-12-24"))
+    moving = Edit.of(plan_from("2028-12-24"), plan_from("2027-12-25"))
+    expect sue.send(Server.planning.update(years[1], moving)) fails e
+      and e.message.contains("already listed")
+  })
+}
