@@ -52,7 +52,7 @@ dialog.roomy { width: 34rem; text-align: start; white-space: normal }
   .period { grid-template-columns: 1fr auto }
   .period > :is(.titled, .queue) { grid-column: 1 / -1 }
 }
-.titled { display: flex; align-items: center; gap: 1rem; overflow-wrap: anywhere }
+.titled { display: flex; flex-grow: 1; align-items: center; gap: 1rem; overflow-wrap: anywhere }
 .note { max-width: none; white-space: pre-line; overflow-wrap: anywhere }
 .facts h3 { margin-bottom: 0.375rem; font: 600 0.75rem var(--font-sans); letter-spacing: 0.05em; text-transform: uppercase; color: var(--muted-foreground) }
 .facts ol { padding-inline-start: 1.25rem }
