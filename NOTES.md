@@ -14,7 +14,7 @@ A *holiday* comes round again, as Christmas does. A *period* is one stretch of d
 
 ### Who may see and do what
 - A visitor can only sign in or reset a password. People join by a supervisor's invitation.
-- Staff see every period, how many have asked, and who is away once it's confirmed. They see their own position, the reason for it and their own record. They're never shown who else asked or was refused.
+- Staff see every period, how many have asked, and who is away once it's confirmed. They see their own position, the reason for it and their own record. Apart from who is away, they're never shown who else asked or was refused.
 - Supervisors also see every list and record. Only they list, change, cancel and confirm periods, copy in earlier years, and manage people. They ask for leave and are ranked like anyone else.
 
 ### Asking
@@ -38,3 +38,15 @@ A *holiday* comes round again, as Christmas does. A *period* is one stretch of d
 - Only you or a supervisor can give up your place, and only before the period's first day.
 
 ## Other rules
+- A holiday is known by its name, whatever its capitals. Renaming it keeps everyone's refusals.
+- A period's dates and closing time are in the time zone of the device that listed it. Requests have to close before its first day.
+- Two periods of one holiday can't share a day, and are confirmed in date order. Different holidays may overlap, and each has its own places.
+- Until it's confirmed, a period can be changed or canceled. Its closing time can be moved to any time that hasn't passed, which may open it again.
+- A request can be withdrawn until the list is confirmed. Neither that nor a cancellation counts as a refusal.
+- Only confirmed lists count toward a ranking, so confirming one holiday can reorder another that's still undecided.
+- A list can be confirmed late, even after its dates, so that the book still remembers it.
+- Once a list is confirmed, a supervisor can add a place while someone is waiting, but can't take one away. A place that nobody is waiting for stays empty.
+- Giving up a place or a turn can't be undone. Supervisors and the person concerned can see who did it.
+- Removing someone from the team withdraws their requests and passes on their coming places. Bringing them back doesn't restore those.
+- A holiday's year is either listed or copied in, and never both. A year that hasn't come can't be copied in. Correcting one doesn't alter a list that's already confirmed.
+- The team is mailed when a period is listed, canceled or given new dates, and each person when their result is decided or changes. Nobody is mailed about their own action, or before they've accepted their invitation.
