@@ -53,6 +53,9 @@ test "staff can't tell which colleague asked, was refused or stopped waiting" wi
       () => miss_out(sue, bo, id, is_confirmed),
       () => miss_out(sue, cy, id, is_confirmed),
     )
+
+    _ = ann.post_call(Server.requests.withdraw(id))
+    _ = ann.post_call(Server.requests.ask(id, Seen.of(plan_from("2027-12-24"))))
   })
 }
 
