@@ -16,34 +16,46 @@ pub type History = Map<Text, List<Outcome>>
 // The times that they've been refused this holiday since they last got it.
 pub fn refusals(outcomes: [Outcome], holiday_id: Str) -> List<Outcome> {
   claim every outcome in outcomes {
-    result.has(outcome)
-      == (outcome.holiday_id == holiday_id
-        and outcome.status is :waiting | :stood_down
-        and every other in outcomes {
-          if other.holiday_id == holiday_id and other.status is :granted | :promoted {
-            other.first_day <= outcome.first_day
-          }
-        })
+    result.has(outcome) == is_owed(outcome, outcomes, holiday_id)
   }
+
+  // The ranking goes by the size, so each counts exactly once.
+  claim result == outcomes.filter(outcome => is_owed(outcome, outcomes, holiday_id))
+  claim result.size == outcomes.count(outcome => is_owed(outcome, outcomes, holiday_id))
 
   // Nobody is owed more turns at a holiday than they've asked for.
   claim result.size <= outcomes.count(outcome => outcome.holiday_id == holiday_id)
 
-  asked = outcomes.filter(outcome => outcome.holiday_id == holiday_id)
-  asked.filter(
-    outcome => outcome.status.is_refusal() and not was_away_after(asked, outcome.first_day)
-  )
+  outcomes.filter(outcome => {
+    outcome.holiday_id == holiday_id
+      and outcome.status.is_refusal()
+      and not had_after(outcomes, holiday_id, outcome.first_day)
+  })
 }
 
-fn was_away_after(outcomes: [Outcome], day: time.Date) -> Bool {
-  outcomes.any(outcome => outcome.status.is_away() and outcome.first_day > day)
+// Whether this is a refusal of the holiday, and they haven't had that holiday since.
+pub spec fn is_owed(outcome: Outcome, outcomes: [Outcome], holiday_id: Str) -> Bool {
+  outcome.holiday_id == holiday_id
+    and outcome.status is :waiting | :stood_down
+    and every other in outcomes {
+      if other.holiday_id == holiday_id and other.status is :granted | :promoted {
+        other.first_day <= outcome.first_day
+      }
+    }
+}
+
+fn had_after(outcomes: [Outcome], holiday_id: Str, day: time.Date) -> Bool {
+  outcomes.any(it => it.holiday_id == holiday_id and it.status.is_away() and it.first_day > day)
 }
 
 // The holidays that they've been granted in a year, and haven't given back.
 pub fn grants(outcomes: [Outcome], year: Int) -> List<Outcome> {
-  claim result.size == outcomes.count(outcome => {
-    outcome.first_day.year == year and outcome.status is :granted | :promoted
-  })
+  claim result == outcomes.filter(outcome => is_grant_in(outcome, year))
+  claim result.size == outcomes.count(outcome => is_grant_in(outcome, year))
 
   outcomes.filter(outcome => outcome.status.is_away() and outcome.first_day.year == year)
+}
+
+pub spec fn is_grant_in(outcome: Outcome, year: Int) -> Bool {
+  outcome.first_day.year == year and outcome.status is :granted | :promoted
 }
