@@ -44,6 +44,18 @@ pub fn overviews(db: State, user: User, period_ids: [Text]) -> List<Overview> {
 }
 
 fn overview(db: State, user: User, period_id: Str, past: History) -> Overview {
+  // Everyone on the list is given their own position, with reasons that add up to it.
+  claim if succeeds and current_list(db, period_id, past) returns current {
+    result.asked == current.entries.size
+      and if result.mine is some(mine) {
+        mine.index < current.entries.size
+          and current.entries[mine.index].candidate.person_id == user.id
+          and mine.reasons.add_up_to(mine.index, result.asked)
+      } else {
+        every entry in current.entries { entry.candidate.person_id != user.id }
+      }
+  }
+
   list = current_list(db, period_id, past)
   away = list.entries.filter(entry => db.is_confirmed(period_id) and entry.status.is_away())
   Overview {
@@ -58,6 +70,12 @@ fn overview(db: State, user: User, period_id: Str, past: History) -> Overview {
 }
 
 fn position(db: State, list: Allocation, index: Size) -> Position {
+  claim result.index == index and result.reasons.add_up_to(index, list.entries.size)
+  claim result.person_id == list.entries[index].candidate.person_id
+    and result.status == list.entries[index].status
+    and result.refused_in == list.entries[index].candidate.refused_in
+    and result.granted.size == list.entries[index].candidate.granted_ids.size
+
   Entry { candidate, status } = list.entries[index]
   Position {
     person_id: candidate.person_id,

@@ -9,6 +9,8 @@ pub data Entry { candidate: Candidate, status: Status }
 
 pub type Allocation { pub readonly places: Size, pub readonly entries: List<Entry> }
   claim is_fair(@places, @entries)
+  // So the reasons that are saved with a list always explain its order.
+  claim ranking.is_in_order(@entries.map(entry => entry.candidate))
 
 pub Allocation is store.Row
 
@@ -34,6 +36,7 @@ fn next_in_line(entries: [Entry]) -> Size? { entries.find_where(entry => entry.s
 
 // Gives the places to the top of the ranking.
 pub fn Allocation.new(places: Size, ranked: [Candidate]) -> Allocation {
+  proved require ranking.is_ranked(ranked)
   claim result.places == places and result.entries.size == ranked.size
   claim every i in 0..ranked.size {
     result.entries[i].candidate == ranked[i]

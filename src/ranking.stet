@@ -17,9 +17,7 @@ pub fn rank(requests: [Text], past: History, holiday_id: Str, year: Int) -> List
     result.has(candidate(requests[order], order, past, holiday_id, year))
   }
 
-  claim every j in 0..result.size {
-    every i in 0..j { not has_better_claim(result[j], result[i]) }
-  }
+  claim is_ranked(result)
 
   // Someone who didn't ask never takes a position from someone who did.
   claim every ranked in result { requests.has(ranked.person_id) }
@@ -28,11 +26,28 @@ pub fn rank(requests: [Text], past: History, holiday_id: Str, year: Int) -> List
     candidate(requests[order], order, past, holiday_id, year)
   })
 
-  candidates.sort_by(it => (-it.refused_in.size, it.granted_ids.size, it.request_order))
+  candidates.sort_by(sort_key)
   candidates
 }
 
-spec fn has_better_claim(a: Candidate, b: Candidate) -> Bool {
+// Each has a better claim than everyone below them, so no two are level.
+pub spec fn is_ranked(candidates: [Candidate]) -> Bool {
+  every j in 0..candidates.size {
+    every i in 0..j { has_better_claim(candidates[i], candidates[j]) }
+  }
+}
+
+pub fn is_in_order(candidates: [Candidate]) -> Bool {
+  claim result == is_ranked(candidates)
+
+  every i in 1..candidates.size { sort_key(candidates[i - 1]) < sort_key(candidates[i]) }
+}
+
+fn sort_key(candidate: Candidate) -> (Int, Size, Size) {
+  (-candidate.refused_in.size, candidate.granted_ids.size, candidate.request_order)
+}
+
+pub spec fn has_better_claim(a: Candidate, b: Candidate) -> Bool {
   if a.refused_in.size != b.refused_in.size { return a.refused_in.size > b.refused_in.size }
   if a.granted_ids.size != b.granted_ids.size { return a.granted_ids.size < b.granted_ids.size }
   a.request_order < b.request_order
