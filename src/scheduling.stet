@@ -43,22 +43,36 @@ pub fn check_can_be_asked_for(period: Period, now: Moment) {
 // If a holiday were listed twice for the same days, missing it once would earn two refusals. And
 // its periods have to be decided in order, since each one's result ranks the next.
 pub fn check_fits(db: State, id: Str, period: Period) {
+  require not db.is_confirmed(id)
+  claim succeeds
+    == (not db.is_copied(period.holiday_id, period.plan.first_day.year)
+      and every other_id: Text { not is_in_the_way(db, other_id, id, period) })
+
   name = db.holiday_name(period.holiday_id)
   year = period.plan.first_day.year
   if db.is_copied(period.holiday_id, year) {
     fail calls.invalid("{name} {year} has been copied in as an earlier year.", field: "first_day")
   }
 
-  for row in db.periods.all() {
-    other = row.value()
-    if row.key() == id or other.holiday_id != period.holiday_id { continue }
+  for (other_id, other) in db.periods.all().to_list() {
+    if other_id == id or other.holiday_id != period.holiday_id { continue }
     if other.plan.first_day <= period.plan.last_day
         and period.plan.first_day <= other.plan.last_day {
       fail calls.invalid("{name} is already listed for some of those days.", field: "first_day")
     }
 
-    if other.plan.first_day > period.plan.first_day and db.is_confirmed(row.key()) {
+    if other.plan.first_day > period.plan.first_day and db.is_confirmed(other_id) {
       fail calls.invalid("A later {name} has already been confirmed.", field: "first_day")
     }
   }
+}
+
+spec fn is_in_the_way(db: State, other_id: Str, id: Str, period: Period) -> Bool {
+  other = db.periods.row(other_id) else return false
+  shares_a_day =
+    other.plan.first_day <= period.plan.last_day and period.plan.first_day <= other.plan.last_day
+  is_later = other.plan.first_day > period.plan.first_day
+  other_id != id
+    and other.holiday_id == period.holiday_id
+    and (shares_a_day or (is_later and db.is_confirmed(other_id)))
 }

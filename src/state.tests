@@ -1,6 +1,6 @@
 // These tests break each rule on purpose. The mutations never do, so nothing else would notice if
 // one were weakened.
-import ./planning { plan_from }
+import ./planning { day, plan_from }
 import ./scheduling
 
 fn christmas() -> Period {
@@ -126,4 +126,60 @@ test "what has happened to a list is never erased" {
   var book = confirmed_book(), tx = saved_state.fake_tx("sue", Moment.epoch())
   book.add_event(edit tx, "period", :confirmed)
   expect broken_rule(book, "sue", db => db.events.clear()).contains("never erased")
+}
+
+// ## Invariants
+
+fn period_from(first_day: Str, holiday_id: Str = "holiday") -> Period {
+  Period { ..christmas(), holiday_id, plan: plan_from(first_day) }
+}
+
+fn listing(book: State, period: Period) -> Text {
+  broken_rule(book, "sue", db => db.periods.put("another", period))
+}
+
+test "a period closes before its first day, and doesn't end before that" {
+  var period = period_from("2028-12-24")
+  period.plan.last_day = day("2028-12-24")
+  expect listing(open_book(), period) == ""
+  if each(true, false) {
+    period.plan.last_day = day("2028-12-23")
+  } else {
+    period.plan.closing_day = day("2028-12-24")
+  }
+
+  expect listing(open_book(), period).contains("closes before its first day")
+}
+
+// Christmas is from the 24th to the 26th, and each of these lasts three days too.
+test "two periods of one holiday share no day" {
+  expect listing(open_book(), period_from(each("2027-12-21", "2027-12-27"))) == ""
+  expect listing(open_book(), period_from("2027-12-24", "another holiday")) == ""
+  expect listing(open_book(), period_from(each("2027-12-22", "2027-12-24", "2027-12-26")))
+    .contains("share no day")
+}
+
+test "a holiday's periods are confirmed in date order" {
+  expect listing(confirmed_book(), period_from("2028-12-24")) == ""
+  expect listing(confirmed_book(), period_from("2027-12-01", "another holiday")) == ""
+  expect listing(confirmed_book(), period_from("2027-12-01")).contains("in date order")
+
+  var book = open_book()
+  book.periods.put("earlier", period_from("2027-12-01"))
+  expect broken_rule(book, "sue", christmas().closes, confirm).contains("in date order")
+}
+
+fn copy_in(edit db: State, year: Int) {
+  db.set_copied_result("holiday", year, CopiedResult { granted_ids: ["ann"], refused_ids: ["bo"] })
+}
+
+test "a holiday's year is never both listed and copied in" {
+  (now, rule) = (christmas().closes, "both listed and copied in")
+  expect broken_rule(open_book(), "sue", now, db => copy_in(edit db, 2026)) == ""
+  expect broken_rule(open_book(), "sue", now, db => copy_in(edit db, 2027)).contains(rule)
+
+  var book = open_book()
+  copy_in(edit book, 2028)
+  expect listing(book, period_from("2028-12-24", "another holiday")) == ""
+  expect listing(book, period_from("2028-12-24")).contains(rule)
 }

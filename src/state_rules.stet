@@ -74,6 +74,39 @@ pub State is saved_state.Stored {
     )
     proved require kept_events
   }
+
+  // These are spelled out in state_invariants.stet.
+  fn invariants(before: State, after: State, edit checks: saved_state.Checks) {
+    kept_days = checks.keeps_rule(
+      "a period closes before its first day, and doesn't end before that",
+      keeps_days_in_order(before, after),
+    )
+    proved require kept_days
+
+    kept_apart = checks.keeps_rule(
+      "two periods of one holiday share no day",
+      keeps_periods_apart(before, after),
+    )
+    proved require kept_apart
+
+    kept_order = checks.keeps_rule(
+      "a holiday's periods are confirmed in date order",
+      keeps_confirming_in_order(before, after),
+    )
+    proved require kept_order
+
+    kept_years = checks.keeps_rule(
+      "a holiday's year is never both listed and copied in",
+      keeps_each_year_once(before, after),
+    )
+    proved require kept_years
+
+    // A start has an empty `before`, so this walks all of the rows. Each change is then proved to
+    // keep them sound.
+    is_whole_book_sound = before.periods.size() > 0 or after.passes_full_check()
+    checks.guard_rule("the whole book is sound", is_whole_book_sound)
+    proved require if before.is_sound() and checks.have_passed() { after.is_sound() }
+  }
 }
 
 fn is_book_unchanged(before: State, after: State) -> Bool {
@@ -156,6 +189,7 @@ fn keeps_places_except(person_id: Str, before: State, after: State) -> Bool {
 pub spec fn State.has_rankings_of(self, other: State) -> Bool {
   every id: Text {
     identical(candidates_in(@allocations.row(id)), candidates_in(other.allocations.row(id)))
+      and @is_confirmed(id) == other.is_confirmed(id)
   }
 }
 
