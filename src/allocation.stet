@@ -97,6 +97,7 @@ pub fn Allocation.with_another_place(self) -> Allocation? {
   claim (result is none) == every entry in @entries { entry.status is not :waiting }
   claim if result is some(after) {
     after.places == @places + 1
+      and after.entries.count(entry => entry.status.is_away()) == after.places
       and after.entries.size == @entries.size
       and every i in 0..@entries.size { after.entries[i] == entry_after(@entries, i, true) }
   }

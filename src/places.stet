@@ -40,16 +40,18 @@ export mutation add_one(_: Supervisor, edit db: State, edit tx: Tx, id: Text, se
 
 // Takes someone who has left off every list that can still change, so that no place is wasted.
 pub fn release_all(edit db: State, edit tx: Tx, person_id: Str) {
+  require state.has_left(tx.members, person_id)
+
   db.remove_undecided_requests(person_id)
   for id in db.periods.all().keys() {
-    invariant db.has_rankings_of(old db)
+    invariant db.has_lists_of(old db)
 
     release(edit db, edit tx, id, person_id)
   }
 }
 
 fn release(edit db: State, edit tx: Tx, id: Str, person_id: Str) {
-  claim db.has_rankings_of(old db)
+  claim db.has_lists_of(old db)
 
   if tx.now >= db.period(id).starts { return }
   list = db.allocation(id) else return

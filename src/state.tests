@@ -55,10 +55,18 @@ test "people ask for themselves, before the closing time" {
   expect setting_requests(each("ann", "sue"), with_di).contains("ask for themselves")
 }
 
-test "staff can't remove or reorder other people's requests" {
-  expect setting_requests(each("ann", "sue"), ["bo", "cy"]) == ""
-  expect setting_requests("cy", ["bo", "cy"]).contains("other people's requests")
-  expect setting_requests("cy", ["bo", "ann", "cy"]).contains("other people's requests")
+test "only you can withdraw your request, unless the period is canceled" {
+  expect setting_requests("ann", ["bo", "cy"]) == ""
+  expect setting_requests(each("cy", "sue"), ["bo", "cy"]).contains("only you can withdraw")
+  expect broken_rule(open_book(), "sue", db => db.requests.remove("period"))
+    .contains("only you can withdraw")
+  expect broken_rule(open_book(), "sue", db => db.remove_period("period")) == ""
+}
+
+test "requests stay in the order that they were made" {
+  expect setting_requests(each("cy", "sue"), ["bo", "ann", "cy"]).contains("stay in the order")
+  expect setting_requests("cy", ["cy", "ann", "bo"]).contains("stay in the order")
+  expect setting_requests("di", ["ann", "bo", "di", "cy"]).contains("stay in the order")
 }
 
 test "nobody asks twice for one period" {
@@ -92,7 +100,9 @@ test "a supervisor confirms a list as it's ranked, once it has closed" {
 test "a confirmed list keeps its dates, its order and its reasons" {
   (book, rule) = (confirmed_book(), "a confirmed list keeps")
   expect broken_rule(book, "sue", db => db.periods.remove("period")).contains(rule)
-  expect broken_rule(book, "sue", db => db.set_requests("period", [])).contains(rule)
+  expect broken_rule(book, "sue", db => db.set_requests("period", []))
+    .contains("only you can withdraw")
+  expect broken_rule(book, "ann", db => db.remove_request("period", "ann")).contains(rule)
   expect broken_rule(book, "sue", db => db.allocations.remove("period")).contains(rule)
   expect broken_rule(book, "sue", db => db.set_allocation("period", reversed_list())).contains(rule)
 }
@@ -120,6 +130,31 @@ test "staff can only give up their own place, and can't add one" {
   expect broken_rule(confirmed_book(), "sue", add_place) == ""
   expect broken_rule(confirmed_book(), "bo", give_back_anns).contains("their own place")
   expect broken_rule(confirmed_book(), "bo", add_place).contains("can't add one")
+}
+
+test "not even a supervisor can take a place away, or undo giving one up" {
+  (original, rule) = (
+    confirmed_book().allocation("period") else panic("it's confirmed"),
+    "a place is never taken away",
+  )
+  var book = confirmed_book()
+  moved = match each(0..3) {
+    0 => original.with_another_place()
+    1 => original.without(0)     // Ann gives her place back.
+    else => original.without(2)  // Cy stops waiting.
+  }
+
+  book.set_allocation("period", moved else panic("each of those is allowed"))
+  expect broken_rule(book, "sue", db => db.set_allocation("period", original)).contains(rule)
+}
+
+test "an empty place can't be added or taken away" {
+  ranked = ranking.rank(["ann", "bo", "cy"], Map(), "holiday", 2027)
+  var book = open_book()
+  book.set_allocation("period", Allocation(4, ranked))
+  changed = Allocation(each(3, 5), ranked)
+  expect broken_rule(book, "sue", db => db.set_allocation("period", changed))
+    .contains("a place is never taken away")
 }
 
 test "what has happened to a list is never erased" {

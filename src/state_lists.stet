@@ -28,14 +28,27 @@ pub fn State.remove_request(edit self, period_id: Str, person_id: Str) {
 }
 
 pub fn State.remove_undecided_requests(edit self, person_id: Str) {
-  for period_id in @requests.all().keys() {
-    invariant every id: Text {
-      if @is_confirmed(id) { @requests.row(id) == (old @requests).row(id) }
+  claim every id: Text {
+    if @is_confirmed(id) {
+      @requests.row(id) == (old @requests).row(id)
+    } else {
+      @requests_for(id) == (old self).requests_for(id).filter(it => it != person_id)
     }
+  }
 
+  claim every id: Text {
+    is_same_queue((old self).requests_for(id), @requests_for(id))
+  } by {
+    withdrawing_keeps_the_queue((old self).requests_for(id), person_id)
+  }
+
+  period_ids = @requests.all().keys()
+  for done, period_id in period_ids {
     invariant every id: Text {
-      every asker in requests_in(@requests.row(id)) {
-        requests_in((old @requests).row(id)).has(asker)
+      if period_ids[..done].has(id) and not @is_confirmed(id) {
+        @requests_for(id) == (old self).requests_for(id).filter(it => it != person_id)
+      } else {
+        @requests.row(id) == (old @requests).row(id)
       }
     }
 

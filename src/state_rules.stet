@@ -32,10 +32,16 @@ pub State is saved_state.Stored {
     proved require kept_asking
 
     kept_requests = tx.keeps_rule(
-      "staff can't remove or reorder other people's requests",
-      is_supervisor or keeps_requests_except(user_id, before, after),
+      "only you can withdraw your request, unless you've left or the period is canceled",
+      keeps_requests_except(user_id, is_supervisor, tx.members, before, after),
     )
     proved require kept_requests
+
+    kept_queue = tx.keeps_rule(
+      "requests stay in the order that they were made",
+      keeps_request_order(before, after),
+    )
+    proved require kept_queue
 
     tx.guard_rule("nobody asks twice for one period", has_no_repeated_request(before, after))
 
@@ -67,6 +73,12 @@ pub State is saved_state.Stored {
       is_supervisor or keeps_places_except(user_id, before, after),
     )
     proved require kept_places
+
+    kept_moves = tx.keeps_rule(
+      "a place is never taken away, and giving one up is never undone",
+      only_moves_places_forward(before, after),
+    )
+    proved require kept_moves
 
     kept_events = tx.keeps_rule(
       "what has happened to a list is never erased",
@@ -125,11 +137,43 @@ fn only_asks_for(person_id: Str, now: Moment, before: State, after: State) -> Bo
   })
 }
 
-fn keeps_requests_except(person_id: Str, before: State, after: State) -> Bool {
-  after.requests.all_changes(before.requests, (_, old_row, new_row) => {
-    requests_in(old_row).filter(id => id != person_id)
-      == requests_in(new_row).filter(id => id != person_id)
+fn keeps_requests_except(
+  person_id: Str,
+  is_supervisor: Bool,
+  accounts: members.Members,
+  before: State,
+  after: State,
+) -> Bool {
+  after.requests.all_changes(before.requests, (period_id, old_row, new_row) => {
+    remaining = requests_in(new_row)
+    requests_in(old_row).all(id => {
+      remaining.has(id)
+        or id == person_id
+        or (is_supervisor and (not after.periods.has(period_id) or has_left(accounts, id)))
+    })
   })
+}
+
+pub fn has_left(accounts: members.Members, person_id: Str) -> Bool {
+  accounts.get(person_id) is some(member) and member.disabled
+}
+
+// A new request goes after those that remain, so nobody can move up in a tie.
+fn keeps_request_order(before: State, after: State) -> Bool {
+  after.requests.all_changes(before.requests, (_, old_row, new_row) => {
+    is_same_queue(requests_in(old_row), requests_in(new_row))
+  })
+}
+
+fn is_same_queue(earlier: [Text], later: [Text]) -> Bool {
+  remaining = earlier.filter(id => later.has(id))
+  remaining.size <= later.size and later[..remaining.size] == remaining
+}
+
+proof fn withdrawing_keeps_the_queue(earlier: [Text], person_id: Str) {
+  claim is_same_queue(earlier, earlier.filter(id => id != person_id))
+
+  filter_same(earlier, id => earlier.filter(it => it != person_id).has(id), id => id != person_id)
 }
 
 fn has_no_repeated_request(before: State, after: State) -> Bool {
@@ -185,11 +229,39 @@ fn keeps_places_except(person_id: Str, before: State, after: State) -> Bool {
   })
 }
 
-// A loop that moves places keeps this, for the proof of `keeps_confirmed_lists`.
-pub spec fn State.has_rankings_of(self, other: State) -> Bool {
+fn only_moves_places_forward(before: State, after: State) -> Bool {
+  after.allocations.all_changes(
+    before.allocations,
+    (_, old_row, new_row) => is_step_forward(old_row, new_row),
+  )
+}
+
+// A place that's added has to go to someone who was waiting.
+fn is_step_forward(old_row: Private<Allocation>?, new_row: Private<Allocation>?) -> Bool {
+  before = allocation_in(old_row) else return true
+  after = allocation_in(new_row) else return false
+  if after.places < before.places or after.entries.size != before.entries.size { return false }
+  if after.places > before.places
+      and after.entries.count(entry => entry.status.is_away()) < after.places {
+    return false
+  }
+
+  every i in 0..before.entries.size {
+    (was, now) = (before.entries[i].status, after.entries[i].status)
+    now == was
+      or (was, now) is (:waiting, :promoted | :stood_down)
+        | (:promoted, :stood_down)
+        | (:granted, :returned)
+  }
+}
+
+// A loop that moves places keeps this, for the proofs of the rules above.
+pub spec fn State.has_lists_of(self, other: State) -> Bool {
   every id: Text {
     identical(candidates_in(@allocations.row(id)), candidates_in(other.allocations.row(id)))
       and @is_confirmed(id) == other.is_confirmed(id)
+      and @allocation(id)?.places == other.allocation(id)?.places
+      and is_step_forward(other.allocations.row(id), @allocations.row(id))
   }
 }
 
