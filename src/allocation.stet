@@ -38,6 +38,7 @@ fn next_in_line(entries: [Entry]) -> Size? { entries.find_where(entry => entry.s
 pub fn Allocation.new(places: Size, ranked: [Candidate]) -> Allocation {
   proved require ranking.is_ranked(ranked)
   claim result.places == places and result.entries.size == ranked.size
+  claim result.candidates() == ranked
   claim every i in 0..ranked.size {
     result.entries[i].candidate == ranked[i]
       and if i < places {
@@ -94,6 +95,7 @@ pub fn Allocation.without(self, index: Size) -> Allocation? {
 
 // The list with one more place. It's none if nobody is waiting for that.
 pub fn Allocation.with_another_place(self) -> Allocation? {
+  claim if result is some(after) { identical(after.candidates(), @candidates()) }
   claim (result is none) == every entry in @entries { entry.status is not :waiting }
   claim if result is some(after) {
     after.places == @places + 1

@@ -79,6 +79,12 @@ export mutation remove(supervisor: Supervisor, edit db: State, seen: Seen<Earlie
 }
 
 fn checked_result(db: State, granted: List<Text>, refused: List<Text>) -> CopiedResult {
+  claim if succeeds {
+    result.granted_ids == granted and result.refused_ids == refused
+  }
+
+  claim if succeeds { (granted + refused).all_distinct(id => id) }
+
   everyone = granted + refused
   if everyone.is_empty() { fail calls.invalid("Choose at least one person.") }
   for id in everyone {

@@ -69,20 +69,33 @@ fn ranked_list(db: State, supervisor: Supervisor, id: Str) -> RankedList {
 }
 
 fn obstacle_to_confirming(db: State, id: Str, now: Moment) -> Text? {
+  claim succeeds == db.periods.has(id)
+  claim if succeeds { (result is none) == may_be_confirmed(db, id, now) }
+
   period = db.period(id)
   if db.is_confirmed(id) { return "{db.title_of(period)} has already been confirmed." }
   if now < period.closes {
     return "You can confirm this list once requests have closed."
   }
 
-  for row in db.periods.all() {
-    other = row.value()
+  for (other_id, other) in db.periods.all().to_list() {
     is_earlier =
       other.holiday_id == period.holiday_id and other.plan.first_day < period.plan.first_day
-    if is_earlier and not db.is_confirmed(row.key()) {
+    if is_earlier and not db.is_confirmed(other_id) {
       return "Confirm or cancel {db.title_of(other)} first, since its refusals count here."
     }
   }
 
   none
+}
+
+spec fn may_be_confirmed(db: State, id: Str, now: Moment) -> Bool {
+  period = db.periods.row(id) else return false
+  not db.is_confirmed(id) and now >= period.closes and every other_id: Text {
+    if db.periods.row(other_id) is some(other)
+        and other.holiday_id == period.holiday_id
+        and other.plan.first_day < period.plan.first_day {
+      db.is_confirmed(other_id)
+    }
+  }
 }

@@ -22,6 +22,12 @@ pub fn rank(requests: [Text], past: History, holiday_id: Str, year: Int) -> List
   // Someone who didn't ask never takes a position from someone who did.
   claim every ranked in result { requests.has(ranked.person_id) }
 
+  claim every ranked in result {
+    ranked.request_order < requests.size and ranked.person_id == requests[ranked.request_order]
+  }
+
+  claim if requests.all_distinct(id => id) { result.all_distinct(ranked => ranked.person_id) }
+
   var candidates = List.filled_by(requests.size, order => {
     candidate(requests[order], order, past, holiday_id, year)
   })

@@ -208,6 +208,16 @@ fn copy_in(edit db: State, year: Int) {
   db.set_copied_result("holiday", year, CopiedResult { granted_ids: ["ann"], refused_ids: ["bo"] })
 }
 
+test "nobody is in a copied year twice" {
+  copied = CopiedResult { granted_ids: ["ann"], refused_ids: ["bo", each("ann", "bo")] }
+  expect broken_rule(
+    open_book(),
+    "sue",
+    christmas().closes,
+    db => db.set_copied_result("holiday", 2026, copied),
+  ).contains("copied year twice")
+}
+
 test "a holiday's year is never both listed and copied in" {
   (now, rule) = (christmas().closes, "both listed and copied in")
   expect broken_rule(open_book(), "sue", now, db => copy_in(edit db, 2026)) == ""

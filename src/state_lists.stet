@@ -91,8 +91,10 @@ pub fn State.copied_years(self) -> List<(Text, Int)> { @copied.all().keys() }
 pub fn State.is_copied(self, holiday_id: Str, year: Int) -> Bool { @copied.has((holiday_id, year)) }
 
 pub fn State.copied_result(self, holiday_id: Str, year: Int) -> CopiedResult? {
-  opened(try @copied.get((holiday_id, year)))
+  copied_in(@copied.get((holiday_id, year)))
 }
+
+fn copied_in(row: Private<CopiedResult>?) -> CopiedResult? { opened(try row) }
 
 pub fn State.set_copied_result(edit self, holiday_id: Str, year: Int, take copied: CopiedResult) {
   @copied.put((holiday_id, year), Private(team, copied))
@@ -104,6 +106,10 @@ pub fn State.remove_copied_result(edit self, holiday_id: Str, year: Int) {
 
 // The list that confirming a period would give now. `past` is what `history` returns.
 pub fn State.proposal(self, period_id: Str, period: Period, past: History) -> Allocation {
+  claim if @requests_for(period_id).all_distinct(it => it) {
+    result.candidates().all_distinct(it => it.person_id)
+  }
+
   year = period.plan.first_day.year
   ranked = ranking.rank(@requests_for(period_id), past, period.holiday_id, year)
   Allocation(period.plan.places, ranked)

@@ -45,6 +45,8 @@ pub State is saved_state.Stored {
 
     tx.guard_rule("nobody asks twice for one period", has_no_repeated_request(before, after))
 
+    tx.guard_rule("nobody is in a copied year twice", has_no_repeat_in_copies(before, after))
+
     kept_confirming = tx.keeps_rule(
       "a supervisor confirms a list, once it has closed",
       only_confirms_when_allowed(is_supervisor, now, before, after),
@@ -85,6 +87,11 @@ pub State is saved_state.Stored {
       events.all_old_rows(before.events, _ => false),
     )
     proved require kept_events
+
+    // This doesn't lean on the guards above, so it also proves that nobody asks twice.
+    if not tx.skips_proof {
+      proved require if before.has_nobody_twice() { after.has_nobody_twice() }
+    }
   }
 
   // These are spelled out in state_invariants.stet.
@@ -174,12 +181,6 @@ proof fn withdrawing_keeps_the_queue(earlier: [Text], person_id: Str) {
   claim is_same_queue(earlier, earlier.filter(id => id != person_id))
 
   filter_same(earlier, id => earlier.filter(it => it != person_id).has(id), id => id != person_id)
-}
-
-fn has_no_repeated_request(before: State, after: State) -> Bool {
-  after.requests.all_changes(before.requests, (_, _, row) => {
-    Set.of(requests_in(row)).size == requests_in(row).size
-  })
 }
 
 // ## Confirmed lists
@@ -277,4 +278,37 @@ fn costs_only(person_id: Str, before: Allocation, after: Allocation) -> Bool {
       or (was is :waiting and now is :promoted)
       or (before.entries[i].candidate.person_id == person_id and now == was.after_giving_up())
   }
+}
+
+// ## Nobody is on one list twice
+// This isn't among the invariants, since those may not look inside the private tables.
+
+pub spec fn State.has_nobody_twice(self) -> Bool {
+  (every id: Text { requests_in(@requests.row(id)).all_distinct(it => it) })
+    and (every id: Text {
+      if candidates_in(@allocations.row(id)) is some(ranked) {
+        ranked.all_distinct(it => it.person_id)
+      }
+    })
+    and (every key: (Text, Int) {
+      if copied_in(@copied.row(key)) is some(year) {
+        (year.granted_ids + year.refused_ids).all_distinct(it => it)
+      }
+    })
+}
+
+pub proof fn empty_book_has_nobody_twice() { claim State {}.has_nobody_twice() }
+
+fn has_no_repeated_request(before: State, after: State) -> Bool {
+  after.requests.all_changes(before.requests, (_, _, row) => {
+    Set.of(requests_in(row)).size == requests_in(row).size
+  })
+}
+
+fn has_no_repeat_in_copies(before: State, after: State) -> Bool {
+  after.copied.all_changes(before.copied, (_, _, row) => {
+    year = copied_in(row) else return true
+    everyone = year.granted_ids + year.refused_ids
+    Set.of(everyone).size == everyone.size
+  })
 }
