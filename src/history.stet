@@ -13,6 +13,8 @@ pub data Outcome {
 // Everyone's outcomes, by their id. They needn't be in any order.
 pub type History = Map<Text, List<Outcome>>
 
+pub spec fn outcomes_in(past: History, person_id: Str) -> [Outcome] { past.get(person_id) else [] }
+
 // The times that they've been refused this holiday since they last got it.
 pub fn refusals(outcomes: [Outcome], holiday_id: Str) -> List<Outcome> {
   claim every outcome in outcomes {

@@ -1,5 +1,6 @@
 // What the server saves. Rows are held in memory, and each change is synced to a log on disk before
 // the reply is sent.
+part state_history
 part state_invariants
 part state_lists
 part state_rules
@@ -11,8 +12,8 @@ import server/private_rows { Private }
 import server/saved_state
 import server/store
 import ../share/plan { HolidayName, Plan }
-import ./allocation { Allocation }
-import ./history { History, Outcome }
+import ./allocation { Allocation, Entry }
+import ./history { History, Outcome, outcomes_in }
 import ./ranking
 import ./roles { Role }
 

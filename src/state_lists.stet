@@ -103,50 +103,3 @@ pub fn State.set_copied_result(edit self, holiday_id: Str, year: Int, take copie
 pub fn State.remove_copied_result(edit self, holiday_id: Str, year: Int) {
   @copied.remove((holiday_id, year))
 }
-
-// The list that confirming a period would give now. `past` is what `history` returns.
-pub fn State.proposal(self, period_id: Str, period: Period, past: History) -> Allocation {
-  claim if @requests_for(period_id).all_distinct(it => it) {
-    result.candidates().all_distinct(it => it.person_id)
-  }
-
-  year = period.plan.first_day.year
-  ranked = ranking.rank(@requests_for(period_id), past, period.holiday_id, year)
-  Allocation(period.plan.places, ranked)
-}
-
-// This is worked out afresh, so there are no counts to correct when a place is passed on.
-pub fn State.history(self) -> History {
-  var everyone: History = Map()
-  for row in @periods.all() {
-    (period, list) = (row.value(), @allocation(row.key()) else continue)
-    for entry in list.entries {
-      everyone.get_or_insert(entry.candidate.person_id, []).push(Outcome {
-        holiday_id: period.holiday_id,
-        first_day: period.plan.first_day,
-        status: entry.status,
-        period_id: row.key(),
-      })
-    }
-  }
-
-  for (holiday_id, year) in @copied_years() {
-    @add_copied_outcomes(edit everyone, holiday_id, year)
-  }
-
-  everyone
-}
-
-fn State.add_copied_outcomes(self, edit everyone: History, holiday_id: Str, year: Int) {
-  copied = @copied_result(holiday_id, year) else return
-
-  // Any day will do, since a holiday has no period in a year that was copied in.
-  first_day = time.Date.of(year, 1, 1) else panic("the year was checked when it was copied in")
-  for id in copied.granted_ids {
-    everyone.get_or_insert(id, []).push(Outcome { holiday_id, first_day, status: :granted })
-  }
-
-  for id in copied.refused_ids {
-    everyone.get_or_insert(id, []).push(Outcome { holiday_id, first_day, status: :waiting })
-  }
-}
