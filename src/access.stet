@@ -44,6 +44,8 @@ pub fn overviews(db: State, user: User, period_ids: [Text]) -> List<Overview> {
 }
 
 fn overview(db: State, user: User, period_id: Str, past: History) -> Overview {
+  proved require db.is_recorded_in(past)
+
   // Everyone on the list is given their own position, with reasons that add up to it.
   claim if succeeds and current_list(db, period_id, past) returns current {
     result.asked == current.entries.size
@@ -124,5 +126,7 @@ pub fn status_to_mail(db: State, person_id: Str, period_id: Str) -> Status? {
 
 // The confirmed list, or else the one that's proposed.
 fn current_list(db: State, period_id: Str, past: History) -> Allocation {
+  proved require db.is_recorded_in(past)
+
   db.allocation(period_id) else db.proposal(period_id, db.period(period_id), past)
 }

@@ -23,7 +23,7 @@ pub fn refusals(outcomes: [Outcome], holiday_id: Str) -> List<Outcome> {
 
   // The ranking goes by the size, so each counts exactly once.
   claim result == outcomes.filter(outcome => is_owed(outcome, outcomes, holiday_id))
-  claim result.size == outcomes.count(outcome => is_owed(outcome, outcomes, holiday_id))
+  claim result.size == refusal_count(outcomes, holiday_id)
 
   // Nobody is owed more turns at a holiday than they've asked for.
   claim result.size <= outcomes.count(outcome => outcome.holiday_id == holiday_id)
@@ -33,6 +33,10 @@ pub fn refusals(outcomes: [Outcome], holiday_id: Str) -> List<Outcome> {
       and outcome.status.is_refusal()
       and not had_after(outcomes, holiday_id, outcome.first_day)
   })
+}
+
+pub spec fn refusal_count(outcomes: [Outcome], holiday_id: Str) -> Int {
+  outcomes.count(outcome => is_owed(outcome, outcomes, holiday_id))
 }
 
 // Whether this is a refusal of the holiday, and they haven't had that holiday since.
@@ -53,9 +57,13 @@ fn had_after(outcomes: [Outcome], holiday_id: Str, day: time.Date) -> Bool {
 // The holidays that they've been granted in a year, and haven't given back.
 pub fn grants(outcomes: [Outcome], year: Int) -> List<Outcome> {
   claim result == outcomes.filter(outcome => is_grant_in(outcome, year))
-  claim result.size == outcomes.count(outcome => is_grant_in(outcome, year))
+  claim result.size == grant_count(outcomes, year)
 
   outcomes.filter(outcome => outcome.status.is_away() and outcome.first_day.year == year)
+}
+
+pub spec fn grant_count(outcomes: [Outcome], year: Int) -> Int {
+  outcomes.count(outcome => is_grant_in(outcome, year))
 }
 
 pub spec fn is_grant_in(outcome: Outcome, year: Int) -> Bool {

@@ -1,6 +1,6 @@
 // Puts a period's requests in order.
 import ./history
-import ./history { History }
+import ./history { History, Outcome, outcomes_in }
 
 // Someone who asked, with all that their position depends on.
 pub data Candidate {
@@ -15,6 +15,14 @@ pub fn rank(requests: [Text], past: History, holiday_id: Str, year: Int) -> List
   claim result.size == requests.size
   claim every order in 0..requests.size {
     result.has(candidate(requests[order], order, past, holiday_id, year))
+  }
+
+  claim every id in requests {
+    any ranked in result { ranked.person_id == id }
+  }
+
+  claim every ranked in result {
+    has_figures_of(ranked, outcomes_in(past, ranked.person_id), holiday_id, year)
   }
 
   claim is_ranked(result)
@@ -59,6 +67,16 @@ pub spec fn has_better_claim(a: Candidate, b: Candidate) -> Bool {
   a.request_order < b.request_order
 }
 
+pub spec fn has_figures_of(
+  ranked: Candidate,
+  outcomes: [Outcome],
+  holiday_id: Str,
+  year: Int,
+) -> Bool {
+  ranked.refused_in.size == history.refusal_count(outcomes, holiday_id)
+    and ranked.granted_ids.size == history.grant_count(outcomes, year)
+}
+
 fn candidate(
   person_id: Str,
   request_order: Size,
@@ -67,12 +85,7 @@ fn candidate(
   year: Int,
 ) -> Candidate {
   claim result.person_id == person_id and result.request_order == request_order
-  claim if past.get(person_id) is some(theirs) {
-    result.refused_in.size == history.refusals(theirs, holiday_id).size
-      and result.granted_ids.size == history.grants(theirs, year).size
-  } else {
-    result.refused_in.is_empty() and result.granted_ids.is_empty()
-  }
+  claim has_figures_of(result, outcomes_in(past, person_id), holiday_id, year)
 
   outcomes = past.get(person_id) else []
   Candidate {

@@ -3,6 +3,8 @@ part of state
 
 // The list that confirming a period would give now. `past` is what `history` returns.
 pub fn State.proposal(self, period_id: Str, period: Period, past: History) -> Allocation {
+  proved require @is_recorded_in(past)
+  claim @is_fair_ranking(result, period_id, period)
   claim if @requests_for(period_id).all_distinct(it => it) {
     result.candidates().all_distinct(it => it.person_id)
   }
@@ -10,6 +12,25 @@ pub fn State.proposal(self, period_id: Str, period: Period, past: History) -> Al
   year = period.plan.first_day.year
   ranked = ranking.rank(@requests_for(period_id), past, period.holiday_id, year)
   Allocation(period.plan.places, ranked)
+}
+
+// A list has just those who asked, each with the figures of their own outcomes for the period's
+// holiday and year, and its places go to the top. Any Allocation is in the order of its figures.
+pub spec fn State.is_fair_ranking(self, list: Allocation, period_id: Str, period: Period) -> Bool {
+  requests = @requests_for(period_id)
+  list.places == period.plan.places
+    and list.entries.size == requests.size
+    and (every id in requests {
+      any entry in list.entries { entry.candidate.person_id == id }
+    })
+    and every index, entry in list.entries {
+      theirs = @outcomes_of(entry.candidate.person_id)
+      requests.get(entry.candidate.request_order) == entry.candidate.person_id
+        and ranking.has_figures_of(
+          entry.candidate, theirs, period.holiday_id, period.plan.first_day.year,
+        )
+        and if index < list.places { entry.status is :granted } else { entry.status is :waiting }
+    }
 }
 
 // This is worked out afresh, so there are no counts to correct when a place is passed on.
@@ -121,8 +142,10 @@ pub spec fn State.is_recorded_in(self, past: History) -> Bool {
 // Someone has an outcome for each confirmed list and copied year that they're on, and no others.
 pub spec fn State.outcomes_of(self, person_id: Str) -> [Outcome] {
   @periods.entries().flat_map(row => @listed_outcomes(person_id, row))
-    + @copied.entries().map(row => row.0).flat_map(key => @copied_outcomes(person_id, key))
+    + @copied_keys().flat_map(key => @copied_outcomes(person_id, key))
 }
+
+spec fn State.copied_keys(self) -> [(Text, Int)] { @copied.entries().map(row => row.0) }
 
 spec fn State.listed_outcomes(self, person_id: Str, row: (Text, Period)) -> [Outcome] {
   (id, period) = row
@@ -157,4 +180,111 @@ spec fn State.copied_outcomes(self, person_id: Str, key: (Text, Int)) -> [Outcom
 
 spec fn for_each_mention(ids: [Text], person_id: Str, outcome: Outcome) -> [Outcome] {
   ids.filter(id => id == person_id).map(_ => outcome)
+}
+
+// ## What must never happen
+
+// Nobody is owed more turns at a holiday than there are periods and copied years of that very
+// holiday in which they were refused. So not asking earns nothing, and nor does another holiday.
+pub proof fn priority_is_only_earned_by_refusals(db: State, person_id: Text, holiday_id: Text) {
+  require db.has_nobody_twice()
+  claim history.refusal_count(db.outcomes_of(person_id), holiday_id)
+    <= db.periods.entries()
+        .count(row => row.1.holiday_id == holiday_id and db.was_refused_on(person_id, row.0))
+      + db.copied_keys().count(key => key.0 == holiday_id and db.was_refused_in(person_id, key))
+
+  theirs = db.outcomes_of(person_id)
+  prove history.refusal_count(theirs, holiday_id)
+    <= theirs.count(it => is_refusal_of(it, holiday_id))
+  prove every row in db.periods.entries() {
+    db.listed_outcomes(person_id, row).count(it => is_refusal_of(it, holiday_id))
+      <= Int(row.1.holiday_id == holiday_id and db.was_refused_on(person_id, row.0))
+  } by {
+    one_refusal_per_list(db, person_id, holiday_id, row)
+  }
+
+  count_by_pieces(
+    db.periods.entries(),
+    row => db.listed_outcomes(person_id, row),
+    it => is_refusal_of(it, holiday_id),
+    row => row.1.holiday_id == holiday_id and db.was_refused_on(person_id, row.0),
+  )
+  prove every key in db.copied_keys() {
+    db.copied_outcomes(person_id, key).count(it => is_refusal_of(it, holiday_id))
+      <= Int(key.0 == holiday_id and db.was_refused_in(person_id, key))
+  } by {
+    one_refusal_per_year(db, person_id, holiday_id, key)
+  }
+
+  count_by_pieces(
+    db.copied_keys(),
+    key => db.copied_outcomes(person_id, key),
+    it => is_refusal_of(it, holiday_id),
+    key => key.0 == holiday_id and db.was_refused_in(person_id, key),
+  )
+}
+
+spec fn State.was_refused_on(self, person_id: Str, period_id: Str) -> Bool {
+  list = @allocation(period_id) else return false
+  any entry in list.entries {
+    entry.candidate.person_id == person_id and entry.status is :waiting | :stood_down
+  }
+}
+
+spec fn State.was_refused_in(self, person_id: Str, key: (Text, Int)) -> Bool {
+  @copied_result(key.0, key.1) is some(copied) and copied.refused_ids.has(person_id)
+}
+
+spec fn is_refusal_of(outcome: Outcome, holiday_id: Str) -> Bool {
+  outcome.holiday_id == holiday_id and outcome.status is :waiting | :stood_down
+}
+
+proof fn one_refusal_per_list(db: State, person_id: Text, holiday_id: Text, row: (Text, Period)) {
+  require db.has_nobody_twice()
+  claim db.listed_outcomes(person_id, row).count(it => is_refusal_of(it, holiday_id))
+    <= Int(row.1.holiday_id == holiday_id and db.was_refused_on(person_id, row.0))
+
+  if db.allocation(row.0) is some(list) {
+    prove list.candidates().all_distinct(it => it.person_id)
+    prove every i in 0..list.entries.size { list.candidates()[i] == list.entries[i].candidate }
+    at_most_once(list.entries, entry => entry.candidate.person_id, person_id)
+    prove db.listed_outcomes(person_id, row).size <= 1
+  }
+}
+
+proof fn one_refusal_per_year(db: State, person_id: Text, holiday_id: Text, key: (Text, Int)) {
+  require db.has_nobody_twice()
+  claim db.copied_outcomes(person_id, key).count(it => is_refusal_of(it, holiday_id))
+    <= Int(key.0 == holiday_id and db.was_refused_in(person_id, key))
+
+  if db.copied_result(key.0, key.1) is some(copied) {
+    everyone = copied.granted_ids + copied.refused_ids
+    prove everyone.all_distinct(it => it)
+    prove every i in 0..copied.refused_ids.size {
+      copied.refused_ids[i] == everyone[copied.granted_ids.size + i]
+    }
+
+    at_most_once(copied.refused_ids, id => id, person_id)
+  }
+}
+
+proof fn at_most_once<T: Exact>(items: [T], id_of: fn(T) -> Text, id: Text) {
+  require items.all_distinct(id_of)
+  claim items.filter(item => id_of(item) == id).size <= 1
+
+  if items.size > 0 { at_most_once(items[..items.size - 1], id_of, id) }
+}
+
+proof fn count_by_pieces<T: Exact>(
+  rows: [T],
+  piece: fn(T) -> [Outcome],
+  is_counted: fn(Outcome) -> Bool,
+  has_one: fn(T) -> Bool,
+) {
+  require every row in rows { piece(row).count(is_counted) <= Int(has_one(row)) }
+  claim rows.flat_map(piece).count(is_counted) <= rows.count(has_one)
+
+  if rows.size > 0 {
+    count_by_pieces(rows[..rows.size - 1], piece, is_counted, has_one)
+  }
 }

@@ -88,9 +88,10 @@ pub State is saved_state.Stored {
     )
     proved require kept_events
 
-    // This doesn't lean on the guards above, so it also proves that nobody asks twice.
+    // These prove the three rules above that are only guarded.
     if not tx.skips_proof {
       proved require if before.has_nobody_twice() { after.has_nobody_twice() }
+      proved require only_confirms_fair_rankings(before, after)
     }
   }
 
@@ -204,6 +205,16 @@ fn is_confirmed_as_ranked(before: State, after: State) -> Bool {
     period = before.periods.get(id) else return false
     allocation_in(new_row) == before.proposal(id, period, before.history())
   })
+}
+
+spec fn only_confirms_fair_rankings(before: State, after: State) -> Bool {
+  every id: Text {
+    if after.is_confirmed(id) and not before.is_confirmed(id) {
+      after.allocation(id) is some(list)
+        and before.periods.row(id) is some(period)
+        and before.is_fair_ranking(list, id, period)
+    }
+  }
 }
 
 fn keeps_confirmed_lists(before: State, after: State) -> Bool {
