@@ -5,6 +5,7 @@ import server/backend { Now, Tx }
 import ../share/plan { Plan }
 import ../share/status { Status }
 import ./access
+import ./allocation { Allocation, Entry }
 import ./notices
 import ./roles { Supervisor }
 import ./state { State }
@@ -28,32 +29,60 @@ pub data RankedList { period_id: Text, plan: Plan, lines: List<Line> }
 pub data Review { list: RankedList, obstacle: Text? }
 
 export query review(supervisor: Supervisor, db: State, now: Now, id: Text) -> Review {
-  Review { list: ranked_list(db, supervisor, id), obstacle: obstacle_to_confirming(db, id, now) }
+  list = ranked_list(db, id, access.whole_list(db, supervisor, id))
+  Review { list, obstacle: obstacle_to_confirming(db, id, now) }
 }
 
-export mutation confirm(
-  supervisor: Supervisor,
-  edit db: State,
-  edit tx: Tx,
-  seen: Seen<RankedList>,
-) {
+export mutation confirm(_: Supervisor, edit db: State, edit tx: Tx, seen: Seen<RankedList>) {
   claim before State.set_allocation { Seen.check_unchanged returned _ }
+
+  // What's saved is the very list that was shown.
+  claim if succeeds {
+    db.allocation(seen.value.period_id) is some(saved) and shows(db, seen.value, saved)
+  }
+
+  // A list that may be confirmed is only refused if it has changed.
+  claim if may_be_confirmed(old db, seen.value.period_id, old tx.now) and fails {
+    Seen.check_unchanged failed
+  }
 
   id = seen.value.period_id
   if obstacle_to_confirming(db, id, tx.now) is some(obstacle) { fail calls.invalid(obstacle) }
+  list = db.proposal(id, db.period(id), db.history())
   seen.check_unchanged(
-    ranked_list(db, supervisor, id),
+    ranked_list(db, id, list),
     "This list has changed since it was shown. Read it again before you confirm.",
   )
 
-  db.set_allocation(id, db.proposal(id, db.period(id), db.history()))
+  db.set_allocation(id, list)
   db.add_event(edit tx, id, :confirmed)
   notices.tell(db, edit tx, db.requests_for(id), id, :decided)
 }
 
-fn ranked_list(db: State, supervisor: Supervisor, id: Str) -> RankedList {
+spec fn shows(db: State, shown: RankedList, list: Allocation) -> Bool {
+  db.periods.row(shown.period_id)?.plan == shown.plan
+    and shown.lines.size == list.entries.size
+    and every index, line in shown.lines {
+      Entry { candidate, status } = list.entries[index]
+      line.position == index + 1
+        and line.person_id == candidate.person_id
+        and db.names.row(candidate.person_id) is some(name)
+        and line.name == name
+        and line.status == status
+        and line.refused_in == candidate.refused_in
+        and line.granted.size == candidate.granted_ids.size
+        and every i, holiday_id in candidate.granted_ids {
+          db.holidays.row(holiday_id) is some(holiday) and holiday.name == line.granted[i]
+        }
+    }
+}
+
+fn ranked_list(db: State, id: Str, list: Allocation) -> RankedList {
+  claim succeeds == db.periods.has(id)
+  claim if succeeds { result.period_id == id and shows(db, result, list) }
+
   var lines = List<Line>()
-  for index, entry in access.whole_list(db, supervisor, id).entries {
+  for index, entry in list.entries {
     candidate = entry.candidate
     lines.push(Line {
       person_id: candidate.person_id,

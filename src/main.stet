@@ -40,6 +40,9 @@ claim never uses private_rows.read_as except [
   state.State.rules,
 ]
 
+// No other mutation can confirm a list, since `save_moves` only saves one that's confirmed already.
+claim never uses state.State.set_allocation except [lists.confirm, places.save_moves]
+
 claim never uses access.status_to_mail except [notices.send_all]
 
 fn main() {

@@ -74,6 +74,8 @@ fn movable_list(db: State, id: Str, now: Moment) -> Allocation {
 
 // Saves a list, and records what has happened to each person whose status has changed.
 fn save_moves(edit db: State, edit tx: Tx, id: Str, before: Allocation, after: Allocation) {
+  proved require db.is_confirmed(id)
+
   db.set_allocation(id, after)
   for index, entry in after.entries {
     (person_id, was) = (entry.candidate.person_id, before.entries[index].status)
