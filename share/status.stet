@@ -16,3 +16,10 @@ pub table Status.after_giving_up(self) -> Status? {
   :promoted or :waiting    => :stood_down
   :stood_down or :returned => none
 }
+
+// Giving up leaves someone with no place and no turn, and with a refusal only if they were refused.
+claim every status: Status {
+  if status.after_giving_up() is some(after) {
+    after.is_refusal() == (status is not :granted) and not after.is_away() and after is not :waiting
+  }
+}

@@ -59,6 +59,12 @@ pub fn Allocation.new(places: Size, ranked: [Candidate]) -> Allocation {
 pub fn Allocation.candidates(self) -> List<Candidate> { @entries.map(entry => entry.candidate) }
 
 pub fn Allocation.index_of(self, person_id: Str) -> Size? {
+  claim if result is some(index) {
+    index < @entries.size and @entries[index].candidate.person_id == person_id
+  } else {
+    every entry in @entries { entry.candidate.person_id != person_id }
+  }
+
   @entries.find_where(entry => entry.candidate.person_id == person_id)
 }
 

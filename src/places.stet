@@ -18,6 +18,16 @@ export mutation give_up(
   person_id: Text,
   seen: Seen<Status>,
 ) {
+  spec was = status_on((old db).allocation(id), person_id)
+  claim succeeds
+    == ((person_id == user.id or roles.is_supervisor(user.role))
+      and is_yet_to_begin(old db, id, old tx.now)
+      and was == seen.value
+      and seen.value is :granted | :promoted | :waiting)
+  claim if succeeds {
+    db.allocation(id) == after_giving_up((old db).allocation(id), person_id)
+  }
+
   access.check_may_act_for(user, person_id)
   list = movable_list(db, id, tx.now)
   index = list.index_of(person_id) else fail calls.invalid("There's no request to give up.")
@@ -31,6 +41,14 @@ export mutation give_up(
 
 // `seen` is the number of places, so two supervisors with the same idea add only one.
 export mutation add_one(_: Supervisor, edit db: State, edit tx: Tx, id: Text, seen: Seen<Size>) {
+  spec saved = (old db).allocation(id)
+  claim succeeds
+    == (is_yet_to_begin(old db, id, old tx.now)
+      and saved is some(was)
+      and was.places == seen.value
+      and any entry in was.entries { entry.status is :waiting })
+  claim if succeeds { db.allocation(id) == saved?.with_another_place() }
+
   list = movable_list(db, id, tx.now)
   seen.check_unchanged(list.places, "Someone has just added a place.")
   changed = list.with_another_place() else fail calls.invalid("Nobody is waiting for a place.")
@@ -38,20 +56,69 @@ export mutation add_one(_: Supervisor, edit db: State, edit tx: Tx, id: Text, se
   save_moves(edit db, edit tx, id, list, changed)
 }
 
+spec fn is_yet_to_begin(db: State, id: Str, now: Moment) -> Bool {
+  db.periods.row(id) is some(period) and now < period.starts
+}
+
+spec fn status_on(saved: Allocation?, person_id: Str) -> Status? {
+  list = try saved
+  list.entries.get(try list.index_of(person_id))?.status
+}
+
+spec fn after_giving_up(saved: Allocation?, person_id: Str) -> Allocation? {
+  list = try saved
+  list.without(try list.index_of(person_id))
+}
+
 // Takes someone who has left off every list that can still change, so that no place is wasted.
 pub fn release_all(edit db: State, edit tx: Tx, person_id: Str) {
   require state.has_left(tx.members, person_id)
+  claim every id: Text {
+    db.is_confirmed(id) or not db.requests_for(id).has(person_id)
+  }
+
+  claim if succeeds {
+    every id: Text {
+      db.allocation(id) == after_leaving(old db, id, person_id, old tx.now)
+    }
+  }
 
   db.remove_undecided_requests(person_id)
-  for id in db.periods.all().keys() {
+  ids = db.periods.all().keys()
+  for done, id in ids {
     invariant db.has_lists_of(old db)
+    invariant every other_id: Text {
+      identical(
+        db.allocation(other_id),
+        if ids[..done].has(other_id) {
+          after_leaving(old db, other_id, person_id, old tx.now)
+        } else {
+          (old db).allocation(other_id)
+        },
+      )
+    }
 
     release(edit db, edit tx, id, person_id)
   }
 }
 
+spec fn after_leaving(db: State, id: Str, person_id: Str, now: Moment) -> Allocation? {
+  if is_yet_to_begin(db, id, now) and after_giving_up(db.allocation(id), person_id) is some(list) {
+    list
+  } else {
+    db.allocation(id)
+  }
+}
+
 fn release(edit db: State, edit tx: Tx, id: Str, person_id: Str) {
   claim db.has_lists_of(old db)
+  claim if succeeds {
+    identical(db.allocation(id), after_leaving(old db, id, person_id, old tx.now))
+  }
+
+  claim every other_id: Text {
+    other_id == id or identical(db.allocation(other_id), (old db).allocation(other_id))
+  }
 
   if tx.now >= db.period(id).starts { return }
   list = db.allocation(id) else return
@@ -75,6 +142,7 @@ fn movable_list(db: State, id: Str, now: Moment) -> Allocation {
 // Saves a list, and records what has happened to each person whose status has changed.
 fn save_moves(edit db: State, edit tx: Tx, id: Str, before: Allocation, after: Allocation) {
   proved require db.is_confirmed(id)
+  claim db.is_with_list(old db, id, after)
 
   db.set_allocation(id, after)
   for index, entry in after.entries {

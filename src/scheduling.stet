@@ -6,6 +6,10 @@ import ../share/plan { Plan }
 import ./state { Period, State }
 
 pub fn period_for(holiday_id: Str, plan: Plan, zone_name: Str) -> Period {
+  claim if succeeds {
+    result.holiday_id == holiday_id and result.plan == plan and result.zone_name == zone_name
+  }
+
   if plan.last_day < plan.first_day {
     fail calls.invalid("The last day can't be before the first.", field: "last_day")
   }

@@ -74,6 +74,12 @@ pub fn State.set_allocation(edit self, period_id: Str, take list: Allocation) {
   @allocations.put(period_id, Private(team, list))
 }
 
+// Whether its confirmed lists are those of `other`, after a `set_allocation`.
+pub spec fn State.is_with_list(self, other: State, period_id: Str, list: Allocation) -> Bool {
+  @allocations.differs_only_at(other.allocations, period_id)
+    and identical(@allocation(period_id), some(list))
+}
+
 pub fn State.events_for(self, period_id: Str) -> List<Event> {
   @events.all().under(period_id).values().filter_map(row => copy opened(row))
 }
