@@ -58,6 +58,21 @@ fn overview(db: State, user: User, period_id: Str, past: History) -> Overview {
       }
   }
 
+  // Nobody is named unless they're away on a confirmed list.
+  claim if succeeds {
+    every name in result.away {
+      db.allocation(period_id) is some(saved) and any entry in saved.entries {
+        entry.status is :granted | :promoted
+          and db.names.row(entry.candidate.person_id) is some(theirs)
+          and theirs == name
+      }
+    }
+  }
+
+  claim if succeeds and db.periods.row(period_id) is some(period) {
+    result.my_refusals == history.refusal_count(db.outcomes_of(user.id), period.holiday_id)
+  }
+
   list = current_list(db, period_id, past)
   away = list.entries.filter(entry => db.is_confirmed(period_id) and entry.status.is_away())
   Overview {
@@ -92,6 +107,7 @@ fn position(db: State, list: Allocation, index: Size) -> Position {
 
 pub fn outcomes_of(db: State, user: User, person_id: Str) -> List<Outcome> {
   claim if succeeds { person_id == user.id or roles.is_supervisor(user.role) }
+  claim if succeeds { result == db.outcomes_of(person_id) }
 
   check_may_act_for(user, person_id)
   if not db.names.has(person_id) { fail calls.not_found() }
@@ -100,6 +116,12 @@ pub fn outcomes_of(db: State, user: User, person_id: Str) -> List<Outcome> {
 
 // Staff are only told of what happened to the whole list, or to them.
 pub fn events(db: State, user: User, period_id: Str) -> List<Event> {
+  claim every event in result {
+    if event.what is :got_place(id) | :gave_back(id) | :stopped_waiting(id) {
+      id == user.id or user.role >= roles.Role.supervisor.rank()
+    }
+  }
+
   db.events_for(period_id).filter(event => match event.what {
     :confirmed | :added_place => true
     :got_place(id) | :gave_back(id) | :stopped_waiting(id) =>
@@ -127,6 +149,14 @@ pub fn status_to_mail(db: State, person_id: Str, period_id: Str) -> Status? {
 // The confirmed list, or else the one that's proposed.
 fn current_list(db: State, period_id: Str, past: History) -> Allocation {
   proved require db.is_recorded_in(past)
+  claim if succeeds {
+    if db.allocation(period_id) is some(saved) {
+      result == saved
+    } else {
+      db.periods.row(period_id) is some(period) and db.is_fair_ranking(result, period_id, period)
+    }
+  }
 
-  db.allocation(period_id) else db.proposal(period_id, db.period(period_id), past)
+  if not db.is_confirmed(period_id) { return db.proposal(period_id, db.period(period_id), past) }
+  db.allocation(period_id) else panic("every saved list belongs to the team")
 }

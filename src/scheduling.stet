@@ -10,13 +10,13 @@ pub fn period_for(holiday_id: Str, plan: Plan, zone_name: Str) -> Period {
     result.holiday_id == holiday_id and result.plan == plan and result.zone_name == zone_name
   }
 
+  claim if succeeds { result.closes < result.starts }
+
   if plan.last_day < plan.first_day {
     fail calls.invalid("The last day can't be before the first.", field: "last_day")
   }
 
-  if plan.closing_day >= plan.first_day {
-    fail calls.invalid("Requests have to close before the first day.", field: "closing_day")
-  }
+  if plan.closing_day >= plan.first_day { fail closes_too_late() }
 
   local =
     tzdata.load(zone_name) else fail calls.invalid("Your device's time zone isn't known here.")
@@ -28,14 +28,14 @@ pub fn period_for(holiday_id: Str, plan: Plan, zone_name: Str) -> Period {
     :unique(moment) | :ambiguous(_, moment) | :skipped(_, moment) => moment
   }
 
-  Period {
-    holiday_id,
-    plan,
-    zone_name,
-    closes,
-    starts: local.start_of_day(plan.first_day),
-    ends: local.start_of_day(day_after),
-  }
+  // That can push it into the first day, where the clocks skip the hour before midnight.
+  starts = local.start_of_day(plan.first_day)
+  if closes >= starts { fail closes_too_late() }
+  Period { holiday_id, plan, zone_name, closes, starts, ends: local.start_of_day(day_after) }
+}
+
+fn closes_too_late() -> calls.CallError {
+  calls.invalid("Requests have to close before the first day.", field: "closing_day")
 }
 
 pub fn check_can_be_asked_for(period: Period, now: Moment) {
