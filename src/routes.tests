@@ -1,0 +1,234 @@
+// Plays generated calls on the real server and on a plain model, which follows NOTES.md and shares
+// no code with the server. They have to accept the same calls, and show everyone the same lists.
+import calls { Seen }
+import server/scenarios { TestClient, kill, start }
+import ../share/status { Status }
+import ./account { first_supervisor }
+import ./lists { list_of, wait_for_closing }
+import ./main { play }
+import ./people { id_of, invited }
+import ./planning { list_period, plan_from }
+
+type Person = Int where 0 <= it < 4
+type PeriodNumber = Int where 0 <= it < 5
+
+type Action =
+  | confirm(PeriodNumber)
+  | confirm_next
+  | withdraw(Person, PeriodNumber)
+  | give_up(Person, PeriodNumber)
+  | add_place(PeriodNumber)
+  | leave(Person)
+  | restart
+
+type Actions = List<Action> where 8 <= it.size <= 16
+type Absences = List<(Person, PeriodNumber)> where it.size <= 6
+
+// ## The model
+
+data Request {
+  person: Person,
+  refusals: Int = 0,
+  grants: Int = 0,
+  was_refused: Bool = false,  // when the list was confirmed
+  has_given_up: Bool = false,
+}
+
+data ModelPeriod {
+  holiday: Text,
+  year: Int,
+  day: Text,
+  places: Int = 1,
+  requests: List<Request> = [],  // in the order of asking, and once it's confirmed, of rank
+  is_confirmed: Bool = false,
+}
+
+// The periods are in date order.
+data Model { periods: List<ModelPeriod>, leavers: List<Person> = [] }
+
+fn new_model() -> Model {
+  Model {
+    periods: [
+      ModelPeriod { holiday: "Easter", year: 2027, day: "03-26", places: 2 },
+      ModelPeriod { holiday: "Christmas", year: 2027, day: "12-24" },
+      ModelPeriod { holiday: "Easter", year: 2028, day: "04-14" },
+      ModelPeriod { holiday: "Christmas", year: 2028, day: "12-21", places: 2 },
+      ModelPeriod { holiday: "Christmas", year: 2028, day: "12-31" },
+    ],
+  }
+}
+
+// Those away are the first who haven't given up.
+fn ModelPeriod.status_of(self, person: Person) -> Status? {
+  index = try @requests.find_where(it => it.person == person)
+  request = @requests[index]
+  if request.has_given_up {
+    return if request.was_refused { :stood_down } else { :returned }
+  }
+
+  if @requests[..index].count(it => not it.has_given_up) >= @places { return :waiting }
+  if request.was_refused { :promoted } else { :granted }
+}
+
+// The period as it was confirmed, or as it would be now.
+fn Model.ranked(self, number: PeriodNumber) -> ModelPeriod {
+  var period = copy @periods[number]
+  if period.is_confirmed { return period }
+  for edit request in period.requests {
+    for other in @periods {
+      if not other.is_confirmed { continue }
+      status = other.status_of(request.person) else continue
+      if status is :granted | :promoted {
+        if other.year == period.year { request.grants += 1 }
+        if other.holiday == period.holiday { request.refusals = 0 }
+      } else if status is not :returned and other.holiday == period.holiday {
+        request.refusals += 1
+      }
+    }
+  }
+
+  period.requests.sort_by(it => (-it.refusals, it.grants))
+  for index in period.places..period.requests.size { period.requests[index].was_refused = true }
+  period
+}
+
+fn Model.next_to_confirm(self) -> PeriodNumber {
+  @periods.find_where(it => not it.is_confirmed) else 0
+}
+
+// Returns whether the action is allowed.
+fn Model.apply(edit self, action: Action) -> Bool {
+  match action {
+    :confirm_next => return @apply(:confirm(@next_to_confirm()))
+    :confirm(number) => {
+      period = @ranked(number)
+      is_early = @periods[..number].any(it => it.holiday == period.holiday and not it.is_confirmed)
+      if period.is_confirmed or is_early { return false }
+      @periods[number] = ModelPeriod { ..period, is_confirmed: true }
+    }
+    :withdraw(person, number) => {
+      if @leavers.has(person) or @periods[number].is_confirmed { return false }
+      @periods[number].requests.retain(it => it.person != person)
+    }
+    :give_up(person, number) => {
+      if not @periods[number].is_confirmed { return false }
+      edit requests = @periods[number].requests
+      index =
+        requests.find_where(it => it.person == person and not it.has_given_up) else return false
+      requests[index].has_given_up = true
+    }
+    :add_place(number) => {
+      edit period = @periods[number]
+      wanting = period.requests.count(it => not it.has_given_up)
+      if not period.is_confirmed or wanting <= period.places { return false }
+      period.places += 1
+    }
+    :leave(person) => {
+      for number in 0..@periods.size {
+        _ = @apply(:withdraw(person, number)) or @apply(:give_up(person, number))
+      }
+
+      @leavers.push(person)
+    }
+    :restart => {}
+  }
+
+  true
+}
+
+// ## The server
+
+data Office {
+  sue: TestClient,
+  team: List<TestClient>,
+  person_ids: List<Text>,
+  period_ids: List<Text>,
+}
+
+// Returns whether the server accepted it. What the caller has seen comes from the model.
+fn Office.send(self, model: Model, action: Action) -> Bool {
+  reply = match action {
+    :confirm_next => return @send(model, :confirm(model.next_to_confirm()))
+    :confirm(number) =>
+      @sue.post_call(Server.lists.confirm(Seen.of(list_of(@sue, @period_ids[number]))))
+    :withdraw(person, number) =>
+      @team[person].post_call(Server.requests.withdraw(@period_ids[number]))
+    :give_up(person, number) => {
+      seen = Seen.of(model.ranked(number).status_of(person) else Status.granted)
+      @team[person].post_call(Server.places.give_up(@period_ids[number], @person_ids[person], seen))
+    }
+    :add_place(number) => {
+      places: Size = model.periods[number].places
+      @sue.post_call(Server.places.add_one(@period_ids[number], Seen.of(places)))
+    }
+    :leave(person) => @sue.post_call(Server.people.remove(@person_ids[person]))
+    :restart => {
+      kill()
+      start([])
+      return true
+    }
+  }
+
+  expect reply.status() < 500
+  reply.status() == 200
+}
+
+fn Office.expect_list(self, model: Model, number: PeriodNumber) {
+  period = model.ranked(number)
+  expect list_of(@sue, @period_ids[number]).lines
+      .map(it => (it.person_id, Int(it.refused_in.size), Int(it.granted.size), some(it.status)))
+    == period.requests.map(
+      it => (@person_ids[it.person], it.refusals, it.grants, period.status_of(it.person))
+    )
+}
+
+fn Office.expect_positions(self, model: Model, person: Person) {
+  for number, listing in @team[person].send(Server.periods.list()) {
+    (period, overview) = (model.ranked(number), listing.overview)
+    away = period.requests.filter(
+      it => period.status_of(it.person) is some(:granted | :promoted)
+        and model.periods[number].is_confirmed
+    )
+    expect overview.away == away.map(it => "Person{it.person}").sorted()
+    expect overview.places == period.places and overview.asked == period.requests.size
+    expect overview.mine?.status == period.status_of(person)
+
+    mine = overview.mine else continue
+    ahead = period.requests[..mine.index]
+    expect period.requests[mine.index].person == person
+    expect mine.waiting_ahead == ahead.count(it => period.status_of(it.person) == :waiting)
+  }
+}
+
+test "the server agrees with a plain model" (absences: Absences, actions: Actions) with scenarios {
+  set_time_limit(5m)
+  play(() => {
+    var model = new_model()
+    (sue, team) = (first_supervisor(), List.filled_by(4, i => invited("Person{i}")))
+    period_ids =
+      model.periods.map(it => list_period(sue, it.holiday, "{it.year}-{it.day}", it.places))
+    office = Office { sue, team, person_ids: team.map(it => id_of(it)), period_ids }
+
+    // Everyone asks for everything but their absences, and a different person is first each time.
+    for number in 0..model.periods.size {
+      edit period = model.periods[number]
+      seen = Seen.of(plan_from("{period.year}-{period.day}", period.places))
+      for turn in 0..team.size {
+        person: Person = (number + turn) % team.size
+        if absences.has((person, number)) { continue }
+        team[person].send(Server.requests.ask(period_ids[number], seen))
+        period.requests.push(Request { person })
+      }
+    }
+
+    wait_for_closing()
+    for action in actions {
+      expect office.send(model, action) == model.apply(action)
+      for number in 0..model.periods.size { office.expect_list(model, number) }
+    }
+
+    for person in 0..team.size {
+      if not model.leavers.has(person) { office.expect_positions(model, person) }
+    }
+  })
+}
