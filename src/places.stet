@@ -73,6 +73,7 @@ spec fn after_giving_up(saved: Allocation?, person_id: Str) -> Allocation? {
 // Takes someone who has left off every list that can still change, so that no place is wasted.
 pub fn release_all(edit db: State, edit tx: Tx, person_id: Str) {
   require state.has_left(tx.members, person_id)
+  claim if (old db).has_nobody_twice() { db.has_nobody_twice() }
   claim every id: Text {
     db.is_confirmed(id) or not db.requests_for(id).has(person_id)
   }

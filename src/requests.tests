@@ -3,7 +3,7 @@ import test_tabs { css }
 import server/scenarios { TestClient, anonymous, wait }
 import ./account { first_supervisor }
 import ./main { play }
-import ./people { invited }
+import ./people { id_of, invited }
 import ./planning { list_period, plan_from }
 import ./periods
 
@@ -52,6 +52,24 @@ test "nobody's request is lost when several ask at once" {
     asking = Server.requests.ask(id, Seen.of(plan_from("2027-12-24")))
     _ = tasks.map_index(team.size, i => team[i].post_call(asking))
     expect team[0].send(Server.periods.one(id)).overview.asked == 4
+  })
+}
+
+test "a request that's sent as someone is removed from the team doesn't stay" {
+  play(() => {
+    (sue, ann) = (first_supervisor(), invited("Ann"))
+    id = list_period(sue, "Christmas", "2027-12-24")
+    asking = Server.requests.ask(id, Seen.of(plan_from("2027-12-24")))
+    removing = Server.people.remove(id_of(ann))
+    simulate(only: [], () => {
+      _ = tasks.map_index(2, i => if i == 0 {
+        sue.post_call(removing)
+      } else {
+        ann.post_call(asking)
+      })
+
+      expect sue.send(Server.periods.one(id)).overview.asked == 0
+    })
   })
 }
 

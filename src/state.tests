@@ -40,6 +40,7 @@ test "only a supervisor can change what's listed" {
   expect broken_rule(open_book(), "sue", db => db.periods.remove("period")) == ""
   expect broken_rule(open_book(), "ann", db => db.periods.remove("period"))
     .contains("what's listed")
+  expect broken_rule(open_book(), "ann", db => copy_in(edit db, 1960)).contains("what's listed")
   expect broken_rule(open_book(), "ann", db => db.holidays.remove("holiday"))
     .contains("what's listed")
 }
@@ -161,6 +162,23 @@ test "what has happened to a list is never erased" {
   var book = confirmed_book(), tx = saved_state.fake_tx("sue", Moment.epoch())
   book.add_event(edit tx, "period", :confirmed)
   expect broken_rule(book, "sue", db => db.events.clear()).contains("never erased")
+}
+
+test "what happens to a list is recorded under whoever did it" {
+  var anns_tx = saved_state.fake_tx("ann", Moment.epoch())
+  user_id = each("ann", "sue")
+  broken = broken_rule(
+    confirmed_book(),
+    user_id,
+    db => db.add_event(edit anns_tx, "period", :gave_back("ann")),
+  )
+  expect if user_id == "ann" { broken == "" } else { broken.contains("whoever did it") }
+}
+
+test "a year that hasn't come can't be copied in" {
+  expect broken_rule(State {}, "sue", christmas().closes, db => copy_in(edit db, 2027)) == ""
+  expect broken_rule(State {}, "sue", christmas().closes, db => copy_in(edit db, 2028))
+    .contains("hasn't come")
 }
 
 // ## Invariants

@@ -25,6 +25,15 @@ pub State is saved_state.Stored {
     )
     proved require kept_book
 
+    kept_past = tx.keeps_rule(
+      "a year that hasn't come can't be copied in",
+      after.copied.all_changes(
+        before.copied,
+        ((_, year), old_row, _) => old_row is not none or year <= time.date(now).year,
+      ),
+    )
+    proved require kept_past
+
     kept_asking = tx.keeps_rule(
       "people ask for themselves, before the closing time",
       only_asks_for(user_id, now, before, after),
@@ -88,7 +97,16 @@ pub State is saved_state.Stored {
     )
     proved require kept_events
 
-    // These prove the three rules above that are only guarded.
+    tx.guard_rule(
+      "what happens to a list is recorded under whoever did it",
+      events.all_changes(
+        before.events,
+        (_, _, row) => row is some(saved) and opened(saved)?.by_id == user_id,
+      ),
+    )
+
+    // These prove what's only guarded above about repeats, and about confirming a list as it's
+    // ranked.
     if not tx.skips_proof {
       proved require if before.has_nobody_twice() { after.has_nobody_twice() }
       proved require only_confirms_fair_rankings(before, after)
