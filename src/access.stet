@@ -142,6 +142,12 @@ pub fn copied_result(db: State, _: Supervisor, holiday_id: Str, year: Int) -> Co
 
 // This is only for a mail to that same person, as a claim in main.stet says.
 pub fn status_to_mail(db: State, person_id: Str, period_id: Str) -> Status? {
+  claim if result is some(status) {
+    db.allocation(period_id) is some(saved) and any entry in saved.entries {
+      entry.candidate.person_id == person_id and entry.status == status
+    }
+  }
+
   list = try db.allocation(period_id)
   list.entries[try list.index_of(person_id)].status
 }

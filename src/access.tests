@@ -9,6 +9,7 @@ import ./earlier_years { copy_in }
 import ./lists { confirm_list, wait_for_closing }
 import ./main { play }
 import ./people { id_of, invited }
+import ./periods { Stage }
 import ./places { giving_up }
 import ./planning { list_period, plan_from }
 import ./requests { ask_for }
@@ -42,7 +43,7 @@ test "only a supervisor can tell what someone's email address is" with scenarios
 
 test "staff can't tell which colleague asked, was refused or stopped waiting" with scenarios {
   set_time_limit(5m)
-  is_confirmed = each(false, true)
+  stage = each(Stage.open, Stage.closed, Stage.confirmed)
   two_worlds.run(play, worlds => {
     (sue, ann, bo, cy) = (first_supervisor(), invited("Ann"), invited("Bo"), invited("Cy"))
     id = list_period(sue, "Christmas", "2027-12-24")
@@ -50,8 +51,8 @@ test "staff can't tell which colleague asked, was refused or stopped waiting" wi
     _ = worlds.secretly_either(
       owner: sue,
       outsiders: [ann, anonymous()],
-      () => miss_out(sue, bo, id, is_confirmed),
-      () => miss_out(sue, cy, id, is_confirmed),
+      () => miss_out(sue, bo, id, stage),
+      () => miss_out(sue, cy, id, stage),
     )
 
     _ = ann.post_call(Server.requests.withdraw(id))
@@ -59,15 +60,11 @@ test "staff can't tell which colleague asked, was refused or stopped waiting" wi
   })
 }
 
-fn miss_out(
-  supervisor: TestClient,
-  person: TestClient,
-  id: Str,
-  is_confirmed: Bool,
-) -> scenarios.Reply {
+fn miss_out(supervisor: TestClient, person: TestClient, id: Str, stage: Stage) -> scenarios.Reply {
   reply = person.post_call(Server.requests.ask(id, Seen.of(plan_from("2027-12-24"))))
-  if not is_confirmed { return reply }
+  if stage is :open { return reply }
   wait_for_closing()
+  if stage is :closed { return reply }
   confirm_list(supervisor, id)
   person.post_call(giving_up(id, person, :waiting))
 }

@@ -45,7 +45,7 @@ test "the team hears of a new period, new dates and a cancellation, and a leaver
 test "each person is mailed their own result, and again if a place reaches them" {
   play(() => {
     start = checkpoint()
-    Carnival { id, sue, ann, .. } = confirmed_carnival()
+    Carnival { id, sue, ann, di, .. } = confirmed_carnival()
     expect subjects(start, "bo").last() == "Carnival 2027: it's yours"
     expect subjects(start, "cy").last() == "Carnival 2027: you're on the waiting list"
 
@@ -54,5 +54,24 @@ test "each person is mailed their own result, and again if a place reaches them"
     expect subjects(since, "ann") == ["Carnival 2027: your place has been given back"]
     expect subjects(since, "cy") == ["Carnival 2027: a place came free, and it's yours"]
     expect subjects(since, "di").is_empty()
+
+    sue.send(giving_up(id, di, :waiting))
+    expect subjects(since, "di") == ["Carnival 2027: you're no longer on the list"]
+  })
+}
+
+test "a new closing time is mailed in the period's own zone, to those who have joined" {
+  play(() => {
+    (sue, _, plan) = (first_supervisor(), invited("Ann"), plan_from("2027-08-13"))
+    sue.send(Server.people.invite("Bo", "bo@example.com", :staff))
+    id = sue.send(Server.planning.add("Asia/Tokyo", plan, "Obon"))
+    wait(1m)
+
+    (since, later) = (checkpoint(), plan_from("2027-08-13", closing_day: "2027-04-01"))
+    _ = sue.send(Server.planning.update(id, Edit.of(plan, later)))
+    expect subjects(since, "ann") == ["Obon 2027: the dates have changed"]
+    expect last_as_reply(since.outgoing_calls("MAIL ann@example.com")).body.lines()[1]
+      == "The closing time is 12:00 on Thursday, April 1, 2027 (Asia/Tokyo)."
+    expect subjects(since, "bo").is_empty()
   })
 }
