@@ -76,12 +76,4 @@ proof fn counts_around(ranked: [Candidate], index: Int, mine: Candidate) {
   require ranking.is_ranked(ranked), 0 <= index < ranked.size, ranked[index] == mine
   claim ranked.count(it => has_better_claim(it, mine)) == index
   claim ranked.count(it => has_better_claim(mine, it)) == ranked.size - 1 - index
-
-  prove every n in 0..=ranked.size {
-    ranked[..n].count(it => has_better_claim(it, mine)) == min(n, index)
-  }
-
-  prove every n in 0..=ranked.size {
-    ranked[..n].count(it => has_better_claim(mine, it)) == max(n - 1 - index, 0)
-  }
 }

@@ -59,6 +59,10 @@ pub fn check_fits(db: State, id: Str, period: Period) {
   }
 
   for (other_id, other) in db.periods.all().to_list() {
+    // This shows the prover which period a refusal is for.
+    prove db.periods.row(other_id) == other
+      and is_in_the_way(db, other_id, id, period)
+        == (other_id != id and clashes(db, other_id, other, period))
     if other_id == id or other.holiday_id != period.holiday_id { continue }
     if other.plan.first_day <= period.plan.last_day
         and period.plan.first_day <= other.plan.last_day {
@@ -72,11 +76,15 @@ pub fn check_fits(db: State, id: Str, period: Period) {
 }
 
 spec fn is_in_the_way(db: State, other_id: Str, id: Str, period: Period) -> Bool {
-  other = db.periods.row(other_id) else return false
+  other_id != id
+    and db.periods.row(other_id) is some(other)
+    and clashes(db, other_id, other, period)
+}
+
+spec fn clashes(db: State, other_id: Str, other: Period, period: Period) -> Bool {
   shares_a_day =
     other.plan.first_day <= period.plan.last_day and period.plan.first_day <= other.plan.last_day
   is_later = other.plan.first_day > period.plan.first_day
-  other_id != id
-    and other.holiday_id == period.holiday_id
+  other.holiday_id == period.holiday_id
     and (shares_a_day or (is_later and db.is_confirmed(other_id)))
 }

@@ -193,9 +193,6 @@ pub proof fn priority_is_only_earned_by_refusals(db: State, person_id: Text, hol
         .count(row => row.1.holiday_id == holiday_id and db.was_refused_on(person_id, row.0))
       + db.copied_keys().count(key => key.0 == holiday_id and db.was_refused_in(person_id, key))
 
-  theirs = db.outcomes_of(person_id)
-  prove history.refusal_count(theirs, holiday_id)
-    <= theirs.count(it => is_refusal_of(it, holiday_id))
   prove every row in db.periods.entries() {
     db.listed_outcomes(person_id, row).count(it => is_refusal_of(it, holiday_id))
       <= Int(row.1.holiday_id == holiday_id and db.was_refused_on(person_id, row.0))
@@ -245,10 +242,7 @@ proof fn one_refusal_per_list(db: State, person_id: Text, holiday_id: Text, row:
     <= Int(row.1.holiday_id == holiday_id and db.was_refused_on(person_id, row.0))
 
   if db.allocation(row.0) is some(list) {
-    prove list.candidates().all_distinct(it => it.person_id)
-    prove every i in 0..list.entries.size { list.candidates()[i] == list.entries[i].candidate }
     at_most_once(list.entries, entry => entry.candidate.person_id, person_id)
-    prove db.listed_outcomes(person_id, row).size <= 1
   }
 }
 
@@ -258,12 +252,6 @@ proof fn one_refusal_per_year(db: State, person_id: Text, holiday_id: Text, key:
     <= Int(key.0 == holiday_id and db.was_refused_in(person_id, key))
 
   if db.copied_result(key.0, key.1) is some(copied) {
-    everyone = copied.granted_ids + copied.refused_ids
-    prove everyone.all_distinct(it => it)
-    prove every i in 0..copied.refused_ids.size {
-      copied.refused_ids[i] == everyone[copied.granted_ids.size + i]
-    }
-
     at_most_once(copied.refused_ids, id => id, person_id)
   }
 }
