@@ -55,8 +55,11 @@ test "staff can't tell which colleague asked, was refused or stopped waiting" wi
       () => miss_out(sue, cy, id, stage),
     )
 
+    asking = Server.requests.ask(id, Seen.of(plan_from("2027-12-24")))
+    _ = ann.post_call(asking)
+    _ = ann.post_call(Server.periods.one(id))
     _ = ann.post_call(Server.requests.withdraw(id))
-    _ = ann.post_call(Server.requests.ask(id, Seen.of(plan_from("2027-12-24"))))
+    _ = ann.post_call(asking)
   })
 }
 
