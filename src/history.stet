@@ -28,10 +28,11 @@ pub fn refusals(outcomes: [Outcome], holiday_id: Str) -> List<Outcome> {
   // Nobody is owed more turns at a holiday than they've asked for.
   claim result.size <= outcomes.count(outcome => outcome.holiday_id == holiday_id)
 
+  times_away = outcomes.filter(it => it.status.is_away() and it.holiday_id == holiday_id)
   outcomes.filter(outcome => {
     outcome.holiday_id == holiday_id
       and outcome.status.is_refusal()
-      and not had_after(outcomes, holiday_id, outcome.first_day)
+      and not times_away.any(it => it.first_day > outcome.first_day)
   })
 }
 
@@ -48,10 +49,6 @@ pub spec fn is_owed(outcome: Outcome, outcomes: [Outcome], holiday_id: Str) -> B
         other.first_day <= outcome.first_day
       }
     }
-}
-
-fn had_after(outcomes: [Outcome], holiday_id: Str, day: time.Date) -> Bool {
-  outcomes.any(it => it.holiday_id == holiday_id and it.status.is_away() and it.first_day > day)
 }
 
 // The holidays that they've been granted in a year, and haven't given back.
