@@ -8,6 +8,7 @@ The brief leaves these open. Each has the answer that the app gives today.
 3. **Did someone who gave their place back "get" the holiday?** No. It counts as neither granted nor refused, and their earlier refusals stand, so nobody gains by keeping a place that they won't use.
 4. **Is someone still refused if a returned place reaches them?** No, they got the holiday. But if they give that place back, or leave the waiting list, the refusal counts, since they may have made other plans because of it.
 5. **What about the years before the app?** A supervisor can copy them in, and they count like any others. The app has to take the supervisor's word for them.
+6. **Does a later year count toward a list that's confirmed very late?** Yes. If Christmas 2027 is still undecided when Christmas 2028 is copied in, it's ranked by that result too.
 
 ## Rules that always hold
 A *holiday* comes round again, as Christmas does. A *period* is one stretch of dates for it, such as Christmas 2027.
@@ -19,7 +20,8 @@ A *holiday* comes round again, as Christmas does. A *period* is one stretch of d
 
 ### Asking
 - Nobody can ask in someone else's name, ask twice for one period, or ask once it has closed.
-- Only you can withdraw your request, unless a supervisor removes you from the team.
+- Only you can withdraw your request, unless a supervisor removes you from the team or cancels the period.
+- Requests stay in the order that they were made.
 
 ### Ranking
 - Whoever has been refused that holiday most often since last getting it comes first. Then comes whoever has been granted the fewest holidays that year.
@@ -39,7 +41,7 @@ A *holiday* comes round again, as Christmas does. A *period* is one stretch of d
 
 ## Other rules
 - A holiday is known by its name, whatever its capitals. Renaming it keeps everyone's refusals.
-- A period's dates and closing time are in the time zone of the device that listed it. Requests have to close before its first day.
+- A period's dates and closing time are in the time zone of the device that listed it. A closing time that the clocks skip or repeat has the later of its two meanings. Requests have to close before its first day, even then.
 - Two periods of one holiday can't share a day, and are confirmed in date order. Different holidays may overlap, and each has its own places.
 - Until it's confirmed, a period can be changed or canceled. Its closing time can be moved to any time that hasn't passed, which may open it again.
 - A request can be withdrawn until the list is confirmed. Neither that nor a cancellation counts as a refusal.

@@ -19,31 +19,49 @@ Any supervisor can demote or remove another. One server is for one team.
 ## What's proved, and what's only tested
 Run `stet prove --thorough`, and then `stet test --thorough --scripts`.
 
-**Proved of the ranking and the places**
-- The refusals that count are those of the same holiday since the person last got it.
-- A ranking has just the people who asked, in order of most refusals, then fewest holidays granted that year, then who asked first. Gathering each person's history from the saved lists, and choosing the holiday and year to rank by, are only tested.
+The proofs take Stet's store and accounts on trust, and say nothing of a call that panics.
+
+**Proved of the ranking**
+- A person's history has just their own results, from the confirmed lists and the copied-in years.
+- The refusals that count are those of the same holiday since they last got it, once each. Not asking earns no priority, and nor does being refused another holiday.
+- Each list that's proposed or confirmed has just the people who asked, in order of most refusals, then fewest holidays granted in the period's year, then who asked first. Its places go to the top.
+- Everyone on a list has a position, and the people whom their reasons count as ahead and behind add up to it.
+
+These are about how many refusals and grants someone has. Which years and holidays are named beside those counts is only tested.
+
+**Proved of the places**
 - No list has more people away than it has places. Nobody waits while a place is free, or while someone ranked below them has one.
-- A returned or added place goes to the highest ranked person who is waiting, and nobody else is affected.
+- A returned or added place goes to the highest ranked person who is waiting, and nobody else on that list is affected.
 
-**Proved for every change to the saved data,** taking the store's own code on trust
-- People only ask for themselves, and only before the closing time.
-- Staff can't remove or reorder other people's requests, give up another's place, add a place, or change what's listed.
+**Proved for every change to the saved data,** even one that's added later
+- People only ask for themselves, and only before the closing time. Requests stay in the order that they were made.
+- Nobody else can remove a request, except a supervisor when its owner has left or its period is canceled.
+- Staff can't give up another's place, add a place, or change what's listed.
 - Only a supervisor confirms a list, and only once it has closed. It then keeps its dates, its order and the figures that it was ranked by.
-- Places don't move once a period has begun.
+- A confirmed list never has fewer places than it had, and only gains one for someone who is waiting. Giving up is never undone, and places don't move once a period has begun.
+- Two periods of one holiday share no day, and none is confirmed while an earlier one is undecided. A holiday's year is never both listed and copied in. A new release also checks these three on the data that it starts with.
+- A year that hasn't come isn't copied in.
+- Starting from an empty book, nobody asks twice for one period, or is on a list or in a copied-in year twice.
 
-Working out the closing time and the start from a period's dates and time zone is only tested. So is the fact that a proper call is accepted.
+A period's closing time is proved to come before its start. That both are the right moments in its time zone is only tested.
 
-**Checked on every call, and tested**
-- A list is confirmed exactly as it's ranked, and not if it has changed since it was shown.
-- Nobody asks twice for one period.
+**Proved of each call**
+- The list that confirming saves is the one that the supervisor sent back as shown, with the same plan, people, order, figures and results. No other call can confirm a list. That the page sends back what it drew, and that an unchanged list compares as the same, are only tested.
+- A proper call to ask, withdraw, give up a place or add one is accepted, and does that. Acceptance of the other calls is only tested.
+- Releasing a leaver withdraws their undecided requests and gives up their coming places. That removing someone from the team does so is only tested.
+
+**Checked on every change, and tested**
+- A list's log names whoever really made each change.
 
 **Only tested**
-- Staff aren't told who else asked or was refused. Those tables are private, and the compiler checks that only the functions listed in src/main.stet look inside them. In a small team, people may still guess from the counts and from who is away.
-- Each person's reasons, the records, the mail, the accounts and the whole page.
+- Staff aren't told who else asked or was refused. Parts of that are proved: a period's overview names only those who are away, and the records and log entries that are fetched for staff are their own or about the whole list. The compiler also checks that only the functions listed in src/main.stet look inside the private tables. That no count or refusal gives a colleague away is tested, by playing scenes with two different colleagues. In a small team, people may still guess from the counts and from who is away.
+- Putting a query's reply together, the wording of the reasons, knowing a holiday by its name, the records, the mail, the accounts and the whole page.
+
+src/routes.tests also compares the whole server with a plain model of the rules, on generated calls.
 
 ## Reading the code
 - src/history.stet, src/ranking.stet and src/allocation.stet are the rules, as plain functions. Start there.
-- src/state.stet is what's saved, src/state_rules.stet is what every change has to keep, and src/access.stet says who may see what. Most other files in src/ export what the page calls.
+- src/state.stet is what's saved, src/state_rules.stet and src/state_invariants.stet are what every change has to keep, src/state_history.stet ties the ranking to the saved lists, and src/access.stet says who may see what. Most other files in src/ export what the page calls.
 - site/ is the page, and share/ is what both sides use.
 
 The page uses Stet's data table, dialogs, menus, toasts and comboboxes. It leaves out tabs, since each screen has an address of its own. The first screen's periods are cards and not a data table, since each has a drawing and there's nothing to sort them by.
