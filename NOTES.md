@@ -40,7 +40,7 @@ A *holiday* comes round again, as Christmas does. A *period* is one stretch of d
 - Only you or a supervisor can give up your place, and only before the period's first day.
 
 ## Other rules
-- A holiday is known by its name, whatever its capitals. Renaming it keeps everyone's refusals.
+- A holiday is known by its name, whatever its capitals and whichever kind of space, apostrophe or dash it's typed with. Renaming it keeps everyone's refusals.
 - A period's dates and closing time are in the time zone of the device that listed it. A closing time that the clocks skip or repeat has the later of its two meanings. Requests have to close before its first day, even then.
 - Two periods of one holiday can't share a day, and are confirmed in date order. Different holidays may overlap, and each has its own places.
 - Until it's confirmed, a period can be changed or canceled. Its closing time can be moved to any time that hasn't passed, which may open it again.

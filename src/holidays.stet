@@ -2,6 +2,7 @@
 import calls { Edit }
 import unicode
 import server/backend { Tx }
+import ../share/names { reading_key }
 import ../share/plan { HolidayName }
 import ./roles { Supervisor }
 import ./state { State }
@@ -33,8 +34,7 @@ pub fn in_use(db: State) -> List<Holiday> {
   ids.map(id => Holiday { id, name: db.holiday_name(id) })
 }
 
-// Returns the id of the holiday with this name, whatever its capitals, and adds one if there's
-// none.
+// Returns the id of the holiday whose name reads the same as this, and adds one if there's none.
 pub fn find_or_add(edit db: State, edit tx: Tx, name: HolidayName) -> Text {
   if id_named(db, name) is some(known_id) { return known_id }
   id = tx.new_id()
@@ -42,8 +42,11 @@ pub fn find_or_add(edit db: State, edit tx: Tx, name: HolidayName) -> Text {
   id
 }
 
+// A book from an earlier release may have two that read the same. Each keeps its own spelling.
 fn id_named(db: State, name: Str) -> Text? {
-  in_use(db).first_where(it => unicode.name_key(it.name) == unicode.name_key(name))?.id
+  alike = in_use(db).filter(it => reading_key(it.name) == reading_key(name))
+  exact = alike.find_where(it => unicode.name_key(it.name) == unicode.name_key(name))
+  alike.get(exact else 0)?.id
 }
 
 fn named(typed: Str) -> state.Holiday {

@@ -6,6 +6,7 @@ import ./lists { summary }
 import ./main { play }
 import ./people { invited }
 import ./planning { list_period }
+import ./state { CopiedResult, open_book }
 import ./requests { ask_for }
 import ./periods
 
@@ -87,4 +88,15 @@ test "two names are one holiday just when they read the same, wherever they're t
     id = list_period(sue, name, "2027-12-31")
     expect sue.send(Server.periods.one(id)).overview.my_refusals == 2
   })
+}
+
+test "two holidays that read the same in an older book are each found by their own spelling" {
+  var db = open_book()
+  spellings: List<HolidayName> = ["New Year's", "New Year’s"]
+  for id, name in spellings {
+    db.holidays.put("{id}", state.Holiday { name })
+    db.set_copied_result("{id}", 2026, CopiedResult { granted_ids: ["ann"], refused_ids: [] })
+  }
+
+  expect id_named(db, "new year's") == "0" and id_named(db, "new year’s") == "1"
 }

@@ -9,7 +9,7 @@ fn christmas() -> Period {
   }
 }
 
-fn open_book() -> State {
+pub fn open_book() -> State {
   var book = State {}
   book.holidays.put("holiday", Holiday { name: "Christmas" })
   book.periods.put("period", christmas())

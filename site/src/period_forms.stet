@@ -5,9 +5,9 @@ import locale
 import router
 import text_search
 import time
-import unicode
 import widgets/combobox
 import widgets/dialog
+import ../../share/names { reading_key }
 import ../../share/plan { Plan }
 import ../../src/holidays
 import ../../src/periods { Listing }
@@ -107,7 +107,7 @@ pub view HolidayField() {
     <small class="muted">
       if @typed.is_blank() {
         "Use the same name every year, such as Christmas, and leave the year out."
-      } else if @names.any(name => unicode.name_key(name) == unicode.name_key(@typed)) {
+      } else if @names.any(name => reading_key(name) == reading_key(@typed)) {
         "Earlier refusals of this holiday will count."
       } else {
         "This is a new holiday, so nobody has priority for it yet."
