@@ -2,6 +2,8 @@ import tasks
 import test_tabs { css }
 import server/scenarios { TestClient, anonymous, wait }
 import ./account { first_supervisor }
+import ./earlier_years { copy_in }
+import ./lists { confirm_list, summary }
 import ./main { play }
 import ./people { id_of, invited }
 import ./planning { list_period, plan_from }
@@ -93,5 +95,22 @@ test "a visitor can't look or ask" {
     asking = Server.requests.ask(id, Seen.of(plan_from("2027-12-24")))
     expect anonymous().send(asking) fails e and e.kind is :signed_out
     expect anonymous().send(Server.periods.list()) fails e and e.kind is :signed_out
+  })
+}
+
+test "someone can't take a holiday whose list is late, and then withdraw to keep their priority" {
+  play(() => {
+    (sue, ann, bo) = (first_supervisor(), invited("Ann"), invited("Bo"))
+    copy_in(sue, "Carnival", 2026, refused: [ann, bo])
+    id = list_period(sue, "Carnival", "2027-03-04")
+    ask_for(id, [ann, bo])
+    wait(200h)
+    expect ann.send(Server.requests.withdraw(id)) fails e and e.message.contains("has begun")
+    expect not ann.open_tab("/").is_visible("Withdraw from Carnival 2027")
+
+    // Nor does her leaving give Bo a holiday that he spent at work.
+    sue.send(Server.people.remove(id_of(ann)))
+    confirm_list(sue, id)
+    expect summary(sue, id) == "Ann granted, Bo waiting"
   })
 }
