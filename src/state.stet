@@ -95,6 +95,10 @@ pub fn State.period(self, id: Str) -> Period {
     else fail calls.not_found("That holiday isn't listed. It may have been canceled.")
 }
 
+pub fn State.has_begun(self, period_id: Str, now: Moment) -> Bool {
+  @periods.get(period_id) is some(period) and now >= period.starts
+}
+
 pub fn State.title_of(self, period: Period) -> Text {
   "{@holiday_name(period.holiday_id)} {period.plan.first_day.year}"
 }

@@ -64,6 +64,13 @@ test "only you can withdraw your request, unless the period is canceled" {
   expect broken_rule(open_book(), "sue", db => db.remove_period("period")) == ""
 }
 
+test "nobody comes off a list once its period has begun, unless that's canceled" {
+  starts = christmas().starts
+  expect setting_requests("ann", ["bo", "cy"], starts - 1ms) == ""
+  expect setting_requests("ann", ["bo", "cy"], starts).contains("has begun")
+  expect broken_rule(open_book(), "sue", starts, db => db.remove_period("period")) == ""
+}
+
 test "requests stay in the order that they were made" {
   expect setting_requests(each("cy", "sue"), ["bo", "ann", "cy"]).contains("stay in the order")
   expect setting_requests("cy", ["cy", "ann", "bo"]).contains("stay in the order")

@@ -52,6 +52,12 @@ pub State is saved_state.Stored {
     )
     proved require kept_queue
 
+    kept_begun = tx.keeps_rule(
+      "nobody comes off a list once its period has begun, unless that's canceled",
+      only_drops_requests_in_time(now, before, after),
+    )
+    proved require kept_begun
+
     tx.guard_rule("nobody asks twice for one period", has_no_repeated_request(before, after))
 
     tx.guard_rule("nobody is in a copied year twice", has_no_repeat_in_copies(before, after))
@@ -182,6 +188,15 @@ fn keeps_requests_except(
 
 pub fn has_left(accounts: members.Members, person_id: Str) -> Bool {
   accounts.get(person_id) is some(member) and member.disabled
+}
+
+// Otherwise someone could take the holiday and keep their priority, and a late confirmation would
+// clear the refusals of someone who was at work.
+fn only_drops_requests_in_time(now: Moment, before: State, after: State) -> Bool {
+  after.requests.all_changes(before.requests, (period_id, old_row, new_row) => {
+    remaining = requests_in(new_row)
+    not after.has_begun(period_id, now) or requests_in(old_row).all(id => remaining.has(id))
+  })
 }
 
 // A new request goes after those that remain, so nobody can move up in a tie.
