@@ -21,6 +21,7 @@ A *holiday* comes round again, as Christmas does. A *period* is one stretch of d
 ### Asking
 - Nobody can ask in someone else's name, ask twice for one period, or ask once it has closed.
 - Only you can withdraw your request, unless a supervisor removes you from the team or cancels the period.
+- Nobody comes off a list once its period has begun, unless it's canceled or moved to later dates.
 - Requests stay in the order that they were made.
 
 ### Ranking
@@ -44,11 +45,11 @@ A *holiday* comes round again, as Christmas does. A *period* is one stretch of d
 - A period's dates and closing time are in the time zone of the device that listed it. A closing time that the clocks skip or repeat has the later of its two meanings. Requests have to close before its first day, even then.
 - Two periods of one holiday can't share a day, and are confirmed in date order. Different holidays may overlap, and each has its own places.
 - Until it's confirmed, a period can be changed or canceled. Its closing time can be moved to any time that hasn't passed, which may open it again.
-- A request can be withdrawn until the list is confirmed. Neither that nor a cancellation counts as a refusal.
+- A request can be withdrawn until the list is confirmed or the period begins. Neither that nor a cancellation counts as a refusal.
 - Only confirmed lists count toward a ranking, so confirming one holiday can reorder another that's still undecided.
 - A list can be confirmed late, even after its dates, so that the book still remembers it.
 - Once a list is confirmed, a supervisor can add a place while someone is waiting, but can't take one away. A place that nobody is waiting for stays empty.
 - Giving up a place or a turn can't be undone. Supervisors and the person concerned can see who did it.
-- Removing someone from the team withdraws their requests and passes on their coming places. Bringing them back doesn't restore those.
+- Removing someone from the team withdraws their requests and passes on their places, for the periods that haven't begun. Bringing them back doesn't restore those.
 - A holiday's year is either listed or copied in, and never both. A year that hasn't come can't be copied in. Correcting one doesn't alter a list that's already confirmed.
 - The team is mailed when a period is listed, canceled or given new dates, and each person when their result is decided or changes. Nobody is mailed about their own action, or before they've accepted their invitation.

@@ -36,6 +36,7 @@ These are about how many refusals and grants someone has. Which years and holida
 **Proved for every change to the saved data,** even one that's added later
 - People only ask for themselves, and only before the closing time. Requests stay in the order that they were made.
 - Nobody else can remove a request, except a supervisor when its owner has left or its period is canceled.
+- Once a period has begun, nobody comes off its list, unless it's canceled or moved to later dates.
 - Staff can't give up another's place, add a place, or change what's listed.
 - Only a supervisor confirms a list, and only once it has closed. It then keeps its dates, its order and the figures that it was ranked by.
 - A confirmed list never has fewer places than it had, and only gains one for someone who is waiting. Giving up is never undone, and places don't move once a period has begun.
@@ -48,7 +49,7 @@ A period's closing time is proved to come before its start. That both are the ri
 **Proved of each call**
 - The list that confirming saves is the one that the supervisor sent back as shown, with the same plan, people, order, figures and results. No other call can confirm a list. That the page sends back what it drew, and that an unchanged list compares as the same, are only tested.
 - A proper call to ask, withdraw, give up a place or add one is accepted, and does that. Acceptance of the other calls is only tested.
-- Releasing a leaver withdraws their undecided requests and gives up their coming places. That removing someone from the team does so is only tested.
+- Releasing a leaver withdraws their requests and gives up their places, for the periods that haven't begun. That removing someone from the team does so is only tested.
 
 **Checked on every change, and tested**
 - A list's log names whoever really made each change.

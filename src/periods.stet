@@ -15,6 +15,7 @@ pub data Listing {
   zone_name: Text,
   closes: Moment,
   stage: Stage,
+  has_begun: Bool,
   overview: Overview,
 }
 
@@ -41,6 +42,7 @@ fn listing(db: State, now: Moment, id: Str, overview: Overview) -> Listing {
     zone_name: period.zone_name,
     closes: period.closes,
     stage: stage_of(period, db.is_confirmed(id), now),
+    has_begun: db.has_begun(id, now),
     overview,
   }
 }

@@ -75,7 +75,7 @@ pub fn release_all(edit db: State, edit tx: Tx, person_id: Str) {
   require state.has_left(tx.members, person_id)
   claim if (old db).has_nobody_twice() { db.has_nobody_twice() }
   claim every id: Text {
-    db.is_confirmed(id) or not db.requests_for(id).has(person_id)
+    if db.allows_withdrawing(id, old tx.now) { not db.requests_for(id).has(person_id) }
   }
 
   claim if succeeds {
@@ -84,7 +84,7 @@ pub fn release_all(edit db: State, edit tx: Tx, person_id: Str) {
     }
   }
 
-  db.remove_undecided_requests(person_id)
+  db.withdraw_everywhere(person_id, tx.now)
   ids = db.periods.all().keys()
   for done, id in ids {
     invariant db.has_lists_of(old db)

@@ -39,6 +39,9 @@ export mutation update(
   if period.closes != saved.closes { scheduling.check_can_be_asked_for(period, tx.now) }
   scheduling.check_fits(db, id, period)
   db.periods.put(id, period)
+
+  // Someone who left after it had begun is still on its list, and can't use the new dates.
+  if saved.starts <= tx.now < period.starts { db.remove_leavers_requests(id, tx.members) }
   if (period.closes, period.starts, period.ends) != (saved.closes, saved.starts, saved.ends) {
     notices.tell_everyone(db, edit tx, id, :rescheduled)
   }

@@ -37,7 +37,7 @@ export mutation ask(edit db: State, edit tx: Tx, id: Text, seen: Seen<Plan>) {
 }
 
 export mutation withdraw(edit db: State, edit tx: Tx, id: Text) {
-  claim succeeds == (db.periods.has(id) and not db.is_confirmed(id))
+  claim succeeds == (db.periods.has(id) and db.allows_withdrawing(id, tx.now))
   claim if succeeds { not db.requests_for(id).has(tx.user_id) }
   claim every other_id: Text {
     other_id == id or db.requests_for(other_id) == (old db).requests_for(other_id)
@@ -46,6 +46,10 @@ export mutation withdraw(edit db: State, edit tx: Tx, id: Text) {
   period = db.period(id)
   if db.is_confirmed(id) {
     fail calls.invalid("{db.title_of(period)} has been confirmed. See where you stand first.")
+  }
+
+  if tx.now >= period.starts {
+    fail calls.invalid("{db.title_of(period)} has begun, so it's too late to withdraw.")
   }
 
   db.remove_request(id, tx.user_id)

@@ -1,3 +1,4 @@
+import calls { Edit }
 import tasks
 import test_tabs { css }
 import server/scenarios { TestClient, anonymous, wait }
@@ -112,5 +113,18 @@ test "someone can't take a holiday whose list is late, and then withdraw to keep
     sue.send(Server.people.remove(id_of(ann)))
     confirm_list(sue, id)
     expect summary(sue, id) == "Ann granted, Bo waiting"
+  })
+}
+
+test "someone who left after a period began gets no place if it's moved to later dates" {
+  play(() => {
+    (sue, ann) = (first_supervisor(), invited("Ann"))
+    id = list_period(sue, "Carnival", "2027-03-04")
+    ask_for(id, [ann, invited("Bo")])
+    wait(72h)
+    sue.send(Server.people.remove(id_of(ann)))
+    moving = Edit.of(plan_from("2027-03-04"), plan_from("2027-04-04"))
+    _ = sue.send(Server.planning.update(id, moving))
+    expect summary(sue, id) == "Bo granted"
   })
 }

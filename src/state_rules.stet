@@ -211,10 +211,10 @@ fn is_same_queue(earlier: [Text], later: [Text]) -> Bool {
   remaining.size <= later.size and later[..remaining.size] == remaining
 }
 
-proof fn withdrawing_keeps_the_queue(earlier: [Text], person_id: Str) {
-  claim is_same_queue(earlier, earlier.filter(id => id != person_id))
+proof fn withdrawing_keeps_the_queue(earlier: [Text], stays: fn(Text) -> Bool) {
+  claim is_same_queue(earlier, earlier.filter(stays))
 
-  filter_same(earlier, id => earlier.filter(it => it != person_id).has(id), id => id != person_id)
+  filter_same(earlier, id => earlier.filter(stays).has(id), stays)
 }
 
 // ## Confirmed lists

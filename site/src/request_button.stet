@@ -28,7 +28,7 @@ pub view RequestButton(listing: Listing) {
 
   if listing.overview.mine is some(mine) and is_confirmed(listing) {
     <GiveUpButton listing={listing} person_id={mine.person_id} status={mine.status}/>
-  } else if listing.overview.mine is not none {
+  } else if listing.overview.mine is not none and not listing.has_begun {
     <button class="small" aria-label="Withdraw from {listing.title}" on.click={await withdraw()}>
       "Withdraw"
     </button>
