@@ -1,10 +1,11 @@
+import calls { Edit }
 import test_tabs { BrowserTab, css }
-import server/scenarios { TestClient }
+import server/scenarios { TestClient, kill, start, wait }
 import ./account { first_supervisor }
 import ./lists { confirm_list, list_of, summary, wait_for_closing }
 import ./main { play }
 import ./people { id_of, invited }
-import ./planning { list_period }
+import ./planning { list_period, plan_from }
 import ./requests { ask_for }
 
 with scenarios, test_tabs
@@ -125,5 +126,39 @@ test "a screen that's behind can't undo another supervisor's correction" {
     expect sue.send(Server.earlier_years.correct(seen, [id_of(ann)], [])) fails e
       and e.code == "changed_elsewhere"
     expect sue.send(Server.earlier_years.remove(seen)) fails e and e.code == "changed_elsewhere"
+  })
+}
+
+// Skips to January 2028, and signs the supervisor in again.
+fn supervisor_next_year() -> TestClient {
+  kill()
+  wait(7500h)
+  start([])
+  first_supervisor()
+}
+
+test "a list that's confirmed very late isn't ranked by the year after it" {
+  play(() => {
+    (ann, bo) = (invited("Ann"), invited("Bo"))
+    id = list_period(first_supervisor(), "New Year", "2027-12-31")
+    ask_for(id, [ann, bo])
+    copying = Server.earlier_years.add("New Year", 2028, [id_of(ann)], [id_of(bo)])
+
+    sue = supervisor_next_year()
+    expect sue.send(copying) fails e and e.message.contains("cancel New Year 2027 first")
+    confirm_list(sue, id)
+    sue.send(copying)
+    expect summary(sue, id) == "Ann granted, Bo waiting"
+  })
+}
+
+test "a period can't be moved to before a year that's copied in" {
+  play(() => {
+    id = list_period(first_supervisor(), "Easter", "2029-03-30")
+    sue = supervisor_next_year()
+    copy_in(sue, "Easter", 2028, refused: [sue])
+    moving = Edit.of(plan_from("2029-03-30"), plan_from("2027-03-26"))
+    expect sue.send(Server.planning.update(id, moving)) fails e
+      and e.message == "A later Easter has already been copied in."
   })
 }
