@@ -188,6 +188,19 @@ test "a year that hasn't come can't be copied in" {
     .contains("hasn't come")
 }
 
+test "an undecided period never comes before a copied year of its holiday" {
+  (now, rule) = (day("2028-01-01").start_of_day(), "comes before a copied year")
+  expect broken_rule(confirmed_book(), "sue", now, db => copy_in(edit db, 2028)) == ""
+  expect broken_rule(open_book(), "sue", now, db => copy_in(edit db, 2028)).contains(rule)
+
+  var book = open_book()
+  copy_in(edit book, 2026)
+  expect listing(book, Period {
+    ..christmas(),
+    plan: plan_from("2025-12-24", closing_day: "2025-12-01"),
+  }).contains(rule)
+}
+
 // ## Invariants
 
 fn period_from(first_day: Str, holiday_id: Str = "holiday") -> Period {

@@ -34,6 +34,12 @@ pub State is saved_state.Stored {
     )
     proved require kept_past
 
+    kept_sequence = tx.keeps_rule(
+      "an undecided period never comes before a copied year of its holiday",
+      keeps_copies_behind_undecided(before, after),
+    )
+    proved require kept_sequence
+
     kept_asking = tx.keeps_rule(
       "people ask for themselves, before the closing time",
       only_asks_for(user_id, now, before, after),
@@ -157,6 +163,26 @@ fn is_book_unchanged(before: State, after: State) -> Bool {
   after.holidays.all_changes(before.holidays, (_, _, _) => false)
     and after.periods.all_changes(before.periods, (_, _, _) => false)
     and after.copied.all_changes(before.copied, (_, _, _) => false)
+}
+
+// Otherwise it would be ranked by what came after it. This isn't among the invariants, since a book
+// from an earlier release may break it, and still has to start.
+fn keeps_copies_behind_undecided(before: State, after: State) -> Bool {
+  after.periods.all_changes(before.periods, (id, _, _) => {
+    after.copied_years()
+      .all(((holiday_id, year)) => not after.is_undecided_before(id, holiday_id, year))
+  })
+    and after.copied.all_changes(before.copied, ((holiday_id, year), old_row, _) => {
+      old_row is not none
+        or after.periods.all().keys().all(id => not after.is_undecided_before(id, holiday_id, year))
+    })
+}
+
+fn State.is_undecided_before(self, period_id: Str, holiday_id: Str, year: Int) -> Bool {
+  not @is_confirmed(period_id)
+    and @periods.get(period_id) is some(period)
+    and period.holiday_id == holiday_id
+    and period.plan.first_day.year < year
 }
 
 // ## Requests
