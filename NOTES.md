@@ -8,7 +8,6 @@ The brief leaves these open. Each has the answer that the app gives today.
 3. **Did someone who gave their place back "get" the holiday?** No. It counts as neither granted nor refused, and their earlier refusals stand, so nobody gains by keeping a place that they won't use.
 4. **Is someone still refused if a returned place reaches them?** No, they got the holiday. But if they give that place back, or leave the waiting list, the refusal counts, since they may have made other plans because of it.
 5. **What about the years before the app?** A supervisor can copy them in, and they count like any others. The app has to take the supervisor's word for them.
-6. **Does a later year count toward a list that's confirmed very late?** Yes. If Christmas 2027 is still undecided when Christmas 2028 is copied in, it's ranked by that result too.
 
 ## Rules that always hold
 A *holiday* comes round again, as Christmas does. A *period* is one stretch of dates for it, such as Christmas 2027.
@@ -51,5 +50,5 @@ A *holiday* comes round again, as Christmas does. A *period* is one stretch of d
 - Once a list is confirmed, a supervisor can add a place while someone is waiting, but can't take one away. A place that nobody is waiting for stays empty.
 - Giving up a place or a turn can't be undone. Supervisors and the person concerned can see who did it.
 - Removing someone from the team withdraws their requests and passes on their places, for the periods that haven't begun. Bringing them back doesn't restore those.
-- A holiday's year is either listed or copied in, and never both. A year that hasn't come can't be copied in. Correcting one doesn't alter a list that's already confirmed.
+- A holiday's year is either listed or copied in, and never both. A year can't be copied in if it hasn't come, or while an earlier period of that holiday is undecided. Correcting one doesn't alter a list that's already confirmed.
 - The team is mailed when a period is listed, canceled or given new dates, and each person when their result is decided or changes. Nobody is mailed about their own action, or before they've accepted their invitation.

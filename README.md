@@ -41,7 +41,7 @@ These are about how many refusals and grants someone has. Which years and holida
 - Only a supervisor confirms a list, and only once it has closed. It then keeps its dates, its order and the figures that it was ranked by.
 - A confirmed list never has fewer places than it had, and only gains one for someone who is waiting. Giving up is never undone, and places don't move once a period has begun.
 - Two periods of one holiday share no day, and none is confirmed while an earlier one is undecided. A holiday's year is never both listed and copied in. A new release also checks these three on the data that it starts with.
-- A year that hasn't come isn't copied in.
+- A year that hasn't come isn't copied in, and no change puts an undecided period before a copied-in year of its holiday.
 - Starting from an empty book, nobody asks twice for one period, or is on a list or in a copied-in year twice.
 
 A period's closing time is proved to come before its start. That both are the right moments in its time zone is only tested.

@@ -54,6 +54,16 @@ export mutation add(
     )
   }
 
+  for id in db.periods.all().keys() {
+    if db.is_undecided_before(id, holiday_id, year) {
+      title = db.title_of(db.period(id))
+      fail calls.invalid(
+        "Confirm or cancel {title} first, or this year would count toward it.",
+        field: "year",
+      )
+    }
+  }
+
   db.set_copied_result(holiday_id, year, checked_result(db, granted, refused))
 }
 

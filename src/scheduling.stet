@@ -50,12 +50,17 @@ pub fn check_fits(db: State, id: Str, period: Period) {
   require not db.is_confirmed(id)
   claim succeeds
     == (not db.is_copied(period.holiday_id, period.plan.first_day.year)
+      and not precedes_a_copied_year(db, period)
       and every other_id: Text { not is_in_the_way(db, other_id, id, period) })
 
   name = db.holiday_name(period.holiday_id)
   year = period.plan.first_day.year
   if db.is_copied(period.holiday_id, year) {
     fail calls.invalid("{name} {year} has been copied in as an earlier year.", field: "first_day")
+  }
+
+  if precedes_a_copied_year(db, period) {
+    fail calls.invalid("A later {name} has already been copied in.", field: "first_day")
   }
 
   for (other_id, other) in db.periods.all().to_list() {
@@ -73,6 +78,12 @@ pub fn check_fits(db: State, id: Str, period: Period) {
       fail calls.invalid("A later {name} has already been confirmed.", field: "first_day")
     }
   }
+}
+
+fn precedes_a_copied_year(db: State, period: Period) -> Bool {
+  db.copied_years().any(((holiday_id, year)) => {
+    holiday_id == period.holiday_id and year > period.plan.first_day.year
+  })
 }
 
 spec fn is_in_the_way(db: State, other_id: Str, id: Str, period: Period) -> Bool {

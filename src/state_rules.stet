@@ -178,7 +178,7 @@ fn keeps_copies_behind_undecided(before: State, after: State) -> Bool {
     })
 }
 
-fn State.is_undecided_before(self, period_id: Str, holiday_id: Str, year: Int) -> Bool {
+pub fn State.is_undecided_before(self, period_id: Str, holiday_id: Str, year: Int) -> Bool {
   not @is_confirmed(period_id)
     and @periods.get(period_id) is some(period)
     and period.holiday_id == holiday_id
