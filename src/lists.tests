@@ -1,3 +1,4 @@
+import calls { Edit }
 import tasks
 import test_tabs { css }
 import server/scenarios { TestClient, kill, start, wait }
@@ -82,6 +83,20 @@ test "a list can't be confirmed if confirming another has reordered it" {
     confirm_list(sue, christmas)
     expect summary(sue, christmas) == "Bo granted, Ann waiting"
     expect list_of(sue, easter).lines.all(line => line.granted.is_empty())
+  })
+}
+
+test "someone who would miss out can't hold up the list by changing their name" {
+  play(() => {
+    (sue, bo) = (first_supervisor(), invited("Bo"))
+    id = list_period(sue, "Christmas", "2027-12-24")
+    ask_for(id, [invited("Ann"), bo])
+    wait_for_closing()
+
+    shown = list_of(sue, id)
+    _ = bo.send(Server.account.rename(Edit.of("Bo", "Bo ")))
+    sue.send(Server.lists.confirm(Seen.of(shown)))
+    expect sue.send(Server.periods.one(id)).overview.away == ["Ann"]
   })
 }
 
