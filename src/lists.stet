@@ -41,10 +41,10 @@ export mutation confirm(_: Supervisor, edit db: State, edit tx: Tx, seen: Seen<R
     db.allocation(seen.value.period_id) is some(saved) and shows(db, seen.value, saved)
   }
 
-  // A list that may be confirmed is only refused if it has changed.
-  claim if may_be_confirmed(old db, seen.value.period_id, old tx.now) and fails {
-    Seen.check_unchanged failed
-  }
+  // A list that may be confirmed is only refused if its plan, people, figures or results differ.
+  claim succeeds
+    == (may_be_confirmed(old db, seen.value.period_id, old tx.now)
+      and is_current(old db, seen.value))
 
   id = seen.value.period_id
   if obstacle_to_confirming(db, id, tx.now) is some(obstacle) { fail calls.invalid(obstacle) }
@@ -59,6 +59,11 @@ export mutation confirm(_: Supervisor, edit db: State, edit tx: Tx, seen: Seen<R
   notices.tell(db, edit tx, db.requests_for(id), id, :decided)
 }
 
+spec fn is_current(db: State, shown: RankedList) -> Bool {
+  period = db.periods.row(shown.period_id) else return false
+  shows(db, shown, db.proposal(shown.period_id, period, db.history()))
+}
+
 spec fn shows(db: State, shown: RankedList, list: Allocation) -> Bool {
   db.periods.row(shown.period_id)?.plan == shown.plan
     and shown.lines.size == list.entries.size
@@ -66,8 +71,6 @@ spec fn shows(db: State, shown: RankedList, list: Allocation) -> Bool {
       Entry { candidate, status } = list.entries[index]
       line.position == index + 1
         and line.person_id == candidate.person_id
-        and db.names.row(candidate.person_id) is some(name)
-        and line.name == name
         and line.status == status
         and line.refused_in == candidate.refused_in
         and line.granted.size == candidate.granted_ids.size
@@ -80,6 +83,11 @@ spec fn shows(db: State, shown: RankedList, list: Allocation) -> Bool {
 fn ranked_list(db: State, id: Str, list: Allocation) -> RankedList {
   claim succeeds == db.periods.has(id)
   claim if succeeds { result.period_id == id and shows(db, result, list) }
+
+  // It has nothing else in it that could stop a confirmation.
+  claim every shown: RankedList {
+    if succeeds and shown.period_id == id and shows(db, shown, list) { shown == result }
+  }
 
   var lines = List<Line>()
   for index, entry in list.entries {

@@ -65,7 +65,10 @@ fn outlook(listing: Listing) -> Text {
   mine = listing.overview.mine
     else return "Not asking earns you no priority for next time, and costs you none."
   if not is_confirmed(listing) {
-    if listing.has_begun { return "These dates have begun, so nobody can withdraw. The list has yet to be confirmed." }
+    if listing.has_begun {
+      return "These dates have begun, so nobody can withdraw. The list has yet to be confirmed."
+    }
+
     return "This can change until the list is confirmed, as people ask or withdraw and as other holidays are decided."
   }
 
