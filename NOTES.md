@@ -31,7 +31,7 @@ A *holiday* comes round again, as Christmas does. A *period* is one stretch of d
 
 ### Confirming
 - A list is only confirmed after its requests have closed, and exactly as it's ranked.
-- A supervisor can't confirm a list that changed after it was shown.
+- A supervisor can't confirm a list that changed after it was shown. Someone changing their name doesn't change a list.
 - A confirmed list keeps its dates, its order and its reasons for good.
 
 ### Places

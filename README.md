@@ -47,7 +47,7 @@ These are about how many refusals and grants someone has. Which years and holida
 A period's closing time is proved to come before its start. That both are the right moments in its time zone is only tested.
 
 **Proved of each call**
-- The list that confirming saves is the one that the supervisor sent back as shown, with the same plan, people, order, figures and results. No other call can confirm a list. That the page sends back what it drew, and that an unchanged list compares as the same, are only tested.
+- The list that confirming saves is the one that the supervisor sent back as shown, with the same plan, people, order, figures and results. A list that's due is only refused if one of those has changed. No other call can confirm a list. That the page sends back what it drew, with the right name on each line, is only tested.
 - A proper call to ask, withdraw, give up a place or add one is accepted, and does that. Acceptance of the other calls is only tested.
 - Releasing a leaver withdraws their requests and gives up their places, for the periods that haven't begun. That removing someone from the team does so is only tested.
 

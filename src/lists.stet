@@ -14,7 +14,6 @@ import ./state { State }
 pub data Line {
   key person_id: Text,
   position: Int,
-  name: Text,
   refused_in: List<Int>,
   granted: List<Text>,
   status: Status,
@@ -25,12 +24,14 @@ pub Line is fields.Fields
 // All that a supervisor agrees to by confirming. The page sends it back as it was shown.
 pub data RankedList { period_id: Text, plan: Plan, lines: List<Line> }
 
-// `obstacle` says why the list can't be confirmed now.
-pub data Review { list: RankedList, obstacle: Text? }
+// `obstacle` says why the list can't be confirmed now. The `names`, by id, aren't part of the list,
+// or anyone on it could hold it up by changing theirs.
+pub data Review { list: RankedList, names: Map<Text, Text>, obstacle: Text? }
 
 export query review(supervisor: Supervisor, db: State, now: Now, id: Text) -> Review {
   list = ranked_list(db, id, access.whole_list(db, supervisor, id))
-  Review { list, obstacle: obstacle_to_confirming(db, id, now) }
+  names = Map.of(list.lines, line => (line.person_id, Text(db.name_of(line.person_id))))
+  Review { list, names, obstacle: obstacle_to_confirming(db, id, now) }
 }
 
 export mutation confirm(_: Supervisor, edit db: State, edit tx: Tx, seen: Seen<RankedList>) {
@@ -95,7 +96,6 @@ fn ranked_list(db: State, id: Str, list: Allocation) -> RankedList {
     lines.push(Line {
       person_id: candidate.person_id,
       position: index + 1,
-      name: db.name_of(candidate.person_id),
       refused_in: candidate.refused_in,
       granted: db.holiday_names(candidate.granted_ids),
       status: entry.status,

@@ -23,7 +23,14 @@ pub fn confirm_list(supervisor: TestClient, id: Str) {
 
 // Gives the list as in "Ann granted, Bo waiting".
 pub fn summary(supervisor: TestClient, id: Str) -> Text {
-  list_of(supervisor, id).lines.map(line => "{line.name} {line.status.name}").join(", ")
+  named_lines(supervisor, id).map(((name, line)) => "{name} {line.status.name}").join(", ")
+}
+
+pub fn named_lines(supervisor: TestClient, id: Str) -> List<(Text, Line)> {
+  Review { list, names, .. } = supervisor.send(Server.lists.review(id))
+  list.lines.map(
+    line => (copy (names.get(line.person_id) else panic("everyone is named")), copy line)
+  )
 }
 
 test "three people who always ask for one place take turns" {

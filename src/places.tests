@@ -3,7 +3,7 @@ import tasks
 import test_tabs { css }
 import server/scenarios { TestClient, wait }
 import ./account { first_supervisor }
-import ./lists { confirm_list, list_of, summary, wait_for_closing }
+import ./lists { confirm_list, named_lines, summary, wait_for_closing }
 import ./main { play }
 import ./people { id_of, invited }
 import ./planning { list_period }
@@ -62,7 +62,7 @@ test "next year, only someone who never had a place to use is owed a turn" {
     cy.send(giving_up(id, cy, :waiting))
     ann.send(giving_up(id, ann))
     expect summary(sue, id) == "Ann returned, Bo granted, Cy stood_down, Di promoted"
-    expect list_of(sue, next_id).lines.map(it => "{it.name} {it.refused_in.size}")
+    expect named_lines(sue, next_id).map(((name, line)) => "{name} {line.refused_in.size}")
       == ["Cy 1", "Ann 0", "Bo 0", "Di 0"]
   })
 }

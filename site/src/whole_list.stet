@@ -1,6 +1,7 @@
 // The supervisor's part of a period's screen, which has everyone who asked.
 import avatar { Avatar }
 import calls
+import fields
 import locale
 import extra/data_table
 import widgets/dialog
@@ -26,7 +27,7 @@ pub view WholeList(listing: Listing) {
       }
       <AddPlaceButton listing={listing}/>
     </header>
-    <Lines listing={listing} lines={@review?.list.lines}/>
+    <Lines listing={listing} rows={@review.map(rows_of)}/>
   </section>
 }
 
@@ -47,7 +48,18 @@ view ConfirmButton(title: Str, review: Review) {
   </button>
 }
 
-view Lines(listing: Listing, lines: List<Line>?) {
+data Row { name: Text, line: Line }
+
+Row is fields.Fields
+
+fn rows_of(review: Review) -> List<Row> {
+  review.list.lines.map(line => {
+    name = review.names.get(line.person_id) else panic("a review names everyone on its list")
+    Row { name, line }
+  })
+}
+
+view Lines(listing: Listing, rows: List<Row>?) {
   live columns = [
     data_table.column("position", "Position", sortable: false, has_data: false),
     data_table.column("refused_in", "Refused since last had", has_data: false),
@@ -55,15 +67,16 @@ view Lines(listing: Listing, lines: List<Line>?) {
     data_table.column("status", "Result", has_data: false),
     data_table.actions_column("Actions", width: 140),
   ]
-  live table = data_table.table(lines, line => line.person_id, @columns)
+  live table = data_table.table(rows, row => row.line.person_id, @columns)
 
   <data_table.Table table={@table} label="Ranked requests" empty="Nobody has asked.">
-    view cell(line, field) {
+    view cell(row, field) {
+      Row { name, line } = row
       match field {
         "position" => <span class="person">
           <b class="rank">"{line.position}"</b>
-          <Avatar name={line.name}/>
-          <span class="name">{line.name}</span>
+          <Avatar name={name}/>
+          <span class="name">{name}</span>
         </span>
         "refused_in" => <Tally count={line.refused_in.size} detail={year_list(line.refused_in)}/>
         "granted" => <Tally count={line.granted.size} detail={locale.list(line.granted)}/>
@@ -72,7 +85,7 @@ view Lines(listing: Listing, lines: List<Line>?) {
           listing={listing}
           person_id={line.person_id}
           status={line.status}
-          name={line.name}
+          name={name}
         />
       }
     }
