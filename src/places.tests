@@ -1,4 +1,4 @@
-import calls { ExportCall }
+import calls { Edit, ExportCall }
 import tasks
 import test_tabs { css }
 import server/scenarios { TestClient, wait }
@@ -8,6 +8,7 @@ import ./main { play }
 import ./people { id_of, invited }
 import ./planning { list_period }
 import ./requests { ask_for }
+import ./periods
 
 with scenarios, test_tabs
 
@@ -164,5 +165,16 @@ test "when someone stops waiting, those behind them move up" {
     Carnival { id, cy, di, .. } = confirmed_carnival()
     cy.send(giving_up(id, cy, :waiting))
     expect di.open_tab("/periods/{id}").is_visible("You're 1st on the waiting list")
+  })
+}
+
+test "a supervisor can tell whose place they're giving back when two people have one name" {
+  play(() => {
+    Carnival { id, sue, bo, .. } = confirmed_carnival()
+    _ = bo.send(Server.account.rename(Edit.of("Bo", "Ann")))
+    office = sue.open_tab("/periods/{id}")
+    office.click("Give back for Ann (bo@example.com)")
+    office.click("Give it back")
+    expect bo.send(Server.periods.one(id)).overview.mine?.status == :returned
   })
 }
