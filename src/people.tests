@@ -1,8 +1,12 @@
-import test_tabs
+import calls { Edit }
+import test_tabs { css }
 import server/scenarios { TestClient, anonymous, checkpoint }
 import ./account { first_supervisor, mailed_code, signed_in }
+import ./earlier_years { copy_in }
 import ./main { play }
 import ./people
+import ./planning { list_period }
+import ./requests { ask_for }
 import ./reset
 import ./roles { Role }
 
@@ -71,5 +75,42 @@ test "someone who was invited by mistake can't get in once they're removed" with
     code = mailed_code("ann", since)
     supervisor.send(Server.people.remove(supervisor.send(Server.people.list())[1].id))
     expect anonymous().send(Server.reset.set_password(code, "a-password")) fails _
+  })
+}
+
+table ChosenName | typed: Str        | reads_as: Str {
+  ann            | "Ann Lee"         | "Ann Lee"
+  shouted        | "ANN LEE"         | "Ann Lee"
+  spaced         | " Ann  Lee"       | "Ann Lee"
+  hidden         | "Ann\u{200b} Lee" | "Ann Lee"
+  bo             | "Bo Lee"          | "Bo Lee"
+  cy             | "Cy Lee"          | "Cy Lee"
+}
+
+test "wherever a supervisor is shown several people, namesakes have their addresses" (
+  a: ChosenName,
+  b: ChosenName,
+  c: ChosenName,
+) with scenarios, test_tabs {
+  set_time_limit(2m)
+  play(() => {
+    (sue, chosen, team) = (first_supervisor(), [a, b, c], List.filled_by(3, i => invited("p{i}")))
+    for i, name in chosen {
+      _ = team[i].send(Server.account.rename(Edit.of("p{i}", name.typed)))
+    }
+
+    id = list_period(sue, "Christmas", "2027-12-24")
+    ask_for(id, team)
+    copy_in(sue, "Christmas", 2026, refused: team)
+
+    for path in ["/periods/{id}", "/book", "/book/earlier-years"] {
+      tab = sue.open_tab(path)
+      for i, name in chosen {
+        has_namesake = chosen.count(other => other.reads_as == name.reads_as) > 1
+        expect tab.has_text(css("tbody"), "(p{i}@example.com)") == has_namesake
+      }
+
+      tab.close()
+    }
   })
 }
