@@ -8,11 +8,14 @@ import ../../src/holidays { Holiday }
 import ../../src/people
 import ../../src/records { TeamBook, TeamRow }
 import ./layout { Field, FormButtons, Shell }
+import ./namesakes { Namesakes }
 
 view BookScreen() at "/book" in Shell {
   live book = await Server.records.team()
   live everyone = await Server.people.list()
   live leaver_ids = @everyone.filter(person => person.has_left).map(person => person.id)
+  live namesakes = Namesakes(@everyone)
+  live rows = @book.rows.filter(row => not @leaver_ids.has(row.id))
 
   <title>"The book · Whose Turn"</title>
   <header>
@@ -23,10 +26,10 @@ view BookScreen() at "/book" in Shell {
     if not @book.holidays.is_empty() { <RenameMenu listed={@book.holidays}/> }
     <a class="button" href="/book/earlier-years">"Earlier years"</a>
   </header>
-  <TeamTable book={@book} rows={@book.rows.filter(row => not @leaver_ids.has(row.id))}/>
+  <TeamTable book={@book} rows={@rows} namesakes={@namesakes}/>
 }
 
-view TeamTable(book: TeamBook, rows: List<TeamRow>) {
+view TeamTable(book: TeamBook, rows: List<TeamRow>, namesakes: Namesakes) {
   live columns = columns_of(book)
   live table = data_table.table(rows, row => row.id, @columns, default_sort: "name")
 
@@ -37,7 +40,8 @@ view TeamTable(book: TeamBook, rows: List<TeamRow>) {
         <Owed refusals={row.refusals.get(column) else 0}/>
       } else if field == "name" {
         <span class="person">
-          <Avatar name={row.name}/><a href="/book/people/{row.id}">{row.name}</a>
+          <Avatar name={row.name}/>
+          <a href="/book/people/{row.id}">{namesakes.label(row.id, row.name)}</a>
         </span>
       } else {
         <span class="figure">"{row.granted}"</span>

@@ -8,10 +8,13 @@ import widgets/dialog
 import ../../src/earlier_years { Colleague, EarlierYear }
 import ../../src/people { Person }
 import ./layout { Field, FormButtons, Shell }
+import ./namesakes { Namesakes }
 import ./period_forms { HolidayField }
 
 view EarlierYearsScreen() at "/book/earlier-years" in Shell {
   live years = await Server.earlier_years.list()
+  live everyone = await Server.people.list()
+  live namesakes = Namesakes(@everyone)
   live columns = [
     data_table.column("holiday", "Holiday"),
     data_table.column("year", "Year"),
@@ -39,27 +42,29 @@ view EarlierYearsScreen() at "/book/earlier-years" in Shell {
     table={@table}
     label="Copied results"
     empty="Nothing has been copied in."
-    cell={YearCell}
-  />
+  >
+    view cell(copied, field) { <YearCell copied={copied} field={field} namesakes={@namesakes}/> }
+  </data_table.Table>
   if @table.page_count > 1 { <data_table.Footer table={@table}/> }
   if @is_adding { <AddDialog on.close={@is_adding = false}/> }
 }
 
-view YearCell(copied: EarlierYear, field: Text) {
+view YearCell(copied: EarlierYear, field: Text, namesakes: Namesakes) {
   match field {
     "holiday" => "{copied.holiday}"
     "year" => "{copied.year}"
-    "had" => "{names(copied.granted)}"
-    "missed" => "{names(copied.refused)}"
-    else => <YearButtons copied={copied}/>
+    "had" => "{names(copied.granted, namesakes)}"
+    "missed" => "{names(copied.refused, namesakes)}"
+    else => <YearButtons copied={copied} namesakes={namesakes}/>
   }
 }
 
-fn names(colleagues: [Colleague]) -> Text {
-  if colleagues.is_empty() { "Nobody" } else { colleagues.map(it => it.name).join(", ") }
+fn names(colleagues: [Colleague], namesakes: Namesakes) -> Text {
+  if colleagues.is_empty() { return "Nobody" }
+  colleagues.map(it => namesakes.label(it.id, it.name)).join(", ")
 }
 
-view YearButtons(copied: EarlierYear) {
+view YearButtons(copied: EarlierYear, namesakes: Namesakes) {
   live decision = calls.deciding_on(copied)
   live title = "{copied.holiday} {copied.year}"
   var correcting: EarlierYear? = none  // This is the year as it was when the form opened.
@@ -78,7 +83,7 @@ view YearButtons(copied: EarlierYear) {
     "Remove"
   </button>
   if @correcting is some(original) {
-    <CorrectDialog original={original} on.close={@correcting = none}/>
+    <CorrectDialog original={original} namesakes={namesakes} on.close={@correcting = none}/>
   }
 }
 
@@ -100,7 +105,7 @@ view AddDialog(on.close) {
   </dialog.Dialog>
 }
 
-view CorrectDialog(original: EarlierYear, on.close) {
+view CorrectDialog(original: EarlierYear, namesakes: Namesakes, on.close) {
   <dialog.Dialog class="roomy" aria-label="Correction" on.close={on.close()}>
     <form
       on.submit={
@@ -110,18 +115,18 @@ view CorrectDialog(original: EarlierYear, on.close) {
       }
     >
       <h2>"{original.holiday} {original.year}"</h2>
-      <PeopleField label="Who had it" name="granted" initial={original.granted}/>
-      <PeopleField label="Who asked and was refused" name="refused" initial={original.refused}/>
+      <PeopleField label="Who had it" name="granted" initial={options_for(original.granted, namesakes)}/>
+      <PeopleField label="Who asked and was refused" name="refused" initial={options_for(original.refused, namesakes)}/>
       <FormButtons save="Save" on.cancel={on.close()}/>
     </form>
   </dialog.Dialog>
 }
 
-view PeopleField(label: Str, name: HtmlName, initial: List<Colleague> = []) {
-  var chosen = initial.map(it => combobox.Option { value: it.id, label: it.name })
+view PeopleField(label: Str, name: HtmlName, initial: List<combobox.Option> = []) {
+  var chosen = initial
   var search = ""
   live everyone = Server.people.list()
-  live options = @everyone.map(team => options_for(team, @search))
+  live options = @everyone.map(team => matching_options(team, @search))
 
   <div class="hinted">
     <label for={name}>{label}</label>
@@ -136,10 +141,11 @@ view PeopleField(label: Str, name: HtmlName, initial: List<Colleague> = []) {
   </div>
 }
 
-fn options_for(team: [Person], search: Str) -> List<combobox.Option> {
-  team.filter(person => text_search.contains(person.name, search)).map(person => {
-    has_namesake = team.count(other => other.name == person.name) > 1
-    label: Text = if has_namesake { "{person.name} ({person.email})" } else { person.name }
-    combobox.Option { value: person.id, label }
-  })
+fn matching_options(team: [Person], search: Str) -> List<combobox.Option> {
+  found = team.filter(person => text_search.contains(person.name, search))
+  options_for(found.map(person => Colleague { id: person.id, name: person.name }), Namesakes(team))
+}
+
+fn options_for(colleagues: [Colleague], namesakes: Namesakes) -> List<combobox.Option> {
+  colleagues.map(it => combobox.Option { value: it.id, label: namesakes.label(it.id, it.name) })
 }

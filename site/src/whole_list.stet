@@ -6,13 +6,17 @@ import locale
 import extra/data_table
 import widgets/dialog
 import ../../src/lists { Line, Review }
+import ../../src/people
 import ../../src/periods { Listing }
+import ./namesakes { Namesakes }
 import ./period_parts { is_confirmed }
 import ./place_buttons { AddPlaceButton, GiveUpButton }
 import ./wording { status_label, status_tone, year_list }
 
 pub view WholeList(listing: Listing) {
   live review = Server.lists.review(listing.id)
+  live everyone = Server.people.list()
+  live namesakes = Namesakes(@everyone else [])
 
   <section class="whole-list">
     <header>
@@ -27,7 +31,7 @@ pub view WholeList(listing: Listing) {
       }
       <AddPlaceButton listing={listing}/>
     </header>
-    <Lines listing={listing} rows={@review.map(rows_of)}/>
+    <Lines listing={listing} rows={@review.map(it => rows_of(it, @namesakes))}/>
   </section>
 }
 
@@ -48,14 +52,14 @@ view ConfirmButton(title: Str, review: Review) {
   </button>
 }
 
-data Row { name: Text, line: Line }
+data Row { name: Text, label: Text, line: Line }
 
 Row is fields.Fields
 
-fn rows_of(review: Review) -> List<Row> {
+fn rows_of(review: Review, namesakes: Namesakes) -> List<Row> {
   review.list.lines.map(line => {
     name = review.names.get(line.person_id) else panic("a review names everyone on its list")
-    Row { name, line }
+    Row { name, label: namesakes.label(line.person_id, name), line }
   })
 }
 
@@ -71,12 +75,12 @@ view Lines(listing: Listing, rows: List<Row>?) {
 
   <data_table.Table table={@table} label="Ranked requests" empty="Nobody has asked.">
     view cell(row, field) {
-      Row { name, line } = row
+      Row { name, label, line } = row
       match field {
         "position" => <span class="person">
           <b class="rank">"{line.position}"</b>
           <Avatar name={name}/>
-          <span class="name">{name}</span>
+          <span class="name">{label}</span>
         </span>
         "refused_in" => <Tally count={line.refused_in.size} detail={year_list(line.refused_in)}/>
         "granted" => <Tally count={line.granted.size} detail={locale.list(line.granted)}/>
@@ -85,7 +89,7 @@ view Lines(listing: Listing, rows: List<Row>?) {
           listing={listing}
           person_id={line.person_id}
           status={line.status}
-          name={name}
+          name={label}
         />
       }
     }
