@@ -1,10 +1,12 @@
 import calls { Edit, Seen }
 import server/scenarios { Checkpoint, checkpoint, last_as_reply, wait }
 import ./account { first_supervisor }
+import ./lists { confirm_list, wait_for_closing }
 import ./main { play }
 import ./people { id_of, invited }
 import ./places { Carnival, confirmed_carnival, giving_up }
 import ./planning { list_period, plan_from }
+import ./requests { ask_for }
 
 with scenarios
 
@@ -73,5 +75,19 @@ test "a new closing time is mailed in the period's own zone, to those who have j
     expect last_as_reply(since.outgoing_calls("MAIL ann@example.com")).body.lines()[1]
       == "The closing time is 12:00 on Thursday, April 1, 2027 (Asia/Tokyo)."
     expect subjects(since, "bo").is_empty()
+  })
+}
+
+test "a supervisor is mailed when removing someone from the team brings them a place" {
+  play(() => {
+    (sue, ann) = (first_supervisor(), invited("Ann"))
+    id = list_period(sue, "Christmas", "2027-12-24")
+    ask_for(id, [ann, sue])
+    wait_for_closing()
+    confirm_list(sue, id)
+
+    since = checkpoint()
+    sue.send(Server.people.remove(id_of(ann)))
+    expect subjects(since, "admin") == ["Christmas 2027: a place came free, and it's yours"]
   })
 }
