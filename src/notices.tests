@@ -1,12 +1,13 @@
 import calls { Edit, Seen }
 import server/scenarios { Checkpoint, checkpoint, last_as_reply, wait }
 import ./account { first_supervisor }
-import ./lists { confirm_list, wait_for_closing }
+import ./lists { confirm_list, list_of, wait_for_closing }
 import ./main { play }
 import ./people { id_of, invited }
 import ./places { Carnival, confirmed_carnival, giving_up }
 import ./planning { list_period, plan_from }
 import ./requests { ask_for }
+import ./periods
 
 with scenarios
 
@@ -89,5 +90,54 @@ test "a supervisor is mailed when removing someone from the team brings them a p
     since = checkpoint()
     sue.send(Server.people.remove(id_of(ann)))
     expect subjects(since, "admin") == ["Christmas 2027: a place came free, and it's yours"]
+  })
+}
+
+type Rank = Int where 0 <= it < 4
+type Move = give_up_own(Rank) | give_up_for(Rank) | remove(Rank) | add_place
+type Moves = List<Move> where 3 <= it.size <= 5
+
+test "everyone is mailed each change to their result, unless they gave up themselves or have left" (
+  sues_rank: Rank,
+  moves: Moves,
+) {
+  set_time_limit(2m)
+  play(() => {
+    sue = first_supervisor()
+    names = List.filled_by(4, rank => if rank == sues_rank { Text("admin") } else { "p{rank}" })
+    team = names.map(name => if name == "admin" { copy sue } else { invited(name) })
+    id = list_period(sue, "Christmas", "2027-12-24")
+    ask_for(id, team)
+    wait_for_closing()
+    confirm_list(sue, id)
+    wait(1m)
+
+    for move in moves {
+      (since, before) = (checkpoint(), list_of(sue, id).lines)
+      returns = before.map(it => Server.places.give_up(id, it.person_id, Seen.of(it.status)))
+      places = sue.send(Server.periods.one(id)).overview.places
+      reply = match move {
+        :give_up_own(rank) => team[rank].post_call(returns[rank])
+        :give_up_for(rank) => sue.post_call(returns[rank])
+        :remove(rank) => sue.post_call(Server.people.remove(before[rank].person_id))
+        :add_place => sue.post_call(Server.places.add_one(id, Seen.of(places)))
+      }
+
+      untold: Rank? = match move {
+        :give_up_own(rank) | :remove(rank) => rank
+        :give_up_for(rank) if rank == sues_rank => rank
+        else => none
+      }
+
+      expect reply.status() < 500
+      for rank, line in list_of(sue, id).lines {
+        mailed = subjects(since, names[rank])
+        if line.status == before[rank].status or untold == rank {
+          expect mailed.is_empty()
+        } else {
+          expect mailed == ["Christmas 2027: {headline_for(line.status)}"]
+        }
+      }
+    }
   })
 }
