@@ -52,4 +52,4 @@ A *holiday* comes round again, as Christmas does. A *period* is one stretch of d
 - Removing someone from the team withdraws their requests and passes on their places, for the periods that haven't begun. Bringing them back doesn't restore those.
 - A holiday's year is either listed or copied in, and never both. A year can't be copied in if it hasn't come, or while an earlier period of that holiday is undecided. Correcting one doesn't alter a list that's already confirmed.
 - People choose their own names. Where two read the same, a supervisor's tables add their email addresses.
-- The team is mailed when a period is listed, canceled or given new dates, and each person when their result is decided or changes. Nobody is mailed about their own action, or before they've accepted their invitation.
+- The team is mailed when a period is listed, canceled or given new dates, and each person when their result is decided or changes. Nobody is mailed before they've accepted their invitation, or about their own action unless it brings them a place from the waiting list.

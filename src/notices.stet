@@ -29,11 +29,14 @@ Notices is jobs.Queue {
 
 // Whoever made the change already knows of it, so they aren't told.
 pub fn tell(db: State, edit tx: Tx, person_ids: [Text], period_id: Str, news: News) {
-  title = db.title_of(db.period(period_id))
   for person_id in person_ids {
-    if person_id == tx.user_id { continue }
-    Notices {}.add(edit tx, period_id, Notice { news, person_id, period_id, title })
+    if person_id != tx.user_id { always_tell(db, edit tx, person_id, period_id, news) }
   }
+}
+
+pub fn always_tell(db: State, edit tx: Tx, person_id: Str, period_id: Str, news: News) {
+  title = db.title_of(db.period(period_id))
+  Notices {}.add(edit tx, period_id, Notice { news, person_id, period_id, title })
 }
 
 pub fn tell_everyone(db: State, edit tx: Tx, period_id: Str, news: News) {

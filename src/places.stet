@@ -149,7 +149,14 @@ fn save_moves(edit db: State, edit tx: Tx, id: Str, before: Allocation, after: A
   for index, entry in after.entries {
     (person_id, was) = (entry.candidate.person_id, before.entries[index].status)
     if entry.status == was { continue }
-    notices.tell(db, edit tx, [person_id], id, :decided)
+
+    // A supervisor who frees a place may not see that they're next in line for it.
+    if entry.status is :promoted {
+      notices.always_tell(db, edit tx, person_id, id, :decided)
+    } else {
+      notices.tell(db, edit tx, [person_id], id, :decided)
+    }
+
     db.add_event(edit tx, id, match (was, entry.status) {
       (_, :promoted) => :got_place(person_id)
       (:waiting, _) => :stopped_waiting(person_id)
