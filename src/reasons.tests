@@ -70,3 +70,15 @@ test "each person reads their own position and the reasons for it" with scenario
     expect bos.count(css(".seat.free")) == 0
   })
 }
+
+test "a refusal that has been made up for doesn't promise another turn" with scenarios, test_tabs {
+  play(() => {
+    (sue, ann, bo) = (first_supervisor(), invited("Ann"), invited("Bo"))
+    years = [2027, 2028].map(year => list_period(sue, "Christmas", "{year}-12-24"))
+    for id in years { ask_for(id, [ann, bo]) }
+    wait_for_closing()
+    for id in years { confirm_list(sue, id) }
+    expect bo.open_tab("/periods/{years[0]}").texts(css(".outlook"))
+      == ["You've been granted Christmas since, which cleared your refusals up to then."]
+  })
+}
