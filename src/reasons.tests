@@ -3,11 +3,13 @@ import server/scenarios
 import ../share/status { Status }
 import ./account { first_supervisor }
 import ./history { History, outcome }
-import ./lists { confirm_list, wait_for_closing }
+import ./lists { confirm_list, list_of, wait_for_closing }
 import ./main { play }
 import ./people { invited }
+import ./places { giving_up }
 import ./planning { list_period }
 import ./requests { ask_for }
+import ./periods
 
 test "the reasons account for everyone ahead and behind" (events: List<(u8, Bool, u8, Status)>) {
   var past: History = Map()
@@ -80,5 +82,37 @@ test "a refusal that has been made up for doesn't promise another turn" with sce
     for id in years { confirm_list(sue, id) }
     expect bo.open_tab("/periods/{years[0]}").texts(css(".outlook"))
       == ["You've been granted Christmas since, which cleared your refusals up to then."]
+  })
+}
+
+type Wish = stays_out | asks | asks_and_gives_up
+type Wishes = List<Wish> where 3 <= it.size <= 5
+
+test "a year's screen promises priority just when the next list counts that year" (
+  bos_wishes: Wishes,
+) with scenarios, test_tabs {
+  set_time_limit(5m)
+  play(() => {
+    (sue, ann, bo) = (first_supervisor(), invited("Ann"), invited("Bo"))
+    ids = List.filled_by(bos_wishes.size, i => list_period(sue, "Christmas", "{2027 + i}-12-24"))
+    for i, wish in bos_wishes {
+      ask_for(ids[i], [sue, ann])
+      if wish is not :stays_out { ask_for(ids[i], [bo]) }
+    }
+
+    next_id = list_period(sue, "Christmas", "2040-12-24")
+    ask_for(next_id, [bo])
+    wait_for_closing()
+    for i, id in ids {
+      confirm_list(sue, id)
+      mine = bo.send(Server.periods.one(id)).overview.mine else continue
+      if bos_wishes[i] is :asks_and_gives_up { bo.send(giving_up(id, bo, mine.status)) }
+    }
+
+    (counted, tab) = (list_of(sue, next_id).lines[0].refused_in, bo.open_tab("/"))
+    for i, id in ids {
+      tab.visit("/periods/{id}")
+      expect tab.has_text(css(".outlook"), "moves you up") == counted.has(2027 + i)
+    }
   })
 }
