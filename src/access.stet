@@ -21,6 +21,7 @@ pub data Overview {
   places: Size,
   asked: Size,
   my_refusals: Size,  // what they carry for this holiday today, whether or not they've asked
+  is_granted_since: Bool,  // whether they've been granted a later period of this holiday
   mine: Position?,
   placed: List<Size>,  // the indexes in the list that have a place
   waiting: List<Size>,
@@ -75,10 +76,13 @@ fn overview(db: State, user: User, period_id: Str, past: History) -> Overview {
 
   list = current_list(db, period_id, past)
   away = list.entries.filter(entry => db.is_confirmed(period_id) and entry.status.is_away())
+  period = db.period(period_id)
+  outcomes = past.get(user.id) else []
   Overview {
     places: list.places,
     asked: list.entries.size,
-    my_refusals: history.refusals(past.get(user.id) else [], db.period(period_id).holiday_id).size,
+    my_refusals: history.refusals(outcomes, period.holiday_id).size,
+    is_granted_since: history.is_granted_after(outcomes, period.holiday_id, period.plan.first_day),
     mine: list.index_of(user.id).map(index => position(db, list, index)),
     placed: list.indexes_where(status => status.is_away()),
     waiting: list.indexes_where(status => status is :waiting),

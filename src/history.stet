@@ -51,6 +51,10 @@ pub spec fn is_owed(outcome: Outcome, outcomes: [Outcome], holiday_id: Str) -> B
     }
 }
 
+pub fn is_granted_after(outcomes: [Outcome], holiday_id: Str, day: time.Date) -> Bool {
+  outcomes.any(it => it.status.is_away() and it.holiday_id == holiday_id and it.first_day > day)
+}
+
 // The holidays that they've been granted in a year, and haven't given back.
 pub fn grants(outcomes: [Outcome], year: Int) -> List<Outcome> {
   claim result == outcomes.filter(outcome => is_grant_in(outcome, year))

@@ -28,7 +28,7 @@ pub view GiveUpButton(listing: Listing, person_id: Text, status: Status, name: T
     } else {
       await dialog.confirm(
         "Give up {@whose} turn on the waiting list for {listing.title}?",
-        "The refusal still counts next time. This can't be undone.",
+        "It still counts as a refusal. This can't be undone.",
         accept: "Give it up",
         decline: "Keep waiting",
         is_destructive: true,

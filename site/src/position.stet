@@ -74,6 +74,8 @@ fn outlook(listing: Listing) -> Text {
 
   match mine.status {
     :granted | :promoted => "Having {listing.holiday} clears your refusals of it."
+    _ if listing.overview.is_granted_since =>
+      "You've been granted {listing.holiday} since, which cleared your refusals up to then."
     :waiting | :stood_down =>
       "This refusal moves you up the list the next time you ask for {listing.holiday}."
     :returned =>
