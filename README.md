@@ -42,6 +42,7 @@ These are about how many refusals and grants someone has. Which years and holida
 - A confirmed list never has fewer places than it had, and only gains one for someone who is waiting. Giving up is never undone, and places don't move once a period has begun.
 - Two periods of one holiday share no day, and none is confirmed while an earlier one is undecided. A holiday's year is never both listed and copied in. A new release also checks these three on the data that it starts with.
 - A year that hasn't come isn't copied in, and no change puts an undecided period before a copied-in year of its holiday.
+- A list's log is never erased, and each entry is under the account that made the change. That every change gets an entry is only tested.
 - Starting from an empty book, nobody asks twice for one period, or is on a list or in a copied-in year twice.
 
 A period's closing time is proved to come before its start. That both are the right moments in its time zone is only tested.
@@ -50,9 +51,6 @@ A period's closing time is proved to come before its start. That both are the ri
 - The list that confirming saves is the one that the supervisor sent back as shown, with the same plan, people, order, figures and results. A list that's due is only refused if one of those has changed. No other call can confirm a list. That the page sends back what it drew, with the right name on each line, is only tested.
 - A proper call to ask, withdraw, give up a place or add one is accepted, and does that. Acceptance of the other calls is only tested.
 - Releasing a leaver withdraws their requests and gives up their places, for the periods that haven't begun. That removing someone from the team does so is only tested.
-
-**Checked on every change, and tested**
-- A list's log names whoever really made each change.
 
 **Only tested**
 - Staff aren't told who else asked or was refused. Parts of that are proved: a period's overview names only those who are away, and the records and log entries that are fetched for staff are their own or about the whole list. The compiler also checks that only the functions listed in src/main.stet look inside the private tables. That no count or refusal gives a colleague away is tested, by playing scenes with two different colleagues. In a small team, people may still guess from the counts and from who is away.

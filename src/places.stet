@@ -74,6 +74,7 @@ spec fn after_giving_up(saved: Allocation?, person_id: Str) -> Allocation? {
 pub fn release_all(edit db: State, edit tx: Tx, person_id: Str) {
   require state.has_left(tx.members, person_id)
   claim if (old db).has_nobody_twice() { db.has_nobody_twice() }
+  claim db.has_only_logged_for(old db, tx.user_id)
   claim every id: Text {
     if db.allows_withdrawing(id, old tx.now) { not db.requests_for(id).has(person_id) }
   }
@@ -88,6 +89,7 @@ pub fn release_all(edit db: State, edit tx: Tx, person_id: Str) {
   ids = db.periods.all().keys()
   for done, id in ids {
     invariant db.has_lists_of(old db)
+    invariant db.has_only_logged_for(old db, tx.user_id)
     invariant every other_id: Text {
       identical(
         db.allocation(other_id),
@@ -113,6 +115,7 @@ spec fn after_leaving(db: State, id: Str, person_id: Str, now: Moment) -> Alloca
 
 fn release(edit db: State, edit tx: Tx, id: Str, person_id: Str) {
   claim db.has_lists_of(old db)
+  claim db.has_only_logged_for(old db, tx.user_id)
   claim if succeeds {
     identical(db.allocation(id), after_leaving(old db, id, person_id, old tx.now))
   }
@@ -144,9 +147,12 @@ fn movable_list(db: State, id: Str, now: Moment) -> Allocation {
 fn save_moves(edit db: State, edit tx: Tx, id: Str, before: Allocation, after: Allocation) {
   proved require db.is_confirmed(id)
   claim db.is_with_list(old db, id, after)
+  claim db.has_only_logged_for(old db, tx.user_id)
 
   db.set_allocation(id, after)
   for index, entry in after.entries {
+    invariant db.has_only_logged_for(old db, tx.user_id)
+
     (person_id, was) = (entry.candidate.person_id, before.entries[index].status)
     if entry.status == was { continue }
 

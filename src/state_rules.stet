@@ -109,13 +109,14 @@ pub State is saved_state.Stored {
     )
     proved require kept_events
 
-    tx.guard_rule(
+    kept_authors = tx.keeps_rule(
       "what happens to a list is recorded under whoever did it",
       events.all_changes(
         before.events,
         (_, _, row) => row is some(saved) and opened(saved)?.by_id == user_id,
       ),
     )
+    proved require kept_authors
 
     // These prove what's only guarded above about repeats, and about confirming a list as it's
     // ranked.
@@ -333,6 +334,14 @@ pub spec fn State.has_lists_of(self, other: State) -> Bool {
       and @is_confirmed(id) == other.is_confirmed(id)
       and @allocation(id)?.places == other.allocation(id)?.places
       and is_step_forward(other.allocations.row(id), @allocations.row(id))
+  }
+}
+
+// So does this, for the rule about the log's authors.
+pub spec fn State.has_only_logged_for(self, earlier: State, author_id: Str) -> Bool {
+  every key: (Text, Text) {
+    identical(@events.row(key), earlier.events.row(key))
+      or (@events.row(key) is some(saved) and opened(saved)?.by_id == author_id)
   }
 }
 
