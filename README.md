@@ -43,7 +43,7 @@ These are about how many refusals and grants someone has. Which years and holida
 - Two periods of one holiday share no day, and none is confirmed while an earlier one is undecided. A holiday's year is never both listed and copied in. A new release also checks these three on the data that it starts with.
 - A year that hasn't come isn't copied in, and no change puts an undecided period before a copied-in year of its holiday.
 - A list's log is never erased, and each entry is under the account that made the change. That every change gets an entry is only tested.
-- Starting from an empty book, nobody asks twice for one period, or is on a list or in a copied-in year twice.
+- Nobody asks twice for one period, or is on a list or in a copied-in year twice. A new release checks that too on the data that it starts with.
 
 A period's closing time is proved to come before its start. That both are the right moments in its time zone is only tested.
 

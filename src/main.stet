@@ -37,6 +37,7 @@ claim never uses private_rows.read_as except [
   places.release_all,
   requests.ask,
   requests.withdraw,
+  state.State.invariants,
   state.State.remove_leavers_requests,
   state.State.rules,
 ]

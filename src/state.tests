@@ -81,6 +81,12 @@ test "nobody asks twice for one period" {
   expect setting_requests("ann", ["ann", "bo", "cy", "ann"]).contains("asks twice")
 }
 
+test "nobody is on a list twice" {
+  var book = open_book()
+  book.set_requests("period", ["ann", "bo", "ann"])
+  expect broken_rule(book, "sue", christmas().closes, confirm).contains("on a list twice")
+}
+
 fn confirm(edit db: State) {
   db.set_allocation("period", db.proposal("period", christmas(), db.history()))
 }

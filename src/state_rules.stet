@@ -64,10 +64,6 @@ pub State is saved_state.Stored {
     )
     proved require kept_begun
 
-    tx.guard_rule("nobody asks twice for one period", has_no_repeated_request(before, after))
-
-    tx.guard_rule("nobody is in a copied year twice", has_no_repeat_in_copies(before, after))
-
     kept_confirming = tx.keeps_rule(
       "a supervisor confirms a list, once it has closed",
       only_confirms_when_allowed(is_supervisor, now, before, after),
@@ -118,15 +114,14 @@ pub State is saved_state.Stored {
     )
     proved require kept_authors
 
-    // These prove what's only guarded above about repeats, and about confirming a list as it's
-    // ranked.
+    // These prove what's only guarded about repeats, and about confirming a list as it's ranked.
     if not tx.skips_proof {
       proved require if before.has_nobody_twice() { after.has_nobody_twice() }
       proved require only_confirms_fair_rankings(before, after)
     }
   }
 
-  // These are spelled out in state_invariants.stet.
+  // Those about periods are spelled out in state_invariants.stet.
   fn invariants(before: State, after: State, edit checks: saved_state.Checks) {
     kept_days = checks.keeps_rule(
       "a period closes before its first day, and doesn't end before that",
@@ -151,6 +146,10 @@ pub State is saved_state.Stored {
       keeps_each_year_once(before, after),
     )
     proved require kept_years
+
+    checks.guard_rule("nobody asks twice for one period", has_no_repeated_request(before, after))
+    checks.guard_rule("nobody is on a list twice", has_no_repeat_on_lists(before, after))
+    checks.guard_rule("nobody is in a copied year twice", has_no_repeat_in_copies(before, after))
 
     // A start has an empty `before`, so this walks all of the rows. Each change is then proved to
     // keep them sound.
@@ -360,7 +359,6 @@ fn costs_only(person_id: Str, before: Allocation, after: Allocation) -> Bool {
 }
 
 // ## Nobody is on one list twice
-// This isn't among the invariants, since those may not look inside the private tables.
 
 pub spec fn State.has_nobody_twice(self) -> Bool {
   (every id: Text { requests_in(@requests.row(id)).all_distinct(it => it) })
@@ -381,6 +379,13 @@ pub proof fn empty_book_has_nobody_twice() { claim State {}.has_nobody_twice() }
 fn has_no_repeated_request(before: State, after: State) -> Bool {
   after.requests.all_changes(before.requests, (_, _, row) => {
     Set.of(requests_in(row)).size == requests_in(row).size
+  })
+}
+
+fn has_no_repeat_on_lists(before: State, after: State) -> Bool {
+  after.allocations.all_changes(before.allocations, (_, _, row) => {
+    ranked = candidates_in(row) else return true
+    Set.of(ranked.map(it => it.person_id)).size == ranked.size
   })
 }
 
