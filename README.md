@@ -25,7 +25,7 @@ The proofs take Stet's store and accounts on trust, and say nothing of a call th
 - A person's history has just their own results, from the confirmed lists and the copied-in years.
 - The refusals that count are those of the same holiday since they last got it, once each. Not asking earns no priority, and nor does being refused another holiday.
 - Each list that's proposed or confirmed has just the people who asked, in order of most refusals, then fewest holidays granted in the period's year, then who asked first. Its places go to the top.
-- Everyone on a list has a position, and the people whom their reasons count as ahead and behind add up to it.
+- Everyone on a list is given their own result and position, and the people whom their reasons count as ahead and behind add up to it.
 
 These are about how many refusals and grants someone has. Which years and holidays are named beside those counts is only tested.
 
@@ -42,6 +42,7 @@ These are about how many refusals and grants someone has. Which years and holida
 - A confirmed list never has fewer places than it had, and only gains one for someone who is waiting. Giving up is never undone, and places don't move once a period has begun.
 - Two periods of one holiday share no day, and none is confirmed while an earlier one is undecided. A holiday's year is never both listed and copied in. A new release also checks these three on the data that it starts with.
 - A year that hasn't come isn't copied in, and no change puts an undecided period before a copied-in year of its holiday.
+- No person or holiday loses its name.
 - A list's log is never erased, and each entry is under the account that made the change. That every change gets an entry is only tested.
 - Nobody asks twice for one period, or is on a list or in a copied-in year twice. A new release checks that too on the data that it starts with.
 
@@ -50,7 +51,7 @@ A period's closing time is proved to come before its start. That both are the ri
 **Proved of each call**
 - The list that confirming saves is the one that the supervisor sent back as shown, with the same plan, people, order, figures and results. A list that's due is only refused if one of those has changed. No other call can confirm a list. That the page sends back what it drew, with the right name on each line, is only tested.
 - A proper call to ask, withdraw, give up a place or add one is accepted, and does that. Acceptance of the other calls is only tested.
-- Releasing a leaver withdraws their requests and gives up their places, for the periods that haven't begun. That removing someone from the team does so is only tested.
+- Removing someone from the team withdraws their requests and gives up their places, for the periods that haven't begun.
 
 **Only tested**
 - Staff aren't told who else asked or was refused. Parts of that are proved: a period's overview names only those who are away, and the records and log entries that are fetched for staff are their own or about the whole list. The compiler also checks that only the functions listed in src/main.stet look inside the private tables. That no count or refusal gives a colleague away is tested, by playing scenes with two different colleagues. In a small team, people may still guess from the counts and from who is away.

@@ -47,12 +47,13 @@ pub fn overviews(db: State, user: User, period_ids: [Text]) -> List<Overview> {
 fn overview(db: State, user: User, period_id: Str, past: History) -> Overview {
   proved require db.is_recorded_in(past)
 
-  // Everyone on the list is given their own position, with reasons that add up to it.
+  // Everyone on the list is given their own position and result, with reasons that add up to it.
   claim if succeeds and current_list(db, period_id, past) returns current {
     result.asked == current.entries.size
       and if result.mine is some(mine) {
         mine.index < current.entries.size
           and current.entries[mine.index].candidate.person_id == user.id
+          and mine.status == current.entries[mine.index].status
           and mine.reasons.add_up_to(mine.index, result.asked)
       } else {
         every entry in current.entries { entry.candidate.person_id != user.id }
@@ -123,6 +124,13 @@ pub fn events(db: State, user: User, period_id: Str) -> List<Event> {
   claim every event in result {
     if event.what is :got_place(id) | :gave_back(id) | :stopped_waiting(id) {
       id == user.id or user.role >= roles.Role.supervisor.rank()
+    }
+  }
+
+  // Nothing that was done to someone is kept from them.
+  claim every event in db.events_for(period_id) {
+    if event.what is :got_place(id) | :gave_back(id) | :stopped_waiting(id) and id == user.id {
+      result.has(event)
     }
   }
 

@@ -75,15 +75,7 @@ pub fn release_all(edit db: State, edit tx: Tx, person_id: Str) {
   require state.has_left(tx.members, person_id)
   claim if (old db).has_nobody_twice() { db.has_nobody_twice() }
   claim db.has_only_logged_for(old db, tx.user_id)
-  claim every id: Text {
-    if db.allows_withdrawing(id, old tx.now) { not db.requests_for(id).has(person_id) }
-  }
-
-  claim if succeeds {
-    every id: Text {
-      db.allocation(id) == after_leaving(old db, id, person_id, old tx.now)
-    }
-  }
+  claim if succeeds { has_released(db, old db, person_id, old tx.now) }
 
   db.withdraw_everywhere(person_id, tx.now)
   ids = db.periods.all().keys()
@@ -102,6 +94,13 @@ pub fn release_all(edit db: State, edit tx: Tx, person_id: Str) {
     }
 
     release(edit db, edit tx, id, person_id)
+  }
+}
+
+pub spec fn has_released(db: State, before: State, person_id: Str, now: Moment) -> Bool {
+  every id: Text {
+    db.allocation(id) == after_leaving(before, id, person_id, now)
+      and if db.allows_withdrawing(id, now) { not db.requests_for(id).has(person_id) }
   }
 }
 

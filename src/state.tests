@@ -45,6 +45,14 @@ test "only a supervisor can change what's listed" {
     .contains("what's listed")
 }
 
+test "no person or holiday is ever left without a name" {
+  var book = open_book()
+  book.names.put("ann", "Ann")
+  expect broken_rule(book, each("ann", "sue"), db => db.names.remove("ann"))
+    .contains("without a name")
+  expect broken_rule(book, "sue", db => db.holidays.remove("holiday")).contains("without a name")
+}
+
 fn setting_requests(user_id: Str, requests: List<Text>, now: Moment = Moment.epoch()) -> Text {
   broken_rule(open_book(), user_id, now, db => db.set_requests("period", requests))
 }

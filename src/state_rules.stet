@@ -25,6 +25,14 @@ pub State is saved_state.Stored {
     )
     proved require kept_book
 
+    // The saved lists only have their ids, and couldn't be shown without them.
+    kept_named = tx.keeps_rule(
+      "no person or holiday is ever left without a name",
+      after.names.all_changes(before.names, (_, _, name) => name is not none)
+        and after.holidays.all_changes(before.holidays, (_, _, holiday) => holiday is not none),
+    )
+    proved require kept_named
+
     kept_past = tx.keeps_rule(
       "a year that hasn't come can't be copied in",
       after.copied.all_changes(
