@@ -20,7 +20,7 @@ pub fn check_may_act_for(user: User, person_id: Str) {
 pub data Overview {
   places: Size,
   asked: Size,
-  my_refusals: Size,  // what they carry for this holiday today, whether or not they've asked
+  my_refusals: Size,       // what they carry for this holiday today, whether or not they've asked
   is_granted_since: Bool,  // whether they've been granted a later period of this holiday
   mine: Position?,
   placed: List<Size>,  // the indexes in the list that have a place

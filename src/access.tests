@@ -1,4 +1,4 @@
-import calls { Seen }
+import calls { Edit, Seen }
 import time
 import server/access_test { Customer }
 import server/scenarios { TestClient, anonymous, wait }
@@ -6,7 +6,7 @@ import server/two_worlds
 import ../share/plan { HolidayName }
 import ./account { first_supervisor }
 import ./earlier_years { copy_in }
-import ./lists { confirm_list, wait_for_closing }
+import ./lists { RankedList, confirm_list, wait_for_closing }
 import ./main { play }
 import ./people { id_of, invited }
 import ./periods { Stage }
@@ -32,12 +32,14 @@ test "only a supervisor can tell what someone's email address is" with scenarios
   set_time_limit(5m)
   two_worlds.run(play, worlds => {
     (supervisor, bo) = (first_supervisor(), invited("bo"))
+    id = list_period(supervisor, "Christmas", "2027-12-24")
     _ = worlds.secretly_either(
       owner: supervisor,
       outsiders: [bo, anonymous()],
       () => supervisor.post_call(Server.people.invite("Ann", "ann@example.com", :staff)),
       () => supervisor.post_call(Server.people.invite("Ann", "amy@example.com", :staff)),
     )
+    try_writes(bo, id)
   })
 }
 
@@ -54,13 +56,30 @@ test "staff can't tell which colleague asked, was refused or stopped waiting" wi
       () => miss_out(sue, bo, id, stage),
       () => miss_out(sue, cy, id, stage),
     )
-
-    asking = Server.requests.ask(id, Seen.of(plan_from("2027-12-24")))
-    _ = ann.post_call(asking)
-    _ = ann.post_call(Server.periods.one(id))
-    _ = ann.post_call(Server.requests.withdraw(id))
-    _ = ann.post_call(asking)
+    try_writes(ann, id)
   })
+}
+
+// two_worlds can't make up arguments for these by itself.
+fn try_writes(outsider: TestClient, id: Str) {
+  plan = plan_from("2027-12-24")
+  asking = Server.requests.ask(id, Seen.of(plan))
+  _ = outsider.post_call(asking)
+  _ = outsider.post_call(Server.periods.one(id))
+  _ = outsider.post_call(Server.requests.withdraw(id))
+  _ = outsider.post_call(asking)
+
+  _ = outsider.post_call(Server.earlier_years.add("Christmas", 2026, [], [id_of(outsider)]))
+  _ = outsider.post_call(Server.lists.confirm(Seen.of(RankedList {
+    period_id: id,
+    plan,
+    lines: [],
+  })))
+
+  _ = outsider.post_call(Server.places.add_one(id, Seen.of(1)))
+  _ = outsider.post_call(Server.planning.add("UTC", plan, "Christmas"))
+  _ = outsider.post_call(Server.planning.update(id, Edit.of(plan, plan)))
+  _ = outsider.post_call(Server.planning.cancel(id, Seen.of(plan)))
 }
 
 fn miss_out(supervisor: TestClient, person: TestClient, id: Str, stage: Stage) -> scenarios.Reply {
@@ -77,12 +96,14 @@ test "staff can't tell which colleague was refused in an earlier year" with scen
   two_worlds.run(play, worlds => {
     (sue, ann) = (first_supervisor(), invited("Ann"))
     (bo_id, cy_id) = (id_of(invited("Bo")), id_of(invited("Cy")))
+    id = list_period(sue, "Christmas", "2027-12-24")
     _ = worlds.secretly_either(
       owner: sue,
       outsiders: [ann],
-      () => sue.post_call(Server.earlier_years.add("Easter", 2026, [], [bo_id])),
-      () => sue.post_call(Server.earlier_years.add("Easter", 2026, [], [cy_id])),
+      () => sue.post_call(Server.earlier_years.add("Christmas", 2026, [], [bo_id])),
+      () => sue.post_call(Server.earlier_years.add("Christmas", 2026, [], [cy_id])),
     )
+    try_writes(ann, id)
   })
 }
 
