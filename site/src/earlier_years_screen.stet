@@ -38,12 +38,10 @@ view EarlierYearsScreen() at "/book/earlier-years" in Shell {
       <Icon name={icons.plus}/>"Copy in a year"
     </button>
   </header>
-  <data_table.Table
-    table={@table}
-    label="Copied results"
-    empty="Nothing has been copied in."
-  >
-    view cell(copied, field) { <YearCell copied={copied} field={field} namesakes={@namesakes}/> }
+  <data_table.Table table={@table} label="Copied results" empty="Nothing has been copied in.">
+    view cell(copied, field) {
+      <YearCell copied={copied} field={field} namesakes={@namesakes}/>
+    }
   </data_table.Table>
   if @table.page_count > 1 { <data_table.Footer table={@table}/> }
   if @is_adding { <AddDialog on.close={@is_adding = false}/> }
@@ -115,8 +113,16 @@ view CorrectDialog(original: EarlierYear, namesakes: Namesakes, on.close) {
       }
     >
       <h2>"{original.holiday} {original.year}"</h2>
-      <PeopleField label="Who had it" name="granted" initial={options_for(original.granted, namesakes)}/>
-      <PeopleField label="Who asked and was refused" name="refused" initial={options_for(original.refused, namesakes)}/>
+      <PeopleField
+        label="Who had it"
+        name="granted"
+        initial={options_for(original.granted, namesakes)}
+      />
+      <PeopleField
+        label="Who asked and was refused"
+        name="refused"
+        initial={options_for(original.refused, namesakes)}
+      />
       <FormButtons save="Save" on.cancel={on.close()}/>
     </form>
   </dialog.Dialog>
