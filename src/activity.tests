@@ -28,3 +28,12 @@ test "a supervisor sees all that has happened to a list, and staff see what conc
     ]
   })
 }
+
+test "someone whom a supervisor takes off the waiting list can see who did it" with scenarios {
+  play(() => {
+    Carnival { id, sue, cy, .. } = confirmed_carnival()
+    sue.send(giving_up(id, cy, :waiting))
+    expect cy.send(Server.activity.list(id)).last()?.text
+      == "Supervisor took Cy off the waiting list."
+  })
+}

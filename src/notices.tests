@@ -1,5 +1,5 @@
 import calls { Edit, Seen }
-import server/scenarios { Checkpoint, checkpoint, last_as_reply, wait }
+import server/scenarios { Checkpoint, checkpoint, kill, last_as_reply, set_peer, start, wait }
 import ./account { first_supervisor }
 import ./lists { confirm_list, list_of, wait_for_closing }
 import ./main { play }
@@ -47,10 +47,10 @@ test "the team hears of a new period, new dates and a cancellation, and a leaver
 
 test "each person is mailed their own result, and again if a place reaches them" {
   play(() => {
-    start = checkpoint()
+    outset = checkpoint()
     Carnival { id, sue, ann, di, .. } = confirmed_carnival()
-    expect subjects(start, "bo").last() == "Carnival 2027: it's yours"
-    expect subjects(start, "cy").last() == "Carnival 2027: you're on the waiting list"
+    expect subjects(outset, "bo").last() == "Carnival 2027: it's yours"
+    expect subjects(outset, "cy").last() == "Carnival 2027: you're on the waiting list"
 
     since = checkpoint()
     sue.send(giving_up(id, ann))
@@ -60,6 +60,23 @@ test "each person is mailed their own result, and again if a place reaches them"
 
     sue.send(giving_up(id, di, :waiting))
     expect subjects(since, "di") == ["Carnival 2027: you're no longer on the list"]
+  })
+}
+
+test "news of a place still arrives after the mail relay has been down and the server has restarted" {
+  play(() => {
+    Carnival { id, ann, .. } = confirmed_carnival()
+    wait(1m)
+    set_peer("smtp", :down)
+    ann.send(giving_up(id, ann))
+    wait(2h)
+    kill()
+    start([])
+
+    since = checkpoint()
+    set_peer("smtp", :ok)
+    wait(15m)
+    expect subjects(since, "cy") == ["Carnival 2027: a place came free, and it's yours"]
   })
 }
 

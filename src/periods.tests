@@ -1,6 +1,6 @@
-import test_tabs { BrowserTab, css }
+import test_tabs { BrowserTab, css, open_blank_tab }
 import server/scenarios { wait }
-import ./account { first_supervisor }
+import ./account { first_supervisor, sign_in_by_form }
 import ./main { play }
 import ./people { invited }
 import ./places { Carnival, confirmed_carnival }
@@ -66,6 +66,18 @@ test "periods are in date order, and close by the clock where they were listed" 
       "Easter 2027",
       "Christmas 2027",
     ]
+  })
+}
+
+test "a period takes the time zone of the device that lists it" {
+  play(() => {
+    tab = open_blank_tab()
+    tab.set_time_zone("Asia/Tokyo")
+    tab.visit("/")
+    sign_in_by_form(tab, "admin", "a-password")
+    fill_in_christmas(tab)
+    tab.click("Open requests")
+    expect first_supervisor().send(Server.periods.list())[0].zone_name == "Asia/Tokyo"
   })
 }
 

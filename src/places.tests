@@ -178,3 +178,20 @@ test "a supervisor can tell whose place they're giving back when two people have
     expect bo.send(Server.periods.one(id)).overview.mine?.status == :returned
   })
 }
+
+test "answering no gives up nothing" {
+  play(() => {
+    Carnival { id, next_id, sue, ann, cy, .. } = confirmed_carnival()
+    (anns, cys, office) = (ann.open_tab("/"), cy.open_tab("/"), sue.open_tab("/periods/{next_id}"))
+    anns.click("Give back: Carnival 2027")
+    anns.click("Keep it")
+    anns.click("Withdraw from Carnival 2028")
+    anns.click("Keep it")
+    cys.click("Stop waiting: Carnival 2027")
+    cys.click("Keep waiting")
+    office.click("Cancel this holiday")
+    office.click("Keep it")
+    expect summary(sue, id) == "Ann granted, Bo granted, Cy waiting, Di waiting"
+    expect summary(sue, next_id) == "Cy granted, Di waiting, Ann waiting, Bo waiting"
+  })
+}
