@@ -1,6 +1,5 @@
 // A period's whole list, which a supervisor reads and confirms.
 import calls { Seen }
-import fields
 import server/backend { Now, Tx }
 import ../share/plan { Plan }
 import ../share/status { Status }
@@ -18,8 +17,6 @@ pub data Line {
   granted: List<Text>,
   status: Status,
 }
-
-pub Line is fields.Fields
 
 // All that a supervisor agrees to by confirming. The page sends it back as it was shown.
 pub data RankedList { period_id: Text, plan: Plan, lines: List<Line> }

@@ -42,6 +42,7 @@ export mutation update(
 
   // Someone who left after it had begun is still on its list, and can't use the new dates.
   if saved.starts <= tx.now < period.starts { db.remove_leavers_requests(id, tx.members) }
+
   if (period.closes, period.starts, period.ends) != (saved.closes, saved.starts, saved.ends) {
     notices.tell_everyone(db, edit tx, id, :rescheduled)
   }

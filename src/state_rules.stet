@@ -44,7 +44,7 @@ pub State is saved_state.Stored {
 
     kept_sequence = tx.keeps_rule(
       "an undecided period never comes before a copied year of its holiday",
-      keeps_copies_behind_undecided(before, after),
+      keeps_copied_years_first(before, after),
     )
     proved require kept_sequence
 
@@ -175,7 +175,7 @@ fn is_book_unchanged(before: State, after: State) -> Bool {
 
 // Otherwise it would be ranked by what came after it. This isn't among the invariants, since a book
 // from an earlier release may break it, and still has to start.
-fn keeps_copies_behind_undecided(before: State, after: State) -> Bool {
+fn keeps_copied_years_first(before: State, after: State) -> Bool {
   after.periods.all_changes(before.periods, (id, _, _) => {
     after.copied_years()
       .all(((holiday_id, year)) => not after.is_undecided_before(id, holiday_id, year))
