@@ -1,13 +1,18 @@
 # Notes
 
 ## Open questions
-The brief leaves these open. Each has the answer that the app gives today.
+The brief leaves these open. Each has the answer that the app gives today. **The first four can cost someone their turn, so settle them before a release.**
 
-1. **Who wins a full tie?** Whoever asked first. Withdrawing and asking again counts as asking later.
-2. **Which year is "this year"?** The calendar year of the period's first day. So a New Year break that starts on December 31 belongs to the old year.
-3. **Did someone who gave their place back "get" the holiday?** No. It counts as neither granted nor refused, and their earlier refusals stand, so nobody gains by keeping a place that they won't use.
-4. **Is someone still refused if a returned place reaches them?** No, they got the holiday. But if they give that place back, or leave the waiting list, the refusal counts, since they may have made other plans because of it.
-5. **What about the years before the app?** A supervisor can copy them in, and they count like any others. The app has to take the supervisor's word for them.
+1. **May a list be confirmed once its period has begun?** Yes, and it's ranked as things stand then. If Ann was first for Carnival and took it, but is granted Christmas before Carnival is confirmed, the book says that Bo had Carnival and she was refused. Nobody can correct that. The alternative is to refuse, and have the supervisor cancel it and copy in what really happened.
+2. **Does a place count if it came too late to use?** Yes. One that's given back at 23:58 on the eve goes to the next person, who can't decline after midnight and loses their refusals. The alternatives are an earlier deadline, or counting such a place only once it's accepted.
+3. **May a supervisor give up someone's place or turn without their say?** Yes. That can pass a place to anyone further down, including the supervisor. Whoever was granted it earns no refusal, and their screen says "You gave it back", though the log below names the supervisor. The alternatives are to count it as a refusal, or to allow it only for leavers.
+4. **Who checks the years before the app?** Nobody. A supervisor copies them in, and they count like any others. They could copy in a refusal for themselves, confirm a list and remove it again, and no log would show that. The alternative is to log each such change for the other supervisors.
+5. **Who wins a full tie?** Whoever asked first, which favors the supervisor who listed it. Withdrawing and asking again counts as asking later. The alternative is to draw lots.
+6. **Which year is "this year"?** The calendar year of the period's first day. So a New Year break that starts on December 31 belongs to the old year, and can't be listed if the one that started that January has been copied in under the same year.
+7. **Did someone who gave their place back "get" the holiday?** No. It counts as neither granted nor refused, and their earlier refusals stand, so nobody gains by keeping a place that they won't use.
+8. **Is someone still refused if a returned place reaches them?** No, they got the holiday. But if they give that place back, or leave the waiting list, the refusal counts, since they may have made other plans because of it. So someone can gather priority, at no risk, by asking in years when they don't want it.
+9. **May staff choose any name?** Yes, even a colleague's, and that's what "Away" and the log then show. The alternative is to let only supervisors change names.
+10. **Can two holidays be joined?** No. If "Xmas" is confirmed in place of "Christmas", its refusals stay apart for good. The form only warns that the name is new.
 
 ## Rules that always hold
 A *holiday* comes round again, as Christmas does. A *period* is one stretch of dates for it, such as Christmas 2027.
