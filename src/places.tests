@@ -1,8 +1,10 @@
 import calls { Edit, ExportCall }
 import tasks
 import test_tabs { css }
+import time
 import server/scenarios { TestClient, wait }
 import ./account { first_supervisor }
+import ./earlier_years { copy_in }
 import ./lists { confirm_list, named_lines, summary, wait_for_closing }
 import ./main { play }
 import ./people { id_of, invited }
@@ -193,5 +195,46 @@ test "answering no gives up nothing" {
     office.click("Keep it")
     expect summary(sue, id) == "Ann granted, Bo granted, Cy waiting, Di waiting"
     expect summary(sue, next_id) == "Cy granted, Di waiting, Ann waiting, Bo waiting"
+  })
+}
+
+// ## Places that come at short notice
+
+// Takes a time in UTC, as in "2027-03-02T23:58:00".
+pub fn wait_until(utc: Str) {
+  wait((time.parse("{utc}Z") else panic("not a time")) - Clock.now())
+}
+
+// Gives a list's order and the refusals behind it, as in "Bo 2026 2027, Ann".
+pub fn priorities(supervisor: TestClient, id: Str) -> Text {
+  named_lines(supervisor, id)
+    .map(((name, line)) => name + line.refused_in.map(year => " {year}").join(""))
+    .join(", ")
+}
+
+data LateReturn { id: Text, next_id: Text, sue: TestClient, ann: TestClient, bo: TestClient }
+
+// Ann and Bo were both refused Carnival 2026. She gives back March 3 to 5 at 23:58 on the eve.
+fn late_return() -> LateReturn {
+  (sue, ann, bo) = (first_supervisor(), invited("Ann"), invited("Bo"))
+  copy_in(sue, "Carnival", 2026, refused: [ann, bo])
+  id = list_period(sue, "Carnival", "2027-03-03")
+  next_id = list_period(sue, "Carnival", "2028-03-03")
+  for period_id in [id, next_id] { ask_for(period_id, [ann, bo]) }
+  wait_for_closing()
+  confirm_list(sue, id)
+  wait_until("2027-03-02T23:58:00")
+  ann.send(giving_up(id, ann))
+  LateReturn { id, next_id, sue, ann, bo }
+}
+
+test "a place that comes on the eve costs no refusals if it's never accepted" {
+  play(() => {
+    LateReturn { id, next_id, sue, ann, .. } = late_return()
+    for moment in ["2027-03-02T23:59:00", "2027-03-04T12:00:00", "2027-03-06T00:00:00"] {
+      wait_until(moment)
+      expect priorities(sue, next_id) == "Bo 2026 2027, Ann 2026"
+      expect ann.send(Server.periods.one(id)).overview.away.is_empty()
+    }
   })
 }
