@@ -12,6 +12,7 @@ import server/private_rows { Private }
 import server/saved_state
 import server/store
 import ../share/plan { HolidayName, Plan }
+import ../share/status { Status }
 import ./allocation { Allocation, Entry }
 import ./history { History, Outcome, outcomes_in }
 import ./ranking

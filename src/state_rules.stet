@@ -107,6 +107,12 @@ pub State is saved_state.Stored {
     )
     proved require kept_moves
 
+    kept_consent = tx.keeps_rule(
+      "a place that comes at short notice is only yours if you accept it",
+      only_gives_places_with_notice(user_id, now, before, after),
+    )
+    proved require kept_consent
+
     kept_events = tx.keeps_rule(
       "what has happened to a list is never erased",
       events.all_old_rows(before.events, _ => false),
@@ -299,6 +305,33 @@ fn only_moves_places_in_time(now: Moment, before: State, after: State) -> Bool {
   after.allocations.all_changes(before.allocations, (id, old_row, _) => {
     old_row is none or (after.periods.get(id) is some(period) and now < period.starts)
   })
+}
+
+// Being away clears someone's refusals. So within 48 hours of the start that takes their own act,
+// which can't be the one that took them off the waiting list.
+fn only_gives_places_with_notice(user_id: Str, now: Moment, before: State, after: State) -> Bool {
+  after.allocations.all_changes(before.allocations, (id, old_row, new_row) => {
+    has_notice = after.periods.get(id) is some(period) and period.starts - now > 48h
+    all_moves(old_row, new_row, (person_id, from, to) => {
+      from.is_away()
+        or not to.is_away()
+        or if from is :waiting { has_notice } else { person_id == user_id }
+    })
+  })
+}
+
+// Tests each person whose status has changed on a list that was already confirmed.
+fn all_moves(
+  old_row: Private<Allocation>?,
+  new_row: Private<Allocation>?,
+  is_allowed: fn(Text, Status, Status) -> Bool,
+) -> Bool {
+  before = allocation_in(old_row) else return true
+  after = allocation_in(new_row) else return false
+  after.entries.size == before.entries.size and every i in 0..before.entries.size {
+    (was, now) = (before.entries[i].status, after.entries[i].status)
+    now == was or is_allowed(before.entries[i].candidate.person_id, was, now)
+  }
 }
 
 fn keeps_places_except(person_id: Str, before: State, after: State) -> Bool {
