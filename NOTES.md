@@ -4,7 +4,6 @@
 The brief leaves these open. Each has the answer that the app gives today. **The first four can cost someone their turn, so settle them before a release.**
 
 1. **May a list be confirmed once its period has begun?** Yes, and it's ranked as things stand then. If Ann was first for Carnival and took it, but is granted Christmas before Carnival is confirmed, the book says that Bo had Carnival and she was refused. Nobody can correct that. The alternative is to refuse, and have the supervisor cancel it and copy in what really happened.
-2. **Does a place count if it came too late to use?** Yes. One that's given back at 23:58 on the eve goes to the next person, who can't decline after midnight and loses their refusals. The alternatives are an earlier deadline, or counting such a place only once it's accepted.
 3. **May a supervisor give up someone's place or turn without their say?** Yes. That can pass a place to anyone further down, including the supervisor. Whoever was granted it earns no refusal, and their screen says "You gave it back", though the log below names the supervisor. The alternatives are to count it as a refusal, or to allow it only for leavers.
 4. **Who checks the years before the app?** Nobody. A supervisor copies them in, and they count like any others. They could copy in a refusal for themselves, confirm a list and remove it again, and no log would show that. The alternative is to log each such change for the other supervisors.
 5. **Who wins a full tie?** Whoever asked first, which favors the supervisor who listed it. Withdrawing and asking again counts as asking later. The alternative is to draw lots.
@@ -40,9 +39,11 @@ A *holiday* comes round again, as Christmas does. A *period* is one stretch of d
 - A confirmed list keeps its dates, its order and its reasons for good.
 
 ### Places
-- No more people are away than there are places.
-- Nobody waits while a place is free, or while someone ranked below them has one. So returned leave goes to the next person ranked who is still waiting.
-- Only you or a supervisor can give up your place, and only before the period's first day.
+- Places and offers together never exceed the limit.
+- Nobody waits while a place is free, or while someone ranked below them has a place or an offer. So returned leave goes to the next person ranked who is still waiting.
+- Only you or a supervisor can give up your place or your offer, and only before the period's first day.
+- A place that reaches someone from the waiting list 48 hours or less before the period begins is an *offer*, and is held for them. Only they can accept it, until the period's last day is over. It's then like any other place that came free.
+- An offer never costs someone their refusals unless they accept it. Until then they aren't away, and count as refused and not as granted.
 
 ## Other rules
 - A holiday is known by its name, whatever its capitals and whichever kind of space, apostrophe or dash it's typed with. Renaming it keeps everyone's refusals.
@@ -57,4 +58,4 @@ A *holiday* comes round again, as Christmas does. A *period* is one stretch of d
 - Removing someone from the team withdraws their requests and passes on their places, for the periods that haven't begun. Bringing them back doesn't restore those.
 - A holiday's year is either listed or copied in, and never both. A year can't be copied in if it hasn't come, or while an earlier period of that holiday is undecided. Correcting one doesn't alter a list that's already confirmed.
 - People choose their own names. Where two read the same, a supervisor's tables add their email addresses.
-- The team is mailed when a period is listed, canceled or given new dates, and each person when their result is decided or changes. Nobody is mailed before they've accepted their invitation, or about their own action unless it brings them a place from the waiting list.
+- The team is mailed when a period is listed, canceled or given new dates, and each person when their result is decided or changes. Nobody is mailed before they've accepted their invitation, or about their own action unless it brings them a place or an offer from the waiting list. An offer's mail that's held up until the period is over says that it has lapsed.

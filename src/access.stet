@@ -23,7 +23,7 @@ pub data Overview {
   my_refusals: Size,       // what they carry for this holiday today, whether or not they've asked
   is_granted_since: Bool,  // whether they've been granted a later period of this holiday
   mine: Position?,
-  placed: List<Size>,  // the indexes in the list that have a place
+  placed: List<Size>,  // the indexes in the list that have a place or an offer
   waiting: List<Size>,
   away: List<Text>,  // These names are in alphabetical order, and only given once it's confirmed.
 }
@@ -85,7 +85,7 @@ fn overview(db: State, user: User, period_id: Str, past: History) -> Overview {
     my_refusals: history.refusals(outcomes, period.holiday_id).size,
     is_granted_since: history.is_granted_after(outcomes, period.holiday_id, period.plan.first_day),
     mine: list.index_of(user.id).map(index => position(db, list, index)),
-    placed: list.indexes_where(status => status.is_away()),
+    placed: list.indexes_where(status => status.holds_place()),
     waiting: list.indexes_where(status => status is :waiting),
     away: away.map(entry => Text(db.name_of(entry.candidate.person_id))).sorted(),
   }
@@ -122,23 +122,31 @@ pub fn outcomes_of(db: State, user: User, person_id: Str) -> List<Outcome> {
 // Staff are only told of what happened to the whole list, or to them.
 pub fn events(db: State, user: User, period_id: Str) -> List<Event> {
   claim every event in result {
-    if event.what is :got_place(id) | :gave_back(id) | :stopped_waiting(id) {
-      id == user.id or user.role >= roles.Role.supervisor.rank()
-    }
+    if subject_of(event) is some(id) { id == user.id or user.role >= roles.Role.supervisor.rank() }
   }
 
   // Nothing that was done to someone is kept from them.
   claim every event in db.events_for(period_id) {
-    if event.what is :got_place(id) | :gave_back(id) | :stopped_waiting(id) and id == user.id {
-      result.has(event)
-    }
+    if subject_of(event) is some(id) and id == user.id { result.has(event) }
   }
 
   db.events_for(period_id).filter(event => match event.what {
     :confirmed | :added_place => true
-    :got_place(id) | :gave_back(id) | :stopped_waiting(id) =>
-      id == user.id or roles.is_supervisor(user.role)
+    :got_place(id)
+      | :gave_back(id)
+      | :stopped_waiting(id)
+      | :got_offer(id)
+      | :accepted_offer(id)
+      | :gave_up_offer(id) => id == user.id or roles.is_supervisor(user.role)
   })
+}
+
+spec fn subject_of(event: Event) -> Text? {
+  match event.what {
+    :confirmed | :added_place => none
+    :got_place(id) | :gave_back(id) | :stopped_waiting(id) => id
+    :got_offer(id) | :accepted_offer(id) | :gave_up_offer(id) => id
+  }
 }
 
 // Only the server library can make a Supervisor, so a query for staff can't call these.

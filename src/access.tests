@@ -76,6 +76,7 @@ fn try_writes(outsider: TestClient, id: Str) {
     lines: [],
   })))
 
+  _ = outsider.post_call(Server.places.accept(id))
   _ = outsider.post_call(Server.places.add_one(id, Seen.of(1)))
   _ = outsider.post_call(Server.planning.add("UTC", plan, "Christmas"))
   _ = outsider.post_call(Server.planning.update(id, Edit.of(plan, plan)))
@@ -118,6 +119,18 @@ fn take_a_turn(supervisor: TestClient, person: TestClient, holiday: HolidayName)
   person.send(giving_up(id, person))
 }
 
+// Has the supervisor return a place at short notice, which the person accepts.
+fn take_an_offer(supervisor: TestClient, person: TestClient, holiday: HolidayName) {
+  (tomorrow, first_day) = (time.date(Clock.now() + 24h), time.date(Clock.now() + 72h))
+  plan = plan_from("{first_day}", closing_day: "{tomorrow}")
+  id = supervisor.send(Server.planning.add("UTC", plan, holiday))
+  ask_for(id, [supervisor, person])
+  wait(48h)
+  confirm_list(supervisor, id)
+  supervisor.send(giving_up(id, supervisor))
+  person.send(Server.places.accept(id))
+}
+
 // This is called for each of two users, on one server. If the test can't make an export work, it
 // prints a line to add here.
 fn set_up_users(name: Str) -> Customer {
@@ -125,6 +138,7 @@ fn set_up_users(name: Str) -> Customer {
   expect signed_out.post("/_calls/sign_out", "").status() == 204
   leaver = invited("left-{name}", :supervisor)
   take_a_turn(supervisor, user, if name == access_test.names[0] { "Christmas" } else { "Hanukkah" })
+  take_an_offer(supervisor, user, if name == access_test.names[0] { "Easter" } else { "Passover" })
   Customer {
     people: [user],
     staff: [copy supervisor],  // They may see every user's data.

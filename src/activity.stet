@@ -20,5 +20,9 @@ fn describe(db: State, event: Event) -> Text {
     :gave_back(id) => "{actor} gave back {db.name_of(id)}'s place."
     :stopped_waiting(id) if id == event.by_id => "{actor} left the waiting list."
     :stopped_waiting(id) => "{actor} took {db.name_of(id)} off the waiting list."
+    :got_offer(id) => "A place was offered to {db.name_of(id)}."
+    :accepted_offer(_) => "{actor} accepted the offer."
+    :gave_up_offer(id) if id == event.by_id => "{actor} gave up their offer."
+    :gave_up_offer(id) => "{actor} gave up {db.name_of(id)}'s offer."
   }
 }

@@ -7,6 +7,9 @@ import ./ranking { Candidate }
 
 pub data Entry { candidate: Candidate, status: Status }
 
+// How long before its period a place comes free. At short notice it's only offered.
+pub type Timing = in_good_time | short_notice
+
 pub type Allocation { pub readonly places: Size, pub readonly entries: List<Entry> }
   claim is_fair(@places, @entries)
   // So the reasons that are saved with a list always explain its order.
@@ -14,23 +17,23 @@ pub type Allocation { pub readonly places: Size, pub readonly entries: List<Entr
 
 pub Allocation is store.Row
 
-// No more are away than there are places, and nobody waits while a place is free or while someone
-// ranked below them has one.
+// No more are away or have an offer than there are places, and nobody waits while a place is free
+// or while someone ranked below them holds one.
 fn is_fair(places: Int, entries: [Entry]) -> Bool {
   claim result
-    == (away_count(entries) <= places and every i in 0..entries.size {
+    == (held_count(entries) <= places and every i in 0..entries.size {
       if entries[i].status is :waiting {
-        away_count(entries) == places
-          and every j in i..entries.size { not entries[j].status.is_away() }
+        held_count(entries) == places
+          and every j in i..entries.size { not entries[j].status.holds_place() }
       }
     })
 
-  next = next_in_line(entries) else return away_count(entries) <= places
-  last_away = entries.find_last_where(entry => entry.status.is_away()) else -1
-  away_count(entries) == places and last_away < next
+  next = next_in_line(entries) else return held_count(entries) <= places
+  last_held = entries.find_last_where(entry => entry.status.holds_place()) else -1
+  held_count(entries) == places and last_held < next
 }
 
-fn away_count(entries: [Entry]) -> Size { entries.count(entry => entry.status.is_away()) }
+fn held_count(entries: [Entry]) -> Size { entries.count(entry => entry.status.holds_place()) }
 
 fn next_in_line(entries: [Entry]) -> Size? { entries.find_where(entry => entry.status is :waiting) }
 
@@ -77,9 +80,9 @@ pub fn Allocation.indexes_where(self, is_wanted: fn(Status) -> Bool) -> List<Siz
   indexes
 }
 
-// The list once the person at `index` has given up their place or their turn. It's none if they
-// have neither.
-pub fn Allocation.without(self, index: Size) -> Allocation? {
+// The list once the person at `index` has given up their place, their offer or their turn. It's
+// none if they have none of those.
+pub fn Allocation.without(self, index: Size, timing: Timing) -> Allocation? {
   require index < @entries.size
   claim if result is some(after) { identical(after.candidates(), @candidates()) }
   claim (result is none) == (@entries[index].status is :returned | :stood_down)
@@ -89,45 +92,66 @@ pub fn Allocation.without(self, index: Size) -> Allocation? {
       and after.entries[index].candidate == @entries[index].candidate
       and after.entries[index].status == @entries[index].status.after_giving_up()
       and every i in 0..@entries.size {
-        i == index or after.entries[i] == entry_after(@entries, i, @entries[index].status.is_away())
+        i == index
+          or after.entries[i]
+            == entry_after(@entries, i, @entries[index].status.holds_place(), timing)
       }
   }
 
   var entries = copy @entries
   entries[index].status = try @entries[index].status.after_giving_up()
-  if @entries[index].status.is_away() { pass_on(edit entries) }
+  if @entries[index].status.holds_place() { pass_on(edit entries, timing) }
   Allocation { places: @places, entries }
 }
 
 // The list with one more place. It's none if nobody is waiting for that.
-pub fn Allocation.with_another_place(self) -> Allocation? {
+pub fn Allocation.with_another_place(self, timing: Timing) -> Allocation? {
   claim if result is some(after) { identical(after.candidates(), @candidates()) }
   claim (result is none) == every entry in @entries { entry.status is not :waiting }
   claim if result is some(after) {
     after.places == @places + 1
-      and after.entries.count(entry => entry.status.is_away()) == after.places
+      and after.entries.count(entry => entry.status.holds_place()) == after.places
       and after.entries.size == @entries.size
-      and every i in 0..@entries.size { after.entries[i] == entry_after(@entries, i, true) }
+      and every i in 0..@entries.size { after.entries[i] == entry_after(@entries, i, true, timing) }
   }
 
   if next_in_line(@entries) is none { return none }
   var entries = copy @entries
-  pass_on(edit entries)
+  pass_on(edit entries, timing)
   Allocation { places: @places + 1, entries }
 }
 
-fn pass_on(edit entries: List<Entry>) {
-  if next_in_line(entries) is some(next) { entries[next].status = :promoted }
+// The list once the person at `index` has accepted their offer. It's none if they have no offer.
+pub fn Allocation.with_offer_accepted(self, index: Size) -> Allocation? {
+  require index < @entries.size
+  claim if result is some(after) { identical(after.candidates(), @candidates()) }
+  claim (result is none) == (@entries[index].status is not :offered)
+  claim if result is some(after) {
+    after.places == @places
+      and after.entries.size == @entries.size
+      and after.entries[index] == Entry { ..@entries[index], status: :promoted }
+      and every i in 0..@entries.size { i == index or after.entries[i] == @entries[i] }
+  }
+
+  if @entries[index].status is not :offered { return none }
+  var entries = copy @entries
+  entries[index].status = :promoted
+  Allocation { places: @places, entries }
+}
+
+fn pass_on(edit entries: List<Entry>, timing: Timing) {
+  next = next_in_line(entries) else return
+  entries[next].status = if timing is :short_notice { :offered } else { :promoted }
 }
 
 // A free place goes to the highest ranked of those who are waiting, and nobody else is touched.
-spec fn entry_after(entries: [Entry], index: Int, is_place_free: Bool) -> Entry {
+spec fn entry_after(entries: [Entry], index: Int, is_place_free: Bool, timing: Timing) -> Entry {
   require 0 <= index < entries.size
 
   is_next = entries[index].status is :waiting
     and every i in 0..index { entries[i].status is not :waiting }
   if is_place_free and is_next {
-    Entry { ..entries[index], status: :promoted }
+    Entry { ..entries[index], status: if timing is :in_good_time { :promoted } else { :offered } }
   } else {
     entries[index]
   }

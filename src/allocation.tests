@@ -14,28 +14,39 @@ test "the places go to the top of the list" {
 }
 
 test "a returned place goes to the next person who is still waiting" {
-  expect statuses(list_of(4, 1).without(0)) == "returned promoted waiting waiting"
-  expect statuses(list_of(4, 1).without(1)?.without(0)) == "returned stood_down promoted waiting"
-  expect statuses(list_of(4, 1).without(0)?.without(1)) == "returned stood_down promoted waiting"
+  expect statuses(list_of(4, 1).without(0, :in_good_time)) == "returned promoted waiting waiting"
+  expect statuses(list_of(4, 1).without(1, :in_good_time)?.without(0, :in_good_time))
+    == "returned stood_down promoted waiting"
+  expect statuses(list_of(4, 1).without(0, :in_good_time)?.without(1, :in_good_time))
+    == "returned stood_down promoted waiting"
 }
 
 test "a place can't be given back twice" {
-  expect statuses(list_of(3, 1).without(0)?.without(0)) == "refused"
+  expect statuses(list_of(3, 1).without(0, :in_good_time)?.without(0, :in_good_time)) == "refused"
 }
 
 test "another place goes to the next person, if there is one" {
-  expect statuses(list_of(3, 1).with_another_place()) == "granted promoted waiting"
-  expect statuses(list_of(1, 1).with_another_place()) == "refused"
+  expect statuses(list_of(3, 1).with_another_place(:in_good_time)) == "granted promoted waiting"
+  expect statuses(list_of(1, 1).with_another_place(:in_good_time)) == "refused"
+}
+
+test "at short notice a place is held for the next person, and nobody passes them" {
+  offered = list_of(4, 1).without(0, :short_notice)
+  expect statuses(offered) == "returned offered waiting waiting"
+  expect statuses(offered?.without(1, :short_notice)) == "returned stood_down offered waiting"
+  expect statuses(offered?.with_another_place(:short_notice)) == "returned offered offered waiting"
+  expect statuses(offered?.with_offer_accepted(1)) == "returned promoted waiting waiting"
+  expect statuses(offered?.with_offer_accepted(each(0, 2))) == "refused"
 }
 
 test "those away are always the first who haven't given up" (steps: List<u8?>) {
   var list = list_of(8, 2), wanting = List.filled_by(8, i => "{i}")
   for step in steps {
     if step is some(number) {
-      list = list.without(number % 8) else continue
+      list = list.without(number % 8, :in_good_time) else continue
       wanting.retain(id => id != "{number % 8}")
     } else {
-      list = list.with_another_place() else continue
+      list = list.with_another_place(:in_good_time) else continue
     }
 
     away = list.entries.filter(it => it.status.is_away()).map(it => it.candidate.person_id)

@@ -10,7 +10,7 @@ fn refused_years(statuses: [Status]) -> List<Int> {
 
 test "refusals add up until the holiday is granted" {
   expect refused_years([]).is_empty()
-  expect refused_years([:waiting, :stood_down]) == [2020, 2021]
+  expect refused_years([:waiting, :stood_down, :offered]) == [2020, 2021, 2022]
   expect refused_years([:waiting, each(Status.granted, Status.promoted), :waiting]) == [2022]
 }
 

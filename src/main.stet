@@ -32,6 +32,7 @@ claim never uses private_rows.read_as except [
   access.whole_history,
   access.whole_list,
   lists.confirm,
+  places.accept,
   places.add_one,
   places.give_up,
   places.release_all,

@@ -11,7 +11,7 @@ import server/mail
 import ../share/status { Status }
 import ./access
 import ./mail_settings
-import ./state { database, State }
+import ./state { database, Period, State }
 
 pub type News = listed | rescheduled | canceled | decided
 
@@ -52,7 +52,7 @@ fn send(notice: Notice) {
   member = database.members().get(notice.person_id) else return
   if member.disabled or member.invited { return }
 
-  letter = write(database.state(), notice) else return
+  letter = write(database.state(), notice, Clock.now()) else return
   address =
     smtp.Address.parse_international(member.name) else fail jobs.give_up(error.other("bad address"))
   (mailer, site_url) = (mail_settings.mailer(), mail_settings.site_url())
@@ -72,7 +72,7 @@ fn send(notice: Notice) {
 
 data Letter { headline: Text, body: Text }
 
-fn write(db: State, notice: Notice) -> Letter? {
+fn write(db: State, notice: Notice, now: Moment) -> Letter? {
   if notice.news is :canceled {
     return Letter { headline: "canceled", body: "If you had asked, this won't count as a refusal." }
   }
@@ -82,6 +82,7 @@ fn write(db: State, notice: Notice) -> Letter? {
   dates = "{notice.title} is from {long_date(plan.first_day)} to {long_date(plan.last_day)}."
   if notice.news is :decided {
     status = try access.status_to_mail(db, notice.person_id, notice.period_id)
+    if status is :offered { return offer_letter(period, dates, now) }
     return Letter {
       headline: headline_for(status),
       body: "{dates} The link shows where you stand, and why.",
@@ -95,9 +96,26 @@ fn write(db: State, notice: Notice) -> Letter? {
   }
 }
 
+// If the relay was down for long enough, it's too late to ask them to accept.
+fn offer_letter(period: Period, dates: Str, now: Moment) -> Letter {
+  if now >= period.ends {
+    return Letter {
+      headline: "your offer has lapsed",
+      body: "{dates}\nA place was offered to you at short notice. It wasn't accepted, so you count as refused.",
+    }
+  }
+
+  deadline = "the end of {long_date(period.plan.last_day)} ({period.zone_name})"
+  Letter {
+    headline: headline_for(:offered),
+    body: "{dates}\nA place is held for you. To have it, accept it at the link by {deadline}. Until you do, you aren't away, and you count as refused.",
+  }
+}
+
 table headline_for(status: Status) -> Str {
   :granted    => "it's yours"
   :promoted   => "a place came free, and it's yours"
+  :offered    => "a place came free, and you can accept it"
   :waiting    => "you're on the waiting list"
   :stood_down => "you're no longer on the list"
   :returned   => "your place has been given back"

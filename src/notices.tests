@@ -1,11 +1,12 @@
 import calls { Edit, Seen }
 import server/scenarios { Checkpoint, checkpoint, kill, last_as_reply, set_peer, start, wait }
+import ../share/plan { Plan }
 import ./account { first_supervisor }
 import ./lists { confirm_list, list_of, wait_for_closing }
 import ./main { play }
 import ./people { id_of, invited }
-import ./places { Carnival, confirmed_carnival, giving_up }
-import ./planning { list_period, plan_from }
+import ./places { Carnival, Easter, confirmed_carnival, easter_at, giving_up, wait_until }
+import ./planning { day, list_period, plan_from }
 import ./requests { ask_for }
 import ./periods
 
@@ -80,6 +81,39 @@ test "news of a place still arrives after the mail relay has been down and the s
   })
 }
 
+test "an offer's mail asks them to accept, and says by when" {
+  play(() => {
+    Easter { id, ann, bo, .. } = easter_at("2027-03-25T23:58:00")
+    since = checkpoint()
+    ann.send(giving_up(id, ann))
+    expect subjects(since, "bo") == ["Easter 2027: a place came free, and you can accept it"]
+    expect last_as_reply(since.outgoing_calls("MAIL bo@example.com")).body.lines()[1]
+      == "A place is held for you. To have it, accept it at the link by the end of Sunday, March 28, 2027 (UTC). Until you do, you aren't away, and you count as refused."
+    bo.send(Server.places.accept(id))
+    expect subjects(since, "bo").size == 1 and subjects(since, "cy").is_empty()
+  })
+}
+
+test "mail that's held up until the period is over doesn't ask them to accept" {
+  play(() => {
+    sue = first_supervisor()
+    plan = Plan { ..plan_from("2027-03-03"), last_day: day("2027-03-03") }
+    (id, ann) = (sue.send(Server.planning.add("UTC", plan, "Carnival")), invited("Ann"))
+    ask_for(id, [ann, invited("Bo")])
+    wait_for_closing()
+    confirm_list(sue, id)
+    wait(1m)
+    set_peer("smtp", :down)
+    ann.send(giving_up(id, ann))
+    wait_until("2027-03-04T00:00:00")
+
+    since = checkpoint()
+    set_peer("smtp", :ok)
+    wait(15m)
+    expect subjects(since, "bo") == ["Carnival 2027: your offer has lapsed"]
+  })
+}
+
 test "a new closing time is mailed in the period's own zone, to those who have joined" {
   play(() => {
     (sue, _, plan) = (first_supervisor(), invited("Ann"), plan_from("2027-08-13"))
@@ -117,13 +151,14 @@ type Moves = List<Move> where 3 <= it.size <= 5
 test "everyone is mailed each change to their result, unless they gave up themselves or have left" (
   sues_rank: Rank,
   moves: Moves,
+  is_short_notice: Bool,
 ) {
   set_time_limit(2m)
   play(() => {
     sue = first_supervisor()
     names = List.filled_by(4, rank => if rank == sues_rank { Text("admin") } else { "p{rank}" })
     team = names.map(name => if name == "admin" { copy sue } else { invited(name) })
-    id = list_period(sue, "Christmas", "2027-12-24")
+    id = list_period(sue, "Christmas", if is_short_notice { "2027-03-04" } else { "2027-12-24" })
     ask_for(id, team)
     wait_for_closing()
     confirm_list(sue, id)

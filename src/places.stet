@@ -3,13 +3,16 @@ import calls { Seen }
 import server/backend { Tx, User }
 import ../share/status { Status }
 import ./access
-import ./allocation { Allocation }
+import ./allocation { Allocation, Timing }
 import ./notices
 import ./roles { Supervisor }
-import ./state { State }
+import ./state { Period, State }
 
-// Gives back someone's place, or takes them off the waiting list. `seen` keeps a person who only
-// meant to stop waiting from giving back a place that has just reached them.
+// A place that comes this close to its period's start may be no use, so it's only offered.
+const short_notice = 48h
+
+// Gives back someone's place or offer, or takes them off the waiting list. `seen` keeps a person
+// who only meant to stop waiting from giving back a place that has just reached them.
 export mutation give_up(
   user: User,
   edit db: State,
@@ -23,21 +26,47 @@ export mutation give_up(
     == ((person_id == user.id or roles.is_supervisor(user.role))
       and is_yet_to_begin(old db, id, old tx.now)
       and was == seen.value
-      and seen.value is :granted | :promoted | :waiting)
+      and seen.value is :granted | :promoted | :offered | :waiting)
   claim if succeeds {
-    db.allocation(id) == after_giving_up((old db).allocation(id), person_id)
+    db.allocation(id) == after_giving_up(old db, id, person_id, old tx.now)
   }
 
   access.check_may_act_for(user, person_id)
   list = movable_list(db, id, tx.now)
   index = list.index_of(person_id) else fail calls.invalid("There's no request to give up.")
-  changed = list.without(index) else fail calls.invalid("That has already been given up.")
-  seen.check_unchanged(
-    list.entries[index].status,
-    "A place has just come free. Look again before you give it up.",
-  )
+  changed = list.without(index, timing_of(db.period(id), tx.now))
+    else fail calls.invalid("That has already been given up.")
+  news = if seen.value is :offered {
+    "That offer has just been accepted."
+  } else {
+    "A place has just come free."
+  }
+
+  seen.check_unchanged(list.entries[index].status, "{news} Look again before you give it up.")
   save_moves(edit db, edit tx, id, list, changed)
 }
+
+// This takes no person, since nobody can accept for someone else.
+export mutation accept(edit db: State, edit tx: Tx, id: Text) {
+  spec saved = (old db).allocation(id)
+  claim succeeds
+    == (status_on(saved, tx.user_id) is some(:offered)
+      and db.periods.row(id) is some(listed)
+      and tx.now < listed.ends)
+  claim if succeeds { status_on(db.allocation(id), tx.user_id) is some(:promoted) }
+
+  period = db.period(id)
+  list = db.allocation(id) else fail no_offer()
+  index = list.index_of(tx.user_id) else fail no_offer()
+  changed = list.with_offer_accepted(index) else fail no_offer()
+  if tx.now >= period.ends {
+    fail calls.invalid("{db.title_of(period)} is over, so it's too late to accept.")
+  }
+
+  save_moves(edit db, edit tx, id, list, changed)
+}
+
+fn no_offer() -> calls.CallError { calls.invalid("You have no offer to accept.") }
 
 // `seen` is the number of places, so two supervisors with the same idea add only one.
 export mutation add_one(_: Supervisor, edit db: State, edit tx: Tx, id: Text, seen: Seen<Size>) {
@@ -47,13 +76,25 @@ export mutation add_one(_: Supervisor, edit db: State, edit tx: Tx, id: Text, se
       and saved is some(was)
       and was.places == seen.value
       and any entry in was.entries { entry.status is :waiting })
-  claim if succeeds { db.allocation(id) == saved?.with_another_place() }
+  claim if succeeds {
+    db.allocation(id) == saved?.with_another_place(timing_at(old db, id, old tx.now))
+  }
 
   list = movable_list(db, id, tx.now)
   seen.check_unchanged(list.places, "Someone has just added a place.")
-  changed = list.with_another_place() else fail calls.invalid("Nobody is waiting for a place.")
+  changed = list.with_another_place(timing_of(db.period(id), tx.now))
+    else fail calls.invalid("Nobody is waiting for a place.")
   db.add_event(edit tx, id, :added_place)
   save_moves(edit db, edit tx, id, list, changed)
+}
+
+fn timing_of(period: Period, now: Moment) -> Timing {
+  if period.starts - now <= short_notice { :short_notice } else { :in_good_time }
+}
+
+spec fn timing_at(db: State, id: Str, now: Moment) -> Timing {
+  has_notice = db.periods.row(id) is some(period) and period.starts - now > 48h
+  if has_notice { :in_good_time } else { :short_notice }
 }
 
 spec fn is_yet_to_begin(db: State, id: Str, now: Moment) -> Bool {
@@ -65,9 +106,9 @@ spec fn status_on(saved: Allocation?, person_id: Str) -> Status? {
   list.entries.get(try list.index_of(person_id))?.status
 }
 
-spec fn after_giving_up(saved: Allocation?, person_id: Str) -> Allocation? {
-  list = try saved
-  list.without(try list.index_of(person_id))
+spec fn after_giving_up(db: State, id: Str, person_id: Str, now: Moment) -> Allocation? {
+  list = try db.allocation(id)
+  list.without(try list.index_of(person_id), timing_at(db, id, now))
 }
 
 // Takes someone who has left off every list that can still change, so that no place is wasted.
@@ -105,7 +146,7 @@ pub spec fn has_released(db: State, before: State, person_id: Str, now: Moment) 
 }
 
 spec fn after_leaving(db: State, id: Str, person_id: Str, now: Moment) -> Allocation? {
-  if is_yet_to_begin(db, id, now) and after_giving_up(db.allocation(id), person_id) is some(list) {
+  if is_yet_to_begin(db, id, now) and after_giving_up(db, id, person_id, now) is some(list) {
     list
   } else {
     db.allocation(id)
@@ -126,7 +167,7 @@ fn release(edit db: State, edit tx: Tx, id: Str, person_id: Str) {
   if tx.now >= db.period(id).starts { return }
   list = db.allocation(id) else return
   index = list.index_of(person_id) else return
-  changed = list.without(index) else return
+  changed = list.without(index, timing_of(db.period(id), tx.now)) else return
   save_moves(edit db, edit tx, id, list, changed)
 }
 
@@ -156,14 +197,17 @@ fn save_moves(edit db: State, edit tx: Tx, id: Str, before: Allocation, after: A
     if entry.status == was { continue }
 
     // A supervisor who frees a place may not see that they're next in line for it.
-    if entry.status is :promoted {
+    if was is :waiting and entry.status.holds_place() {
       notices.always_tell(db, edit tx, person_id, id, :decided)
     } else {
       notices.tell(db, edit tx, [person_id], id, :decided)
     }
 
     db.add_event(edit tx, id, match (was, entry.status) {
+      (_, :offered) => :got_offer(person_id)
+      (:offered, :promoted) => :accepted_offer(person_id)
       (_, :promoted) => :got_place(person_id)
+      (:offered, _) => :gave_up_offer(person_id)
       (:waiting, _) => :stopped_waiting(person_id)
       else => :gave_back(person_id)
     })

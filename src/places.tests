@@ -11,6 +11,8 @@ import ./people { id_of, invited }
 import ./planning { list_period }
 import ./requests { ask_for }
 import ./periods
+import ./activity
+import ./records
 
 with scenarios, test_tabs
 
@@ -24,12 +26,12 @@ pub data Carnival {
   di: TestClient,
 }
 
-// Ann and Bo have the two places from March 4, and Cy and Di are waiting. All four have also asked
+// Ann and Bo have the two places from March 5, and Cy and Di are waiting. All four have also asked
 // for next year's.
 pub fn confirmed_carnival() -> Carnival {
   (sue, ann, bo, cy, di) =
     (first_supervisor(), invited("Ann"), invited("Bo"), invited("Cy"), invited("Di"))
-  id = list_period(sue, "Carnival", "2027-03-04", places: 2)
+  id = list_period(sue, "Carnival", "2027-03-05", places: 2)
   next_id = list_period(sue, "Carnival", "2028-03-04")
   for period_id in [id, next_id] { ask_for(period_id, [ann, bo, cy, di]) }
   wait_for_closing()
@@ -127,7 +129,7 @@ test "places only move between the confirmation and the first day" {
   play(() => {
     Carnival { id, next_id, sue, ann, di, .. } = confirmed_carnival()
     expect ann.send(giving_up(next_id, ann)) fails e and e.message.contains("hasn't been confirmed")
-    wait(36h)
+    wait(60h)
     expect not ann.open_tab("/").is_visible("Give back: Carnival 2027")
     expect di.open_tab("/").is_visible("You missed out")
     expect ann.send(giving_up(id, ann)) fails e and e.message.contains("has begun")
@@ -143,7 +145,7 @@ test "someone who leaves is passed over, gives up their place, and drops out of 
     expect summary(sue, next_id) == "Bo granted, Di waiting"
 
     // Bo's holiday has begun, so it stays on their record.
-    wait(36h)
+    wait(60h)
     sue.send(Server.people.remove(id_of(bo)))
     expect summary(sue, id) == "Ann returned, Bo granted, Cy stood_down, Di promoted"
   })
@@ -236,5 +238,127 @@ test "a place that comes on the eve costs no refusals if it's never accepted" {
       expect priorities(sue, next_id) == "Bo 2026 2027, Ann 2026"
       expect ann.send(Server.periods.one(id)).overview.away.is_empty()
     }
+  })
+}
+
+test "whoever has an offer is asked to accept it, and has the holiday once they do" {
+  play(() => {
+    LateReturn { id, next_id, sue, bo, .. } = late_return()
+    wait_until("2027-03-04T12:00:00")
+    (tab, office) = (bo.open_tab(each("/", "/periods/{id}")), sue.open_tab("/periods/{id}"))
+    expect tab.is_visible("A place came free. Accept it by the end of Fri Mar 5 (UTC)")
+    expect not tab.is_visible("Give up offer: Carnival 2027")
+    expect office.texts(css("tbody .status")) == ["Gave it back", "Offered, not accepted"]
+    expect office.count(css(".away, .seat.free")) == 0
+      and not office.is_visible("Accept: Carnival 2027")
+    expect sue.send(Server.places.accept(id)) fails e
+      and e.message == "You have no offer to accept."
+
+    tab.click("Accept: Carnival 2027")
+    tab.click("Not now")
+    expect granted_this_year(sue, "Bo") == 0
+    tab.click("Accept: Carnival 2027")
+    tab.click("Accept it")
+    wait(5s)
+    expect tab.is_visible("A place came free, and it's yours")
+    expect office.texts(css(".away .name")) == ["Bo"] and granted_this_year(sue, "Bo") == 1
+    expect office.texts(css(".activity p"))[2..]
+      == ["A place was offered to Bo.", "Bo accepted the offer."]
+    expect priorities(sue, next_id) == "Ann 2026, Bo"
+  })
+}
+
+fn granted_this_year(supervisor: TestClient, name: Str) -> Int? {
+  supervisor.send(Server.records.team()).rows.first_where(row => row.name == name)?.granted
+}
+
+test "an offer can be accepted until the last day is over" {
+  play(() => {
+    LateReturn { id, bo, .. } = late_return()
+    if each(true, false) {
+      wait_until("2027-03-05T23:59:59")
+      bo.send(Server.places.accept(id))
+    } else {
+      wait_until("2027-03-06T00:00:00")
+      expect bo.send(Server.places.accept(id)) fails e and e.message.contains("too late to accept")
+      tab = bo.open_tab("/periods/{id}")
+      expect tab.texts(css(".verdict, .outlook")) == [
+        "You were offered a place, and didn't accept",
+        "This refusal moves you up the list the next time you ask for Carnival.",
+      ]
+      expect not tab.is_visible("Accept: Carnival 2027")
+    }
+  })
+}
+
+pub data Easter { id: Text, sue: TestClient, ann: TestClient, bo: TestClient, cy: TestClient }
+
+// Ann has the place for March 26 to 28, Bo and Cy are waiting, and the time is `utc`.
+pub fn easter_at(utc: Str) -> Easter {
+  (sue, ann, bo, cy) = (first_supervisor(), invited("Ann"), invited("Bo"), invited("Cy"))
+  id = list_period(sue, "Easter", "2027-03-26")
+  ask_for(id, [ann, bo, cy])
+  wait_for_closing()
+  confirm_list(sue, id)
+  wait_until(utc)
+  Easter { id, sue, ann, bo, cy }
+}
+
+test "a place is an offer from exactly 48 hours before, however it comes" {
+  (moment, bos) = each(("2027-03-23T23:59:59", "promoted"), ("2027-03-24T00:00:00", "offered"))
+  play(() => {
+    Easter { id, sue, ann, .. } = easter_at(moment)
+    match each(0..3) {
+      0 => ann.send(giving_up(id, ann))
+      1 => sue.send(Server.people.remove(id_of(ann)))
+      else => sue.send(Server.places.add_one(id, Seen.of(1)))
+    }
+
+    expect summary(sue, id).ends_with("Bo {bos}, Cy waiting")
+  })
+}
+
+test "an offer that's given up keeps its refusal, and is offered to the next person" {
+  play(() => {
+    Easter { id, sue, ann, bo, .. } = easter_at("2027-03-24T00:00:00")
+    ann.send(giving_up(id, ann))
+    tab = bo.open_tab("/")
+    expect tab.texts(css("a.pin-asked")) == ["Easter"]
+    tab.click("Give up offer: Easter 2027")
+    tab.click("Give it up")
+    expect summary(sue, id) == "Ann returned, Bo stood_down, Cy offered"
+    expect bo.send(Server.records.mine()).holidays.map(it => it.refusals) == [1]
+    expect bo.send(Server.activity.list(id)).map(it => it.text)[1..]
+      == ["A place was offered to Bo.", "Bo gave up their offer."]
+  })
+}
+
+test "a place that's added beside an offer is another offer" {
+  play(() => {
+    Easter { id, sue, ann, cy, .. } = easter_at("2027-03-24T00:00:00")
+    ann.send(giving_up(id, ann))
+    sue.send(Server.places.add_one(id, Seen.of(1)))
+    expect summary(sue, id) == "Ann returned, Bo offered, Cy offered"
+    cy.send(Server.places.accept(id))
+    expect summary(sue, id) == "Ann returned, Bo offered, Cy promoted"
+  })
+}
+
+test "when an offer is accepted as a supervisor gives it up, only one of them succeeds" {
+  play(() => {
+    Easter { id, sue, ann, bo, .. } = easter_at("2027-03-24T00:00:00")
+    ann.send(giving_up(id, ann))
+    (people, answers) =
+      ([copy bo, copy sue], [Server.places.accept(id), giving_up(id, bo, :offered)])
+    simulate(only: [], () => {
+      replies = tasks.map_index(2, i => people[i].post_call(answers[i]))
+      expect replies.count(reply => reply.status() == 200) == 1
+      expect summary(sue, id)
+        == if replies[0].status() == 200 {
+          "Ann returned, Bo promoted, Cy waiting"
+        } else {
+          "Ann returned, Bo stood_down, Cy offered"
+        }
+    })
   })
 }

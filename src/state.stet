@@ -43,6 +43,9 @@ pub type EventKind =
   | got_place(Text)
   | gave_back(Text)
   | stopped_waiting(Text)
+  | got_offer(Text)
+  | accepted_offer(Text)
+  | gave_up_offer(Text)
 
 pub data Event { at: Moment, by_id: Text, what: EventKind }
 

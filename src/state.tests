@@ -129,22 +129,47 @@ test "a confirmed list keeps its dates, its order and its reasons" {
   expect broken_rule(book, "sue", db => db.set_allocation("period", reversed_list())).contains(rule)
 }
 
-fn give_back_anns(edit db: State) {
-  db.set_allocation("period", db.allocation("period")?.without(0) else panic("she has a place"))
-}
+fn give_back_anns(edit db: State) { move_places(edit db, list => list.without(0, :in_good_time)) }
 
 fn add_place(edit db: State) {
-  db.set_allocation(
-    "period",
-    db.allocation("period")?.with_another_place() else panic("Bo is waiting"),
-  )
+  move_places(edit db, list => list.with_another_place(:in_good_time))
 }
 
-test "places don't move once a period has begun" {
-  starts = christmas().starts
-  expect broken_rule(confirmed_book(), "ann", starts - 1ms, give_back_anns) == ""
-  expect broken_rule(confirmed_book(), each("ann", "sue"), starts, give_back_anns)
-    .contains("has begun")
+fn move_places(edit db: State, move: fn(Allocation) -> Allocation?) {
+  list = db.allocation("period") else panic("it's confirmed")
+  db.set_allocation("period", move(list) else panic("the list allows that"))
+}
+
+fn offer_anns(edit db: State) { move_places(edit db, list => list.without(0, :short_notice)) }
+
+fn accept_bos(edit db: State) { move_places(edit db, list => list.with_offer_accepted(1)) }
+
+// Ann has given her place back, Bo has an offer and Cy is waiting.
+fn book_with_offer() -> State {
+  var book = confirmed_book()
+  offer_anns(edit book)
+  book
+}
+
+test "once a period has begun, its places only change by an offer being accepted before it ends" {
+  Period { starts, ends, .. } = christmas()
+  expect broken_rule(confirmed_book(), "ann", starts - 1ms, offer_anns) == ""
+  expect broken_rule(confirmed_book(), each("ann", "sue"), starts, offer_anns).contains("has begun")
+  expect broken_rule(book_with_offer(), "bo", starts, db => {
+    move_places(edit db, list => list.without(1, :short_notice))
+  }).contains("has begun")
+
+  expect broken_rule(book_with_offer(), "bo", ends - 1ms, accept_bos) == ""
+  expect broken_rule(book_with_offer(), "bo", ends, accept_bos).contains("before it ends")
+}
+
+test "a place that comes at short notice is only yours if you accept it" {
+  (cutoff, rule) = (christmas().starts - 48h, "only yours if you accept")
+  expect broken_rule(confirmed_book(), "ann", cutoff - 1ms, give_back_anns) == ""
+  expect broken_rule(confirmed_book(), "ann", cutoff, give_back_anns).contains(rule)
+  expect broken_rule(confirmed_book(), "sue", cutoff, add_place).contains(rule)
+  expect broken_rule(book_with_offer(), "bo", cutoff, accept_bos) == ""
+  expect broken_rule(book_with_offer(), each("ann", "sue"), cutoff, accept_bos).contains(rule)
 }
 
 test "staff can only give up their own place, and can't add one" {
@@ -161,9 +186,9 @@ test "not even a supervisor can take a place away, or undo giving one up" {
   )
   var book = confirmed_book()
   moved = match each(0..3) {
-    0 => original.with_another_place()
-    1 => original.without(0)     // Ann gives her place back.
-    else => original.without(2)  // Cy stops waiting.
+    0 => original.with_another_place(:in_good_time)
+    1 => original.without(0, :in_good_time)     // Ann gives her place back.
+    else => original.without(2, :in_good_time)  // Cy stops waiting.
   }
 
   book.set_allocation("period", moved else panic("each of those is allowed"))

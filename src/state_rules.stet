@@ -90,7 +90,7 @@ pub State is saved_state.Stored {
     proved require kept_results
 
     kept_deadline = tx.keeps_rule(
-      "places don't move once a period has begun",
+      "once a period has begun, its places only change by an offer being accepted before it ends",
       only_moves_places_in_time(now, before, after),
     )
     proved require kept_deadline
@@ -302,8 +302,12 @@ fn keeps_confirmed_lists(before: State, after: State) -> Bool {
 }
 
 fn only_moves_places_in_time(now: Moment, before: State, after: State) -> Bool {
-  after.allocations.all_changes(before.allocations, (id, old_row, _) => {
-    old_row is none or (after.periods.get(id) is some(period) and now < period.starts)
+  after.allocations.all_changes(before.allocations, (id, old_row, new_row) => {
+    if old_row is none { return true }
+    period = after.periods.get(id) else return false
+    now < period.starts
+      or (now < period.ends
+        and all_moves(old_row, new_row, (_, from, to) => from is :offered and to is :promoted))
   })
 }
 
@@ -354,14 +358,15 @@ fn is_step_forward(old_row: Private<Allocation>?, new_row: Private<Allocation>?)
   after = allocation_in(new_row) else return false
   if after.places < before.places or after.entries.size != before.entries.size { return false }
   if after.places > before.places
-      and after.entries.count(entry => entry.status.is_away()) < after.places {
+      and after.entries.count(entry => entry.status.holds_place()) < after.places {
     return false
   }
 
   every i in 0..before.entries.size {
     (was, now) = (before.entries[i].status, after.entries[i].status)
     now == was
-      or (was, now) is (:waiting, :promoted | :stood_down)
+      or (was, now) is (:waiting, :offered | :promoted | :stood_down)
+        | (:offered, :promoted | :stood_down)
         | (:promoted, :stood_down)
         | (:granted, :returned)
   }
@@ -394,7 +399,7 @@ fn costs_only(person_id: Str, before: Allocation, after: Allocation) -> Bool {
   every i in 0..before.entries.size {
     (was, now) = (before.entries[i].status, after.entries[i].status)
     now == was
-      or (was is :waiting and now is :promoted)
+      or (was, now) is (:waiting, :offered | :promoted) | (:offered, :promoted)
       or (before.entries[i].candidate.person_id == person_id and now == was.after_giving_up())
   }
 }

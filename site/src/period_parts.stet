@@ -12,6 +12,10 @@ pub fn date_range(plan: Plan) -> Text {
   "{short_date(plan.first_day)} – {short_date(plan.last_day)}"
 }
 
+pub fn offer_deadline(listing: Listing) -> Text {
+  "the end of {short_date(listing.plan.last_day)} ({listing.zone_name})"
+}
+
 fn short_date(day: time.Date) -> Text {
   "{locale.date(day, :short_weekday)} {locale.date(day, :month_and_day)}"
 }

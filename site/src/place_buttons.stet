@@ -5,10 +5,17 @@ import ../../share/status { Status }
 import ../../src/periods { Listing }
 import ../../src/places
 
+const as_an_offer = "and is only an offer in the last 48 hours"
+
 // `name` is given when a supervisor is acting for someone.
 pub view GiveUpButton(listing: Listing, person_id: Text, status: Status, name: Text? = none) {
   live decision = calls.deciding_on(status)
-  live verb = if status.is_away() { "Give back" } else { "Stop waiting" }
+  live verb = match status {
+    :offered => "Give up offer"
+    :waiting => "Stop waiting"
+    else => "Give back"
+  }
+
   live whose = if name is some(theirs) { "{theirs}'s" } else { "your" }
   live label = if name is some(theirs) {
     "{@verb} for {theirs}"
@@ -20,8 +27,16 @@ pub view GiveUpButton(listing: Listing, person_id: Text, status: Status, name: T
     is_sure = if status.is_away() {
       await dialog.confirm(
         "Give back {@whose} place for {listing.title}?",
-        "It goes straight to the next person waiting, if there is one. This can't be undone.",
+        "It goes to the next person waiting, if there is one, {as_an_offer}. This can't be undone.",
         accept: "Give it back",
+        decline: "Keep it",
+        is_destructive: true,
+      )
+    } else if status is :offered {
+      await dialog.confirm(
+        "Give up {@whose} offer for {listing.title}?",
+        "It's offered to the next person waiting, if there is one, and still counts as a refusal. This can't be undone.",
+        accept: "Give it up",
         decline: "Keep it",
         is_destructive: true,
       )
@@ -45,11 +60,29 @@ pub view GiveUpButton(listing: Listing, person_id: Text, status: Status, name: T
   }
 }
 
+pub view AcceptButton(listing: Listing) {
+  fn accept() {
+    detail = "You'll be shown as away, and it clears your refusals of {listing.holiday}. It can only be given back before the first day."
+    if await dialog.confirm(
+      "Accept the place for {listing.title}?",
+      detail,
+      accept: "Accept it",
+      decline: "Not now",
+    ) {
+      await Server.places.accept(listing.id)
+    }
+  }
+
+  <button class="primary small" aria-label="Accept: {listing.title}" on.click={await accept()}>
+    "Accept"
+  </button>
+}
+
 pub view AddPlaceButton(listing: Listing) {
   live decision = calls.deciding_on(listing.overview.places)
 
   fn add_place() {
-    detail = "It goes straight to the next person waiting, and can't be taken away again."
+    detail = "It goes to the next person waiting, {as_an_offer}. It can't be taken away again."
     if await dialog.confirm("Add a place to {listing.title}?", detail, accept: "Add it") {
       await Server.places.add_one(listing.id, @decision.seen)
     }

@@ -4,7 +4,7 @@ import locale
 import ../../src/access { Position }
 import ../../src/periods { Listing }
 import ../../src/reasons { Split }
-import ./period_parts { is_confirmed }
+import ./period_parts { is_confirmed, offer_deadline }
 import ./queue { Queue }
 import ./request_button { RequestButton }
 import ./wording { ordinal, status_tone, year_list }
@@ -30,6 +30,8 @@ fn verdict(listing: Listing, mine: Position) -> Text {
     :waiting if not is_confirmed(listing) => "You'd miss out as things stand"
     :granted => "It's yours"
     :promoted => "A place came free, and it's yours"
+    :offered if listing.stage is :over => "You were offered a place, and didn't accept"
+    :offered => "A place came free. Accept it by {offer_deadline(listing)}"
     :waiting if listing.stage is :confirmed =>
       "You're {ordinal(mine.waiting_ahead + 1)} on the waiting list"
     :waiting => "You missed out"
@@ -74,9 +76,10 @@ fn outlook(listing: Listing) -> Text {
 
   match mine.status {
     :granted | :promoted => "Having {listing.holiday} clears your refusals of it."
+    :offered if listing.stage is not :over => "It's held for you. Until you accept, you aren't away, and this counts as a refusal. Accepting clears your refusals of {listing.holiday}."
     _ if listing.overview.is_granted_since =>
       "You've been granted {listing.holiday} since, which cleared your refusals up to then."
-    :waiting | :stood_down =>
+    :waiting | :stood_down | :offered =>
       "This refusal moves you up the list the next time you ask for {listing.holiday}."
     :returned =>
       "This counts as neither granted nor refused, and your earlier refusals still stand."

@@ -1,10 +1,10 @@
-// The button by which someone asks for a period, withdraws, or gives it up.
+// The button by which someone asks for a period, withdraws, accepts it or gives it up.
 import calls
 import widgets/dialog
 import ../../src/periods { Listing }
 import ../../src/requests
 import ./period_parts { is_confirmed }
-import ./place_buttons { GiveUpButton }
+import ./place_buttons { AcceptButton, GiveUpButton }
 
 pub view RequestButton(listing: Listing) {
   live decision = calls.deciding_on(listing.plan)
@@ -27,7 +27,12 @@ pub view RequestButton(listing: Listing) {
   }
 
   if listing.overview.mine is some(mine) and is_confirmed(listing) {
-    <GiveUpButton listing={listing} person_id={mine.person_id} status={mine.status}/>
+    <div class="row answers">
+      if mine.status is :offered and listing.stage is not :over {
+        <AcceptButton listing={listing}/>
+      }
+      <GiveUpButton listing={listing} person_id={mine.person_id} status={mine.status}/>
+    </div>
   } else if listing.overview.mine is not none and not listing.has_begun {
     <button class="small" aria-label="Withdraw from {listing.title}" on.click={await withdraw()}>
       "Withdraw"

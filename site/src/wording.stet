@@ -5,6 +5,7 @@ import ../../share/status { Status }
 pub table status_label(status: Status) -> Str {
   :granted    => "Granted"
   :promoted   => "Granted later"
+  :offered    => "Offered, not accepted"
   :waiting    => "Refused"
   :stood_down => "Refused, stood down"
   :returned   => "Gave it back"
@@ -12,6 +13,7 @@ pub table status_label(status: Status) -> Str {
 
 pub table status_tone(status: Status) -> Literal {
   :granted or :promoted   => "success"
+  :offered                => "primary"
   :waiting or :stood_down => "warning"
   :returned               => "muted"
 }

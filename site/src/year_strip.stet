@@ -32,5 +32,6 @@ fn pin_kind(listing: Listing) -> Literal {
   mine = listing.overview.mine else return "other"
   if not is_confirmed(listing) { return "asked" }
   if mine.status.is_away() { return "mine" }
+  if mine.status is :offered and listing.stage is not :over { return "asked" }
   if mine.status is :waiting and listing.stage is :confirmed { "asked" } else { "other" }
 }
