@@ -7,6 +7,7 @@ import ./account { first_supervisor }
 import ./lists { list_of, wait_for_closing }
 import ./main { play }
 import ./people { id_of, invited }
+import ./places { wait_until }
 import ./planning { list_period, plan_from }
 
 type Person = Int where 0 <= it < 4
@@ -17,12 +18,24 @@ type Action =
   | confirm_next
   | withdraw(Person, PeriodNumber)
   | give_up(Person, PeriodNumber)
+  | accept(Person, PeriodNumber)
   | add_place(PeriodNumber)
   | leave(Person)
+  | let_time_pass
   | restart
 
 type Actions = List<Action> where 8 <= it.size <= 16
 type Absences = List<(Person, PeriodNumber)> where it.size <= 6
+
+// Where the clock is for the first period. The others are always far off.
+table Phase | from: Str {
+  far_off   | "2027-03-02T13:00:00"
+  close     | "2027-03-24T00:00:00"
+  under_way | "2027-03-26T00:00:00"
+  over      | "2027-03-29T00:00:00"
+}
+
+fn Phase.next(self) -> Phase? { Phase.all.get(Int(self) + 1) }
 
 // ## The model
 
@@ -32,6 +45,7 @@ data Request {
   grants: Int = 0,
   was_refused: Bool = false,  // when the list was confirmed
   has_given_up: Bool = false,
+  must_accept: Bool = false,  // They were still waiting 48 hours before, and haven't accepted.
 }
 
 data ModelPeriod {
@@ -41,6 +55,7 @@ data ModelPeriod {
   places: Int = 1,
   requests: List<Request> = [],  // in the order of asking, and once it's confirmed, of rank
   is_confirmed: Bool = false,
+  phase: Phase = :far_off,
 }
 
 // The periods are in date order.
@@ -58,7 +73,7 @@ fn new_model() -> Model {
   }
 }
 
-// Those away are the first who haven't given up.
+// The places are held by the first who haven't given up.
 fn ModelPeriod.status_of(self, person: Person) -> Status? {
   index = try @requests.find_where(it => it.person == person)
   request = @requests[index]
@@ -67,7 +82,17 @@ fn ModelPeriod.status_of(self, person: Person) -> Status? {
   }
 
   if @requests[..index].count(it => not it.has_given_up) >= @places { return :waiting }
+  if request.must_accept { return :offered }
   if request.was_refused { :promoted } else { :granted }
+}
+
+fn ModelPeriod.has_begun(self) -> Bool { @phase is :under_way | :over }
+
+fn ModelPeriod.note_who_must_accept(edit self) {
+  if @phase is :far_off or not @is_confirmed { return }
+  for index in 0..@requests.size {
+    if @status_of(@requests[index].person) == :waiting { @requests[index].must_accept = true }
+  }
 }
 
 // The period as it was confirmed, or as it would be now.
@@ -98,6 +123,7 @@ fn Model.next_to_confirm(self) -> PeriodNumber {
 
 // Returns whether the action is allowed.
 fn Model.apply(edit self, action: Action) -> Bool {
+  @periods[0].note_who_must_accept()
   match action {
     :confirm_next => return @apply(:confirm(@next_to_confirm()))
     :confirm(number) => {
@@ -107,20 +133,33 @@ fn Model.apply(edit self, action: Action) -> Bool {
       @periods[number] = ModelPeriod { ..period, is_confirmed: true }
     }
     :withdraw(person, number) => {
-      if @leavers.has(person) or @periods[number].is_confirmed { return false }
+      if @leavers.has(person) or @periods[number].is_confirmed or @periods[number].has_begun() {
+        return false
+      }
+
       @periods[number].requests.retain(it => it.person != person)
     }
     :give_up(person, number) => {
-      if not @periods[number].is_confirmed { return false }
+      if not @periods[number].is_confirmed or @periods[number].has_begun() { return false }
       edit requests = @periods[number].requests
       index =
         requests.find_where(it => it.person == person and not it.has_given_up) else return false
       requests[index].has_given_up = true
     }
+    :accept(person, number) => {
+      edit period = @periods[number]
+      if @leavers.has(person) or period.status_of(person) != :offered or period.phase is :over {
+        return false
+      }
+
+      for edit request in period.requests {
+        if request.person == person { request.must_accept = false }
+      }
+    }
     :add_place(number) => {
       edit period = @periods[number]
       wanting = period.requests.count(it => not it.has_given_up)
-      if not period.is_confirmed or wanting <= period.places { return false }
+      if not period.is_confirmed or period.has_begun() or wanting <= period.places { return false }
       period.places += 1
     }
     :leave(person) => {
@@ -130,6 +169,7 @@ fn Model.apply(edit self, action: Action) -> Bool {
 
       @leavers.push(person)
     }
+    :let_time_pass => @periods[0].phase = @periods[0].phase.next() else Phase.over
     :restart => {}
   }
 
@@ -157,11 +197,16 @@ fn Office.send(self, model: Model, action: Action) -> Bool {
       seen = Seen.of(model.ranked(number).status_of(person) else Status.granted)
       @team[person].post_call(Server.places.give_up(@period_ids[number], @person_ids[person], seen))
     }
+    :accept(person, number) => @team[person].post_call(Server.places.accept(@period_ids[number]))
     :add_place(number) => {
       places: Size = model.periods[number].places
       @sue.post_call(Server.places.add_one(@period_ids[number], Seen.of(places)))
     }
     :leave(person) => @sue.post_call(Server.people.remove(@person_ids[person]))
+    :let_time_pass => {
+      if model.periods[0].phase.next() is some(phase) { wait_until(phase.from) }
+      return true
+    }
     :restart => {
       kill()
       start([])
@@ -202,6 +247,36 @@ fn Office.expect_positions(self, model: Model, person: Person) {
 
 test "the server agrees with a plain model" (absences: Absences, actions: Actions) with scenarios {
   set_time_limit(5m)
+  compare(absences, actions)
+}
+
+type LateMove = give_up(Person) | accept(Person) | add_place | leave(Person)
+type LateMoves = List<LateMove> where 2 <= it.size <= 4
+
+// The test above seldom gets as far as an offer.
+test "the server agrees with the model as a period comes and goes" (
+  while_close: LateMoves,
+  while_under_way: LateMoves,
+) with scenarios {
+  set_time_limit(5m)
+  var actions: List<Action> = [:confirm(0)]
+  for moves in [while_close, while_under_way] {
+    actions.push(:let_time_pass)
+    for move in moves {
+      actions.push(match move {
+        :give_up(person) => :give_up(person, 0)
+        :accept(person) => :accept(person, 0)
+        :add_place => :add_place(0)
+        :leave(person) => :leave(person)
+      })
+    }
+  }
+
+  last: List<Action> = [:let_time_pass, :accept(2, 0), :accept(3, 0)]
+  compare([], actions + last)
+}
+
+fn compare(absences: [(Person, PeriodNumber)], actions: [Action]) {
   play(() => {
     var model = new_model()
     (sue, team) = (first_supervisor(), List.filled_by(4, i => invited("Person{i}")))
