@@ -3,7 +3,7 @@ import tasks
 import test_tabs { css }
 import time
 import server/scenarios { TestClient, wait }
-import ./account { first_supervisor }
+import ./account { first_supervisor, signed_in }
 import ./earlier_years { copy_in }
 import ./lists { confirm_list, named_lines, summary, wait_for_closing }
 import ./main { play }
@@ -360,5 +360,54 @@ test "when an offer is accepted as a supervisor gives it up, only one of them su
           "Ann returned, Bo stood_down, Cy offered"
         }
     })
+  })
+}
+
+// ## Places that someone else takes away
+
+pub fn supervisor_named_sue() -> TestClient {
+  sue = first_supervisor()
+  _ = sue.send(Server.account.rename(Edit.of("Supervisor", "Sue")))
+  sue
+}
+
+data Christmas { id: Text, next_id: Text, sue: TestClient, ann: TestClient, bo: TestClient }
+
+// Ann has the place for 2027, with Bo and then Sue waiting. All three have asked for 2028.
+fn confirmed_christmas() -> Christmas {
+  (sue, ann, bo) = (supervisor_named_sue(), invited("Ann"), invited("Bo"))
+  id = list_period(sue, "Christmas", "2027-12-24")
+  next_id = list_period(sue, "Christmas", "2028-12-24")
+  for period_id in [id, next_id] { ask_for(period_id, [ann, bo, sue]) }
+  wait_for_closing()
+  confirm_list(sue, id)
+  Christmas { id, next_id, sue, ann, bo }
+}
+
+test "those whom a supervisor takes off a list are owed the holiday, and told who did it" {
+  play(() => {
+    Christmas { id, next_id, sue, ann, bo } = confirmed_christmas()
+    sue.send(giving_up(id, bo, :waiting))
+    sue.send(giving_up(id, ann))
+    expect priorities(sue, next_id) == "Ann 2027, Bo 2027, Sue"
+    expect ["Ann", "Bo", "Sue"].map(name => granted_this_year(sue, name))
+      == [some(0), some(0), some(1)]
+    expect ann.open_tab("/periods/{id}").texts(css(".verdict, .outlook")) == [
+      "Sue gave back your place",
+      "This refusal moves you up the list the next time you ask for Christmas.",
+    ]
+    expect bo.open_tab("/").is_visible("Sue took you off the list")
+  })
+}
+
+test "someone who is removed from the team and brought back is owed the place that they lost" {
+  play(() => {
+    Christmas { id, sue, ann, .. } = confirmed_christmas()
+    ann_id = id_of(ann)
+    sue.send(Server.people.remove(ann_id))
+    sue.send(Server.people.bring_back(ann_id))
+    expect sue.send(Server.periods.one(id)).overview.away == ["Bo"]
+    expect signed_in("ann").open_tab("/record").texts(css(".badge, .marks .status"))
+      == ["1 refusal to carry over", "Refused, given back by Sue"]
   })
 }
