@@ -1,7 +1,8 @@
 import calls { Edit, Seen }
+import test_tabs { css }
 import server/scenarios { Checkpoint, checkpoint, kill, last_as_reply, set_peer, start, wait }
 import ../share/plan { Plan }
-import ./account { first_supervisor }
+import ./account { first_supervisor, signed_in }
 import ./lists { confirm_list, list_of, wait_for_closing }
 import ./main { play }
 import ./people { id_of, invited }
@@ -141,6 +142,45 @@ test "a supervisor is mailed when removing someone from the team brings them a p
     since = checkpoint()
     sue.send(Server.people.remove(id_of(ann)))
     expect subjects(since, "admin") == ["Christmas 2027: a place came free, and it's yours"]
+  })
+}
+
+type Holding = place | late_place | offer | turn
+type Loss = given_up | taken | removed_from_team
+
+test "whoever loses anything is told who took it, and only if someone did" with test_tabs {
+  set_time_limit(2m)
+  (holding, loss) = (each(Holding.all), each(Loss.all))
+  play(() => {
+    Easter { id, ann, bo, .. } =
+      easter_at(if holding is :offer { "2027-03-24T00:00:00" } else { "2027-03-03T00:00:00" })
+    (tom, name) = (invited("Tom", :supervisor), if holding is :place { "ann" } else { "bo" })
+    if holding is :late_place | :offer { ann.send(giving_up(id, ann)) }
+    loser = if holding is :place { ann } else { bo }
+    mine = loser.send(Server.periods.one(id)).overview.mine else panic("they asked")
+    wait(1m)
+
+    since = checkpoint()
+    match loss {
+      :given_up => loser.send(giving_up(id, loser, mine.status))
+      :taken => tom.send(giving_up(id, loser, mine.status))
+      :removed_from_team => {
+        tom.send(Server.people.remove(mine.person_id))
+        tom.send(Server.people.bring_back(mine.person_id))
+      }
+    }
+
+    for path in ["/", "/periods/{id}", "/record"] {
+      tab = signed_in(name).open_tab(path)
+      said = tab.texts(css(".verdict, .marks .status")).join(" ")
+      expect said.contains("Tom") == (loss is not :given_up)
+      expect ["You gave", "Gave it back", "stood down"].any(it => said.contains(it))
+        == (loss is :given_up)
+      tab.close()
+    }
+
+    if loss is :taken { expect subjects(since, name).size == 1 }
+    expect since.outgoing_calls("MAIL {name}@example.com").all(mail => mail.contains("Tom"))
   })
 }
 

@@ -113,6 +113,12 @@ pub State is saved_state.Stored {
     )
     proved require kept_consent
 
+    kept_owed = tx.keeps_rule(
+      "if someone else takes your place, your offer or your turn, you count as refused",
+      owes_what_is_taken(user_id, before, after),
+    )
+    proved require kept_owed
+
     kept_events = tx.keeps_rule(
       "what has happened to a list is never erased",
       events.all_old_rows(before.events, _ => false),
@@ -320,6 +326,14 @@ fn only_gives_places_with_notice(user_id: Str, now: Moment, before: State, after
       from.is_away()
         or not to.is_away()
         or if from is :waiting { has_notice } else { person_id == user_id }
+    })
+  })
+}
+
+fn owes_what_is_taken(user_id: Str, before: State, after: State) -> Bool {
+  after.allocations.all_changes(before.allocations, (_, old_row, new_row) => {
+    all_moves(old_row, new_row, (person_id, _, to) => {
+      person_id == user_id or to.is_away() or to.is_refusal()
     })
   })
 }
