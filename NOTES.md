@@ -4,7 +4,6 @@
 The brief leaves these open. Each has the answer that the app gives today. **The first four can cost someone their turn, so settle them before a release.**
 
 1. **May a list be confirmed once its period has begun?** Yes, and it's ranked as things stand then. If Ann was first for Carnival and took it, but is granted Christmas before Carnival is confirmed, the book says that Bo had Carnival and she was refused. Nobody can correct that. The alternative is to refuse, and have the supervisor cancel it and copy in what really happened.
-3. **May a supervisor give up someone's place or turn without their say?** Yes. That can pass a place to anyone further down, including the supervisor. Whoever was granted it earns no refusal, and their screen says "You gave it back", though the log below names the supervisor. The alternatives are to count it as a refusal, or to allow it only for leavers.
 4. **Who checks the years before the app?** Nobody. A supervisor copies them in, and they count like any others. They could copy in a refusal for themselves, confirm a list and remove it again, and no log would show that. The alternative is to log each such change for the other supervisors.
 5. **Who wins a full tie?** Whoever asked first, which favors the supervisor who listed it. Withdrawing and asking again counts as asking later. The alternative is to draw lots.
 6. **Which year is "this year"?** The calendar year of the period's first day. So a New Year break that starts on December 31 belongs to the old year, and can't be listed if the one that started that January has been copied in under the same year.
@@ -44,6 +43,8 @@ A *holiday* comes round again, as Christmas does. A *period* is one stretch of d
 - Only you or a supervisor can give up your place or your offer, and only before the period's first day.
 - A place that reaches someone from the waiting list 48 hours or less before the period begins is an *offer*, and is held for them. Only they can accept it, until the period's last day is over. It's then like any other place that came free.
 - An offer never costs someone their refusals unless they accept it. Until then they aren't away, and count as refused and not as granted.
+- If someone else gives back your place, even by removing you from the team, that counts as a refusal.
+- Whoever loses a place, an offer or a turn by someone else's action is told who did it, on their screen and in any mail about it.
 
 ## Other rules
 - A holiday is known by its name, whatever its capitals and whichever kind of space, apostrophe or dash it's typed with. Renaming it keeps everyone's refusals.
@@ -54,7 +55,7 @@ A *holiday* comes round again, as Christmas does. A *period* is one stretch of d
 - Only confirmed lists count toward a ranking, so confirming one holiday can reorder another that's still undecided.
 - A list can be confirmed late, even after its dates, so that the book still remembers it.
 - Once a list is confirmed, a supervisor can add a place while someone is waiting, but can't take one away. A place that nobody is waiting for stays empty.
-- Giving up a place or a turn can't be undone. Supervisors and the person concerned can see who did it.
+- Giving up a place or a turn can't be undone. Supervisors and the person concerned can see who did it. A place that a supervisor gave back under an earlier release still counts as neither granted nor refused.
 - Removing someone from the team withdraws their requests and passes on their places, for the periods that haven't begun. Bringing them back doesn't restore those.
 - A holiday's year is either listed or copied in, and never both. A year can't be copied in if it hasn't come, or while an earlier period of that holiday is undecided. Correcting one doesn't alter a list that's already confirmed.
 - People choose their own names. Where two read the same, a supervisor's tables add their email addresses.

@@ -32,6 +32,7 @@ pub data Position {
   person_id: Text,
   index: Size,
   status: Status,
+  taken_by: Text?,  // the name of whoever else gave up their place, offer or turn
   refused_in: List<Int>,
   granted: List<Text>,
   reasons: Reasons,
@@ -84,14 +85,14 @@ fn overview(db: State, user: User, period_id: Str, past: History) -> Overview {
     asked: list.entries.size,
     my_refusals: history.refusals(outcomes, period.holiday_id).size,
     is_granted_since: history.is_granted_after(outcomes, period.holiday_id, period.plan.first_day),
-    mine: list.index_of(user.id).map(index => position(db, list, index)),
+    mine: list.index_of(user.id).map(index => position(db, period_id, list, index)),
     placed: list.indexes_where(status => status.holds_place()),
     waiting: list.indexes_where(status => status is :waiting),
     away: away.map(entry => Text(db.name_of(entry.candidate.person_id))).sorted(),
   }
 }
 
-fn position(db: State, list: Allocation, index: Size) -> Position {
+fn position(db: State, period_id: Str, list: Allocation, index: Size) -> Position {
   claim result.index == index and result.reasons.add_up_to(index, list.entries.size)
   claim result.person_id == list.entries[index].candidate.person_id
     and result.status == list.entries[index].status
@@ -103,11 +104,17 @@ fn position(db: State, list: Allocation, index: Size) -> Position {
     person_id: candidate.person_id,
     index,
     status,
+    taken_by: taker(db, period_id, list.entries[index]),
     refused_in: candidate.refused_in,
     granted: db.holiday_names(candidate.granted_ids),
     reasons: reasons.explain(candidate, list.candidates()),
     waiting_ahead: list.entries[..index].count(entry => entry.status is :waiting),
   }
+}
+
+fn taker(db: State, period_id: Str, entry: Entry) -> Text? {
+  if not entry.status.is_given_up() { return none }
+  db.taker_in(db.events_for(period_id), entry.candidate.person_id)
 }
 
 pub fn outcomes_of(db: State, user: User, person_id: Str) -> List<Outcome> {
@@ -160,16 +167,18 @@ pub fn copied_result(db: State, _: Supervisor, holiday_id: Str, year: Int) -> Co
   db.copied_result(holiday_id, year) else fail calls.not_found("That year has been removed.")
 }
 
-// This is only for a mail to that same person, as a claim in main.stet says.
-pub fn status_to_mail(db: State, person_id: Str, period_id: Str) -> Status? {
-  claim if result is some(status) {
+// Someone's result, and who took their place or their turn. This is only for a mail to that same
+// person, as a claim in main.stet says.
+pub fn status_to_mail(db: State, person_id: Str, period_id: Str) -> (Status, Text?)? {
+  claim if result is some((status, _)) {
     db.allocation(period_id) is some(saved) and any entry in saved.entries {
       entry.candidate.person_id == person_id and entry.status == status
     }
   }
 
   list = try db.allocation(period_id)
-  list.entries[try list.index_of(person_id)].status
+  entry = list.entries[try list.index_of(person_id)]
+  (entry.status, taker(db, period_id, entry))
 }
 
 // The confirmed list, or else the one that's proposed.

@@ -80,17 +80,19 @@ pub fn Allocation.indexes_where(self, is_wanted: fn(Status) -> Bool) -> List<Siz
   indexes
 }
 
-// The list once the person at `index` has given up their place, their offer or their turn. It's
-// none if they have none of those.
-pub fn Allocation.without(self, index: Size, timing: Timing) -> Allocation? {
+// The list once `by_id` has given up the place, the offer or the turn of the person at `index`.
+// It's none if they have none of those.
+pub fn Allocation.without(self, index: Size, by_id: Str, timing: Timing) -> Allocation? {
   require index < @entries.size
   claim if result is some(after) { identical(after.candidates(), @candidates()) }
-  claim (result is none) == (@entries[index].status is :returned | :stood_down)
+  claim (result is none)
+    == (@entries[index].status is :returned | :stood_down | :taken_back | :struck_off)
   claim if result is some(after) {
     after.places == @places
       and after.entries.size == @entries.size
       and after.entries[index].candidate == @entries[index].candidate
-      and after.entries[index].status == @entries[index].status.after_giving_up()
+      and after.entries[index].status
+        == @entries[index].status.after_giving_up(by_id == @entries[index].candidate.person_id)
       and every i in 0..@entries.size {
         i == index
           or after.entries[i]
@@ -99,7 +101,8 @@ pub fn Allocation.without(self, index: Size, timing: Timing) -> Allocation? {
   }
 
   var entries = copy @entries
-  entries[index].status = try @entries[index].status.after_giving_up()
+  is_own = by_id == @entries[index].candidate.person_id
+  entries[index].status = try @entries[index].status.after_giving_up(is_own)
   if @entries[index].status.holds_place() { pass_on(edit entries, timing) }
   Allocation { places: @places, entries }
 }

@@ -14,15 +14,22 @@ test "the places go to the top of the list" {
 }
 
 test "a returned place goes to the next person who is still waiting" {
-  expect statuses(list_of(4, 1).without(0, :in_good_time)) == "returned promoted waiting waiting"
-  expect statuses(list_of(4, 1).without(1, :in_good_time)?.without(0, :in_good_time))
+  expect statuses(list_of(4, 1).without(0, "0", :in_good_time))
+    == "returned promoted waiting waiting"
+  expect statuses(list_of(4, 1).without(1, "1", :in_good_time)?.without(0, "0", :in_good_time))
     == "returned stood_down promoted waiting"
-  expect statuses(list_of(4, 1).without(0, :in_good_time)?.without(1, :in_good_time))
+  expect statuses(list_of(4, 1).without(0, "0", :in_good_time)?.without(1, "1", :in_good_time))
     == "returned stood_down promoted waiting"
 }
 
+test "what someone else gives up is marked as taken, and passes on in the same way" {
+  expect statuses(list_of(3, 1).without(0, "2", :in_good_time)) == "taken_back promoted waiting"
+  expect statuses(list_of(3, 1).without(1, "2", :in_good_time)) == "granted struck_off waiting"
+}
+
 test "a place can't be given back twice" {
-  expect statuses(list_of(3, 1).without(0, :in_good_time)?.without(0, :in_good_time)) == "refused"
+  expect statuses(list_of(3, 1).without(0, "0", :in_good_time)?.without(0, "0", :in_good_time))
+    == "refused"
 }
 
 test "another place goes to the next person, if there is one" {
@@ -31,9 +38,9 @@ test "another place goes to the next person, if there is one" {
 }
 
 test "at short notice a place is held for the next person, and nobody passes them" {
-  offered = list_of(4, 1).without(0, :short_notice)
+  offered = list_of(4, 1).without(0, "0", :short_notice)
   expect statuses(offered) == "returned offered waiting waiting"
-  expect statuses(offered?.without(1, :short_notice)) == "returned stood_down offered waiting"
+  expect statuses(offered?.without(1, "1", :short_notice)) == "returned stood_down offered waiting"
   expect statuses(offered?.with_another_place(:short_notice)) == "returned offered offered waiting"
   expect statuses(offered?.with_offer_accepted(1)) == "returned promoted waiting waiting"
   expect statuses(offered?.with_offer_accepted(each(0, 2))) == "refused"
@@ -43,7 +50,7 @@ test "those away are always the first who haven't given up" (steps: List<u8?>) {
   var list = list_of(8, 2), wanting = List.filled_by(8, i => "{i}")
   for step in steps {
     if step is some(number) {
-      list = list.without(number % 8, :in_good_time) else continue
+      list = list.without(number % 8, "{number % 8}", :in_good_time) else continue
       wanting.retain(id => id != "{number % 8}")
     } else {
       list = list.with_another_place(:in_good_time) else continue

@@ -43,7 +43,7 @@ pub spec fn refusal_count(outcomes: [Outcome], holiday_id: Str) -> Int {
 // Whether this is a refusal of the holiday, and they haven't had that holiday since.
 pub spec fn is_owed(outcome: Outcome, outcomes: [Outcome], holiday_id: Str) -> Bool {
   outcome.holiday_id == holiday_id
-    and outcome.status is :waiting | :stood_down | :offered
+    and outcome.status is :waiting | :stood_down | :offered | :taken_back | :struck_off
     and every other in outcomes {
       if other.holiday_id == holiday_id and other.status is :granted | :promoted {
         other.first_day <= outcome.first_day

@@ -14,6 +14,10 @@ test "refusals add up until the holiday is granted" {
   expect refused_years([:waiting, each(Status.granted, Status.promoted), :waiting]) == [2022]
 }
 
+test "a place or a turn that someone else gave up is a refusal" {
+  expect refused_years([:waiting, :taken_back, :struck_off]) == [2020, 2021, 2022]
+}
+
 test "a place that was given back neither clears refusals nor adds one" {
   expect refused_years([:waiting, :returned, :waiting]) == [2020, 2022]
 }

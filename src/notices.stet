@@ -81,11 +81,12 @@ fn write(db: State, notice: Notice, now: Moment) -> Letter? {
   plan = period.plan
   dates = "{notice.title} is from {long_date(plan.first_day)} to {long_date(plan.last_day)}."
   if notice.news is :decided {
-    status = try access.status_to_mail(db, notice.person_id, notice.period_id)
+    (status, taken_by) = try access.status_to_mail(db, notice.person_id, notice.period_id)
     if status is :offered { return offer_letter(period, dates, now) }
+    loss = taken_by.map(taker => "{status.taken_message(taker)}.\n") else ""
     return Letter {
       headline: headline_for(status),
-      body: "{dates} The link shows where you stand, and why.",
+      body: "{loss}{dates} The link shows where you stand, and why.",
     }
   }
 
@@ -113,12 +114,12 @@ fn offer_letter(period: Period, dates: Str, now: Moment) -> Letter {
 }
 
 table headline_for(status: Status) -> Str {
-  :granted    => "it's yours"
-  :promoted   => "a place came free, and it's yours"
-  :offered    => "a place came free, and you can accept it"
-  :waiting    => "you're on the waiting list"
-  :stood_down => "you're no longer on the list"
-  :returned   => "your place has been given back"
+  :granted                   => "it's yours"
+  :promoted                  => "a place came free, and it's yours"
+  :offered                   => "a place came free, and you can accept it"
+  :waiting                   => "you're on the waiting list"
+  :stood_down or :struck_off => "you're no longer on the list"
+  :returned or :taken_back   => "your place has been given back"
 }
 
 fn long_date(day: time.Date) -> Text { zone.format("%A, %B %-d, %Y", day.start_of_day()) }

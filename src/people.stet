@@ -84,7 +84,7 @@ export mutation set_role(
 
 // For someone who has left. They're signed out and can't sign in, and their record stays.
 export mutation remove(supervisor: Supervisor, edit db: State, edit tx: Tx, id: Text) {
-  claim if succeeds { places.has_released(db, old db, id, old tx.now) }
+  claim if succeeds { places.has_released(db, old db, id, tx.user_id, old tx.now) }
 
   members.disable(edit tx, id, members.as_staff(supervisor), database)
   places.release_all(edit db, edit tx, id)

@@ -28,13 +28,13 @@ export mutation give_up(
       and was == seen.value
       and seen.value is :granted | :promoted | :offered | :waiting)
   claim if succeeds {
-    db.allocation(id) == after_giving_up(old db, id, person_id, old tx.now)
+    db.allocation(id) == after_giving_up(old db, id, person_id, tx.user_id, old tx.now)
   }
 
   access.check_may_act_for(user, person_id)
   list = movable_list(db, id, tx.now)
   index = list.index_of(person_id) else fail calls.invalid("There's no request to give up.")
-  changed = list.without(index, timing_of(db.period(id), tx.now))
+  changed = list.without(index, tx.user_id, timing_of(db.period(id), tx.now))
     else fail calls.invalid("That has already been given up.")
   news = if seen.value is :offered {
     "That offer has just been accepted."
@@ -106,9 +106,15 @@ spec fn status_on(saved: Allocation?, person_id: Str) -> Status? {
   list.entries.get(try list.index_of(person_id))?.status
 }
 
-spec fn after_giving_up(db: State, id: Str, person_id: Str, now: Moment) -> Allocation? {
+spec fn after_giving_up(
+  db: State,
+  id: Str,
+  person_id: Str,
+  by_id: Str,
+  now: Moment,
+) -> Allocation? {
   list = try db.allocation(id)
-  list.without(try list.index_of(person_id), timing_at(db, id, now))
+  list.without(try list.index_of(person_id), by_id, timing_at(db, id, now))
 }
 
 // Takes someone who has left off every list that can still change, so that no place is wasted.
@@ -116,7 +122,7 @@ pub fn release_all(edit db: State, edit tx: Tx, person_id: Str) {
   require state.has_left(tx.members, person_id)
   claim if (old db).has_nobody_twice() { db.has_nobody_twice() }
   claim db.has_only_logged_for(old db, tx.user_id)
-  claim if succeeds { has_released(db, old db, person_id, old tx.now) }
+  claim if succeeds { has_released(db, old db, person_id, tx.user_id, old tx.now) }
 
   db.withdraw_everywhere(person_id, tx.now)
   ids = db.periods.all().keys()
@@ -127,7 +133,7 @@ pub fn release_all(edit db: State, edit tx: Tx, person_id: Str) {
       identical(
         db.allocation(other_id),
         if ids[..done].has(other_id) {
-          after_leaving(old db, other_id, person_id, old tx.now)
+          after_leaving(old db, other_id, person_id, tx.user_id, old tx.now)
         } else {
           (old db).allocation(other_id)
         },
@@ -138,15 +144,21 @@ pub fn release_all(edit db: State, edit tx: Tx, person_id: Str) {
   }
 }
 
-pub spec fn has_released(db: State, before: State, person_id: Str, now: Moment) -> Bool {
+pub spec fn has_released(
+  db: State,
+  before: State,
+  person_id: Str,
+  by_id: Str,
+  now: Moment,
+) -> Bool {
   every id: Text {
-    db.allocation(id) == after_leaving(before, id, person_id, now)
+    db.allocation(id) == after_leaving(before, id, person_id, by_id, now)
       and if db.allows_withdrawing(id, now) { not db.requests_for(id).has(person_id) }
   }
 }
 
-spec fn after_leaving(db: State, id: Str, person_id: Str, now: Moment) -> Allocation? {
-  if is_yet_to_begin(db, id, now) and after_giving_up(db, id, person_id, now) is some(list) {
+spec fn after_leaving(db: State, id: Str, person_id: Str, by_id: Str, now: Moment) -> Allocation? {
+  if is_yet_to_begin(db, id, now) and after_giving_up(db, id, person_id, by_id, now) is some(list) {
     list
   } else {
     db.allocation(id)
@@ -157,7 +169,7 @@ fn release(edit db: State, edit tx: Tx, id: Str, person_id: Str) {
   claim db.has_lists_of(old db)
   claim db.has_only_logged_for(old db, tx.user_id)
   claim if succeeds {
-    identical(db.allocation(id), after_leaving(old db, id, person_id, old tx.now))
+    identical(db.allocation(id), after_leaving(old db, id, person_id, tx.user_id, old tx.now))
   }
 
   claim every other_id: Text {
@@ -167,7 +179,7 @@ fn release(edit db: State, edit tx: Tx, id: Str, person_id: Str) {
   if tx.now >= db.period(id).starts { return }
   list = db.allocation(id) else return
   index = list.index_of(person_id) else return
-  changed = list.without(index, timing_of(db.period(id), tx.now)) else return
+  changed = list.without(index, tx.user_id, timing_of(db.period(id), tx.now)) else return
   save_moves(edit db, edit tx, id, list, changed)
 }
 

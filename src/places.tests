@@ -116,9 +116,13 @@ test "a supervisor can give back a place for someone and add another, and staff 
     expect sue.send(Server.places.add_one(id, Seen.of(2))) fails e
       and e.message.contains("just added")
     office.click("Give back for Ann")
+    expect office.has_text(
+      css("dialog"),
+      "It counts as a refusal. They'll be told that you did this",
+    )
     office.click("Give it back")
     expect office.texts(css("tbody .status"))
-      == ["Gave it back", "Granted", "Granted later", "Granted later"]
+      == ["Refused, place taken back", "Granted", "Granted later", "Granted later"]
     expect office.is_visible("4 asked for 3 places") and not office.is_visible("Add a place")
     expect sue.send(Server.places.add_one(id, Seen.of(3))) fails e
       and e.message.contains("Nobody is waiting")
@@ -147,7 +151,7 @@ test "someone who leaves is passed over, gives up their place, and drops out of 
     // Bo's holiday has begun, so it stays on their record.
     wait(60h)
     sue.send(Server.people.remove(id_of(bo)))
-    expect summary(sue, id) == "Ann returned, Bo granted, Cy stood_down, Di promoted"
+    expect summary(sue, id) == "Ann taken_back, Bo granted, Cy struck_off, Di promoted"
   })
 }
 
@@ -179,7 +183,7 @@ test "a supervisor can tell whose place they're giving back when two people have
     office = sue.open_tab("/periods/{id}")
     office.click("Give back for Ann (bo@example.com)")
     office.click("Give it back")
-    expect bo.send(Server.periods.one(id)).overview.mine?.status == :returned
+    expect bo.send(Server.periods.one(id)).overview.mine?.status == :taken_back
   })
 }
 
@@ -357,7 +361,7 @@ test "when an offer is accepted as a supervisor gives it up, only one of them su
         == if replies[0].status() == 200 {
           "Ann returned, Bo promoted, Cy waiting"
         } else {
-          "Ann returned, Bo stood_down, Cy offered"
+          "Ann returned, Bo struck_off, Cy offered"
         }
     })
   })
@@ -400,10 +404,20 @@ test "those whom a supervisor takes off a list are owed the holiday, and told wh
   })
 }
 
+test "someone who gives their own place back isn't owed it" {
+  play(() => {
+    Christmas { id, next_id, sue, ann, .. } = confirmed_christmas()
+    ann.send(giving_up(id, ann))
+    expect priorities(sue, next_id) == "Sue 2027, Ann, Bo"
+  })
+}
+
 test "someone who is removed from the team and brought back is owed the place that they lost" {
   play(() => {
-    Christmas { id, sue, ann, .. } = confirmed_christmas()
+    Christmas { id, ann, .. } = confirmed_christmas()
     ann_id = id_of(ann)
+    wait_until("2027-04-10T09:00:00")
+    sue = first_supervisor()
     sue.send(Server.people.remove(ann_id))
     sue.send(Server.people.bring_back(ann_id))
     expect sue.send(Server.periods.one(id)).overview.away == ["Bo"]

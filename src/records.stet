@@ -11,8 +11,8 @@ import ./holidays { Holiday }
 import ./roles { Supervisor }
 import ./state { State }
 
-// `period_id` is none for a year that was copied in.
-pub data Mark { year: Int, status: Status, period_id: Text? }
+// `period_id` is none for a year that was copied in. `taken_by` names whoever else gave it up.
+pub data Mark { year: Int, status: Status, period_id: Text?, taken_by: Text? }
 pub data HolidayRecord { holiday: Holiday, refusals: Size, marks: List<Mark> }
 pub data Record { name: Text, holidays: List<HolidayRecord> }
 
@@ -24,15 +24,29 @@ export query of_person(user: User, db: State, id: Text) -> Record { record_of(db
 fn record_of(db: State, user: User, person_id: Str) -> Record {
   outcomes = access.outcomes_of(db, user, person_id).sorted_by(outcome => outcome.first_day)
   asked_for = holidays.in_use(db)
-    .map(it => holiday_record(it, outcomes))
+    .map(it => holiday_record(db, user, person_id, it, outcomes))
     .filter(it => not it.marks.is_empty())
   Record { name: db.name_of(person_id), holidays: asked_for.sorted_by(it => -it.refusals) }
 }
 
-fn holiday_record(holiday: Holiday, outcomes: [Outcome]) -> HolidayRecord {
-  marks = outcomes
-    .filter(it => it.holiday_id == holiday.id)
-    .map(it => Mark { year: it.first_day.year, status: it.status, period_id: it.period_id })
+fn holiday_record(
+  db: State,
+  user: User,
+  person_id: Str,
+  holiday: Holiday,
+  outcomes: [Outcome],
+) -> HolidayRecord {
+  marks = outcomes.filter(it => it.holiday_id == holiday.id).map(it => Mark {
+    year: it.first_day.year,
+    status: it.status,
+    period_id: it.period_id,
+    taken_by: if it.status.is_given_up() and it.period_id is some(id) {
+      db.taker_in(access.events(db, user, id), person_id)
+    } else {
+      none
+    },
+  })
+
   HolidayRecord { holiday, refusals: history.refusals(outcomes, holiday.id).size, marks }
 }
 

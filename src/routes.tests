@@ -18,6 +18,7 @@ type Action =
   | confirm_next
   | withdraw(Person, PeriodNumber)
   | give_up(Person, PeriodNumber)
+  | give_up_for(Person, PeriodNumber)
   | accept(Person, PeriodNumber)
   | add_place(PeriodNumber)
   | leave(Person)
@@ -45,7 +46,8 @@ data Request {
   grants: Int = 0,
   was_refused: Bool = false,  // when the list was confirmed
   has_given_up: Bool = false,
-  must_accept: Bool = false,  // They were still waiting 48 hours before, and haven't accepted.
+  taken_from: Status? = none,  // what they had, if a supervisor gave it up
+  must_accept: Bool = false,   // They were still waiting 48 hours before, and haven't accepted.
 }
 
 data ModelPeriod {
@@ -77,6 +79,10 @@ fn new_model() -> Model {
 fn ModelPeriod.status_of(self, person: Person) -> Status? {
   index = try @requests.find_where(it => it.person == person)
   request = @requests[index]
+  if request.taken_from is some(had) {
+    return if had is :granted | :promoted { :taken_back } else { :struck_off }
+  }
+
   if request.has_given_up {
     return if request.was_refused { :stood_down } else { :returned }
   }
@@ -146,6 +152,13 @@ fn Model.apply(edit self, action: Action) -> Bool {
         requests.find_where(it => it.person == person and not it.has_given_up) else return false
       requests[index].has_given_up = true
     }
+    :give_up_for(person, number) => {
+      had = @periods[number].status_of(person)
+      if not @apply(:give_up(person, number)) { return false }
+      for edit request in @periods[number].requests {
+        if request.person == person { request.taken_from = had }
+      }
+    }
     :accept(person, number) => {
       edit period = @periods[number]
       if @leavers.has(person) or period.status_of(person) != :offered or period.phase is :over {
@@ -164,7 +177,7 @@ fn Model.apply(edit self, action: Action) -> Bool {
     }
     :leave(person) => {
       for number in 0..@periods.size {
-        _ = @apply(:withdraw(person, number)) or @apply(:give_up(person, number))
+        _ = @apply(:withdraw(person, number)) or @apply(:give_up_for(person, number))
       }
 
       @leavers.push(person)
@@ -193,9 +206,10 @@ fn Office.send(self, model: Model, action: Action) -> Bool {
       @sue.post_call(Server.lists.confirm(Seen.of(list_of(@sue, @period_ids[number]))))
     :withdraw(person, number) =>
       @team[person].post_call(Server.requests.withdraw(@period_ids[number]))
-    :give_up(person, number) => {
+    :give_up(person, number) | :give_up_for(person, number) => {
+      caller = if action is :give_up(_, _) { @team[person] } else { @sue }
       seen = Seen.of(model.ranked(number).status_of(person) else Status.granted)
-      @team[person].post_call(Server.places.give_up(@period_ids[number], @person_ids[person], seen))
+      caller.post_call(Server.places.give_up(@period_ids[number], @person_ids[person], seen))
     }
     :accept(person, number) => @team[person].post_call(Server.places.accept(@period_ids[number]))
     :add_place(number) => {
@@ -241,6 +255,7 @@ fn Office.expect_positions(self, model: Model, person: Person) {
     mine = overview.mine else continue
     ahead = period.requests[..mine.index]
     expect period.requests[mine.index].person == person
+    expect mine.taken_by == period.requests[mine.index].taken_from.map(_ => Text("Supervisor"))
     expect mine.waiting_ahead == ahead.count(it => period.status_of(it.person) == :waiting)
   }
 }
@@ -250,7 +265,7 @@ test "the server agrees with a plain model" (absences: Absences, actions: Action
   compare(absences, actions)
 }
 
-type LateMove = give_up(Person) | accept(Person) | add_place | leave(Person)
+type LateMove = give_up(Person) | give_up_for(Person) | accept(Person) | add_place | leave(Person)
 type LateMoves = List<LateMove> where 2 <= it.size <= 4
 
 // The test above seldom gets as far as an offer.
@@ -265,6 +280,7 @@ test "the server agrees with the model as a period comes and goes" (
     for move in moves {
       actions.push(match move {
         :give_up(person) => :give_up(person, 0)
+        :give_up_for(person) => :give_up_for(person, 0)
         :accept(person) => :accept(person, 0)
         :add_place => :add_place(0)
         :leave(person) => :leave(person)

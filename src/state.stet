@@ -86,6 +86,16 @@ pub fn State.name_of(self, person_id: Str) -> UserName {
   @names.get(person_id) else panic("every account is given a name")
 }
 
+// The name of whoever gave up someone's place, offer or turn, unless they did that themselves.
+// `events` is the log of the list that they were on.
+pub fn State.taker_in(self, events: [Event], person_id: Str) -> Text? {
+  loss = try events.last_where(event => {
+    event.what is :gave_back(id) | :gave_up_offer(id) | :stopped_waiting(id) and id == person_id
+  })
+
+  if loss.by_id == person_id { none } else { Text(@name_of(loss.by_id)) }
+}
+
 pub fn State.holiday_name(self, holiday_id: Str) -> HolidayName {
   @holidays.get(holiday_id)?.name else panic("a holiday is never removed")
 }

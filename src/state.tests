@@ -129,7 +129,13 @@ test "a confirmed list keeps its dates, its order and its reasons" {
   expect broken_rule(book, "sue", db => db.set_allocation("period", reversed_list())).contains(rule)
 }
 
-fn give_back_anns(edit db: State) { move_places(edit db, list => list.without(0, :in_good_time)) }
+fn give_back_anns(edit db: State) {
+  move_places(edit db, list => list.without(0, "ann", :in_good_time))
+}
+
+fn take_anns(edit db: State) {
+  move_places(edit db, list => list.without(0, "sue", :in_good_time))
+}
 
 fn add_place(edit db: State) {
   move_places(edit db, list => list.with_another_place(:in_good_time))
@@ -140,7 +146,9 @@ fn move_places(edit db: State, move: fn(Allocation) -> Allocation?) {
   db.set_allocation("period", move(list) else panic("the list allows that"))
 }
 
-fn offer_anns(edit db: State) { move_places(edit db, list => list.without(0, :short_notice)) }
+fn offer_anns(edit db: State) {
+  move_places(edit db, list => list.without(0, "ann", :short_notice))
+}
 
 fn accept_bos(edit db: State) { move_places(edit db, list => list.with_offer_accepted(1)) }
 
@@ -156,7 +164,7 @@ test "once a period has begun, its places only change by an offer being accepted
   expect broken_rule(confirmed_book(), "ann", starts - 1ms, offer_anns) == ""
   expect broken_rule(confirmed_book(), each("ann", "sue"), starts, offer_anns).contains("has begun")
   expect broken_rule(book_with_offer(), "bo", starts, db => {
-    move_places(edit db, list => list.without(1, :short_notice))
+    move_places(edit db, list => list.without(1, "bo", :short_notice))
   }).contains("has begun")
 
   expect broken_rule(book_with_offer(), "bo", ends - 1ms, accept_bos) == ""
@@ -173,9 +181,10 @@ test "a place that comes at short notice is only yours if you accept it" {
 }
 
 test "staff can only give up their own place, and can't add one" {
-  expect broken_rule(confirmed_book(), "sue", give_back_anns) == ""
+  expect broken_rule(confirmed_book(), "sue", take_anns) == ""
   expect broken_rule(confirmed_book(), "sue", add_place) == ""
   expect broken_rule(confirmed_book(), "bo", give_back_anns).contains("their own place")
+  expect broken_rule(confirmed_book(), each("ann", "bo"), take_anns).contains("their own place")
   expect broken_rule(confirmed_book(), "bo", add_place).contains("can't add one")
 }
 
@@ -187,12 +196,17 @@ test "not even a supervisor can take a place away, or undo giving one up" {
   var book = confirmed_book()
   moved = match each(0..3) {
     0 => original.with_another_place(:in_good_time)
-    1 => original.without(0, :in_good_time)     // Ann gives her place back.
-    else => original.without(2, :in_good_time)  // Cy stops waiting.
+    1 => original.without(0, "ann", :in_good_time)    // Ann gives her place back.
+    else => original.without(2, "cy", :in_good_time)  // Cy stops waiting.
   }
 
   book.set_allocation("period", moved else panic("each of those is allowed"))
   expect broken_rule(book, "sue", db => db.set_allocation("period", original)).contains(rule)
+}
+
+test "if someone else takes your place, you count as refused" {
+  expect broken_rule(confirmed_book(), "ann", give_back_anns) == ""
+  expect broken_rule(confirmed_book(), "sue", give_back_anns).contains("count as refused")
 }
 
 test "an empty place can't be added or taken away" {

@@ -224,7 +224,8 @@ pub proof fn priority_is_only_earned_by_refusals(db: State, person_id: Text, hol
 spec fn State.was_refused_on(self, person_id: Str, period_id: Str) -> Bool {
   list = @allocation(period_id) else return false
   any entry in list.entries {
-    entry.candidate.person_id == person_id and entry.status is :waiting | :stood_down | :offered
+    entry.candidate.person_id == person_id
+      and entry.status is :waiting | :stood_down | :offered | :taken_back | :struck_off
   }
 }
 
@@ -233,7 +234,8 @@ spec fn State.was_refused_in(self, person_id: Str, key: (Text, Int)) -> Bool {
 }
 
 spec fn is_refusal_of(outcome: Outcome, holiday_id: Str) -> Bool {
-  outcome.holiday_id == holiday_id and outcome.status is :waiting | :stood_down | :offered
+  outcome.holiday_id == holiday_id
+    and outcome.status is :waiting | :stood_down | :offered | :taken_back | :struck_off
 }
 
 proof fn one_refusal_per_list(db: State, person_id: Text, holiday_id: Text, row: (Text, Period)) {

@@ -379,10 +379,10 @@ fn is_step_forward(old_row: Private<Allocation>?, new_row: Private<Allocation>?)
   every i in 0..before.entries.size {
     (was, now) = (before.entries[i].status, after.entries[i].status)
     now == was
-      or (was, now) is (:waiting, :offered | :promoted | :stood_down)
-        | (:offered, :promoted | :stood_down)
-        | (:promoted, :stood_down)
-        | (:granted, :returned)
+      or (was, now) is (:waiting, :offered | :promoted | :stood_down | :struck_off)
+        | (:offered, :promoted | :stood_down | :struck_off)
+        | (:promoted, :stood_down | :taken_back)
+        | (:granted, :returned | :taken_back)
   }
 }
 
@@ -414,7 +414,7 @@ fn costs_only(person_id: Str, before: Allocation, after: Allocation) -> Bool {
     (was, now) = (before.entries[i].status, after.entries[i].status)
     now == was
       or (was, now) is (:waiting, :offered | :promoted) | (:offered, :promoted)
-      or (before.entries[i].candidate.person_id == person_id and now == was.after_giving_up())
+      or (before.entries[i].candidate.person_id == person_id and now == was.after_giving_up(true))
   }
 }
 

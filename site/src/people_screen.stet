@@ -50,7 +50,7 @@ view PersonCell(person: Person, field: Text) {
 
 view PersonMenu(person: Person) {
   fn remove() {
-    detail = "They won't be able to sign in. Their requests are withdrawn and their coming places go to the next in line, even if you bring them back."
+    detail = "They won't be able to sign in. Their requests are withdrawn and their coming places go to the next in line, even if you bring them back. Each place that they lose counts as a refusal."
     if await dialog.confirm(
       "Remove {person.name}?",
       detail,

@@ -24,10 +24,18 @@ pub view GiveUpButton(listing: Listing, person_id: Text, status: Status, name: T
   }
 
   fn give_up() {
+    is_own = listing.overview.mine?.person_id == person_id
+    warning = if is_own {
+      "This can't be undone."
+    } else {
+      "They'll be told that you did this, and it can't be undone."
+    }
+
+    cost = if is_own { "" } else { " It counts as a refusal." }
     is_sure = if status.is_away() {
       await dialog.confirm(
         "Give back {@whose} place for {listing.title}?",
-        "It goes to the next person waiting, if there is one, {as_an_offer}. This can't be undone.",
+        "It goes to the next person waiting, if there is one, {as_an_offer}.{cost} {warning}",
         accept: "Give it back",
         decline: "Keep it",
         is_destructive: true,
@@ -35,7 +43,7 @@ pub view GiveUpButton(listing: Listing, person_id: Text, status: Status, name: T
     } else if status is :offered {
       await dialog.confirm(
         "Give up {@whose} offer for {listing.title}?",
-        "It's offered to the next person waiting, if there is one, and still counts as a refusal. This can't be undone.",
+        "It's offered to the next person waiting, if there is one, and still counts as a refusal. {warning}",
         accept: "Give it up",
         decline: "Keep it",
         is_destructive: true,
@@ -43,7 +51,7 @@ pub view GiveUpButton(listing: Listing, person_id: Text, status: Status, name: T
     } else {
       await dialog.confirm(
         "Give up {@whose} turn on the waiting list for {listing.title}?",
-        "It still counts as a refusal. This can't be undone.",
+        "It still counts as a refusal. {warning}",
         accept: "Give it up",
         decline: "Keep waiting",
         is_destructive: true,
@@ -55,7 +63,7 @@ pub view GiveUpButton(listing: Listing, person_id: Text, status: Status, name: T
     }
   }
 
-  if listing.stage is :confirmed and status.after_giving_up() is not none {
+  if listing.stage is :confirmed and not status.is_given_up() {
     <button class="small" aria-label={@label} on.click={await give_up()}>{@verb}</button>
   }
 }

@@ -25,6 +25,7 @@ pub view Verdict(listing: Listing) {
 }
 
 fn verdict(listing: Listing, mine: Position) -> Text {
+  if mine.taken_by is some(taker) { return mine.status.taken_message(taker) }
   match mine.status {
     :granted if not is_confirmed(listing) => "You'd get it as things stand"
     :waiting if not is_confirmed(listing) => "You'd miss out as things stand"
@@ -37,6 +38,7 @@ fn verdict(listing: Listing, mine: Position) -> Text {
     :waiting => "You missed out"
     :stood_down => "You stood down"
     :returned => "You gave it back"
+    :taken_back | :struck_off => panic("the log says who did that")
   }
 }
 
@@ -79,7 +81,7 @@ fn outlook(listing: Listing) -> Text {
     :offered if listing.stage is not :over => "It's held for you. Until you accept, you aren't away, and this counts as a refusal. Accepting clears your refusals of {listing.holiday}."
     _ if listing.overview.is_granted_since =>
       "You've been granted {listing.holiday} since, which cleared your refusals up to then."
-    :waiting | :stood_down | :offered =>
+    :waiting | :stood_down | :offered | :taken_back | :struck_off =>
       "This refusal moves you up the list the next time you ask for {listing.holiday}."
     :returned =>
       "This counts as neither granted nor refused, and your earlier refusals still stand."

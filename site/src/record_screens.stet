@@ -2,7 +2,7 @@
 import icons { Icon }
 import ../../src/records { HolidayRecord, Record }
 import ./layout { Shell }
-import ./wording { status_label, status_tone }
+import ./wording { status_label, status_tone, taken_label }
 
 view MyRecordScreen() at "/record" in Shell {
   live record = await Server.records.mine()
@@ -54,7 +54,13 @@ view HolidayCard(entry: HolidayRecord) {
           } else {
             <span>"{mark.year}"</span>
           }
-          <span class="status {status_tone(mark.status)}">{status_label(mark.status)}</span>
+          <span class="status {status_tone(mark.status)}">
+            if mark.taken_by is some(taker) {
+              "{taken_label(mark.status, taker)}"
+            } else {
+              "{status_label(mark.status)}"
+            }
+          </span>
           if mark.period_id is none { <small class="muted">"Copied in"</small> }
         </li>
       }

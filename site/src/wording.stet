@@ -9,13 +9,24 @@ pub table status_label(status: Status) -> Str {
   :waiting    => "Refused"
   :stood_down => "Refused, stood down"
   :returned   => "Gave it back"
+  :taken_back => "Refused, place taken back"
+  :struck_off => "Refused, taken off the list"
+}
+
+// This is in place of the label, for a result that someone else brought about.
+pub fn taken_label(status: Status, taker: Str) -> Text {
+  match status {
+    :returned => "Given back by {taker}"
+    :taken_back => "Refused, given back by {taker}"
+    else => "Refused, taken off by {taker}"
+  }
 }
 
 pub table status_tone(status: Status) -> Literal {
-  :granted or :promoted   => "success"
-  :offered                => "primary"
-  :waiting or :stood_down => "warning"
-  :returned               => "muted"
+  :granted or :promoted => "success"
+  :offered              => "primary"
+  :waiting or :stood_down or :taken_back or :struck_off => "warning"
+  :returned             => "muted"
 }
 
 pub fn year_list(years: [Int]) -> Text { locale.list(years.map(year => "{year}")) }
