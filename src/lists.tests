@@ -3,11 +3,14 @@ import tasks
 import test_tabs { css }
 import server/scenarios { TestClient, kill, start, wait }
 import ./account { first_supervisor }
+import ./earlier_years { copy_in }
 import ./main { play }
 import ./people { invited }
+import ./places { priorities, wait_until }
 import ./planning { list_period, plan_from }
 import ./requests { ask_for }
 import ./periods
+import ./activity
 
 with scenarios
 
@@ -172,6 +175,44 @@ test "a confirmation outlives a restart, and can be sent again after it" {
     expect summary(sue, id) == "Ann granted, Bo waiting"
   })
 }
+
+data ClosedList { id: Text, next_id: Text, sue: TestClient, ann: TestClient, bo: TestClient }
+
+// Ann and Bo have asked for March 4 to 6, and for next year's. It's now the eve.
+fn closed_carnival() -> ClosedList {
+  (sue, ann, bo) = (first_supervisor(), invited("Ann"), invited("Bo"))
+  id = list_period(sue, "Carnival", "2027-03-04")
+  next_id = list_period(sue, "Carnival", "2028-03-04")
+  for period_id in [id, next_id] { ask_for(period_id, [ann, bo]) }
+  wait_until("2027-03-03T12:00:00")
+  ClosedList { id, next_id, sue, ann, bo }
+}
+
+test "a list can be confirmed in the last second before its period begins" {
+  play(() => {
+    ClosedList { id, sue, ann, .. } = closed_carnival()
+    shown = list_of(sue, id)
+    wait_until("2027-03-03T23:59:59")
+    sue.send(Server.lists.confirm(Seen.of(shown)))
+    expect ann.send(Server.periods.one(id)).overview.away == ["Ann"]
+  })
+}
+
+test "once its period has begun a list isn't confirmed, and what happened is copied in" {
+  play(() => {
+    ClosedList { id, next_id, sue, ann, bo } = closed_carnival()
+    shown = list_of(sue, id)
+    wait_until("2027-03-04T00:00:00")
+    expect sue.send(Server.lists.confirm(Seen.of(shown))) fails e and e.message == too_late
+    expect sue.send(Server.activity.list(id)).is_empty() and priorities(sue, next_id) == "Ann, Bo"
+
+    sue.send(Server.planning.cancel(id, Seen.of(shown.plan)))
+    copy_in(sue, "Carnival", 2027, granted: [ann], refused: [bo])
+    expect priorities(sue, next_id) == "Bo 2027, Ann"
+  })
+}
+
+const too_late = "Carnival 2027 has begun, so its list can't be confirmed. Cancel it and copy in what really happened, or move it to later dates."
 
 // ## Through the page
 
