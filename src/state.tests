@@ -110,11 +110,13 @@ fn reversed_list() -> Allocation {
   Allocation(1, ranking.rank(["cy", "bo", "ann"], Map(), "holiday", 2027))
 }
 
-test "a supervisor confirms a list as it's ranked, once it has closed" {
+test "a supervisor confirms a list as it's ranked, once it has closed and before it begins" {
   (closes, rule) = (christmas().closes, "a supervisor confirms a list")
   expect broken_rule(open_book(), "sue", closes, confirm) == ""
   expect broken_rule(open_book(), "ann", closes, confirm).contains(rule)
   expect broken_rule(open_book(), "sue", closes - 1ms, confirm).contains(rule)
+  expect broken_rule(open_book(), "sue", christmas().starts - 1ms, confirm) == ""
+  expect broken_rule(open_book(), "sue", christmas().starts, confirm).contains(rule)
   expect broken_rule(open_book(), "sue", closes, db => db.set_allocation("period", reversed_list()))
     .contains(rule)
 }

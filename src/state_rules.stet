@@ -73,7 +73,7 @@ pub State is saved_state.Stored {
     proved require kept_begun
 
     kept_confirming = tx.keeps_rule(
-      "a supervisor confirms a list, once it has closed",
+      "a supervisor confirms a list, once it has closed and before its period begins",
       only_confirms_when_allowed(is_supervisor, now, before, after),
     )
     proved require kept_confirming
@@ -274,7 +274,9 @@ fn only_confirms_when_allowed(
 ) -> Bool {
   after.allocations.all_changes(before.allocations, (id, old_row, _) => {
     old_row is not none
-      or (is_supervisor and after.periods.get(id) is some(period) and now >= period.closes)
+      or (is_supervisor
+        and after.periods.get(id) is some(period)
+        and period.closes <= now < period.starts)
   })
 }
 
