@@ -3,7 +3,6 @@
 ## Open questions
 The brief leaves these open. Each has the answer that the app gives today. **The first four can cost someone their turn, so settle them before a release.**
 
-1. **May a list be confirmed once its period has begun?** Yes, and it's ranked as things stand then. If Ann was first for Carnival and took it, but is granted Christmas before Carnival is confirmed, the book says that Bo had Carnival and she was refused. Nobody can correct that. The alternative is to refuse, and have the supervisor cancel it and copy in what really happened.
 4. **Who checks the years before the app?** Nobody. A supervisor copies them in, and they count like any others. They could copy in a refusal for themselves, confirm a list and remove it again, and no log would show that. The alternative is to log each such change for the other supervisors.
 5. **Who wins a full tie?** Whoever asked first, which favors the supervisor who listed it. Withdrawing and asking again counts as asking later. The alternative is to draw lots.
 6. **Which year is "this year"?** The calendar year of the period's first day. So a New Year break that starts on December 31 belongs to the old year, and can't be listed if the one that started that January has been copied in under the same year.
@@ -33,7 +32,7 @@ A *holiday* comes round again, as Christmas does. A *period* is one stretch of d
 - Everyone who asked can read the reason for their own position.
 
 ### Confirming
-- A list is only confirmed after its requests have closed, and exactly as it's ranked.
+- A list is only confirmed after its requests have closed and before its period begins, and exactly as it's ranked.
 - A supervisor can't confirm a list that changed after it was shown. Someone changing their name doesn't change a list.
 - A confirmed list keeps its dates, its order and its reasons for good.
 
@@ -53,7 +52,7 @@ A *holiday* comes round again, as Christmas does. A *period* is one stretch of d
 - Until it's confirmed, a period can be changed or canceled. Its closing time can be moved to any time that hasn't passed, which may open it again.
 - A request can be withdrawn until the list is confirmed or the period begins. Neither that nor a cancellation counts as a refusal.
 - Only confirmed lists count toward a ranking, so confirming one holiday can reorder another that's still undecided.
-- A list can be confirmed late, even after its dates, so that the book still remembers it.
+- A list that wasn't confirmed in time counts for nothing, and holds up that holiday's later lists until it's canceled or moved to later dates.
 - Once a list is confirmed, a supervisor can add a place while someone is waiting, but can't take one away. A place that nobody is waiting for stays empty.
 - Giving up a place or a turn can't be undone. Supervisors and the person concerned can see who did it. A place that a supervisor gave back under an earlier release still counts as neither granted nor refused.
 - Removing someone from the team withdraws their requests and passes on their places, for the periods that haven't begun. Bringing them back doesn't restore those.

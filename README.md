@@ -16,6 +16,8 @@ Open http://127.0.0.1:8081 and sign in with those, as the first supervisor. This
 
 Any supervisor can demote or remove another. One server is for one team.
 
+**A list can't be confirmed once its period has begun.** Cancel it and copy in what really happened, or move it to later dates. A year can't be copied in if that holiday has another period listed in it, so the canceled one's result then goes unrecorded.
+
 ## What's proved, and what's only tested
 Run `stet prove --thorough`, and then `stet test --thorough --scripts`.
 

@@ -58,7 +58,7 @@ export mutation add(
     if db.is_undecided_before(id, holiday_id, year) {
       title = db.title_of(db.period(id))
       fail calls.invalid(
-        "Confirm or cancel {title} first, or this year would count toward it.",
+        "Move or cancel {title} first, or this year would count toward it.",
         field: "year",
       )
     }

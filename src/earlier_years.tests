@@ -137,7 +137,7 @@ fn supervisor_next_year() -> TestClient {
   first_supervisor()
 }
 
-test "a list that's confirmed very late isn't ranked by the year after it" {
+test "a list that's overdue isn't ranked by the year after it" {
   play(() => {
     (ann, bo) = (invited("Ann"), invited("Bo"))
     id = list_period(first_supervisor(), "New Year", "2027-12-31")
@@ -145,10 +145,10 @@ test "a list that's confirmed very late isn't ranked by the year after it" {
     copying = Server.earlier_years.add("New Year", 2028, [id_of(ann)], [id_of(bo)])
 
     sue = supervisor_next_year()
-    expect sue.send(copying) fails e and e.message.contains("cancel New Year 2027 first")
-    confirm_list(sue, id)
-    sue.send(copying)
+    expect sue.send(copying) fails e and e.message.contains("Move or cancel New Year 2027 first")
     expect summary(sue, id) == "Ann granted, Bo waiting"
+    sue.send(Server.planning.cancel(id, Seen.of(plan_from("2027-12-31"))))
+    sue.send(copying)
   })
 }
 

@@ -108,6 +108,10 @@ fn obstacle_to_confirming(db: State, id: Str, now: Moment) -> Text? {
 
   period = db.period(id)
   if db.is_confirmed(id) { return "{db.title_of(period)} has already been confirmed." }
+  if now >= period.starts {
+    return "{db.title_of(period)} has begun, so its list can't be confirmed. Cancel it and copy in what really happened, or move it to later dates."
+  }
+
   if now < period.closes {
     return "You can confirm this list once requests have closed."
   }
@@ -116,7 +120,8 @@ fn obstacle_to_confirming(db: State, id: Str, now: Moment) -> Text? {
     is_earlier =
       other.holiday_id == period.holiday_id and other.plan.first_day < period.plan.first_day
     if is_earlier and not db.is_confirmed(other_id) {
-      return "Confirm or cancel {db.title_of(other)} first, since its refusals count here."
+      remedy = if now < other.starts { "Confirm" } else { "Move" }
+      return "{remedy} or cancel {db.title_of(other)} first, since its refusals count here."
     }
   }
 
@@ -125,7 +130,7 @@ fn obstacle_to_confirming(db: State, id: Str, now: Moment) -> Text? {
 
 spec fn may_be_confirmed(db: State, id: Str, now: Moment) -> Bool {
   period = db.periods.row(id) else return false
-  not db.is_confirmed(id) and now >= period.closes and every other_id: Text {
+  not db.is_confirmed(id) and period.closes <= now < period.starts and every other_id: Text {
     if db.periods.row(other_id) is some(other)
         and other.holiday_id == period.holiday_id
         and other.plan.first_day < period.plan.first_day {

@@ -269,6 +269,35 @@ test "a list that changes while the supervisor is deciding isn't confirmed" with
   })
 }
 
+test "no screen promises to confirm an overdue list, until it's moved to later dates"
+    with test_tabs {
+  play(() => {
+    ClosedList { id, next_id, sue, ann, .. } = closed_carnival()
+    wait_until("2027-03-04T00:00:00")
+    (office, tab) = (sue.open_tab("/"), ann.open_tab("/"))
+    expect office.texts(css("h2, h3, .stage")) == [
+      "For you to cancel or move", "Carnival 2027", "Not confirmed in time",
+      "For you to confirm", "Carnival 2028", "To be confirmed",
+    ]
+    expect tab.texts(css(".verdict"))[0] == "You asked, but nothing was decided"
+    tab.visit("/periods/{id}")
+    expect tab.has_text(css(".outlook"), "the list can't be confirmed")
+    expect confirm_list(sue, next_id) fails e
+      and e.message.starts_with("Move or cancel Carnival 2027")
+
+    office.click("Review Carnival 2027")
+    expect office.is_visible(too_late) and not office.is_visible("Confirm this list")
+    expect office.texts(css("tbody .status")) == ["Not decided", "Not decided"]
+    office.click("Edit")
+    office.type("First day", "2027-04-04")
+    office.type("Last day", "2027-04-06")
+    office.click("Save")
+    office.click("Confirm this list")
+    office.click("Confirm")
+    expect office.texts(css(".away .name")) == ["Ann"]
+  })
+}
+
 test "a confirmed period is under way from its first day through its last" with test_tabs {
   play(() => {
     sue = first_supervisor()

@@ -4,8 +4,8 @@ import ../share/plan { Plan }
 import ./access { Overview }
 import ./state { Period, State }
 
-// A period that's never confirmed stays `closed`, even once its dates have passed.
-pub type Stage = open | closed | confirmed | under_way | over
+// A period is `overdue` if it began without being confirmed, until it's canceled or moved.
+pub type Stage = open | closed | overdue | confirmed | under_way | over
 
 pub data Listing {
   key id: Text,
@@ -15,7 +15,6 @@ pub data Listing {
   zone_name: Text,
   closes: Moment,
   stage: Stage,
-  has_begun: Bool,
   overview: Overview,
 }
 
@@ -42,14 +41,19 @@ fn listing(db: State, now: Moment, id: Str, overview: Overview) -> Listing {
     zone_name: period.zone_name,
     closes: period.closes,
     stage: stage_of(period, db.is_confirmed(id), now),
-    has_begun: db.has_begun(id, now),
     overview,
   }
 }
 
 fn stage_of(period: Period, is_confirmed: Bool, now: Moment) -> Stage {
   if not is_confirmed {
-    return if now < period.closes { :open } else { :closed }
+    return if now < period.closes {
+      :open
+    } else if now < period.starts {
+      :closed
+    } else {
+      :overdue
+    }
   }
 
   if now < period.starts { :confirmed } else if now < period.ends { :under_way } else { :over }

@@ -4,7 +4,7 @@ import test_tabs { css }
 import server/scenarios { TestClient, anonymous, wait }
 import ./account { first_supervisor }
 import ./earlier_years { copy_in }
-import ./lists { confirm_list, summary }
+import ./lists { summary }
 import ./main { play }
 import ./people { id_of, invited }
 import ./planning { list_period, plan_from }
@@ -109,9 +109,8 @@ test "someone can't take a holiday whose list is late, and then withdraw to keep
     expect ann.send(Server.requests.withdraw(id)) fails e and e.message.contains("has begun")
     expect not ann.open_tab("/").is_visible("Withdraw from Carnival 2027")
 
-    // Nor does her leaving give Bo a holiday that he spent at work.
+    // Nor does her leaving put Bo first for a holiday that he spent at work.
     sue.send(Server.people.remove(id_of(ann)))
-    confirm_list(sue, id)
     expect summary(sue, id) == "Ann granted, Bo waiting"
   })
 }

@@ -135,7 +135,7 @@ fn Model.apply(edit self, action: Action) -> Bool {
     :confirm(number) => {
       period = @ranked(number)
       is_early = @periods[..number].any(it => it.holiday == period.holiday and not it.is_confirmed)
-      if period.is_confirmed or is_early { return false }
+      if period.is_confirmed or period.has_begun() or is_early { return false }
       @periods[number] = ModelPeriod { ..period, is_confirmed: true }
     }
     :withdraw(person, number) => {

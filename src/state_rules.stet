@@ -236,8 +236,7 @@ pub fn has_left(accounts: members.Members, person_id: Str) -> Bool {
   accounts.get(person_id) is some(member) and member.disabled
 }
 
-// Otherwise someone could take the holiday and keep their priority, and a late confirmation would
-// clear the refusals of someone who was at work.
+// Otherwise someone could take the holiday and drop off the list that its result is copied from.
 fn only_drops_requests_in_time(now: Moment, before: State, after: State) -> Bool {
   after.requests.all_changes(before.requests, (period_id, old_row, new_row) => {
     remaining = requests_in(new_row)

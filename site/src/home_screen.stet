@@ -14,6 +14,7 @@ view HomeScreen() at "/" in Shell {
   live me = await Server.account.me()
   live listings = await Server.periods.list()
   live closed = @listings.filter(it => it.stage is :closed)
+  live overdue = @listings.filter(it => it.stage is :overdue)
   live past = @listings.filter(it => it.stage is :over).reversed()
   var is_adding = false
 
@@ -43,10 +44,13 @@ view HomeScreen() at "/" in Shell {
     <YearStrip listings={@listings}/>
   }
   if @me.is_supervisor {
+    <Group title="For you to cancel or move" listings={@overdue} is_to_review={true}/>
     <Group title="For you to confirm" listings={@closed} is_to_review={true}/>
   }
   <Group title="Open for requests" listings={@listings.filter(it => it.stage is :open)}/>
-  if not @me.is_supervisor { <Group title="With your supervisor" listings={@closed}/> }
+  if not @me.is_supervisor {
+    <Group title="With your supervisor" listings={@overdue + @closed}/>
+  }
   <Group title="Decided" listings={@listings.filter(it => it.stage is :confirmed | :under_way)}/>
   if not @past.is_empty() {
     <details><summary>"Past holidays ({@past.size})"</summary><Rows listings={@past}/></details>

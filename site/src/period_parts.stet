@@ -34,6 +34,7 @@ pub view StageBadge(listing: Listing) {
       <span>"Closes " <RelativeTime at={listing.closes}/></span>
     </span>
     :closed => <span class="badge warning stage">"To be confirmed"</span>
+    :overdue => <span class="badge danger stage">"Not confirmed in time"</span>
     :confirmed => <span class="badge stage">"Confirmed"</span>
     :under_way => <span class="badge stage">"Under way"</span>
     :over => <span class="badge stage">"Over"</span>

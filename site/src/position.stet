@@ -11,7 +11,9 @@ import ./wording { ordinal, status_tone, year_list }
 
 // The answer in a few words.
 pub view Verdict(listing: Listing) {
-  if listing.overview.mine is some(mine) {
+  if listing.overview.mine is not none and listing.stage is :overdue {
+    <p class="verdict status muted">"You asked, but nothing was decided"</p>
+  } else if listing.overview.mine is some(mine) {
     <p class="verdict status {status_tone(mine.status)}">{verdict(listing, mine)}</p>
   } else if listing.stage is :open and listing.overview.my_refusals > 0 {
     <p class="verdict status primary">
@@ -69,8 +71,8 @@ fn outlook(listing: Listing) -> Text {
   mine = listing.overview.mine
     else return "Not asking earns you no priority for next time, and costs you none."
   if not is_confirmed(listing) {
-    if listing.has_begun {
-      return "These dates have begun, so nobody can withdraw. The list has yet to be confirmed."
+    if listing.stage is :overdue {
+      return "These dates have begun, so nobody can withdraw and the list can't be confirmed. A supervisor can copy in what really happened, or move it to later dates."
     }
 
     return "This can change until the list is confirmed, as people ask or withdraw and as other holidays are decided."

@@ -33,7 +33,7 @@ pub view RequestButton(listing: Listing) {
       }
       <GiveUpButton listing={listing} person_id={mine.person_id} status={mine.status}/>
     </div>
-  } else if listing.overview.mine is not none and not listing.has_begun {
+  } else if listing.overview.mine is not none and listing.stage is not :overdue {
     <button class="small" aria-label="Withdraw from {listing.title}" on.click={await withdraw()}>
       "Withdraw"
     </button>

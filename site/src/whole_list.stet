@@ -27,7 +27,7 @@ pub view WholeList(listing: Listing) {
         </p>
       </hgroup>
       if @review is some(review) and not is_confirmed(listing) {
-        <ConfirmButton title={listing.title} review={review}/>
+        <ConfirmButton listing={listing} review={review}/>
       }
       <AddPlaceButton listing={listing}/>
     </header>
@@ -35,21 +35,23 @@ pub view WholeList(listing: Listing) {
   </section>
 }
 
-view ConfirmButton(title: Str, review: Review) {
+view ConfirmButton(listing: Listing, review: Review) {
   live decision = calls.deciding_on(review.list)
 
   fn confirm() {
     granted = review.list.lines.count(line => line.status.is_away())
     detail = "{granted} will be granted and {review.list.lines.size - granted} refused. The order can't be changed afterward."
-    if await dialog.confirm("Confirm {title}?", detail, accept: "Confirm") {
+    if await dialog.confirm("Confirm {listing.title}?", detail, accept: "Confirm") {
       await Server.lists.confirm(@decision.seen)
     }
   }
 
   if review.obstacle is some(obstacle) { <p class="muted">{obstacle}</p> }
-  <button class="primary" disabled={review.obstacle is not none} on.click={await confirm()}>
-    "Confirm this list"
-  </button>
+  if listing.stage is not :overdue {
+    <button class="primary" disabled={review.obstacle is not none} on.click={await confirm()}>
+      "Confirm this list"
+    </button>
+  }
 }
 
 data Row { name: Text, label: Text, line: Line }
@@ -84,6 +86,7 @@ view Lines(listing: Listing, rows: List<Row>?) {
         </span>
         "refused_in" => <Tally count={line.refused_in.size} detail={year_list(line.refused_in)}/>
         "granted" => <Tally count={line.granted.size} detail={locale.list(line.granted)}/>
+        "status" if listing.stage is :overdue => <span class="status muted">"Not decided"</span>
         "status" => <Result line={line} is_final={is_confirmed(listing)}/>
         else => <GiveUpButton
           listing={listing}
