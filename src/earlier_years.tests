@@ -5,6 +5,7 @@ import ./account { first_supervisor }
 import ./lists { confirm_list, list_of, summary, wait_for_closing }
 import ./main { play }
 import ./people { id_of, invited }
+import ./places { supervisor_named_sue }
 import ./planning { list_period, plan_from }
 import ./requests { ask_for }
 
@@ -160,5 +161,50 @@ test "a period can't be moved to before a year that's copied in" {
     moving = Edit.of(plan_from("2029-03-30"), plan_from("2027-03-26"))
     expect sue.send(Server.planning.update(id, moving)) fails e
       and e.message == "A later Easter has already been copied in."
+  })
+}
+
+// ## The log
+
+fn only_year(supervisor: TestClient) -> Seen<EarlierYear> {
+  Seen.of(supervisor.send(Server.earlier_years.list())[0])
+}
+
+test "another supervisor can read who added, corrected and removed a year, once it's gone" {
+  play(() => {
+    (sue, tom, ann) = (supervisor_named_sue(), invited("Tom", :supervisor), invited("Ann"))
+    copy_in(sue, "Christmas", 2026, refused: [sue])
+    wait(1h)
+    sue.send(Server.earlier_years.correct(only_year(sue), [], [id_of(sue), id_of(ann)]))
+    wait(1h)
+    sue.send(Server.earlier_years.remove(only_year(sue)))
+    expect copy_in(sue, "Christmas", 2028, refused: [sue]) fails e and e.kind is :invalid
+    kill()
+    start([])
+
+    tab = tom.open_tab("/book/earlier-years")
+    expect tab.texts(css(".changes .author, .changes .deed, .changes .version > *")) == [
+      "Sue",
+      "Removed Christmas 2026",
+      "Had it: Nobody",
+      "Refused: Sue, Ann",
+      "Not in the book",
+      "Sue",
+      "Corrected Christmas 2026",
+      "Had it: Nobody",
+      "Refused: Sue",
+      "Had it: Nobody",
+      "Refused: Sue, Ann",
+      "Sue",
+      "Copied in Christmas 2026",
+      "Not in the book",
+      "Had it: Nobody",
+      "Refused: Sue",
+    ]
+    for i, time in ["11:00", "10:00", "9:00"] {
+      expect tab.texts(css(".changes .when"))[i].starts_with("Mar 1, 2027, {time}")
+    }
+
+    expect not ann.open_tab("/book/earlier-years").screen().contains("Christmas")
   })
 }
