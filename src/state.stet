@@ -52,6 +52,16 @@ pub data Event { at: Moment, by_id: Text, what: EventKind }
 // What came of a holiday in a year before the team used this book.
 pub data CopiedResult { granted_ids: List<Text>, refused_ids: List<Text> }
 
+// `before` is none if the year was being added, and `after` is none if it was being removed.
+pub data YearChange {
+  at: Moment,
+  by_id: Text,
+  holiday_id: Text,
+  year: Int,
+  before: CopiedResult?,
+  after: CopiedResult?,
+}
+
 pub type State {
   // By user id. Show these to others, and not email addresses.
   pub names: store.Table<Text, UserName> = store.Table(),
@@ -67,6 +77,9 @@ pub type State {
 
   // By the holiday's id and the year.
   copied: store.Table<(Text, Int), Private<CopiedResult>> = store.Table(),
+
+  // The log of `copied`, by ids that are in the order of the changes.
+  year_changes: store.Table<Text, Private<YearChange>> = store.Table(),
 }
 
 pub State is store.Tables

@@ -125,3 +125,5 @@ pub fn State.set_copied_result(edit self, holiday_id: Str, year: Int, take copie
 pub fn State.remove_copied_result(edit self, holiday_id: Str, year: Int) {
   @copied.remove((holiday_id, year))
 }
+
+fn year_change_in(row: Private<YearChange>?) -> YearChange? { opened(try row) }

@@ -9,8 +9,17 @@ pub State is saved_state.Stored {
 
   fn rules(before: State, after: State, edit tx: saved_state.Tx) {
     // A new table won't compile until it's listed here. Give it a rule.
-    State { names: _, holidays: _, periods: _, requests: _, allocations: _, events, copied: _ } =
-      after
+    State {
+      names: _,
+      holidays: _,
+      periods: _,
+      requests: _,
+      allocations: _,
+      events,
+      copied: _,
+      year_changes,
+    } = after
+
     (user_id, now, is_supervisor) = (copy tx.user_id, tx.now, roles.is_supervisor(tx.role))
 
     kept_names = tx.keeps_rule(
@@ -134,6 +143,20 @@ pub State is saved_state.Stored {
     )
     proved require kept_authors
 
+    kept_traced = tx.keeps_rule(
+      "each change to an earlier year is logged",
+      logs_each_year_change(before, after),
+    )
+    proved require kept_traced
+
+    kept_truthful = tx.keeps_rule(
+      "the earlier years' log says who changed what and when, and is never altered",
+      year_changes.all_changes(before.year_changes, (_, old_row, new_row) => {
+        old_row is none and is_true_entry(new_row, user_id, now, before, after)
+      }),
+    )
+    proved require kept_truthful
+
     // These prove what's only guarded about repeats, and about confirming a list as it's ranked.
     if not tx.skips_proof {
       proved require if before.has_nobody_twice() { after.has_nobody_twice() }
@@ -183,6 +206,7 @@ fn is_book_unchanged(before: State, after: State) -> Bool {
   after.holidays.all_changes(before.holidays, (_, _, _) => false)
     and after.periods.all_changes(before.periods, (_, _, _) => false)
     and after.copied.all_changes(before.copied, (_, _, _) => false)
+    and after.year_changes.all_changes(before.year_changes, (_, _, _) => false)
 }
 
 // Otherwise it would be ranked by what came after it. This isn't among the invariants, since a book
@@ -203,6 +227,33 @@ pub fn State.is_undecided_before(self, period_id: Str, holiday_id: Str, year: In
     and @periods.get(period_id) is some(period)
     and period.holiday_id == holiday_id
     and period.plan.first_day.year < year
+}
+
+// ## The log of the earlier years
+
+fn logs_each_year_change(before: State, after: State) -> Bool {
+  after.copied.all_changes(before.copied, ((holiday_id, year), _, _) => {
+    is_unlogged = after.year_changes.all_changes(before.year_changes, (_, _, row) => {
+      change = year_change_in(row) else return true
+      change.holiday_id != holiday_id or change.year != year
+    })
+
+    not is_unlogged
+  })
+}
+
+fn is_true_entry(
+  row: Private<YearChange>?,
+  user_id: Str,
+  now: Moment,
+  before: State,
+  after: State,
+) -> Bool {
+  change = year_change_in(row) else return false
+  change.by_id == user_id
+    and change.at == now
+    and change.before == before.copied_result(change.holiday_id, change.year)
+    and change.after == after.copied_result(change.holiday_id, change.year)
 }
 
 // ## Requests
