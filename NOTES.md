@@ -3,7 +3,6 @@
 ## Open questions
 The brief leaves these open. Each has the answer that the app gives today. **The first four can cost someone their turn, so settle them before a release.**
 
-4. **Who checks the years before the app?** Nobody. A supervisor copies them in, and they count like any others. They could copy in a refusal for themselves, confirm a list and remove it again, and no log would show that. The alternative is to log each such change for the other supervisors.
 5. **Who wins a full tie?** Whoever asked first, which favors the supervisor who listed it. Withdrawing and asking again counts as asking later. The alternative is to draw lots.
 6. **Which year is "this year"?** The calendar year of the period's first day. So a New Year break that starts on December 31 belongs to the old year, and can't be listed if the one that started that January has been copied in under the same year.
 7. **Did someone who gave their place back "get" the holiday?** No. It counts as neither granted nor refused, and their earlier refusals stand, so nobody gains by keeping a place that they won't use.
@@ -45,6 +44,10 @@ A *holiday* comes round again, as Christmas does. A *period* is one stretch of d
 - If someone else gives back your place, even by removing you from the team, that counts as a refusal.
 - Whoever loses a place, an offer or a turn by someone else's action is told who did it, on their screen and in any mail about it.
 
+### Earlier years
+- No earlier year changes without a lasting record. Each adding, correcting and removing is logged, with who did it, when, the holiday and year, and who was granted and refused before and after.
+- Every supervisor can read that log, newest first, even once the year is gone. Staff can't. Nobody can change or erase an entry.
+
 ## Other rules
 - A holiday is known by its name, whatever its capitals and whichever kind of space, apostrophe or dash it's typed with. Renaming it keeps everyone's refusals.
 - A period's dates and closing time are in the time zone of the device that listed it. A closing time that the clocks skip or repeat has the later of its two meanings. Requests have to close before its first day, even then.
@@ -57,5 +60,6 @@ A *holiday* comes round again, as Christmas does. A *period* is one stretch of d
 - Giving up a place or a turn can't be undone. Supervisors and the person concerned can see who did it. A place that a supervisor gave back under an earlier release still counts as neither granted nor refused.
 - Removing someone from the team withdraws their requests and passes on their places, for the periods that haven't begun. Bringing them back doesn't restore those.
 - A holiday's year is either listed or copied in, and never both. A year can't be copied in if it hasn't come, or while an earlier period of that holiday is undecided. Correcting one doesn't alter a list that's already confirmed.
+- The earlier years' log shows people and holidays by the names that they have now. It has nothing from before the release that added it.
 - People choose their own names. Where two read the same, a supervisor's tables add their email addresses.
 - The team is mailed when a period is listed, canceled or given new dates, and each person when their result is decided or changes. Nobody is mailed before they've accepted their invitation, or about their own action unless it brings them a place or an offer from the waiting list. An offer's mail that's held up until the period is over says that it has lapsed.

@@ -6,7 +6,7 @@ import ./allocation { Allocation, Entry }
 import ./history { History, Outcome }
 import ./reasons { Reasons }
 import ./roles { Supervisor }
-import ./state { CopiedResult, Event, State }
+import ./state { CopiedResult, Event, State, YearChange }
 
 pub fn check_may_act_for(user: User, person_id: Str) {
   claim succeeds == (person_id == user.id or user.role >= roles.Role.supervisor.rank())
@@ -165,6 +165,10 @@ pub fn whole_history(db: State, _: Supervisor) -> History { db.history() }
 
 pub fn copied_result(db: State, _: Supervisor, holiday_id: Str, year: Int) -> CopiedResult {
   db.copied_result(holiday_id, year) else fail calls.not_found("That year has been removed.")
+}
+
+pub fn year_change(db: State, _: Supervisor, id: Str) -> YearChange {
+  db.year_change(id) else panic("a log entry is never removed")
 }
 
 // Someone's result, and who took their place or their turn. This is only for a mail to that same

@@ -3,6 +3,7 @@
 import calls { Seen }
 import fields
 import time
+import extra/data_table { Query, ServerPage }
 import server/backend { Tx }
 import ../share/plan { HolidayName }
 import ./access
@@ -22,11 +23,36 @@ pub data EarlierYear {
   refused: List<Colleague>,
 }
 
+// What a year said, before or after a change.
+pub data Version { granted: List<Colleague>, refused: List<Colleague> }
+
+// `before` is none if the year was being added, and `after` is none if it was being removed.
+pub data LogEntry {
+  id: Text,
+  at: Moment,
+  by: Colleague,
+  title: Text,
+  before: Version?,
+  after: Version?,
+}
+
+pub Version is fields.Fields
+pub LogEntry is fields.Fields
 pub Colleague is fields.Fields
 pub EarlierYear is fields.Fields
 
 export query list(supervisor: Supervisor, db: State) -> List<EarlierYear> {
   db.copied_years().map(((holiday_id, year)) => shown(db, supervisor, holiday_id, year))
+}
+
+// Gives the newest first. It's in pages, since it only ever grows.
+export query log(supervisor: Supervisor, db: State, query: Query) -> ServerPage<LogEntry> {
+  page = query.page_of(db.year_change_ids())
+  ServerPage {
+    rows: page.rows.map(id => log_entry(db, supervisor, id)),
+    total: page.total,
+    query: page.query,
+  }
 }
 
 export mutation add(
@@ -64,12 +90,13 @@ export mutation add(
     }
   }
 
-  db.set_copied_result(holiday_id, year, checked_result(db, granted, refused))
+  db.set_copied_result(edit tx, holiday_id, year, checked_result(db, granted, refused))
 }
 
 export mutation correct(
   supervisor: Supervisor,
   edit db: State,
+  edit tx: Tx,
   seen: Seen<EarlierYear>,
   granted: List<Text>,
   refused: List<Text>,
@@ -79,13 +106,18 @@ export mutation correct(
     shown(db, supervisor, holiday_id, year),
     "Someone else has changed this year. Close this form, and open it again.",
   )
-  db.set_copied_result(holiday_id, year, checked_result(db, granted, refused))
+  db.set_copied_result(edit tx, holiday_id, year, checked_result(db, granted, refused))
 }
 
-export mutation remove(supervisor: Supervisor, edit db: State, seen: Seen<EarlierYear>) {
+export mutation remove(
+  supervisor: Supervisor,
+  edit db: State,
+  edit tx: Tx,
+  seen: Seen<EarlierYear>,
+) {
   EarlierYear { holiday_id, year, .. } = seen.value
   seen.check_unchanged(shown(db, supervisor, holiday_id, year))
-  db.remove_copied_result(holiday_id, year)
+  db.set_copied_result(edit tx, holiday_id, year, none)
 }
 
 fn checked_result(db: State, granted: List<Text>, refused: List<Text>) -> CopiedResult {
@@ -108,12 +140,28 @@ fn checked_result(db: State, granted: List<Text>, refused: List<Text>) -> Copied
 }
 
 fn shown(db: State, supervisor: Supervisor, holiday_id: Str, year: Int) -> EarlierYear {
-  copied = access.copied_result(db, supervisor, holiday_id, year)
-  EarlierYear {
-    holiday_id,
-    holiday: db.holiday_name(holiday_id),
-    year,
-    granted: copied.granted_ids.map(id => Colleague { id, name: db.name_of(id) }),
-    refused: copied.refused_ids.map(id => Colleague { id, name: db.name_of(id) }),
+  Version { granted, refused } =
+    version_of(db, access.copied_result(db, supervisor, holiday_id, year))
+  EarlierYear { holiday_id, holiday: db.holiday_name(holiday_id), year, granted, refused }
+}
+
+fn log_entry(db: State, supervisor: Supervisor, id: Str) -> LogEntry {
+  change = access.year_change(db, supervisor, id)
+  LogEntry {
+    id,
+    at: change.at,
+    by: colleague(db, change.by_id),
+    title: "{db.holiday_name(change.holiday_id)} {change.year}",
+    before: change.before.map(copied => version_of(db, copied)),
+    after: change.after.map(copied => version_of(db, copied)),
   }
 }
+
+fn version_of(db: State, copied: CopiedResult) -> Version {
+  Version {
+    granted: copied.granted_ids.map(id => colleague(db, id)),
+    refused: copied.refused_ids.map(id => colleague(db, id)),
+  }
+}
+
+fn colleague(db: State, id: Str) -> Colleague { Colleague { id, name: db.name_of(id) } }

@@ -1,4 +1,5 @@
 import calls { Edit }
+import tasks
 import test_tabs { BrowserTab, css }
 import server/scenarios { TestClient, kill, start, wait }
 import ./account { first_supervisor }
@@ -206,5 +207,32 @@ test "another supervisor can read who added, corrected and removed a year, once 
     }
 
     expect not ann.open_tab("/book/earlier-years").screen().contains("Christmas")
+    expect ann.send(Server.earlier_years.log(Query {})) fails e and e.kind is :forbidden
+  })
+}
+
+test "a long log is in pages, and its author can't hide behind a colleague's name" {
+  play(() => {
+    (sue, tom) = (supervisor_named_sue(), invited("Tom", :supervisor))
+    for year in 2000..=2026 { copy_in(sue, "Easter", year, granted: [tom]) }
+    _ = sue.send(Server.account.rename(Edit.of("Sue", "Tom")))
+    tab = tom.open_tab("/book/earlier-years")
+    expect tab.texts(css(".author, .deed"))[..2]
+      == ["Tom (admin@example.com)", "Copied in Easter 2026"]
+    tab.click(css(".changes [aria-label='Next page']"))
+    expect tab.texts(css(".deed")) == ["Copied in Easter 2001", "Copied in Easter 2000"]
+  })
+}
+
+test "when two supervisors correct a year at once, the log has just the one that was saved" {
+  play(() => {
+    team = [supervisor_named_sue(), invited("Tom", :supervisor)]
+    copy_in(team[0], "Easter", 2026, granted: team)
+    corrections = team.map(it => Server.earlier_years.correct(only_year(it), [], [id_of(it)]))
+    simulate(only: [], () => {
+      _ = tasks.map_index(2, i => team[i].post_call(corrections[i]))
+      entries = team[0].send(Server.earlier_years.log(Query {})).rows
+      expect entries.size == 2 and only_year(team[0]).value.refused == [copy entries[0].by]
+    })
   })
 }

@@ -1,4 +1,5 @@
 import test_tabs
+import server/saved_state
 import server/scenarios
 import ./account { first_supervisor }
 import ./earlier_years { copy_in }
@@ -91,11 +92,14 @@ test "two names are one holiday just when they read the same, wherever they're t
 }
 
 test "two holidays that read the same in an older book are each found by their own spelling" {
-  var db = open_book()
+  var db = open_book(), tx = saved_state.fake_tx("sue", Moment.epoch())
   spellings: List<HolidayName> = ["New Year's", "New Year’s"]
   for id, name in spellings {
     db.holidays.put("{id}", state.Holiday { name })
-    db.set_copied_result("{id}", 2026, CopiedResult { granted_ids: ["ann"], refused_ids: [] })
+    db.set_copied_result(edit tx, "{id}", 2026, CopiedResult {
+      granted_ids: ["ann"],
+      refused_ids: [],
+    })
   }
 
   expect id_named(db, "new year's") == "0" and id_named(db, "new year’s") == "1"

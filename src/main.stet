@@ -31,6 +31,7 @@ claim never uses private_rows.read_as except [
   access.status_to_mail,
   access.whole_history,
   access.whole_list,
+  access.year_change,
   lists.confirm,
   places.accept,
   places.add_one,
@@ -41,6 +42,7 @@ claim never uses private_rows.read_as except [
   state.State.invariants,
   state.State.remove_leavers_requests,
   state.State.rules,
+  state.State.set_copied_result,
 ]
 
 // No other mutation can confirm a list, since `save_moves` only saves one that's confirmed already.

@@ -245,8 +245,8 @@ test "a year that hasn't come can't be copied in" {
 
 test "an undecided period never comes before a copied year of its holiday" {
   (now, rule) = (day("2028-01-01").start_of_day(), "comes before a copied year")
-  expect broken_rule(confirmed_book(), "sue", now, db => copy_in(edit db, 2028)) == ""
-  expect broken_rule(open_book(), "sue", now, db => copy_in(edit db, 2028)).contains(rule)
+  expect broken_rule(confirmed_book(), "sue", now, db => copy_in(edit db, 2028, now)) == ""
+  expect broken_rule(open_book(), "sue", now, db => copy_in(edit db, 2028, now)).contains(rule)
 
   var book = open_book()
   copy_in(edit book, 2026)
@@ -254,6 +254,49 @@ test "an undecided period never comes before a copied year of its holiday" {
     ..christmas(),
     plan: plan_from("2025-12-24", closing_day: "2025-12-01"),
   }).contains(rule)
+}
+
+test "each change to an earlier year is logged" {
+  var book = open_book()
+  now = christmas().closes
+  copy_in(edit book, 2026, now - 1h)
+  expect broken_rule(book, "sue", now, db => set_year(edit db, 2026, none, now)) == ""
+  expect broken_rule(book, "sue", now, db => {
+    if each(true, false) { copy_in(edit db, 2025) }  // Another year's entry won't do.
+    db.copied.remove(("holiday", 2026))
+  }).contains("is logged")
+}
+
+test "the earlier years' log says who changed what and when, and is never altered" {
+  var book = open_book()
+  (now, rule) = (christmas().closes, "never altered")
+  copy_in(edit book, 2026)
+  expect broken_rule(book, "sue", now, db => db.year_changes.clear()).contains(rule)
+
+  copied = book.copied_result("holiday", 2026)
+  honest = YearChange {
+    at: now,
+    by_id: "sue",
+    holiday_id: "holiday",
+    year: 2026,
+    before: copied,
+    after: none,
+  }
+
+  (id, entry) = each(
+    ("new", honest),
+    (book.year_change_ids()[0], honest),
+    ("new", YearChange { ..honest, by_id: "tom" }),
+    ("new", YearChange { ..honest, at: now - 1h }),
+    ("new", YearChange { ..honest, before: none }),
+    ("new", YearChange { ..honest, after: copied }),
+  )
+  broken = broken_rule(book, "sue", now, db => {
+    db.copied.remove(("holiday", 2026))
+    db.year_changes.put(id, Private(team, entry))
+  })
+
+  expect if id == "new" and entry == honest { broken == "" } else { broken.contains(rule) }
 }
 
 // ## Invariants
@@ -297,18 +340,23 @@ test "a holiday's periods are confirmed in date order" {
   expect broken_rule(book, "sue", christmas().closes, confirm).contains("in date order")
 }
 
-fn copy_in(edit db: State, year: Int) {
-  db.set_copied_result("holiday", year, CopiedResult { granted_ids: ["ann"], refused_ids: ["bo"] })
+// Has Sue change a year's result, at `now`.
+fn set_year(edit db: State, year: Int, copied: CopiedResult?, now: Moment) {
+  var tx = saved_state.fake_tx("sue", now)
+  db.set_copied_result(edit tx, "holiday", year, copied)
+}
+
+fn copy_in(edit db: State, year: Int, now: Moment = christmas().closes) {
+  set_year(edit db, year, CopiedResult { granted_ids: ["ann"], refused_ids: ["bo"] }, now)
 }
 
 test "nobody is in a copied year twice" {
-  copied = CopiedResult { granted_ids: ["ann"], refused_ids: ["bo", each("ann", "bo")] }
-  expect broken_rule(
-    open_book(),
-    "sue",
+  (copied, now) = (
+    CopiedResult { granted_ids: ["ann"], refused_ids: ["bo", each("ann", "bo")] },
     christmas().closes,
-    db => db.set_copied_result("holiday", 2026, copied),
-  ).contains("copied year twice")
+  )
+  expect broken_rule(open_book(), "sue", now, db => set_year(edit db, 2026, copied, now))
+    .contains("copied year twice")
 }
 
 test "a holiday's year is never both listed and copied in" {

@@ -118,12 +118,36 @@ pub fn State.copied_result(self, holiday_id: Str, year: Int) -> CopiedResult? {
 
 fn copied_in(row: Private<CopiedResult>?) -> CopiedResult? { opened(try row) }
 
-pub fn State.set_copied_result(edit self, holiday_id: Str, year: Int, take copied: CopiedResult) {
-  @copied.put((holiday_id, year), Private(team, copied))
+// Adds or corrects a year, or removes it if `copied` is none, and logs that.
+pub fn State.set_copied_result(
+  edit self,
+  edit tx: saved_state.Tx,
+  holiday_id: Str,
+  year: Int,
+  copied: CopiedResult?,
+) {
+  @year_changes.insert(
+    tx.new_id(),
+    Private(team, YearChange {
+      at: tx.now,
+      by_id: tx.user_id,
+      holiday_id,
+      year,
+      before: @copied_result(holiday_id, year),
+      after: copied,
+    }),
+  )
+
+  if copied is some(row) {
+    @copied.put((holiday_id, year), Private(team, row))
+  } else {
+    @copied.remove((holiday_id, year))
+  }
 }
 
-pub fn State.remove_copied_result(edit self, holiday_id: Str, year: Int) {
-  @copied.remove((holiday_id, year))
-}
+// Gives the newest first.
+pub fn State.year_change_ids(self) -> List<Text> { @year_changes.all().reversed().keys() }
+
+pub fn State.year_change(self, id: Str) -> YearChange? { year_change_in(@year_changes.get(id)) }
 
 fn year_change_in(row: Private<YearChange>?) -> YearChange? { opened(try row) }

@@ -1,11 +1,12 @@
 // Where a supervisor copies in the results from before the team used this book.
 import calls { Seen }
 import icons { Icon }
+import locale
 import text_search
 import extra/data_table
 import widgets/combobox
 import widgets/dialog
-import ../../src/earlier_years { Colleague, EarlierYear }
+import ../../src/earlier_years { Colleague, EarlierYear, LogEntry, Version }
 import ../../src/people { Person }
 import ./layout { Field, FormButtons, Shell }
 import ./namesakes { Namesakes }
@@ -44,7 +45,72 @@ view EarlierYearsScreen() at "/book/earlier-years" in Shell {
     }
   </data_table.Table>
   if @table.page_count > 1 { <data_table.Footer table={@table}/> }
+  <ChangeLog namesakes={@namesakes}/>
   if @is_adding { <AddDialog on.close={@is_adding = false}/> }
+}
+
+view ChangeLog(namesakes: Namesakes) {
+  var query = data_table.Query {}
+  live page = Server.earlier_years.log(@query)
+  live columns = [
+    data_table.column("by", "Who", sortable: false, cell_class: "wrap"),
+    data_table.column("what", "Change", sortable: false, cell_class: "wrap"),
+    data_table.column("at", "When", sortable: false),
+    data_table.column("before", "Before", sortable: false, cell_class: "wrap"),
+    data_table.column("after", "After", sortable: false, cell_class: "wrap"),
+  ]
+  live table = data_table.table(
+    @page?.rows,
+    entry => entry.id,
+    @columns,
+    @query,
+    server_total: @page?.total else 0,
+    on.query: @query = value,
+  )
+
+  <section class="changes">
+    <hgroup>
+      <h2>"Who changed what"</h2>
+      <p>"Every supervisor can read this, and nobody can change or erase it."</p>
+    </hgroup>
+    <data_table.Table
+      table={@table}
+      label="Changes to earlier years"
+      empty="No changes have been logged."
+    >
+      view cell(entry, field) {
+        match field {
+          "what" => <span class="deed">"{deed(entry)} {entry.title}"</span>
+          "by" => <span class="author">{namesakes.label(entry.by.id, entry.by.name)}</span>
+          "at" => <span class="when">{locale.date_time(entry.at)}</span>
+          "before" => <VersionCell version={entry.before} namesakes={namesakes}/>
+          else => <VersionCell version={entry.after} namesakes={namesakes}/>
+        }
+      }
+    </data_table.Table>
+    if @table.page_count > 1 { <data_table.Footer table={@table}/> }
+  </section>
+}
+
+fn deed(entry: LogEntry) -> Text {
+  if entry.before is none {
+    "Copied in"
+  } else if entry.after is none {
+    "Removed"
+  } else {
+    "Corrected"
+  }
+}
+
+view VersionCell(version: Version?, namesakes: Namesakes) {
+  <div class="version">
+    if version is some(year) {
+      <div>"Had it: {names(year.granted, namesakes)}"</div>
+      <div>"Refused: {names(year.refused, namesakes)}"</div>
+    } else {
+      <div class="muted">"Not in the book"</div>
+    }
+  </div>
 }
 
 view YearCell(copied: EarlierYear, field: Text, namesakes: Namesakes) {
