@@ -26,6 +26,24 @@ pub data RankedList { period_id: Text, plan: Plan, lines: List<Line> }
 pub data Review { list: RankedList, names: Map<Text, Text>, obstacle: Text? }
 
 export query review(supervisor: Supervisor, db: State, now: Now, id: Text) -> Review {
+  // Each line is for the person at that position, and comes with their own name.
+  claim if succeeds {
+    result.list.period_id == id
+      and if db.allocation(id) is some(saved) {
+        shows(db, result.list, saved)
+      } else {
+        is_current(db, result.list)
+      }
+  }
+
+  claim if succeeds {
+    every line in result.list.lines {
+      db.names.row(line.person_id) is some(theirs)
+        and result.names.get(line.person_id) is some(sent)
+        and sent == theirs
+    }
+  }
+
   list = ranked_list(db, id, access.whole_list(db, supervisor, id))
   names = Map.of(list.lines, line => (line.person_id, Text(db.name_of(line.person_id))))
   Review { list, names, obstacle: obstacle_to_confirming(db, id, now) }
