@@ -126,23 +126,25 @@ pub fn State.set_copied_result(
   year: Int,
   copied: CopiedResult?,
 ) {
-  @year_changes.insert(
-    tx.new_id(),
-    Private(team, YearChange {
-      at: tx.now,
-      by_id: tx.user_id,
-      holiday_id,
-      year,
-      before: @copied_result(holiday_id, year),
-      after: copied,
-    }),
-  )
+  claim @has_logged_since(old self, holiday_id, year)
+
+  id = tx.new_id()
+  @year_changes.insert(id, Private(team, YearChange {
+    at: tx.now,
+    by_id: tx.user_id,
+    holiday_id,
+    year,
+    before: @copied_result(holiday_id, year),
+    after: copied,
+  }))
 
   if copied is some(row) {
     @copied.put((holiday_id, year), Private(team, row))
   } else {
     @copied.remove((holiday_id, year))
   }
+
+  prove @year_changes.all().keys().has(id)
 }
 
 // Gives the newest first.

@@ -233,12 +233,16 @@ pub fn State.is_undecided_before(self, period_id: Str, holiday_id: Str, year: In
 
 fn logs_each_year_change(before: State, after: State) -> Bool {
   after.copied.all_changes(before.copied, ((holiday_id, year), _, _) => {
-    is_unlogged = after.year_changes.all_changes(before.year_changes, (_, _, row) => {
-      change = year_change_in(row) else return true
-      change.holiday_id != holiday_id or change.year != year
-    })
+    after.has_logged_since(before, holiday_id, year)
+  })
+}
 
-    not is_unlogged
+fn State.has_logged_since(self, earlier: State, holiday_id: Str, year: Int) -> Bool {
+  @year_changes.all().keys().any(id => {
+    not earlier.year_changes.has(id)
+      and @year_change(id) is some(change)
+      and change.holiday_id == holiday_id
+      and change.year == year
   })
 }
 
