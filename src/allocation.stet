@@ -33,6 +33,11 @@ fn is_fair(places: Int, entries: [Entry]) -> Bool {
   held_count(entries) == places and last_held < next
 }
 
+// This names the statuses itself, so that it doesn't rest on `holds_place`.
+pub proof fn places_and_offers_stay_within_the_limit(list: Allocation) {
+  claim list.entries.count(entry => entry.status is :granted | :promoted | :offered) <= list.places
+}
+
 fn held_count(entries: [Entry]) -> Size { entries.count(entry => entry.status.holds_place()) }
 
 fn next_in_line(entries: [Entry]) -> Size? { entries.find_where(entry => entry.status is :waiting) }

@@ -70,3 +70,23 @@ pub spec fn grant_count(outcomes: [Outcome], year: Int) -> Int {
 pub spec fn is_grant_in(outcome: Outcome, year: Int) -> Bool {
   outcome.first_day.year == year and outcome.status is :granted | :promoted
 }
+
+// An offer that wasn't accepted, or anything that someone else took away, clears none of their
+// refusals and isn't a grant. It's owed to them, unless they've had that holiday since.
+pub proof fn missing_out_costs_nothing(
+  others: [Outcome],
+  missed: Outcome,
+  holiday_id: Text,
+  year: Int,
+) {
+  require missed.status is :offered | :taken_back | :struck_off
+
+  spec outcomes = others + [missed]
+  claim every other in others {
+    is_owed(other, outcomes, holiday_id) == is_owed(other, others, holiday_id)
+  }
+
+  claim grant_count(outcomes, year) == grant_count(others, year)
+  claim is_owed(missed, outcomes, missed.holiday_id)
+    or is_granted_after(others, missed.holiday_id, missed.first_day)
+}

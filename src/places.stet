@@ -53,7 +53,7 @@ export mutation accept(edit db: State, edit tx: Tx, id: Text) {
     == (status_on(saved, tx.user_id) is some(:offered)
       and db.periods.row(id) is some(listed)
       and tx.now < listed.ends)
-  claim if succeeds { status_on(db.allocation(id), tx.user_id) is some(:promoted) }
+  claim if succeeds { db.allocation(id) == after_accepting(saved, tx.user_id) }
 
   period = db.period(id)
   list = db.allocation(id) else fail no_offer()
@@ -115,6 +115,11 @@ spec fn after_giving_up(
 ) -> Allocation? {
   list = try db.allocation(id)
   list.without(try list.index_of(person_id), by_id, timing_at(db, id, now))
+}
+
+spec fn after_accepting(saved: Allocation?, person_id: Str) -> Allocation? {
+  list = try saved
+  list.with_offer_accepted(try list.index_of(person_id))
 }
 
 // Takes someone who has left off every list that can still change, so that no place is wasted.
