@@ -48,6 +48,7 @@ dialog.roomy { width: 34rem; text-align: start; white-space: normal }
 .period h3 a::after { content: ""; position: absolute; inset: 0 }
 .period :is(button, .button) { position: relative; justify-self: end }
 .answers { --gap: 0.375rem; justify-content: end }
+.period .answers { max-width: 7rem }
 .standing { display: grid; justify-items: start; gap: 0.375rem }
 @media (width < 56rem) {
   .period { grid-template-columns: 1fr auto }

@@ -32,7 +32,7 @@ view EarlierYearsScreen() at "/book/earlier-years" in Shell {
     <hgroup>
       <h1>"Earlier years"</h1>
       <p>
-        "Copy in results from before you used this book. They count like any others, and each person sees their own."
+        "Copy in results from before you used this book, or in place of a list that wasn't confirmed in time. They count like any others, and each person sees their own."
       </p>
     </hgroup>
     <button class="primary" on.click={@is_adding = true}>
