@@ -1,6 +1,7 @@
 import calls { Edit, Seen }
 import time
 import server/access_test { Customer }
+import server/saved_state
 import server/scenarios { TestClient, anonymous, wait }
 import server/two_worlds
 import ../share/plan { HolidayName }
@@ -13,6 +14,7 @@ import ./periods { Stage }
 import ./places { giving_up }
 import ./planning { list_period, plan_from }
 import ./requests { ask_for }
+import ./state { open_book }
 
 // This fails if a user can see or change what's another's, or use what's only for staff. It finds
 // each export by itself, and the list has those that are meant for everyone.
@@ -58,6 +60,38 @@ test "staff can't tell which colleague asked, was refused or stopped waiting" wi
     )
     try_writes(ann, id)
   })
+}
+
+test "staff can't tell which colleague has an offer, or had one taken away" with scenarios {
+  set_time_limit(5m)
+  is_taken = each(false, true)
+  two_worlds.run(play, worlds => {
+    (sue, ann, bo, cy) = (first_supervisor(), invited("Ann"), invited("Bo"), invited("Cy"))
+    id = list_period(sue, "Carnival", "2027-03-04")
+    ask_for(id, [sue, ann])
+    _ = worlds.secretly_either(
+      owner: sue,
+      outsiders: [ann],
+      () => get_offer(sue, bo, id, is_taken),
+      () => get_offer(sue, cy, id, is_taken),
+    )
+    try_writes(ann, id)
+  })
+}
+
+fn get_offer(
+  supervisor: TestClient,
+  person: TestClient,
+  id: Str,
+  is_taken: Bool,
+) -> scenarios.Reply {
+  ask_for(id, [person])
+  wait_for_closing()
+  confirm_list(supervisor, id)
+  supervisor.send(giving_up(id, supervisor))  // The outsider now has an offer to accept.
+  reply = supervisor.post_call(Server.places.add_one(id, Seen.of(1)))
+  if is_taken { supervisor.send(giving_up(id, person, :offered)) }
+  reply
 }
 
 // two_worlds can't make up arguments for these by itself.
@@ -106,6 +140,21 @@ test "staff can't tell which colleague was refused in an earlier year" with scen
     )
     try_writes(ann, id)
   })
+}
+
+test "a place that a supervisor gave back in an older book counts as it did, and names them" {
+  var db = open_book(), tx = saved_state.fake_tx("sue", Moment.epoch())
+  db.names.put("sue", "Sue")
+  proposed = db.proposal("period", db.period("period"), db.history())
+
+  // An earlier release saved this as if Ann had done it, and only its log says otherwise.
+  list = proposed.without(0, "ann", :in_good_time) else panic("she has a place")
+  db.set_allocation("period", list)
+  db.add_event(edit tx, "period", :gave_back("ann"))
+
+  expect history.refusals(db.history().get("ann") else [], "holiday").is_empty()
+  mine = position(db, "period", list, 0)
+  expect mine.taken_by.map(name => mine.status.taken_message(name)) == "Sue gave back your place"
 }
 
 // Gives someone a record and a place, which they return.
