@@ -2,7 +2,7 @@
 
 A time-off book for the few dates that everyone wants. It remembers who missed each holiday, and puts them first next time.
 
-A supervisor lists a holiday's dates and how many may be away. Staff ask before the closing time, and each can read where they stand and why. The supervisor confirms the list, everyone on it is mailed their result, and a place that's given back goes to the next in line. [NOTES.md](NOTES.md) has the rules in full.
+A supervisor lists a holiday's dates and how many may be away. Staff ask before the closing time, and each can read where they stand and why. The supervisor confirms the list, everyone on it is mailed their result, and a place that's given back goes to the next in line. In the last 48 hours that's only an offer, which they have to accept. [NOTES.md](NOTES.md) has the rules in full.
 
 ## Starting it
 
@@ -11,7 +11,7 @@ A supervisor lists a holiday's dates and how many may be away. Staff ask before 
 Open http://127.0.0.1:8081 and sign in with those, as the first supervisor. This needs Node 22.15 or later.
 
 1. Invite your team from **People**. `stet run` prints each mail, with its link, in place of sending it.
-2. Copy in who missed out before, under **The book**, **Earlier years**.
+2. Copy in who missed out before, under **The book**, **Earlier years**. Every supervisor can read there who changed what.
 3. **List a holiday.** To try a whole round, have it close in a few minutes.
 
 Any supervisor can demote or remove another. One server is for one team.
@@ -26,33 +26,38 @@ The proofs take Stet's store and accounts on trust, and say nothing of a call th
 **Proved of the ranking**
 - A person's history has just their own results, from the confirmed lists and the copied-in years.
 - The refusals that count are those of the same holiday since they last got it, once each. Not asking earns no priority, and nor does being refused another holiday.
+- An offer that isn't accepted, and a place or a turn that someone else gave up, count as refusals. They clear no earlier one, and aren't grants.
 - Each list that's proposed or confirmed has just the people who asked, in order of most refusals, then fewest holidays granted in the period's year, then who asked first. Its places go to the top.
 - Everyone on a list is given their own result and position, and the people whom their reasons count as ahead and behind add up to it.
 
 These are about how many refusals and grants someone has. Which years and holidays are named beside those counts is only tested.
 
 **Proved of the places**
-- No list has more people away than it has places. Nobody waits while a place is free, or while someone ranked below them has one.
-- A returned or added place goes to the highest ranked person who is waiting, and nobody else on that list is affected.
+- No list has more people away or with an offer than it has places. Nobody waits while a place is free, or while someone ranked below them has a place or an offer.
+- A returned or added place goes to the highest ranked person who is waiting, and nobody else on that list is affected. It's an offer just when the period begins in 48 hours or less.
 
 **Proved for every change to the saved data,** even one that's added later
 - People only ask for themselves, and only before the closing time. Requests stay in the order that they were made.
 - Nobody else can remove a request, except a supervisor when its owner has left or its period is canceled.
 - Once a period has begun, nobody comes off its list, unless it's canceled or moved to later dates.
 - Staff can't give up another's place, add a place, or change what's listed.
-- Only a supervisor confirms a list, and only once it has closed. It then keeps its dates, its order and the figures that it was ranked by.
-- A confirmed list never has fewer places than it had, and only gains one for someone who is waiting. Giving up is never undone, and places don't move once a period has begun.
+- Only a supervisor confirms a list, and only once it has closed and before its period begins. It then keeps its dates, its order and the figures that it was ranked by.
+- A confirmed list never has fewer places than it had, and only gains one for someone who is waiting. Giving up is never undone. Once a period has begun, its places only change by an offer being accepted before it ends.
+- In the last 48 hours, nobody who was waiting is counted as away unless they accept an offer themselves.
+- If someone else gives up your place, your offer or your turn, you count as refused. That you're told who did it is only tested.
 - Two periods of one holiday share no day, and none is confirmed while an earlier one is undecided. A holiday's year is never both listed and copied in. A new release also checks these three on the data that it starts with.
 - A year that hasn't come isn't copied in, and no change puts an undecided period before a copied-in year of its holiday.
 - No person or holiday loses its name.
-- A list's log is never erased, and each entry is under the account that made the change. That every change gets an entry is only tested.
+- A list's log is never erased, and each entry is under the account that made the change. That every change to a list gets an entry is only tested.
+- Every change to an earlier year gets a log entry with its real author, its time and the results before and after. No entry is ever changed or erased. Showing that log, with its names and in order, is only tested.
 - Nobody asks twice for one period, or is on a list or in a copied-in year twice. A new release checks that too on the data that it starts with.
 
-A period's closing time is proved to come before its start. That both are the right moments in its time zone is only tested.
+A period's closing time is proved to come before its start. That those and its end are the right moments in its time zone is only tested.
 
 **Proved of each call**
-- The list that confirming saves is the one that the supervisor sent back as shown, with the same plan, people, order, figures and results. A list that's due is only refused if one of those has changed. No other call can confirm a list. That the page sends back what it drew, with the right name on each line, is only tested.
-- A proper call to ask, withdraw, give up a place or add one is accepted, and does that. Apart from confirming, acceptance of the other calls is only tested.
+- The list that confirming saves is the one that the supervisor sent back as shown, with the same plan, people, order, figures and results. A list that's due is only refused if one of those has changed. No other call can confirm a list. That the page sends back what it drew is only tested.
+- The list that a supervisor is sent is the confirmed one, or else the current ranking, and comes with each person's own name. That the page puts each name on its line is only tested.
+- A proper call to ask, withdraw, give up a place, add one or accept an offer is accepted, and does that. Apart from confirming, acceptance of the other calls is only tested.
 - Removing someone from the team withdraws their requests and gives up their places, for the periods that haven't begun. That they come off a begun period which is then moved to later dates is only tested.
 
 **Only tested**
@@ -71,7 +76,7 @@ The page uses Stet's data table, dialogs, menus, toasts and comboboxes. It leave
 ## Putting it online
 Stet's pages are experimental, and `stet doc KNOWN.pages` lists their known bugs.
 
-For a hosting service, run `stet release --verify --target x86_64-linux-gnu` and then `stet deploy docker`, which adds a Dockerfile and out/backup. Ship everything in out/, and give it these settings. `stet doc DEPLOY BACKUPS` has the rest.
+For a hosting service, run `stet release --verify --target x86_64-linux-gnu` and then `stet deploy docker`, which adds a Dockerfile and out/backup. Ship everything in out/, and give it these settings. `stet doc DEPLOY BACKUPS` has the rest. Back up before an upgrade, since an earlier release may not open what a later one has saved.
 - HOST=0.0.0.0 serves other machines, and PORT is 8080 by default. HOSTS lists the names that people call it by, separated by commas, such as notes.example.com or a router's nas.lan or nas.fritz.box. The server refuses any other, apart from an address or a local name such as localhost.
 - STET_BEHIND_PROXY=https says that a proxy in front of it handles TLS. With no proxy, as on a local network, set it to `none`. Passwords and cookies then travel unencrypted.
 - DATA is the folder that it saves in, which has to be on a disk that lasts. After the first start, set DATA_THERE=1, so that it won't start empty if that disk is missing. Back it up with `out/backup --from FOLDER --to NEW_FOLDER`, and never with cp.
