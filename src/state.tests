@@ -283,20 +283,26 @@ test "the earlier years' log says who changed what and when, and is never altere
     after: none,
   }
 
-  (id, entry) = each(
-    ("new", honest),
-    (book.year_change_ids()[0], honest),
-    ("new", YearChange { ..honest, by_id: "tom" }),
-    ("new", YearChange { ..honest, at: now - 1h }),
-    ("new", YearChange { ..honest, before: none }),
-    ("new", YearChange { ..honest, after: copied }),
+  entry = each(
+    honest,
+    YearChange { ..honest, by_id: "tom" },
+    YearChange { ..honest, at: now - 1h },
+    YearChange { ..honest, before: none },
+    YearChange { ..honest, after: copied },
   )
   broken = broken_rule(book, "sue", now, db => {
     db.copied.remove(("holiday", 2026))
-    db.year_changes.put(id, Private(team, entry))
+    db.year_changes.put("new", Private(team, entry))
   })
 
-  expect if id == "new" and entry == honest { broken == "" } else { broken.contains(rule) }
+  expect if entry == honest { broken == "" } else { broken.contains(rule) }
+
+  // Not even a true entry may replace an old one.
+  expect broken_rule(book, "sue", now, db => {
+    db.copied.remove(("holiday", 2026))
+    db.year_changes.put("new", Private(team, honest))
+    db.year_changes.put(book.year_change_ids()[0], Private(team, honest))
+  }).contains(rule)
 }
 
 // ## Invariants
