@@ -61,7 +61,7 @@ A period's closing time is proved to come before its start. That those and its e
 - Removing someone from the team withdraws their requests and gives up their places, for the periods that haven't begun. That they come off a begun period which is then moved to later dates is only tested.
 
 **Only tested**
-- Staff aren't told who else asked or was refused. Parts of that are proved: a period's overview names only those who are away, and the records and log entries that are fetched for staff are their own or about the whole list. The compiler also checks that only the functions listed in src/main.stet look inside the private tables. That no count or refusal gives a colleague away is tested, by playing scenes with two different colleagues. In a small team, people may still guess from the counts and from who is away, and anyone who joins those later was plainly waiting.
+- Staff aren't told who else asked or was refused. Parts of that are proved: those whom a period's overview names as away really are, and the records and log entries that are fetched for staff are their own or about the whole list. The compiler also checks that only the functions listed in src/main.stet look inside the private tables. That no count or refusal gives a colleague away is tested, by playing scenes with two different colleagues. In a small team, people may still guess from the counts and from who is away, and anyone who joins those later was plainly waiting.
 - Putting a query's reply together, the wording of the reasons, knowing a holiday by its name, the records, the mail, the accounts and the whole page.
 
 src/routes.tests also compares the whole server with a plain model of the rules, on generated calls.

@@ -24,11 +24,12 @@ pub fn Status.is_refusal(self) -> Bool {
 // someone else. It's none if they have none of those. A place that came late may be no use, so
 // giving it back restores the refusal.
 pub table Status.after_giving_up(self, is_own: Bool) -> Status? {
-  :granted                          | true                   => :returned
-  :promoted or :offered or :waiting | true                   => :stood_down
-  :granted or :promoted             | false                  => :taken_back
-  :offered or :waiting              | false                  => :struck_off
-  :stood_down or :returned or :taken_back or :struck_off | _ => none
+  :granted                          | true  => :returned
+  :promoted or :offered or :waiting | true  => :stood_down
+  :granted or :promoted             | false => :taken_back
+  :offered or :waiting              | false => :struck_off
+  :stood_down or :returned          | _     => none
+  :taken_back or :struck_off        | _     => none
 }
 
 // Giving up leaves someone with no place and no turn. It's a refusal unless they were granted the
@@ -43,8 +44,8 @@ claim every status: Status {
   }
 }
 
-// Tells someone who gave up their place or their turn. In a book from an earlier release, that can
-// have left them `returned` or `stood_down`.
+// Tells someone that `taker` gave up their place or their turn. In a book from an earlier release,
+// that left them `returned` or `stood_down`.
 pub fn Status.taken_message(self, taker: Str) -> Text {
   if self is :taken_back | :returned {
     "{taker} gave back your place"
