@@ -1,15 +1,15 @@
 # Notes
 
 ## Open questions
-1. **Should a list that's confirmed in the last 48 hours make offers too?** Today it doesn't, since only a place from the waiting list is an offer. So someone who is granted a place at 23:59 on the eve has no time to give it back, and loses their refusals. They did ask, could see that they were first, and could withdraw until then. The alternatives are to make those places offers, or to stop confirming earlier.
+1. **Should people's choices outlive a dissolved season?** Today they don't. A period can't be added to a season, so a supervisor who forgot one has to dissolve it and make another, and everyone then starts in date order again. The mail says so, but whoever misses it could get a holiday that they wanted less. The alternatives are to let a period be added, or to start the new season from the old choices.
 
 ## Rules that always hold
-A *holiday* comes round again, as Christmas does. A *period* is one stretch of dates for it, such as Christmas 2027.
+A *holiday* comes round again, as Christmas does. A *period* is one stretch of dates for it, such as Christmas 2027. A *season* is a group of periods that are decided as one.
 
 ### Who may see and do what
 - A visitor can only sign in or reset a password. People join by a supervisor's invitation.
-- Staff see every period, how many have asked, and who is away once it's confirmed. They see their own position, the reason for it and their own record. Apart from who is away, they're never shown who else asked or was refused.
-- Supervisors also see every list and record. Only they list, change, cancel and confirm periods, copy in earlier years, and manage people. They ask for leave and are ranked like anyone else.
+- Staff see every period, how many have asked, and who is away once it's confirmed. They see their own position, the reason for it and their own record. Apart from who is away, they're never shown who else asked or was refused, or anyone else's choices.
+- Supervisors also see every list, every record and everyone's choices. Only they list, change, cancel and confirm periods and seasons, copy in earlier years, and manage people. They ask for leave and are ranked like anyone else.
 
 ### Asking
 - Nobody can ask in someone else's name, ask twice for one period, or ask once it has closed.
@@ -28,6 +28,18 @@ A *holiday* comes round again, as Christmas does. A *period* is one stretch of d
 - A list is only confirmed after its requests have closed and before its period begins, and exactly as it's ranked.
 - A supervisor can't confirm a list that changed after it was shown. Someone changing their name doesn't change a list.
 - A confirmed list keeps its dates, its order and its reasons for good.
+- A list that's confirmed in the last 48 hours grants its places outright, since those people could withdraw until then.
+
+### Seasons
+- A season has two or more periods, of different holidays and in no other season, which were all open when it was made. They all close before any of them begins. Its *limit* is at least 1.
+- A person's *choices* are their requests in the season, in order. Only they can reorder them, and only until the season's first period closes. That never changes who asked first.
+- Requests that predate the season start in date order, then by the holiday's name. A new request goes last.
+- Once someone is granted their limit, their lower choices are *set aside*. Those have no position and don't wait. They count as neither granted nor refused, and earlier refusals stand.
+- Each period's other requests are ranked as above, and its places go to the top. But each higher choice that someone is granted counts there as one more holiday granted, whatever its year. A lower choice never does.
+- If several results fit those two rules, the result is the one that everyone likes at least as well as any other. Every screen shows it as things stand, until it's confirmed.
+- So confirming never grants anyone more than the limit, and they only miss a holiday if its places all went to people ranked above them, or they got their limit of higher choices.
+- A season is confirmed whole and exactly as shown, or not at all. Whatever would stop one of its lists stops it, as does any change to its periods, lists, choices or limit.
+- A confirmed season keeps its limit, its choices and its reasons for good, and each list then works like any other. A place that comes free goes to the next person waiting, even beyond their limit.
 
 ### Places
 - Places and offers together never exceed the limit.
@@ -51,7 +63,7 @@ A *holiday* comes round again, as Christmas does. A *period* is one stretch of d
 - Two periods of one holiday can't share a day, and are confirmed in date order. Different holidays may overlap, and each has its own places.
 - Until it's confirmed, a period can be changed or canceled. Its closing time can be moved to any time that hasn't passed, which may open it again.
 - A request can be withdrawn until the list is confirmed or the period begins. Neither that nor a cancellation counts as a refusal.
-- Only confirmed lists count toward a ranking, so confirming one holiday can reorder another that's still undecided.
+- Apart from higher choices in a season, only confirmed lists count toward a ranking. So confirming one holiday can reorder another that's still undecided.
 - A list that wasn't confirmed in time counts for nothing, and holds up that holiday's later lists until it's canceled or moved to later dates.
 - Once a list is confirmed, a supervisor can add a place while someone is waiting, but can't take one away. A place that nobody is waiting for stays empty, and so does one whose offer is never answered.
 - Giving up a place, an offer or a turn can't be undone. Supervisors and the person concerned can see who did it. A place that a supervisor gave back under an earlier release still counts as neither granted nor refused.
@@ -59,4 +71,10 @@ A *holiday* comes round again, as Christmas does. A *period* is one stretch of d
 - A holiday's year is either listed or copied in, and never both. A year can't be copied in if it hasn't come, or while an earlier period of that holiday is undecided. Correcting one doesn't alter a list that's already confirmed.
 - The earlier years' log shows people and holidays by the names that they have now. It has nothing from before the release that added it.
 - People choose their own names, even a colleague's, and that's what "Away", the logs and the mail then show. Where two read the same, a supervisor's tables add their email addresses.
-- The team is mailed when a period is listed, canceled or given new dates, and each person when their result is decided or changes. Nobody is mailed before they've accepted their invitation, or about their own action unless it brings them a place or an offer from the waiting list. An offer's mail that's held up until the period is over says that it has lapsed.
+- Until a season is confirmed, its limit can be changed and it can be dissolved. Requests stay, but their order is forgotten. A canceled period leaves its season, and a season with one left dissolves.
+- A season is refused even if one period would begin at the very moment that another closes, since it could never be confirmed.
+- A season's starting order is fixed when it's made, so moving a period or renaming a holiday reorders nobody's choices. Reordering opens again if the periods that have closed are all reopened or canceled.
+- A period that has begun still counts in its season's result as things stand, and holds the season up until it's canceled or moved, or the season is dissolved. Two seasons that each have to be confirmed before the other are also freed by dissolving one.
+- Your reasons say which choice a request was, and name the higher choices that counted against it or set it aside. Your record shows what was set aside. A period's count of who asked includes those requests, and says how many they are.
+- An offer that awaits your answer is at the top of your first screen.
+- The team is mailed when a period is listed, canceled or given new dates, and when a season is made, dissolved or given a new limit. Each person is mailed when their result is decided or changes, with one mail for a whole season. Nobody is mailed before they've accepted their invitation, or about their own action unless it brings them a place or an offer from the waiting list. An offer's mail that's held up until the period is over says that it has lapsed.
