@@ -8,7 +8,7 @@ import ./earlier_years { copy_in }
 import ./lists { confirm_list, named_lines, summary, wait_for_closing }
 import ./main { play }
 import ./people { id_of, invited }
-import ./planning { list_period }
+import ./planning { list_period, plan_from }
 import ./requests { ask_for }
 import ./periods
 import ./activity
@@ -334,6 +334,30 @@ test "an offer that's given up keeps its refusal, and is offered to the next per
     expect bo.send(Server.records.mine()).holidays.map(it => it.refusals) == [1]
     expect bo.send(Server.activity.list(id)).map(it => it.text)[1..]
       == ["A place was offered to Bo.", "Bo gave up their offer."]
+  })
+}
+
+test "an offer is at the top of the first screen until it's answered or over" {
+  play(() => {
+    Easter { id, sue, ann, bo, cy } = easter_at("2027-03-24T00:00:00")
+    _ = sue.send(
+      Server.planning.add("UTC", plan_from("2027-12-24", closing_day: "2027-10-01"), "Yule")
+    )
+    ann.send(giving_up(id, ann))
+    sue.send(Server.places.add_one(id, Seen.of(1)))
+    (tab, parts) = (bo.open_tab("/"), css("h2, h3, .year li:first-child small"))
+    expect tab.texts(parts)
+      == ["For you to answer", "Easter 2027", "Mar", "Open for requests", "Yule 2027"]
+
+    tab.click("Accept: Easter 2027")
+    tab.click("Accept it")
+    expect tab.texts(parts) == ["Mar", "Open for requests", "Yule 2027", "Decided", "Easter 2027"]
+    tab.close()
+
+    wait_until("2027-03-28T23:00:00")
+    expect cy.open_tab("/").texts(parts)[0] == "For you to answer"
+    wait(1h)
+    expect not cy.open_tab("/").is_visible("For you to answer")
   })
 }
 

@@ -13,6 +13,8 @@ import ./year_strip { YearStrip }
 view HomeScreen() at "/" in Shell {
   live me = await Server.account.me()
   live listings = await Server.periods.list()
+  live offers = @listings.filter(awaits_answer)
+  live decided = @listings.filter(it => it.stage is :confirmed | :under_way and not awaits_answer(it))
   live closed = @listings.filter(it => it.stage is :closed)
   live overdue = @listings.filter(it => it.stage is :overdue)
   live past = @listings.filter(it => it.stage is :over).reversed()
@@ -30,6 +32,7 @@ view HomeScreen() at "/" in Shell {
       </button>
     }
   </header>
+  <Group title="For you to answer" listings={@offers}/>
   if @past.size == @listings.size {
     <div class="empty">
       <Icon name={icons.calendar_days}/>
@@ -51,11 +54,15 @@ view HomeScreen() at "/" in Shell {
   if not @me.is_supervisor {
     <Group title="With your supervisor" listings={@overdue + @closed}/>
   }
-  <Group title="Decided" listings={@listings.filter(it => it.stage is :confirmed | :under_way)}/>
+  <Group title="Decided" listings={@decided}/>
   if not @past.is_empty() {
     <details><summary>"Past holidays ({@past.size})"</summary><Rows listings={@past}/></details>
   }
   if @is_adding { <NewPeriodDialog on.close={@is_adding = false}/> }
+}
+
+fn awaits_answer(listing: Listing) -> Bool {
+  listing.overview.mine?.status == :offered and listing.stage is not :over
 }
 
 view Group(title: Str, listings: List<Listing>, is_to_review: Bool = false) {
