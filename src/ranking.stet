@@ -8,7 +8,11 @@ pub data Candidate {
   refused_in: List<Int>,    // the year of each refusal since they last got this holiday
   granted_ids: List<Text>,  // the holidays that they've been granted in the period's year
   request_order: Size,      // 0 for whoever asked first
+  higher_choices: Size = 0,  // how many of their higher choices in its season they're granted
 }
+
+// A higher choice counts as one more holiday granted, whatever its year.
+pub fn Candidate.grants(self) -> Int { @granted_ids.size + @higher_choices }
 
 // `requests` has the ids of those who asked, in the order that they did.
 pub fn rank(requests: [Text], past: History, holiday_id: Str, year: Int) -> List<Candidate> {
@@ -36,9 +40,17 @@ pub fn rank(requests: [Text], past: History, holiday_id: Str, year: Int) -> List
 
   claim if requests.all_distinct(id => id) { result.all_distinct(ranked => ranked.person_id) }
 
-  var candidates = List.filled_by(requests.size, order => {
+  claim every ranked in result { ranked.higher_choices == 0 }
+  claim result.all_distinct(ranked => ranked.request_order)
+
+  in_order(List.filled_by(requests.size, order => {
     candidate(requests[order], order, past, holiday_id, year)
-  })
+  }))
+}
+
+pub fn in_order(take candidates: List<Candidate>) -> List<Candidate> {
+  proved require candidates.all_distinct(it => it.request_order)
+  claim is_ranked(result) and is_permutation(result, old candidates)
 
   candidates.sort_by(sort_key)
   candidates
@@ -57,13 +69,15 @@ pub fn is_in_order(candidates: [Candidate]) -> Bool {
   every i in 1..candidates.size { sort_key(candidates[i - 1]) < sort_key(candidates[i]) }
 }
 
-fn sort_key(candidate: Candidate) -> (Int, Size, Size) {
-  (-candidate.refused_in.size, candidate.granted_ids.size, candidate.request_order)
+fn sort_key(candidate: Candidate) -> (Int, Int, Size) {
+  (-candidate.refused_in.size, candidate.grants(), candidate.request_order)
 }
 
 pub spec fn has_better_claim(a: Candidate, b: Candidate) -> Bool {
   if a.refused_in.size != b.refused_in.size { return a.refused_in.size > b.refused_in.size }
-  if a.granted_ids.size != b.granted_ids.size { return a.granted_ids.size < b.granted_ids.size }
+  a_grants = a.granted_ids.size + a.higher_choices
+  b_grants = b.granted_ids.size + b.higher_choices
+  if a_grants != b_grants { return a_grants < b_grants }
   a.request_order < b.request_order
 }
 
@@ -85,6 +99,7 @@ fn candidate(
   year: Int,
 ) -> Candidate {
   claim result.person_id == person_id and result.request_order == request_order
+  claim result.higher_choices == 0
   claim has_figures_of(result, outcomes_in(past, person_id), holiday_id, year)
 
   outcomes = past.get(person_id) else []

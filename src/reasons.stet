@@ -30,17 +30,17 @@ pub fn explain(mine: Candidate, ranked: [Candidate]) -> Reasons {
   claim result.by_grants.divides(mine, ranked, :grants)
   claim result.by_request_order.divides(mine, ranked, :request_order)
 
-  (refusals, grants) = (mine.refused_in.size, mine.granted_ids.size)
+  (refusals, grants) = (mine.refused_in.size, mine.grants())
   level = ranked.filter(it => it.refused_in.size == refusals)
-  tied = level.filter(it => it.granted_ids.size == grants)
+  tied = level.filter(it => it.grants() == grants)
   reasons = Reasons {
     by_refusals: Split {
       ahead: ranked.count(it => it.refused_in.size > refusals),
       behind: ranked.count(it => it.refused_in.size < refusals),
     },
     by_grants: Split {
-      ahead: level.count(it => it.granted_ids.size < grants),
-      behind: level.count(it => it.granted_ids.size > grants),
+      ahead: level.count(it => it.grants() < grants),
+      behind: level.count(it => it.grants() > grants),
     },
     by_request_order: Split {
       ahead: tied.count(it => it.request_order < mine.request_order),
@@ -69,7 +69,7 @@ pub spec fn Split.divides(self, mine: Candidate, ranked: [Candidate], step: Step
 
 spec fn deciding_step(a: Candidate, b: Candidate) -> Step {
   if a.refused_in.size != b.refused_in.size { return :refusals }
-  if a.granted_ids.size != b.granted_ids.size { :grants } else { :request_order }
+  if a.grants() != b.grants() { :grants } else { :request_order }
 }
 
 proof fn counts_around(ranked: [Candidate], index: Int, mine: Candidate) {
