@@ -15,3 +15,9 @@ pub data Plan {
   closing_time: time.TimeOfDay,
   note: Note = "",
 }
+
+pub type SeasonName = Text
+  where not it.is_blank() and it.char_count() <= 60, "Name the season, in up to 60 characters."
+
+// The most that confirming a season grants one person.
+pub type Limit = Int where it >= 1, "Enter a whole number, at least 1."

@@ -1,5 +1,6 @@
-// The mail that tells people about a period. A notice is queued in the change that causes it, so a
-// crash can't lose it. Its words are chosen as it's sent, so a late one has the latest result.
+// The mail that tells people about a period or a season. A notice is queued in the change that
+// causes it, so a crash can't lose it. Its words are chosen as it's sent, so a late one has the
+// latest result.
 import error
 import json { Json }
 import smtp
@@ -13,12 +14,15 @@ import ./access
 import ./mail_settings
 import ./state { database, Period, State }
 
-pub type News = listed | rescheduled | canceled | decided
+pub type News = listed | rescheduled | canceled | decided | season_made | new_limit | dissolved
 
-data Notice { news: News, person_id: Text, period_id: Text, title: Text }
+fn News.is_of_a_season(self) -> Bool { self is :season_made | :new_limit | :dissolved }
+
+// `about_id` is the period's id or the season's.
+data Notice { news: News, person_id: Text, about_id: Text, title: Text }
 
 pub News is Json
-Notice is Json { is_saved = true }
+Notice is Json { is_saved = true; about_id as "period_id" }
 
 data Notices {}
 
@@ -28,19 +32,19 @@ Notices is jobs.Queue {
 }
 
 // Whoever made the change already knows of it, so they aren't told.
-pub fn tell(db: State, edit tx: Tx, person_ids: [Text], period_id: Str, news: News) {
+pub fn tell(db: State, edit tx: Tx, person_ids: [Text], about_id: Str, news: News) {
   for person_id in person_ids {
-    if person_id != tx.user_id { always_tell(db, edit tx, person_id, period_id, news) }
+    if person_id != tx.user_id { always_tell(db, edit tx, person_id, about_id, news) }
   }
 }
 
-pub fn always_tell(db: State, edit tx: Tx, person_id: Str, period_id: Str, news: News) {
-  title = db.title_of(db.period(period_id))
-  Notices {}.add(edit tx, period_id, Notice { news, person_id, period_id, title })
+pub fn always_tell(db: State, edit tx: Tx, person_id: Str, about_id: Str, news: News) {
+  title = if news.is_of_a_season() { Text(db.season(about_id).name) } else { db.title_of(db.period(about_id)) }
+  Notices {}.add(edit tx, about_id, Notice { news, person_id, about_id, title })
 }
 
-pub fn tell_everyone(db: State, edit tx: Tx, period_id: Str, news: News) {
-  tell(db, edit tx, db.names.all().keys(), period_id, news)
+pub fn tell_everyone(db: State, edit tx: Tx, about_id: Str, news: News) {
+  tell(db, edit tx, db.names.all().keys(), about_id, news)
 }
 
 // Sends the notices until the server stops.
@@ -56,10 +60,12 @@ fn send(notice: Notice) {
   address =
     smtp.Address.parse_international(member.name) else fail jobs.give_up(error.other("bad address"))
   (mailer, site_url) = (mail_settings.mailer(), mail_settings.site_url())
-  link: Href = if notice.news is :canceled {
+  link: Href = if notice.news is :canceled | :dissolved {
     site_url
+  } else if notice.news.is_of_a_season() {
+    "{site_url}/seasons/{notice.about_id}"
   } else {
-    "{site_url}/periods/{notice.period_id}"
+    "{site_url}/periods/{notice.about_id}"
   }
 
   jobs.require_sent(mail.try_send_smtp(mailer.relay, "", smtp.Mail {
@@ -77,11 +83,12 @@ fn write(db: State, notice: Notice, now: Moment) -> Letter? {
     return Letter { headline: "canceled", body: "If you had asked, this won't count as a refusal." }
   }
 
-  period = try db.periods.get(notice.period_id)
+  if notice.news.is_of_a_season() { return season_letter(db, notice) }
+  period = try db.periods.get(notice.about_id)
   plan = period.plan
   dates = "{notice.title} is from {long_date(plan.first_day)} to {long_date(plan.last_day)}."
   if notice.news is :decided {
-    (status, taken_by) = try access.status_to_mail(db, notice.person_id, notice.period_id)
+    (status, taken_by) = try access.status_to_mail(db, notice.person_id, notice.about_id)
     if status is :offered { return offer_letter(period, dates, now) }
     loss = taken_by.map(taker => "{status.taken_message(taker)}.\n") else ""
     return Letter {
@@ -94,6 +101,24 @@ fn write(db: State, notice: Notice, now: Moment) -> Letter? {
   Letter {
     headline: if notice.news is :listed { "open for requests" } else { "the dates have changed" },
     body: "{dates}\nThe closing time is {closing_time} on {long_date(plan.closing_day)} ({period.zone_name}).",
+  }
+}
+
+fn season_letter(db: State, notice: Notice) -> Letter? {
+  if notice.news is :dissolved {
+    return Letter {
+      headline: "dissolved",
+      body: "Each of its holidays is now decided alone. Your requests stay, but their order no longer counts.",
+    }
+  }
+
+  season = try db.seasons.get(notice.about_id)
+  titles = season.period_ids.filter_map(id => db.periods.get(id)).map(period => db.title_of(period))
+  terms = "These are decided as one: {titles.join(", ")}.\nConfirming them grants each person at most {season.limit}."
+  if notice.news is :new_limit { return Letter { headline: "the limit has changed", body: terms } }
+  Letter {
+    headline: "put your choices in order",
+    body: "{terms}\nIf you ask for several, put them in order at the link before the first of them closes. Any that you've already asked for start in date order.",
   }
 }
 

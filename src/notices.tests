@@ -13,7 +13,7 @@ import ./periods
 
 with scenarios
 
-fn subjects(since: Checkpoint, name: Str) -> List<Text> {
+pub fn subjects(since: Checkpoint, name: Str) -> List<Text> {
   wait(1m)
   since.outgoing_calls("MAIL {name}@example.com")
     .map(call => last_as_reply([call]).header("subject"))

@@ -6,6 +6,7 @@ import ./holidays
 import ./notices
 import ./roles { Supervisor }
 import ./scheduling
+import ./seasons
 import ./state { Period, State }
 
 // `zone_name` is the time zone of the supervisor's device. Returns the new period's id.
@@ -39,6 +40,9 @@ export mutation update(
   if period.closes != saved.closes { scheduling.check_can_be_asked_for(period, tx.now) }
   scheduling.check_fits(db, id, period)
   db.periods.put(id, period)
+  if db.season_id_of(id) is some(season_id) {
+    seasons.check_close_in_time(db, db.season(season_id).period_ids)
+  }
 
   // Someone who left after it had begun is still on its list, and can't use the new dates.
   if saved.starts <= tx.now < period.starts { db.remove_leavers_requests(id, tx.members) }
@@ -55,6 +59,7 @@ export mutation cancel(_: Supervisor, edit db: State, edit tx: Tx, id: Text, see
   seen.check_unchanged(unconfirmed_period(db, id).plan)
   notices.tell_everyone(db, edit tx, id, :canceled)
   db.remove_period(id)
+  seasons.drop_period(edit db, edit tx, id)
 }
 
 fn unconfirmed_period(db: State, id: Str) -> Period {

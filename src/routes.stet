@@ -15,6 +15,7 @@ import ./planning
 import ./records
 import ./requests
 import ./reset
+import ./seasons
 import ./state { database }
 
 // To keep one user from filling the server, add `calls_per_tenant` (`stet doc OVERLOAD`).
@@ -38,6 +39,7 @@ pub fn add(edit router: backend.Router) {
   records.add_routes(edit router)
   requests.add_routes(edit router)
   reset.add_routes(edit router)
+  seasons.add_routes(edit router)
   backend.add_sign_out(edit router, database)
   router.background(() => account_mail.send_links(database))
   router.background(() => notices.send_all())

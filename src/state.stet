@@ -4,6 +4,8 @@ part state_history
 part state_invariants
 part state_lists
 part state_rules
+part state_season_rules
+part state_seasons
 
 import calls
 import time
@@ -11,7 +13,7 @@ import server/members
 import server/private_rows { Private }
 import server/saved_state
 import server/store
-import ../share/plan { HolidayName, Plan }
+import ../share/plan { HolidayName, Limit, Plan, SeasonName }
 import ../share/status { Status }
 import ./allocation { Allocation, Entry }
 import ./history { History, Outcome, outcomes_in }
@@ -33,6 +35,9 @@ pub data Period {
   starts: Moment,
   ends: Moment,
 }
+
+// Periods that are decided as one. They're in the order that people's choices start in.
+pub data Season { name: SeasonName, limit: Limit, period_ids: List<Text> }
 
 data Requests { person_ids: List<Text> }
 
@@ -67,6 +72,7 @@ pub type State {
   pub names: store.Table<Text, UserName> = store.Table(),
   pub holidays: store.Table<Text, Holiday> = store.Table(),
   pub periods: store.Table<Text, Period> = store.Table(),
+  pub seasons: store.Table<Text, Season> = store.Table(),
 
   // Who asked for each period and what came of it, by the period's id.
   requests: store.Table<Text, Private<Requests>> = store.Table(),

@@ -375,3 +375,66 @@ test "a holiday's year is never both listed and copied in" {
   expect listing(book, period_from("2028-12-24", "another holiday")) == ""
   expect listing(book, period_from("2028-12-24")).contains(rule)
 }
+
+// ## Seasons
+
+fn season_of(period_ids: List<Text>, limit: Limit = 1) -> Season {
+  Season { name: "Winter", limit, period_ids }
+}
+
+// Ann, Bo and Cy have asked for all three periods, which are of different holidays.
+fn book_of_three() -> State {
+  var book = open_book()
+  for id in ["second", "third"] {
+    book.periods.put(id, Period { ..christmas(), holiday_id: id })
+    book.set_requests(id, ["ann", "bo", "cy"])
+  }
+
+  book
+}
+
+fn book_with_season() -> State {
+  var book = book_of_three()
+  book.seasons.put("season", season_of(["period", "second", "third"]))
+  book
+}
+
+fn setting_season(
+  book: State,
+  season: Season,
+  user_id: Str = "sue",
+  now: Moment = Moment.epoch(),
+) -> Text {
+  broken_rule(book, user_id, now, db => db.seasons.put("season", season))
+}
+
+test "only a supervisor makes a season, and only of open periods" {
+  (season, closes) = (season_of(["period", "second"]), christmas().closes)
+  expect setting_season(book_of_three(), season, now: closes - 1ms) == ""
+  expect setting_season(book_of_three(), season, now: closes).contains("made of open periods")
+  expect setting_season(book_of_three(), season, "ann").contains("what's listed")
+}
+
+test "a season only loses canceled periods, and keeps the rest in order" {
+  expect setting_season(book_with_season(), season_of(["period", "second", "third"], 2)) == ""
+  for period_ids in [["period", "second"].list(), ["second", "period", "third"].list()] {
+    expect setting_season(book_with_season(), season_of(period_ids.map(id => Text(id))))
+      .contains("only loses canceled")
+  }
+
+  expect broken_rule(book_with_season(), "sue", db => {
+    db.remove_period("third")
+    db.seasons.put("season", season_of(["period", "second"]))
+  }) == ""
+}
+
+test "a season has two or more holidays of its own, which all close before any begins" {
+  rule = "holidays of its own"
+  expect setting_season(book_of_three(), season_of(["period"])).contains(rule)
+  expect broken_rule(book_with_season(), "sue", db => match each(0..4) {
+    0 => db.remove_period("third")
+    1 => db.seasons.put("another", season_of(["second", "third"]))
+    2 => db.periods.put("third", period_from("2028-12-24"))
+    else => db.periods.put("third", Period { ..db.period("third"), closes: christmas().starts })
+  }).contains(rule)
+}

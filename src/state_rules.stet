@@ -13,6 +13,7 @@ pub State is saved_state.Stored {
       names: _,
       holidays: _,
       periods: _,
+      seasons: _,
       requests: _,
       allocations: _,
       events,
@@ -157,6 +158,12 @@ pub State is saved_state.Stored {
     )
     proved require kept_truthful
 
+    kept_seasons = tx.keeps_rule(
+      "a season is made of open periods, only loses canceled ones, and is fixed once confirmed",
+      only_shapes_undecided_seasons(now, before, after),
+    )
+    proved require kept_seasons
+
     // These prove what's only guarded about repeats, and about confirming a list as it's ranked.
     if not tx.skips_proof {
       proved require if before.has_nobody_twice() { after.has_nobody_twice() }
@@ -194,6 +201,11 @@ pub State is saved_state.Stored {
     checks.guard_rule("nobody is on a list twice", has_no_repeat_on_lists(before, after))
     checks.guard_rule("nobody is in a copied year twice", has_no_repeat_in_copies(before, after))
 
+    checks.guard_rule(
+      "a season has two or more holidays of its own, which all close before any begins",
+      keeps_seasons_sound(before, after),
+    )
+
     // A start has an empty `before`, so this walks all of the rows. Each change is then proved to
     // keep them sound.
     is_whole_book_sound = before.periods.size() > 0 or after.passes_full_check()
@@ -205,6 +217,7 @@ pub State is saved_state.Stored {
 fn is_book_unchanged(before: State, after: State) -> Bool {
   after.holidays.all_changes(before.holidays, (_, _, _) => false)
     and after.periods.all_changes(before.periods, (_, _, _) => false)
+    and after.seasons.all_changes(before.seasons, (_, _, _) => false)
     and after.copied.all_changes(before.copied, (_, _, _) => false)
     and after.year_changes.all_changes(before.year_changes, (_, _, _) => false)
 }

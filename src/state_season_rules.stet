@@ -1,0 +1,35 @@
+// What every change has to keep about seasons. `rules` and `invariants` call these.
+part of state
+
+// A season starts with open periods. It then only loses those that are canceled, and keeps the rest
+// in their order, since people's choices start from that.
+fn only_shapes_undecided_seasons(now: Moment, before: State, after: State) -> Bool {
+  after.seasons.all_changes(before.seasons, (_, old_row, new_row) => match (old_row, new_row) {
+    (none, none) => true
+    (none, some(made)) => made.period_ids.all(id => {
+      after.periods.get(id) is some(period) and now < period.closes and not after.is_confirmed(id)
+    })
+    (some(was), none) => not before.is_decided(was)
+    (some(was), some(kept)) => not before.is_decided(was)
+      and (kept.period_ids == was.period_ids
+        or kept.period_ids == was.period_ids.filter(id => after.periods.has(id)))
+  })
+}
+
+fn keeps_seasons_sound(before: State, after: State) -> Bool {
+  after.seasons.all_changes(before.seasons, (id, _, _) => after.is_sound_season(id))
+    and after.periods.all_changes(before.periods, (period_id, _, _) => {
+      after.is_sound_season(after.season_id_of(period_id) else return true)
+    })
+}
+
+fn State.is_sound_season(self, id: Str) -> Bool {
+  season = @seasons.get(id) else return true
+  periods = season.period_ids.filter_map(period_id => @periods.get(period_id))
+  periods.size >= 2
+    and Set.of(periods.map(period => period.holiday_id)).size == season.period_ids.size
+    and periods.all(a => periods.all(b => a.closes < b.starts))
+    and @seasons.all().to_list().all(((other_id, other)) => {
+      other_id == id or not other.period_ids.any(period_id => season.period_ids.has(period_id))
+    })
+}
