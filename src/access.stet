@@ -23,10 +23,14 @@ pub data Overview {
   my_refusals: Size,       // what they carry for this holiday today, whether or not they've asked
   is_granted_since: Bool,  // whether they've been granted a later period of this holiday
   mine: Position?,
+  choice: Choice?,
   placed: List<Size>,  // the indexes in the list that have a place or an offer
   waiting: List<Size>,
   away: List<Text>,  // These names are in alphabetical order, and only given once it's confirmed.
 }
+
+// Which of someone's choices in its season a request is. Their highest is number 1.
+pub data Choice { number: Int, out_of: Size }
 
 pub data Position {
   person_id: Text,
@@ -86,10 +90,17 @@ fn overview(db: State, user: User, period_id: Str, past: History) -> Overview {
     my_refusals: history.refusals(outcomes, period.holiday_id).size,
     is_granted_since: history.is_granted_after(outcomes, period.holiday_id, period.plan.first_day),
     mine: list.index_of(user.id).map(index => position(db, period_id, list, index)),
+    choice: choice(db, user.id, period_id),
     placed: list.indexes_where(status => status.holds_place()),
     waiting: list.indexes_where(status => status is :waiting),
     away: away.map(entry => Text(db.name_of(entry.candidate.person_id))).sorted(),
   }
+}
+
+fn choice(db: State, person_id: Str, period_id: Str) -> Choice? {
+  choices = db.choices_of(try db.season_id_of(period_id), person_id)
+  index = try choices.find(period_id)
+  Choice { number: index + 1, out_of: choices.size }
 }
 
 fn position(db: State, period_id: Str, list: Allocation, index: Size) -> Position {

@@ -38,6 +38,7 @@ claim never uses private_rows.read_as except [
   places.give_up,
   places.release_all,
   requests.ask,
+  requests.reorder,
   requests.withdraw,
   state.State.invariants,
   state.State.remove_leavers_requests,

@@ -1,4 +1,4 @@
-// Asking for a period, and thinking better of it.
+// Asking for a period, putting requests in order, and thinking better of one.
 import calls { Seen }
 import server/backend { Tx }
 import ../share/plan { Plan }
@@ -32,8 +32,29 @@ export mutation ask(edit db: State, edit tx: Tx, id: Text, seen: Seen<Plan>) {
 
   var requests = db.requests_for(id)
   if requests.has(tx.user_id) { return }
+  if db.season_id_of(id) is some(season_id) {
+    db.set_choices(season_id, tx.user_id, db.choices_of(season_id, tx.user_id) + [id])
+  }
+
   requests.push(tx.user_id)
   db.set_requests(id, requests)
+}
+
+// This takes no person, since nobody can reorder for someone else. The highest choice is first.
+export mutation reorder(edit db: State, edit tx: Tx, season_id: Text, period_ids: List<Text>) {
+  season = db.season(season_id)
+  if not db.allows_reordering(season, tx.now) {
+    fail calls.invalid(
+      "The first holiday of {season.name} has closed, so it's too late to reorder."
+    )
+  }
+
+  choices = db.choices_of(season_id, tx.user_id)
+  if period_ids.size != choices.size or not choices.all(id => period_ids.has(id)) {
+    fail calls.invalid("An order has to have each of your requests once. Look at yours again.")
+  }
+
+  db.set_choices(season_id, tx.user_id, period_ids)
 }
 
 export mutation withdraw(edit db: State, edit tx: Tx, id: Text) {

@@ -4,11 +4,14 @@ import test_tabs { css }
 import server/scenarios { TestClient, anonymous, wait }
 import ./account { first_supervisor }
 import ./earlier_years { copy_in }
-import ./lists { summary }
+import ./lists { list_of, summary }
 import ./main { play }
 import ./people { id_of, invited }
+import ./places { wait_until }
 import ./planning { list_period, plan_from }
 import ./periods
+import ./seasons { Winter, cancel_period, make_season, winter }
+import ./holidays
 
 with scenarios, test_tabs
 
@@ -125,5 +128,95 @@ test "someone who left after a period began gets no place if it's moved to later
     moving = Edit.of(plan_from("2027-03-04"), plan_from("2027-04-04"))
     _ = sue.send(Server.planning.update(id, moving))
     expect summary(sue, id) == "Bo granted"
+  })
+}
+
+// ## Choices in a season
+
+// Has them ask for each period, and then put those in that order.
+pub fn choose(person: TestClient, season_id: Str, period_ids: List<Text>) {
+  for id in period_ids { ask_for(id, [person]) }
+  person.send(Server.requests.reorder(season_id, period_ids))
+}
+
+pub fn choices(person: TestClient, season_id: Str) -> Text {
+  person.send(Server.periods.in_season(season_id))
+    .filter(it => it.overview.choice is not none)
+    .sorted_by(it => it.overview.choice?.number else 0)
+    .map(it => it.holiday)
+    .join(", ")
+}
+
+test "earlier requests start in date order and then by name, and a new one goes last" {
+  play(() => {
+    Winter { sue, ann, thanksgiving, christmas, new_year, .. } = winter()
+    advent = list_period(sue, "advent's end", "2027-12-24")
+    for id in [new_year, christmas, advent] { ask_for(id, [ann]) }
+    id = make_season(sue, [new_year, christmas, advent, thanksgiving])
+    expect choices(ann, id) == "advent's end, Christmas, New Year"
+
+    ask_for(thanksgiving, [ann])
+    ask_for(advent, [ann])  // She has asked already.
+    expect choices(ann, id) == "advent's end, Christmas, New Year, Thanksgiving"
+    ann.send(Server.requests.withdraw(christmas))
+    expect choices(ann, id) == "advent's end, New Year, Thanksgiving"
+    ask_for(christmas, [ann])
+    expect choices(ann, id) == "advent's end, New Year, Thanksgiving, Christmas"
+  })
+}
+
+test "moving, renaming or canceling a holiday reorders nobody, and a new season starts afresh" {
+  play(() => {
+    Winter { sue, ann, bo, thanksgiving, christmas, new_year } = winter()
+    yule = list_period(sue, "Yule", "2027-12-24")
+    for id in [thanksgiving, christmas, yule, new_year] { ask_for(id, [ann, bo]) }
+    id = make_season(sue, [thanksgiving, christmas, yule, new_year])
+    choose(bo, id, [new_year, yule, thanksgiving, christmas])
+
+    yule_id = sue.send(Server.holidays.list()).first_where(it => it.name == "Yule")?.id else ""
+    _ = sue.send(Server.holidays.rename(yule_id, Edit.of("Yule", "Advent")))
+    moving = Edit.of(list_of(sue, thanksgiving).plan, plan_from("2027-12-28"))
+    _ = sue.send(Server.planning.update(thanksgiving, moving))
+    cancel_period(sue, new_year)
+    expect choices(ann, id) == "Thanksgiving, Christmas, Advent"
+    expect choices(bo, id) == "Advent, Thanksgiving, Christmas"
+
+    sue.send(Server.seasons.dissolve(id))
+    expect choices(bo, make_season(sue, [thanksgiving, christmas, yule]))
+      == "Advent, Christmas, Thanksgiving"
+  })
+}
+
+test "an order has to be your own, have each request once, and come before the first closing" {
+  play(() => {
+    Winter { sue, ann, thanksgiving, christmas, .. } = winter()
+    easter = sue.send(
+      Server.planning.add("UTC", plan_from("2028-04-14", closing_day: "2027-04-01"), "Easter")
+    )
+    id = make_season(sue, [thanksgiving, christmas, easter])
+    choose(ann, id, [thanksgiving, christmas])
+    expect sue.send(Server.requests.reorder(id, [christmas, thanksgiving])) fails e
+      and e.message.contains("each of your requests once")
+
+    wrong_orders: List<List<Text>> = [
+      [christmas],
+      [christmas, christmas],
+      [christmas, thanksgiving, christmas],
+      [christmas, easter],
+    ]
+    for order in wrong_orders {
+      expect ann.send(Server.requests.reorder(id, order)) fails e
+        and e.message.contains("each of your requests once")
+    }
+
+    expect choices(ann, id) == "Thanksgiving, Christmas" and choices(sue, id) == ""
+    wait_until("2027-03-02T11:59:59")
+    ann.send(Server.requests.reorder(id, [christmas, thanksgiving]))
+    wait_until("2027-03-02T12:00:00")
+    expect ann.send(Server.requests.reorder(id, [thanksgiving, christmas])) fails e
+      and e.message.contains("too late to reorder")
+
+    ask_for(easter, [ann])
+    expect choices(ann, id) == "Christmas, Thanksgiving, Easter"
   })
 }

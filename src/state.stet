@@ -41,6 +41,9 @@ pub data Season { name: SeasonName, limit: Limit, period_ids: List<Text> }
 
 data Requests { person_ids: List<Text> }
 
+// The order that someone last left their requests in. Some may since have gone.
+data Order { period_ids: List<Text> }
+
 // A case that holds a Text has the id of the person whom it happened to.
 pub type EventKind =
   | confirmed
@@ -77,6 +80,9 @@ pub type State {
   // Who asked for each period and what came of it, by the period's id.
   requests: store.Table<Text, Private<Requests>> = store.Table(),
   allocations: store.Table<Text, Private<Allocation>> = store.Table(),
+
+  // By the season's id and the person's.
+  orders: store.Table<(Text, Text), Private<Order>> = store.Table(),
 
   // By the period's id and the event's own.
   events: store.Table<(Text, Text), Private<Event>> = store.Table(),

@@ -438,3 +438,19 @@ test "a season has two or more holidays of its own, which all close before any b
     else => db.periods.put("third", Period { ..db.period("third"), closes: christmas().starts })
   }).contains(rule)
 }
+
+test "only you can reorder your choices, until the season's first period closes" {
+  var book = book_with_season()
+  (closes, rule) = (christmas().closes, "only you can reorder")
+  book.periods.put("third", Period { ..book.period("third"), closes: closes + 24h })
+  book.set_choices("season", "ann", ["second", "period", "third"])
+  expect broken_rule(book, "ann", closes - 1ms, put_anns_third_first) == ""
+  expect broken_rule(book, "ann", closes, put_anns_third_first).contains(rule)
+  expect broken_rule(book, each("bo", "sue"), put_anns_third_first).contains(rule)
+  expect broken_rule(book, "sue", db => db.orders.clear()).contains(rule)
+  expect broken_rule(book, "sue", db => db.remove_season("season")) == ""
+}
+
+fn put_anns_third_first(edit db: State) {
+  db.set_choices("season", "ann", ["third", "second", "period"])
+}

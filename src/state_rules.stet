@@ -16,6 +16,7 @@ pub State is saved_state.Stored {
       seasons: _,
       requests: _,
       allocations: _,
+      orders: _,
       events,
       copied: _,
       year_changes,
@@ -163,6 +164,12 @@ pub State is saved_state.Stored {
       only_shapes_undecided_seasons(now, before, after),
     )
     proved require kept_seasons
+
+    kept_choices = tx.keeps_rule(
+      "only you can reorder your choices, until the season's first period closes",
+      only_reorders_for(user_id, now, before, after),
+    )
+    proved require kept_choices
 
     // These prove what's only guarded about repeats, and about confirming a list as it's ranked.
     if not tx.skips_proof {

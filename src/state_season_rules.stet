@@ -16,6 +16,21 @@ fn only_shapes_undecided_seasons(now: Moment, before: State, after: State) -> Bo
   })
 }
 
+// Once the season's first period has closed, an order can only have a new request added at its end.
+fn only_reorders_for(user_id: Str, now: Moment, before: State, after: State) -> Bool {
+  after.orders.all_changes(before.orders, ((season_id, person_id), _, new_row) => {
+    season = after.seasons.get(season_id) else return new_row is none
+    person_id == user_id
+      and not before.is_decided(season)
+      and (before.allows_reordering(season, now)
+        or starts_with(order_in(new_row), before.choices_of(season_id, person_id)))
+  })
+}
+
+fn starts_with(ids: [Text], first: [Text]) -> Bool {
+  first.size <= ids.size and ids[..first.size] == first
+}
+
 fn keeps_seasons_sound(before: State, after: State) -> Bool {
   after.seasons.all_changes(before.seasons, (id, _, _) => after.is_sound_season(id))
     and after.periods.all_changes(before.periods, (period_id, _, _) => {

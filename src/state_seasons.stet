@@ -1,4 +1,4 @@
-// Which periods are decided as one.
+// Which periods are decided as one, and the order that each person wants them in.
 part of state
 
 // This panics if a period were in two seasons, which is how the proofs know that it isn't.
@@ -32,4 +32,30 @@ pub fn State.is_decided(self, season: Season) -> Bool {
   season.period_ids.all(id => @is_confirmed(id))
 }
 
-pub fn State.remove_season(edit self, id: Str) { @seasons.remove(id) }
+pub fn State.remove_season(edit self, id: Str) {
+  @seasons.remove(id)
+  for key in @orders.all().under(id).keys() { @orders.remove(key) }
+}
+
+// ## Choices
+
+// Someone's requests in a season, with the highest first. Who has asked is only saved with each
+// period, so nothing that removes a request has to touch anyone's order.
+pub fn State.choices_of(self, season_id: Str, person_id: Str) -> List<Text> {
+  season = @seasons.get(season_id) else return []
+  order = order_in(@orders.get((season_id, person_id)))
+  season.period_ids
+    .filter(id => @requests_for(id).has(person_id))
+    .sorted_by(id => order.find(id) else order.size)
+}
+
+fn order_in(row: Private<Order>?) -> List<Text> { opened(row else return [])?.period_ids else [] }
+
+pub fn State.set_choices(edit self, season_id: Str, person_id: Str, take period_ids: List<Text>) {
+  @orders.put((season_id, person_id), Private(team, Order { period_ids }))
+}
+
+pub fn State.allows_reordering(self, season: Season, now: Moment) -> Bool {
+  not @is_decided(season)
+    and season.period_ids.all(id => @periods.get(id) is some(period) and now < period.closes)
+}
