@@ -4,6 +4,7 @@ import server/backend { User }
 import ../share/status { Status }
 import ./allocation { Allocation, Entry }
 import ./history { History, Outcome }
+import ./matching { Lists }
 import ./reasons { Reasons }
 import ./roles { Supervisor }
 import ./state { CopiedResult, Event, State, YearChange }
@@ -20,6 +21,7 @@ pub fn check_may_act_for(user: User, person_id: Str) {
 pub data Overview {
   places: Size,
   asked: Size,
+  ranked: Size,  // The rest of those who asked are set aside.
   my_refusals: Size,       // what they carry for this holiday today, whether or not they've asked
   is_granted_since: Bool,  // whether they've been granted a later period of this holiday
   mine: Position?,
@@ -29,8 +31,9 @@ pub data Overview {
   away: List<Text>,  // These names are in alphabetical order, and only given once it's confirmed.
 }
 
-// Which of someone's choices in its season a request is. Their highest is number 1.
-pub data Choice { number: Int, out_of: Size }
+// Which of someone's choices in its season a request is. Their highest is number 1. `granted_above`
+// has the titles of the higher ones that count against it, or that set it aside if it has no position.
+pub data Choice { number: Int, out_of: Size, granted_above: List<Text> }
 
 pub data Position {
   person_id: Text,
@@ -43,23 +46,24 @@ pub data Position {
   waiting_ahead: Size,
 }
 
-// This takes several periods, so that the history is only worked out once for them all.
+// This takes several periods, so that the history and each season are only worked out once.
 pub fn overviews(db: State, user: User, period_ids: [Text]) -> List<Overview> {
   past = db.history()
-  period_ids.map(id => overview(db, user, id, past))
+  seasons = seasons_of(db, period_ids, past)
+  period_ids.map(id => overview(db, user, id, past, seasons))
 }
 
-fn overview(db: State, user: User, period_id: Str, past: History) -> Overview {
+fn overview(db: State, user: User, period_id: Str, past: History, seasons: Seasons) -> Overview {
   proved require db.is_recorded_in(past)
 
   // Everyone on the list is given their own position and result, with reasons that add up to it.
-  claim if succeeds and current_list(db, period_id, past) returns current {
-    result.asked == current.entries.size
+  claim if succeeds and current_list(db, period_id, past, seasons) returns current {
+    result.ranked == current.entries.size
       and if result.mine is some(mine) {
         mine.index < current.entries.size
           and current.entries[mine.index].candidate.person_id == user.id
           and mine.status == current.entries[mine.index].status
-          and mine.reasons.add_up_to(mine.index, result.asked)
+          and mine.reasons.add_up_to(mine.index, result.ranked)
       } else {
         every entry in current.entries { entry.candidate.person_id != user.id }
       }
@@ -80,27 +84,35 @@ fn overview(db: State, user: User, period_id: Str, past: History) -> Overview {
     result.my_refusals == history.refusal_count(db.outcomes_of(user.id), period.holiday_id)
   }
 
-  list = current_list(db, period_id, past)
+  list = current_list(db, period_id, past, seasons)
   away = list.entries.filter(entry => db.is_confirmed(period_id) and entry.status.is_away())
   period = db.period(period_id)
   outcomes = past.get(user.id) else []
   Overview {
     places: list.places,
-    asked: list.entries.size,
+    asked: db.requests_for(period_id).size,
+    ranked: list.entries.size,
     my_refusals: history.refusals(outcomes, period.holiday_id).size,
     is_granted_since: history.is_granted_after(outcomes, period.holiday_id, period.plan.first_day),
     mine: list.index_of(user.id).map(index => position(db, period_id, list, index)),
-    choice: choice(db, user.id, period_id),
+    choice: choice(db, user.id, period_id, seasons),
     placed: list.indexes_where(status => status.holds_place()),
     waiting: list.indexes_where(status => status is :waiting),
     away: away.map(entry => Text(db.name_of(entry.candidate.person_id))).sorted(),
   }
 }
 
-fn choice(db: State, person_id: Str, period_id: Str) -> Choice? {
-  choices = db.choices_of(try db.season_id_of(period_id), person_id)
+fn choice(db: State, person_id: Str, period_id: Str, seasons: Seasons) -> Choice? {
+  season_id = try db.season_id_of(period_id)
+  choices = db.choices_of(season_id, person_id)
   index = try choices.find(period_id)
-  Choice { number: index + 1, out_of: choices.size }
+
+  // Places move after confirming, but a list's order and its plan don't. So this never changes.
+  granted = choices[..index].filter(id => {
+    seasons[season_id][id].index_of(person_id) is some(at) and at < db.period(id).plan.places
+  })
+
+  Choice { number: index + 1, out_of: choices.size, granted_above: granted.map(id => db.title_of(db.period(id))) }
 }
 
 fn position(db: State, period_id: Str, list: Allocation, index: Size) -> Position {
@@ -169,7 +181,8 @@ spec fn subject_of(event: Event) -> Text? {
 
 // Only the server library can make a Supervisor, so a query for staff can't call these.
 pub fn whole_list(db: State, _: Supervisor, period_id: Str) -> Allocation {
-  current_list(db, period_id, db.history())
+  past = db.history()
+  current_list(db, period_id, past, seasons_of(db, [period_id], past))
 }
 
 pub fn whole_history(db: State, _: Supervisor) -> History { db.history() }
@@ -197,7 +210,7 @@ pub fn status_to_mail(db: State, person_id: Str, period_id: Str) -> (Status, Tex
 }
 
 // The confirmed list, or else the one that's proposed.
-fn current_list(db: State, period_id: Str, past: History) -> Allocation {
+fn current_list(db: State, period_id: Str, past: History, seasons: Seasons) -> Allocation {
   proved require db.is_recorded_in(past)
   claim if succeeds {
     if db.allocation(period_id) is some(saved) {
@@ -207,6 +220,33 @@ fn current_list(db: State, period_id: Str, past: History) -> Allocation {
     }
   }
 
-  if not db.is_confirmed(period_id) { return db.proposal(period_id, db.period(period_id), past) }
+  if db.is_confirmed(period_id) { return saved_list(db, period_id) }
+  if db.season_id_of(period_id) is some(season_id) { return seasons[season_id][period_id] }
+  db.proposal(period_id, db.period(period_id), past)
+}
+
+fn saved_list(db: State, period_id: Str) -> Allocation {
   db.allocation(period_id) else panic("every saved list belongs to the team")
+}
+
+// Each season's confirmed or proposed lists, by its id.
+type Seasons = Map<Text, Lists>
+
+fn seasons_of(db: State, period_ids: [Text], past: History) -> Seasons {
+  proved require db.is_recorded_in(past)
+
+  var seasons: Seasons = Map()
+  for id in period_ids.filter_map(period_id => db.season_id_of(period_id)) {
+    if not seasons.has(id) { seasons[id] = season_lists(db, id, past) }
+  }
+
+  seasons
+}
+
+fn season_lists(db: State, season_id: Str, past: History) -> Lists {
+  proved require db.is_recorded_in(past)
+
+  season = db.season(season_id)
+  if not db.is_decided(season) { return db.season_proposal(season_id, past) }
+  Map.of(season.period_ids, id => (id, saved_list(db, id)))
 }

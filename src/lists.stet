@@ -15,6 +15,7 @@ pub data Line {
   position: Int,
   refused_in: List<Int>,
   granted: List<Text>,
+  higher_choices: Size,
   status: Status,
 }
 
@@ -46,7 +47,7 @@ export query review(supervisor: Supervisor, db: State, now: Now, id: Text) -> Re
 
   list = ranked_list(db, id, access.whole_list(db, supervisor, id))
   names = Map.of(list.lines, line => (line.person_id, Text(db.name_of(line.person_id))))
-  Review { list, names, obstacle: obstacle_to_confirming(db, id, now) }
+  Review { list, names, obstacle: obstacle_to_confirming_alone(db, id, now) }
 }
 
 export mutation confirm(_: Supervisor, edit db: State, edit tx: Tx, seen: Seen<RankedList>) {
@@ -60,10 +61,11 @@ export mutation confirm(_: Supervisor, edit db: State, edit tx: Tx, seen: Seen<R
   // A list that may be confirmed is only refused if its plan, people, figures or results differ.
   claim succeeds
     == (may_be_confirmed(old db, seen.value.period_id, old tx.now)
+      and (old db).season_id_of(seen.value.period_id) is none
       and is_current(old db, seen.value))
 
   id = seen.value.period_id
-  if obstacle_to_confirming(db, id, tx.now) is some(obstacle) { fail calls.invalid(obstacle) }
+  if obstacle_to_confirming_alone(db, id, tx.now) is some(obstacle) { fail calls.invalid(obstacle) }
   list = db.proposal(id, db.period(id), db.history())
   seen.check_unchanged(
     ranked_list(db, id, list),
@@ -77,6 +79,11 @@ export mutation confirm(_: Supervisor, edit db: State, edit tx: Tx, seen: Seen<R
 
 spec fn is_current(db: State, shown: RankedList) -> Bool {
   period = db.periods.row(shown.period_id) else return false
+  if db.season_id_of(shown.period_id) is some(season_id) {
+    return db.season_proposal(season_id, db.history()).get(shown.period_id) is some(list)
+      and shows(db, shown, list)
+  }
+
   shows(db, shown, db.proposal(shown.period_id, period, db.history()))
 }
 
@@ -89,6 +96,7 @@ spec fn shows(db: State, shown: RankedList, list: Allocation) -> Bool {
         and line.person_id == candidate.person_id
         and line.status == status
         and line.refused_in == candidate.refused_in
+        and line.higher_choices == candidate.higher_choices
         and line.granted.size == candidate.granted_ids.size
         and every i, holiday_id in candidate.granted_ids {
           db.holidays.row(holiday_id) is some(holiday) and holiday.name == line.granted[i]
@@ -113,11 +121,17 @@ fn ranked_list(db: State, id: Str, list: Allocation) -> RankedList {
       position: index + 1,
       refused_in: candidate.refused_in,
       granted: db.holiday_names(candidate.granted_ids),
+      higher_choices: candidate.higher_choices,
       status: entry.status,
     })
   }
 
   RankedList { period_id: id, plan: db.period(id).plan, lines }
+}
+
+fn obstacle_to_confirming_alone(db: State, id: Str, now: Moment) -> Text? {
+  season_id = db.season_id_of(id) else return obstacle_to_confirming(db, id, now)
+  "{db.title_of(db.period(id))} is part of {db.season(season_id).name}, which is confirmed as one."
 }
 
 fn obstacle_to_confirming(db: State, id: Str, now: Moment) -> Text? {

@@ -5,6 +5,7 @@
 // limit, and ranks each list that way. Whoever misses a place then has fewer higher choices against
 // their lower ones, so it ranks again, until nothing changes. Those counts only ever fall, and
 // never below those of any result that fits. So it stops at the one that everyone likes best.
+import ../share/plan { Limit }
 import ./allocation { Allocation }
 import ./ranking
 import ./ranking { Candidate }
@@ -15,7 +16,7 @@ pub data Contest { places: Size, candidates: List<Candidate> }
 pub data Matching {
   contests: Map<Text, Contest>,    // by the period's id
   choices: Map<Text, List<Text>>,  // each person's period ids, with the highest first
-  limit: Size,
+  limit: Limit,
 }
 
 // By the period's id. A request that's set aside isn't on its list.

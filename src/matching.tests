@@ -4,7 +4,7 @@ import random
 // One request. A person's wishes are in the order of their choices.
 pub data Wish { person: Int, period: Int, refusals: Int, grants: Int, asked: Int }
 
-pub data Puzzle { wishes: List<Wish>, places: List<Size>, limit: Size }
+pub data Puzzle { wishes: List<Wish>, places: List<Size>, limit: Limit }
 
 // A result is a set of wishes, with a bit for each one that's granted.
 pub fn is_in(result: Int, wish: Int) -> Bool { (result >> wish) & 1 == 1 }
@@ -161,6 +161,9 @@ test "losing a higher choice wins back a lower one that it had counted against" 
 
 test "a season that nobody asked for has empty lists, and a huge limit sets nothing aside" {
   expect winners(Puzzle { wishes: [], places: [1, 1], limit: 1 }) == ["", ""]
-  expect winners(Puzzle { wishes: [wish(0, 0), wish(0, 1)], places: [1, 1], limit: 1 << 50 })
-    == ["0", "0"]
+  expect winners(Puzzle {
+    wishes: [wish(0, 0), wish(0, 1)],
+    places: [1, 1],
+    limit: Int.max_value(),
+  }) == ["0", "0"]
 }

@@ -3,13 +3,15 @@ import test_tabs
 import server/scenarios { TestClient, checkpoint, last_as_reply, wait }
 import ../share/plan { Plan }
 import ./account { first_supervisor }
-import ./lists { list_of, summary, wait_for_closing }
+import ./earlier_years { copy_in }
+import ./lists { confirm_list, list_of, summary, wait_for_closing }
 import ./main { play }
 import ./notices { subjects }
 import ./people { invited }
 import ./places { wait_until }
 import ./planning { day, list_period, plan_from }
-import ./requests { ask_for }
+import ./periods
+import ./requests { ask_for, choose }
 
 with scenarios, test_tabs
 
@@ -174,5 +176,78 @@ test "a canceled period leaves its season, and a season with one left dissolves"
     expect subjects(since, "ann")[1..].sorted() == ["Christmas 2027: canceled", "Winter: dissolved"]
     expect sue.send(Server.seasons.dissolve(id)) fails e and e.kind is :not_found
     expect refusal(sue, [new_year, easter]) == "accepted"
+  })
+}
+
+// ## The result as things stand
+
+// Gives what they're shown of each choice, as in "Christmas granted, New Year set aside after
+// Christmas 2027".
+pub fn results(person: TestClient, season_id: Str) -> Text {
+  person.send(Server.periods.in_season(season_id))
+    .filter(it => it.overview.choice is not none)
+    .sorted_by(it => it.overview.choice?.number else 0)
+    .map(it => {
+      above = (it.overview.choice?.granted_above else []).map(title => " after {title}").join("")
+      "{it.holiday} {it.overview.mine?.status.name else "set aside"}{above}"
+    })
+    .join(", ")
+}
+
+test "the result follows people's choices, and reordering doesn't change who asked first" {
+  play(() => {
+    Winter { sue, ann, bo, thanksgiving, christmas, .. } = winter()
+    for id in [christmas, thanksgiving] { ask_for(id, [ann, bo]) }
+    id = make_season(sue, [christmas, thanksgiving])
+    expect results(ann, id) == "Thanksgiving granted, Christmas set aside after Thanksgiving 2027"
+    expect results(bo, id) == "Thanksgiving waiting, Christmas granted"
+
+    for person in [bo, ann] {
+      person.send(Server.requests.reorder(id, [christmas, thanksgiving]))
+    }
+
+    expect results(ann, id) == "Christmas granted, Thanksgiving set aside after Christmas 2027"
+    expect results(bo, id) == "Christmas waiting, Thanksgiving granted"
+    expect summary(sue, christmas) == "Ann granted, Bo waiting"
+    expect summary(sue, thanksgiving) == "Bo granted"
+
+    overview = bo.send(Server.periods.one(thanksgiving)).overview
+    expect (overview.asked, overview.ranked) == (2, 1) and overview.away.is_empty()
+    expect ann.send(Server.periods.list()).map(it => it.overview.mine?.status)
+      == [none, some(:granted), none]
+  })
+}
+
+test "a higher choice counts as a holiday granted whatever its year, and a lower one never does" {
+  play(() => {
+    Winter { sue, ann, bo, christmas, new_year, .. } = winter()
+    id = make_season(sue, [christmas, new_year], limit: 2)
+    for person in [ann, bo] { choose(person, id, [christmas, new_year]) }
+    expect results(ann, id) == "Christmas granted, New Year waiting after Christmas 2027"
+    expect results(bo, id) == "Christmas waiting, New Year granted"
+    reasons = ann.send(Server.periods.one(new_year)).overview.mine?.reasons
+    expect reasons?.by_grants.ahead == 1 and reasons?.by_request_order.behind == 0
+
+    copy_in(sue, "New Year", 2027, refused: [ann])
+    expect results(ann, id) == "Christmas granted, New Year granted after Christmas 2027"
+    _ = sue.send(Server.seasons.set_limit(id, Edit.of(2, 1)))
+    expect results(ann, id) == "Christmas granted, New Year set aside after Christmas 2027"
+    expect results(bo, id) == "Christmas waiting, New Year granted"
+  })
+}
+
+test "a list can't be confirmed alone until its season is dissolved" {
+  play(() => {
+    Winter { sue, ann, bo, thanksgiving, christmas, .. } = winter()
+    id = make_season(sue, [christmas, thanksgiving])
+    for person in [ann, bo] { choose(person, id, [thanksgiving, christmas]) }
+    wait_for_closing()
+    expect confirm_list(sue, christmas) fails e
+      and e.message == "Christmas 2027 is part of Winter, which is confirmed as one."
+    expect sue.send(Server.periods.one(christmas)).stage is :closed
+
+    sue.send(Server.seasons.dissolve(id))
+    confirm_list(sue, christmas)
+    expect summary(sue, christmas) == "Ann granted, Bo waiting"
   })
 }

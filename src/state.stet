@@ -17,6 +17,7 @@ import ../share/plan { HolidayName, Limit, Plan, SeasonName }
 import ../share/status { Status }
 import ./allocation { Allocation, Entry }
 import ./history { History, Outcome, outcomes_in }
+import ./matching { Contest, Lists, Matching }
 import ./ranking
 import ./roles { Role }
 

@@ -1,9 +1,9 @@
 // Gathers each person's outcomes from the saved lists, and ranks a period's requests by them.
 part of state
 
-// The list that confirming a period would give now. `past` is what `history` returns.
+// The list that confirming a period by itself would give now. `past` is what `history` returns.
 pub fn State.proposal(self, period_id: Str, period: Period, past: History) -> Allocation {
-  proved require @is_recorded_in(past)
+  proved require @is_recorded_in(past), @season_id_of(period_id) is none
   claim @is_fair_ranking(result, period_id, period)
   claim if @requests_for(period_id).all_distinct(it => it) {
     result.candidates().all_distinct(it => it.person_id)

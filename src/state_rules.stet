@@ -357,6 +357,7 @@ fn only_confirms_when_allowed(
 fn is_confirmed_as_ranked(before: State, after: State) -> Bool {
   after.allocations.all_changes(before.allocations, (id, old_row, new_row) => {
     if old_row is not none { return true }
+    if before.season_id_of(id) is not none { return false }
     period = before.periods.get(id) else return false
     allocation_in(new_row) == before.proposal(id, period, before.history())
   })

@@ -59,3 +59,34 @@ pub fn State.allows_reordering(self, season: Season, now: Moment) -> Bool {
   not @is_decided(season)
     and season.period_ids.all(id => @periods.get(id) is some(period) and now < period.closes)
 }
+
+// Everyone who has asked for any of a season's periods, with their choices.
+pub fn State.all_choices(self, season_id: Str) -> Map<Text, List<Text>> {
+  season = @seasons.get(season_id) else return Map()
+  var choices = Map<Text, List<Text>>()
+  for person_id in season.period_ids.flat_map(id => @requests_for(id)) {
+    if not choices.has(person_id) { choices[person_id] = @choices_of(season_id, person_id) }
+  }
+
+  choices
+}
+
+// ## The result
+
+// The lists that confirming a season would give now. `past` is what `history` returns.
+pub fn State.season_proposal(self, season_id: Str, past: History) -> Lists {
+  proved require @is_recorded_in(past)
+
+  season = @seasons.get(season_id) else return Map()
+  contests = Map.of(season.period_ids, id => (id, @contest(id, past)))
+  Matching { contests, choices: @all_choices(season_id), limit: season.limit }.decide()
+}
+
+fn State.contest(self, period_id: Str, past: History) -> Contest {
+  period = @periods.get(period_id) else panic("a canceled period leaves its season")
+  year = period.plan.first_day.year
+  Contest {
+    places: period.plan.places,
+    candidates: ranking.rank(@requests_for(period_id), past, period.holiday_id, year),
+  }
+}

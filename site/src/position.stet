@@ -50,7 +50,7 @@ pub view PositionCard(listing: Listing) {
       <hgroup>
         <h2>
           if listing.overview.mine is some(mine) {
-            "You're {ordinal(mine.index + 1)} of {listing.overview.asked}"
+            "You're {ordinal(mine.index + 1)} of {listing.overview.ranked}"
           } else if listing.stage is :open {
             "Want these days off?"
           } else {
