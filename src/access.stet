@@ -185,6 +185,11 @@ pub fn whole_list(db: State, _: Supervisor, period_id: Str) -> Allocation {
   current_list(db, period_id, past, seasons_of(db, [period_id], past))
 }
 
+// A season's confirmed or proposed lists, and everyone's choices.
+pub fn whole_season(db: State, _: Supervisor, season_id: Str) -> (Lists, Map<Text, List<Text>>) {
+  (season_lists(db, season_id, db.history()), db.all_choices(season_id))
+}
+
 pub fn whole_history(db: State, _: Supervisor) -> History { db.history() }
 
 pub fn copied_result(db: State, _: Supervisor, holiday_id: Str, year: Int) -> CopiedResult {
@@ -207,6 +212,11 @@ pub fn status_to_mail(db: State, person_id: Str, period_id: Str) -> (Status, Tex
   list = try db.allocation(period_id)
   entry = list.entries[try list.index_of(person_id)]
   (entry.status, taker(db, period_id, entry))
+}
+
+// This too is only for a mail to that same person.
+pub fn choices_to_mail(db: State, person_id: Str, season_id: Str) -> List<Text> {
+  db.choices_of(season_id, person_id)
 }
 
 // The confirmed list, or else the one that's proposed.

@@ -104,7 +104,7 @@ spec fn shows(db: State, shown: RankedList, list: Allocation) -> Bool {
     }
 }
 
-fn ranked_list(db: State, id: Str, list: Allocation) -> RankedList {
+pub fn ranked_list(db: State, id: Str, list: Allocation) -> RankedList {
   claim succeeds == db.periods.has(id)
   claim if succeeds { result.period_id == id and shows(db, result, list) }
 
@@ -134,7 +134,7 @@ fn obstacle_to_confirming_alone(db: State, id: Str, now: Moment) -> Text? {
   "{db.title_of(db.period(id))} is part of {db.season(season_id).name}, which is confirmed as one."
 }
 
-fn obstacle_to_confirming(db: State, id: Str, now: Moment) -> Text? {
+pub fn obstacle_to_confirming(db: State, id: Str, now: Moment) -> Text? {
   claim succeeds == db.periods.has(id)
   claim if succeeds { (result is none) == may_be_confirmed(db, id, now) }
 

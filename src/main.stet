@@ -19,11 +19,13 @@ import ./people
 import ./places
 import ./requests
 import ./routes
+import ./season_lists
 import ./state { database }
 
 // Only these can read who asked and who was refused. Those in access.stet decide what a caller may
 // see, and the rest make or check a change, and return nothing.
 claim never uses private_rows.read_as except [
+  access.choices_to_mail,
   access.copied_result,
   access.events,
   access.outcomes_of,
@@ -31,6 +33,7 @@ claim never uses private_rows.read_as except [
   access.status_to_mail,
   access.whole_history,
   access.whole_list,
+  access.whole_season,
   access.year_change,
   lists.confirm,
   places.accept,
@@ -40,6 +43,7 @@ claim never uses private_rows.read_as except [
   requests.ask,
   requests.reorder,
   requests.withdraw,
+  season_lists.confirm,
   state.State.invariants,
   state.State.remove_leavers_requests,
   state.State.rules,
@@ -47,9 +51,10 @@ claim never uses private_rows.read_as except [
 ]
 
 // No other mutation can confirm a list, since `save_moves` only saves one that's confirmed already.
-claim never uses state.State.set_allocation except [lists.confirm, places.save_moves]
+claim never uses state.State.set_allocation except [lists.confirm, places.save_moves, season_lists.confirm]
 
 claim never uses access.status_to_mail except [notices.send_all]
+claim never uses access.choices_to_mail except [notices.send_all]
 
 fn main() {
   system.private_file_modes()  // so that this machine's other users can't read what it saves

@@ -14,9 +14,9 @@ import ./access
 import ./mail_settings
 import ./state { database, Period, State }
 
-pub type News = listed | rescheduled | canceled | decided | season_made | new_limit | dissolved
+pub type News = listed | rescheduled | canceled | decided | season_made | new_limit | dissolved | season_decided
 
-fn News.is_of_a_season(self) -> Bool { self is :season_made | :new_limit | :dissolved }
+fn News.is_of_a_season(self) -> Bool { self is :season_made | :new_limit | :dissolved | :season_decided }
 
 // `about_id` is the period's id or the season's.
 data Notice { news: News, person_id: Text, about_id: Text, title: Text }
@@ -83,7 +83,7 @@ fn write(db: State, notice: Notice, now: Moment) -> Letter? {
     return Letter { headline: "canceled", body: "If you had asked, this won't count as a refusal." }
   }
 
-  if notice.news.is_of_a_season() { return season_letter(db, notice) }
+  if notice.news.is_of_a_season() { return season_letter(db, notice, now) }
   period = try db.periods.get(notice.about_id)
   plan = period.plan
   dates = "{notice.title} is from {long_date(plan.first_day)} to {long_date(plan.last_day)}."
@@ -104,12 +104,21 @@ fn write(db: State, notice: Notice, now: Moment) -> Letter? {
   }
 }
 
-fn season_letter(db: State, notice: Notice) -> Letter? {
+fn season_letter(db: State, notice: Notice, now: Moment) -> Letter? {
   if notice.news is :dissolved {
     return Letter {
       headline: "dissolved",
       body: "Each of its holidays is now decided alone. Your requests stay, but their order no longer counts.",
     }
+  }
+
+  if notice.news is :season_decided {
+    var body = ""
+    for index, id in access.choices_to_mail(db, notice.person_id, notice.about_id) {
+      body.add("{index + 1}. {try result_line(db, notice.person_id, id, now)}.\n")
+    }
+
+    return Letter { headline: "your results", body: "{body}The link shows where you stand, and why." }
   }
 
   season = try db.seasons.get(notice.about_id)
@@ -120,6 +129,18 @@ fn season_letter(db: State, notice: Notice) -> Letter? {
     headline: "put your choices in order",
     body: "{terms}\nIf you ask for several, put them in order at the link before the first of them closes. Any that you've already asked for start in date order.",
   }
+}
+
+fn result_line(db: State, person_id: Str, period_id: Str, now: Moment) -> Text? {
+  period = try db.periods.get(period_id)
+  result: Text = match access.status_to_mail(db, person_id, period_id) {
+    none => "set aside, since you got your limit of higher choices"
+    some((status, some(taker))) => status.taken_message(taker)
+    some((:offered, _)) => offer_letter(period, "", now).headline
+    some((status, _)) => headline_for(status)
+  }
+
+  "{db.title_of(period)}, from {long_date(period.plan.first_day)} to {long_date(period.plan.last_day)}: {result}"
 }
 
 // If the relay was down for long enough, it's too late to ask them to accept.

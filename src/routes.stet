@@ -15,6 +15,7 @@ import ./planning
 import ./records
 import ./requests
 import ./reset
+import ./season_lists
 import ./seasons
 import ./state { database }
 
@@ -39,6 +40,7 @@ pub fn add(edit router: backend.Router) {
   records.add_routes(edit router)
   requests.add_routes(edit router)
   reset.add_routes(edit router)
+  season_lists.add_routes(edit router)
   seasons.add_routes(edit router)
   backend.add_sign_out(edit router, database)
   router.background(() => account_mail.send_links(database))

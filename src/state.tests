@@ -454,3 +454,27 @@ test "only you can reorder your choices, until the season's first period closes"
 fn put_anns_third_first(edit db: State) {
   db.set_choices("season", "ann", ["third", "second", "period"])
 }
+
+fn confirm_season(edit db: State) {
+  for id, list in db.season_proposal("season", db.history()) { db.set_allocation(id, list) }
+}
+
+test "a season is confirmed whole and as it's ranked, and is then fixed" {
+  closes = christmas().closes
+  expect broken_rule(book_with_season(), "sue", closes, confirm_season) == ""
+  expect broken_rule(book_with_season(), "sue", closes, db => {
+    confirm_season(edit db)
+    db.allocations.remove(each("period", "third"))
+  }).contains("whole or not at all")
+
+  expect broken_rule(book_with_season(), "sue", closes, db => {
+    confirm_season(edit db)
+    db.set_allocation("third", reversed_list())
+  }).contains("as it's ranked")
+
+  var book = book_with_season()
+  confirm_season(edit book)
+  expect setting_season(book, season_of(["period", "second", "third"], 2)).contains("is fixed")
+  expect broken_rule(book, "sue", db => db.remove_season("season")).contains("is fixed")
+  expect broken_rule(book, "ann", put_anns_third_first).contains("only you can reorder")
+}

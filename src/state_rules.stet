@@ -89,6 +89,12 @@ pub State is saved_state.Stored {
     )
     proved require kept_confirming
 
+    kept_whole = tx.keeps_rule(
+      "a season is confirmed whole or not at all",
+      only_confirms_whole_seasons(before, after),
+    )
+    proved require kept_whole
+
     tx.guard_rule(
       "a supervisor confirms a list as it's ranked",
       is_confirmed_as_ranked(before, after),
@@ -357,7 +363,10 @@ fn only_confirms_when_allowed(
 fn is_confirmed_as_ranked(before: State, after: State) -> Bool {
   after.allocations.all_changes(before.allocations, (id, old_row, new_row) => {
     if old_row is not none { return true }
-    if before.season_id_of(id) is not none { return false }
+    if before.season_id_of(id) is some(season_id) {
+      return is_season_confirmed_as_ranked(season_id, id, before, after)
+    }
+
     period = before.periods.get(id) else return false
     allocation_in(new_row) == before.proposal(id, period, before.history())
   })

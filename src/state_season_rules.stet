@@ -16,6 +16,27 @@ fn only_shapes_undecided_seasons(now: Moment, before: State, after: State) -> Bo
   })
 }
 
+fn only_confirms_whole_seasons(before: State, after: State) -> Bool {
+  after.allocations.all_changes(before.allocations, (id, old_row, _) => {
+    if old_row is not none { return true }
+    season_id = before.season_id_of(id) else return true
+    before.seasons.get(season_id) is some(season) and after.is_decided(season)
+  })
+}
+
+// It's confirmed whole, so its first period answers for all of them, and it's only worked out once.
+fn is_season_confirmed_as_ranked(
+  season_id: Str,
+  period_id: Str,
+  before: State,
+  after: State,
+) -> Bool {
+  season = before.seasons.get(season_id) else return false
+  if season.period_ids.first() != period_id { return true }
+  before.season_proposal(season_id, before.history())
+    .all((id, list) => after.allocation(id) == list)
+}
+
 // Once the season's first period has closed, an order can only have a new request added at its end.
 fn only_reorders_for(user_id: Str, now: Moment, before: State, after: State) -> Bool {
   after.orders.all_changes(before.orders, ((season_id, person_id), _, new_row) => {
