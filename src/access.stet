@@ -149,6 +149,17 @@ pub fn outcomes_of(db: State, user: User, person_id: Str) -> List<Outcome> {
   db.history().get(person_id) else []
 }
 
+// The periods of confirmed seasons in which someone's request was set aside. These aren't outcomes,
+// so no ranking can count them.
+pub fn set_aside_for(db: State, user: User, person_id: Str) -> List<Text> {
+  claim if succeeds { person_id == user.id or roles.is_supervisor(user.role) }
+
+  check_may_act_for(user, person_id)
+  db.seasons.all().values().flat_map(season => season.period_ids).filter(id => {
+    db.allocation(id) is some(list) and list.index_of(person_id) is none and db.requests_for(id).has(person_id)
+  })
+}
+
 // Staff are only told of what happened to the whole list, or to them.
 pub fn events(db: State, user: User, period_id: Str) -> List<Event> {
   claim every event in result {

@@ -30,6 +30,7 @@ claim never uses private_rows.read_as except [
   access.events,
   access.outcomes_of,
   access.overviews,
+  access.set_aside_for,
   access.status_to_mail,
   access.whole_history,
   access.whole_list,

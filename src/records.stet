@@ -11,8 +11,9 @@ import ./holidays { Holiday }
 import ./roles { Supervisor }
 import ./state { State }
 
-// `period_id` is none for a year that was copied in. `taken_by` names whoever else gave it up.
-pub data Mark { year: Int, status: Status, period_id: Text?, taken_by: Text? }
+// `status` is none for a request that was set aside, and `period_id` for a year that was copied in.
+// `taken_by` names whoever else gave it up.
+pub data Mark { first_day: time.Date, status: Status?, period_id: Text?, taken_by: Text? }
 pub data HolidayRecord { holiday: Holiday, refusals: Size, marks: List<Mark> }
 pub data Record { name: Text, holidays: List<HolidayRecord> }
 
@@ -22,9 +23,10 @@ export query of_person(user: User, db: State, id: Text) -> Record { record_of(db
 
 // The holidays that they're owed most come first.
 fn record_of(db: State, user: User, person_id: Str) -> Record {
-  outcomes = access.outcomes_of(db, user, person_id).sorted_by(outcome => outcome.first_day)
+  outcomes = access.outcomes_of(db, user, person_id)
+  set_aside_ids = access.set_aside_for(db, user, person_id)
   asked_for = holidays.in_use(db)
-    .map(it => holiday_record(db, user, person_id, it, outcomes))
+    .map(it => holiday_record(db, user, person_id, it, outcomes, set_aside_ids))
     .filter(it => not it.marks.is_empty())
   Record { name: db.name_of(person_id), holidays: asked_for.sorted_by(it => -it.refusals) }
 }
@@ -35,9 +37,10 @@ fn holiday_record(
   person_id: Str,
   holiday: Holiday,
   outcomes: [Outcome],
+  set_aside_ids: [Text],
 ) -> HolidayRecord {
-  marks = outcomes.filter(it => it.holiday_id == holiday.id).map(it => Mark {
-    year: it.first_day.year,
+  var marks = outcomes.filter(it => it.holiday_id == holiday.id).map(it => Mark {
+    first_day: it.first_day,
     status: it.status,
     period_id: it.period_id,
     taken_by: if it.status.is_given_up() and it.period_id is some(id) {
@@ -47,6 +50,18 @@ fn holiday_record(
     },
   })
 
+  for id in set_aside_ids {
+    period = db.period(id)
+    if period.holiday_id != holiday.id { continue }
+    marks.push(Mark {
+      first_day: period.plan.first_day,
+      status: none,
+      period_id: id,
+      taken_by: none,
+    })
+  }
+
+  marks.sort_by(mark => mark.first_day)
   HolidayRecord { holiday, refusals: history.refusals(outcomes, holiday.id).size, marks }
 }
 

@@ -4,7 +4,11 @@ import server/scenarios
 import ./earlier_years { copy_in }
 import ./main { play }
 import ./people { id_of, invited }
+import ./lists { wait_for_closing }
 import ./places { Carnival, confirmed_carnival }
+import ./requests { choose }
+import ./season_lists { confirm_season }
+import ./seasons { Winter, make_season, winter }
 
 with scenarios, test_tabs
 
@@ -79,5 +83,46 @@ test "a name is free again once nothing is listed under it" {
     sue.send(Server.earlier_years.remove(calls.Seen.of(easter)))
     id = sue.send(Server.holidays.list())[0].id
     expect sue.send(Server.holidays.rename(id, Edit.of("Carnival", "Easter"))) == "Easter"
+  })
+}
+
+test "a record shows what was set aside, which neither earns nor clears a refusal" {
+  play(() => {
+    Winter { sue, ann, bo, thanksgiving, christmas, new_year } = winter()
+    id = make_season(sue, [thanksgiving, christmas, new_year])
+    copy_in(sue, "Christmas", 2026, refused: [ann])
+    copy_in(sue, "Thanksgiving", 2026, refused: [bo])
+    choose(ann, id, [thanksgiving, christmas])
+    choose(bo, id, [christmas, thanksgiving])
+    wait_for_closing()
+    expect not ann.open_tab("/record").screen().contains("Set aside")
+
+    confirm_season(sue, id)
+    parts = css(".record h2, .record .badge, .marks a, .marks span")
+    expect ann.open_tab("/record").texts(parts) == [
+      "Christmas",
+      "1 refusal to carry over",
+      "2027",
+      "Set aside for a higher choice",
+      "2026",
+      "Refused",
+      "Thanksgiving",
+      "Nothing to carry over",
+      "2027",
+      "Granted",
+    ]
+    expect sue.open_tab("/book/people/{id_of(bo)}").texts(parts) == [
+      "Thanksgiving",
+      "1 refusal to carry over",
+      "2027",
+      "Set aside for a higher choice",
+      "2026",
+      "Refused",
+      "Christmas",
+      "Nothing to carry over",
+      "2027",
+      "Granted",
+    ]
+    expect sue.send(Server.records.mine()).holidays.is_empty()
   })
 }

@@ -50,17 +50,21 @@ view HolidayCard(entry: HolidayRecord) {
       for i, mark in entry.marks.reversed() key i {
         <li>
           if mark.period_id is some(id) {
-            <a href="/periods/{id}">"{mark.year}"</a>
+            <a href="/periods/{id}">"{mark.first_day.year}"</a>
           } else {
-            <span>"{mark.year}"</span>
+            <span>"{mark.first_day.year}"</span>
           }
-          <span class="status {status_tone(mark.status)}">
-            if mark.taken_by is some(taker) {
-              "{taken_label(mark.status, taker)}"
-            } else {
-              "{status_label(mark.status)}"
-            }
-          </span>
+          if mark.status is some(status) {
+            <span class="status {status_tone(status)}">
+              if mark.taken_by is some(taker) {
+                "{taken_label(status, taker)}"
+              } else {
+                "{status_label(status)}"
+              }
+            </span>
+          } else {
+            <span class="status muted">"Set aside for a higher choice"</span>
+          }
           if mark.period_id is none { <small class="muted">"Copied in"</small> }
         </li>
       }
