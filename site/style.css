@@ -105,6 +105,23 @@ i.pin { display: inline-block; margin-inline-end: 0.375rem; padding: 0.3rem; bor
 .seats .seat.free { border: 1.5px dashed var(--success); background: none }
 .more { padding-inline: 0.4rem; font-size: 0.8rem }
 
+/* Seasons */
+.period.season { grid-template-columns: 1fr auto; overflow-wrap: anywhere }
+@media (width < 36rem) { .period.season { grid-template-columns: 1fr } }
+.season-link { position: relative; font-size: 0.85rem }
+.choices { display: grid; gap: 0.625rem; padding: 0; list-style: none }
+.choices > li { margin: 0; padding: 0.75rem 1rem; border: 1px solid var(--border); border-radius: var(--radius); background: var(--card) }
+.choice { display: grid; flex: 1; grid-template-columns: 1.2fr 1fr 7rem; align-items: center; gap: 0.5rem 1rem; min-width: 0 }
+.choice > *, .choice h3 { margin: 0 }
+.choice h3 { font: 700 1.2rem/1.4 var(--font-heading) }
+.choice h3 a { color: inherit }
+.choice > :is(button, .answers) { justify-self: end }
+.choice .rank { background: var(--muted) }
+@media (width < 56rem) {
+  .choice { grid-template-columns: 1fr auto }
+  .choice > .titled { grid-column: 1 / -1 }
+}
+
 /* Records */
 .cards { display: grid; grid-template-columns: repeat(auto-fill, minmax(min(20rem, 100%), 1fr)); gap: 1rem }
 .marks { display: grid; gap: 0.5rem; padding: 0; list-style: none }

@@ -21,7 +21,7 @@ pub fn check_may_act_for(user: User, person_id: Str) {
 pub data Overview {
   places: Size,
   asked: Size,
-  ranked: Size,  // The rest of those who asked are set aside.
+  ranked: Size,            // The rest of those who asked are set aside.
   my_refusals: Size,       // what they carry for this holiday today, whether or not they've asked
   is_granted_since: Bool,  // whether they've been granted a later period of this holiday
   mine: Position?,
@@ -32,7 +32,8 @@ pub data Overview {
 }
 
 // Which of someone's choices in its season a request is. Their highest is number 1. `granted_above`
-// has the titles of the higher ones that count against it, or that set it aside if it has no position.
+// has the titles of the higher ones that count against it, or that set it aside if it has no
+// position.
 pub data Choice { number: Int, out_of: Size, granted_above: List<Text> }
 
 pub data Position {
@@ -112,7 +113,11 @@ fn choice(db: State, person_id: Str, period_id: Str, seasons: Seasons) -> Choice
     seasons[season_id][id].index_of(person_id) is some(at) and at < db.period(id).plan.places
   })
 
-  Choice { number: index + 1, out_of: choices.size, granted_above: granted.map(id => db.title_of(db.period(id))) }
+  Choice {
+    number: index + 1,
+    out_of: choices.size,
+    granted_above: granted.map(id => db.title_of(db.period(id))),
+  }
 }
 
 fn position(db: State, period_id: Str, list: Allocation, index: Size) -> Position {
@@ -156,7 +161,9 @@ pub fn set_aside_for(db: State, user: User, person_id: Str) -> List<Text> {
 
   check_may_act_for(user, person_id)
   db.seasons.all().values().flat_map(season => season.period_ids).filter(id => {
-    db.allocation(id) is some(list) and list.index_of(person_id) is none and db.requests_for(id).has(person_id)
+    db.allocation(id) is some(list)
+      and list.index_of(person_id) is none
+      and db.requests_for(id).has(person_id)
   })
 }
 

@@ -193,8 +193,8 @@ fn set_up_users(name: Str) -> Customer {
     staff: [copy supervisor],  // They may see every user's data.
     staff_only: [
       "/_calls/earlier_years/*", "/_calls/holidays/*", "/_calls/lists/*", "/_calls/people/*",
-      "/_calls/places/add_one", "/_calls/planning/*", "/_calls/records/team", "/_calls/season_lists/*",
-      "/_calls/seasons/*",
+      "/_calls/places/add_one", "/_calls/planning/*", "/_calls/records/team",
+      "/_calls/season_lists/*", "/_calls/seasons/*",
     ],
     refused: [(signed_out, "/_calls/account/me")],
     leavers: [(copy leaver, supervisor.new_call(Server.people.remove(id_of(leaver))))],

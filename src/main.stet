@@ -52,7 +52,11 @@ claim never uses private_rows.read_as except [
 ]
 
 // No other mutation can confirm a list, since `save_moves` only saves one that's confirmed already.
-claim never uses state.State.set_allocation except [lists.confirm, places.save_moves, season_lists.confirm]
+claim never uses state.State.set_allocation except [
+  lists.confirm,
+  places.save_moves,
+  season_lists.confirm,
+]
 
 claim never uses access.status_to_mail except [notices.send_all]
 claim never uses access.choices_to_mail except [notices.send_all]

@@ -14,15 +14,29 @@ import ./access
 import ./mail_settings
 import ./state { database, Period, State }
 
-pub type News = listed | rescheduled | canceled | decided | season_made | new_limit | dissolved | season_decided
+pub type News =
+  | listed
+  | rescheduled
+  | canceled
+  | decided
+  | season_made
+  | new_limit
+  | dissolved
+  | season_decided
 
-fn News.is_of_a_season(self) -> Bool { self is :season_made | :new_limit | :dissolved | :season_decided }
+fn News.is_of_a_season(self) -> Bool {
+  self is :season_made | :new_limit | :dissolved | :season_decided
+}
 
 // `about_id` is the period's id or the season's.
 data Notice { news: News, person_id: Text, about_id: Text, title: Text }
 
 pub News is Json
-Notice is Json { is_saved = true; about_id as "period_id" }
+
+Notice is Json {
+  is_saved = true
+  about_id as "period_id"
+}
 
 data Notices {}
 
@@ -39,7 +53,12 @@ pub fn tell(db: State, edit tx: Tx, person_ids: [Text], about_id: Str, news: New
 }
 
 pub fn always_tell(db: State, edit tx: Tx, person_id: Str, about_id: Str, news: News) {
-  title = if news.is_of_a_season() { Text(db.season(about_id).name) } else { db.title_of(db.period(about_id)) }
+  title = if news.is_of_a_season() {
+    Text(db.season(about_id).name)
+  } else {
+    db.title_of(db.period(about_id))
+  }
+
   Notices {}.add(edit tx, about_id, Notice { news, person_id, about_id, title })
 }
 
@@ -118,13 +137,19 @@ fn season_letter(db: State, notice: Notice, now: Moment) -> Letter? {
       body.add("{index + 1}. {try result_line(db, notice.person_id, id, now)}.\n")
     }
 
-    return Letter { headline: "your results", body: "{body}The link shows where you stand, and why." }
+    return Letter {
+      headline: "your results",
+      body: "{body}The link shows where you stand, and why.",
+    }
   }
 
   season = try db.seasons.get(notice.about_id)
   titles = season.period_ids.filter_map(id => db.periods.get(id)).map(period => db.title_of(period))
   terms = "These are decided as one: {titles.join(", ")}.\nConfirming them grants each person at most {season.limit}."
-  if notice.news is :new_limit { return Letter { headline: "the limit has changed", body: terms } }
+  if notice.news is :new_limit {
+    return Letter { headline: "the limit has changed", body: terms }
+  }
+
   Letter {
     headline: "put your choices in order",
     body: "{terms}\nIf you ask for several, put them in order at the link before the first of them closes. Any that you've already asked for start in date order.",

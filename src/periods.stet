@@ -58,7 +58,12 @@ fn listing(db: State, now: Moment, id: Str, overview: Overview) -> Listing {
 
 fn terms_of(db: State, id: Str, now: Moment) -> SeasonTerms {
   season = db.seasons.get(id) else panic("it has just been found")
-  SeasonTerms { id, name: season.name, limit: season.limit, allows_reordering: db.allows_reordering(season, now) }
+  SeasonTerms {
+    id,
+    name: season.name,
+    limit: season.limit,
+    allows_reordering: db.allows_reordering(season, now),
+  }
 }
 
 fn stage_of(period: Period, is_confirmed: Bool, now: Moment) -> Stage {

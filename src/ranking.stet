@@ -5,9 +5,9 @@ import ./history { History, Outcome, outcomes_in }
 // Someone who asked, with all that their position depends on.
 pub data Candidate {
   person_id: Text,
-  refused_in: List<Int>,    // the year of each refusal since they last got this holiday
-  granted_ids: List<Text>,  // the holidays that they've been granted in the period's year
-  request_order: Size,      // 0 for whoever asked first
+  refused_in: List<Int>,     // the year of each refusal since they last got this holiday
+  granted_ids: List<Text>,   // the holidays that they've been granted in the period's year
+  request_order: Size,       // 0 for whoever asked first
   higher_choices: Size = 0,  // how many of their higher choices in its season they're granted
 }
 

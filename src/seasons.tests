@@ -1,6 +1,6 @@
 import calls { Seen }
-import test_tabs
-import server/scenarios { TestClient, checkpoint, last_as_reply, wait }
+import test_tabs { css }
+import server/scenarios { TestClient, becomes_true, checkpoint, last_as_reply, wait }
 import ../share/plan { Plan }
 import ./account { first_supervisor }
 import ./earlier_years { copy_in }
@@ -11,7 +11,8 @@ import ./people { invited }
 import ./places { wait_until }
 import ./planning { day, list_period, plan_from }
 import ./periods
-import ./requests { ask_for, choose }
+import ./requests { ask_for, choices, choose }
+import ./season_lists { confirm_season }
 
 with scenarios, test_tabs
 
@@ -251,3 +252,104 @@ test "a list can't be confirmed alone until its season is dissolved" {
     expect summary(sue, christmas) == "Ann granted, Bo waiting"
   })
 }
+
+// ## Through the page
+
+test "someone reorders by keyboard or by taps, and sees their result follow" {
+  play(() => {
+    Winter { sue, ann, bo, thanksgiving, christmas, new_year } = winter()
+    for id in [christmas, thanksgiving] { ask_for(id, [ann, bo]) }
+    id = make_season(sue, [christmas, thanksgiving, new_year])
+    tab = ann.open_tab("/")
+    expect tab.texts(css(".season-link"))
+      == ["Your 1st choice in Winter", "Your 2nd choice in Winter", "Part of Winter"]
+    expect tab.texts(css("a.pin-asked")) == ["Thanksgiving", "Christmas"]
+    tab.click("Order your choices in Winter")
+    expect tab.texts(css(choice_parts)) == [
+      "1", "Thanksgiving 2027", "You'd get it as things stand",
+      "2", "Christmas 2027", "Set aside as things stand",
+      "New Year 2028", "You haven't asked",
+    ]
+
+    tab.click("Ask for New Year 2028")
+    tab.press_in("Move Christmas 2027", "space")
+    tab.press("arrowup")
+    tab.press("space")
+    expect tab.is_focused("Move Christmas 2027")
+    expect tab.texts(css(choice_parts)) == [
+      "1", "Christmas 2027", "You'd get it as things stand",
+      "2", "Thanksgiving 2027", "Set aside as things stand",
+      "3", "New Year 2028", "Set aside as things stand",
+    ]
+
+    tab.click("Move New Year 2028")
+    tab.click("Christmas 2027")
+    expect choices(ann, id) == "New Year, Christmas, Thanksgiving"
+    tab.click("Withdraw from Thanksgiving 2027")
+    tab.click("Withdraw my request")
+    expect choices(ann, id) == "New Year, Christmas"
+  })
+}
+
+test "a move that comes too late goes back, and the order can then only be read" {
+  play(() => {
+    Winter { sue, ann, thanksgiving, christmas, .. } = winter()
+    id = make_season(sue, [christmas, thanksgiving])
+    choose(ann, id, [thanksgiving, christmas])
+    wait_until("2027-03-02T11:59:57")
+    tab = ann.open_tab("/seasons/{id}")
+    tab.press_in("Move Christmas 2027", "space")
+    tab.press("arrowup")
+    tab.set_network(:offline)
+    tab.press("space")
+    expect tab.texts(css(".choice h3")) == ["Christmas 2027", "Thanksgiving 2027"]
+    wait(4s)
+    tab.set_network(:ok)
+    expect becomes_true(20s, () => tab.has_text(css("body"), "too late to reorder"))
+    wait(1m)
+    expect tab.texts(css(".choice h3")) == ["Thanksgiving 2027", "Christmas 2027"]
+    expect not tab.is_visible("Move Christmas 2027")
+  })
+}
+
+test "the reasons say which choice it was, and name the higher ones that counted or set it aside" {
+  play(() => {
+    Winter { sue, ann, bo, christmas, new_year, .. } = winter()
+    id = make_season(sue, [christmas, new_year], limit: 2)
+    for person in [ann, bo] { choose(person, id, [christmas, new_year]) }
+    (tab, parts) =
+      (ann.open_tab("/periods/{new_year}"), css(".position h2, .reasons p, .reasons small"))
+    expect tab.texts(parts) == [
+      "You're 2nd of 2",
+      "This is your 2nd choice of 2 in Winter.",
+      "You'd be granted Christmas 2027, which you put higher. That counts here as 1 more holiday granted.",
+      "You have no refusals of New Year to carry over.",
+      "That makes no difference here.",
+      "You have no other holidays granted in 2028, plus 1 higher choice.",
+      "Of those level with you on refusals, 1 person with fewer is ahead of you.",
+    ]
+
+    tab.close()
+    copy_in(sue, "New Year", 2027, refused: [ann])
+    _ = sue.send(Server.seasons.set_limit(id, Edit.of(2, 1)))
+    wait_for_closing()
+    confirm_season(sue, id)
+    later = ann.open_tab("/periods/{new_year}")
+    expect later.texts(parts) == [
+      "Your request is set aside",
+      "This was your 2nd choice of 2 in Winter.",
+      "You were granted Christmas 2027, which you put higher. That's the limit of 1, so this is set aside.",
+    ]
+    expect later.texts(css(".verdict, .demand"))
+      == ["Set aside for a higher choice", "2 asked for 1 place, 1 set aside"]
+    expect later.count(css(".position button")) == 0
+    expect ann.send(Server.periods.one(new_year)).overview.my_refusals == 1
+    expect bo.open_tab("/periods/{new_year}").texts(parts)[..3] == [
+      "You're 1st of 1",
+      "This was your 2nd choice of 2 in Winter.",
+      "No higher choice counts against it.",
+    ]
+  })
+}
+
+const choice_parts = ".choice .rank, .choice h3, .choice .verdict"

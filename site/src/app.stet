@@ -11,6 +11,7 @@ import ./people_screen
 import ./period_screen
 import ./record_screens
 import ./reset_screens
+import ./season_screen
 import ./sign_in { SignInForm }
 
 // The page's settings, which an ordinary app leaves as they are.

@@ -1,10 +1,13 @@
 // The first screen, which has every period, grouped by what happens to it next.
 import icons { Icon }
+import locale
 import ../../src/account
-import ../../src/periods { Listing }
+import ../../src/periods { Listing, SeasonTerms }
 import ./layout { Shell }
 import ./period_forms { NewPeriodDialog }
-import ./period_parts { DateLeaf, StageBadge, date_range }
+import ./period_parts {
+  DateLeaf, SeasonLink, StageBadge, date_range, has_asked, is_confirmed, limit_sentence,
+}
 import ./position { Verdict }
 import ./queue { Queue }
 import ./request_button { RequestButton }
@@ -14,7 +17,8 @@ view HomeScreen() at "/" in Shell {
   live me = await Server.account.me()
   live listings = await Server.periods.list()
   live offers = @listings.filter(awaits_answer)
-  live decided = @listings.filter(it => it.stage is :confirmed | :under_way and not awaits_answer(it))
+  live decided =
+    @listings.filter(it => it.stage is :confirmed | :under_way and not awaits_answer(it))
   live closed = @listings.filter(it => it.stage is :closed)
   live overdue = @listings.filter(it => it.stage is :overdue)
   live past = @listings.filter(it => it.stage is :over).reversed()
@@ -50,6 +54,7 @@ view HomeScreen() at "/" in Shell {
     <Group title="For you to cancel or move" listings={@overdue} is_to_review={true}/>
     <Group title="For you to confirm" listings={@closed} is_to_review={true}/>
   }
+  <Seasons listings={@listings.filter(it => it.season is not none and not is_confirmed(it))}/>
   <Group title="Open for requests" listings={@listings.filter(it => it.stage is :open)}/>
   if not @me.is_supervisor {
     <Group title="With your supervisor" listings={@overdue + @closed}/>
@@ -63,6 +68,41 @@ view HomeScreen() at "/" in Shell {
 
 fn awaits_answer(listing: Listing) -> Bool {
   listing.overview.mine?.status == :offered and listing.stage is not :over
+}
+
+view Seasons(listings: List<Listing>) {
+  live seasons = Map.of(listings.filter_map(it => it.season), it => (it.id, it)).values()
+
+  if not @seasons.is_empty() {
+    <section>
+      <h2>"Seasons"</h2>
+      <div class="periods">
+        for season in @seasons {
+          <SeasonRow season={season} listings={listings.filter(it => it.season?.id == season.id)}/>
+        }
+      </div>
+    </section>
+  }
+}
+
+view SeasonRow(season: SeasonTerms, listings: List<Listing>) {
+  <div class="card period season">
+    <div>
+      <h3><a href="/seasons/{season.id}">{season.name}</a></h3>
+      <p class="muted dates">
+        "{locale.list(listings.map(it => it.holiday))} are decided as one. {limit_sentence(season)}"
+      </p>
+    </div>
+    if season.allows_reordering and listings.count(has_asked) > 1 {
+      <a
+        class="button small"
+        href="/seasons/{season.id}"
+        aria-label="Order your choices in {season.name}"
+      >
+        "Order your choices"
+      </a>
+    }
+  </div>
 }
 
 view Group(title: Str, listings: List<Listing>, is_to_review: Bool = false) {
@@ -86,6 +126,7 @@ view PeriodRow(listing: Listing, is_to_review: Bool) {
       <div>
         <h3><a href="/periods/{listing.id}">{listing.title}</a></h3>
         <p class="muted dates">{date_range(listing.plan)}</p>
+        <SeasonLink listing={listing}/>
       </div>
     </div>
     <Queue overview={listing.overview}/>

@@ -3,9 +3,19 @@ import locale
 import time
 import widgets/relative_time { RelativeTime }
 import ../../share/plan { Plan }
-import ../../src/periods { Listing }
+import ../../src/periods { Listing, SeasonTerms }
+import ./wording { ordinal }
 
 pub fn is_confirmed(listing: Listing) -> Bool { listing.stage is :confirmed | :under_way | :over }
+
+// A request that's set aside has no position.
+pub fn has_asked(listing: Listing) -> Bool {
+  listing.overview.mine is not none or listing.overview.choice is not none
+}
+
+pub fn limit_sentence(season: SeasonTerms) -> Text {
+  "Confirming them grants each person at most {season.limit}."
+}
 
 pub fn date_range(plan: Plan) -> Text {
   if plan.first_day == plan.last_day { return short_date(plan.first_day) }
@@ -26,6 +36,18 @@ pub view DateLeaf(day: time.Date) {
     <span>{locale.date(day, :short_month)}</span>
     <b>"{day.day}"</b>
   </div>
+}
+
+pub view SeasonLink(listing: Listing) {
+  if listing.season is some(season) {
+    <a class="season-link" href="/seasons/{season.id}">
+      if listing.overview.choice is some(choice) {
+        "Your {ordinal(choice.number)} choice in {season.name}"
+      } else {
+        "Part of {season.name}"
+      }
+    </a>
+  }
 }
 
 pub view StageBadge(listing: Listing) {

@@ -7,7 +7,7 @@ import ../../src/activity { Happening }
 import ../../src/periods { Listing }
 import ./layout { Shell }
 import ./period_forms { PeriodButtons }
-import ./period_parts { DateLeaf, StageBadge, date_range, is_confirmed }
+import ./period_parts { DateLeaf, SeasonLink, StageBadge, date_range, is_confirmed }
 import ./position { PositionCard }
 import ./whole_list { WholeList }
 
@@ -22,7 +22,10 @@ view PeriodScreen(id: Text) at "/periods/{id}" in Shell {
       <DateLeaf day={@listing.plan.first_day}/>
       <hgroup>
         <h1>{@listing.title}</h1>
-        <p class="row">{date_range(@listing.plan)} <StageBadge listing={@listing}/></p>
+        <p class="row">
+          {date_range(@listing.plan)} <StageBadge listing={@listing}/>
+          <SeasonLink listing={@listing}/>
+        </p>
       </hgroup>
     </div>
     if @me.is_supervisor and not is_confirmed(@listing) { <PeriodButtons listing={@listing}/> }
@@ -72,7 +75,10 @@ view Facts(listing: Listing) {
       <h3>"Who goes first"</h3>
       <ol>
         <li>"Most refusals of {listing.holiday} since last getting it"</li>
-        <li>"Fewest holidays granted in {listing.plan.first_day.year}"</li>
+        <li>
+          "Fewest holidays granted in {listing.plan.first_day.year}"
+          if listing.season is some(season) { ", plus higher choices granted in {season.name}" }
+        </li>
         <li>"Whoever asked first"</li>
       </ol>
     </div>

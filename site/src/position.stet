@@ -1,20 +1,28 @@
 // Where someone stands on one list, and why.
 import icons { Icon }
 import locale
-import ../../src/access { Position }
+import ../../src/access { Choice, Position }
 import ../../src/periods { Listing }
 import ../../src/reasons { Split }
-import ./period_parts { is_confirmed, offer_deadline }
+import ./period_parts { has_asked, is_confirmed, offer_deadline }
 import ./queue { Queue }
 import ./request_button { RequestButton }
 import ./wording { ordinal, status_tone, year_list }
 
 // The answer in a few words.
 pub view Verdict(listing: Listing) {
-  if listing.overview.mine is not none and listing.stage is :overdue {
+  if has_asked(listing) and listing.stage is :overdue {
     <p class="verdict status muted">"You asked, but nothing was decided"</p>
   } else if listing.overview.mine is some(mine) {
     <p class="verdict status {status_tone(mine.status)}">{verdict(listing, mine)}</p>
+  } else if has_asked(listing) {
+    <p class="verdict status muted">
+      if is_confirmed(listing) {
+        "Set aside for a higher choice"
+      } else {
+        "Set aside as things stand"
+      }
+    </p>
   } else if listing.stage is :open and listing.overview.my_refusals > 0 {
     <p class="verdict status primary">
       "You have {listing.overview.my_refusals.with_noun("refusal", "refusals")} in your favor"
@@ -51,6 +59,8 @@ pub view PositionCard(listing: Listing) {
         <h2>
           if listing.overview.mine is some(mine) {
             "You're {ordinal(mine.index + 1)} of {listing.overview.ranked}"
+          } else if has_asked(listing) {
+            "Your request is set aside"
           } else if listing.stage is :open {
             "Want these days off?"
           } else {
@@ -62,22 +72,30 @@ pub view PositionCard(listing: Listing) {
       <RequestButton listing={listing}/>
     </header>
     <Queue overview={listing.overview}/>
-    if listing.overview.mine is some(mine) { <ReasonList listing={listing} mine={mine}/> }
+    if has_asked(listing) { <ReasonList listing={listing}/> }
     <p class="muted outlook">{outlook(listing)}</p>
   </div>
 }
 
 fn outlook(listing: Listing) -> Text {
-  mine = listing.overview.mine
-    else return "Not asking earns you no priority for next time, and costs you none."
+  if not has_asked(listing) {
+    return "Not asking earns you no priority for next time, and costs you none."
+  }
+
   if not is_confirmed(listing) {
     if listing.stage is :overdue {
       return "These dates have begun, so nobody can withdraw and the list can't be confirmed. A supervisor can copy in what really happened, or move it to later dates."
     }
 
+    if listing.season is some(season) {
+      return "This can change until {season.name} is confirmed, as people ask, withdraw or reorder their choices, and as other holidays are decided."
+    }
+
     return "This can change until the list is confirmed, as people ask or withdraw and as other holidays are decided."
   }
 
+  mine = listing.overview.mine
+    else return "You aren't waiting for a place. This counts as neither granted nor refused, and takes nothing from your earlier refusals."
   match mine.status {
     :granted | :promoted => "Having {listing.holiday} clears your refusals of it."
     :offered if listing.stage is not :over => "It's held for you. Until you accept, you aren't away, and this counts as a refusal. Accepting clears your refusals of {listing.holiday}."
@@ -90,45 +108,80 @@ fn outlook(listing: Listing) -> Text {
   }
 }
 
-view ReasonList(listing: Listing, mine: Position) {
-  live have = if is_confirmed(listing) { "had" } else { "have" }
-  live tie = mine.reasons.by_request_order
-
+view ReasonList(listing: Listing) {
   <h3>
     if is_confirmed(listing) { "Why, as things stood when it was confirmed" } else { "Why" }
   </h3>
   <ol class="reasons">
-    <li>
-      <Icon name={icons.history}/>
-      <p>
-        "You {@have} {counted(mine.refused_in.size, "refusal", "refusals")} of {listing.holiday} to carry over{aside(year_list(mine.refused_in))}."
-      </p>
-      <small>{effect(mine.reasons.by_refusals, "with more refusals", "with fewer refusals")}</small>
-    </li>
-    <li>
-      <Icon name={icons.scale}/>
-      <p>
-        "You {@have} {counted(mine.granted.size, "other holiday", "other holidays")} granted in {listing.plan.first_day.year}{aside(locale.list(mine.granted))}."
-      </p>
-      <small>
-        {effect(
-          mine.reasons.by_grants,
-          "with fewer",
-          "with more",
-          opening: "Of those level with you on refusals, ",
-        )}
-      </small>
-    </li>
-    if @tie.ahead + @tie.behind > 0 {
-      <li>
-        <Icon name={icons.clock}/>
-        <p>
-          "You're level with {counted(@tie.ahead + @tie.behind, "other", "others")} on both counts."
-        </p>
-        <small>{effect(@tie, "who asked earlier", "who asked later")}</small>
-      </li>
-    }
+    if listing.overview.choice is some(choice) { <ChoiceReason listing={listing} choice={choice}/> }
+    if listing.overview.mine is some(mine) { <RankReasons listing={listing} mine={mine}/> }
   </ol>
+}
+
+view ChoiceReason(listing: Listing, choice: Choice) {
+  live you_got = if is_confirmed(listing) { "You were granted" } else { "You'd be granted" }
+  live above = locale.list(choice.granted_above)
+
+  season = listing.season else return
+
+  <li>
+    <Icon name={icons.list_ordered}/>
+    <p>
+      if is_confirmed(listing) { "This was" } else { "This is" }
+      " your {ordinal(choice.number)} choice of {choice.out_of} in {season.name}."
+    </p>
+    <small>
+      if listing.overview.mine is none {
+        "{@you_got} {@above}, which you put higher. That's the limit of {season.limit}, so this is set aside."
+      } else if choice.granted_above.is_empty() {
+        "No higher choice counts against it."
+      } else {
+        "{@you_got} {@above}, which you put higher. That counts here as {counted(choice.granted_above.size, "more holiday", "more holidays")} granted."
+      }
+    </small>
+  </li>
+}
+
+view RankReasons(listing: Listing, mine: Position) {
+  live have = if is_confirmed(listing) { "had" } else { "have" }
+  live tie = mine.reasons.by_request_order
+  live higher = listing.overview.choice?.granted_above.size else 0
+  live plus = if @higher > 0 {
+    ", plus {counted(@higher, "higher choice", "higher choices")}"
+  } else {
+    ""
+  }
+
+  <li>
+    <Icon name={icons.history}/>
+    <p>
+      "You {@have} {counted(mine.refused_in.size, "refusal", "refusals")} of {listing.holiday} to carry over{aside(year_list(mine.refused_in))}."
+    </p>
+    <small>{effect(mine.reasons.by_refusals, "with more refusals", "with fewer refusals")}</small>
+  </li>
+  <li>
+    <Icon name={icons.scale}/>
+    <p>
+      "You {@have} {counted(mine.granted.size, "other holiday", "other holidays")} granted in {listing.plan.first_day.year}{aside(locale.list(mine.granted))}{@plus}."
+    </p>
+    <small>
+      {effect(
+        mine.reasons.by_grants,
+        "with fewer",
+        "with more",
+        opening: "Of those level with you on refusals, ",
+      )}
+    </small>
+  </li>
+  if @tie.ahead + @tie.behind > 0 {
+    <li>
+      <Icon name={icons.clock}/>
+      <p>
+        "You're level with {counted(@tie.ahead + @tie.behind, "other", "others")} on both counts."
+      </p>
+      <small>{effect(@tie, "who asked earlier", "who asked later")}</small>
+    </li>
+  }
 }
 
 fn effect(split: Split, why_ahead: Str, why_behind: Str, opening: Str = "") -> Text {

@@ -6,6 +6,11 @@ const max_seats = 8
 
 pub view Queue(overview: Overview) {
   live mine = overview.mine?.index
+  live set_aside = if overview.asked > overview.ranked {
+    ", {overview.asked - overview.ranked} set aside"
+  } else {
+    ""
+  }
 
   <div class="queue">
     <div class="seats" aria-hidden="true">
@@ -21,7 +26,7 @@ pub view Queue(overview: Overview) {
       }
     </div>
     <p class="demand muted">
-      "{overview.asked} asked for {overview.places.with_noun("place", "places")}"
+      "{overview.asked} asked for {overview.places.with_noun("place", "places")}{@set_aside}"
     </p>
   </div>
 }

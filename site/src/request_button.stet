@@ -3,7 +3,7 @@ import calls
 import widgets/dialog
 import ../../src/periods { Listing }
 import ../../src/requests
-import ./period_parts { is_confirmed }
+import ./period_parts { has_asked, is_confirmed }
 import ./place_buttons { AcceptButton, GiveUpButton }
 
 pub view RequestButton(listing: Listing) {
@@ -33,7 +33,7 @@ pub view RequestButton(listing: Listing) {
       }
       <GiveUpButton listing={listing} person_id={mine.person_id} status={mine.status}/>
     </div>
-  } else if listing.overview.mine is not none and listing.stage is not :overdue {
+  } else if has_asked(listing) and listing.stage is :open | :closed {
     <button class="small" aria-label="Withdraw from {listing.title}" on.click={await withdraw()}>
       "Withdraw"
     </button>

@@ -2,7 +2,7 @@
 import locale
 import time
 import ../../src/periods { Listing }
-import ./period_parts { is_confirmed }
+import ./period_parts { has_asked, is_confirmed }
 
 pub view YearStrip(listings: List<Listing>) {
   var today = locale.local_date(Clock.now()) else time.date(Clock.now())
@@ -29,8 +29,8 @@ pub view YearStrip(listings: List<Listing>) {
 }
 
 fn pin_kind(listing: Listing) -> Literal {
+  if has_asked(listing) and not is_confirmed(listing) { return "asked" }
   mine = listing.overview.mine else return "other"
-  if not is_confirmed(listing) { return "asked" }
   if mine.status.is_away() { return "mine" }
   if mine.status is :offered and listing.stage is not :over { return "asked" }
   if mine.status is :waiting and listing.stage is :confirmed { "asked" } else { "other" }
