@@ -1,5 +1,5 @@
 import calls { Seen }
-import test_tabs { css }
+import test_tabs { BrowserTab, css }
 import server/scenarios { TestClient, becomes_true, checkpoint, last_as_reply, wait }
 import ../share/plan { Plan }
 import ./account { first_supervisor }
@@ -353,3 +353,44 @@ test "the reasons say which choice it was, and name the higher ones that counted
 }
 
 const choice_parts = ".choice .rank, .choice h3, .choice .verdict"
+
+test "a supervisor makes a season, changes its limit and dissolves it, and staff have no buttons" {
+  play(() => {
+    Winter { sue, ann, christmas, .. } = winter()
+    (office, tab) = (sue.open_tab("/"), ann.open_tab("/"))
+    expect not tab.is_visible("Make a season")
+    office.click("Make a season")
+    office.type("Name", " Midwinter ")
+    pick(office, "Christmas 2027 (Fri Dec 24 – Sun Dec 26)")
+    office.click("Make it")
+    expect office.is_visible("Choose at least two holidays.")
+    pick(office, "New Year 2028 (Sat Jan 1 – Mon Jan 3)")
+    office.type("Most that one person is granted", "0")
+    office.click("Make it")
+    expect sue.send(Server.periods.one(christmas)).season is none
+
+    office.type("Most that one person is granted", "1")
+    office.click("Make it")
+    expect office.texts(css("h1")) == ["Midwinter"] and office.has_text(css(".terms"), "at most 1.")
+    office.click("Change the limit")
+    office.type("Most that one person is granted", "2")
+    office.click("Save")
+    wait(5s)
+    expect tab.texts(css(".season p")) == [
+      "Christmas and New Year are decided as one. Confirming them grants each person at most 2.",
+    ]
+    tab.click("Midwinter")
+    expect not tab.is_visible("Change the limit")
+
+    office.click("Dissolve this season")
+    office.click("Dissolve it")
+    expect office.address() == "/" and office.count(css(".season, .season-link")) == 0
+    wait(5s)
+    expect tab.is_visible("There's no such season. It may have been dissolved.")
+  })
+}
+
+fn pick(tab: BrowserTab, option: Str) {
+  tab.type("Holidays to decide as one", option.cut(' ').0)
+  tab.click(css("[role=option]", text: option))
+}

@@ -11,6 +11,7 @@ import ./period_parts {
 import ./position { Verdict }
 import ./queue { Queue }
 import ./request_button { RequestButton }
+import ./season_forms { NewSeasonDialog }
 import ./year_strip { YearStrip }
 
 view HomeScreen() at "/" in Shell {
@@ -22,7 +23,9 @@ view HomeScreen() at "/" in Shell {
   live closed = @listings.filter(it => it.stage is :closed)
   live overdue = @listings.filter(it => it.stage is :overdue)
   live past = @listings.filter(it => it.stage is :over).reversed()
+  live ungrouped = @listings.filter(it => it.stage is :open and it.season is none)
   var is_adding = false
+  var is_grouping = false
 
   <title>"Holidays · Whose Turn"</title>
   <header>
@@ -31,6 +34,7 @@ view HomeScreen() at "/" in Shell {
       <p>"Ask for the ones you want. Miss one, and you move up the list for it next time."</p>
     </hgroup>
     if @me.is_supervisor {
+      if @ungrouped.size > 1 { <button on.click={@is_grouping = true}>"Make a season"</button> }
       <button class="primary" on.click={@is_adding = true}>
         <Icon name={icons.plus}/>"List a holiday"
       </button>
@@ -64,6 +68,7 @@ view HomeScreen() at "/" in Shell {
     <details><summary>"Past holidays ({@past.size})"</summary><Rows listings={@past}/></details>
   }
   if @is_adding { <NewPeriodDialog on.close={@is_adding = false}/> }
+  if @is_grouping { <NewSeasonDialog listings={@ungrouped} on.close={@is_grouping = false}/> }
 }
 
 fn awaits_answer(listing: Listing) -> Bool {

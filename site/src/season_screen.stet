@@ -1,10 +1,13 @@
 // One season.
+import ../../src/account
 import ../../src/periods
 import ./choices { Choices }
 import ./layout { Shell }
-import ./period_parts { limit_sentence }
+import ./period_parts { is_confirmed, limit_sentence }
+import ./season_forms { SeasonButtons }
 
 view SeasonScreen(id: Text) at "/seasons/{id}" in Shell {
+  live me = await Server.account.me()
   live listings = await Server.periods.in_season(id)
 
   season = @listings.first()?.season else return
@@ -15,6 +18,7 @@ view SeasonScreen(id: Text) at "/seasons/{id}" in Shell {
       <h1>{season.name}</h1>
       <p class="terms">"These holidays are decided as one. {limit_sentence(season)}"</p>
     </hgroup>
+    if @me.is_supervisor and not @listings.any(is_confirmed) { <SeasonButtons season={season}/> }
   </header>
   <Choices season={season} listings={@listings}/>
 }
