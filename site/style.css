@@ -117,6 +117,12 @@ i.pin { display: inline-block; margin-inline-end: 0.375rem; padding: 0.3rem; bor
 .choice h3 a { color: inherit }
 .choice > :is(button, .answers) { justify-self: end }
 .choice .rank { background: var(--muted) }
+.gaps { display: grid; grid-template-columns: auto 1fr; align-items: baseline; gap: 0.25rem 1rem }
+.gaps > * { margin: 0; overflow-wrap: anywhere }
+.chosen { display: flex; flex-wrap: wrap; gap: 0.25rem 1.5rem; margin: 0; padding: 0; list-style: decimal inside }
+.chosen li { margin: 0 }
+.chosen .status { margin-inline-start: 0.375rem; vertical-align: top }
+.season-list h2 a { color: inherit }
 @media (width < 56rem) {
   .choice { grid-template-columns: 1fr auto }
   .choice > .titled { grid-column: 1 / -1 }

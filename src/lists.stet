@@ -130,8 +130,13 @@ pub fn ranked_list(db: State, id: Str, list: Allocation) -> RankedList {
 }
 
 fn obstacle_to_confirming_alone(db: State, id: Str, now: Moment) -> Text? {
-  season_id = db.season_id_of(id) else return obstacle_to_confirming(db, id, now)
-  "{db.title_of(db.period(id))} is part of {db.season(season_id).name}, which is confirmed as one."
+  if db.season_id_of(id) is some(season_id)
+      and not db.is_confirmed(id)
+      and not db.has_begun(id, now) {
+    return "{db.title_of(db.period(id))} is part of {db.season(season_id).name}, which is confirmed as one."
+  }
+
+  obstacle_to_confirming(db, id, now)
 }
 
 pub fn obstacle_to_confirming(db: State, id: Str, now: Moment) -> Text? {

@@ -1,5 +1,6 @@
 import calls { Edit }
 import tasks
+import test_tabs { css }
 import server/scenarios { TestClient, checkpoint, kill, last_as_reply, set_peer, start, wait }
 import ../share/plan { Plan }
 import ./account { first_supervisor, signed_in }
@@ -286,5 +287,86 @@ test "a season's mail that's held up has the latest results, and says who took a
     expect since.outgoing_calls("MAIL ann@example.com").count(
       call => last_as_reply([call]).body.contains("2027: Supervisor gave back your place.")
     ) == 1
+  })
+}
+
+// ## Through the page
+
+test "a supervisor reads a season on one screen and confirms it, and staff see only their own"
+    with test_tabs {
+  play(() => {
+    book = winter()
+    Four { id, cy, dee } = chain_of_four(book)
+    office = book.sue.open_tab("/")
+    office.click("Review Christmas 2027")
+    expect office.texts(css(".gaps dd")) == ["Dee", "None"]
+    expect office.texts(css("tr:has(.chosen) .name, .chosen li")) == [
+      "Ann", "Christmas Would be refused", "Thanksgiving Would be granted",
+      "Bo", "Thanksgiving Would be refused", "New Year Would be granted",
+      "Cy", "Christmas Would be granted",
+      "Dee", "New Year Would be refused",
+    ]
+    expect office.texts(css(".season-list h2, .season-list .name")).join(" ")
+      == "Thanksgiving 2027 Ann Bo Christmas 2027 Cy Ann New Year 2028 Bo Dee"
+
+    tab = dee.open_tab("/seasons/{id}")
+    expect tab.texts(css(".choices:not(.others) :is(h3, .verdict)"))
+      == ["New Year 2028", "You'd miss out as things stand"]
+    expect not ["Ann", "Bo", "Cy", "The whole season"].any(text => tab.screen().contains(text))
+
+    office.click("Confirm this season")
+    expect office.has_text(
+      css("dialog"),
+      "3 will be granted, 3 refused and 0 set aside, and 1 person will get nothing.",
+    )
+    cy.send(Server.requests.withdraw(book.christmas))
+    wait(each(0s, 10s))
+    office.click("Confirm")
+    expect office.has_text(css("body"), "has changed since")
+    expect stages(dee, id) == "closed closed closed"
+    expect office.texts(css(".gaps dd")) == ["Nobody who asked", "None"]
+
+    office.click("Confirm this season")
+    expect office.has_text(css("dialog"), "3 will be granted, 0 refused and 2 set aside")
+    office.click("Confirm")
+    expect office.texts(css(".chosen li")) == [
+      "Christmas Granted",
+      "Thanksgiving Set aside",
+      "Thanksgiving Granted",
+      "New Year Set aside",
+      "New Year Granted",
+    ]
+    expect not office.is_visible("Confirm this season")
+      and not office.is_visible("Change the limit")
+  })
+}
+
+test "a supervisor sees empty places and higher choices, and what to do once a period has begun"
+    with test_tabs {
+  play(() => {
+    Winter { sue, ann, christmas, new_year, .. } = winter()
+    carnival = list_period(sue, "Carnival", "2027-03-04", places: 3)
+    id = make_season(sue, [carnival, christmas, new_year], limit: 2)
+    choose(ann, id, [christmas, carnival, new_year])
+    wait_until("2027-03-04T00:00:00")
+    office = sue.open_tab("/seasons/{id}")
+    expect office.texts(css(".gaps dd"))[1] == "2 for Carnival 2027, 1 for New Year 2028"
+    expect office.texts(css(".tally"))[1] == "1 (1 higher choice)"
+    expect office.is_visible("Every request is set aside.")
+    expect office.is_disabled("Confirm this season")
+    expect office.texts(css(".obstacle")) == [
+      "Carnival 2027 has begun, so this season can't be confirmed. Cancel that holiday and copy in what really happened, move it to later dates, or dissolve the season.",
+    ]
+
+    office.visit("/periods/{carnival}")
+    expect office.has_text(css(".whole-list"), "Cancel it and copy in what really happened")
+    office.click("Cancel this holiday")
+    office.click("Cancel it")
+    office.visit("/periods/{christmas}")
+    expect not office.is_visible("Confirm this list")
+    office.click("Review Winter")
+    office.click("Confirm this season")
+    office.click("Confirm")
+    expect results(ann, id) == "Christmas granted, New Year granted after Christmas 2027"
   })
 }

@@ -34,7 +34,9 @@ view HomeScreen() at "/" in Shell {
       <p>"Ask for the ones you want. Miss one, and you move up the list for it next time."</p>
     </hgroup>
     if @me.is_supervisor {
-      if @ungrouped.size > 1 { <button on.click={@is_grouping = true}>"Make a season"</button> }
+      if @ungrouped.size > 1 {
+        <button on.click={@is_grouping = true}>"Make a season"</button>
+      }
       <button class="primary" on.click={@is_adding = true}>
         <Icon name={icons.plus}/>"List a holiday"
       </button>
@@ -68,7 +70,9 @@ view HomeScreen() at "/" in Shell {
     <details><summary>"Past holidays ({@past.size})"</summary><Rows listings={@past}/></details>
   }
   if @is_adding { <NewPeriodDialog on.close={@is_adding = false}/> }
-  if @is_grouping { <NewSeasonDialog listings={@ungrouped} on.close={@is_grouping = false}/> }
+  if @is_grouping {
+    <NewSeasonDialog listings={@ungrouped} on.close={@is_grouping = false}/>
+  }
 }
 
 fn awaits_answer(listing: Listing) -> Bool {
@@ -136,7 +140,11 @@ view PeriodRow(listing: Listing, is_to_review: Bool) {
     </div>
     <Queue overview={listing.overview}/>
     <div class="standing"><Verdict listing={listing}/><StageBadge listing={listing}/></div>
-    if is_to_review {
+    if is_to_review and listing.stage is :closed and listing.season is some(season) {
+      <a class="button small" href="/seasons/{season.id}" aria-label="Review {listing.title}">
+        "Review"
+      </a>
+    } else if is_to_review {
       <a class="button small" href="/periods/{listing.id}" aria-label="Review {listing.title}">
         "Review"
       </a>

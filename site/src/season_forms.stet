@@ -22,6 +22,7 @@ pub view NewSeasonDialog(listings: List<Listing>, on.close) {
   <dialog.Dialog class="roomy" aria-label="New season" on.close={on.close()}>
     <form
       on.submit={
+        // allow(unchecked-edit): it makes a new season, and the limit of 1 is only a suggestion.
         id = await Server.seasons.add(form)
         router.push("/seasons/{id}")
       }
@@ -67,7 +68,9 @@ pub view SeasonButtons(season: SeasonTerms) {
     <button on.click={@is_editing = true}>"Change the limit"</button>
     <button class="ghost" on.click={await dissolve()}>"Dissolve this season"</button>
   </div>
-  if @is_editing { <LimitDialog season={season} on.close={@is_editing = false}/> }
+  if @is_editing {
+    <LimitDialog season={season} on.close={@is_editing = false}/>
+  }
 }
 
 view LimitDialog(season: SeasonTerms, on.close) {

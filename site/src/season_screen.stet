@@ -5,6 +5,7 @@ import ./choices { Choices }
 import ./layout { Shell }
 import ./period_parts { is_confirmed, limit_sentence }
 import ./season_forms { SeasonButtons }
+import ./whole_season { WholeSeason }
 
 view SeasonScreen(id: Text) at "/seasons/{id}" in Shell {
   live me = await Server.account.me()
@@ -20,5 +21,13 @@ view SeasonScreen(id: Text) at "/seasons/{id}" in Shell {
     </hgroup>
     if @me.is_supervisor and not @listings.any(is_confirmed) { <SeasonButtons season={season}/> }
   </header>
+
+  // A supervisor's own choices come first while they can still be changed.
+  if @me.is_supervisor and not season.allows_reordering {
+    <WholeSeason season={season} listings={@listings}/>
+  }
   <Choices season={season} listings={@listings}/>
+  if @me.is_supervisor and season.allows_reordering {
+    <WholeSeason season={season} listings={@listings}/>
+  }
 }

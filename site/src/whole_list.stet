@@ -5,7 +5,8 @@ import fields
 import locale
 import extra/data_table
 import widgets/dialog
-import ../../src/lists { Line, Review }
+import ../../share/status { Status }
+import ../../src/lists { Line, RankedList, Review }
 import ../../src/people
 import ../../src/periods { Listing }
 import ./namesakes { Namesakes }
@@ -31,7 +32,7 @@ pub view WholeList(listing: Listing) {
       }
       <AddPlaceButton listing={listing}/>
     </header>
-    <Lines listing={listing} rows={@review.map(it => rows_of(it, @namesakes))}/>
+    <Lines listing={listing} rows={@review.map(it => rows_of(it.list, it.names, @namesakes))}/>
   </section>
 }
 
@@ -47,35 +48,48 @@ view ConfirmButton(listing: Listing, review: Review) {
   }
 
   if review.obstacle is some(obstacle) { <p class="muted">{obstacle}</p> }
-  if listing.stage is not :overdue {
+  if listing.season is some(season) {
+    <a class="button" href="/seasons/{season.id}">"Review {season.name}"</a>
+  } else if listing.stage is not :overdue {
     <button class="primary" disabled={review.obstacle is not none} on.click={await confirm()}>
       "Confirm this list"
     </button>
   }
 }
 
-data Row { name: Text, label: Text, line: Line }
+pub data Row { name: Text, label: Text, line: Line }
 
-Row is fields.Fields
+pub Row is fields.Fields
 
-fn rows_of(review: Review, namesakes: Namesakes) -> List<Row> {
-  review.list.lines.map(line => {
-    name = review.names.get(line.person_id) else panic("a review names everyone on its list")
+pub fn rows_of(list: RankedList, names: Map<Text, Text>, namesakes: Namesakes) -> List<Row> {
+  list.lines.map(line => {
+    name = names.get(line.person_id) else panic("a review names everyone on its list")
     Row { name, label: namesakes.label(line.person_id, name), line }
   })
 }
 
-view Lines(listing: Listing, rows: List<Row>?) {
+pub view Lines(listing: Listing, rows: List<Row>?) {
+  live plus = if listing.season is none { "" } else { ", plus higher choices" }
+  live empty = if listing.overview.asked == 0 {
+    "Nobody has asked."
+  } else {
+    "Every request is set aside."
+  }
+
   live columns = [
     data_table.column("position", "Position", sortable: false, has_data: false),
     data_table.column("refused_in", "Refused since last had", has_data: false),
-    data_table.column("granted", "Granted in {listing.plan.first_day.year}", has_data: false),
+    data_table.column(
+      "granted",
+      "Granted in {listing.plan.first_day.year}{@plus}",
+      has_data: false,
+    ),
     data_table.column("status", "Result", has_data: false),
     data_table.actions_column("Actions", width: 140),
   ]
   live table = data_table.table(rows, row => row.line.person_id, @columns)
 
-  <data_table.Table table={@table} label="Ranked requests" empty="Nobody has asked.">
+  <data_table.Table table={@table} label="Ranked requests" empty={@empty}>
     view cell(row, field) {
       Row { name, label, line } = row
       match field {
@@ -85,9 +99,11 @@ view Lines(listing: Listing, rows: List<Row>?) {
           <span class="name">{label}</span>
         </span>
         "refused_in" => <Tally count={line.refused_in.size} detail={year_list(line.refused_in)}/>
-        "granted" => <Tally count={line.granted.size} detail={locale.list(line.granted)}/>
-        "status" if listing.stage is :overdue => <span class="status muted">"Not decided"</span>
-        "status" => <Result line={line} is_final={is_confirmed(listing)}/>
+        "granted" => <Tally
+          count={line.granted.size + line.higher_choices}
+          detail={grants_detail(line)}
+        />
+        "status" => <Result listing={listing} status={line.status}/>
         else => <GiveUpButton
           listing={listing}
           person_id={line.person_id}
@@ -100,6 +116,11 @@ view Lines(listing: Listing, rows: List<Row>?) {
   if @table.page_count > 1 { <data_table.Footer table={@table}/> }
 }
 
+fn grants_detail(line: Line) -> Text {
+  if line.higher_choices == 0 { return locale.list(line.granted) }
+  locale.list(line.granted + [line.higher_choices.with_noun("higher choice", "higher choices")])
+}
+
 view Tally(count: Int, detail: Str) {
   <span class="tally">
     if count == 0 {
@@ -110,14 +131,23 @@ view Tally(count: Int, detail: Str) {
   </span>
 }
 
-view Result(line: Line, is_final: Bool) {
-  <span class="status {status_tone(line.status)}">
-    if is_final {
-      "{status_label(line.status)}"
-    } else if line.status.is_away() {
-      "Would be granted"
-    } else {
-      "Would be refused"
-    }
-  </span>
+// `status` is none for a request that's set aside.
+pub view Result(listing: Listing, status: Status?) {
+  if listing.stage is :overdue {
+    <span class="status muted">"Not decided"</span>
+  } else if status is some(ranked) {
+    <span class="status {status_tone(ranked)}">
+      if is_confirmed(listing) {
+        "{status_label(ranked)}"
+      } else if ranked.is_away() {
+        "Would be granted"
+      } else {
+        "Would be refused"
+      }
+    </span>
+  } else {
+    <span class="status muted">
+      if is_confirmed(listing) { "Set aside" } else { "Would be set aside" }
+    </span>
+  }
 }
