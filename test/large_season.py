@@ -1,0 +1,136 @@
+#!/usr/bin/env python3
+"""Plays a season of 12 periods, with 80 people asking for all, on the built server.
+
+It fails if any of a screen's queries takes a second, or if the result breaks the limit.
+"""
+import datetime, http.client, json, os, random, re, subprocess, time, uuid
+
+PEOPLE, PERIODS, PLACES, PASSWORD = 80, 12, 6, "a-long-password"
+PORT = int(os.environ["PORT"])
+
+
+def wait_for(find):
+    deadline = time.time() + 60
+    while not (found := find()):
+        assert time.time() < deadline, "gave up waiting"
+        time.sleep(0.05)
+    return found
+
+
+class Person:
+    def __init__(self, number):
+        # Sign-ins are limited by address, so each has a loopback address of their own.
+        self.address, self.cookie = f"127.0.0.{number + 1}", ""
+
+    def call(self, path, **arguments):
+        connection = http.client.HTTPConnection("127.0.0.1", PORT, 60, (self.address, 0))
+        connection.request("POST", f"/_calls/{path}", json.dumps(arguments), {
+            "content-type": "application/json",
+            "idempotency-key": str(uuid.uuid4()),
+            "cookie": self.cookie,
+        })
+        reply = connection.getresponse()
+        body = reply.read()
+        connection.close()
+        assert reply.status == 200, (path, reply.status, body)
+        self.cookie = reply.getheader("set-cookie", self.cookie).split(";")[0]
+        return json.loads(body)
+
+    def timed(self, path, **arguments):
+        """Takes the best of three, so that a busy machine doesn't fail it."""
+        times = []
+        for _ in range(3):
+            start = time.time()
+            result = self.call(path, **arguments)
+            times.append(time.time() - start)
+        print(f"{path}: {min(times) * 1000:.0f} ms")
+        assert min(times) < 1
+        return result
+
+
+def log():
+    with open("server.log") as file:
+        return file.read()
+
+
+def invite_team(sue):
+    team = []
+    for number in range(1, PEOPLE + 1):
+        person, email, seen = Person(number), f"p{number}@example.com", len(log())
+        sue.call("people/invite", name=f"Person {number}", email=email, role="staff")
+        code = wait_for(lambda: re.search(r"/reset#([\w.-]+)", log()[seen:]))[1]
+        person.call("reset/set_password", code=code, password=PASSWORD)
+        person.call("account/sign_in", email=email, password=PASSWORD)
+        team.append(person)
+    return team
+
+
+def plan(number, closes):
+    day = str(datetime.date.today() + datetime.timedelta(days=30 + 20 * number))
+    return {
+        "first_day": day, "last_day": day, "places": PLACES, "note": "",
+        "closing_day": f"{closes:%Y-%m-%d}", "closing_time": f"{closes:%H:%M:%S}",
+    }
+
+
+def from_now(seconds):
+    return datetime.datetime.now(datetime.timezone.utc) + datetime.timedelta(seconds=seconds)
+
+
+def play():
+    sue, chance = Person(0), random.Random(1)
+    sue.call("account/sign_in", email="sue@example.com", password=PASSWORD)
+    team = invite_team(sue)
+    team_ids = [person.call("account/me")["id"] for person in team]
+    plans = {}
+    for number in range(PERIODS):
+        holiday, listed = f"Holiday {number}", plan(number, from_now(3600))
+        for year in (2024, 2025):
+            refused = chance.sample(team_ids, PEOPLE // 3)
+            sue.call("earlier_years/add", holiday=holiday, year=year, granted=[], refused=refused)
+        plans[sue.call("planning/add", zone_name="UTC", plan=listed, holiday=holiday)] = listed
+
+    season = sue.call("seasons/add", period_ids=list(plans), name="The year", limit=1)
+    for person in team:
+        for period in chance.sample(list(plans), PERIODS):
+            person.call("requests/ask", id=period, seen=plans[period])
+
+    for was, limit in [(1, 12), (12, 1), (1, 2)]:
+        print(f"With a limit of {limit}")
+        sue.call("seasons/set_limit", id=season, change={"was": was, "now": limit})
+        team[0].timed("periods/list")
+        team[0].timed("periods/in_season", id=season)
+        sue.timed("season_lists/review", id=season)
+
+    for number, (period, was) in enumerate(plans.items()):
+        sue.call("planning/update", id=period, change={"was": was, "now": plan(number, from_now(5))})
+    wait_for(lambda: sue.call("season_lists/review", id=season).get("obstacle") is None)
+    sheet = sue.call("season_lists/review", id=season)["sheet"]
+    sue.call("season_lists/confirm", seen=sheet)
+    print("Once it's confirmed")
+    assert sue.timed("season_lists/review", id=season)["sheet"] == sheet
+    team[0].timed("periods/list")
+    team[0].timed("records/mine")
+
+    lines = [line for ranked in sheet["lists"] for line in ranked["lines"]]
+    granted = [line["person_id"] for line in lines if line["status"] == "granted"]
+    assert len(granted) == PERIODS * PLACES and max(map(granted.count, granted)) <= 2
+
+
+def start(program):
+    settings = {
+        "DATA": "data", "ADMIN_EMAIL": "sue@example.com", "ADMIN_PASSWORD": PASSWORD, "SMTP": "log",
+        "MAIL_FROM": "book@example.com", "SITE_URL": f"http://127.0.0.1:{PORT}",
+    }
+    with open("server.log", "w") as file:
+        return subprocess.Popen([program], env={**os.environ, **settings}, stdout=file, stderr=file)
+
+
+if __name__ == "__main__":
+    server = start(os.environ["PROGRAM"])
+    try:
+        wait_for(lambda: "listening" in log().lower())
+        play()
+    finally:
+        server.terminate()
+        server.wait()
