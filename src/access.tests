@@ -13,7 +13,9 @@ import ./people { id_of, invited }
 import ./periods { Stage }
 import ./places { giving_up }
 import ./planning { list_period, plan_from }
-import ./requests { ask_for }
+import ./requests { ask_for, choose }
+import ./season_lists { Sheet, confirm_season, shown_sheet }
+import ./seasons { Winter, make_season, winter }
 import ./state { open_book }
 
 // This fails if a user can see or change what's another's, or use what's only for staff. It finds
@@ -94,8 +96,43 @@ fn get_offer(
   reply
 }
 
+test "staff can't tell which colleague asked in a season, or in what order" with scenarios {
+  set_time_limit(5m)
+  is_confirmed = each(false, true)
+  two_worlds.run(play, worlds => {
+    Winter { sue, ann, bo, thanksgiving, christmas, new_year } = winter()
+    (cy, id) = (invited("Cy"), make_season(sue, [thanksgiving, christmas, new_year]))
+    choose(ann, id, [christmas, new_year])
+    choose(sue, id, [thanksgiving])
+    choose(invited("Dee"), id, [new_year])
+    choose(invited("Eve"), id, [christmas])
+    _ = worlds.secretly_either(
+      owner: sue,
+      outsiders: [ann],
+      () => choose_and_close(sue, bo, id, [christmas, thanksgiving, new_year], is_confirmed),
+      () => choose_and_close(sue, cy, id, [new_year, christmas, thanksgiving], is_confirmed),
+    )
+    try_writes(ann, christmas, id)
+  })
+}
+
+// They miss all three, so nobody else's result depends on who they are or how they chose.
+fn choose_and_close(
+  supervisor: TestClient,
+  person: TestClient,
+  id: Str,
+  period_ids: List<Text>,
+  is_confirmed: Bool,
+) -> scenarios.Reply {
+  for period_id in period_ids { ask_for(period_id, [person]) }
+  reply = person.post_call(Server.requests.reorder(id, period_ids))
+  if not is_confirmed { return reply }
+  wait_for_closing()
+  supervisor.post_call(Server.season_lists.confirm(Seen.of(shown_sheet(supervisor, id))))
+}
+
 // two_worlds can't make up arguments for these by itself.
-fn try_writes(outsider: TestClient, id: Str) {
+fn try_writes(outsider: TestClient, id: Str, season_id: Str = "") {
   plan = plan_from("2027-12-24")
   asking = Server.requests.ask(id, Seen.of(plan))
   _ = outsider.post_call(asking)
@@ -115,6 +152,17 @@ fn try_writes(outsider: TestClient, id: Str) {
   _ = outsider.post_call(Server.planning.add("UTC", plan, "Christmas"))
   _ = outsider.post_call(Server.planning.update(id, Edit.of(plan, plan)))
   _ = outsider.post_call(Server.planning.cancel(id, Seen.of(plan)))
+
+  _ = outsider.post_call(Server.periods.in_season(season_id))
+  _ = outsider.post_call(Server.requests.reorder(season_id, [id]))
+  _ = outsider.post_call(Server.seasons.add([id], "Winter", 1))
+  _ = outsider.post_call(Server.seasons.set_limit(season_id, Edit.of(1, 2)))
+  _ = outsider.post_call(Server.season_lists.confirm(Seen.of(Sheet {
+    season_id,
+    limit: 1,
+    lists: [],
+    choices: Map(),
+  })))
 }
 
 fn miss_out(supervisor: TestClient, person: TestClient, id: Str, stage: Stage) -> scenarios.Reply {
@@ -180,6 +228,20 @@ fn take_an_offer(supervisor: TestClient, person: TestClient, holiday: HolidayNam
   person.send(Server.places.accept(id))
 }
 
+// Gives someone choices in a season that's confirmed, and in one that isn't.
+fn take_part_in_seasons(supervisor: TestClient, person: TestClient, holidays: [HolidayName]) {
+  for year in [2028, 2029] {
+    plan = plan_from("{year}-07-01", closing_day: "{time.date(Clock.now() + 24h)}")
+    period_ids = holidays.map(holiday => supervisor.send(Server.planning.add("UTC", plan, holiday)))
+    id = make_season(supervisor, period_ids)
+    choose(person, id, period_ids)
+    if year == 2028 {
+      wait(48h)
+      confirm_season(supervisor, id)
+    }
+  }
+}
+
 // This is called for each of two users, on one server. If the test can't make an export work, it
 // prints a line to add here.
 fn set_up_users(name: Str) -> Customer {
@@ -188,6 +250,11 @@ fn set_up_users(name: Str) -> Customer {
   leaver = invited("left-{name}", :supervisor)
   take_a_turn(supervisor, user, if name == access_test.names[0] { "Christmas" } else { "Hanukkah" })
   take_an_offer(supervisor, user, if name == access_test.names[0] { "Easter" } else { "Passover" })
+  take_part_in_seasons(
+    supervisor,
+    user,
+    if name == access_test.names[0] { ["Holi", "Diwali"] } else { ["Eid", "Nowruz"] },
+  )
   Customer {
     people: [user],
     staff: [copy supervisor],  // They may see every user's data.

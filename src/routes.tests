@@ -1,14 +1,17 @@
 // Plays generated calls on the real server and on a plain model, which follows NOTES.md and shares
 // no code with the server. They have to accept the same calls, and show everyone the same lists.
-import calls { Seen }
+import calls { Edit, Seen }
 import server/scenarios { TestClient, kill, start }
 import ../share/status { Status }
 import ./account { first_supervisor }
 import ./lists { list_of, wait_for_closing }
 import ./main { play }
+import ./matching { Puzzle, Wish }
 import ./people { id_of, invited }
 import ./places { wait_until }
 import ./planning { list_period, plan_from }
+import ./season_lists { shown_sheet }
+import ./seasons { make_season }
 
 type Person = Int where 0 <= it < 4
 type PeriodNumber = Int where 0 <= it < 5
@@ -24,6 +27,13 @@ type Action =
   | leave(Person)
   | let_time_pass
   | restart
+
+type SmallLimit = Int where 1 <= it <= 2
+type Step = act(Action) | confirm_season | set_limit(SmallLimit) | dissolve
+
+// A season of one period and the next. Those in `later_first` put the later one at the top.
+data Grouping { first: FirstPeriod, limit: SmallLimit, later_first: List<Person> }
+type FirstPeriod = Int where 0 <= it <= 2
 
 type Actions = List<Action> where 8 <= it.size <= 16
 type Absences = List<(Person, PeriodNumber)> where it.size <= 6
@@ -57,11 +67,12 @@ data ModelPeriod {
   places: Int = 1,
   requests: List<Request> = [],  // in the order of asking, and once it's confirmed, of rank
   is_confirmed: Bool = false,
+  set_aside: Int = 0,  // how many requests confirming its season left off the list
   phase: Phase = :far_off,
 }
 
 // The periods are in date order.
-data Model { periods: List<ModelPeriod>, leavers: List<Person> = [] }
+data Model { periods: List<ModelPeriod>, leavers: List<Person> = [], season: Grouping? = none }
 
 fn new_model() -> Model {
   Model {
@@ -101,10 +112,47 @@ fn ModelPeriod.note_who_must_accept(edit self) {
   }
 }
 
+fn Model.is_in_season(self, number: PeriodNumber) -> Bool {
+  @season is some(season) and season.first <= number <= season.first + 1
+}
+
 // The period as it was confirmed, or as it would be now.
 fn Model.ranked(self, number: PeriodNumber) -> ModelPeriod {
+  if @periods[number].is_confirmed { return @periods[number] }
+  var period = @with_figures(number)
+  if @season is some(season) and @is_in_season(number) {
+    period.requests = @ranked_in(season, number)
+  } else {
+    period.requests.sort_by(it => (-it.refusals, it.grants))
+  }
+
+  for index in period.places..period.requests.size { period.requests[index].was_refused = true }
+  period
+}
+
+// This tries every result that the season could have, and leaves out those who are set aside.
+fn Model.ranked_in(self, season: Grouping, number: PeriodNumber) -> List<Request> {
+  periods = [@with_figures(season.first), @with_figures(season.first + 1)]
+  var wishes = List<Wish>()
+  for person in 0..4 {
+    for period in if season.later_first.has(person) { [1, 0] } else { [0, 1] } {
+      asked = periods[period].requests.find_where(it => it.person == person) else continue
+      Request { refusals, grants, .. } = periods[period].requests[asked]
+      wishes.push(Wish { person, period, refusals, grants, asked })
+    }
+  }
+
+  puzzle = Puzzle { wishes, places: periods.map(it => Size(it.places)), limit: season.limit }
+  best = puzzle.best_result()
+  puzzle.ranking(best, number - season.first).map(index => Request {
+    person: wishes[index].person,
+    refusals: wishes[index].refusals,
+    grants: wishes[index].grants + puzzle.higher_granted(best, index),
+  })
+}
+
+fn Model.with_figures(self, number: PeriodNumber) -> ModelPeriod {
   var period = copy @periods[number]
-  if period.is_confirmed { return period }
   for edit request in period.requests {
     for other in @periods {
       if not other.is_confirmed { continue }
@@ -118,9 +166,36 @@ fn Model.ranked(self, number: PeriodNumber) -> ModelPeriod {
     }
   }
 
-  period.requests.sort_by(it => (-it.refusals, it.grants))
-  for index in period.places..period.requests.size { period.requests[index].was_refused = true }
   period
+}
+
+fn Model.may_confirm(self, number: PeriodNumber) -> Bool {
+  period = @periods[number]
+  is_early = @periods[..number].any(it => it.holiday == period.holiday and not it.is_confirmed)
+  not (period.is_confirmed or period.has_begun() or is_early)
+}
+
+fn Model.take_step(edit self, step: Step) -> Bool {
+  if step is :act(action) { return @apply(action) }
+  season = copy (@season else return false)
+  if @periods[season.first].is_confirmed { return false }
+  match step {
+    :set_limit(limit) => @season = Grouping { ..season, limit }
+    :dissolve => @season = none
+    else => {
+      numbers = [season.first, season.first + 1]
+      if not numbers.all(number => @may_confirm(number)) { return false }
+      decided = numbers.map(number => ModelPeriod { ..@ranked(number), is_confirmed: true })
+      for i, number in numbers {
+        @periods[number] = ModelPeriod {
+          ..decided[i],
+          set_aside: @periods[number].requests.size - decided[i].requests.size,
+        }
+      }
+    }
+  }
+
+  true
 }
 
 fn Model.next_to_confirm(self) -> PeriodNumber {
@@ -133,10 +208,8 @@ fn Model.apply(edit self, action: Action) -> Bool {
   match action {
     :confirm_next => return @apply(:confirm(@next_to_confirm()))
     :confirm(number) => {
-      period = @ranked(number)
-      is_early = @periods[..number].any(it => it.holiday == period.holiday and not it.is_confirmed)
-      if period.is_confirmed or period.has_begun() or is_early { return false }
-      @periods[number] = ModelPeriod { ..period, is_confirmed: true }
+      if not @may_confirm(number) or @is_in_season(number) { return false }
+      @periods[number] = ModelPeriod { ..@ranked(number), is_confirmed: true }
     }
     :withdraw(person, number) => {
       if @leavers.has(person) or @periods[number].is_confirmed or @periods[number].has_begun() {
@@ -196,6 +269,28 @@ data Office {
   team: List<TestClient>,
   person_ids: List<Text>,
   period_ids: List<Text>,
+  season_id: Text = "",
+}
+
+fn Office.take_step(self, model: Model, step: Step) -> Bool {
+  reply = match step {
+    :act(action) => return @send(model, action)
+    :confirm_season => {
+      sheet = shown_sheet(@sue, @season_id) catch e {
+        expect e.kind is :not_found
+        return false
+      }
+
+      @sue.post_call(Server.season_lists.confirm(Seen.of(sheet)))
+    }
+    :set_limit(limit) => @sue.post_call(
+      Server.seasons.set_limit(@season_id, Edit.of(model.season?.limit else 1, limit))
+    )
+    :dissolve => @sue.post_call(Server.seasons.dissolve(@season_id))
+  }
+
+  expect reply.status() < 500
+  reply.status() == 200
 }
 
 // Returns whether the server accepted it. What the caller has seen comes from the model.
@@ -234,8 +329,14 @@ fn Office.send(self, model: Model, action: Action) -> Bool {
 
 fn Office.expect_list(self, model: Model, number: PeriodNumber) {
   period = model.ranked(number)
-  expect list_of(@sue, @period_ids[number]).lines
-      .map(it => (it.person_id, Int(it.refused_in.size), Int(it.granted.size), some(it.status)))
+  expect list_of(@sue, @period_ids[number]).lines.map(
+    it => (
+      it.person_id,
+      Int(it.refused_in.size),
+      it.granted.size + it.higher_choices,
+      some(it.status),
+    )
+  )
     == period.requests.map(
       it => (@person_ids[it.person], it.refusals, it.grants, period.status_of(it.person))
     )
@@ -249,7 +350,8 @@ fn Office.expect_positions(self, model: Model, person: Person) {
         and model.periods[number].is_confirmed
     )
     expect overview.away == away.map(it => "Person{it.person}").sorted()
-    expect overview.places == period.places and overview.asked == period.requests.size
+    expect overview.places == period.places and overview.ranked == period.requests.size
+    expect overview.asked == model.periods[number].requests.size + period.set_aside
     expect overview.mine?.status == period.status_of(person)
 
     mine = overview.mine else continue
@@ -262,7 +364,21 @@ fn Office.expect_positions(self, model: Model, person: Person) {
 
 test "the server agrees with a plain model" (absences: Absences, actions: Actions) with scenarios {
   set_time_limit(5m)
-  compare(absences, actions)
+  compare(absences, actions.map(action => Step.act(action)))
+}
+
+type Steps = List<Step> where it.size <= 4
+
+// The season's turn to be confirmed comes in the middle, unless the steps before have stopped that.
+test "the server agrees with the model on a season" (
+  season: Grouping,
+  absences: Absences,
+  before: Steps,
+  after: Steps,
+) with scenarios {
+  set_time_limit(5m)
+  earlier = List.filled_by(season.first, number => Step.act(:confirm(number)))
+  compare(absences, earlier + before + [Step.confirm_season] + after, season)
 }
 
 type LateMove = give_up(Person) | give_up_for(Person) | accept(Person) | add_place | leave(Person)
@@ -289,16 +405,16 @@ test "the server agrees with the model as a period comes and goes" (
   }
 
   last: List<Action> = [:let_time_pass, :accept(2, 0), :accept(3, 0)]
-  compare([], actions + last)
+  compare([], (actions + last).map(action => Step.act(action)))
 }
 
-fn compare(absences: [(Person, PeriodNumber)], actions: [Action]) {
+fn compare(absences: [(Person, PeriodNumber)], steps: [Step], season: Grouping? = none) {
   play(() => {
     var model = new_model()
     (sue, team) = (first_supervisor(), List.filled_by(4, i => invited("Person{i}")))
     period_ids =
       model.periods.map(it => list_period(sue, it.holiday, "{it.year}-{it.day}", it.places))
-    office = Office { sue, team, person_ids: team.map(it => id_of(it)), period_ids }
+    var office = Office { sue, team, person_ids: team.map(it => id_of(it)), period_ids }
 
     // Everyone asks for everything but their absences, and a different person is first each time.
     for number in 0..model.periods.size {
@@ -312,9 +428,19 @@ fn compare(absences: [(Person, PeriodNumber)], actions: [Action]) {
       }
     }
 
+    if season is some(grouping) {
+      model.season = grouping
+      numbers = [grouping.first + 1, grouping.first]
+      office.season_id = make_season(sue, numbers.map(it => period_ids[it]), grouping.limit)
+      for person in grouping.later_first {
+        order = numbers.filter(it => not absences.has((person, it))).map(it => period_ids[it])
+        team[person].send(Server.requests.reorder(office.season_id, order))
+      }
+    }
+
     wait_for_closing()
-    for action in actions {
-      expect office.send(model, action) == model.apply(action)
+    for step in steps {
+      expect office.take_step(model, step) == model.take_step(step)
       for number in 0..model.periods.size { office.expect_list(model, number) }
     }
 
