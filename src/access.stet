@@ -55,11 +55,12 @@ pub fn overviews(db: State, user: User, period_ids: [Text]) -> List<Overview> {
 }
 
 fn overview(db: State, user: User, period_id: Str, past: History, seasons: Seasons) -> Overview {
-  proved require db.is_recorded_in(past)
+  proved require db.is_recorded_in(past), are_current(db, seasons)
 
   // Everyone on the list is given their own position and result, with reasons that add up to it.
   claim if succeeds and current_list(db, period_id, past, seasons) returns current {
     result.ranked == current.entries.size
+      and result.asked == db.requests_for(period_id).size
       and if result.mine is some(mine) {
         mine.index < current.entries.size
           and current.entries[mine.index].candidate.person_id == user.id
@@ -200,7 +201,11 @@ spec fn subject_of(event: Event) -> Text? {
 // Only the server library can make a Supervisor, so a query for staff can't call these.
 pub fn whole_list(db: State, _: Supervisor, period_id: Str) -> Allocation {
   past = db.history()
-  current_list(db, period_id, past, seasons_of(db, [period_id], past))
+  if not db.is_confirmed(period_id) and db.season_id_of(period_id) is some(season_id) {
+    return db.season_proposal(season_id, past)[period_id]
+  }
+
+  current_list(db, period_id, past, Map())
 }
 
 // A season's confirmed or proposed lists, and everyone's choices.
@@ -239,10 +244,14 @@ pub fn choices_to_mail(db: State, person_id: Str, season_id: Str) -> List<Text> 
 
 // The confirmed list, or else the one that's proposed.
 fn current_list(db: State, period_id: Str, past: History, seasons: Seasons) -> Allocation {
-  proved require db.is_recorded_in(past)
+  proved require db.is_recorded_in(past), are_current(db, seasons)
   claim if succeeds {
     if db.allocation(period_id) is some(saved) {
       result == saved
+    } else if db.season_id_of(period_id) is some(season_id) {
+      seasons.get(season_id) is some(lists)
+        and db.is_fair_season(lists, season_id)
+        and lists.get(period_id) == result
     } else {
       db.periods.row(period_id) is some(period) and db.is_fair_ranking(result, period_id, period)
     }
@@ -262,9 +271,12 @@ type Seasons = Map<Text, Lists>
 
 fn seasons_of(db: State, period_ids: [Text], past: History) -> Seasons {
   proved require db.is_recorded_in(past)
+  claim if succeeds { are_current(db, result) }
 
   var seasons: Seasons = Map()
   for id in period_ids.filter_map(period_id => db.season_id_of(period_id)) {
+    invariant are_current(db, seasons)
+
     if not seasons.has(id) { seasons[id] = season_lists(db, id, past) }
   }
 
@@ -273,8 +285,25 @@ fn seasons_of(db: State, period_ids: [Text], past: History) -> Seasons {
 
 fn season_lists(db: State, season_id: Str, past: History) -> Lists {
   proved require db.is_recorded_in(past)
+  claim if succeeds { are_lists_of(db, season_id, result) }
+  claim if succeeds and db.seasons.row(season_id) is some(listed) and not db.is_decided(listed) {
+    identical(result, db.season_proposal(season_id, past))
+  }
 
   season = db.season(season_id)
   if not db.is_decided(season) { return db.season_proposal(season_id, past) }
   Map.of(season.period_ids, id => (id, saved_list(db, id)))
+}
+
+spec fn are_current(db: State, seasons: Seasons) -> Bool {
+  every id, lists in seasons { are_lists_of(db, id, lists) }
+}
+
+spec fn are_lists_of(db: State, season_id: Str, lists: Lists) -> Bool {
+  season = db.seasons.row(season_id) else return false
+  if db.is_decided(season) {
+    every id in season.period_ids { identical(lists.get(id), db.allocation(id)) }
+  } else {
+    db.is_fair_season(lists, season_id)
+  }
 }

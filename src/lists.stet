@@ -87,7 +87,7 @@ spec fn is_current(db: State, shown: RankedList) -> Bool {
   shows(db, shown, db.proposal(shown.period_id, period, db.history()))
 }
 
-spec fn shows(db: State, shown: RankedList, list: Allocation) -> Bool {
+pub spec fn shows(db: State, shown: RankedList, list: Allocation) -> Bool {
   db.periods.row(shown.period_id)?.plan == shown.plan
     and shown.lines.size == list.entries.size
     and every index, line in shown.lines {
@@ -130,6 +130,12 @@ pub fn ranked_list(db: State, id: Str, list: Allocation) -> RankedList {
 }
 
 fn obstacle_to_confirming_alone(db: State, id: Str, now: Moment) -> Text? {
+  claim if succeeds {
+    (result is none) == (may_be_confirmed(db, id, now) and db.season_id_of(id) is none)
+  }
+
+  claim if may_be_confirmed(db, id, now) { succeeds }
+
   if db.season_id_of(id) is some(season_id)
       and not db.is_confirmed(id)
       and not db.has_begun(id, now) {
@@ -165,7 +171,7 @@ pub fn obstacle_to_confirming(db: State, id: Str, now: Moment) -> Text? {
   none
 }
 
-spec fn may_be_confirmed(db: State, id: Str, now: Moment) -> Bool {
+pub spec fn may_be_confirmed(db: State, id: Str, now: Moment) -> Bool {
   period = db.periods.row(id) else return false
   not db.is_confirmed(id) and period.closes <= now < period.starts and every other_id: Text {
     if db.periods.row(other_id) is some(other)

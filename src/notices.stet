@@ -46,24 +46,26 @@ Notices is jobs.Queue {
 }
 
 // Whoever made the change already knows of it, so they aren't told.
-pub fn tell(db: State, edit tx: Tx, person_ids: [Text], about_id: Str, news: News) {
+pub fn tell(db: State, edit tx: Tx, person_ids: [Text], period_id: Str, news: News) {
   for person_id in person_ids {
-    if person_id != tx.user_id { always_tell(db, edit tx, person_id, about_id, news) }
+    if person_id != tx.user_id { always_tell(db, edit tx, person_id, period_id, news) }
   }
 }
 
-pub fn always_tell(db: State, edit tx: Tx, person_id: Str, about_id: Str, news: News) {
-  title = if news.is_of_a_season() {
-    Text(db.season(about_id).name)
-  } else {
-    db.title_of(db.period(about_id))
-  }
-
-  Notices {}.add(edit tx, about_id, Notice { news, person_id, about_id, title })
+pub fn always_tell(db: State, edit tx: Tx, person_id: Str, period_id: Str, news: News) {
+  title = db.title_of(db.period(period_id))
+  Notices {}.add(edit tx, period_id, Notice { news, person_id, about_id: period_id, title })
 }
 
-pub fn tell_everyone(db: State, edit tx: Tx, about_id: Str, news: News) {
-  tell(db, edit tx, db.names.all().keys(), about_id, news)
+pub fn tell_everyone(db: State, edit tx: Tx, period_id: Str, news: News) {
+  tell(db, edit tx, db.names.all().keys(), period_id, news)
+}
+
+pub fn tell_of_season(edit tx: Tx, person_ids: [Text], season_id: Str, name: Str, news: News) {
+  for person_id in person_ids {
+    if person_id == tx.user_id { continue }
+    Notices {}.add(edit tx, season_id, Notice { news, person_id, about_id: season_id, title: name })
+  }
 }
 
 // Sends the notices until the server stops.

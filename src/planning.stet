@@ -40,9 +40,7 @@ export mutation update(
   if period.closes != saved.closes { scheduling.check_can_be_asked_for(period, tx.now) }
   scheduling.check_fits(db, id, period)
   db.periods.put(id, period)
-  if db.season_id_of(id) is some(season_id) {
-    seasons.check_close_in_time(db, db.season(season_id).period_ids)
-  }
+  seasons.check_still_fits(db, id)
 
   // Someone who left after it had begun is still on its list, and can't use the new dates.
   if saved.starts <= tx.now < period.starts { db.remove_leavers_requests(id, tx.members) }

@@ -2,7 +2,7 @@
 import calls { Seen }
 import server/backend { Tx }
 import ../share/plan { Plan }
-import ./state { State }
+import ./state { DistinctIds, State }
 
 // `seen` keeps someone from asking for dates that they haven't been shown. Asking again changes
 // nothing, so it can't cost them their place in a tie.
@@ -21,6 +21,11 @@ export mutation ask(edit db: State, edit tx: Tx, id: Text, seen: Seen<Plan>) {
     other_id == id or db.requests_for(other_id) == (old db).requests_for(other_id)
   }
 
+  // A new request is their last choice.
+  claim if succeeds and not earlier.has(tx.user_id) and db.season_id_of(id) is some(season) {
+    db.chosen(season, tx.user_id) == (old db).chosen(season, tx.user_id) + [id]
+  }
+
   period = db.period(id)
 
   // A confirmed period could look open if the clock were set back.
@@ -32,16 +37,38 @@ export mutation ask(edit db: State, edit tx: Tx, id: Text, seen: Seen<Plan>) {
 
   var requests = db.requests_for(id)
   if requests.has(tx.user_id) { return }
-  if db.season_id_of(id) is some(season_id) {
-    db.set_choices(season_id, tx.user_id, db.choices_of(season_id, tx.user_id) + [id])
+  requests.push(tx.user_id)
+  season_id = db.season_id_of(id) else {
+    db.set_requests(id, requests)
+    return
   }
 
-  requests.push(tx.user_id)
+  choices = db.choices_of(season_id, tx.user_id) + [id]
   db.set_requests(id, requests)
+  db.set_choices(season_id, tx.user_id, choices)
+  proof state.order_is_kept(
+    db,
+    season_id,
+    tx.user_id,
+    (old db).chosen(season_id, tx.user_id) + [id],
+  )
 }
 
 // This takes no person, since nobody can reorder for someone else. The highest choice is first.
 export mutation reorder(edit db: State, edit tx: Tx, season_id: Text, period_ids: List<Text>) {
+  claim succeeds
+    == (db.seasons.row(season_id) is some(listed)
+      and (old db).allows_reordering(listed, tx.now)
+      and period_ids.all_distinct(id => id)
+      and every id: Text {
+        period_ids.has(id) == (old db).has_asked_in(season_id, tx.user_id, id)
+      })
+
+  claim if succeeds { db.chosen(season_id, tx.user_id) == period_ids }
+
+  // So it doesn't change who asked first.
+  claim every id: Text { db.requests_for(id) == (old db).requests_for(id) }
+
   season = db.season(season_id)
   if not db.allows_reordering(season, tx.now) {
     fail calls.invalid(
@@ -50,11 +77,16 @@ export mutation reorder(edit db: State, edit tx: Tx, season_id: Text, period_ids
   }
 
   choices = db.choices_of(season_id, tx.user_id)
-  if period_ids.size != choices.size or not choices.all(id => period_ids.has(id)) {
-    fail calls.invalid("An order has to have each of your requests once. Look at yours again.")
+  if not period_ids.all(id => choices.has(id)) or not choices.all(id => period_ids.has(id)) {
+    fail not_their_requests()
   }
 
-  db.set_choices(season_id, tx.user_id, period_ids)
+  db.set_choices(season_id, tx.user_id, DistinctIds.of(period_ids) else fail not_their_requests())
+  proof state.order_is_kept(db, season_id, tx.user_id, period_ids)
+}
+
+fn not_their_requests() -> calls.CallError {
+  calls.invalid("An order has to have each of your requests once. Look at yours again.")
 }
 
 export mutation withdraw(edit db: State, edit tx: Tx, id: Text) {

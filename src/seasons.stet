@@ -44,7 +44,7 @@ export mutation add(
     period_ids: period_ids.sorted_by(it => starting_key(db, db.period(it))),
   })
 
-  notices.tell_everyone(db, edit tx, id, :season_made)
+  tell_team(db, edit tx, id, :season_made)
   id
 }
 
@@ -63,7 +63,7 @@ export mutation set_limit(
   limit = change.over(season.limit)
   if limit != season.limit {
     db.seasons.put(id, Season { ..season, limit })
-    notices.tell_everyone(db, edit tx, id, :new_limit)
+    tell_team(db, edit tx, id, :new_limit)
   }
 
   limit
@@ -88,12 +88,25 @@ pub fn drop_period(edit db: State, edit tx: Tx, period_id: Str) {
 }
 
 fn end(edit db: State, edit tx: Tx, id: Str) {
-  notices.tell_everyone(db, edit tx, id, :dissolved)
+  tell_team(db, edit tx, id, :dissolved)
   db.remove_season(id)
 }
 
+fn tell_team(db: State, edit tx: Tx, id: Str, news: notices.News) {
+  name = db.seasons.get(id)?.name else panic("it's told of while it's there")
+  notices.tell_of_season(edit tx, db.names.all().keys(), id, name, news)
+}
+
+// Call this once a period has been changed.
+pub fn check_still_fits(db: State, period_id: Str) {
+  claim if db.season_id_of(period_id) is none { succeeds }
+
+  id = db.season_id_of(period_id) else return
+  check_close_in_time(db, db.season(id).period_ids)
+}
+
 // Otherwise there'd be no moment at which all of its lists could be confirmed.
-pub fn check_close_in_time(db: State, period_ids: [Text]) {
+fn check_close_in_time(db: State, period_ids: [Text]) {
   periods = period_ids.map(id => db.period(id))
   first = periods.min_by(period => period.starts) else return
   last = periods.max_by(period => period.closes) else return

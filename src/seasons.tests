@@ -394,3 +394,18 @@ fn pick(tab: BrowserTab, option: Str) {
   tab.type("Holidays to decide as one", option.cut(' ').0)
   tab.click(css("[role=option]", text: option))
 }
+
+test "the largest limit there is can still be shown and lowered" {
+  play(() => {
+    Winter { sue, ann, thanksgiving, christmas, .. } = winter()
+    id = make_season(sue, [thanksgiving, christmas], limit: Int.max_value())
+    choose(ann, id, [thanksgiving, christmas])
+    expect ann.open_tab("/").texts(css(".verdict"))[..2]
+      == ["You'd get it as things stand", "You'd get it as things stand"]
+    office = sue.open_tab("/seasons/{id}")
+    office.click("Change the limit")
+    office.type("Most that one person is granted", "1")
+    office.click("Save")
+    expect office.has_text(css(".terms"), "at most 1.")
+  })
+}

@@ -4,6 +4,7 @@ part state_history
 part state_invariants
 part state_lists
 part state_rules
+part state_season_result
 part state_season_rules
 part state_seasons
 
@@ -17,7 +18,7 @@ import ../share/plan { HolidayName, Limit, Plan, SeasonName }
 import ../share/status { Status }
 import ./allocation { Allocation, Entry }
 import ./history { History, Outcome, outcomes_in }
-import ./matching { Contest, Lists, Matching }
+import ./matching { Contest, Lists, Matching, granted_above }
 import ./ranking
 import ./roles { Role }
 
@@ -37,13 +38,18 @@ pub data Period {
   ends: Moment,
 }
 
+pub type DistinctIds = List<Text>
+  where every j in 0..it.size {
+    every i in 0..j { it[i] != it[j] }
+  }
+
 // Periods that are decided as one. They're in the order that people's choices start in.
-pub data Season { name: SeasonName, limit: Limit, period_ids: List<Text> }
+pub data Season { name: SeasonName, limit: Limit, period_ids: DistinctIds }
 
 data Requests { person_ids: List<Text> }
 
 // The order that someone last left their requests in. Some may since have gone.
-data Order { period_ids: List<Text> }
+data Order { period_ids: DistinctIds }
 
 // A case that holds a Text has the id of the person whom it happened to.
 pub type EventKind =

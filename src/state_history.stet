@@ -26,6 +26,7 @@ pub spec fn State.is_fair_ranking(self, list: Allocation, period_id: Str, period
     and every index, entry in list.entries {
       theirs = @outcomes_of(entry.candidate.person_id)
       requests.get(entry.candidate.request_order) == entry.candidate.person_id
+        and entry.candidate.higher_choices == 0
         and ranking.has_figures_of(
           entry.candidate, theirs, period.holiday_id, period.plan.first_day.year,
         )

@@ -96,6 +96,17 @@ pub spec fn State.is_with_list(self, other: State, period_id: Str, list: Allocat
     and identical(@allocation(period_id), some(list))
 }
 
+// The same for several lists.
+pub spec fn State.is_with_lists(self, other: State, period_ids: [Text], lists: Lists) -> Bool {
+  every id: Text {
+    if period_ids.has(id) {
+      lists.has(id) and identical(@allocation(id), lists.get(id))
+    } else {
+      identical(@allocations.row(id), other.allocations.row(id))
+    }
+  }
+}
+
 pub fn State.events_for(self, period_id: Str) -> List<Event> {
   @events.all().under(period_id).values().filter_map(row => copy opened(row))
 }

@@ -375,9 +375,13 @@ fn is_confirmed_as_ranked(before: State, after: State) -> Bool {
 spec fn only_confirms_fair_rankings(before: State, after: State) -> Bool {
   every id: Text {
     if after.is_confirmed(id) and not before.is_confirmed(id) {
-      after.allocation(id) is some(list)
-        and before.periods.row(id) is some(period)
-        and before.is_fair_ranking(list, id, period)
+      if before.season_id_of(id) is some(season_id) {
+        before.is_fairly_confirmed_in(after, season_id)
+      } else {
+        after.allocation(id) is some(list)
+          and before.periods.row(id) is some(period)
+          and before.is_fair_ranking(list, id, period)
+      }
     }
   }
 }
@@ -487,6 +491,13 @@ pub spec fn State.has_only_logged_for(self, earlier: State, author_id: Str) -> B
   every key: (Text, Text) {
     identical(@events.row(key), earlier.events.row(key))
       or (@events.row(key) is some(saved) and opened(saved)?.by_id == author_id)
+  }
+}
+
+// And this, for the rule that the log is never erased.
+pub spec fn State.has_events_of(self, earlier: State) -> Bool {
+  every key: (Text, Text) {
+    earlier.events.row(key) is none or identical(@events.row(key), earlier.events.row(key))
   }
 }
 
