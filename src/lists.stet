@@ -46,8 +46,16 @@ export query review(supervisor: Supervisor, db: State, now: Now, id: Text) -> Re
   }
 
   list = ranked_list(db, id, access.whole_list(db, supervisor, id))
-  names = Map.of(list.lines, line => (line.person_id, Text(db.name_of(line.person_id))))
+  names = names_for(db, list.lines.map(line => line.person_id))
   Review { list, names, obstacle: obstacle_to_confirming_alone(db, id, now) }
+}
+
+pub fn names_for(db: State, person_ids: [Text]) -> Map<Text, Text> {
+  claim every id in person_ids {
+    db.names.row(id) is some(theirs) and result.get(id) is some(sent) and sent == theirs
+  }
+
+  Map.of(person_ids, id => (id, Text(db.name_of(id))))
 }
 
 export mutation confirm(_: Supervisor, edit db: State, edit tx: Tx, seen: Seen<RankedList>) {

@@ -36,7 +36,7 @@ export query review(supervisor: Supervisor, db: State, now: Now, id: Text) -> Se
   (current, choices) = access.whole_season(db, supervisor, id)
   SeasonReview {
     sheet: sheet_of(db, id, season, current, choices),
-    names: Map.of(choices.keys(), person_id => (person_id, Text(db.name_of(person_id)))),
+    names: lists.names_for(db, choices.keys()),
     obstacle: obstacle_to_confirming(db, season, now),
   }
 }
