@@ -122,6 +122,8 @@ i.pin { display: inline-block; margin-inline-end: 0.375rem; padding: 0.3rem; bor
 .chosen { display: flex; flex-wrap: wrap; gap: 0.25rem 1.5rem; margin: 0; padding: 0; list-style: decimal inside }
 .chosen li { margin: 0 }
 .chosen .status { margin-inline-start: 0.375rem; vertical-align: top }
+/* A large season has hundreds of rows, so each list is only laid out once it's nearly in view. */
+.season-list { content-visibility: auto; contain-intrinsic-block-size: auto 40rem; overflow-clip-margin: 1rem }
 .season-list h2 a { color: inherit }
 @media (width < 56rem) {
   .choice { grid-template-columns: 1fr auto }
