@@ -88,8 +88,8 @@ test "a name is free again once nothing is listed under it" {
 
 test "a record shows what was set aside, which neither earns nor clears a refusal" {
   play(() => {
-    Winter { sue, ann, bo, thanksgiving, christmas, new_year } = winter()
-    id = make_season(sue, [thanksgiving, christmas, new_year])
+    Winter { sue, ann, bo, thanksgiving, christmas, .. } = winter()
+    id = make_season(sue, [thanksgiving, christmas])
     copy_in(sue, "Christmas", 2026, refused: [ann])
     copy_in(sue, "Thanksgiving", 2026, refused: [bo])
     choose(ann, id, [thanksgiving, christmas])
