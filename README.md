@@ -2,7 +2,9 @@
 
 A time-off book for the few dates that everyone wants. It remembers who missed each holiday, and puts them first next time.
 
-A supervisor lists a holiday's dates and how many may be away. Staff ask before the closing time, and each can read where they stand and why. The supervisor confirms the list, everyone on it is mailed their result, and a place that's given back goes to the next in line. In the last 48 hours that's only an offer, which they have to accept. [NOTES.md](NOTES.md) has the rules in full.
+A supervisor lists a holiday's dates and how many may be away. Staff ask before the closing time, and each can read where they stand and why. The supervisor confirms the list, everyone on it is mailed their result, and a place that's given back goes to the next in line. In the last 48 hours that's only an offer, which they have to accept.
+
+Several holidays can be grouped into a *season*, with a limit on how many it grants one person. Everyone puts their requests in order, and the supervisor confirms its lists as one. [NOTES.md](NOTES.md) has the rules in full.
 
 ## Starting it
 
@@ -13,6 +15,7 @@ Open http://127.0.0.1:8081 and sign in with those, as the first supervisor. This
 1. Invite your team from **People**. `stet run` prints each mail, with its link, in place of sending it.
 2. Copy in who missed out before, under **The book**, **Earlier years**. Every supervisor can read there who changed what.
 3. **List a holiday.** To try a whole round, have it close in a few minutes.
+4. Once two are open, you can **Make a season** of them.
 
 Any supervisor can demote or remove another. One server is for one team.
 
@@ -21,16 +24,22 @@ Any supervisor can demote or remove another. One server is for one team.
 ## What's proved, and what's only tested
 Run `stet prove --thorough`, and then `stet test --thorough --scripts`.
 
-The proofs take Stet's store and accounts on trust, and say nothing of a call that panics.
+The proofs take Stet's store and accounts on trust, and say nothing of a call that panics or never ends.
 
 **Proved of the ranking**
 - A person's history has just their own results, from the confirmed lists and the copied-in years.
 - The refusals that count are those of the same holiday since they last got it, once each. Not asking earns no priority, and nor does being refused another holiday.
 - An offer that isn't accepted, and a place or a turn that someone else gave up, count as refusals. They clear no earlier one, and aren't grants.
-- Each list that's proposed or confirmed has just the people who asked, in order of most refusals, then fewest holidays granted in the period's year, then who asked first. Its places go to the top.
+- Each list outside a season, proposed or confirmed, has just the people who asked, in order of most refusals, then fewest holidays granted in the period's year, then who asked first. Its places go to the top.
 - Everyone on a list is given their own result and position, and the people whom their reasons count as ahead and behind add up to it.
 
 These are about how many refusals and grants someone has. Which years and holidays are named beside those counts is only tested.
+
+**Proved of a season**
+- Each of its lists, proposed or confirmed, has just the people who asked and aren't granted their limit of higher choices. They're ranked as above, with each higher choice that they're granted counting as one more holiday, and its places go to the top.
+- So nobody is granted more than the limit. Someone only misses a holiday if its places all went to people ranked above them, or they got their limit of higher choices. A request that's set aside adds nothing to their history, so it neither earns nor clears a refusal.
+- The function that decides a season gives the result that everyone likes at least as well as any other that fits. That screens and confirming use that one, and not another that fits, is only tested. So is that it always finishes, and how fast.
+- Someone's choices are just their own requests in the season. A new request goes last, and losing a request leaves the rest in order. Starting in date order is only tested, and so are the choice number and the higher choices that the reasons name.
 
 **Proved of the places**
 - No list has more people away or with an offer than it has places. Nobody waits while a place is free, or while someone ranked below them has a place or an offer.
@@ -47,31 +56,36 @@ These are about how many refusals and grants someone has. Which years and holida
 - If someone else gives up your place, your offer or your turn, you count as refused. That you're told who did it is only tested.
 - Two periods of one holiday share no day, and none is confirmed while an earlier one is undecided. A holiday's year is never both listed and copied in. A new release also checks these three on the data that it starts with.
 - A year that hasn't come isn't copied in, and no change puts an undecided period before a copied-in year of its holiday.
+- Only a supervisor makes or changes a season, and only makes one of open periods. It only loses periods that are canceled, and can't be changed or dissolved once it's confirmed.
+- A season's lists are all confirmed in one change, or none is.
+- Only you can change your order of choices, and only until the season's first period closes, apart from adding a request at the end. Dissolving a season erases it.
 - No person or holiday loses its name.
 - A list's log is never erased, and each entry is under the account that made the change. That every change to a list gets an entry is only tested.
 - Every change to an earlier year gets a log entry with its real author, its time and the results before and after. No entry is ever changed or erased. Showing that log, with its names and in order, is only tested.
 - Nobody asks twice for one period, or is on a list or in a copied-in year twice. A new release checks that too on the data that it starts with.
 
+That a season has two or more periods, of different holidays and in no other season, which all close before any begins, is checked on every change, and isn't proved.
+
 A period's closing time is proved to come before its start. That those and its end are the right moments in its time zone is only tested.
 
 **Proved of each call**
-- The list that confirming saves is the one that the supervisor sent back as shown, with the same plan, people, order, figures and results. A list that's due is only refused if one of those has changed. No other call can confirm a list. That the page sends back what it drew is only tested.
-- The list that a supervisor is sent is the confirmed one, or else the current ranking, and comes with each person's own name. That the page puts each name on its line is only tested.
-- A proper call to ask, withdraw, give up a place, add one or accept an offer is accepted, and does that. Apart from confirming, acceptance of the other calls is only tested.
+- The list that confirming saves is the one that the supervisor sent back as shown, with the same plan, people, order, figures and results. A list that's due, and in no season, is only refused if one of those has changed. The same goes for a season, with its limit and everyone's choices too. No other call can confirm a list. That the page sends back what it drew is only tested.
+- The list or the season that a supervisor is sent is the confirmed one, or else the current result. A list comes with each person's own name. That a season does too, that the page puts each name on its line, and that it's right about who gets nothing and which places are empty, is only tested.
+- A proper call to ask, reorder, withdraw, give up a place, add one or accept an offer is accepted, and does that. Apart from confirming, acceptance of the other calls is only tested.
 - Removing someone from the team withdraws their requests and gives up their places, for the periods that haven't begun. That they come off a begun period which is then moved to later dates is only tested.
 
 **Only tested**
-- Staff aren't told who else asked or was refused. Parts of that are proved: those whom a period's overview names as away really are, and the records and log entries that are fetched for staff are their own or about the whole list. The compiler also checks that only the functions listed in src/main.stet look inside the private tables. That no count or refusal gives a colleague away is tested, by playing scenes with two different colleagues. In a small team, people may still guess from the counts and from who is away, and anyone who joins those later was plainly waiting.
+- Staff aren't told who else asked or was refused, or what anyone else chose. Parts of that are proved: those whom a period's overview names as away really are, and the records and log entries that are fetched for staff are their own or about the whole list. The compiler also checks that only the functions listed in src/main.stet look inside the private tables. That no count or refusal gives a colleague away is tested, by playing scenes with two different colleagues. In a small team, people may still guess from the counts, such as how many are set aside, and from who is away, and anyone who joins those later was plainly waiting.
 - Putting a query's reply together, the wording of the reasons, knowing a holiday by its name, the records, the mail, the accounts and the whole page.
 
-src/routes.tests also compares the whole server with a plain model of the rules, on generated calls.
+src/routes.tests also compares the whole server with a plain model of the rules, on generated calls. src/matching.tests compares a season's result with trying every possible one, and test/large_season.py times 12 periods with 80 people on the built server.
 
 ## Reading the code
-- src/history.stet, src/ranking.stet and src/allocation.stet are the rules, as plain functions. Start there.
-- src/state.stet is what's saved, src/state_rules.stet and src/state_invariants.stet are what every change has to keep, src/state_history.stet ties the ranking to the saved lists, and src/access.stet says who may see what. Most other files in src/ export what the page calls.
+- src/history.stet, src/ranking.stet, src/allocation.stet and src/matching.stet are the rules, as plain functions. Start there.
+- src/state.stet is what's saved, src/state_rules.stet, src/state_season_rules.stet and src/state_invariants.stet are what every change has to keep, src/state_history.stet and src/state_season_result.stet tie the rankings to the saved data, and src/access.stet says who may see what. Most other files in src/ export what the page calls.
 - site/ is the page, and share/ is what both sides use.
 
-The page uses Stet's data table, dialogs, menus, toasts and comboboxes. It leaves out tabs, since each screen has an address of its own. The first screen's periods are cards and not a data table, since each has a drawing and there's nothing to sort them by.
+The page uses Stet's data table, dialogs, menus, toasts, comboboxes and sortable list. It leaves out tabs, since each screen has an address of its own. The first screen's periods are cards and not a data table, since each has a drawing and there's nothing to sort them by.
 
 ## Putting it online
 Stet's pages are experimental, and `stet doc KNOWN.pages` lists their known bugs.
