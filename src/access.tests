@@ -27,7 +27,24 @@ test "each route keeps users apart" with scenarios {
     :shared("/_calls/activity/list"),
     :shared("/_calls/periods/*"),
     :shared("/_calls/requests/*"),
+    :untested("/_calls/season_lists/confirm"),  // It can't try this, so the next test does.
   ])
+}
+
+test "only someone who is still a supervisor can confirm a season" with scenarios {
+  play(() => {
+    Winter { sue, ann, thanksgiving, christmas, .. } = winter()
+    (demoted, removed) = (invited("Tom", :supervisor), invited("Una", :supervisor))
+    id = make_season(sue, [thanksgiving, christmas])
+    choose(ann, id, [christmas, thanksgiving])
+    wait_for_closing()
+    confirming = Server.season_lists.confirm(Seen.of(shown_sheet(demoted, id)))
+    sue.send(Server.people.set_role(id_of(demoted), :staff))
+    sue.send(Server.people.remove(id_of(removed)))
+    expect [ann, demoted, removed, anonymous()].map(it => it.post_call(confirming).status())
+      == [403, 403, 401, 401]
+    sue.send(confirming)
+  })
 }
 
 // The test above lets a `:shared` route send anything. This one plays a scene twice, changing only
