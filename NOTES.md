@@ -1,7 +1,7 @@
 # Notes
 
 ## Open questions
-1. **Should people's choices outlive a dissolved season?** Today they don't. A period can't be added to a season, so a supervisor who forgot one has to dissolve it and make another, and everyone then starts in date order again. The mail says so, but whoever misses it could get a holiday that they wanted less. The alternatives are to let a period be added, or to start the new season from the old choices.
+1. **What should giving back a spare place count as?** The ticket has it work like a place from the waiting list, which leaves a refusal however it's given back. But someone who didn't ask earns no priority, and anyone could then earn a refusal by taking a place and giving it straight back. So today, giving back your own counts as neither granted nor refused. If a supervisor gives it back, two rules clash: that one, and that you're owed a holiday if someone else takes your place away. Today the second wins, so it's a refusal, and the only way to earn one without asking. The alternative is to have it count as nothing too, and a supervisor could then take a spare place from someone who'd be owed nothing for it.
 
 ## Rules that always hold
 A *holiday* comes round again, as Christmas does. A *period* is one stretch of dates for it, such as Christmas 2027. A *season* is a group of periods that are decided as one.
@@ -21,7 +21,7 @@ A *holiday* comes round again, as Christmas does. A *period* is one stretch of d
 - Whoever has been refused that holiday most often since last getting it comes first. Then comes whoever has been granted the fewest holidays that year. A full tie goes to whoever asked first, and withdrawing and asking again counts as asking later.
 - A period's year is the calendar year of its first day. So a New Year break that starts on December 31 belongs to the old year, and can't be listed if the one that started that January has been copied in.
 - A refusal counts only for the same holiday.
-- Someone who didn't ask earns no priority, and loses none.
+- Someone who didn't ask earns no priority, and loses none. The only exceptions come from a spare place that they took: having it clears their refusals, and it's a refusal if someone else gives it back.
 - Everyone who asked can read the reason for their own position.
 
 ### Confirming
@@ -42,7 +42,7 @@ A *holiday* comes round again, as Christmas does. A *period* is one stretch of d
 - A confirmed season keeps its limit, its choices and its reasons for good, and each list then works like any other. A place that comes free goes to the next person waiting, even beyond their limit.
 
 ### Places
-- Places and offers together never exceed the limit.
+- Places and offers together never exceed the limit, even if two people take the last spare place at once.
 - Nobody waits while a place is free, or while someone ranked below them has a place or an offer. So returned leave goes to the next person ranked who is still waiting.
 - Only you or a supervisor can give up your place or your offer, and only before the period's first day.
 - A place that reaches someone from the waiting list 48 hours or less before the period begins is an *offer*, and is held for them. Only they can accept it, until the period's last day is over. It's then like any other place that came free.
@@ -51,6 +51,15 @@ A *holiday* comes round again, as Christmas does. A *period* is one stretch of d
 - Someone who has a place from the waiting list got the holiday, and isn't refused. If they give up that place, an offer or their turn, the refusal counts, even if they never meant to go.
 - If someone else gives back your place, even by removing you from the team, that counts as a refusal.
 - Whoever loses a place, an offer or a turn by someone else's action is told who did it, on their screen and in any mail about it.
+
+### Spare places
+- A confirmed period's place is *spare* when nobody has it, is offered it or is waiting for it.
+- Until the period begins, anyone with no position on its list can take one. That includes someone whose request was set aside, whatever their season's limit. The first to take it has it, with no approval and no offer, even in the last 48 hours.
+- Only you can take one for yourself, and that changes nobody else's place, position or reasons on that list.
+- Nobody can take a second, or take one after losing or giving up a place, an offer or a turn in that period.
+- Whoever has one is away, got that holiday and has one more holiday granted. It's given back like any other place, and is then spare again.
+- Giving back your own counts as neither granted nor refused, and your earlier refusals stand.
+- Taking one isn't a request, so it changes neither the count of who asked nor anyone's choices.
 
 ### Earlier years
 - No earlier year changes without a lasting record. Each adding, correcting and removing is logged, with who did it, when, the holiday and year, and who was granted and refused before and after.
@@ -65,16 +74,18 @@ A *holiday* comes round again, as Christmas does. A *period* is one stretch of d
 - A request can be withdrawn until the list is confirmed or the period begins. Neither that nor a cancellation counts as a refusal.
 - Apart from higher choices in a season, only confirmed lists count toward a ranking. So confirming one holiday can reorder another that's still undecided.
 - A list that wasn't confirmed in time counts for nothing, and holds up that holiday's later lists until it's canceled or moved to later dates.
-- Once a list is confirmed, a supervisor can add a place while someone is waiting, but can't take one away. A place that nobody is waiting for stays empty, and so does one whose offer is never answered.
+- Once a list is confirmed, a supervisor can add a place while someone is waiting, but can't take one away. A place whose offer is never answered stays empty, and isn't spare.
+- Until a confirmed period begins, everyone's first screen and its own screen say how many places are spare. Someone who's too late for one is told that it has gone. Withdrawing a request before the list was confirmed doesn't stop you from taking one.
+- A supervisor's list has those who took a spare place after everyone who was ranked, in the order that they took them. That list, the period's log and the person's own screen and record say that it was a spare place, even once it's given back. In their record it replaces a request that was set aside.
 - Giving up a place, an offer or a turn can't be undone. Supervisors and the person concerned can see who did it. A place that a supervisor gave back under an earlier release still counts as neither granted nor refused.
 - Removing someone from the team withdraws their requests and passes on their places and offers, for the periods that haven't begun. Bringing them back doesn't restore those.
 - A holiday's year is either listed or copied in, and never both. A year can't be copied in if it hasn't come, or while an earlier period of that holiday is undecided. Correcting one doesn't alter a list that's already confirmed.
 - The earlier years' log shows people and holidays by the names that they have now. It has nothing from before the release that added it.
 - People choose their own names, even a colleague's, and that's what "Away", the logs and the mail then show. Where two read the same, a supervisor's tables add their email addresses.
-- Until a season is confirmed, its limit can be changed and it can be dissolved. Requests stay, but their order is forgotten. A canceled period leaves its season, and a season with one left dissolves.
+- Until a season is confirmed, its limit can be changed and it can be dissolved. Dissolving it keeps the requests and forgets everyone's order, as the supervisor is warned and the team is told. A canceled period leaves its season, and a season with one left dissolves.
 - A season is refused even if one period would begin at the very moment that another closes, since it could never be confirmed.
 - A season's starting order is fixed when it's made, so moving a period or renaming a holiday reorders nobody's choices. Reordering opens again if the periods that have closed are all reopened or canceled.
 - A period that has begun still counts in its season's result as things stand, and holds the season up until it's canceled or moved, or the season is dissolved. Two seasons that each have to be confirmed before the other are also freed by dissolving one.
 - Your reasons say which choice a request was, and name the higher choices that counted against it or set it aside. Your record shows what was set aside. A period's count of who asked includes those requests, and says how many they are.
 - An offer that awaits your answer is at the top of your first screen.
-- The team is mailed when a period is listed, canceled or given new dates, and when a season is made, dissolved or given a new limit. Each person is mailed when their result is decided or changes, with one mail for a whole season. Nobody is mailed before they've accepted their invitation, or about their own action unless it brings them a place or an offer from the waiting list. An offer's mail that's held up until the period is over says that it has lapsed.
+- The team is mailed when a period is listed, canceled or given new dates, and when a season is made, dissolved or given a new limit. Each person is mailed when their result is decided or changes, with one mail for a whole season. Nobody is mailed when a spare place is taken, before they've accepted their invitation, or about their own action unless it brings them a place or an offer from the waiting list. An offer's mail that's held up until the period is over says that it has lapsed.
