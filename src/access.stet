@@ -25,9 +25,11 @@ pub data Overview {
   my_refusals: Size,       // what they carry for this holiday today, whether or not they've asked
   is_granted_since: Bool,  // whether they've been granted a later period of this holiday
   mine: Position?,
+  my_spare: SparePlace?,
   choice: Choice?,
   placed: List<Size>,  // the indexes in the list that have a place or an offer
   waiting: List<Size>,
+  free: Size,  // The places that aren't in `placed` or free were taken as spare ones.
   away: List<Text>,  // These names are in alphabetical order, and only given once it's confirmed.
 }
 
@@ -47,6 +49,9 @@ pub data Position {
   waiting_ahead: Size,
 }
 
+// A spare place that someone took. `taken_by` names whoever else gave it back.
+pub data SparePlace { person_id: Text, status: Status, taken_by: Text? }
+
 // This takes several periods, so that the history and each season are only worked out once.
 pub fn overviews(db: State, user: User, period_ids: [Text]) -> List<Overview> {
   past = db.history()
@@ -61,6 +66,8 @@ fn overview(db: State, user: User, period_id: Str, past: History, seasons: Seaso
   claim if succeeds and current_list(db, period_id, past, seasons) returns current {
     result.ranked == current.entries.size
       and result.asked == db.requests_for(period_id).size
+      and result.free == current.spare_places()
+      and result.my_spare?.status == current.latecomer(user.id)?.status
       and if result.mine is some(mine) {
         mine.index < current.entries.size
           and current.entries[mine.index].candidate.person_id == user.id
@@ -74,11 +81,7 @@ fn overview(db: State, user: User, period_id: Str, past: History, seasons: Seaso
   // Nobody is named unless they're away on a confirmed list.
   claim if succeeds {
     every name in result.away {
-      db.allocation(period_id) is some(saved) and any entry in saved.entries {
-        entry.status is :granted | :promoted
-          and db.names.row(entry.candidate.person_id) is some(theirs)
-          and theirs == name
-      }
+      db.allocation(period_id) is some(saved) and is_away_on(db, saved, name)
     }
   }
 
@@ -87,7 +90,6 @@ fn overview(db: State, user: User, period_id: Str, past: History, seasons: Seaso
   }
 
   list = current_list(db, period_id, past, seasons)
-  away = list.entries.filter(entry => db.is_confirmed(period_id) and entry.status.is_away())
   period = db.period(period_id)
   outcomes = past.get(user.id) else []
   Overview {
@@ -97,11 +99,36 @@ fn overview(db: State, user: User, period_id: Str, past: History, seasons: Seaso
     my_refusals: history.refusals(outcomes, period.holiday_id).size,
     is_granted_since: history.is_granted_after(outcomes, period.holiday_id, period.plan.first_day),
     mine: list.index_of(user.id).map(index => position(db, period_id, list, index)),
+    my_spare: list.latecomer(user.id).map(it => SparePlace {
+      person_id: it.person_id,
+      status: it.status,
+      taken_by: taker(db, period_id, it.person_id, it.status),
+    }),
     choice: choice(db, user.id, period_id, seasons),
     placed: list.indexes_where(status => status.holds_place()),
     waiting: list.indexes_where(status => status is :waiting),
-    away: away.map(entry => Text(db.name_of(entry.candidate.person_id))).sorted(),
+    free: list.spare_places(),
+    away: if db.is_confirmed(period_id) { names_away(db, list) } else { [] },
   }
+}
+
+fn names_away(db: State, list: Allocation) -> List<Text> {
+  claim every name in result { is_away_on(db, list, name) }
+
+  ids = list.entries.filter(it => it.status.is_away()).map(it => it.candidate.person_id)
+    + list.latecomers.filter(it => it.status.is_away()).map(it => it.person_id)
+  ids.map(id => Text(db.name_of(id))).sorted()
+}
+
+spec fn is_away_on(db: State, list: Allocation, name: Str) -> Bool {
+  (any entry in list.entries {
+    entry.status is :granted | :promoted
+      and db.names.row(entry.candidate.person_id) is some(theirs)
+      and theirs == name
+  })
+    or any it in list.latecomers {
+      it.status is :granted and db.names.row(it.person_id) is some(theirs) and theirs == name
+    }
 }
 
 fn choice(db: State, person_id: Str, period_id: Str, seasons: Seasons) -> Choice? {
@@ -133,7 +160,7 @@ fn position(db: State, period_id: Str, list: Allocation, index: Size) -> Positio
     person_id: candidate.person_id,
     index,
     status,
-    taken_by: taker(db, period_id, list.entries[index]),
+    taken_by: taker(db, period_id, candidate.person_id, status),
     refused_in: candidate.refused_in,
     granted: db.holiday_names(candidate.granted_ids),
     reasons: reasons.explain(candidate, list.candidates()),
@@ -141,9 +168,9 @@ fn position(db: State, period_id: Str, list: Allocation, index: Size) -> Positio
   }
 }
 
-fn taker(db: State, period_id: Str, entry: Entry) -> Text? {
-  if not entry.status.is_given_up() { return none }
-  db.taker_in(db.events_for(period_id), entry.candidate.person_id)
+fn taker(db: State, period_id: Str, person_id: Str, status: Status) -> Text? {
+  if not status.is_given_up() { return none }
+  db.taker_in(db.events_for(period_id), person_id)
 }
 
 pub fn outcomes_of(db: State, user: User, person_id: Str) -> List<Outcome> {
@@ -155,15 +182,15 @@ pub fn outcomes_of(db: State, user: User, person_id: Str) -> List<Outcome> {
   db.history().get(person_id) else []
 }
 
-// The periods of confirmed seasons in which someone's request was set aside. These aren't outcomes,
-// so no ranking can count them.
+// The periods of confirmed seasons in which someone's request was set aside, unless they then took a
+// spare place. These aren't outcomes, so no ranking can count them.
 pub fn set_aside_for(db: State, user: User, person_id: Str) -> List<Text> {
   claim if succeeds { person_id == user.id or roles.is_supervisor(user.role) }
 
   check_may_act_for(user, person_id)
   db.seasons.all().values().flat_map(season => season.period_ids).filter(id => {
     db.allocation(id) is some(list)
-      and list.index_of(person_id) is none
+      and list.status_of(person_id) is none
       and db.requests_for(id).has(person_id)
   })
 }
@@ -186,7 +213,8 @@ pub fn events(db: State, user: User, period_id: Str) -> List<Event> {
       | :stopped_waiting(id)
       | :got_offer(id)
       | :accepted_offer(id)
-      | :gave_up_offer(id) => id == user.id or roles.is_supervisor(user.role)
+      | :gave_up_offer(id)
+      | :took_spare(id) => id == user.id or roles.is_supervisor(user.role)
   })
 }
 
@@ -194,7 +222,7 @@ spec fn subject_of(event: Event) -> Text? {
   match event.what {
     :confirmed | :added_place => none
     :got_place(id) | :gave_back(id) | :stopped_waiting(id) => id
-    :got_offer(id) | :accepted_offer(id) | :gave_up_offer(id) => id
+    :got_offer(id) | :accepted_offer(id) | :gave_up_offer(id) | :took_spare(id) => id
   }
 }
 
@@ -227,14 +255,16 @@ pub fn year_change(db: State, _: Supervisor, id: Str) -> YearChange {
 // person, as a claim in main.stet says.
 pub fn status_to_mail(db: State, person_id: Str, period_id: Str) -> (Status, Text?)? {
   claim if result is some((status, _)) {
-    db.allocation(period_id) is some(saved) and any entry in saved.entries {
-      entry.candidate.person_id == person_id and entry.status == status
-    }
+    db.allocation(period_id) is some(saved)
+      and ((any entry in saved.entries {
+        entry.candidate.person_id == person_id and entry.status == status
+      })
+        or any it in saved.latecomers { it.person_id == person_id and it.status == status })
   }
 
   list = try db.allocation(period_id)
-  entry = list.entries[try list.index_of(person_id)]
-  (entry.status, taker(db, period_id, entry))
+  theirs = try list.status_of(person_id)
+  (theirs, taker(db, period_id, person_id, theirs))
 }
 
 // This too is only for a mail to that same person.

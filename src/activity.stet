@@ -24,5 +24,6 @@ fn describe(db: State, event: Event) -> Text {
     :accepted_offer(_) => "{actor} accepted the offer."
     :gave_up_offer(id) if id == event.by_id => "{actor} gave up their offer."
     :gave_up_offer(id) => "{actor} gave up {db.name_of(id)}'s offer."
+    :took_spare(_) => "{actor} took a spare place."
   }
 }

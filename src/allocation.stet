@@ -7,11 +7,21 @@ import ./ranking { Candidate }
 
 pub data Entry { candidate: Candidate, status: Status }
 
+// Someone who took a spare place. They weren't refused, so it counts as a granted one would.
+pub data Latecomer { person_id: Text, status: Status }
+  where status is :granted | :returned | :taken_back
+
 // How long before its period a place comes free. At short notice it's only offered.
 pub type Timing = in_good_time | short_notice
 
-pub type Allocation { pub readonly places: Size, pub readonly entries: List<Entry> }
+pub type Allocation {
+  pub readonly places: Size,
+  pub readonly entries: List<Entry>,
+  pub readonly latecomers: List<Latecomer> = [],  // in the order that they took their places
+}
   claim is_fair(@places, @entries)
+  claim held_count(@entries) + away_count(@latecomers) <= @places
+  claim are_new(@latecomers, @entries)
   // So the reasons that are saved with a list always explain its order.
   claim ranking.is_in_order(@entries.map(entry => entry.candidate))
 
@@ -33,12 +43,30 @@ fn is_fair(places: Int, entries: [Entry]) -> Bool {
   held_count(entries) == places and last_held < next
 }
 
+// No latecomer is ranked, or took a place twice.
+fn are_new(latecomers: [Latecomer], entries: [Entry]) -> Bool {
+  every j in 0..latecomers.size {
+    (every i in 0..j { latecomers[i].person_id != latecomers[j].person_id })
+      and entries.all(entry => entry.candidate.person_id != latecomers[j].person_id)
+  }
+}
+
 // This names the statuses itself, so that it doesn't rest on `holds_place`.
 pub proof fn places_and_offers_stay_within_the_limit(list: Allocation) {
-  claim list.entries.count(entry => entry.status is :granted | :promoted | :offered) <= list.places
+  claim list.entries.count(entry => entry.status is :granted | :promoted | :offered)
+      + list.latecomers.count(it => it.status is :granted | :promoted | :offered)
+    <= list.places
+}
+
+pub proof fn nobody_waits_behind_a_latecomer(list: Allocation) {
+  claim if any entry in list.entries { entry.status is :waiting } {
+    every it in list.latecomers { it.status is :returned | :taken_back }
+  }
 }
 
 fn held_count(entries: [Entry]) -> Size { entries.count(entry => entry.status.holds_place()) }
+
+fn away_count(latecomers: [Latecomer]) -> Size { latecomers.count(it => it.status.is_away()) }
 
 fn next_in_line(entries: [Entry]) -> Size? { entries.find_where(entry => entry.status is :waiting) }
 
@@ -46,7 +74,7 @@ fn next_in_line(entries: [Entry]) -> Size? { entries.find_where(entry => entry.s
 pub fn Allocation.new(places: Size, ranked: [Candidate]) -> Allocation {
   proved require ranking.is_ranked(ranked)
   claim result.places == places and result.entries.size == ranked.size
-  claim result.candidates() == ranked
+  claim result.candidates() == ranked and result.latecomers.is_empty()
   claim every i in 0..ranked.size {
     result.entries[i].candidate == ranked[i]
       and if i < places {
@@ -76,6 +104,27 @@ pub fn Allocation.index_of(self, person_id: Str) -> Size? {
   @entries.find_where(entry => entry.candidate.person_id == person_id)
 }
 
+pub fn Allocation.latecomer(self, person_id: Str) -> Latecomer? {
+  @latecomers.first_where(it => it.person_id == person_id)
+}
+
+// This is none if they weren't ranked, and haven't taken a spare place.
+pub fn Allocation.status_of(self, person_id: Str) -> Status? {
+  if @index_of(person_id) is some(index) { return @entries[index].status }
+  @latecomer(person_id)?.status
+}
+
+// How many places nobody has, is offered or is waiting for.
+pub fn Allocation.spare_places(self) -> Size {
+  claim result
+    == @places
+      - @entries.count(entry => entry.status is :granted | :promoted | :offered)
+      - @latecomers.count(it => it.status is :granted)
+  claim if any entry in @entries { entry.status is :waiting } { result == 0 }
+
+  @places - held_count(@entries) - away_count(@latecomers)
+}
+
 pub fn Allocation.indexes_where(self, is_wanted: fn(Status) -> Bool) -> List<Size> {
   var indexes = List<Size>()
   for index, entry in @entries {
@@ -94,6 +143,7 @@ pub fn Allocation.without(self, index: Size, by_id: Str, timing: Timing) -> Allo
     == (@entries[index].status is :returned | :stood_down | :taken_back | :struck_off)
   claim if result is some(after) {
     after.places == @places
+      and identical(after.latecomers, @latecomers)
       and after.entries.size == @entries.size
       and after.entries[index].candidate == @entries[index].candidate
       and after.entries[index].status
@@ -109,7 +159,7 @@ pub fn Allocation.without(self, index: Size, by_id: Str, timing: Timing) -> Allo
   is_own = by_id == @entries[index].candidate.person_id
   entries[index].status = try @entries[index].status.after_giving_up(is_own)
   if @entries[index].status.holds_place() { pass_on(edit entries, timing) }
-  Allocation { places: @places, entries }
+  Allocation { ..self, entries }
 }
 
 // The list with one more place. It's none if nobody is waiting for that.
@@ -118,6 +168,7 @@ pub fn Allocation.with_another_place(self, timing: Timing) -> Allocation? {
   claim (result is none) == every entry in @entries { entry.status is not :waiting }
   claim if result is some(after) {
     after.places == @places + 1
+      and identical(after.latecomers, @latecomers)
       and after.entries.count(entry => entry.status.holds_place()) == after.places
       and after.entries.size == @entries.size
       and every i in 0..@entries.size { after.entries[i] == entry_after(@entries, i, true, timing) }
@@ -126,7 +177,7 @@ pub fn Allocation.with_another_place(self, timing: Timing) -> Allocation? {
   if next_in_line(@entries) is none { return none }
   var entries = copy @entries
   pass_on(edit entries, timing)
-  Allocation { places: @places + 1, entries }
+  Allocation { ..self, places: @places + 1, entries }
 }
 
 // The list once the person at `index` has accepted their offer. It's none if they have no offer.
@@ -136,6 +187,7 @@ pub fn Allocation.with_offer_accepted(self, index: Size) -> Allocation? {
   claim (result is none) == (@entries[index].status is not :offered)
   claim if result is some(after) {
     after.places == @places
+      and identical(after.latecomers, @latecomers)
       and after.entries.size == @entries.size
       and after.entries[index] == Entry { ..@entries[index], status: :promoted }
       and every i in 0..@entries.size { i == index or after.entries[i] == @entries[i] }
@@ -144,7 +196,25 @@ pub fn Allocation.with_offer_accepted(self, index: Size) -> Allocation? {
   if @entries[index].status is not :offered { return none }
   var entries = copy @entries
   entries[index].status = :promoted
-  Allocation { places: @places, entries }
+  Allocation { ..self, entries }
+}
+
+// The list once someone has taken a spare place. It's none if there isn't one, or if they're on the
+// list already, even with something that they've given up.
+pub fn Allocation.with_latecomer(self, person_id: Text) -> Allocation? {
+  claim (result is not none)
+    == (@spare_places() > 0
+      and (every entry in @entries { entry.candidate.person_id != person_id })
+      and every it in @latecomers { it.person_id != person_id })
+  claim if result is some(after) {
+    after.places == @places
+      and identical(after.entries, @entries)
+      and after.latecomers == @latecomers + [Latecomer { person_id, status: :granted }]
+      and after.spare_places() == @spare_places() - 1
+  }
+
+  if @spare_places() == 0 or @status_of(person_id) is not none { return none }
+  Allocation { ..self, latecomers: @latecomers + [Latecomer { person_id, status: :granted }] }
 }
 
 fn pass_on(edit entries: List<Entry>, timing: Timing) {

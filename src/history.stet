@@ -2,12 +2,13 @@
 import time
 import ../share/status { Status }
 
-// What came of one request. Someone who didn't ask has no outcome.
+// What came of one request or spare place. Someone who neither asked nor took one has no outcome.
 pub data Outcome {
   holiday_id: Text,
   first_day: time.Date,
   status: Status,
   period_id: Text? = none,  // This is none for a year that was copied in.
+  is_spare: Bool = false,
 }
 
 // Everyone's outcomes, by their id. They needn't be in any order.

@@ -4,7 +4,7 @@ import server/backend { Now, Tx }
 import ../share/plan { Plan }
 import ../share/status { Status }
 import ./access
-import ./allocation { Allocation, Entry }
+import ./allocation { Allocation, Entry, Latecomer }
 import ./notices
 import ./roles { Supervisor }
 import ./state { State }
@@ -20,7 +20,7 @@ pub data Line {
 }
 
 // All that a supervisor agrees to by confirming. The page sends it back as it was shown.
-pub data RankedList { period_id: Text, plan: Plan, lines: List<Line> }
+pub data RankedList { period_id: Text, plan: Plan, lines: List<Line>, latecomers: List<Latecomer> = [] }
 
 // `obstacle` says why the list can't be confirmed now. The `names`, by id, aren't part of the list,
 // or anyone on it could hold it up by changing theirs.
@@ -45,10 +45,20 @@ export query review(supervisor: Supervisor, db: State, now: Now, id: Text) -> Re
     }
   }
 
+  claim if succeeds {
+    every it in result.list.latecomers {
+      db.names.row(it.person_id) is some(theirs)
+        and result.names.get(it.person_id) is some(sent)
+        and sent == theirs
+    }
+  }
+
   list = ranked_list(db, id, access.whole_list(db, supervisor, id))
-  names = names_for(db, list.lines.map(line => line.person_id))
+  names = names_for(db, list.lines.map(line => line.person_id) + latecomer_ids(list))
   Review { list, names, obstacle: obstacle_to_confirming_alone(db, id, now) }
 }
+
+pub fn latecomer_ids(list: RankedList) -> List<Text> { list.latecomers.map(it => it.person_id) }
 
 pub fn names_for(db: State, person_ids: [Text]) -> Map<Text, Text> {
   claim every id in person_ids {
@@ -97,6 +107,7 @@ spec fn is_current(db: State, shown: RankedList) -> Bool {
 
 pub spec fn shows(db: State, shown: RankedList, list: Allocation) -> Bool {
   db.periods.row(shown.period_id)?.plan == shown.plan
+    and shown.latecomers == list.latecomers
     and shown.lines.size == list.entries.size
     and every index, line in shown.lines {
       Entry { candidate, status } = list.entries[index]
@@ -134,7 +145,7 @@ pub fn ranked_list(db: State, id: Str, list: Allocation) -> RankedList {
     })
   }
 
-  RankedList { period_id: id, plan: db.period(id).plan, lines }
+  RankedList { period_id: id, plan: db.period(id).plan, lines, latecomers: list.latecomers }
 }
 
 fn obstacle_to_confirming_alone(db: State, id: Str, now: Moment) -> Text? {

@@ -29,6 +29,12 @@ pub fn summary(supervisor: TestClient, id: Str) -> Text {
   named_lines(supervisor, id).map(((name, line)) => "{name} {line.status.name}").join(", ")
 }
 
+// Gives those who took a spare place in the same way.
+pub fn latecomers(supervisor: TestClient, id: Str) -> Text {
+  Review { list, names, .. } = supervisor.send(Server.lists.review(id))
+  list.latecomers.map(it => "{names[it.person_id]} {it.status.name}").join(", ")
+}
+
 pub fn named_lines(supervisor: TestClient, id: Str) -> List<(Text, Line)> {
   Review { list, names, .. } = supervisor.send(Server.lists.review(id))
   list.lines.map(

@@ -41,6 +41,7 @@ claim never uses private_rows.read_as except [
   places.add_one,
   places.give_up,
   places.release_all,
+  places.take_spare,
   requests.ask,
   requests.reorder,
   requests.withdraw,

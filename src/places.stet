@@ -68,6 +68,27 @@ export mutation accept(edit db: State, edit tx: Tx, id: Text) {
 
 fn no_offer() -> calls.CallError { calls.invalid("You have no offer to accept.") }
 
+// This takes no person, since nobody can take a spare place for someone else.
+export mutation take_spare(edit db: State, edit tx: Tx, id: Text) {
+  spec after = (old db).allocation(id)?.with_latecomer((old tx).user_id)
+  claim succeeds == (is_yet_to_begin(old db, id, old tx.now) and after is not none)
+  claim if succeeds { db.allocation(id) == after }
+
+  list = movable_list(db, id, tx.now)
+  changed = list.with_latecomer(tx.user_id)
+    else fail calls.invalid(why_no_spare(list.status_of(tx.user_id), db.title_of(db.period(id))))
+  save_moves(edit db, edit tx, id, list, changed)
+}
+
+fn why_no_spare(status: Status?, title: Str) -> Text {
+  match status {
+    none => "That place has gone. {title} has none spare."
+    some(:granted | :promoted) => "You already have a place for {title}."
+    some(:offered | :waiting) => "You're already on the list for {title}."
+    some(_) => "You've already had a place, an offer or a turn for {title}, so you can't take one."
+  }
+}
+
 // `seen` is the number of places, so two supervisors with the same idea add only one.
 export mutation add_one(_: Supervisor, edit db: State, edit tx: Tx, id: Text, seen: Seen<Size>) {
   spec saved = (old db).allocation(id)
@@ -228,5 +249,11 @@ fn save_moves(edit db: State, edit tx: Tx, id: Str, before: Allocation, after: A
       (:waiting, _) => :stopped_waiting(person_id)
       else => :gave_back(person_id)
     })
+  }
+
+  for latecomer in after.latecomers[before.latecomers.size..] {
+    invariant db.has_only_logged_for(old db, tx.user_id)
+
+    db.add_event(edit tx, id, :took_spare(latecomer.person_id))
   }
 }

@@ -2,14 +2,17 @@ import calls { Edit, ExportCall }
 import tasks
 import test_tabs { css }
 import time
-import server/scenarios { TestClient, wait }
+import server/scenarios { TestClient, anonymous, checkpoint, kill, start, stored_rows, wait }
 import ./account { first_supervisor, signed_in }
 import ./earlier_years { copy_in }
-import ./lists { confirm_list, named_lines, summary, wait_for_closing }
+import ./lists { confirm_list, latecomers, list_of, named_lines, summary, wait_for_closing }
 import ./main { play }
+import ./notices { subjects }
 import ./people { id_of, invited }
 import ./planning { list_period, plan_from }
-import ./requests { ask_for }
+import ./requests { ask_for, choices, choose }
+import ./season_lists { confirm_season }
+import ./seasons { Winter, make_season, winter }
 import ./periods
 import ./activity
 import ./records
@@ -447,5 +450,144 @@ test "someone who is removed from the team and brought back is owed the place th
     expect sue.send(Server.periods.one(id)).overview.away == ["Bo"]
     expect signed_in("ann").open_tab("/record").texts(css(".badge, .marks .status"))
       == ["1 refusal to carry over", "Refused, given back by Sue"]
+  })
+}
+
+// ## Spare places
+
+pub data Spares { id: Text, sue: TestClient, ann: TestClient, fay: TestClient, gus: TestClient }
+
+// Only Ann asked for Christmas 2027, and it's confirmed with `count` places to spare.
+pub fn spare_christmas(count: Int) -> Spares {
+  (sue, ann, fay, gus) = (supervisor_named_sue(), invited("Ann"), invited("Fay"), invited("Gus"))
+  id = list_period(sue, "Christmas", "2027-12-24", places: count + 1)
+  ask_for(id, [ann])
+  wait_for_closing()
+  confirm_list(sue, id)
+  Spares { id, sue, ann, fay, gus }
+}
+
+pub fn take_one(person: TestClient, id: Str) { person.send(Server.places.take_spare(id)) }
+
+// Gives the reason that they're refused, and checks that nothing was saved.
+fn refusal_of_spare(person: TestClient, id: Str) -> Text {
+  saved = [stored_rows("allocations"), stored_rows("events"), stored_rows("requests")]
+  take_one(person, id) catch e {
+    expect [stored_rows("allocations"), stored_rows("events"), stored_rows("requests")] == saved
+    return e.message
+  }
+
+  "accepted"
+}
+
+const has_gone = "That place has gone. Christmas 2027 has none spare."
+
+test "spare places go to those who take them, with no mail and no change for anyone else" {
+  play(() => {
+    Spares { id, sue, ann, fay, gus } = spare_christmas(2)
+    anns = ann.send(Server.periods.one(id)).overview.mine
+    expect fay.send(Server.periods.one(id)).overview.free == 2
+    wait(1m)
+    since = checkpoint()
+    for person in [gus, fay] { take_one(person, id) }
+    for name in ["admin", "ann", "fay", "gus"] { expect subjects(since, name).is_empty() }
+    if each(false, true) {
+      kill()
+      start([])
+    }
+
+    for person in [sue, ann, fay, gus] {
+      overview = person.send(Server.periods.one(id)).overview
+      expect overview.away == ["Ann", "Fay", "Gus"] and overview.free == 0 and overview.asked == 1
+    }
+
+    expect summary(sue, id) == "Ann granted" and latecomers(sue, id) == "Gus granted, Fay granted"
+    expect sue.send(Server.activity.list(id)).map(it => it.text)
+      == ["Sue confirmed the list.", "Gus took a spare place.", "Fay took a spare place."]
+    expect fay.send(Server.activity.list(id)).map(it => it.text)[1..] == ["Fay took a spare place."]
+    expect ann.send(Server.periods.one(id)).overview.mine == anns
+  })
+}
+
+test "a spare place clears that holiday's refusals, and counts against someone on other lists" {
+  play(() => {
+    (sue, fay, bo) = (first_supervisor(), invited("Fay"), invited("Bo"))
+    copy_in(sue, "Summer", 2026, refused: [fay])
+    summer = list_period(sue, "Summer", "2027-08-02")
+    christmas = list_period(sue, "Christmas", "2027-12-24")
+    ask_for(christmas, [fay, bo])
+    wait_for_closing()
+    confirm_list(sue, summer)
+    shown = list_of(sue, christmas)
+    expect summary(sue, christmas) == "Fay granted, Bo waiting"
+    expect fay.send(Server.periods.one(summer)).overview.my_refusals == 1
+
+    take_one(fay, summer)
+    expect fay.send(Server.periods.one(summer)).overview.my_refusals == 0
+    expect sue.send(Server.lists.confirm(Seen.of(shown))) fails e
+      and e.message.contains("has changed since it was shown")
+    expect summary(sue, christmas) == "Bo granted, Fay waiting"
+    expect fay.open_tab("/periods/{christmas}")
+      .is_visible("You have 1 other holiday granted in 2027 (Summer).")
+  })
+}
+
+test "when two people take the last spare place at once, one is away and the other is told" {
+  play(() => {
+    Spares { id, ann, fay, gus, .. } = spare_christmas(1)
+    (people, names) = ([copy fay, copy gus], ["Fay", "Gus"])
+    simulate(only: [], () => {
+      replies = tasks.map_index(2, i => people[i].post_call(Server.places.take_spare(id)))
+      expect replies.count(reply => reply.status() == 200) == 1
+      (winner, loser) = if replies[0].status() == 200 { (0, 1) } else { (1, 0) }
+      expect ann.send(Server.periods.one(id)).overview.away == ["Ann", names[winner]]
+      expect replies[loser].contains(has_gone)
+      expect people[loser].send(Server.records.mine()).holidays.is_empty()
+    })
+  })
+}
+
+test "someone who takes a spare place twice over has one" {
+  play(() => {
+    Spares { id, sue, fay, .. } = spare_christmas(2)
+    simulate(only: [], () => {
+      replies = tasks.map_index(2, _ => fay.post_call(Server.places.take_spare(id)))
+      expect replies.count(reply => reply.status() == 200) == 1
+      expect latecomers(sue, id) == "Fay granted"
+      expect fay.send(Server.periods.one(id)).overview.free == 1
+    })
+  })
+}
+
+test "a place can't be taken before its list is confirmed, or while it's on offer" {
+  play(() => {
+    (sue, ann, bo, fay) = (first_supervisor(), invited("Ann"), invited("Bo"), invited("Fay"))
+    id = list_period(sue, "Easter", "2027-03-26")
+    expect refusal_of_spare(fay, id) == "Easter 2027 hasn't been confirmed yet."
+    empty_id = list_period(sue, "Christmas", "2027-12-24")
+    ask_for(id, [ann, bo])
+    wait_for_closing()
+    expect refusal_of_spare(fay, empty_id) == "Christmas 2027 hasn't been confirmed yet."
+
+    confirm_list(sue, id)
+    wait_until("2027-03-25T00:00:00")
+    ann.send(giving_up(id, ann))
+    expect refusal_of_spare(fay, id) == "That place has gone. Easter 2027 has none spare."
+    expect refusal_of_spare(bo, id) == "You're already on the list for Easter 2027."
+    expect summary(sue, id) == "Ann returned, Bo offered"
+  })
+}
+
+test "a spare place isn't for someone who is away, for a visitor, or to take for someone else" {
+  play(() => {
+    Spares { id, sue, ann, fay, .. } = spare_christmas(1)
+    expect refusal_of_spare(ann, id) == "You already have a place for Christmas 2027."
+    expect anonymous().post_call(Server.places.take_spare(id)).status() == 401
+    for_fay = `{"id": "` + id + `", "person_id": "` + id_of(fay) + `"}`
+    expect sue.with_header("idempotency-key", "k1")
+        .post("/_calls/places/take_spare", for_fay)
+        .status()
+      == 400
+    expect latecomers(sue, id) == "" and sue.send(Server.activity.list(id)).size == 1
   })
 }

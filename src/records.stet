@@ -13,7 +13,7 @@ import ./state { State }
 
 // `status` is none for a request that was set aside, and `period_id` for a year that was copied in.
 // `taken_by` names whoever else gave it up.
-pub data Mark { first_day: time.Date, status: Status?, period_id: Text?, taken_by: Text? }
+pub data Mark { first_day: time.Date, status: Status?, period_id: Text?, taken_by: Text?, is_spare: Bool }
 pub data HolidayRecord { holiday: Holiday, refusals: Size, marks: List<Mark> }
 pub data Record { name: Text, holidays: List<HolidayRecord> }
 
@@ -48,6 +48,7 @@ fn holiday_record(
     } else {
       none
     },
+    is_spare: it.is_spare,
   })
 
   for id in set_aside_ids {
@@ -58,6 +59,7 @@ fn holiday_record(
       status: none,
       period_id: id,
       taken_by: none,
+      is_spare: false,
     })
   }
 

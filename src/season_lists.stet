@@ -34,9 +34,10 @@ export query review(supervisor: Supervisor, db: State, now: Now, id: Text) -> Se
 
   season = db.season(id)
   (current, choices) = access.whole_season(db, supervisor, id)
+  sheet = sheet_of(db, id, season, current, choices)
   SeasonReview {
-    sheet: sheet_of(db, id, season, current, choices),
-    names: lists.names_for(db, choices.keys()),
+    sheet,
+    names: lists.names_for(db, choices.keys() + sheet.lists.flat_map(lists.latecomer_ids)),
     obstacle: obstacle_to_confirming(db, season, now),
   }
 }

@@ -16,7 +16,7 @@ import server/saved_state
 import server/store
 import ../share/plan { HolidayName, Limit, Plan, SeasonName }
 import ../share/status { Status }
-import ./allocation { Allocation, Entry }
+import ./allocation { Allocation, Entry, Latecomer }
 import ./history { History, Outcome, outcomes_in }
 import ./matching { Contest, Lists, Matching, granted_above }
 import ./ranking
@@ -61,6 +61,7 @@ pub type EventKind =
   | got_offer(Text)
   | accepted_offer(Text)
   | gave_up_offer(Text)
+  | took_spare(Text)
 
 pub data Event { at: Moment, by_id: Text, what: EventKind }
 

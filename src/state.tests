@@ -220,6 +220,31 @@ test "an empty place can't be added or taken away" {
     .contains("a place is never taken away")
 }
 
+// Ann, Bo and Cy have places, and two are spare.
+fn book_with_spares() -> State {
+  var book = open_book()
+  ranked = ranking.rank(["ann", "bo", "cy"], Map(), "holiday", 2027)
+  book.set_allocation("period", Allocation(5, ranked))
+  book
+}
+
+fn take_fays(edit db: State) { move_places(edit db, list => list.with_latecomer("fay")) }
+
+test "you take a spare place for yourself, before its period begins, and change nobody else's" {
+  (starts, rule) = (christmas().starts, "you take a spare place for yourself")
+  expect broken_rule(book_with_spares(), "fay", starts - 1ms, take_fays) == ""
+  expect broken_rule(book_with_spares(), "fay", starts, take_fays).contains(rule)
+  expect broken_rule(book_with_spares(), each("ann", "gus", "sue"), take_fays).contains(rule)
+  expect broken_rule(book_with_spares(), "sue", db => {
+    take_anns(edit db)
+    move_places(edit db, list => list.with_latecomer("sue"))
+  }).contains(rule)
+
+  var book = book_with_spares()
+  take_fays(edit book)
+  expect broken_rule(book, each("fay", "sue"), db => db = book_with_spares()).contains(rule)
+}
+
 test "what has happened to a list is never erased" {
   var book = confirmed_book(), tx = saved_state.fake_tx("sue", Moment.epoch())
   book.add_event(edit tx, "period", :confirmed)

@@ -19,6 +19,7 @@ pub fn State.proposal(self, period_id: Str, period: Period, past: History) -> Al
 pub spec fn State.is_fair_ranking(self, list: Allocation, period_id: Str, period: Period) -> Bool {
   requests = @requests_for(period_id)
   list.places == period.plan.places
+    and list.latecomers.is_empty()
     and list.entries.size == requests.size
     and (every id in requests {
       any entry in list.entries { entry.candidate.person_id == id }
@@ -82,6 +83,23 @@ fn State.add_listed_outcomes(self, edit everyone: History, id: Text, period: Per
       first_day: period.plan.first_day,
       status: entry.status,
       period_id: id,
+    })
+  }
+
+  for done, latecomer in list.latecomers {
+    invariant every person_id: Text {
+      outcomes_in(everyone, person_id)
+        == outcomes_in(old everyone, person_id)
+          + outcomes_on(list.entries, person_id, id, period)
+          + spare_outcomes(list.latecomers[..done], person_id, id, period)
+    }
+
+    add_outcome(edit everyone, latecomer.person_id, Outcome {
+      holiday_id: period.holiday_id,
+      first_day: period.plan.first_day,
+      status: latecomer.status,
+      period_id: id,
+      is_spare: true,
     })
   }
 }
@@ -152,6 +170,7 @@ spec fn State.listed_outcomes(self, person_id: Str, row: (Text, Period)) -> [Out
   (id, period) = row
   list = @allocation(id) else return []
   outcomes_on(list.entries, person_id, id, period)
+    + spare_outcomes(list.latecomers, person_id, id, period)
 }
 
 spec fn outcomes_on(entries: [Entry], person_id: Str, id: Text, period: Period) -> [Outcome] {
@@ -160,6 +179,21 @@ spec fn outcomes_on(entries: [Entry], person_id: Str, id: Text, period: Period) 
     first_day: period.plan.first_day,
     status: entry.status,
     period_id: id,
+  })
+}
+
+spec fn spare_outcomes(
+  latecomers: [Latecomer],
+  person_id: Str,
+  id: Text,
+  period: Period,
+) -> [Outcome] {
+  latecomers.filter(it => it.person_id == person_id).map(it => Outcome {
+    holiday_id: period.holiday_id,
+    first_day: period.plan.first_day,
+    status: it.status,
+    period_id: id,
+    is_spare: true,
   })
 }
 

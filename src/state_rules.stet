@@ -136,6 +136,12 @@ pub State is saved_state.Stored {
     )
     proved require kept_owed
 
+    kept_taking = tx.keeps_rule(
+      "you take a spare place for yourself, before its period begins, and change nobody else's",
+      only_takes_spare_places_for(user_id, now, before, after),
+    )
+    proved require kept_taking
+
     kept_events = tx.keeps_rule(
       "what has happened to a list is never erased",
       events.all_old_rows(before.events, _ => false),
@@ -474,6 +480,20 @@ fn is_step_forward(old_row: Private<Allocation>?, new_row: Private<Allocation>?)
         | (:promoted, :stood_down | :taken_back)
         | (:granted, :returned | :taken_back)
   }
+}
+
+// Allocation's own claims say that the place was spare, and that they weren't on the list.
+fn only_takes_spare_places_for(person_id: Text, now: Moment, before: State, after: State) -> Bool {
+  after.allocations.all_changes(before.allocations, (id, old_row, new_row) => {
+    old_list = allocation_in(old_row) else return true
+    new_list = allocation_in(new_row) else return false
+    new_list.latecomers.size == old_list.latecomers.size
+      or (not after.has_begun(id, now)
+        and new_list.places == old_list.places
+        and new_list.entries == old_list.entries
+        and new_list.latecomers
+          == old_list.latecomers + [Latecomer { person_id, status: :granted }])
+  })
 }
 
 // A loop that moves places keeps this, for the proofs of the rules above.
