@@ -217,6 +217,37 @@ pub fn Allocation.with_latecomer(self, person_id: Text) -> Allocation? {
   Allocation { ..self, latecomers: @latecomers + [Latecomer { person_id, status: :granted }] }
 }
 
+// The list once `by_id` has given back the spare place of the latecomer at `index`. It's none if
+// that has been done already. Nobody can be waiting, so the place is spare again.
+pub fn Allocation.without_latecomer(self, index: Size, by_id: Str) -> Allocation? {
+  require index < @latecomers.size
+  claim (result is none) == (@latecomers[index].status is not :granted)
+  claim if result is some(after) {
+    after.places == @places
+      and identical(after.entries, @entries)
+      and after.latecomers.size == @latecomers.size
+      and after.latecomers[index].person_id == @latecomers[index].person_id
+      and after.latecomers[index].status
+        == if by_id == @latecomers[index].person_id { Status.returned } else { Status.taken_back }
+      and after.spare_places() == @spare_places() + 1
+      and every i in 0..@latecomers.size { i == index or after.latecomers[i] == @latecomers[i] }
+  }
+
+  Latecomer { person_id, status } = @latecomers[index]
+  var latecomers = copy @latecomers
+  latecomers[index] = Latecomer { person_id, status: try status.after_giving_up(by_id == person_id) }
+  Allocation { ..self, latecomers }
+}
+
+// The list once `by_id` has given up whatever someone has on it. It's none if they have nothing.
+pub fn Allocation.without_person(self, person_id: Str, by_id: Str, timing: Timing) -> Allocation? {
+  claim (result is not none)
+    == (@status_of(person_id) is some(:granted | :promoted | :offered | :waiting))
+
+  if @index_of(person_id) is some(index) { return @without(index, by_id, timing) }
+  @without_latecomer(try @latecomers.find_where(it => it.person_id == person_id), by_id)
+}
+
 fn pass_on(edit entries: List<Entry>, timing: Timing) {
   next = next_in_line(entries) else return
   entries[next].status = if timing is :short_notice { :offered } else { :promoted }

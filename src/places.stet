@@ -33,8 +33,8 @@ export mutation give_up(
 
   access.check_may_act_for(user, person_id)
   list = movable_list(db, id, tx.now)
-  index = list.index_of(person_id) else fail calls.invalid("There's no request to give up.")
-  changed = list.without(index, tx.user_id, timing_of(db.period(id), tx.now))
+  status = list.status_of(person_id) else fail calls.invalid("There's no request to give up.")
+  changed = list.without_person(person_id, tx.user_id, timing_of(db.period(id), tx.now))
     else fail calls.invalid("That has already been given up.")
   news = if seen.value is :offered {
     "That offer has just been accepted."
@@ -42,7 +42,7 @@ export mutation give_up(
     "A place has just come free."
   }
 
-  seen.check_unchanged(list.entries[index].status, "{news} Look again before you give it up.")
+  seen.check_unchanged(status, "{news} Look again before you give it up.")
   save_moves(edit db, edit tx, id, list, changed)
 }
 
@@ -124,7 +124,8 @@ spec fn is_yet_to_begin(db: State, id: Str, now: Moment) -> Bool {
 
 spec fn status_on(saved: Allocation?, person_id: Str) -> Status? {
   list = try saved
-  list.entries.get(try list.index_of(person_id))?.status
+  if list.index_of(person_id) is some(index) { return list.entries.get(index)?.status }
+  list.latecomers.first_where(it => it.person_id == person_id)?.status
 }
 
 spec fn after_giving_up(
@@ -135,7 +136,11 @@ spec fn after_giving_up(
   now: Moment,
 ) -> Allocation? {
   list = try db.allocation(id)
-  list.without(try list.index_of(person_id), by_id, timing_at(db, id, now))
+  if list.index_of(person_id) is some(index) {
+    return list.without(index, by_id, timing_at(db, id, now))
+  }
+
+  list.without_latecomer(try list.latecomers.find_where(it => it.person_id == person_id), by_id)
 }
 
 spec fn after_accepting(saved: Allocation?, person_id: Str) -> Allocation? {
@@ -204,8 +209,7 @@ fn release(edit db: State, edit tx: Tx, id: Str, person_id: Str) {
 
   if tx.now >= db.period(id).starts { return }
   list = db.allocation(id) else return
-  index = list.index_of(person_id) else return
-  changed = list.without(index, tx.user_id, timing_of(db.period(id), tx.now)) else return
+  changed = list.without_person(person_id, tx.user_id, timing_of(db.period(id), tx.now)) else return
   save_moves(edit db, edit tx, id, list, changed)
 }
 
@@ -251,9 +255,14 @@ fn save_moves(edit db: State, edit tx: Tx, id: Str, before: Allocation, after: A
     })
   }
 
-  for latecomer in after.latecomers[before.latecomers.size..] {
+  for index, latecomer in after.latecomers {
     invariant db.has_only_logged_for(old db, tx.user_id)
 
-    db.add_event(edit tx, id, :took_spare(latecomer.person_id))
+    if index >= before.latecomers.size {
+      db.add_event(edit tx, id, :took_spare(latecomer.person_id))
+    } else if latecomer != before.latecomers[index] {
+      notices.tell(db, edit tx, [latecomer.person_id], id, :decided)
+      db.add_event(edit tx, id, :gave_back(latecomer.person_id))
+    }
   }
 }

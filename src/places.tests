@@ -2,7 +2,9 @@ import calls { Edit, ExportCall }
 import tasks
 import test_tabs { css }
 import time
-import server/scenarios { TestClient, anonymous, checkpoint, kill, start, stored_rows, wait }
+import server/scenarios {
+  TestClient, anonymous, checkpoint, kill, last_as_reply, start, stored_rows, wait,
+}
 import ./account { first_supervisor, signed_in }
 import ./earlier_years { copy_in }
 import ./lists { confirm_list, latecomers, list_of, named_lines, summary, wait_for_closing }
@@ -472,6 +474,7 @@ pub fn take_one(person: TestClient, id: Str) { person.send(Server.places.take_sp
 // Gives the reason that they're refused, and checks that nothing was saved.
 fn refusal_of_spare(person: TestClient, id: Str) -> Text {
   saved = [stored_rows("allocations"), stored_rows("events"), stored_rows("requests")]
+  expect not saved.all(rows => rows.is_empty())
   take_one(person, id) catch e {
     expect [stored_rows("allocations"), stored_rows("events"), stored_rows("requests")] == saved
     return e.message
@@ -563,9 +566,9 @@ test "a place can't be taken before its list is confirmed, or while it's on offe
   play(() => {
     (sue, ann, bo, fay) = (first_supervisor(), invited("Ann"), invited("Bo"), invited("Fay"))
     id = list_period(sue, "Easter", "2027-03-26")
-    expect refusal_of_spare(fay, id) == "Easter 2027 hasn't been confirmed yet."
     empty_id = list_period(sue, "Christmas", "2027-12-24")
     ask_for(id, [ann, bo])
+    expect refusal_of_spare(fay, empty_id) == "Christmas 2027 hasn't been confirmed yet."
     wait_for_closing()
     expect refusal_of_spare(fay, empty_id) == "Christmas 2027 hasn't been confirmed yet."
 
@@ -589,5 +592,88 @@ test "a spare place isn't for someone who is away, for a visitor, or to take for
         .status()
       == 400
     expect latecomers(sue, id) == "" and sue.send(Server.activity.list(id)).size == 1
+  })
+}
+
+const had_one =
+  "You've already had a place, an offer or a turn for Christmas 2027, so you can't take one."
+
+test "a returned place is only spare once nobody is waiting, and not for those who gave it up" {
+  play(() => {
+    (sue, team) = (first_supervisor(), ["Ann", "Bo", "Fay"].map(name => invited(name)))
+    id = list_period(sue, "Christmas", "2027-12-24")
+    ask_for(id, team[..2])
+    wait_for_closing()
+    confirm_list(sue, id)
+    wait_until("2027-10-10T09:00:00")
+    (ann, bo, fay) = (signed_in("ann"), signed_in("bo"), signed_in("fay"))
+    ann.send(giving_up(id, ann))
+    expect refusal_of_spare(fay, id) == has_gone
+    expect fay.send(Server.periods.one(id)).overview.away == ["Bo"]
+
+    bo.send(giving_up(id, bo, :promoted))
+    expect refusal_of_spare(ann, id) == had_one and refusal_of_spare(bo, id) == had_one
+    take_one(fay, id)
+    expect ann.send(Server.periods.one(id)).overview.away == ["Fay"]
+  })
+}
+
+test "giving back your own spare place earns no priority and loses none, and it's spare again" {
+  play(() => {
+    Spares { id, sue, ann, fay, gus } = spare_christmas(1)
+    copy_in(sue, "Christmas", 2026, refused: [fay])
+    next_id = sue.send(
+      Server.planning.add("UTC", plan_from("2028-12-24", closing_day: "2028-03-02"), "Christmas")
+    )
+    for person in [ann, gus, fay] {
+      person.send(Server.requests.ask(next_id, Seen.of(list_of(sue, next_id).plan)))
+    }
+
+    for person in [fay, gus] {
+      take_one(person, id)
+      expect ann.send(giving_up(id, person)) fails e and e.kind is :forbidden
+      person.send(giving_up(id, person))
+      expect refusal_of_spare(person, id) == had_one
+      expect person.send(giving_up(id, person)) fails e and e.message.contains("already been")
+    }
+
+    expect priorities(sue, next_id) == "Fay 2026, Ann, Gus" and granted_this_year(sue, "Fay") == 0
+    expect latecomers(sue, id) == "Fay returned, Gus returned"
+    overview = ann.send(Server.periods.one(id)).overview
+    expect overview.away == ["Ann"] and overview.free == 1
+  })
+}
+
+test "someone whose spare place a supervisor gives back is owed the holiday, and told who did it" {
+  play(() => {
+    Spares { id, sue, fay, gus, .. } = spare_christmas(1)
+    take_one(fay, id)
+    wait(1m)
+    since = checkpoint()
+    sue.send(giving_up(id, fay))
+    expect subjects(since, "fay") == ["Christmas 2027: your place has been given back"]
+    expect last_as_reply(since.outgoing_calls("MAIL fay@example.com")).body.lines()[0]
+      == "Sue gave back your place."
+    expect fay.send(Server.records.mine()).holidays.map(it => it.refusals) == [1]
+    expect refusal_of_spare(fay, id) == had_one
+    take_one(gus, id)
+    expect latecomers(sue, id) == "Fay taken_back, Gus granted"
+  })
+}
+
+test "someone who leaves gives up their spare place, unless its period has begun" {
+  play(() => {
+    Spares { id, sue, fay, gus, .. } = spare_christmas(2)
+    for person in [fay, gus] { take_one(person, id) }
+    gus_id = id_of(gus)
+    sue.send(Server.people.remove(id_of(fay)))
+    expect sue.send(Server.periods.one(id)).overview.free == 1
+
+    wait_until("2027-12-24T00:00:00")
+    office = first_supervisor()
+    expect office.send(Server.places.give_up(id, gus_id, Seen.of(Status.granted))) fails e
+      and e.message.contains("has begun")
+    office.send(Server.people.remove(gus_id))
+    expect latecomers(office, id) == "Fay taken_back, Gus granted"
   })
 }

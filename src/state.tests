@@ -245,6 +245,34 @@ test "you take a spare place for yourself, before its period begins, and change 
   expect broken_rule(book, each("fay", "sue"), db => db = book_with_spares()).contains(rule)
 }
 
+fn giving_back_fays(user_id: Str, as_if_by: Str, now: Moment = Moment.epoch()) -> Text {
+  var book = book_with_spares()
+  take_fays(edit book)
+  broken_rule(book, user_id, now, db => {
+    move_places(edit db, list => list.without_latecomer(0, as_if_by))
+  })
+}
+
+test "a spare place is only given back in time, by you, or by a supervisor as a refusal" {
+  (starts, rule, user_id) = (christmas().starts, "only given back in time", each("fay", "sue"))
+  expect giving_back_fays(user_id, user_id, starts - 1ms) == ""
+  expect giving_back_fays(user_id, user_id, starts).contains(rule)
+  for (caller, as_if_by) in [("ann", "ann"), ("ann", "fay"), ("sue", "fay"), ("fay", "sue")] {
+    expect giving_back_fays(caller, as_if_by).contains(rule)
+  }
+}
+
+test "those who took a spare place keep their order, and giving one back isn't undone" {
+  var book = book_with_spares(), swapped = book_with_spares()
+  for id in ["fay", "gus"] { move_places(edit book, list => list.with_latecomer(id)) }
+  for id in ["gus", "fay"] { move_places(edit swapped, list => list.with_latecomer(id)) }
+  expect broken_rule(book, "sue", db => db = copy swapped).contains("only given back")
+
+  var returned = copy book
+  move_places(edit returned, list => list.without_latecomer(0, "fay"))
+  expect broken_rule(returned, each("fay", "sue"), db => db = copy book).contains("only given back")
+}
+
 test "what has happened to a list is never erased" {
   var book = confirmed_book(), tx = saved_state.fake_tx("sue", Moment.epoch())
   book.add_event(edit tx, "period", :confirmed)

@@ -142,6 +142,12 @@ pub State is saved_state.Stored {
     )
     proved require kept_taking
 
+    kept_taken = tx.keeps_rule(
+      "a spare place is only given back in time, by you, or by a supervisor as a refusal",
+      keeps_spare_places_except(user_id, is_supervisor, now, before, after),
+    )
+    proved require kept_taken
+
     kept_events = tx.keeps_rule(
       "what has happened to a list is never erased",
       events.all_old_rows(before.events, _ => false),
@@ -494,6 +500,34 @@ fn only_takes_spare_places_for(person_id: Text, now: Moment, before: State, afte
         and new_list.latecomers
           == old_list.latecomers + [Latecomer { person_id, status: :granted }])
   })
+}
+
+// Latecomers stay in their order, and giving back isn't undone.
+fn keeps_spare_places_except(
+  user_id: Str,
+  is_supervisor: Bool,
+  now: Moment,
+  before: State,
+  after: State,
+) -> Bool {
+  after.allocations.all_changes(before.allocations, (id, old_row, new_row) => {
+    (earlier, later) = (latecomers_in(old_row), latecomers_in(new_row))
+    earlier.size <= later.size and every i in 0..earlier.size {
+      later[i] == earlier[i]
+        or (not after.has_begun(id, now)
+          and later[i].person_id == earlier[i].person_id
+          and earlier[i].status is :granted
+          and if later[i].person_id == user_id {
+            later[i].status is :returned
+          } else {
+            is_supervisor and later[i].status is :taken_back
+          })
+    }
+  })
+}
+
+fn latecomers_in(row: Private<Allocation>?) -> List<Latecomer> {
+  allocation_in(row)?.latecomers else []
 }
 
 // A loop that moves places keeps this, for the proofs of the rules above.
