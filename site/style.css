@@ -103,6 +103,7 @@ i.pin { display: inline-block; margin-inline-end: 0.375rem; padding: 0.3rem; bor
 .within .seat { background: var(--card) }
 .seats .seat.mine { padding-inline: 0.7em; background: var(--primary); color: var(--primary-foreground) }
 .seats .seat.free { border: 1.5px dashed var(--success); background: none }
+.spare.success { font-weight: 600 }
 .more { padding-inline: 0.4rem; font-size: 0.8rem }
 
 /* Seasons */

@@ -29,7 +29,7 @@ pub data Overview {
   choice: Choice?,
   placed: List<Size>,  // the indexes in the list that have a place or an offer
   waiting: List<Size>,
-  free: Size,  // The places that aren't in `placed` or free were taken as spare ones.
+  free: Size,        // The places that aren't in `placed` or free were taken as spare ones.
   away: List<Text>,  // These names are in alphabetical order, and only given once it's confirmed.
 }
 
@@ -182,8 +182,8 @@ pub fn outcomes_of(db: State, user: User, person_id: Str) -> List<Outcome> {
   db.history().get(person_id) else []
 }
 
-// The periods of confirmed seasons in which someone's request was set aside, unless they then took a
-// spare place. These aren't outcomes, so no ranking can count them.
+// The periods of confirmed seasons in which someone's request was set aside, unless they then took
+// a spare place. These aren't outcomes, so no ranking can count them.
 pub fn set_aside_for(db: State, user: User, person_id: Str) -> List<Text> {
   claim if succeeds { person_id == user.id or roles.is_supervisor(user.role) }
 
@@ -258,8 +258,7 @@ pub fn status_to_mail(db: State, person_id: Str, period_id: Str) -> (Status, Tex
     db.allocation(period_id) is some(saved)
       and ((any entry in saved.entries {
         entry.candidate.person_id == person_id and entry.status == status
-      })
-        or any it in saved.latecomers { it.person_id == person_id and it.status == status })
+      }) or any it in saved.latecomers { it.person_id == person_id and it.status == status })
   }
 
   list = try db.allocation(period_id)

@@ -235,7 +235,11 @@ pub fn Allocation.without_latecomer(self, index: Size, by_id: Str) -> Allocation
 
   Latecomer { person_id, status } = @latecomers[index]
   var latecomers = copy @latecomers
-  latecomers[index] = Latecomer { person_id, status: try status.after_giving_up(by_id == person_id) }
+  latecomers[index] = Latecomer {
+    person_id,
+    status: try status.after_giving_up(by_id == person_id),
+  }
+
   Allocation { ..self, latecomers }
 }
 

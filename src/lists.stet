@@ -20,7 +20,12 @@ pub data Line {
 }
 
 // All that a supervisor agrees to by confirming. The page sends it back as it was shown.
-pub data RankedList { period_id: Text, plan: Plan, lines: List<Line>, latecomers: List<Latecomer> = [] }
+pub data RankedList {
+  period_id: Text,
+  plan: Plan,
+  lines: List<Line>,
+  latecomers: List<Latecomer> = [],
+}
 
 // `obstacle` says why the list can't be confirmed now. The `names`, by id, aren't part of the list,
 // or anyone on it could hold it up by changing theirs.

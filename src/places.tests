@@ -654,7 +654,12 @@ test "someone whose spare place a supervisor gives back is owed the holiday, and
     expect subjects(since, "fay") == ["Christmas 2027: your place has been given back"]
     expect last_as_reply(since.outgoing_calls("MAIL fay@example.com")).body.lines()[0]
       == "Sue gave back your place."
-    expect fay.send(Server.records.mine()).holidays.map(it => it.refusals) == [1]
+    expect fay.open_tab("/record").texts(css(".badge, .marks .status"))
+      == ["1 refusal to carry over", "Refused, spare place given back by Sue"]
+    expect fay.open_tab("/periods/{id}").texts(css(".verdict, .outlook")) == [
+      "Sue gave back your spare place",
+      "This refusal moves you up the list the next time you ask for Christmas.",
+    ]
     expect refusal_of_spare(fay, id) == had_one
     take_one(gus, id)
     expect latecomers(sue, id) == "Fay taken_back, Gus granted"
@@ -675,5 +680,113 @@ test "someone who leaves gives up their spare place, unless its period has begun
       and e.message.contains("has begun")
     office.send(Server.people.remove(gus_id))
     expect latecomers(office, id) == "Fay taken_back, Gus granted"
+  })
+}
+
+// ## Spare places on the page
+
+test "both screens say how many places are spare, and someone takes one and gives it back" {
+  play(() => {
+    Spares { id, ann, fay, gus, .. } = spare_christmas(2)
+    address: Text = each("/", "/periods/{id}")
+    (tab, anns, parts) =
+      (fay.open_tab(address), ann.open_tab(address), css(".demand, .spare, .verdict"))
+    expect tab.texts(css(".spare")) == ["2 spare places"] and anns.is_visible("2 spare places")
+    expect not anns.is_visible("Take a place: Christmas 2027")
+    tab.click("Take a place: Christmas 2027")
+    tab.click("Not now")
+    take_one(gus, id)
+    wait(5s)
+    expect tab.texts(css(".spare")) == ["1 spare place"]
+
+    tab.click("Take a place: Christmas 2027")
+    tab.set_network(each(:ok, :lost_reply(1)))
+    tab.click("Take it")
+    wait(45s)
+    expect tab.texts(parts).sorted()
+      == ["1 asked for 3 places", "A spare place is yours", "No spare places"]
+    expect tab.texts(css(".seat")) == ["1", "You", "✓"] and tab.count(css(".seat.free")) == 0
+    expect anns.texts(css(".seat, .spare")) == ["You", "✓", "✓", "No spare places"]
+
+    tab.click("Give back: Christmas 2027")
+    expect tab.has_text(css("dialog"), "for someone else to take. This can't be undone.")
+    tab.click("Give it back")
+    expect tab.texts(parts).sorted()
+      == ["1 asked for 3 places", "1 spare place", "You gave back your spare place"]
+    expect tab.count(css(".period button, .position button")) == 0
+    tab.visit("/record")
+    expect tab.texts(css(".badge, .marks .status"))
+      == ["Nothing to carry over", "Gave back a spare place"]
+  })
+}
+
+test "someone who is still deciding when the last spare place goes is told that it has gone" {
+  play(() => {
+    Spares { id, sue, fay, gus, .. } = spare_christmas(1)
+    tab = fay.open_tab(each("/", "/periods/{id}"))
+    tab.click("Take a place: Christmas 2027")
+    take_one(gus, id)
+    wait(each(0s, 10s))
+    tab.click("Take it")
+    expect tab.has_text(css("body"), has_gone)
+    expect tab.is_visible("No spare places") and not tab.is_visible("Take a place: Christmas 2027")
+    expect latecomers(sue, id) == "Gus granted"
+  })
+}
+
+test "a spare place can be taken in the last hour with nothing to accept, but not once it has begun" {
+  play(() => {
+    id = spare_christmas(2).id
+    wait_until("2027-12-23T23:00:00")
+    (fay, gus) = (signed_in("fay"), signed_in("gus"))
+    tab = fay.open_tab("/")
+    tab.click("Take a place: Christmas 2027")
+    tab.click("Take it")
+    expect tab.texts(css("a.pin-mine")) == ["Christmas"] and not tab.is_visible("For you to answer")
+    tab.visit("/periods/{id}")
+    expect tab.texts(css(".position h2, .outlook, .away .name"))
+      == ["You took a spare place", "Having Christmas clears your refusals of it.", "Ann", "Fay"]
+    tab.close()
+
+    wait_until("2027-12-24T00:00:00")
+    expect not gus.open_tab(each("/", "/periods/{id}")).screen().contains("spare")
+    expect not gus.open_tab("/").is_visible("Take a place: Christmas 2027")
+    expect refusal_of_spare(gus, id) == "Christmas 2027 has begun, so its places can't change."
+  })
+}
+
+test "no place is shown as spare before its list is confirmed" {
+  play(() => {
+    Winter { ann, .. } = winter()
+    if each(false, true) { wait_for_closing() }
+    tab = ann.open_tab("/")
+    expect tab.count(css(".spare")) == 0 and not tab.is_visible("Take a place: Christmas 2027")
+  })
+}
+
+test "someone whose request was set aside takes that spare place, and keeps their higher choice" {
+  play(() => {
+    Winter { sue, ann, thanksgiving, christmas, .. } = winter()
+    id = make_season(sue, [thanksgiving, christmas])
+    choose(ann, id, [christmas, thanksgiving])
+    wait_for_closing()
+    confirm_season(sue, id)
+    tab = ann.open_tab("/seasons/{id}")
+    expect tab.texts(css(".verdict")) == ["It's yours", "Set aside for a higher choice"]
+
+    tab.click("Take a place: Thanksgiving 2027")
+    tab.click("Take it")
+    expect tab.texts(css(".verdict")) == ["It's yours", "A spare place is yours"]
+    expect choices(ann, id) == "Christmas, Thanksgiving"
+    tab.visit("/periods/{thanksgiving}")
+    expect tab.texts(css(".position h2, .demand, .reasons small")) == [
+      "You took a spare place",
+      "1 asked for 1 place, 1 set aside",
+      "You were granted Christmas 2027, which you put higher. That's the limit of 1, so this was set aside.",
+    ]
+
+    tab.visit("/record")
+    expect tab.texts(css(".record h2, .marks a, .marks span"))
+      == ["Thanksgiving", "2027", "Took a spare place", "Christmas", "2027", "Granted"]
   })
 }

@@ -13,7 +13,14 @@ import ./state { State }
 
 // `status` is none for a request that was set aside, and `period_id` for a year that was copied in.
 // `taken_by` names whoever else gave it up.
-pub data Mark { first_day: time.Date, status: Status?, period_id: Text?, taken_by: Text?, is_spare: Bool }
+pub data Mark {
+  first_day: time.Date,
+  status: Status?,
+  period_id: Text?,
+  taken_by: Text?,
+  is_spare: Bool,
+}
+
 pub data HolidayRecord { holiday: Holiday, refusals: Size, marks: List<Mark> }
 pub data Record { name: Text, holidays: List<HolidayRecord> }
 

@@ -138,7 +138,7 @@ view PeriodRow(listing: Listing, is_to_review: Bool) {
         <SeasonLink listing={listing}/>
       </div>
     </div>
-    <Queue overview={listing.overview}/>
+    <Queue listing={listing}/>
     <div class="standing"><Verdict listing={listing}/><StageBadge listing={listing}/></div>
     if is_to_review and listing.stage is :closed and listing.season is some(season) {
       <a class="button small" href="/seasons/{season.id}" aria-label="Review {listing.title}">

@@ -13,6 +13,11 @@ pub fn has_asked(listing: Listing) -> Bool {
   listing.overview.mine is not none or listing.overview.choice is not none
 }
 
+// A free place is only spare from the confirmation until the period begins.
+pub fn spare_places(listing: Listing) -> Size? {
+  if listing.stage is :confirmed { listing.overview.free } else { none }
+}
+
 pub fn limit_sentence(season: SeasonTerms) -> Text {
   "Confirming them grants each person at most {season.limit}."
 }

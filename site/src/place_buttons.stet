@@ -4,11 +4,18 @@ import widgets/dialog
 import ../../share/status { Status }
 import ../../src/periods { Listing }
 import ../../src/places
+import ./period_parts { spare_places }
 
 const as_an_offer = "and is only an offer in the last 48 hours"
 
 // `name` is given when a supervisor is acting for someone.
-pub view GiveUpButton(listing: Listing, person_id: Text, status: Status, name: Text? = none) {
+pub view GiveUpButton(
+  listing: Listing,
+  person_id: Text,
+  status: Status,
+  name: Text? = none,
+  is_spare: Bool = false,
+) {
   live decision = calls.deciding_on(status)
   live verb = match status {
     :offered => "Give up offer"
@@ -25,6 +32,7 @@ pub view GiveUpButton(listing: Listing, person_id: Text, status: Status, name: T
 
   fn give_up() {
     is_own = listing.overview.mine?.person_id == person_id
+      or listing.overview.my_spare?.person_id == person_id
     warning = if is_own {
       "This can't be undone."
     } else {
@@ -32,10 +40,16 @@ pub view GiveUpButton(listing: Listing, person_id: Text, status: Status, name: T
     }
 
     cost = if is_own { "" } else { " It counts as a refusal." }
+    next: Text = if is_spare {
+      "It will be spare again, for someone else to take."
+    } else {
+      "It goes to the next person waiting, if there is one, {as_an_offer}."
+    }
+
     is_sure = if status.is_away() {
       await dialog.confirm(
         "Give back {@whose} place for {listing.title}?",
-        "It goes to the next person waiting, if there is one, {as_an_offer}.{cost} {warning}",
+        "{next}{cost} {warning}",
         accept: "Give it back",
         decline: "Keep it",
         is_destructive: true,
@@ -84,6 +98,33 @@ pub view AcceptButton(listing: Listing) {
   <button class="primary small" aria-label="Accept: {listing.title}" on.click={await accept()}>
     "Accept"
   </button>
+}
+
+pub view TakeSpareButton(listing: Listing) {
+  action take_spare() {
+    skip if running
+
+    detail = "You'll be shown as away. It counts as a holiday granted, and clears your refusals of {listing.holiday}. It can only be given back before the first day."
+    if await dialog.confirm(
+      "Take a spare place for {listing.title}?",
+      detail,
+      accept: "Take it",
+      decline: "Not now",
+    ) {
+      await Server.places.take_spare(listing.id)
+    }
+  }
+
+  // The question would close with its button, and not tell them that the last place has gone.
+  if spare_places(listing) is some(count) and (count > 0 or take_spare.running) {
+    <button
+      class="primary small"
+      aria-label="Take a place: {listing.title}"
+      on.click={take_spare()}
+    >
+      "Take a place"
+    </button>
+  }
 }
 
 pub view AddPlaceButton(listing: Listing) {

@@ -1,7 +1,8 @@
 // Where someone stands on one list, and why.
 import icons { Icon }
 import locale
-import ../../src/access { Choice, Position }
+import ../../share/status { Status }
+import ../../src/access { Choice, Position, SparePlace }
 import ../../src/periods { Listing }
 import ../../src/reasons { Split }
 import ./period_parts { has_asked, is_confirmed, offer_deadline }
@@ -15,6 +16,8 @@ pub view Verdict(listing: Listing) {
     <p class="verdict status muted">"You asked, but nothing was decided"</p>
   } else if listing.overview.mine is some(mine) {
     <p class="verdict status {status_tone(mine.status)}">{verdict(listing, mine)}</p>
+  } else if listing.overview.my_spare is some(spare) {
+    <p class="verdict status {status_tone(spare.status)}">{spare_verdict(spare)}</p>
   } else if has_asked(listing) {
     <p class="verdict status muted">
       if is_confirmed(listing) {
@@ -52,6 +55,11 @@ fn verdict(listing: Listing, mine: Position) -> Text {
   }
 }
 
+fn spare_verdict(spare: SparePlace) -> Text {
+  if spare.taken_by is some(taker) { return "{taker} gave back your spare place" }
+  if spare.status.is_away() { "A spare place is yours" } else { "You gave back your spare place" }
+}
+
 pub view PositionCard(listing: Listing) {
   <div class="card stack wide position">
     <header>
@@ -59,6 +67,8 @@ pub view PositionCard(listing: Listing) {
         <h2>
           if listing.overview.mine is some(mine) {
             "You're {ordinal(mine.index + 1)} of {listing.overview.ranked}"
+          } else if listing.overview.my_spare is not none {
+            "You took a spare place"
           } else if has_asked(listing) {
             "Your request is set aside"
           } else if listing.stage is :open {
@@ -71,13 +81,14 @@ pub view PositionCard(listing: Listing) {
       </hgroup>
       <RequestButton listing={listing}/>
     </header>
-    <Queue overview={listing.overview}/>
+    <Queue listing={listing}/>
     if has_asked(listing) { <ReasonList listing={listing}/> }
     <p class="muted outlook">{outlook(listing)}</p>
   </div>
 }
 
 fn outlook(listing: Listing) -> Text {
+  if listing.overview.my_spare is some(spare) { return outlook_after(listing, spare.status) }
   if not has_asked(listing) {
     return "Not asking earns you no priority for next time, and costs you none."
   }
@@ -96,7 +107,11 @@ fn outlook(listing: Listing) -> Text {
 
   mine = listing.overview.mine
     else return "You aren't waiting for a place. This counts as neither granted nor refused, and takes nothing from your earlier refusals."
-  match mine.status {
+  outlook_after(listing, mine.status)
+}
+
+fn outlook_after(listing: Listing, status: Status) -> Text {
+  match status {
     :granted | :promoted => "Having {listing.holiday} clears your refusals of it."
     :offered if listing.stage is not :over => "It's held for you. Until you accept, you aren't away, and this counts as a refusal. Accepting clears your refusals of {listing.holiday}."
     _ if listing.overview.is_granted_since =>
@@ -120,6 +135,7 @@ view ReasonList(listing: Listing) {
 
 view ChoiceReason(listing: Listing, choice: Choice) {
   live you_got = if is_confirmed(listing) { "You were granted" } else { "You'd be granted" }
+  live is_now = if listing.overview.my_spare is none { "is" } else { "was" }
   live above = locale.list(choice.granted_above)
 
   season = listing.season else return
@@ -132,7 +148,7 @@ view ChoiceReason(listing: Listing, choice: Choice) {
     </p>
     <small>
       if listing.overview.mine is none {
-        "{@you_got} {@above}, which you put higher. That's the limit of {season.limit}, so this is set aside."
+        "{@you_got} {@above}, which you put higher. That's the limit of {season.limit}, so this {@is_now} set aside."
       } else if choice.granted_above.is_empty() {
         "No higher choice counts against it."
       } else {

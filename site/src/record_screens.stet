@@ -2,7 +2,7 @@
 import icons { Icon }
 import ../../src/records { HolidayRecord, Record }
 import ./layout { Shell }
-import ./wording { status_label, status_tone, taken_label }
+import ./wording { spare_label, status_label, status_tone, taken_label }
 
 view MyRecordScreen() at "/record" in Shell {
   live record = await Server.records.mine()
@@ -57,7 +57,9 @@ view HolidayCard(entry: HolidayRecord) {
           if mark.status is some(status) {
             <span class="status {status_tone(status)}">
               if mark.taken_by is some(taker) {
-                "{taken_label(status, taker)}"
+                "{taken_label(status, taker, mark.is_spare)}"
+              } else if mark.is_spare {
+                "{spare_label(status)}"
               } else {
                 "{status_label(status)}"
               }

@@ -1,10 +1,10 @@
-// The button by which someone asks for a period, withdraws, accepts it or gives it up.
+// The button by which someone asks for a period, withdraws, accepts it, takes it or gives it up.
 import calls
 import widgets/dialog
 import ../../src/periods { Listing }
 import ../../src/requests
 import ./period_parts { has_asked, is_confirmed }
-import ./place_buttons { AcceptButton, GiveUpButton }
+import ./place_buttons { AcceptButton, GiveUpButton, TakeSpareButton }
 
 pub view RequestButton(listing: Listing) {
   live decision = calls.deciding_on(listing.plan)
@@ -33,6 +33,15 @@ pub view RequestButton(listing: Listing) {
       }
       <GiveUpButton listing={listing} person_id={mine.person_id} status={mine.status}/>
     </div>
+  } else if listing.overview.my_spare is some(spare) {
+    <GiveUpButton
+      listing={listing}
+      person_id={spare.person_id}
+      status={spare.status}
+      is_spare={true}
+    />
+  } else if is_confirmed(listing) {
+    <TakeSpareButton listing={listing}/>
   } else if has_asked(listing) and listing.stage is :open | :closed {
     <button class="small" aria-label="Withdraw from {listing.title}" on.click={await withdraw()}>
       "Withdraw"

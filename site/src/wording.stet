@@ -13,10 +13,19 @@ pub table status_label(status: Status) -> Str {
   :struck_off => "Refused, taken off the list"
 }
 
+pub fn spare_label(status: Status) -> Str {
+  match status {
+    :granted => "Took a spare place"
+    :returned => "Gave back a spare place"
+    else => "Refused, spare place taken back"
+  }
+}
+
 // This is in place of the label, for a result that someone else brought about.
-pub fn taken_label(status: Status, taker: Str) -> Text {
+pub fn taken_label(status: Status, taker: Str, is_spare: Bool) -> Text {
   match status {
     :returned => "Given back by {taker}"
+    :taken_back if is_spare => "Refused, spare place given back by {taker}"
     :taken_back => "Refused, given back by {taker}"
     else => "Refused, taken off by {taker}"
   }

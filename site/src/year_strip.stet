@@ -30,6 +30,7 @@ pub view YearStrip(listings: List<Listing>) {
 
 fn pin_kind(listing: Listing) -> Literal {
   if has_asked(listing) and not is_confirmed(listing) { return "asked" }
+  if listing.overview.my_spare?.status == :granted { return "mine" }
   mine = listing.overview.mine else return "other"
   if mine.status.is_away() { return "mine" }
   if mine.status is :offered and listing.stage is not :over { return "asked" }
