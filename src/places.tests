@@ -790,3 +790,64 @@ test "someone whose request was set aside takes that spare place, and keeps thei
       == ["Thanksgiving", "2027", "Took a spare place", "Christmas", "2027", "Granted"]
   })
 }
+
+test "a supervisor's list has those who took a spare place last, and in the order that they did" {
+  play(() => {
+    Spares { id, sue, fay, gus, .. } = spare_christmas(2)
+    for person in [gus, fay] { take_one(person, id) }
+    if each(false, true) {
+      kill()
+      start([])
+    }
+
+    (office, parts) = (sue.open_tab("/periods/{id}"), css("tbody :is(.rank, .name, .status)"))
+    expect office.texts(parts).chunks(3).map(row => row.join(" "))
+      == ["1 Ann Granted", "– Gus Took a spare place", "– Fay Took a spare place"]
+
+    office.click("Give back for Gus")
+    expect office.has_text(css("dialog"), "It counts as a refusal. They'll be told")
+    office.click("Give it back")
+    take_one(sue, id)
+    wait(5s)
+    office.click("Give back for Sue")
+    expect not office.has_text(css("dialog"), "refusal")
+    office.click("Give it back")
+    expect office.texts(parts).chunks(3).map(row => row.join(" "))[1..] == [
+      "– Gus Refused, spare place taken back",
+      "– Fay Took a spare place",
+      "– Sue Gave back a spare place",
+    ]
+    expect office.texts(css(".activity p"))[1..] == [
+      "Gus took a spare place.",
+      "Fay took a spare place.",
+      "Sue gave back Gus's place.",
+      "Sue took a spare place.",
+      "Sue gave their place back.",
+    ]
+  })
+}
+
+test "a season's screen counts the spare places that were taken, even by someone who never asked" {
+  play(() => {
+    Winter { sue, ann, bo, thanksgiving, christmas, new_year } = winter()
+    easter = list_period(sue, "Easter", "2028-04-14")
+    id = make_season(sue, [thanksgiving, christmas, new_year, easter])
+    choose(ann, id, [christmas, thanksgiving])
+    choose(bo, id, [christmas])
+    wait_for_closing()
+    confirm_season(sue, id)
+    office = sue.open_tab("/seasons/{id}")
+    expect office.texts(css(".gaps dd"))
+      == ["Bo", "1 for Thanksgiving 2027, 1 for New Year 2028, 1 for Easter 2028"]
+
+    take_one(ann, thanksgiving)
+    take_one(bo, new_year)
+    take_one(invited("Fay"), easter)
+    wait(5s)
+    expect office.texts(css(".gaps dd")) == ["Nobody who asked", "None"]
+    expect office.texts(css(".chosen li"))
+      == ["Christmas Granted", "Thanksgiving Took a spare place", "Christmas Refused"]
+    expect office.texts(css(".season-list h2, .season-list .name")).join(" ")
+      == "Thanksgiving 2027 Ann Christmas 2027 Ann Bo New Year 2028 Bo Easter 2028 Fay"
+  })
+}

@@ -1,4 +1,4 @@
-// The supervisor's part of a period's screen, which has everyone who asked.
+// The supervisor's part of a period's screen, which has everyone who asked or took a spare place.
 import avatar { Avatar }
 import calls
 import fields
@@ -12,7 +12,7 @@ import ../../src/periods { Listing }
 import ./namesakes { Namesakes }
 import ./period_parts { is_confirmed }
 import ./place_buttons { AddPlaceButton, GiveUpButton }
-import ./wording { status_label, status_tone, year_list }
+import ./wording { spare_label, status_label, status_tone, year_list }
 
 pub view WholeList(listing: Listing) {
   live review = Server.lists.review(listing.id)
@@ -57,14 +57,17 @@ view ConfirmButton(listing: Listing, review: Review) {
   }
 }
 
-pub data Row { name: Text, label: Text, line: Line }
+// `line` is none for someone who took a spare place.
+pub data Row { person_id: Text, name: Text, label: Text, status: Status, line: Line? }
 
 pub Row is fields.Fields
 
 pub fn rows_of(list: RankedList, names: Map<Text, Text>, namesakes: Namesakes) -> List<Row> {
-  list.lines.map(line => {
-    name = names.get(line.person_id) else panic("a review names everyone on its list")
-    Row { name, label: namesakes.label(line.person_id, name), line }
+  people = list.lines.map(line => (line.person_id, line.status, some(copy line)))
+    + list.latecomers.map(it => (it.person_id, it.status, none))
+  people.map(((person_id, status, line)) => {
+    name = names.get(person_id) else panic("a review names everyone on its list")
+    Row { person_id, name, label: namesakes.label(person_id, name), status, line }
   })
 }
 
@@ -87,28 +90,35 @@ pub view Lines(listing: Listing, rows: List<Row>?) {
     data_table.column("status", "Result", has_data: false),
     data_table.actions_column("Actions", width: 140),
   ]
-  live table = data_table.table(rows, row => row.line.person_id, @columns)
+  live table = data_table.table(rows, row => row.person_id, @columns)
 
   <data_table.Table table={@table} label="Ranked requests" empty={@empty}>
     view cell(row, field) {
-      Row { name, label, line } = row
+      Row { person_id, name, label, status, line } = row
       match field {
         "position" => <span class="person">
-          <b class="rank">"{line.position}"</b>
+          <b class="rank">
+            if line is some(ranked) { "{ranked.position}" } else { "–" }
+          </b>
           <Avatar name={name}/>
           <span class="name">{label}</span>
         </span>
-        "refused_in" => <Tally count={line.refused_in.size} detail={year_list(line.refused_in)}/>
-        "granted" => <Tally
-          count={line.granted.size + line.higher_choices}
-          detail={grants_detail(line)}
+        "refused_in" if line is some(ranked) => <Tally
+          count={ranked.refused_in.size}
+          detail={year_list(ranked.refused_in)}
         />
-        "status" => <Result listing={listing} status={line.status}/>
+        "granted" if line is some(ranked) => <Tally
+          count={ranked.granted.size + ranked.higher_choices}
+          detail={grants_detail(ranked)}
+        />
+        "refused_in" | "granted" => <span class="muted">"Not ranked"</span>
+        "status" => <Result listing={listing} status={status} is_spare={line is none}/>
         else => <GiveUpButton
           listing={listing}
-          person_id={line.person_id}
-          status={line.status}
+          person_id={person_id}
+          status={status}
           name={label}
+          is_spare={line is none}
         />
       }
     }
@@ -132,12 +142,14 @@ view Tally(count: Int, detail: Str) {
 }
 
 // `status` is none for a request that's set aside.
-pub view Result(listing: Listing, status: Status?) {
+pub view Result(listing: Listing, status: Status?, is_spare: Bool) {
   if listing.stage is :overdue {
     <span class="status muted">"Not decided"</span>
   } else if status is some(ranked) {
     <span class="status {status_tone(ranked)}">
-      if is_confirmed(listing) {
+      if is_spare {
+        "{spare_label(ranked)}"
+      } else if is_confirmed(listing) {
         "{status_label(ranked)}"
       } else if ranked.is_away() {
         "Would be granted"

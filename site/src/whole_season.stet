@@ -23,8 +23,8 @@ pub view WholeSeason(season: SeasonTerms, listings: List<Listing>) {
   }
 }
 
-// `status` is none for a choice that's set aside.
-data Chosen { period_id: Text, status: Status? }
+// `status` is none for a choice that's set aside, unless they then took a spare place.
+data Chosen { period_id: Text, status: Status?, is_spare: Bool }
 
 data PersonRow { id: Text, name: Text, label: Text, choices: List<Chosen> }
 
@@ -36,7 +36,11 @@ fn people_on(review: SeasonReview, namesakes: Namesakes) -> List<PersonRow> {
     choices = period_ids.map(period_id => {
       list = review.sheet.lists.first_where(it => it.period_id == period_id)
         else panic("each choice is in the season")
-      Chosen { period_id, status: list.lines.first_where(line => line.person_id == id)?.status }
+      Chosen {
+        period_id,
+        status: status_on(list, id),
+        is_spare: list.latecomers.any(it => it.person_id == id),
+      }
     })
 
     PersonRow { id, name, label: namesakes.label(id, name), choices }
@@ -45,13 +49,21 @@ fn people_on(review: SeasonReview, namesakes: Namesakes) -> List<PersonRow> {
   rows.sorted_by(row => row.label)
 }
 
-fn gets_nothing(row: PersonRow) -> Bool {
-  not row.choices.any(it => it.status is some(status) and status.holds_place())
+fn status_on(list: RankedList, person_id: Str) -> Status? {
+  if list.lines.first_where(it => it.person_id == person_id) is some(line) { return line.status }
+  list.latecomers.first_where(it => it.person_id == person_id)?.status
+}
+
+// They may have taken a spare place in a period that wasn't among their choices.
+fn gets_nothing(person_id: Str, lists: [RankedList]) -> Bool {
+  not lists.any(list => status_on(list, person_id) is some(status) and status.holds_place())
 }
 
 fn empty_places(list: RankedList, listing: Listing) -> Int {
   places = if is_confirmed(listing) { listing.overview.places } else { list.plan.places }
-  places - list.lines.count(line => line.status.holds_place())
+  places
+    - list.lines.count(line => line.status.holds_place())
+    - list.latecomers.count(it => it.status.holds_place())
 }
 
 view Sheet(
@@ -61,7 +73,8 @@ view Sheet(
   namesakes: Namesakes,
 ) {
   live rows = people_on(review, namesakes)
-  live left_out = @rows.filter(gets_nothing).map(row => row.label)
+  live left_out =
+    @rows.filter(row => gets_nothing(row.id, review.sheet.lists)).map(row => row.label)
   live lists = review.sheet.lists.filter_map(list => {
     (copy list, copy try listings.first_where(it => it.id == list.period_id))
   })
@@ -137,7 +150,10 @@ view People(rows: List<PersonRow>, listings: List<Listing>) {
         <ol class="chosen">
           for chosen in row.choices key chosen.period_id {
             listing = listings.first_where(it => it.id == chosen.period_id) else continue
-            <li>"{listing.holiday} " <Result listing={listing} status={chosen.status}/></li>
+            <li>
+              "{listing.holiday} "
+              <Result listing={listing} status={chosen.status} is_spare={chosen.is_spare}/>
+            </li>
           }
         </ol>
       }
