@@ -11,7 +11,7 @@ import ./lists { RankedList, confirm_list, wait_for_closing }
 import ./main { play }
 import ./people { id_of, invited }
 import ./periods { Stage }
-import ./places { giving_up }
+import ./places { giving_up, take_one }
 import ./planning { list_period, plan_from }
 import ./requests { ask_for, choose }
 import ./season_lists { Sheet, confirm_season, shown_sheet }
@@ -26,6 +26,7 @@ test "each route keeps users apart" with scenarios {
     :shared("/_calls/reset/*"),
     :shared("/_calls/activity/list"),
     :shared("/_calls/periods/*"),
+    :shared("/_calls/places/take_spare"),
     :shared("/_calls/requests/*"),
     :untested("/_calls/season_lists/confirm"),  // It can't try this, so the next test does.
   ])
@@ -113,6 +114,28 @@ fn get_offer(
   reply
 }
 
+test "staff can't tell which colleague took a spare place and gave it back" with scenarios {
+  set_time_limit(5m)
+  two_worlds.run(play, worlds => {
+    (sue, ann, bo, cy) = (first_supervisor(), invited("Ann"), invited("Bo"), invited("Cy"))
+    id = list_period(sue, "Christmas", "2027-12-24")
+    wait_for_closing()
+    confirm_list(sue, id)
+    _ = worlds.secretly_either(
+      owner: sue,
+      outsiders: [ann],
+      () => take_and_give_back(bo, id),
+      () => take_and_give_back(cy, id),
+    )
+    try_writes(ann, id)
+  })
+}
+
+fn take_and_give_back(person: TestClient, id: Str) -> scenarios.Reply {
+  take_one(person, id)
+  person.post_call(giving_up(id, person))
+}
+
 test "staff can't tell which colleague asked in a season, or in what order" with scenarios {
   set_time_limit(5m)
   is_confirmed = each(false, true)
@@ -165,6 +188,7 @@ fn try_writes(outsider: TestClient, id: Str, season_id: Str = "") {
   })))
 
   _ = outsider.post_call(Server.places.accept(id))
+  _ = outsider.post_call(Server.places.take_spare(id))
   _ = outsider.post_call(Server.places.add_one(id, Seen.of(1)))
   _ = outsider.post_call(Server.planning.add("UTC", plan, "Christmas"))
   _ = outsider.post_call(Server.planning.update(id, Edit.of(plan, plan)))

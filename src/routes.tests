@@ -23,6 +23,7 @@ type Action =
   | give_up(Person, PeriodNumber)
   | give_up_for(Person, PeriodNumber)
   | accept(Person, PeriodNumber)
+  | take_spare(Person, PeriodNumber)
   | add_place(PeriodNumber)
   | leave(Person)
   | let_time_pass
@@ -60,12 +61,17 @@ data Request {
   must_accept: Bool = false,   // They were still waiting 48 hours before, and haven't accepted.
 }
 
+// A spare place that someone took. It's still theirs if nobody has given it back.
+data Taking { person: Person, given_back_by: Giver? = none }
+type Giver = themselves | supervisor
+
 data ModelPeriod {
   holiday: Text,
   year: Int,
   day: Text,
   places: Int = 1,
   requests: List<Request> = [],  // in the order of asking, and once it's confirmed, of rank
+  takings: List<Taking> = [],
   is_confirmed: Bool = false,
   set_aside: Int = 0,  // how many requests confirming its season left off the list
   phase: Phase = :far_off,
@@ -88,6 +94,11 @@ fn new_model() -> Model {
 
 // The places are held by the first who haven't given up.
 fn ModelPeriod.status_of(self, person: Person) -> Status? {
+  if @takings.first_where(it => it.person == person) is some(taking) {
+    giver = taking.given_back_by else return :granted
+    return if giver is :themselves { :returned } else { :taken_back }
+  }
+
   index = try @requests.find_where(it => it.person == person)
   request = @requests[index]
   if request.taken_from is some(had) {
@@ -101,6 +112,12 @@ fn ModelPeriod.status_of(self, person: Person) -> Status? {
   if @requests[..index].count(it => not it.has_given_up) >= @places { return :waiting }
   if request.must_accept { return :offered }
   if request.was_refused { :promoted } else { :granted }
+}
+
+fn ModelPeriod.free_places(self) -> Int {
+  wanted =
+    @requests.count(it => not it.has_given_up) + @takings.count(it => it.given_back_by is none)
+  max(@places - wanted, 0)
 }
 
 fn ModelPeriod.has_begun(self) -> Bool { @phase is :under_way | :over }
@@ -220,6 +237,13 @@ fn Model.apply(edit self, action: Action) -> Bool {
     }
     :give_up(person, number) => {
       if not @periods[number].is_confirmed or @periods[number].has_begun() { return false }
+      for edit taking in @periods[number].takings {
+        if taking.person == person and taking.given_back_by is none {
+          taking.given_back_by = :themselves
+          return true
+        }
+      }
+
       edit requests = @periods[number].requests
       index =
         requests.find_where(it => it.person == person and not it.has_given_up) else return false
@@ -231,6 +255,10 @@ fn Model.apply(edit self, action: Action) -> Bool {
       for edit request in @periods[number].requests {
         if request.person == person { request.taken_from = had }
       }
+
+      for edit taking in @periods[number].takings {
+        if taking.person == person { taking.given_back_by = :supervisor }
+      }
     }
     :accept(person, number) => {
       edit period = @periods[number]
@@ -241,6 +269,12 @@ fn Model.apply(edit self, action: Action) -> Bool {
       for edit request in period.requests {
         if request.person == person { request.must_accept = false }
       }
+    }
+    :take_spare(person, number) => {
+      edit period = @periods[number]
+      if @leavers.has(person) or not period.is_confirmed or period.has_begun() { return false }
+      if period.free_places() == 0 or period.status_of(person) is not none { return false }
+      period.takings.push(Taking { person })
     }
     :add_place(number) => {
       edit period = @periods[number]
@@ -307,6 +341,8 @@ fn Office.send(self, model: Model, action: Action) -> Bool {
       caller.post_call(Server.places.give_up(@period_ids[number], @person_ids[person], seen))
     }
     :accept(person, number) => @team[person].post_call(Server.places.accept(@period_ids[number]))
+    :take_spare(person, number) =>
+      @team[person].post_call(Server.places.take_spare(@period_ids[number]))
     :add_place(number) => {
       places: Size = model.periods[number].places
       @sue.post_call(Server.places.add_one(@period_ids[number], Seen.of(places)))
@@ -328,8 +364,10 @@ fn Office.send(self, model: Model, action: Action) -> Bool {
 }
 
 fn Office.expect_list(self, model: Model, number: PeriodNumber) {
-  period = model.ranked(number)
-  expect list_of(@sue, @period_ids[number]).lines.map(
+  (period, list) = (model.ranked(number), list_of(@sue, @period_ids[number]))
+  expect list.latecomers.map(it => (it.person_id, some(it.status)))
+    == period.takings.map(it => (@person_ids[it.person], period.status_of(it.person)))
+  expect list.lines.map(
     it => (
       it.person_id,
       Int(it.refused_in.size),
@@ -345,14 +383,17 @@ fn Office.expect_list(self, model: Model, number: PeriodNumber) {
 fn Office.expect_positions(self, model: Model, person: Person) {
   for number, listing in @team[person].send(Server.periods.list()) {
     (period, overview) = (model.ranked(number), listing.overview)
-    away = period.requests.filter(
-      it => period.status_of(it.person) is some(:granted | :promoted)
+    away = [0, 1, 2, 3].filter(
+      it => period.status_of(it) is some(:granted | :promoted)
         and model.periods[number].is_confirmed
     )
-    expect overview.away == away.map(it => "Person{it.person}").sorted()
+    expect overview.away == away.map(it => "Person{it}")
     expect overview.places == period.places and overview.ranked == period.requests.size
     expect overview.asked == model.periods[number].requests.size + period.set_aside
-    expect overview.mine?.status == period.status_of(person)
+    expect overview.free == period.free_places()
+    has_taken = period.takings.any(it => it.person == person)
+    expect overview.mine?.status == if has_taken { none } else { period.status_of(person) }
+    expect overview.my_spare?.status == if has_taken { period.status_of(person) } else { none }
 
     mine = overview.mine else continue
     ahead = period.requests[..mine.index]
@@ -406,6 +447,41 @@ test "the server agrees with the model as a period comes and goes" (
 
   last: List<Action> = [:let_time_pass, :accept(2, 0), :accept(3, 0)]
   compare([], (actions + last).map(action => Step.act(action)))
+}
+
+type SpareMove = give_up(Person) | give_up_for(Person) | leave(Person) | let_time_pass
+type Rounds = List<(SpareMove, Person)> where 2 <= it.size <= 6
+
+// Few of the tests above have a place to spare. Here someone tries for one after every move, and
+// next Easter's ranking shows what came of it. A season leaves places spare by setting requests
+// aside.
+test "the server agrees with the model on spare places" (
+  askers: List<Person>,
+  is_in_season: Bool,
+  first_to_try: Person,
+  rounds: Rounds,
+) with scenarios {
+  set_time_limit(5m)
+  var steps: List<Step> = [if is_in_season { :confirm_season } else { :act(:confirm(0)) }]
+  steps.push(:act(:take_spare(first_to_try, 0)))
+  for (move, person) in rounds {
+    steps.push(:act(match move {
+      :give_up(holder) => :give_up(holder, 0)
+      :give_up_for(holder) => :give_up_for(holder, 0)
+      :leave(leaver) => :leave(leaver)
+      :let_time_pass => :let_time_pass
+    }))
+
+    steps.push(:act(:take_spare(person, 0)))
+  }
+
+  var absences = List<(Person, PeriodNumber)>()
+  for person in 0..4 {
+    if not askers[..min(askers.size, 2)].has(person) { absences.push((person, 0)) }
+  }
+
+  season = Grouping { first: 0, limit: 1, later_first: [0, 1, 2, 3] }
+  compare(absences, steps, if is_in_season { season } else { none })
 }
 
 fn compare(absences: [(Person, PeriodNumber)], steps: [Step], season: Grouping? = none) {
