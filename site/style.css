@@ -103,6 +103,7 @@ i.pin { display: inline-block; margin-inline-end: 0.375rem; padding: 0.3rem; bor
 .within .seat { background: var(--card) }
 .seats .seat.mine { padding-inline: 0.7em; background: var(--primary); color: var(--primary-foreground) }
 .seats .seat.free { border: 1.5px dashed var(--success); background: none }
+.queue .spare { margin: 0 }
 .spare.success { font-weight: 600 }
 .more { padding-inline: 0.4rem; font-size: 0.8rem }
 
@@ -135,6 +136,7 @@ i.pin { display: inline-block; margin-inline-end: 0.375rem; padding: 0.3rem; bor
 .cards { display: grid; grid-template-columns: repeat(auto-fill, minmax(min(20rem, 100%), 1fr)); gap: 1rem }
 .marks { display: grid; gap: 0.5rem; padding: 0; list-style: none }
 .marks li { display: grid; grid-template-columns: 3.5rem 1fr auto; align-items: center }
+.marks .status { white-space: normal }
 .owed { display: inline-grid; place-items: center; min-width: 1.9rem; height: 1.9rem; border-radius: 0.5rem; font-weight: 600 }
 .owed-0 { color: var(--muted-foreground); font-weight: 400 }
 .owed-1 { background: color-mix(in oklab, var(--primary) 16%, transparent) }
