@@ -91,3 +91,17 @@ pub proof fn missing_out_costs_nothing(
   claim is_owed(missed, outcomes, missed.holiday_id)
     or is_granted_after(others, missed.holiday_id, missed.first_day)
 }
+
+// Nobody can move up or down a later list by taking a spare place and giving it back.
+pub proof fn giving_back_leaves_no_trace(
+  others: [Outcome],
+  returned: Outcome,
+  holiday_id: Text,
+  year: Int,
+) {
+  require returned.status is :returned
+
+  spec outcomes = others + [returned]
+  claim refusal_count(outcomes, holiday_id) == refusal_count(others, holiday_id)
+  claim grant_count(outcomes, year) == grant_count(others, year)
+}

@@ -153,12 +153,14 @@ pub fn release_all(edit db: State, edit tx: Tx, person_id: Str) {
   require state.has_left(tx.members, person_id)
   claim if (old db).has_nobody_twice() { db.has_nobody_twice() }
   claim db.has_only_logged_for(old db, tx.user_id)
+  claim db.has_latecomers_of(old db, tx.user_id, old tx.now)
   claim if succeeds { has_released(db, old db, person_id, tx.user_id, old tx.now) }
 
   db.withdraw_everywhere(person_id, tx.now)
   ids = db.periods.all().keys()
   for done, id in ids {
     invariant db.has_lists_of(old db)
+    invariant db.has_latecomers_of(old db, tx.user_id, old tx.now)
     invariant db.has_only_logged_for(old db, tx.user_id)
     invariant every other_id: Text {
       identical(
@@ -198,6 +200,7 @@ spec fn after_leaving(db: State, id: Str, person_id: Str, by_id: Str, now: Momen
 
 fn release(edit db: State, edit tx: Tx, id: Str, person_id: Str) {
   claim db.has_lists_of(old db)
+  claim db.has_latecomers_of(old db, tx.user_id, old tx.now)
   claim db.has_only_logged_for(old db, tx.user_id)
   claim if succeeds {
     identical(db.allocation(id), after_leaving(old db, id, person_id, tx.user_id, old tx.now))

@@ -511,19 +511,30 @@ fn keeps_spare_places_except(
   after: State,
 ) -> Bool {
   after.allocations.all_changes(before.allocations, (id, old_row, new_row) => {
+    if old_row is none { return true }
     (earlier, later) = (latecomers_in(old_row), latecomers_in(new_row))
-    earlier.size <= later.size and every i in 0..earlier.size {
-      later[i] == earlier[i]
-        or (not after.has_begun(id, now)
-          and later[i].person_id == earlier[i].person_id
-          and earlier[i].status is :granted
-          and if later[i].person_id == user_id {
-            later[i].status is :returned
-          } else {
-            is_supervisor and later[i].status is :taken_back
-          })
-    }
+    are_kept_except(user_id, is_supervisor, after.has_begun(id, now), earlier, later)
   })
+}
+
+fn are_kept_except(
+  user_id: Str,
+  is_supervisor: Bool,
+  has_begun: Bool,
+  earlier: [Latecomer],
+  later: [Latecomer],
+) -> Bool {
+  earlier.size <= later.size and every i in 0..earlier.size {
+    later[i] == earlier[i]
+      or (not has_begun
+        and later[i].person_id == earlier[i].person_id
+        and earlier[i].status is :granted
+        and if later[i].person_id == user_id {
+          later[i].status is :returned
+        } else {
+          is_supervisor and later[i].status is :taken_back
+        })
+  }
 }
 
 fn latecomers_in(row: Private<Allocation>?) -> List<Latecomer> {
@@ -540,7 +551,17 @@ pub spec fn State.has_lists_of(self, other: State) -> Bool {
   }
 }
 
-// So does this, for the rule about the log's authors.
+// So does this, for the rules about spare places.
+pub spec fn State.has_latecomers_of(self, other: State, supervisor_id: Str, now: Moment) -> Bool {
+  every id: Text {
+    (earlier, later) =
+      (latecomers_in(other.allocations.row(id)), latecomers_in(@allocations.row(id)))
+    later.size == earlier.size
+      and are_kept_except(supervisor_id, true, @has_begun(id, now), earlier, later)
+  }
+}
+
+// And this, for the rule about the log's authors.
 pub spec fn State.has_only_logged_for(self, earlier: State, author_id: Str) -> Bool {
   every key: (Text, Text) {
     identical(@events.row(key), earlier.events.row(key))
