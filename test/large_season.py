@@ -1,9 +1,10 @@
 #!/usr/bin/env python3
 """Plays a season of 12 periods, with 80 people asking for all, on the built server.
 
+They then all take a spare place at once, in a period with one too few.
 It fails if any of a screen's queries takes a second, or if the result breaks the limit.
 """
-import datetime, http.client, json, os, random, re, subprocess, time, uuid
+import concurrent.futures, datetime, http.client, json, os, random, re, subprocess, time, uuid
 
 PEOPLE, PERIODS, PLACES, PASSWORD = 80, 12, 6, "a-long-password"
 PORT = int(os.environ["PORT"])
@@ -15,6 +16,10 @@ def wait_for(find):
         assert time.time() < deadline, "gave up waiting"
         time.sleep(0.05)
     return found
+
+
+class Refused(Exception):
+    pass
 
 
 class Person:
@@ -32,7 +37,8 @@ class Person:
         reply = connection.getresponse()
         body = reply.read()
         connection.close()
-        assert reply.status == 200, (path, reply.status, body)
+        if reply.status != 200:
+            raise Refused(path, reply.status, body)
         self.cookie = reply.getheader("set-cookie", self.cookie).split(";")[0]
         return json.loads(body)
 
@@ -115,6 +121,29 @@ def play():
     lines = [line for ranked in sheet["lists"] for line in ranked["lines"]]
     granted = [line["person_id"] for line in lines if line["status"] == "granted"]
     assert len(granted) == PERIODS * PLACES and max(map(granted.count, granted)) <= 2
+    rush_for_spare_places(sue, team)
+
+
+def rush_for_spare_places(sue, team):
+    listed = {**plan(PERIODS, from_now(2)), "places": len(team) - 1}
+    period = sue.call("planning/add", zone_name="UTC", plan=listed, holiday="Unwanted")
+    wait_for(lambda: sue.call("lists/review", id=period).get("obstacle") is None)
+    sue.call("lists/confirm", seen=sue.call("lists/review", id=period)["list"])
+
+    def take(person):
+        try:
+            person.call("places/take_spare", id=period)
+            return True
+        except Refused as refusal:
+            assert b"That place has gone" in refusal.args[2], refusal
+            return False
+
+    with concurrent.futures.ThreadPoolExecutor(16) as pool:
+        assert list(pool.map(take, team)).count(False) == 1
+    print("Once the spare places are taken")
+    assert len(team[0].timed("periods/one", id=period)["overview"]["away"]) == len(team) - 1
+    assert len(sue.timed("lists/review", id=period)["list"]["latecomers"]) == len(team) - 1
+    team[0].timed("periods/list")
 
 
 def start(program):
