@@ -88,4 +88,4 @@ A *holiday* comes round again, as Christmas does. A *period* is one stretch of d
 - A period that has begun still counts in its season's result as things stand, and holds the season up until it's canceled or moved, or the season is dissolved. Two seasons that each have to be confirmed before the other are also freed by dissolving one.
 - Your reasons say which choice a request was, and name the higher choices that counted against it or set it aside. Your record shows what was set aside. A period's count of who asked includes those requests, and says how many they are.
 - An offer that awaits your answer is at the top of your first screen.
-- The team is mailed when a period is listed, canceled or given new dates, and when a season is made, dissolved or given a new limit. Each person is mailed when their result is decided or changes, with one mail for a whole season. Nobody is mailed when a spare place is taken, before they've accepted their invitation, or about their own action unless it brings them a place or an offer from the waiting list. An offer's mail that's held up until the period is over says that it has lapsed.
+- The team is mailed when a period is listed, canceled or given new dates, and when a season is made, dissolved or given a new limit. Each person is mailed when their result is decided or changes, with one mail for a whole season. Taking a spare place mails nobody. Nobody is mailed before they've accepted their invitation, or about their own action unless it brings them a place or an offer from the waiting list. An offer's mail that's held up until the period is over says that it has lapsed.
