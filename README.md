@@ -24,29 +24,31 @@ Any supervisor can demote or remove another. One server is for one team.
 ## What's proved, and what's only tested
 Run `stet prove --thorough`, and then `stet test --thorough --scripts`.
 
-The proofs take Stet's store and accounts on trust, and say nothing of a call that panics or never ends.
+What the page shows, and what it sends back, is only tested. The proofs are about the server. They take Stet's store and accounts on trust, and say nothing of a call that panics, never ends or is too large for the server to read. [REVIEWS.md](REVIEWS.md) has the bugs that reviews have found.
 
 **Proved of the ranking**
 - A person's history has just their own results, from the confirmed lists, the spare places that they took and the copied-in years.
-- The refusals that count are those of the same holiday since they last got it, once each. Being refused another holiday earns no priority. Nor does not asking, unless someone else gives back a spare place that they took.
-- An offer that isn't accepted, and a place or a turn that someone else gave up, count as refusals. They clear no earlier one, and aren't grants.
-- Each list outside a season, proposed or confirmed, ranks just the people who asked, in order of most refusals, then fewest holidays granted in the period's year, then who asked first. Its places go to the top.
-- Everyone who is ranked is given their own result and position, and the people whom their reasons count as ahead and behind add up to it.
+- The refusals that count are those of the same holiday since they last got it, once each. "Since" goes by the periods' dates, so a place in July doesn't clear a refusal for August, even if they got the place afterward.
+- Being refused another holiday earns no priority. Nor does not asking, unless someone else gives back a spare place that they took.
+- An offer that isn't accepted counts as a refusal. So does a place or a turn that someone else gave up for them. Neither is a grant, or clears an earlier refusal.
+- Each list outside a season, proposed or confirmed, ranks just the people who asked. The order is most refusals, then fewest holidays granted in the period's year, then who asked first. Its places go to the top.
+- Everyone who is ranked is given their own result and position. Their reasons account for everyone ahead of them and behind them.
 
-These are about how many refusals and grants someone has. Which years and holidays are named beside those counts is only tested.
+These prove the counts of refusals and grants. The years and holidays that are named beside them are only tested, and so is someone's number on the waiting list.
 
 **Proved of a season**
 - Each of its lists, proposed or confirmed, ranks just the people who asked and aren't granted their limit of higher choices. They're ranked as above, with each higher choice that they're granted counting as one more holiday, and its places go to the top.
-- So confirming grants nobody more than the limit. Someone only misses a holiday if its places all went to people ranked above them, or they got their limit of higher choices. A request that's set aside adds nothing to their history, so it neither earns nor clears a refusal.
-- The function that decides a season gives the result that everyone likes at least as well as any other that fits. That screens and confirming use that one, and not another that fits, is only tested. So is that it always finishes, and how fast.
+- So confirming grants nobody more than the limit, though a returned or spare place may later take them past it. Someone only misses a holiday if its places all went to people ranked above them, or they got their limit of higher choices.
+- A choice that's *set aside*, since they got their limit of higher ones, neither earns nor clears a refusal.
+- Several results may fit those rules. The function that decides a season gives the one that everyone likes at least as well as any other. It's only tested that the screens and confirming use that very one, and that it's found quickly.
 - Someone's choices are just their own requests in the season. A new request goes last, and losing a request leaves the rest in order. Starting in date order is only tested, and so are the choice number and the higher choices that the reasons name.
 
 **Proved of the places**
 - No list has more people away or with an offer than it has places, counting those who took a spare one. Nobody waits while a place is free, or while someone ranked below them has a place or an offer.
 - A returned or added place goes to the highest ranked person who is waiting, and nobody else on that list is affected. It's an offer just when the period begins in 48 hours or less.
-- A spare place can be taken just when the list is confirmed, its period hasn't begun, the person isn't on it, and a place is free that nobody is offered or waiting for. They then have it, and it counts in their history as a granted one would.
-- The count of free places that everyone is sent is right. That the page only calls them spare from the confirmation until the first day is only tested.
-- A spare place that's given back is spare again. Giving back your own leaves your refusals and grants as if you'd never taken it.
+- A confirmed place is spare if nobody has it, is offered it or is waiting for it. It can be taken until the period begins, by anyone who wasn't ranked on that list and hasn't taken one there before, and by nobody else. It then counts in their history as a granted one would.
+- The count of spare places that everyone is sent is right.
+- A spare place that's given back is spare again. Giving back your own leaves your refusals and grants as if you'd never taken it. A list that was confirmed while you had it isn't ranked again.
 
 **Proved for every change to the saved data,** even one that's added later
 - People only ask for themselves, and only before the closing time. Requests stay in the order that they were made.
@@ -56,15 +58,16 @@ These are about how many refusals and grants someone has. Which years and holida
 - Only a supervisor confirms a list, and only once it has closed and before its period begins. It then keeps its dates, its order and the figures that it was ranked by.
 - A confirmed list never has fewer places than it had, and only gains one for someone who is waiting. Giving up is never undone. Once a period has begun, its places only change by an offer being accepted before it ends.
 - In the last 48 hours, nobody who was waiting is counted as away unless they accept an offer themselves.
-- Only you can take a spare place for yourself, and only before the period begins. That changes nobody else's place, position or figures on that list. Those who took one stay in the order that they did, even once it's given back, so nobody takes a second.
+- Only you can take a spare place for yourself, and only before the period begins. That changes nobody else's place, position or figures on that list.
+- Those who took a spare place stay on the list in that order, even once it's given back. So nobody takes a second.
 - If someone else gives up your place, your offer or your turn, you count as refused. That you're told who did it is only tested.
 - Two periods of one holiday share no day, and none is confirmed while an earlier one is undecided. A holiday's year is never both listed and copied in. A new release also checks these three on the data that it starts with.
 - A year that hasn't come isn't copied in, and no change puts an undecided period before a copied-in year of its holiday.
 - Only a supervisor makes or changes a season, and only makes one of open periods. It only loses periods that are canceled, and can't be changed or dissolved once it's confirmed.
 - A season's lists are all confirmed in one change, or none is.
-- Only you can change your order of choices, and only until the season's first period closes, apart from adding a request at the end. Dissolving a season erases it.
+- While a season lasts, only you can reorder your choices, and only until its first period closes. After that you can still withdraw, or add a request at the end. So a choice that's still open can be moved to last, by doing both.
 - No person or holiday loses its name.
-- A list's log is never erased, and each entry is under the account that made the change. That every change to a list gets an entry is only tested.
+- A list's log is never erased, and each entry is under the account that made the change. That every change gets an entry, and what the entry says, is only tested.
 - Every change to an earlier year gets a log entry with its real author, its time and the results before and after. No entry is ever changed or erased. Showing that log, with its names and in order, is only tested.
 - Nobody asks twice for one period, or is on a list or in a copied-in year twice. A new release checks that too on the data that it starts with.
 
@@ -73,14 +76,18 @@ That a season has two or more periods, of different holidays and in no other sea
 A period's closing time is proved to come before its start. That those and its end are the right moments in its time zone is only tested.
 
 **Proved of each call**
-- The list that confirming saves is the one that the supervisor sent back as shown, with the same plan, people, order, figures and results. A list that's due, and in no season, is only refused if one of those has changed. The same goes for a season, with its limit and everyone's choices too. No other call can confirm a list. That the page sends back what it drew is only tested.
-- The list or the season that a supervisor is sent is the confirmed one, or else the current result. A list comes with each person's own name. That a season does too, that the page puts each name on its line, and that it's right about who gets nothing and which places are empty, is only tested.
-- A proper call to ask, reorder, withdraw, give up a place, add one, take a spare one or accept an offer is accepted, and does that. Apart from confirming, acceptance of the other calls is only tested.
+- Confirming a list or a season saves just what the supervisor sent back as shown, with the same plans, people, order, figures and results. No other call can confirm a list.
+- A list that's ready to confirm, and in no season, is only refused if one of those has changed.
+- A season is checked in the same way, along with its limit and everyone's choices. That check is proved, but it's only tested that confirming goes by its answer. A season can be too large to confirm, as with 1,000 people who each ask for 12 periods.
+- The list or the season that a supervisor is sent is the confirmed one, or else the current result. A list comes with each person's own name. For a season, the names are only tested.
+- A call that follows the rules is accepted, and does what it says, if it's to ask, reorder, withdraw, give up a place, add one, take a spare one or accept an offer. For the remaining calls, that's only tested.
 - Removing someone from the team withdraws their requests and gives up their places, for the periods that haven't begun. That they come off a begun period which is then moved to later dates is only tested.
 
 **Only tested**
-- Staff aren't told who else asked or was refused, or what anyone else chose. Parts of that are proved: those whom a period's overview names as away really are, and the records and log entries that are fetched for staff are their own or about the whole list. The compiler also checks that only the functions listed in src/main.stet look inside the private tables. That no count or refusal gives a colleague away is tested, by playing scenes with two different colleagues. In a small team, people may still guess from the counts, such as how many are set aside, and from who is away, and anyone who joins those later was plainly waiting, unless a place was spare.
-- Putting a query's reply together, the wording of the reasons, knowing a holiday by its name, the records, the mail, the accounts and the whole page.
+- Staff aren't told who else asked or was refused, or what anyone else chose. The tests play a scene with two different colleagues, and check that no count or message tells them apart.
+  - Parts of it are proved. Anyone who is named as away really is. The results and log entries that are fetched for staff are their own, or about the whole list. Only the functions listed in src/main.stet look inside the private tables.
+  - In a small team, people may still guess from the counts and from who is away. Anyone who joins those away later was plainly waiting, unless a place was spare.
+- Putting a query's reply together, knowing a holiday by its name, the records, the mail and the accounts.
 
 src/routes.tests also compares the whole server with a plain model of the rules, on generated calls. src/matching.tests compares a season's result with trying every possible one, and test/large_season.py times 12 periods with 80 people on the built server, and has them all rush for 79 spare places.
 
