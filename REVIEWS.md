@@ -37,3 +37,32 @@ NOTES.md or README.md allows each of these. I tried each, and it could hurt some
 7. **The log can name the wrong person.** Gus renames himself Sue and takes a spare place, and it says "Sue took a spare place". Sue gives back Ann's place and renames herself Gus, and Ann reads "Gus gave back your place".
 8. **Refusals can go uncounted.** If one of a holiday's two periods in a year isn't confirmed in time, its real result can't be copied in. And "Xmas" can't be joined to "Christmas".
 9. **Colleagues can tell who was refused.** When Bo joins those who are away and no place was spare, he was plainly waiting.
+
+## 2027-01-08, at 95a94a1, a second look
+Two more bugs, and neither loses saved data or shows someone what isn't theirs. The code is as it was for the review above, so its four are still open.
+
+### What I tried
+- **Putting it online,** by README.md's steps. They stop at bug 1, so I didn't try the Dockerfile or out/backup.
+- **Upgrading** books that were saved by builds of 3decf37, f7b6fbb and ce99d9d. Each kept its lists, records, logs, sessions and an unused invitation, and its empty places could be taken.
+- **Accounts:** two supervisors removing or demoting each other at once, old invitation and reset links, and odd email addresses.
+- **Mail:** outages from seconds to three days, and holiday names with emoji or a line break.
+- **In Chromium:** a shared computer, a demotion with a list open, a phone's width, the keyboard, and correcting an earlier year. With 300 people and ten years of 12 holidays, the first screen, the book and a season each took under 3 seconds, and the season was confirmed from the page.
+- **In scenes:** going back with a dialog open, two supervisors editing one period, the 31st of a month, and other languages and time zones.
+
+### Bugs, worst first
+1. **The app can't be put online as README.md says, since its release doesn't build.**
+   - Input: in a clean checkout, run `stet release --verify --target x86_64-linux-gnu` and then `stet deploy docker`, as under "Putting it online".
+   - Right answer: out/ has a server to ship. The release passes at ce99d9d, just before spare places.
+   - What it did: "FAILED: 3 errors. Nothing was built.", for unproved guards at src/allocation.stet:125, 180 and 257. A plain `stet release` fails in the same way, and `stet deploy docker` then says that out/ has no release. `stet prove --thorough` and `stet build` both pass, and the gate makes no release, so it stays green.
+2. **After a short mail outage, the team is told that a holiday is canceled when it's open.**
+   - Input: Ann has asked for Christmas 2027. While the relay is down, Sue cancels it, and a minute later lists it again. The relay then comes back.
+   - Right answer: Ann's last mail says that Christmas 2027 is open for requests, since it is. The cancellation dropped her request, so she has to ask again, and she earns no priority if she doesn't.
+   - What it did: she gets "Christmas 2027: open for requests", and then "Christmas 2027: canceled". The second has the later date, and nothing in it says that it's about an earlier listing. I saw this on the built server, and in scenes with outages of 10 seconds to 20 minutes. A season that's dissolved and made again does the same: "Winter: put your choices in order", and then "Winter: dissolved", which says that their order no longer counts.
+
+### For the owner to decide
+I tried each of these, and it could hurt someone.
+1. **A removed supervisor's invitations still work.** Tom invites his home address as a supervisor named Ann, and Sue then removes him. He uses the link, signs in and removes Sue. People lists the invitation, but doesn't say who sent it.
+2. **Mail that's held up for three days is never sent.** A place reaches Bo from the waiting list while the relay is down. After 70 hours he's still mailed, and after 75 he isn't. He's away and has lost his refusals without being told, and no screen tells Sue that the mail was dropped. NOTES.md gives no such limit.
+3. **A wrong year in a period's last day is hard to see, and can't be put right once it's confirmed.** Christmas from December 24, 2027 to December 26, 2028 is shown as "Fri Dec 24 – Tue Dec 26" on the screen where Sue confirms it. Christmas 2028 then can't be listed, since it's "already listed for some of those days".
+4. **Inviting an address again hands its record to the new name, with no warning.** Sue invites Cy Lee at lee@example.com, and copies in his refusal. Before he accepts, she invites Di Lee at that address by mistake. Cy is gone from the team, and the earlier year and its log both say that Di was refused.
+5. **Losing a higher choice doesn't bring back the one that it set aside.** With a limit of 1, Ann is granted Easter and her Christmas is set aside. Sue gives back Ann's Easter. Ann now has nothing, isn't waiting for Christmas, and has no refusal of it for next year, though she asked before Bo, who got it.
