@@ -9,6 +9,10 @@ pub type Status =
   | taken_back  // They had a place, and someone else gave it back.
   | struck_off  // They were waiting or had an offer, and someone else gave that up.
 
+// Someone who took a spare place. They weren't refused, so it counts as a granted one would.
+pub data Latecomer { person_id: Text, status: Status }
+  where status is :granted | :returned | :taken_back
+
 pub fn Status.is_away(self) -> Bool { self is :granted | :promoted }
 pub fn Status.holds_place(self) -> Bool { self is :granted | :promoted | :offered }
 

@@ -1,15 +1,14 @@
 // A confirmed list, and how its places move along it.
+//
+// A release proves this file's guards by its claims, which it can't do if the page loads it. So a
+// type that's sent to the page belongs in share/.
 must not panic
 
 import server/store
-import ../share/status { Status }
+import ../share/status { Latecomer, Status }
 import ./ranking { Candidate }
 
 pub data Entry { candidate: Candidate, status: Status }
-
-// Someone who took a spare place. They weren't refused, so it counts as a granted one would.
-pub data Latecomer { person_id: Text, status: Status }
-  where status is :granted | :returned | :taken_back
 
 // How long before its period a place comes free. At short notice it's only offered.
 pub type Timing = in_good_time | short_notice

@@ -2,9 +2,9 @@
 import calls { Seen }
 import server/backend { Now, Tx }
 import ../share/plan { Plan }
-import ../share/status { Status }
+import ../share/status { Latecomer, Status }
 import ./access
-import ./allocation { Allocation, Entry, Latecomer }
+import ./allocation { Allocation, Entry }
 import ./notices
 import ./roles { Supervisor }
 import ./state { State }

@@ -15,8 +15,8 @@ import server/private_rows { Private }
 import server/saved_state
 import server/store
 import ../share/plan { HolidayName, Limit, Plan, SeasonName }
-import ../share/status { Status }
-import ./allocation { Allocation, Entry, Latecomer }
+import ../share/status { Latecomer, Status }
+import ./allocation { Allocation, Entry }
 import ./history { History, Outcome, outcomes_in }
 import ./matching { Contest, Lists, Matching, granted_above }
 import ./ranking
