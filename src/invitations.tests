@@ -1,4 +1,7 @@
-import server/scenarios { TestClient, anonymous, checkpoint, wait }
+import tasks
+import server/scenarios {
+  Checkpoint, TestClient, anonymous, checkpoint, kill, set_peer, start, wait,
+}
 import ./account { first_supervisor, mailed_code, signed_in }
 import ./earlier_years
 import ./main { play }
@@ -70,5 +73,109 @@ test "making a supervisor staff ends the invitations that they were the last to 
     newer = invite(sue, "di")
     sue.send(Server.people.set_role(id_of(tom), :staff))
     expect not lets_in(cys) and not lets_in(dis) and lets_in(newer)
+  })
+}
+
+// Tries each link that they've been mailed, and then one from a password reset.
+fn can_join(name: Str, since: Checkpoint) -> Bool {
+  any_link_lets_in(name, since) or (is_mailed_a_reset(name) and any_link_lets_in(name, since))
+}
+
+fn any_link_lets_in(name: Str, since: Checkpoint) -> Bool {
+  since.outgoing_calls("MAIL {name}@example.com")
+    .any(mail => lets_in(mail.body.lines()[0].cut('#').1 else panic("it starts with a link")))
+}
+
+table Sender {
+  tom
+  una
+}
+
+table Guest {
+  cy
+  di
+}
+
+type Step =
+  | invite(Sender, Guest, Role)
+  | remove(Sender)
+  | make_staff(Sender)
+  | restore(Sender)
+  | give_role(Guest, Role)
+  | ask_for_reset(Guest)
+  | restart
+
+type Steps = List<Step> where 2 <= it.size <= 6
+
+test "someone can join just if whoever invited them last has been a supervisor ever since" (
+  steps: Steps,
+  is_relay_down: Bool,
+) {
+  set_time_limit(2m)
+  play(() => {
+    sue = first_supervisor()
+    sender_ids = Sender.all.map(it => id_of(invited(it.name, :supervisor)))
+    since = checkpoint()
+    if is_relay_down { set_peer("smtp", :down) }
+
+    // Each guest's sender, for as long as their invitation should work.
+    var sponsors = Map<Guest, Sender>(), in_office = Set.of(Sender.all)
+    opening: List<Step> = [:invite(:tom, :cy, :supervisor), :invite(:una, :di, :staff)]
+    for step in opening + steps {
+      match step {
+        :invite(sender, guest, role) => if in_office.has(sender) {
+          signed_in(sender.name)
+            .send(Server.people.invite(guest.name, "{guest.name}@example.com", role))
+          sponsors[guest] = sender
+        }
+        :remove(sender) | :make_staff(sender) => {
+          id = sender_ids[Int(sender)]
+          sue.send(
+            if step is :remove(_) {
+              Server.people.remove(id)
+            } else {
+              Server.people.set_role(id, :staff)
+            }
+          )
+          _ = in_office.swap_remove(sender)
+          sponsors.retain((_, sponsor) => sponsor != sender)
+        }
+        :restore(sender) => {
+          sue.send(Server.people.bring_back(sender_ids[Int(sender)]))
+          sue.send(Server.people.set_role(sender_ids[Int(sender)], :supervisor))
+          _ = in_office.add(sender)
+        }
+        :give_role(guest, role) => sue.send(Server.people.set_role(id_named(guest.name), role))
+        :ask_for_reset(guest) => _ = is_mailed_a_reset(guest.name)
+        :restart => {
+          kill()
+          start([])
+        }
+      }
+
+      wait(1s)
+    }
+
+    set_peer("smtp", :ok, optional: true)
+    wait(2h, jumps: 10)
+    for guest in Guest.all { expect can_join(guest.name, since) == sponsors.has(guest) }
+  })
+}
+
+test "an invitation that's sent just as its sender is removed or made staff lets nobody in" {
+  set_time_limit(2m)
+  play(() => {
+    (sue, tom) = (first_supervisor(), invited("Tom", :supervisor))
+    (people, since) = ([copy tom, copy sue], checkpoint())
+    moves = [
+      Server.people.invite("home", "home@example.com", :supervisor),
+      each(Server.people.remove(id_of(tom)), Server.people.set_role(id_of(tom), :staff)),
+    ]
+    simulate(only: [], () => {
+      replies = tasks.map_index(2, i => people[i].post_call(moves[i]))
+      expect replies[0].status() < 500 and replies[1].status() == 200
+      wait(1m)
+      expect not any_link_lets_in("home", since)
+    })
   })
 }
