@@ -2,6 +2,7 @@
 
 ## Open questions
 1. **What should giving back a spare place count as?** The ticket has it work like a place from the waiting list, which leaves a refusal however it's given back. But someone who didn't ask earns no priority, and anyone could then earn a refusal by taking a place and giving it straight back. So today, giving back your own counts as neither granted nor refused. If a supervisor gives it back, two rules clash: that one, and that you're owed a holiday if someone else takes your place away. Today the second wins, so it's a refusal, and the only way to earn one without asking. The alternative is to have it count as nothing too, and a supervisor could then take a spare place from someone who'd be owed nothing for it.
+2. **What about invitations whose sender left before this release?** Earlier releases saved neither who sent an invitation nor when a supervisor was removed. So if a book starts with any removed supervisor, its invitations with no saved sender end at once, even if they were sent later. Making a supervisor staff left no trace, so look over People after upgrading if you did that in the week before.
 
 ## Rules that always hold
 A *holiday* comes round again, as Christmas does. A *period* is one stretch of dates for it, such as Christmas 2027. A *season* is a group of periods that are decided as one.
@@ -10,6 +11,11 @@ A *holiday* comes round again, as Christmas does. A *period* is one stretch of d
 - A visitor can only sign in or reset a password. People join by a supervisor's invitation.
 - Staff see every period, how many have asked, and who is away once it's confirmed. They see their own position, the reason for it and their own record. Apart from who is away, they're never shown who else asked or was refused, or anyone else's choices.
 - Supervisors also see every list, every record and everyone's choices. Only they list, change, cancel and confirm periods and seasons, copy in earlier years, and manage people. They ask for leave and are ranked like anyone else.
+
+### Invitations
+- Nobody joins on the invitation of someone who has since been removed or made staff. Its *sender* is whoever invited them last.
+- When a supervisor is removed or made staff, each unaccepted invitation that they sent ends, whatever its role, and so does each whose sender was never saved. Neither a password reset nor restoring the sender revives it. Those who have joined are unaffected.
+- Someone whose invitation has ended keeps their record. People shows that they need a new one, which any supervisor can send.
 
 ### Asking
 - Nobody can ask in someone else's name, ask twice for one period, or ask once it has closed.

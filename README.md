@@ -17,7 +17,7 @@ Open http://127.0.0.1:8081 and sign in with those, as the first supervisor. This
 3. **List a holiday.** To try a whole round, have it close in a few minutes.
 4. Once two are open, you can **Make a season** of them.
 
-Any supervisor can demote or remove another. One server is for one team.
+Any supervisor can demote or remove another, which ends the invitations that they sent. One server is for one team.
 
 **A list can't be confirmed once its period has begun.** Cancel it and copy in what really happened, or move it to later dates. A year can't be copied in if that holiday has another period listed in it, so the canceled one's result then goes unrecorded.
 
@@ -67,9 +67,12 @@ These prove the counts of refusals and grants. The years and holidays that are n
 - A season's lists are all confirmed in one change, or none is.
 - While a season lasts, only you can reorder your choices, and only until its first period closes. After that you can still withdraw, or add a request at the end. So a choice that's still open can be moved to last, by doing both.
 - No person or holiday loses its name.
+- An invitation's saved sender is the supervisor who made that change. One that has ended stays so until a supervisor sends another.
 - A list's log is never erased, and each entry is under the account that made the change. That every change gets an entry, and what the entry says, is only tested.
 - Every change to an earlier year gets a log entry with its real author, its time and the results before and after. No entry is ever changed or erased. Showing that log, with its names and in order, is only tested.
 - Nobody asks twice for one period, or is on a list or in a copied-in year twice. A new release checks that too on the data that it starts with.
+
+That nobody joins on an invitation that has ended, and that none outlasts its sender's time as a supervisor, is checked on every change, and isn't proved. Ending those whose sender was never saved is only tested.
 
 That a season has two or more periods, of different holidays and in no other season, which all close before any begins, is checked on every change, and isn't proved.
 

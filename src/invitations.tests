@@ -1,10 +1,13 @@
 import tasks
+import test_tabs { css }
+import server/password_reset
+import server/saved_state
 import server/scenarios {
   Checkpoint, TestClient, anonymous, checkpoint, kill, set_peer, start, wait,
 }
 import ./account { first_supervisor, mailed_code, signed_in }
 import ./earlier_years
-import ./main { play }
+import ./main { play, play_with }
 import ./people { id_of, invited }
 import ./records
 import ./reset
@@ -73,6 +76,108 @@ test "making a supervisor staff ends the invitations that they were the last to 
     newer = invite(sue, "di")
     sue.send(Server.people.set_role(id_of(tom), :staff))
     expect not lets_in(cys) and not lets_in(dis) and lets_in(newer)
+  })
+}
+
+test "People shows who needs a new invitation, and any supervisor sends it" with test_tabs {
+  play(() => {
+    (tom, una) = (invited("Tom", :supervisor), invited("Una", :supervisor))
+    (_, _) = (invite(tom, "cy", :supervisor), invite(una, "di"))
+    (office, badges) = (una.open_tab("/people"), css("tbody .badge"))
+    expect office.texts(badges) == ["Invited", "Invited"]
+    office.click("Change tom@example.com")
+    office.click("Remove from the team")
+    expect office.has_text(css("dialog"), "Invitations that they sent will stop working.")
+    office.click("Remove")
+    expect office.texts(badges) == ["Needs a new invitation", "Invited", "Left"]
+
+    since = checkpoint()
+    office.click("Change cy@example.com")
+    office.click("Invite again")
+    expect office.texts(badges) == ["Invited", "Invited", "Left"]
+    expect lets_in(mailed_code("cy", since))
+    expect signed_in("cy").send(Server.account.me()).is_supervisor
+  })
+}
+
+test "an invitation ends even while the invited person is removed" {
+  play(() => {
+    (sue, tom, since) = (first_supervisor(), invited("Tom", :supervisor), checkpoint())
+    set_peer("smtp", :down)
+    tom.send(Server.people.invite("cy", "cy@example.com", :supervisor))
+    for id in [id_named("cy"), id_of(tom)] { sue.send(Server.people.remove(id)) }
+    sue.send(Server.people.bring_back(id_named("cy")))
+    set_peer("smtp", :ok)
+    expect not can_join("cy", since)
+  })
+}
+
+fn main_on_older_book() -> u8 {
+  save_older_book() catch _ { panic("the book couldn't be saved") }
+  main.main()
+}
+
+// Invites Cy as an earlier release did, with no sender saved.
+fn save_older_book() {
+  with saved_state.Store = database.open(state.store_options) {
+    rank = Role.supervisor.rank()
+    members.add_admin_from_env_with(
+      "ADMIN_EMAIL",
+      "ADMIN_PASSWORD",
+      database,
+      rank,
+      (draft, sue) => {
+        cy = password_reset.invite(
+          edit draft.tx,
+          "cy@example.com",
+          members.allowed_by_app(),
+          database,
+        )
+        draft.state.names.put(sue.id, "Sue")
+        draft.state.names.put(cy.id, "cy")
+      },
+    )
+
+    if Env.get("REMOVED") is not none {
+      database.change(rules.no_caller(), (_, tx) => {
+        tom = members.add_account(edit tx, "tom@example.com", members.no_password(), database)
+        members.set_role(edit tx, tom.id, rank, members.allowed_by_app(), database)
+        members.disable(edit tx, tom.id, members.allowed_by_app(), database)
+      })
+    }
+
+    database.close()
+  }
+}
+
+test "an invitation with no saved sender ends when any supervisor is removed or made staff" {
+  (role, is_removed) = (each(Role.all), each(true, false))
+  play_with(main_on_older_book, () => {
+    since = checkpoint()
+    (sue, id) = (first_supervisor(), id_of(invited("Tom", role)))
+    sue.send(if is_removed { Server.people.remove(id) } else { Server.people.set_role(id, :staff) })
+    expect can_join("cy", since) == (role is :staff)
+  })
+}
+
+test "so does one in a book whose supervisor was removed by an earlier release" {
+  play_with(main_on_older_book, () => {
+    since = checkpoint()
+    expect is_mailed_a_reset("cy")
+    code = mailed_code("cy", since)
+    start(["REMOVED=1"])
+    expect anonymous().send(Server.reset.set_password(code, "a-password")) fails e
+      and e.message.contains("That invitation has ended")
+    expect anonymous().send(Server.account.sign_in("cy@example.com", "a-password")) fails _
+  })
+}
+
+test "a supervisor's invitation with no saved sender can be replaced by one as staff" {
+  play_with(main_on_older_book, () => {
+    sue = first_supervisor()
+    sue.send(Server.people.set_role(id_named("cy"), :supervisor))
+    wait(1m)
+    expect lets_in(invite(sue, "cy", :staff))
   })
 }
 

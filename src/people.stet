@@ -8,6 +8,7 @@ import server/backend { After, Tx }
 import server/members
 import server/password_reset
 import ./account_mail
+import ./invitations
 import ./places
 import ./roles
 import ./roles { Role, Supervisor }
@@ -31,6 +32,7 @@ pub data Person {
   email: Text,
   role: Role,
   is_invited: Bool,
+  needs_new_invitation: Bool,
   has_left: Bool,
   is_me: Bool,
 }
@@ -44,6 +46,7 @@ export query list(supervisor: Supervisor) -> List<Person> {
     email: member.name,
     role: roles.with_rank(member.role),
     is_invited: member.invited,
+    needs_new_invitation: database.state().invitations.get(member.id) is some(:ended),
     has_left: member.disabled,
     is_me: member.id == supervisor.id,
   })
@@ -67,18 +70,26 @@ data Invitation { name: UserName, email: Text, role: Role }
 Invitation is backend.Change {
   fn save(self, supervisor: Supervisor, edit db: State, edit tx: Tx) {
     member = password_reset.invite(edit tx, @email, members.as_staff(supervisor), database)
-    members.set_role(edit tx, member.id, @role.rank(), members.as_staff(supervisor), database)
+
+    // This comes first, since making them staff may end the invitations that have no sender.
+    db.invitations.put(member.id, :sent_by(tx.user_id))
+    give_role(supervisor, edit db, edit tx, member.id, @role)
     db.names.put(member.id, @name)
   }
 }
 
 export mutation set_role(
   supervisor: Supervisor,
-  edit _db: State,
+  edit db: State,
   edit tx: Tx,
   id: Text,
   role: Role,
 ) {
+  give_role(supervisor, edit db, edit tx, id, role)
+}
+
+fn give_role(supervisor: Supervisor, edit db: State, edit tx: Tx, id: Str, role: Role) {
+  if role is :staff { invitations.end_those_from(supervisor, edit db.invitations, edit tx, id) }
   members.set_role(edit tx, id, role.rank(), members.as_staff(supervisor), database)
 }
 
@@ -86,6 +97,7 @@ export mutation set_role(
 export mutation remove(supervisor: Supervisor, edit db: State, edit tx: Tx, id: Text) {
   claim if succeeds { places.has_released(db, old db, id, tx.user_id, old tx.now) }
 
+  invitations.end_those_from(supervisor, edit db.invitations, edit tx, id)
   members.disable(edit tx, id, members.as_staff(supervisor), database)
   places.release_all(edit db, edit tx, id)
 }

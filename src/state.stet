@@ -78,9 +78,17 @@ pub data YearChange {
   after: CopiedResult?,
 }
 
+// An invitation that hasn't been accepted. `sent_by` has the id of whoever sent it last.
+pub type Invitation = sent_by(Text) | ended
+
+// By the invited person's id. One from an earlier release has no row until it ends or is sent
+// again.
+pub type Invitations = store.Table<Text, Invitation>
+
 pub type State {
   // By user id. Show these to others, and not email addresses.
   pub names: store.Table<Text, UserName> = store.Table(),
+  pub invitations: Invitations = store.Table(),
   pub holidays: store.Table<Text, Holiday> = store.Table(),
   pub periods: store.Table<Text, Period> = store.Table(),
   pub seasons: store.Table<Text, Season> = store.Table(),

@@ -1,5 +1,6 @@
 // These tests break each rule on purpose. The mutations never do, so nothing else would notice if
 // one were weakened.
+import system
 import ./planning { day, plan_from }
 import ./scheduling
 
@@ -34,6 +35,49 @@ fn broken_rule(
 test "only a supervisor can set someone else's name" {
   expect broken_rule(open_book(), each("ann", "sue"), db => db.names.put("ann", "Ann")) == ""
   expect broken_rule(open_book(), "bo", db => db.names.put("ann", "Ann")).contains("else's name")
+}
+
+fn with_invitation(id: Str, invitation: Invitation) -> State {
+  var book = State {}
+  book.invitations.put(id, invitation)
+  book
+}
+
+test "an invitation is saved under the supervisor who sent it, and only another revives it" {
+  (ended, rule) = (with_invitation("cy", :ended), "saved under the supervisor")
+  for (user_id, sender_id) in [("sue", "tom"), ("ann", "ann"), ("cy", "sue")] {
+    expect broken_rule(ended, user_id, db => db.invitations.put("cy", :sent_by(sender_id)))
+      .contains(rule)
+  }
+
+  expect broken_rule(ended, each("cy", "sue"), db => db.invitations.remove("cy")).contains(rule)
+  sent = with_invitation("cy", :sent_by("tom"))
+  expect broken_rule(sent, "sue", db => db.invitations.remove("cy")).contains(rule)
+  expect broken_rule(sent, "cy", db => db.invitations.remove("cy")) == ""
+}
+
+type Lapse = nothing | removed | made_staff | joined
+
+test "an invitation ends with its sender's time as a supervisor, and nobody then joins on it" {
+  var tx = saved_state.fake_tx("sue", Moment.epoch(), Role.supervisor.rank())
+  (lapse, has_ended, allowed) = (each(Lapse.all), each(true, false), members.allowed_by_app())
+  tom = members.add_account(edit tx, "tom", members.no_password(), database).id
+  cy = members.add_account(edit tx, "cy", members.no_password(), database).id
+  role = if lapse is :made_staff { Role.staff } else { Role.supervisor }
+  members.set_role(edit tx, tom, role.rank(), allowed, database)
+  if lapse is :removed { members.disable(edit tx, tom, allowed, database) }
+  if lapse is :joined {
+    with Fs, Disk, FileInfo, FileControl = system.FakeDisk.new(),
+        saved_state.Store = database.open() {
+      password = members.hash_password("a-password", database)
+      members.set_password(edit tx, cy, password, allowed, database)
+    }
+  }
+
+  book = with_invitation(cy, if has_ended { :ended } else { :sent_by(tom) })
+  saved_state.run_rules(book, book, edit tx)
+  is_wrong = if has_ended { lapse is :joined } else { lapse is :removed | :made_staff }
+  expect (tx.broken_rule is not none) == is_wrong
 }
 
 test "only a supervisor can change what's listed" {

@@ -11,6 +11,7 @@ pub State is saved_state.Stored {
     // A new table won't compile until it's listed here. Give it a rule.
     State {
       names: _,
+      invitations,
       holidays: _,
       periods: _,
       seasons: _,
@@ -29,6 +30,21 @@ pub State is saved_state.Stored {
       is_supervisor or after.names.all_changes(before.names, (id, _, _) => id == user_id),
     )
     proved require kept_names
+
+    kept_senders = tx.keeps_rule(
+      "an invitation is saved under the supervisor who sent it, and only another revives it",
+      invitations.all_changes(before.invitations, (id, old_row, new_row) => match new_row {
+        some(:sent_by(sender_id)) => is_supervisor and sender_id == user_id
+        some(:ended) => true
+        none => id == user_id and old_row is not some(:ended)
+      }),
+    )
+    proved require kept_senders
+
+    tx.guard_rule(
+      "an invitation ends with its sender's time as a supervisor, and nobody then joins on it",
+      are_invitations_sound(invitations, tx.members),
+    )
 
     kept_book = tx.keeps_rule(
       "only a supervisor can change what's listed",
@@ -237,6 +253,16 @@ pub State is saved_state.Stored {
     checks.guard_rule("the whole book is sound", is_whole_book_sound)
     proved require if before.is_sound() and checks.have_passed() { after.is_sound() }
   }
+}
+
+// This walks every row, since a change to the accounts alone could break it.
+fn are_invitations_sound(invitations: Invitations, accounts: members.Members) -> Bool {
+  invitations.all().to_list().all(((id, invitation)) => match invitation {
+    :sent_by(sender_id) => accounts.get(sender_id) is some(sender)
+      and roles.is_supervisor(sender.role)
+      and not sender.disabled
+    :ended => accounts.get(id)?.invited == true
+  })
 }
 
 fn is_book_unchanged(before: State, after: State) -> Bool {

@@ -40,6 +40,8 @@ view PersonCell(person: Person, field: Text) {
       if person.role is :supervisor { "Supervisor" } else { "Staff" }
       if person.has_left {
         <span class="badge">"Left"</span>
+      } else if person.needs_new_invitation {
+        <span class="badge danger">"Needs a new invitation"</span>
       } else if person.is_invited {
         <span class="badge warning">"Invited"</span>
       }
@@ -51,9 +53,10 @@ view PersonCell(person: Person, field: Text) {
 view PersonMenu(person: Person) {
   fn remove() {
     detail = "They won't be able to sign in. Their requests are withdrawn and their coming places go to the next in line, even if you bring them back. Each place that they lose counts as a refusal."
+    ending = if person.role is :supervisor { " Invitations that they sent will stop working." } else { "" }
     if await dialog.confirm(
       "Remove {person.name}?",
-      detail,
+      "{detail}{ending}",
       accept: "Remove",
       is_destructive: true,
     ) {
