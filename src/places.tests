@@ -666,6 +666,50 @@ test "someone whose spare place a supervisor gives back is owed the holiday, and
   })
 }
 
+test "a spare place that someone else gives back earns no priority, and earlier refusals stand" {
+  play(() => {
+    sue = supervisor_named_sue()
+    (ann, bo, gus, hal) = (invited("Ann"), invited("Bo"), invited("Gus"), invited("Hal"))
+    copy_in(sue, "Christmas", 2026, refused: [bo])
+    id = list_period(sue, "Christmas", "2027-12-24", places: 3)
+    wait_for_closing()
+    confirm_list(sue, id)
+    for person in [bo, gus, hal] { take_one(person, id) }
+    for person in [bo, gus] { sue.send(giving_up(id, person)) }
+    hal_id = id_of(hal)
+    sue.send(Server.people.remove(hal_id))
+    sue.send(Server.people.bring_back(hal_id))
+
+    // An earlier release saved just this.
+    expect latecomers(sue, id) == "Bo taken_back, Gus taken_back, Hal taken_back"
+    plan = plan_from("2028-12-24", closing_day: "2028-03-02")
+    next_id = sue.send(Server.planning.add("UTC", plan, "Christmas"))
+    for person in [ann, gus, signed_in("hal"), bo] {
+      person.send(Server.requests.ask(next_id, Seen.of(plan)))
+    }
+
+    expect priorities(sue, next_id) == "Bo 2026, Ann, Gus, Hal"
+  })
+}
+
+test "losing a spare place is no refusal for someone who was set aside, but losing their own is" {
+  play(() => {
+    (sue, ann) = (supervisor_named_sue(), invited("Ann"))
+    easter = list_period(sue, "Easter", "2027-03-26")
+    christmas = list_period(sue, "Christmas", "2027-12-24")
+    id = make_season(sue, [easter, christmas])
+    choose(ann, id, [easter, christmas])
+    wait_for_closing()
+    confirm_season(sue, id)
+    take_one(ann, christmas)
+    for period_id in [easter, christmas] { sue.send(giving_up(period_id, ann)) }
+    expect ann.send(Server.records.mine()).holidays.map(it => "{it.holiday.name} {it.refusals}")
+      == ["Easter 1", "Christmas 0"]
+    expect sue.open_tab("/seasons/{id}").texts(css(".chosen li"))
+      == ["Easter Refused, place taken back", "Christmas Spare place taken back"]
+  })
+}
+
 test "someone who leaves gives up their spare place, unless its period has begun" {
   play(() => {
     Spares { id, sue, fay, gus, .. } = spare_christmas(2)
