@@ -89,7 +89,10 @@ export mutation set_role(
 }
 
 fn give_role(supervisor: Supervisor, edit db: State, edit tx: Tx, id: Str, role: Role) {
-  if role is :staff { invitations.end_those_from(supervisor, edit db.invitations, edit tx, id) }
+  if role is :staff {
+    invitations.end_those_from(supervisor, edit db.invitations, edit tx, id)
+  }
+
   members.set_role(edit tx, id, role.rank(), members.as_staff(supervisor), database)
 }
 

@@ -173,6 +173,10 @@ fn Model.with_figures(self, number: PeriodNumber) -> ModelPeriod {
   for edit request in period.requests {
     for other in @periods {
       if not other.is_confirmed { continue }
+      if other.takings.any(it => it.person == request.person and it.given_back_by is not none) {
+        continue
+      }
+
       status = other.status_of(request.person) else continue
       if status is :granted | :promoted {
         if other.year == period.year { request.grants += 1 }

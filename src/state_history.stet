@@ -221,7 +221,6 @@ spec fn for_each_mention(ids: [Text], person_id: Str, outcome: Outcome) -> [Outc
 
 // Nobody is owed more turns at a holiday than there are periods and copied years of that very
 // holiday in which they were refused. So not asking earns nothing, and nor does another holiday.
-// A spare place only counts if someone else took it back.
 pub proof fn priority_is_only_earned_by_refusals(db: State, person_id: Text, holiday_id: Text) {
   require db.has_nobody_twice()
   claim history.refusal_count(db.outcomes_of(person_id), holiday_id)
@@ -259,10 +258,10 @@ pub proof fn priority_is_only_earned_by_refusals(db: State, person_id: Text, hol
 
 spec fn State.was_refused_on(self, person_id: Str, period_id: Str) -> Bool {
   list = @allocation(period_id) else return false
-  (any entry in list.entries {
+  any entry in list.entries {
     entry.candidate.person_id == person_id
       and entry.status is :waiting | :stood_down | :offered | :taken_back | :struck_off
-  }) or any it in list.latecomers { it.person_id == person_id and it.status is :taken_back }
+  }
 }
 
 spec fn State.was_refused_in(self, person_id: Str, key: (Text, Int)) -> Bool {
