@@ -1,8 +1,7 @@
 # Notes
 
 ## Open questions
-1. **What should giving back a spare place count as?** The ticket has it work like a place from the waiting list, which leaves a refusal however it's given back. But someone who didn't ask earns no priority, and anyone could then earn a refusal by taking a place and giving it straight back. So today, giving back your own counts as neither granted nor refused. If a supervisor gives it back, two rules clash: that one, and that you're owed a holiday if someone else takes your place away. Today the second wins, so it's a refusal, and the only way to earn one without asking. The alternative is to have it count as nothing too, and a supervisor could then take a spare place from someone who'd be owed nothing for it.
-2. **What about invitations whose sender left before this release?** Earlier releases saved neither who sent an invitation nor when a supervisor was removed. So if a book starts with any removed supervisor, its invitations with no saved sender end at once, even if they were sent later. Making a supervisor staff left no trace, so look over People after upgrading if you did that in the week before.
+1. **What about invitations whose sender left before this release?** Earlier releases saved neither who sent an invitation nor when a supervisor was removed. So if a book starts with any removed supervisor, its invitations with no saved sender end at once, even if they were sent later. Making a supervisor staff left no trace, so look over People after upgrading if you did that in the week before.
 
 ## Rules that always hold
 A *holiday* comes round again, as Christmas does. A *period* is one stretch of dates for it, such as Christmas 2027. A *season* is a group of periods that are decided as one.
@@ -27,7 +26,7 @@ A *holiday* comes round again, as Christmas does. A *period* is one stretch of d
 - Whoever has been refused that holiday most often since last getting it comes first. Then comes whoever has been granted the fewest holidays that year. A full tie goes to whoever asked first, and withdrawing and asking again counts as asking later.
 - A period's year is the calendar year of its first day. So a New Year break that starts on December 31 belongs to the old year, and can't be listed if the one that started that January has been copied in.
 - A refusal counts only for the same holiday.
-- Someone who didn't ask earns no priority, and loses none. The only exceptions come from a spare place that they took: having it clears their refusals, and it's a refusal if someone else gives it back.
+- Someone who didn't ask earns no priority, whatever happens to a spare place. They lose none either, unless they have a spare place, which clears their refusals.
 - Everyone who asked can read the reason for their own position.
 
 ### Confirming
@@ -55,7 +54,7 @@ A *holiday* comes round again, as Christmas does. A *period* is one stretch of d
 - An offer never costs someone their refusals unless they accept it. Until then they aren't away, and count as refused and not as granted.
 - A granted place that you give back yourself counts as neither granted nor refused, and your earlier refusals stand.
 - Someone who has a place from the waiting list got the holiday, and isn't refused. If they give up that place, an offer or their turn, the refusal counts, even if they never meant to go.
-- If someone else gives back your place, even by removing you from the team, that counts as a refusal.
+- If someone else gives back your place, even by removing you from the team, that counts as a refusal, unless it was a spare one.
 - Whoever loses a place, an offer or a turn by someone else's action is told who did it, on their screen and in any mail about it.
 
 ### Spare places
@@ -64,7 +63,7 @@ A *holiday* comes round again, as Christmas does. A *period* is one stretch of d
 - Only you can take one for yourself, and that changes nobody else's place, position or reasons on that list.
 - Nobody can take a second, or take one after losing or giving up a place, an offer or a turn in that period.
 - Whoever has one is away, got that holiday and has one more holiday granted. It's given back like any other place, and is then spare again.
-- Giving back your own counts as neither granted nor refused, and your earlier refusals stand.
+- One that's given back counts as neither granted nor refused, and earlier refusals stand. That's so whoever does it, for someone whose request was set aside too, and under whichever release it was done. No screen or mail calls it a refusal.
 - Taking one isn't a request, so it changes neither the count of who asked nor anyone's choices.
 
 ### Earlier years

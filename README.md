@@ -29,8 +29,8 @@ What the page shows, and what it sends back, is only tested. The proofs are abou
 **Proved of the ranking**
 - A person's history has just their own results, from the confirmed lists, the spare places that they took and the copied-in years.
 - The refusals that count are those of the same holiday since they last got it, once each. "Since" goes by the periods' dates, so a place in July doesn't clear a refusal for August, even if they got the place afterward.
-- Being refused another holiday earns no priority. Nor does not asking, unless someone else gives back a spare place that they took.
-- An offer that isn't accepted counts as a refusal. So does a place or a turn that someone else gave up for them. Neither is a grant, or clears an earlier refusal.
+- Being refused another holiday earns no priority. Nor does not asking, whatever happens to a spare place.
+- An offer that isn't accepted counts as a refusal. So does a place or a turn that someone else gave up for them, unless it was a spare place. Neither is a grant, or clears an earlier refusal.
 - Each list outside a season, proposed or confirmed, ranks just the people who asked. The order is most refusals, then fewest holidays granted in the period's year, then who asked first. Its places go to the top.
 - Everyone who is ranked is given their own result and position. Their reasons account for everyone ahead of them and behind them.
 
@@ -48,7 +48,7 @@ These prove the counts of refusals and grants. The years and holidays that are n
 - A returned or added place goes to the highest ranked person who is waiting, and nobody else on that list is affected. It's an offer just when the period begins in 48 hours or less.
 - A confirmed place is spare if nobody has it, is offered it or is waiting for it. It can be taken until the period begins, by anyone who wasn't ranked on that list and hasn't taken one there before, and by nobody else. It then counts in their history as a granted one would.
 - The count of spare places that everyone is sent is right.
-- A spare place that's given back is spare again. Giving back your own leaves your refusals and grants as if you'd never taken it. A list that was confirmed while you had it isn't ranked again.
+- A spare place that's given back is spare again. Whoever gives it back, your refusals and grants are as if you'd never taken it. A list that has been confirmed isn't ranked again.
 
 **Proved for every change to the saved data,** even one that's added later
 - People only ask for themselves, and only before the closing time. Requests stay in the order that they were made.
@@ -60,7 +60,7 @@ These prove the counts of refusals and grants. The years and holidays that are n
 - In the last 48 hours, nobody who was waiting is counted as away unless they accept an offer themselves.
 - Only you can take a spare place for yourself, and only before the period begins. That changes nobody else's place, position or figures on that list.
 - Those who took a spare place stay on the list in that order, even once it's given back. So nobody takes a second.
-- If someone else gives up your place, your offer or your turn, you count as refused. That you're told who did it is only tested.
+- If someone else gives up your place, your offer or your turn on a list where you were ranked, you count as refused. That you're told who did it is only tested.
 - Two periods of one holiday share no day, and none is confirmed while an earlier one is undecided. A holiday's year is never both listed and copied in. A new release also checks these three on the data that it starts with.
 - A year that hasn't come isn't copied in, and no change puts an undecided period before a copied-in year of its holiday.
 - Only a supervisor makes or changes a season, and only makes one of open periods. It only loses periods that are canceled, and can't be changed or dissolved once it's confirmed.

@@ -72,8 +72,8 @@ pub spec fn is_grant_in(outcome: Outcome, year: Int) -> Bool {
   outcome.first_day.year == year and outcome.status is :granted | :promoted
 }
 
-// An offer that wasn't accepted, or anything that someone else took away, clears none of their
-// refusals and isn't a grant. It's owed to them, unless they've had that holiday since.
+// An offer that wasn't accepted, or anything they asked for that someone else took away, clears none
+// of their refusals and isn't a grant. It's owed to them, unless they've had that holiday since.
 pub proof fn missing_out_costs_nothing(
   others: [Outcome],
   missed: Outcome,
@@ -92,7 +92,7 @@ pub proof fn missing_out_costs_nothing(
     or is_granted_after(others, missed.holiday_id, missed.first_day)
 }
 
-// Nobody can move up or down a later list by taking a spare place and giving it back.
+// Nobody can move up or down a later list by a spare place that's given back.
 pub proof fn giving_back_leaves_no_trace(
   others: [Outcome],
   returned: Outcome,

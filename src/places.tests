@@ -644,7 +644,7 @@ test "giving back your own spare place earns no priority and loses none, and it'
   })
 }
 
-test "someone whose spare place a supervisor gives back is owed the holiday, and told who did it" {
+test "someone whose spare place a supervisor gives back is told who did it, and not refused" {
   play(() => {
     Spares { id, sue, fay, gus, .. } = spare_christmas(1)
     take_one(fay, id)
@@ -655,10 +655,10 @@ test "someone whose spare place a supervisor gives back is owed the holiday, and
     expect last_as_reply(since.outgoing_calls("MAIL fay@example.com")).body.lines()[0]
       == "Sue gave back your place."
     expect fay.open_tab("/record").texts(css(".badge, .marks .status"))
-      == ["1 refusal to carry over", "Refused, spare place given back by Sue"]
+      == ["Nothing to carry over", "Spare place given back by Sue"]
     expect fay.open_tab("/periods/{id}").texts(css(".verdict, .outlook")) == [
       "Sue gave back your spare place",
-      "This refusal moves you up the list the next time you ask for Christmas.",
+      "This counts as neither granted nor refused, and your earlier refusals still stand.",
     ]
     expect refusal_of_spare(fay, id) == had_one
     take_one(gus, id)
@@ -849,7 +849,7 @@ test "a supervisor's list has those who took a spare place last, and in the orde
       == ["1 Ann Granted", "– Gus Took a spare place", "– Fay Took a spare place"]
 
     office.click("Give back for Gus")
-    expect office.has_text(css("dialog"), "It counts as a refusal. They'll be told")
+    expect office.has_text(css("dialog"), "for someone else to take. They'll be told")
     office.click("Give it back")
     take_one(sue, id)
     wait(5s)
@@ -857,7 +857,7 @@ test "a supervisor's list has those who took a spare place last, and in the orde
     expect not office.has_text(css("dialog"), "refusal")
     office.click("Give it back")
     expect office.texts(parts).chunks(3).map(row => row.join(" "))[1..] == [
-      "– Gus Refused, spare place taken back",
+      "– Gus Spare place taken back",
       "– Fay Took a spare place",
       "– Sue Gave back a spare place",
     ]

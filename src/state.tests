@@ -297,7 +297,7 @@ fn giving_back_fays(user_id: Str, as_if_by: Str, now: Moment = Moment.epoch()) -
   })
 }
 
-test "a spare place is only given back in time, by you, or by a supervisor as a refusal" {
+test "a spare place is only given back in time, by you or a supervisor, and says which" {
   (starts, rule, user_id) = (christmas().starts, "only given back in time", each("fay", "sue"))
   expect giving_back_fays(user_id, user_id, starts - 1ms) == ""
   expect giving_back_fays(user_id, user_id, starts).contains(rule)

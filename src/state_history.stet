@@ -97,7 +97,7 @@ fn State.add_listed_outcomes(self, edit everyone: History, id: Text, period: Per
     add_outcome(edit everyone, latecomer.person_id, Outcome {
       holiday_id: period.holiday_id,
       first_day: period.plan.first_day,
-      status: latecomer.status,
+      status: latecomer.status.as_spare(),
       period_id: id,
       is_spare: true,
     })
@@ -182,6 +182,7 @@ spec fn outcomes_on(entries: [Entry], person_id: Str, id: Text, period: Period) 
   })
 }
 
+// Whoever gave a spare place back, it counts as a place that they returned themselves.
 spec fn spare_outcomes(
   latecomers: [Latecomer],
   person_id: Str,
@@ -191,7 +192,7 @@ spec fn spare_outcomes(
   latecomers.filter(it => it.person_id == person_id).map(it => Outcome {
     holiday_id: period.holiday_id,
     first_day: period.plan.first_day,
-    status: it.status,
+    status: if it.status is :granted { :granted } else { :returned },
     period_id: id,
     is_spare: true,
   })
@@ -280,7 +281,6 @@ proof fn one_refusal_per_list(db: State, person_id: Text, holiday_id: Text, row:
 
   if db.allocation(row.0) is some(list) {
     at_most_once(list.entries, entry => entry.candidate.person_id, person_id)
-    at_most_once(list.latecomers, it => it.person_id, person_id)
   }
 }
 

@@ -159,7 +159,7 @@ pub State is saved_state.Stored {
     proved require kept_taking
 
     kept_taken = tx.keeps_rule(
-      "a spare place is only given back in time, by you, or by a supervisor as a refusal",
+      "a spare place is only given back in time, by you or a supervisor, and says which",
       keeps_spare_places_except(user_id, is_supervisor, now, before, after),
     )
     proved require kept_taken

@@ -52,7 +52,7 @@ view PersonCell(person: Person, field: Text) {
 
 view PersonMenu(person: Person) {
   fn remove() {
-    detail = "They won't be able to sign in. Their requests are withdrawn and their coming places go to the next in line, even if you bring them back. Each place that they lose counts as a refusal."
+    detail = "They won't be able to sign in. Their requests are withdrawn and their coming places go to the next in line, even if you bring them back. Each place that they lose counts as a refusal, unless it was a spare one."
     ending = if person.role is :supervisor {
       " Invitations that they sent will stop working."
     } else {

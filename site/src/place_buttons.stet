@@ -39,7 +39,7 @@ pub view GiveUpButton(
       "They'll be told that you did this, and it can't be undone."
     }
 
-    cost = if is_own { "" } else { " It counts as a refusal." }
+    cost = if is_own or is_spare { "" } else { " It counts as a refusal." }
     next: Text = if is_spare {
       "It will be spare again, for someone else to take."
     } else {

@@ -17,7 +17,7 @@ pub view Verdict(listing: Listing) {
   } else if listing.overview.mine is some(mine) {
     <p class="verdict status {status_tone(mine.status)}">{verdict(listing, mine)}</p>
   } else if listing.overview.my_spare is some(spare) {
-    <p class="verdict status {status_tone(spare.status)}">{spare_verdict(spare)}</p>
+    <p class="verdict status {status_tone(spare.status.as_spare())}">{spare_verdict(spare)}</p>
   } else if has_asked(listing) {
     <p class="verdict status muted">
       if is_confirmed(listing) {
@@ -88,7 +88,7 @@ pub view PositionCard(listing: Listing) {
 }
 
 fn outlook(listing: Listing) -> Text {
-  if listing.overview.my_spare is some(spare) { return outlook_after(listing, spare.status) }
+  if listing.overview.my_spare is some(spare) { return outlook_after(listing, spare.status.as_spare()) }
   if not has_asked(listing) {
     return "Not asking earns you no priority for next time, and costs you none."
   }

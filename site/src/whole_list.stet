@@ -146,7 +146,7 @@ pub view Result(listing: Listing, status: Status?, is_spare: Bool) {
   if listing.stage is :overdue {
     <span class="status muted">"Not decided"</span>
   } else if status is some(ranked) {
-    <span class="status {status_tone(ranked)}">
+    <span class="status {status_tone(if is_spare { ranked.as_spare() } else { ranked })}">
       if is_spare {
         "{spare_label(ranked)}"
       } else if is_confirmed(listing) {

@@ -17,15 +17,15 @@ pub fn spare_label(status: Status) -> Str {
   match status {
     :granted => "Took a spare place"
     :returned => "Gave back a spare place"
-    else => "Refused, spare place taken back"
+    else => "Spare place taken back"
   }
 }
 
 // This is in place of the label, for a result that someone else brought about.
 pub fn taken_label(status: Status, taker: Str, is_spare: Bool) -> Text {
   match status {
+    _ if is_spare => "Spare place given back by {taker}"
     :returned => "Given back by {taker}"
-    :taken_back if is_spare => "Refused, spare place given back by {taker}"
     :taken_back => "Refused, given back by {taker}"
     else => "Refused, taken off by {taker}"
   }
