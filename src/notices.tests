@@ -1,7 +1,9 @@
 import calls { Edit, Seen }
 import test_tabs { css }
-import server/scenarios { Checkpoint, checkpoint, kill, last_as_reply, set_peer, start, wait }
-import ../share/plan { Plan }
+import server/scenarios {
+  Checkpoint, TestClient, checkpoint, kill, last_as_reply, set_peer, start, wait,
+}
+import ../share/plan { HolidayName, Plan }
 import ./account { first_supervisor, signed_in }
 import ./lists { confirm_list, list_of, wait_for_closing }
 import ./main { play }
@@ -9,6 +11,7 @@ import ./people { id_of, invited }
 import ./places { Carnival, Easter, confirmed_carnival, easter_at, giving_up, wait_until }
 import ./planning { day, list_period, plan_from }
 import ./requests { ask_for }
+import ./seasons { cancel_period, make_season }
 import ./periods
 
 with scenarios
@@ -231,5 +234,53 @@ test "everyone is mailed each change to their result, unless they gave up themse
         }
       }
     }
+  })
+}
+
+// ## Outages of the relay
+
+// Requests stay open for longer than any outage here.
+fn list_until_october(supervisor: TestClient, holiday: HolidayName) -> Text {
+  plan = plan_from("2027-12-24", closing_day: "2027-10-01")
+  supervisor.send(Server.planning.add("UTC", plan, holiday))
+}
+
+// Returns the point at which it came back, once there has been time to try every mail again.
+fn end_outage() -> Checkpoint {
+  since = checkpoint()
+  set_peer("smtp", :ok)
+  wait(15m)
+  since
+}
+
+test "after an outage, a cancellation arrives before the news that it's listed again" {
+  play(() => {
+    (sue, ann) = (first_supervisor(), invited("Ann"))
+    id = list_until_october(sue, "Christmas")
+    ann.send(Server.requests.ask(id, Seen.of(list_of(sue, id).plan)))
+    wait(1m)
+    set_peer("smtp", :down)
+    cancel_period(sue, id)
+    wait(1m)
+    _ = list_until_october(sue, "Christmas")
+    wait(each(10s, 5m, 20m))
+    expect subjects(end_outage(), "ann")
+      == ["Christmas 2027: canceled", "Christmas 2027: open for requests"]
+  })
+}
+
+test "after an outage, a season's end arrives before the news that it's made again" {
+  play(() => {
+    (sue, _) = (first_supervisor(), invited("Ann"))
+    period_ids = [list_until_october(sue, "Christmas"), list_until_october(sue, "Hanukkah")].list()
+    id = make_season(sue, period_ids)
+    wait(1m)
+    set_peer("smtp", :down)
+    sue.send(Server.seasons.dissolve(id))
+    wait(1m)
+    _ = make_season(sue, period_ids)
+    wait(each(10s, 5m, 20m))
+    expect subjects(end_outage(), "ann")
+      == ["Winter: dissolved", "Winter: put your choices in order"]
   })
 }
