@@ -284,3 +284,85 @@ test "after an outage, a season's end arrives before the news that it's made aga
       == ["Winter: dissolved", "Winter: put your choices in order"]
   })
 }
+
+table Topic | title: Str       | opened: Str                 | ended: Str {
+  christmas | "Christmas 2027" | "open for requests"         | "canceled"
+  hanukkah  | "Hanukkah 2027"  | "open for requests"         | "canceled"
+  winter    | "Winter"         | "put your choices in order" | "dissolved"
+}
+
+// `flip` ends what's there, or else lists it or makes it again.
+type Happening = flip(Topic, is_by_sue: Bool) | pause | restart | relay_returns | relay_fails
+type Happenings = List<Happening> where 3 <= it.size <= 7
+
+fn mail_about(topic: Topic, since: Checkpoint, name: Str) -> List<Text> {
+  since.outgoing_calls("MAIL {name}@example.com")
+    .filter_map(mail => mail.header("subject").strip_prefix("{topic.title}: ").map(it => Text(it)))
+}
+
+test "whatever happens in an outage, each ending is heard of and the last mail is true" (
+  first_to_end: Topic,
+  happenings: Happenings,
+) {
+  set_time_limit(2m)
+  play(() => {
+    (sue, tom, _) = (first_supervisor(), invited("Tom", :supervisor), invited("Ann"))
+    in_season = [list_until_october(sue, "Diwali"), list_until_october(sue, "Eid")].list()
+    outset = checkpoint()
+    var ids = Map.of(Topic.all, topic => (topic, bring_about(sue, topic, in_season)))
+    var last_flips = Map.of(Topic.all, topic => (topic, outset)), endings = List<Topic>()
+    wait(1m)
+    set_peer("smtp", :down)
+
+    for happening in [Happening.flip(first_to_end, false), :pause] + happenings {
+      match happening {
+        :flip(topic, is_by_sue) => {
+          supervisor = if is_by_sue { sue } else { tom }
+          last_flips[topic] = checkpoint()
+          if ids.swap_remove(topic) is some(id) {
+            if topic is :winter {
+              supervisor.send(Server.seasons.dissolve(id))
+            } else {
+              cancel_period(supervisor, id)
+            }
+
+            endings.push(topic)
+          } else {
+            ids[topic] = bring_about(supervisor, topic, in_season)
+          }
+        }
+        :pause => wait(1m)
+        :restart => {
+          kill()
+          start([])
+        }
+        :relay_returns => set_peer("smtp", :ok, optional: true)
+        :relay_fails => set_peer("smtp", :down, optional: true)
+      }
+
+      wait(1s)
+    }
+
+    set_peer("smtp", :ok, optional: true)
+    wait(15m)
+    for topic in Topic.all {
+      truth = if ids.has(topic) { topic.opened } else { topic.ended }
+      anns = mail_about(topic, outset, "ann")
+      expect anns.last() == truth
+      expect anns.count(it => it == topic.ended) == endings.count(it => it == topic)
+
+      // A supervisor needn't be told what they did, but mustn't then be told the opposite.
+      for name in ["admin", "tom"] {
+        expect (mail_about(topic, last_flips[topic], name).last() else truth) == truth
+      }
+    }
+  })
+}
+
+fn bring_about(supervisor: TestClient, topic: Topic, in_season: List<Text>) -> Text {
+  match topic {
+    :christmas => list_until_october(supervisor, "Christmas")
+    :hanukkah => list_until_october(supervisor, "Hanukkah")
+    :winter => make_season(supervisor, in_season)
+  }
+}
