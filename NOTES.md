@@ -70,6 +70,9 @@ A *holiday* comes round again, as Christmas does. A *period* is one stretch of d
 - No earlier year changes without a lasting record. Each adding, correcting and removing is logged, with who did it, when, the holiday and year, and who was granted and refused before and after.
 - Every supervisor can read that log, newest first, even once the year is gone. Staff can't. Nobody can change or erase an entry.
 
+### Mail
+- An outage of the relay never leaves someone's last mail saying that an open holiday is canceled, or that a season which has been made again is dissolved. They still hear of the ending.
+
 ## Other rules
 - A holiday is known by its name, whatever its capitals and whichever kind of space, apostrophe or dash it's typed with. Renaming it keeps everyone's refusals.
 - Two holidays can't be joined. If "Xmas" is confirmed in place of "Christmas", its refusals stay apart for good. The form only warns that the name is new.
@@ -93,4 +96,5 @@ A *holiday* comes round again, as Christmas does. A *period* is one stretch of d
 - A period that has begun still counts in its season's result as things stand, and holds the season up until it's canceled or moved, or the season is dissolved. Two seasons that each have to be confirmed before the other are also freed by dissolving one.
 - Your reasons say which choice a request was, and name the higher choices that counted against it or set it aside. Your record shows what was set aside. A period's count of who asked includes those requests, and says how many they are.
 - An offer that awaits your answer is at the top of your first screen.
-- The team is mailed when a period is listed, canceled or given new dates, and when a season is made, dissolved or given a new limit. Each person is mailed when their result is decided or changes, with one mail for a whole season. Taking a spare place mails nobody. Nobody is mailed before they've accepted their invitation, or about their own action unless it brings them a place or an offer from the waiting list. An offer's mail that's held up until the period is over says that it has lapsed.
+- The team is mailed when a period is listed, canceled or given new dates, and when a season is made, dissolved or given a new limit. Each person is mailed when their result is decided or changes, with one mail for a whole season. Taking a spare place mails nobody. Nobody is mailed before they've accepted their invitation, or about their own action unless it brings them a place or an offer from the waiting list, or overtakes an ending that they've yet to be mailed. An offer's mail that's held up until the period is over says that it has lapsed.
+- Each person's mails go one at a time. Of those that are waiting, cancellations and dissolved seasons go first, and the same news of one period or season is only sent once.

@@ -9,7 +9,8 @@ pub type Status =
   | taken_back  // They had a place, and someone else gave it back.
   | struck_off  // They were waiting or had an offer, and someone else gave that up.
 
-// Someone who took a spare place. Their status says who gave it back, and `as_spare` what it counts as.
+// Someone who took a spare place. Their status says who gave it back, and `as_spare` what it counts
+// as.
 pub data Latecomer { person_id: Text, status: Status }
   where status is :granted | :returned | :taken_back
 

@@ -72,8 +72,9 @@ pub spec fn is_grant_in(outcome: Outcome, year: Int) -> Bool {
   outcome.first_day.year == year and outcome.status is :granted | :promoted
 }
 
-// An offer that wasn't accepted, or anything they asked for that someone else took away, clears none
-// of their refusals and isn't a grant. It's owed to them, unless they've had that holiday since.
+// An offer that wasn't accepted, or anything they asked for that someone else took away, clears
+// none of their refusals and isn't a grant. It's owed to them, unless they've had that holiday
+// since.
 pub proof fn missing_out_costs_nothing(
   others: [Outcome],
   missed: Outcome,

@@ -97,7 +97,7 @@ export mutation confirm(_: Supervisor, edit db: State, edit tx: Tx, seen: Seen<R
 
   db.set_allocation(id, list)
   db.add_event(edit tx, id, :confirmed)
-  notices.tell(db, edit tx, db.requests_for(id), id, :decided)
+  notices.tell(edit db, edit tx, db.requests_for(id), id, :decided)
 }
 
 spec fn is_current(db: State, shown: RankedList) -> Bool {

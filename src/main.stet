@@ -63,6 +63,9 @@ claim never uses state.State.set_allocation except [
 claim never uses access.status_to_mail except [notices.send_all]
 claim never uses access.choices_to_mail except [notices.send_all]
 
+// Someone's waiting mail shows what they asked for.
+claim never uses state.State.notices_for except [notices.send_all]
+
 fn main() {
   system.private_file_modes()  // so that this machine's other users can't read what it saves
   host = settings.host("HOST") else "127.0.0.1"

@@ -1,8 +1,7 @@
-// The mail that tells people about a period or a season. A notice is queued in the change that
-// causes it, so a crash can't lose it. Its words are chosen as it's sent, so a late one has the
-// latest result.
+// The mail that tells people about a period or a season. A notice is put in their outbox by the
+// change that causes it, so a crash can't lose it. Its words are chosen as it's sent, so a late one
+// has the latest result.
 import error
-import json { Json }
 import smtp
 import time
 import zone
@@ -12,104 +11,119 @@ import server/mail
 import ../share/status { Status }
 import ./access
 import ./mail_settings
-import ./state { database, Period, State }
+import ./state { database, News, Notice, Period, State }
 
-pub type News =
-  | listed
-  | rescheduled
-  | canceled
-  | decided
-  | season_made
-  | new_limit
-  | dissolved
-  | season_decided
+// Someone has one job while anything is waiting for them, so their mails go one at a time. Its
+// owner and its value are their id.
+data Deliveries {}
 
-fn News.is_of_a_season(self) -> Bool {
-  self is :season_made | :new_limit | :dissolved | :season_decided
+Deliveries is jobs.Queue { name = "deliveries" }
+
+pub fn tell(edit db: State, edit tx: Tx, person_ids: [Text], period_id: Str, news: News) {
+  tell_others(edit db, edit tx, person_ids, period_id, db.title_of(db.period(period_id)), news)
 }
 
-// `about_id` is the period's id or the season's.
-data Notice { news: News, person_id: Text, about_id: Text, title: Text }
-
-pub News is Json
-
-Notice is Json {
-  is_saved = true
-  about_id as "period_id"
+pub fn always_tell(edit db: State, edit tx: Tx, person_id: Str, period_id: Str, news: News) {
+  queue(edit db, edit tx, person_id, period_id, db.title_of(db.period(period_id)), news)
 }
 
-data Notices {}
-
-Notices is jobs.Queue {
-  name = "notices"
-  Value = Notice
+pub fn tell_everyone(edit db: State, edit tx: Tx, period_id: Str, news: News) {
+  tell(edit db, edit tx, db.names.all().keys(), period_id, news)
 }
 
-// Whoever made the change already knows of it, so they aren't told.
-pub fn tell(db: State, edit tx: Tx, person_ids: [Text], period_id: Str, news: News) {
+// Whoever made the change already knows of it. They're only told if their last mail would otherwise
+// be a late one, which says that it has ended.
+pub fn tell_others(
+  edit db: State,
+  edit tx: Tx,
+  person_ids: [Text],
+  about_id: Str,
+  title: Str,
+  news: News,
+) {
   for person_id in person_ids {
-    if person_id != tx.user_id { always_tell(db, edit tx, person_id, period_id, news) }
+    if person_id != tx.user_id or db.has_unsent_ending(person_id, title) {
+      queue(edit db, edit tx, person_id, about_id, title, news)
+    }
   }
 }
 
-pub fn always_tell(db: State, edit tx: Tx, person_id: Str, period_id: Str, news: News) {
-  title = db.title_of(db.period(period_id))
-  Notices {}.add(edit tx, period_id, Notice { news, person_id, about_id: period_id, title })
-}
-
-pub fn tell_everyone(db: State, edit tx: Tx, period_id: Str, news: News) {
-  tell(db, edit tx, db.names.all().keys(), period_id, news)
-}
-
-pub fn tell_of_season(edit tx: Tx, person_ids: [Text], season_id: Str, name: Str, news: News) {
-  for person_id in person_ids {
-    if person_id == tx.user_id { continue }
-    Notices {}.add(edit tx, season_id, Notice { news, person_id, about_id: season_id, title: name })
+pub fn queue(edit db: State, edit tx: Tx, person_id: Str, about_id: Str, title: Str, news: News) {
+  db.add_notice(person_id, Notice { id: tx.new_id(), news, about_id, title })
+  if Deliveries {}.count_for(tx, person_id) == 0 {
+    Deliveries {}.add(edit tx, person_id, person_id)
   }
 }
 
 // Sends the notices until the server stops.
 pub fn send_all() {
-  Notices {}.run_calls(database, :one_peer, job => send(job.value))
+  Deliveries {}.run(
+    database,
+    :one_peer,
+    job => send_next(job.value),
+    (db, tx, person_id, done) => {
+      for notice in done { db.remove_notice(person_id, notice) }
+      if not db.notices_for(person_id).is_empty() {
+        Deliveries {}.add(edit tx, person_id, person_id)
+      }
+    },
+  )
 }
 
-fn send(notice: Notice) {
-  member = database.members().get(notice.person_id) else return
-  if member.disabled or member.invited { return }
+// Sends someone one mail, and returns the notices that are done with.
+fn send_next(person_id: Str) -> List<Notice> {
+  waiting = database.state().notices_for(person_id)
+  member = database.members().get(person_id) else return waiting
+  if member.disabled or member.invited { return waiting }
 
-  letter = write(database.state(), notice, Clock.now()) else return
   address =
     smtp.Address.parse_international(member.name) else fail jobs.give_up(error.other("bad address"))
+  for index, notice in waiting {
+    letter = write(database.state(), person_id, notice, Clock.now()) else continue
+    jobs.require_sent(mail.verdict(send(address, notice, letter)))
+    return waiting[..index + 1].list()
+  }
+
+  waiting
+}
+
+fn send(address: smtp.Address, notice: Notice, letter: Letter) -> mail.SendResult {
   (mailer, site_url) = (mail_settings.mailer(), mail_settings.site_url())
-  link: Href = if notice.news is :canceled | :dissolved {
+  link: Href = if notice.news.is_an_ending() {
     site_url
-  } else if notice.news.is_of_a_season() {
+  } else if is_of_a_season(notice.news) {
     "{site_url}/seasons/{notice.about_id}"
   } else {
     "{site_url}/periods/{notice.about_id}"
   }
 
-  jobs.require_sent(mail.try_send_smtp(mailer.relay, "", smtp.Mail {
+  message = smtp.Mail {
     sender: smtp.Mailbox { name: "Whose Turn", address: mailer.sender },
     to: [smtp.Mailbox { name: "", address }],
     subject: "{notice.title}: {letter.headline}",
     text: "{letter.body}\n\n{link}\n",
-  }))
+  }
+
+  mail.send(mailer.relay, message, mail.Options {})
+}
+
+fn is_of_a_season(news: News) -> Bool {
+  news is :season_made | :new_limit | :dissolved | :season_decided
 }
 
 data Letter { headline: Text, body: Text }
 
-fn write(db: State, notice: Notice, now: Moment) -> Letter? {
+fn write(db: State, person_id: Str, notice: Notice, now: Moment) -> Letter? {
   if notice.news is :canceled {
     return Letter { headline: "canceled", body: "If you had asked, this won't count as a refusal." }
   }
 
-  if notice.news.is_of_a_season() { return season_letter(db, notice, now) }
+  if is_of_a_season(notice.news) { return season_letter(db, person_id, notice, now) }
   period = try db.periods.get(notice.about_id)
   plan = period.plan
   dates = "{notice.title} is from {long_date(plan.first_day)} to {long_date(plan.last_day)}."
   if notice.news is :decided {
-    (status, taken_by) = try access.status_to_mail(db, notice.person_id, notice.about_id)
+    (status, taken_by) = try access.status_to_mail(db, person_id, notice.about_id)
     if status is :offered { return offer_letter(period, dates, now) }
     loss = taken_by.map(taker => "{status.taken_message(taker)}.\n") else ""
     return Letter {
@@ -125,7 +139,7 @@ fn write(db: State, notice: Notice, now: Moment) -> Letter? {
   }
 }
 
-fn season_letter(db: State, notice: Notice, now: Moment) -> Letter? {
+fn season_letter(db: State, person_id: Str, notice: Notice, now: Moment) -> Letter? {
   if notice.news is :dissolved {
     return Letter {
       headline: "dissolved",
@@ -135,8 +149,8 @@ fn season_letter(db: State, notice: Notice, now: Moment) -> Letter? {
 
   if notice.news is :season_decided {
     var body = ""
-    for index, id in access.choices_to_mail(db, notice.person_id, notice.about_id) {
-      body.add("{index + 1}. {try result_line(db, notice.person_id, id, now)}.\n")
+    for index, id in access.choices_to_mail(db, person_id, notice.about_id) {
+      body.add("{index + 1}. {try result_line(db, person_id, id, now)}.\n")
     }
 
     return Letter {

@@ -243,9 +243,9 @@ fn save_moves(edit db: State, edit tx: Tx, id: Str, before: Allocation, after: A
 
     // A supervisor who frees a place may not see that they're next in line for it.
     if was is :waiting and entry.status.holds_place() {
-      notices.always_tell(db, edit tx, person_id, id, :decided)
+      notices.always_tell(edit db, edit tx, person_id, id, :decided)
     } else {
-      notices.tell(db, edit tx, [person_id], id, :decided)
+      notices.tell(edit db, edit tx, [person_id], id, :decided)
     }
 
     db.add_event(edit tx, id, match (was, entry.status) {
@@ -264,7 +264,7 @@ fn save_moves(edit db: State, edit tx: Tx, id: Str, before: Allocation, after: A
     if index >= before.latecomers.size {
       db.add_event(edit tx, id, :took_spare(latecomer.person_id))
     } else if latecomer != before.latecomers[index] {
-      notices.tell(db, edit tx, [latecomer.person_id], id, :decided)
+      notices.tell(edit db, edit tx, [latecomer.person_id], id, :decided)
       db.add_event(edit tx, id, :gave_back(latecomer.person_id))
     }
   }

@@ -6,6 +6,7 @@ import ./account_mail
 import ./periods
 import ./lists
 import ./notices
+import ./older_notices
 import ./people
 import ./activity
 import ./earlier_years
@@ -45,6 +46,7 @@ pub fn add(edit router: backend.Router) {
   backend.add_sign_out(edit router, database)
   router.background(() => account_mail.send_links(database))
   router.background(() => notices.send_all())
+  router.background(() => older_notices.move_all())
 }
 
 // Says who sent each request.

@@ -50,7 +50,7 @@ export mutation confirm(_: Supervisor, edit db: State, edit tx: Tx, seen: Seen<S
   season = db.season(id)
   proposed = checked_lists(db, seen, season, tx.now)
   save(edit db, edit tx, season, proposed)
-  notices.tell_of_season(edit tx, seen.value.choices.keys(), id, season.name, :season_decided)
+  notices.tell_others(edit db, edit tx, seen.value.choices.keys(), id, season.name, :season_decided)
   proof state.saving_a_fair_result(old db, db, id, season, proposed)
   proof saving_what_is_shown(old db, db, seen.value, season, proposed)
 }

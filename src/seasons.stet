@@ -6,7 +6,7 @@ import server/backend { Tx }
 import ../share/plan { Limit, SeasonName }
 import ./notices
 import ./roles { Supervisor }
-import ./state { Period, Season, State }
+import ./state { News, Period, Season, State }
 
 // Returns the new season's id.
 export mutation add(
@@ -44,7 +44,7 @@ export mutation add(
     period_ids: period_ids.sorted_by(it => starting_key(db, db.period(it))),
   })
 
-  tell_team(db, edit tx, id, :season_made)
+  tell_team(edit db, edit tx, id, :season_made)
   id
 }
 
@@ -63,7 +63,7 @@ export mutation set_limit(
   limit = change.over(season.limit)
   if limit != season.limit {
     db.seasons.put(id, Season { ..season, limit })
-    tell_team(db, edit tx, id, :new_limit)
+    tell_team(edit db, edit tx, id, :new_limit)
   }
 
   limit
@@ -88,13 +88,13 @@ pub fn drop_period(edit db: State, edit tx: Tx, period_id: Str) {
 }
 
 fn end(edit db: State, edit tx: Tx, id: Str) {
-  tell_team(db, edit tx, id, :dissolved)
+  tell_team(edit db, edit tx, id, :dissolved)
   db.remove_season(id)
 }
 
-fn tell_team(db: State, edit tx: Tx, id: Str, news: notices.News) {
+fn tell_team(edit db: State, edit tx: Tx, id: Str, news: News) {
   name = db.seasons.get(id)?.name else panic("it's told of while it's there")
-  notices.tell_of_season(edit tx, db.names.all().keys(), id, name, news)
+  notices.tell_others(edit db, edit tx, db.names.all().keys(), id, name, news)
 }
 
 // Call this once a period has been changed.

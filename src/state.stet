@@ -3,17 +3,20 @@
 part state_history
 part state_invariants
 part state_lists
+part state_outbox
 part state_rules
 part state_season_result
 part state_season_rules
 part state_seasons
 
 import calls
+import json { Json }
 import time
 import server/members
 import server/private_rows { Private }
 import server/saved_state
 import server/store
+import ../share/names { reading_key }
 import ../share/plan { HolidayName, Limit, Plan, SeasonName }
 import ../share/status { Latecomer, Status }
 import ./allocation { Allocation, Entry }
@@ -108,6 +111,9 @@ pub type State {
 
   // The log of `copied`, by ids that are in the order of the changes.
   year_changes: store.Table<Text, Private<YearChange>> = store.Table(),
+
+  // By the person's id, the period's or the season's, and the name of the news.
+  outbox: store.Table<(Text, Text, Text), Notice> = store.Table(),
 }
 
 pub State is store.Tables

@@ -334,6 +334,16 @@ test "what happens to a list is recorded under whoever did it" {
   expect if user_id == "ann" { broken == "" } else { broken.contains("whoever did it") }
 }
 
+test "nothing that anyone does drops mail that's waiting" {
+  var book = open_book()
+  notice = Notice { id: "1", news: :listed, about_id: "period", title: "Christmas 2027" }
+  book.add_notice("ann", notice)
+  expect broken_rule(book, "sue", db => db.add_notice("ann", Notice { ..notice, id: "2" })) == ""
+  expect broken_rule(book, "", db => db.remove_notice("ann", notice)) == ""
+  expect broken_rule(book, each("ann", "sue"), db => db.remove_notice("ann", notice))
+    .contains("drops mail")
+}
+
 test "a year that hasn't come can't be copied in" {
   expect broken_rule(State {}, "sue", christmas().closes, db => copy_in(edit db, 2027)) == ""
   expect broken_rule(State {}, "sue", christmas().closes, db => copy_in(edit db, 2028))

@@ -21,6 +21,7 @@ pub State is saved_state.Stored {
       events,
       copied: _,
       year_changes,
+      outbox,
     } = after
 
     (user_id, now, is_supervisor) = (copy tx.user_id, tx.now, roles.is_supervisor(tx.role))
@@ -204,6 +205,11 @@ pub State is saved_state.Stored {
       only_reorders_for(user_id, now, before, after),
     )
     proved require kept_choices
+
+    tx.guard_rule(
+      "nothing that anyone does drops mail that's waiting",
+      user_id == "" or outbox.all_changes(before.outbox, (_, _, notice) => notice is not none),
+    )
 
     // These prove what's only guarded about repeats, and about confirming a list as it's ranked.
     if not tx.skips_proof {

@@ -88,7 +88,10 @@ pub view PositionCard(listing: Listing) {
 }
 
 fn outlook(listing: Listing) -> Text {
-  if listing.overview.my_spare is some(spare) { return outlook_after(listing, spare.status.as_spare()) }
+  if listing.overview.my_spare is some(spare) {
+    return outlook_after(listing, spare.status.as_spare())
+  }
+
   if not has_asked(listing) {
     return "Not asking earns you no priority for next time, and costs you none."
   }
