@@ -263,7 +263,7 @@ test "after an outage, a cancellation arrives before the news that it's listed a
     cancel_period(sue, id)
     wait(1m)
     _ = list_until_october(sue, "Christmas")
-    wait(each(10s, 5m, 20m))
+    wait(each(10s, 5m, 20m, 96h))
     expect subjects(end_outage(), "ann")
       == ["Christmas 2027: canceled", "Christmas 2027: open for requests"]
   })
@@ -279,9 +279,40 @@ test "after an outage, a season's end arrives before the news that it's made aga
     sue.send(Server.seasons.dissolve(id))
     wait(1m)
     _ = make_season(sue, period_ids)
-    wait(each(10s, 5m, 20m))
+    wait(each(10s, 5m, 20m, 96h))
     expect subjects(end_outage(), "ann")
       == ["Winter: dissolved", "Winter: put your choices in order"]
+  })
+}
+
+test "news of a place waits ten days for the relay, across a restart" {
+  play(() => {
+    (sue, ann) = (first_supervisor(), invited("Ann"))
+    id = list_period(sue, "Christmas", "2027-12-24")
+    ask_for(id, [ann, invited("Bo")])
+    wait(27h)
+    if each(true, false) { set_peer("smtp", :down) }  // His first result may be held up too.
+    confirm_list(sue, id)
+    wait(1m)
+    set_peer("smtp", :down)
+    ann.send(giving_up(id, ann))
+    wait(120h)
+    start([])
+    wait(120h)
+    expect subjects(end_outage(), "bo") == ["Christmas 2027: a place came free, and it's yours"]
+  })
+}
+
+test "a late mail doesn't say that a closed period is open" {
+  play(() => {
+    (sue, _) = (first_supervisor(), invited("Ann"))
+    set_peer("smtp", :down)
+    _ = list_period(sue, "Christmas", "2027-12-24")
+    wait(each(48h, 120h))
+    since = end_outage()
+    expect subjects(since, "ann") == ["Christmas 2027: requests have closed"]
+    expect last_as_reply(since.outgoing_calls("MAIL ann@example.com")).body.lines()[1]
+      == "Requests closed at 12:00 on Tuesday, March 2, 2027 (UTC)."
   })
 }
 
