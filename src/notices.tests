@@ -11,7 +11,8 @@ import ./people { id_of, invited }
 import ./places { Carnival, Easter, confirmed_carnival, easter_at, giving_up, wait_until }
 import ./planning { day, list_period, plan_from }
 import ./requests { ask_for }
-import ./seasons { cancel_period, make_season }
+import ./season_lists { confirm_season }
+import ./seasons { Winter, cancel_period, make_season, winter }
 import ./periods
 
 with scenarios
@@ -396,4 +397,72 @@ fn bring_about(supervisor: TestClient, topic: Topic, in_season: List<Text>) -> T
     :hanukkah => list_until_october(supervisor, "Hanukkah")
     :winter => make_season(supervisor, in_season)
   }
+}
+
+type Fault = down | hangs_up | busy | refuses_all
+
+// Requests close after 27 hours.
+table Outage | length: Duration {
+  hour       | 1h
+  days       | 75h
+  weeks      | 1000h
+}
+
+test "any news outlasts any outage, and only asks for what can still be done" (
+  news: News,
+  fault: Fault,
+  outage: Outage,
+  is_restarted: Bool,
+) {
+  set_time_limit(2m)
+  play(() => {
+    Winter { sue, ann, thanksgiving, christmas, new_year, .. } = winter()
+    season_id = make_season(sue, [thanksgiving, christmas])
+    easter = list_period(sue, "Easter", "2028-04-14")
+    for id in [christmas, new_year] { ask_for(id, [ann]) }
+    if news is :decided | :season_decided { wait_for_closing() } else { wait(1m) }
+
+    set_peer("smtp", match fault {
+      :down => :down
+      :hangs_up => :drop
+      :busy => :status(451)
+      :refuses_all => :status(550)
+    })
+
+    match news {
+      :listed => _ = list_period(sue, "Eid", "2028-02-26")
+      :rescheduled => {
+        moving = Edit.of(plan_from("2028-04-14"), plan_from("2028-04-15"))
+        _ = sue.send(Server.planning.update(easter, moving))
+      }
+      :canceled => cancel_period(sue, easter)
+      :decided => confirm_list(sue, new_year)
+      :season_made => _ = sue.send(Server.seasons.add([new_year, easter], "Spring", 1))
+      :new_limit => _ = sue.send(Server.seasons.set_limit(season_id, Edit.of(1, 2)))
+      :dissolved => sue.send(Server.seasons.dissolve(season_id))
+      :season_decided => confirm_season(sue, season_id)
+    }
+
+    wait(outage.length, jumps: 10)
+    if is_restarted { start([]) }
+    since = end_outage()
+    is_open = outage is :hour
+    expect subjects(since, "ann") == [
+      match news {
+        :listed => if is_open {
+          "Eid 2028: open for requests"
+        } else {
+          "Eid 2028: requests have closed"
+        }
+        :rescheduled => "Easter 2028: the dates have changed"
+        :canceled => "Easter 2028: canceled"
+        :decided => "New Year 2028: it's yours"
+        :season_made if is_open => "Spring: put your choices in order"
+        :season_made => "Spring: choices have closed"
+        :new_limit => "Winter: the limit has changed"
+        :dissolved => "Winter: dissolved"
+        :season_decided => "Winter: your results"
+      },
+    ]
+  })
 }
