@@ -71,6 +71,9 @@ A *holiday* comes round again, as Christmas does. A *period* is one stretch of d
 - Every supervisor can read that log, newest first, even once the year is gone. Staff can't. Nobody can change or erase an entry.
 
 ### Mail
+- An outage of the relay only delays the news of periods and seasons. It waits for as long as that lasts, across restarts too, and then goes out with the latest result.
+- A late mail never says that a closed period is open, or asks for an order that can no longer be given. It says that they've closed.
+- A mailbox that the relay refuses holds up nobody else's mail.
 - An outage of the relay never leaves someone's last mail saying that an open holiday is canceled, or that a season which has been made again is dissolved. They still hear of the ending.
 
 ## Other rules
@@ -98,3 +101,5 @@ A *holiday* comes round again, as Christmas does. A *period* is one stretch of d
 - An offer that awaits your answer is at the top of your first screen.
 - The team is mailed when a period is listed, canceled or given new dates, and when a season is made, dissolved or given a new limit. Each person is mailed when their result is decided or changes, with one mail for a whole season. Taking a spare place mails nobody. Nobody is mailed before they've accepted their invitation, or about their own action unless it brings them a place or an offer from the waiting list, or overtakes an ending that they've yet to be mailed. An offer's mail that's held up until the period is over says that it has lapsed.
 - Each person's mails go one at a time. Of those that are waiting, cancellations and dissolved seasons go first, and the same news of one period or season is only sent once.
+- Mail to a refused mailbox is tried again every few minutes, until it's taken or that person is removed. A single message that's refused is dropped, and logged, once the relay takes a later one to that person.
+- Invitations and reset links don't wait in that way. Their mail is given up after three days, and an invitation lasts a week.

@@ -90,9 +90,9 @@ A period's closing time is proved to come before its start. That those and its e
 - Staff aren't told who else asked or was refused, or what anyone else chose. The tests play a scene with two different colleagues, and check that no count or message tells them apart.
   - Parts of it are proved. Anyone who is named as away really is. The results and log entries that are fetched for staff are their own, or about the whole list. Only the functions listed in src/main.stet look inside the private tables.
   - In a small team, people may still guess from the counts and from who is away. Anyone who joins those away later was plainly waiting, unless a place was spare.
-- Putting a query's reply together, knowing a holiday by its name, the records, the mail and the accounts.
+- Putting a query's reply together, knowing a holiday by its name, the records, the mail and the accounts. That includes mail's order and its waiting out an outage, though each change is checked for dropping any.
 
-src/routes.tests also compares the whole server with a plain model of the rules, on generated calls. src/matching.tests compares a season's result with trying every possible one, and test/large_season.py times 12 periods with 80 people on the built server, and has them all rush for 79 spare places. test/release.sh makes the release build. slow/online.py follows the steps under "Putting it online", and isn't in the gate, since it takes ten minutes.
+src/routes.tests also compares the whole server with a plain model of the rules, on generated calls. src/matching.tests compares a season's result with trying every possible one, and test/large_season.py times 12 periods with 80 people on the built server, and has them all rush for 79 spare places. test/mail_relay.py has it mail a team through a relay that refuses most of their mailboxes. test/release.sh makes the release build. slow/online.py follows the steps under "Putting it online", and isn't in the gate, since it takes ten minutes.
 
 ## Reading the code
 - src/history.stet, src/ranking.stet, src/allocation.stet and src/matching.stet are the rules, as plain functions. Start there.

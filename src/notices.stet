@@ -2,6 +2,7 @@
 // change that causes it, so a crash can't lose it. Its words are chosen as it's sent, so a late one
 // has the latest result.
 import error
+import logging
 import smtp
 import time
 import zone
@@ -52,10 +53,13 @@ pub fn queue(edit db: State, edit tx: Tx, person_id: Str, about_id: Str, title: 
   db.add_notice(person_id, Notice { id: tx.new_id(), news, about_id, title })
   if Deliveries {}.count_for(tx, person_id) == 0 {
     Deliveries {}.add(edit tx, person_id, person_id)
+  } else {
+    Deliveries {}.retry_now_for(edit tx, person_id)  // The relay may be back.
   }
 }
 
-// Sends the notices until the server stops.
+// Sends the notices until the server stops. It waits for a mailbox that's refused too, since a
+// relay may answer in that way when it's over a limit or wrongly set up.
 pub fn send_all() {
   Deliveries {}.run(
     database,
@@ -67,6 +71,7 @@ pub fn send_all() {
         Deliveries {}.add(edit tx, person_id, person_id)
       }
     },
+    jobs.Options { give_up: :not_ever, max_concurrent_per_owner: 1 },
   )
 }
 
@@ -78,12 +83,27 @@ fn send_next(person_id: Str) -> List<Notice> {
 
   address =
     smtp.Address.parse_international(member.name) else fail jobs.give_up(error.other("bad address"))
+
+  // A message that's refused is only dropped if the relay takes a later one. That shows that the
+  // fault was its own, and it would otherwise hold up their mail for good.
+  var refusal: mail.SendResult? = none
   for index, notice in waiting {
     letter = write(database.state(), person_id, notice, Clock.now()) else continue
-    jobs.require_sent(mail.verdict(send(address, notice, letter)))
+    sent = send(address, notice, letter)
+    if sent is :rejected(receipt) and receipt.stage is :end_of_data {
+      refusal = sent
+      continue
+    }
+
+    jobs.require_sent(mail.verdict(sent))
+    if refusal is not none {
+      logging.warn("a mail was dropped, since the relay refuses its words")
+    }
+
     return waiting[..index + 1].list()
   }
 
+  if refusal is some(sent) { jobs.require_sent(mail.verdict(sent)) }
   waiting
 }
 
@@ -133,9 +153,16 @@ fn write(db: State, person_id: Str, notice: Notice, now: Moment) -> Letter? {
   }
 
   closing_time = "{plan.closing_time.hour.zero_pad(2)}:{plan.closing_time.minute.zero_pad(2)}"
+  closing = "{closing_time} on {long_date(plan.closing_day)} ({period.zone_name})"
+  (headline, opening) = if now < period.closes and not db.is_confirmed(notice.about_id) {
+    ("open for requests", "The closing time is")
+  } else {
+    ("requests have closed", "Requests closed at")
+  }
+
   Letter {
-    headline: if notice.news is :listed { "open for requests" } else { "the dates have changed" },
-    body: "{dates}\nThe closing time is {closing_time} on {long_date(plan.closing_day)} ({period.zone_name}).",
+    headline: if notice.news is :listed { headline } else { "the dates have changed" },
+    body: "{dates}\n{opening} {closing}.",
   }
 }
 
@@ -164,6 +191,13 @@ fn season_letter(db: State, person_id: Str, notice: Notice, now: Moment) -> Lett
   terms = "These are decided as one: {titles.join(", ")}.\nConfirming them grants each person at most {season.limit}."
   if notice.news is :new_limit {
     return Letter { headline: "the limit has changed", body: terms }
+  }
+
+  if not db.allows_reordering(season, now) {
+    return Letter {
+      headline: "choices have closed",
+      body: "{terms}\nThe first of them has closed, so choices can no longer be reordered.",
+    }
   }
 
   Letter {

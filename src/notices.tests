@@ -317,6 +317,25 @@ test "a late mail doesn't say that a closed period is open" {
   })
 }
 
+test "news that comes while an earlier mail is on its way follows it, and nothing is sent twice" {
+  play(() => {
+    Carnival { id, sue, ann, cy, .. } = confirmed_carnival()
+    wait(1m)
+    since = checkpoint()
+    set_peer("smtp", :down)
+    ann.send(giving_up(id, ann))
+    wait(each(0s, 5s))
+    set_peer("smtp", :slow(20s))
+    wait(10s)
+    sue.send(giving_up(id, cy, :promoted))
+    wait(1m)
+    expect subjects(since, "cy") == [
+      "Carnival 2027: a place came free, and it's yours",
+      "Carnival 2027: your place has been given back",
+    ]
+  })
+}
+
 table Topic | title: Str       | opened: Str                 | ended: Str {
   christmas | "Christmas 2027" | "open for requests"         | "canceled"
   hanukkah  | "Hanukkah 2027"  | "open for requests"         | "canceled"
