@@ -154,6 +154,7 @@ pub fn release_all(edit db: State, edit tx: Tx, person_id: Str) {
   claim if (old db).has_nobody_twice() { db.has_nobody_twice() }
   claim db.has_only_logged_for(old db, tx.user_id)
   claim db.has_latecomers_of(old db, tx.user_id, old tx.now)
+  claim every id: Text { db.has_moved_fairly(old db, id, tx.user_id, old tx.now) }
   claim if succeeds { has_released(db, old db, person_id, tx.user_id, old tx.now) }
 
   db.withdraw_everywhere(person_id, tx.now)
@@ -162,6 +163,11 @@ pub fn release_all(edit db: State, edit tx: Tx, person_id: Str) {
     invariant db.has_lists_of(old db)
     invariant db.has_latecomers_of(old db, tx.user_id, old tx.now)
     invariant db.has_only_logged_for(old db, tx.user_id)
+    invariant every other_id: Text {
+      db.has_moved_fairly(old db, other_id, tx.user_id, old tx.now)
+        and (ids[..done].has(other_id) or db.has_same_list(old db, other_id))
+    }
+
     invariant every other_id: Text {
       identical(
         db.allocation(other_id),
@@ -206,9 +212,8 @@ fn release(edit db: State, edit tx: Tx, id: Str, person_id: Str) {
     identical(db.allocation(id), after_leaving(old db, id, person_id, tx.user_id, old tx.now))
   }
 
-  claim every other_id: Text {
-    other_id == id or identical(db.allocation(other_id), (old db).allocation(other_id))
-  }
+  claim db.has_moved_fairly(old db, id, tx.user_id, old tx.now)
+  claim every other_id: Text { other_id == id or db.has_same_list(old db, other_id) }
 
   if tx.now >= db.period(id).starts { return }
   list = db.allocation(id) else return

@@ -593,6 +593,25 @@ pub spec fn State.has_latecomers_of(self, other: State, supervisor_id: Str, now:
   }
 }
 
+// And this for each list, for the rules about when places move and what that counts as.
+pub spec fn State.has_moved_fairly(self, other: State, id: Str, by_id: Str, now: Moment) -> Bool {
+  (old_row, new_row) = (other.allocations.row(id), @allocations.row(id))
+  @has_same_list(other, id)
+    or (@periods.row(id) is some(period)
+      and now < period.starts
+      and all_moves(old_row, new_row, (person_id, from, to) => {
+        if to.is_away() {
+          from is :waiting and period.starts - now > 48h
+        } else {
+          person_id == by_id or to.is_refusal()
+        }
+      }))
+}
+
+pub spec fn State.has_same_list(self, other: State, id: Str) -> Bool {
+  identical(@allocations.row(id), other.allocations.row(id))
+}
+
 // And this, for the rule about the log's authors.
 pub spec fn State.has_only_logged_for(self, earlier: State, author_id: Str) -> Bool {
   every key: (Text, Text) {
