@@ -14,6 +14,7 @@ main h1 { font-size: 2rem }
 main h2 { font: 700 1.3rem var(--font-heading) }
 .wordmark { font: 700 1.25rem var(--font-heading); color: var(--primary-text) }
 .account, .person { display: inline-flex; align-items: center; gap: 0.5rem }
+.row.role { flex-wrap: wrap; row-gap: 0.25rem }
 .person .avatar { width: 1.75rem; height: 1.75rem; font-size: 0.7rem }
 .card.stack > header { margin-bottom: 0 }
 .account { color: inherit; text-decoration: none }

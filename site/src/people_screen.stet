@@ -36,7 +36,7 @@ view PersonCell(person: Person, field: Text) {
   match field {
     "name" => <span class="person"><Avatar name={person.name}/>{person.name}</span>
     "email" => "{person.email}"
-    "role" => <span class="row">
+    "role" => <span class="row role">
       if person.role is :supervisor { "Supervisor" } else { "Staff" }
       if person.has_left {
         <span class="badge">"Left"</span>
