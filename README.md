@@ -97,6 +97,7 @@ src/routes.tests also compares the whole server with a plain model of the rules,
 ## Reading the code
 - src/history.stet, src/ranking.stet, src/allocation.stet and src/matching.stet are the rules, as plain functions. Start there.
 - src/state.stet is what's saved, src/state_rules.stet, src/state_season_rules.stet and src/state_invariants.stet are what every change has to keep, src/state_history.stet and src/state_season_result.stet tie the rankings to the saved data, and src/access.stet says who may see what. Most other files in src/ export what the page calls.
+- Mail waits in src/state_outbox.stet, and src/notices.stet writes and sends it.
 - In the code, someone who took a spare place is a *latecomer*.
 - site/ is the page, and share/ is what both sides use.
 
@@ -105,7 +106,7 @@ The page uses Stet's data table, dialogs, menus, toasts, comboboxes and sortable
 ## Putting it online
 Stet's pages are experimental, and `stet doc KNOWN.pages` lists their known bugs.
 
-For a hosting service, run `stet release --verify --target x86_64-linux-gnu` and then `stet deploy docker`, which adds a Dockerfile and out/backup. Ship everything in out/, and give it these settings. `stet doc DEPLOY BACKUPS` has the rest. Back up before an upgrade, since an earlier release may not open what a later one has saved.
+For a hosting service, run `stet release --verify --target x86_64-linux-gnu` and then `stet deploy docker`, which adds a Dockerfile and out/backup. Those two and `--verify` use tools that some copies of Stet leave out, and Stet says so if yours does. Ship everything in out/, and give it these settings. `stet doc DEPLOY BACKUPS` has the rest. Back up before an upgrade, since an earlier release may not open what a later one has saved.
 - HOST=0.0.0.0 serves other machines, and PORT is 8080 by default. HOSTS lists the names that people call it by, separated by commas, such as notes.example.com or a router's nas.lan or nas.fritz.box. The server refuses any other, apart from an address or a local name such as localhost.
 - STET_BEHIND_PROXY=https says that a proxy in front of it handles TLS. With no proxy, as on a local network, set it to `none`. Passwords and cookies then travel unencrypted.
 - DATA is the folder that it saves in, which has to be on a disk that lasts. After the first start, set DATA_THERE=1, so that it won't start empty if that disk is missing. Back it up with `out/backup --from FOLDER --to NEW_FOLDER`, and never with cp.

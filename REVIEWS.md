@@ -41,6 +41,8 @@ NOTES.md or README.md allows each of these. I tried each, and it could hurt some
 ## 2027-01-08, at 95a94a1, a second look
 Two more bugs, and neither loses saved data or shows someone what isn't theirs. The code is as it was for the review above, so its four are still open.
 
+Both bugs here have since been fixed. So have the first two things to decide here, and the fifth in the review above.
+
 ### What I tried
 - **Putting it online,** by README.md's steps. They stop at bug 1, so I didn't try the Dockerfile or out/backup.
 - **Upgrading** books that were saved by builds of 3decf37, f7b6fbb and ce99d9d. Each kept its lists, records, logs, sessions and an unused invitation, and its empty places could be taken.
