@@ -100,6 +100,6 @@ A *holiday* comes round again, as Christmas does. A *period* is one stretch of d
 - Your reasons say which choice a request was, and name the higher choices that counted against it or set it aside. Your record shows what was set aside. A period's count of who asked includes those requests, and says how many they are.
 - An offer that awaits your answer is at the top of your first screen.
 - The team is mailed when a period is listed, canceled or given new dates, and when a season is made, dissolved or given a new limit. Each person is mailed when their result is decided or changes, with one mail for a whole season. Taking a spare place mails nobody. Nobody is mailed before they've accepted their invitation, or about their own action unless it brings them a place or an offer from the waiting list, or overtakes an ending that they've yet to be mailed. An offer's mail that's held up until the period is over says that it has lapsed.
-- Each person's mails go one at a time. Of those that are waiting, cancellations and dissolved seasons go first, and the same news of one period or season is only sent once.
+- Each person's mails go one at a time. Of those that are waiting, cancellations and dissolved seasons go first, and the same news of one period or season is only sent once. A crash just as the relay takes a mail repeats that one.
 - Mail to a refused mailbox is tried again every few minutes, until it's taken or that person is removed. A single message that's refused is dropped, and logged, once the relay takes a later one to that person.
 - Invitations and reset links don't wait in that way. Their mail is given up after three days, and an invitation lasts a week.

@@ -400,7 +400,10 @@ test "whatever happens in an outage, each ending is heard of and the last mail i
       truth = if ids.has(topic) { topic.opened } else { topic.ended }
       anns = mail_about(topic, outset, "ann")
       expect anns.last() == truth
-      expect anns.count(it => it == topic.ended) == endings.count(it => it == topic)
+
+      // A kill just as the relay takes a mail has that one sent again.
+      repeats = anns.count(it => it == topic.ended) - endings.count(it => it == topic)
+      expect 0 <= repeats <= happenings.count(it => it is :restart)
 
       // A supervisor needn't be told what they did, but mustn't then be told the opposite.
       for name in ["admin", "tom"] {
