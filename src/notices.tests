@@ -8,7 +8,7 @@ import ./account { first_supervisor, signed_in }
 import ./lists { confirm_list, list_of, wait_for_closing }
 import ./main { play }
 import ./people { id_of, invited }
-import ./places { Carnival, Easter, confirmed_carnival, easter_at, giving_up, wait_until }
+import ./places { Carnival, Easter, confirmed_carnival, easter_at, giving_up, take_one, wait_until }
 import ./planning { day, list_period, plan_from }
 import ./requests { ask_for }
 import ./season_lists { confirm_season }
@@ -314,6 +314,62 @@ test "a late mail doesn't say that a closed period is open" {
     expect subjects(since, "ann") == ["Christmas 2027: requests have closed"]
     expect last_as_reply(since.outgoing_calls("MAIL ann@example.com")).body.lines()[1]
       == "Requests closed at 12:00 on Tuesday, March 2, 2027 (UTC)."
+  })
+}
+
+test "dates that change twice in an outage are mailed once, as they stand" {
+  play(() => {
+    (sue, _, outset) = (first_supervisor(), invited("Ann"), checkpoint())
+    id = list_period(sue, "Christmas", "2027-12-24")
+    expect subjects(outset, "ann") == ["Christmas 2027: open for requests"]
+    set_peer("smtp", :down)
+    for first_day in ["2027-12-25", "2027-12-27"] {
+      _ = sue.send(Server.planning.update(id, Edit.of(list_of(sue, id).plan, plan_from(first_day))))
+    }
+
+    wait(120h)
+    since = end_outage()
+    expect subjects(since, "ann") == ["Christmas 2027: the dates have changed"]
+    expect last_as_reply(since.outgoing_calls("MAIL ann@example.com")).body.lines()[..2] == [
+      "Christmas 2027 is from Monday, December 27, 2027 to Wednesday, December 29, 2027.",
+      "Requests closed at 12:00 on Tuesday, March 2, 2027 (UTC).",
+    ]
+  })
+}
+
+// Gives how each result ends in the one mail that has their results for Winter.
+fn mailed_results(since: Checkpoint, name: Str) -> List<Text> {
+  mails = since.outgoing_calls("MAIL {name}@example.com")
+    .filter(mail => mail.header("subject") == "Winter: your results")
+  expect mails.size == 1
+  last_as_reply(mails).body
+    .lines()
+    .filter_map(line => line.cut_text("2027: ").1.map(it => Text(it)))
+}
+
+test "a season's late mail tells of a returned place, a spare place, and an offer or its lapse" {
+  (returns_on, bos) = each(
+    ("2027-03-27", "a place came free, and you can accept it."),
+    ("2027-03-30", "your offer has lapsed."),
+  )
+  play(() => {
+    (sue, ann, bo) = (first_supervisor(), invited("Ann"), invited("Bo"))
+    easter = list_period(sue, "Easter", "2027-03-26")
+    christmas = list_period(sue, "Christmas", "2027-12-24")
+    id = make_season(sue, [easter, christmas])
+    ask_for(easter, [ann, bo])
+    ask_for(christmas, [ann])
+    wait_for_closing()
+    set_peer("smtp", :down)
+    confirm_season(sue, id)
+    take_one(ann, christmas)
+    wait_until("2027-03-25T09:00:00")
+    ann.send(giving_up(easter, ann))
+
+    wait_until("{returns_on}T09:00:00")
+    since = end_outage()
+    expect mailed_results(since, "ann") == ["your place has been given back.", "it's yours."]
+    expect mailed_results(since, "bo") == [bos]
   })
 }
 

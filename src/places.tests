@@ -304,7 +304,7 @@ pub data Easter { id: Text, sue: TestClient, ann: TestClient, bo: TestClient, cy
 
 // Ann has the place for March 26 to 28, Bo and Cy are waiting, and the time is `utc`.
 pub fn easter_at(utc: Str) -> Easter {
-  (sue, ann, bo, cy) = (first_supervisor(), invited("Ann"), invited("Bo"), invited("Cy"))
+  (sue, ann, bo, cy) = (supervisor_named_sue(), invited("Ann"), invited("Bo"), invited("Cy"))
   id = list_period(sue, "Easter", "2027-03-26")
   ask_for(id, [ann, bo, cy])
   wait_for_closing()
@@ -433,6 +433,38 @@ test "those whom a supervisor takes off a list are owed the holiday, and told wh
   })
 }
 
+test "a supervisor is asked before giving up a turn or an offer, and each stays a refusal" {
+  play(() => {
+    Easter { id, sue, ann, bo, cy } = easter_at("2027-03-25T09:00:00")
+    ann.send(giving_up(id, ann))
+    (office, question) = (sue.open_tab("/periods/{id}"), css("dialog :is(h2, p, button)"))
+    office.click("Stop waiting for Cy")
+    expect office.texts(question) == [
+      "Give up Cy's turn on the waiting list for Easter 2027?",
+      "It still counts as a refusal. They'll be told that you did this, and it can't be undone.",
+      "Keep waiting",
+      "Give it up",
+    ]
+    office.click("Give it up")
+    office.click("Give up offer for Bo")
+    expect office.texts(question) == [
+      "Give up Bo's offer for Easter 2027?",
+      "It's offered to the next person waiting, if there is one, and still counts as a refusal. They'll be told that you did this, and it can't be undone.",
+      "Keep it",
+      "Give it up",
+    ]
+    office.click("Give it up")
+
+    expect office.texts(css("tbody .status"))
+      == ["Gave it back", "Refused, taken off the list", "Refused, taken off the list"]
+    expect office.texts(css(".spare")) == ["1 spare place"]
+    for person in [bo, cy] {
+      expect person.open_tab("/record").texts(css(".badge, .marks .status"))
+        == ["1 refusal to carry over", "Refused, taken off by Sue"]
+    }
+  })
+}
+
 test "someone who gives their own place back isn't owed it" {
   play(() => {
     Christmas { id, next_id, sue, ann, .. } = confirmed_christmas()
@@ -532,6 +564,27 @@ test "a spare place clears that holiday's refusals, and counts against someone o
     expect summary(sue, christmas) == "Bo granted, Fay waiting"
     expect fay.open_tab("/periods/{christmas}")
       .is_visible("You have 1 other holiday granted in 2027 (Summer).")
+  })
+}
+
+test "a spare place only clears the refusals of earlier dates, and only while it's held" {
+  play(() => {
+    (sue, ann, bo) = (first_supervisor(), invited("Ann"), invited("Bo"))
+    copy_in(sue, "Summer", 2026, refused: [ann, bo])
+    july = list_period(sue, "Summer", "2027-07-05")
+    august = list_period(sue, "Summer", "2027-08-02")
+    next_id = list_period(sue, "Summer", "2028-08-02")
+    ask_for(july, [bo])
+    bo.send(Server.requests.withdraw(july))
+    for id in [august, next_id] { ask_for(id, [ann, bo]) }
+    wait_for_closing()
+    for id in [july, august] { confirm_list(sue, id) }
+    expect priorities(sue, next_id) == "Bo 2026 2027, Ann"
+
+    take_one(bo, july)
+    expect priorities(sue, next_id) == "Bo 2027, Ann"
+    sue.send(giving_up(july, bo))
+    expect priorities(sue, next_id) == "Bo 2026 2027, Ann"
   })
 }
 

@@ -10,7 +10,7 @@ import ./people { id_of, invited }
 import ./places { wait_until }
 import ./planning { list_period, plan_from }
 import ./periods
-import ./seasons { Winter, cancel_period, make_season, winter }
+import ./seasons { Winter, cancel_period, make_season, results, winter }
 import ./holidays
 
 with scenarios, test_tabs
@@ -218,5 +218,25 @@ test "an order has to be your own, have each request once, and come before the f
 
     ask_for(easter, [ann])
     expect choices(ann, id) == "Christmas, Thanksgiving, Easter"
+  })
+}
+
+test "reordering opens again when the period that had closed is reopened" {
+  play(() => {
+    (sue, ann) = (first_supervisor(), invited("Ann"))
+    thanksgiving = list_period(sue, "Thanksgiving", "2027-11-25")
+    christmas = sue.send(
+      Server.planning.add("UTC", plan_from("2027-12-24", closing_day: "2027-04-01"), "Christmas")
+    )
+    id = make_season(sue, [thanksgiving, christmas])
+    choose(ann, id, [thanksgiving, christmas])
+    wait_until("2027-03-02T12:00:00")
+    reordering = Server.requests.reorder(id, [christmas, thanksgiving])
+    expect ann.send(reordering) fails e and e.message.contains("too late to reorder")
+
+    reopened = plan_from("2027-11-25", closing_day: "2027-04-01")
+    _ = sue.send(Server.planning.update(thanksgiving, Edit.of(plan_from("2027-11-25"), reopened)))
+    ann.send(reordering)
+    expect results(ann, id) == "Christmas granted, Thanksgiving set aside after Christmas 2027"
   })
 }

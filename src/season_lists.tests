@@ -226,6 +226,28 @@ test "an earlier period of one of its holidays has to be decided first" {
   })
 }
 
+test "two seasons that each have to be confirmed first are freed by dissolving one" {
+  play(() => {
+    sue = first_supervisor()
+    easter = list_period(sue, "Easter", "2027-03-26")
+    christmas = list_period(sue, "Christmas", "2027-12-24")
+    next_easter = list_period(sue, "Easter", "2028-04-14")
+    first = make_season(sue, [easter, list_period(sue, "Christmas", "2028-12-24")])
+    second = make_season(sue, [christmas, next_easter])
+    wait_for_closing()
+    expect confirm_season(sue, first) fails e
+      and e.message == "Confirm or cancel Christmas 2027 first, since its refusals count here."
+    expect confirm_season(sue, second) fails e
+      and e.message == "Confirm or cancel Easter 2027 first, since its refusals count here."
+
+    sue.send(Server.seasons.dissolve(second))
+    confirm_list(sue, christmas)
+    confirm_season(sue, first)
+    confirm_list(sue, next_easter)
+    expect sue.send(Server.periods.list()).all(it => it.stage is :confirmed)
+  })
+}
+
 test "someone who leaves comes off a season, and no longer holds anyone back" {
   play(() => {
     book = winter()
