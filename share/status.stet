@@ -9,11 +9,6 @@ pub type Status =
   | taken_back  // They had a place, and someone else gave it back.
   | struck_off  // They were waiting or had an offer, and someone else gave that up.
 
-// Someone who took a spare place. Their status says who gave it back, and `as_spare` what it counts
-// as.
-pub data Latecomer { person_id: Text, status: Status }
-  where status is :granted | :returned | :taken_back
-
 pub fn Status.is_away(self) -> Bool { self is :granted | :promoted }
 pub fn Status.holds_place(self) -> Bool { self is :granted | :promoted | :offered }
 
@@ -23,11 +18,6 @@ pub fn Status.is_given_up(self) -> Bool {
 
 pub fn Status.is_refusal(self) -> Bool {
   self is :waiting | :stood_down | :offered | :taken_back | :struck_off
-}
-
-// A spare place wasn't asked for, so losing it is no refusal, whoever gives it back.
-pub fn Status.as_spare(self) -> Status {
-  if self is :taken_back { :returned } else { self }
 }
 
 // What becomes of someone whose place, offer or turn on the waiting list is given up, by them or by

@@ -1,5 +1,6 @@
 // Who may see and do what. Queries can only read the private tables through this file.
 import calls
+import json { Json }
 import server/backend { User }
 import ../share/status { Status }
 import ./allocation { Allocation, Entry }
@@ -25,13 +26,15 @@ pub data Overview {
   my_refusals: Size,       // what they carry for this holiday today, whether or not they've asked
   is_granted_since: Bool,  // whether they've been granted a later period of this holiday
   mine: Position?,
-  my_spare: SparePlace?,
+  my_spare: MySparePlace?,
   choice: Choice?,
   placed: List<Size>,  // the indexes in the list that have a place or an offer
   waiting: List<Size>,
-  free: Size,        // The places that aren't in `placed` or free were taken as spare ones.
-  away: List<Text>,  // These names are in alphabetical order, and only given once it's confirmed.
+  spare_count: Size,  // The places that are neither spare nor in `placed` were taken as spare ones.
+  away: List<Text>,   // These names are in alphabetical order, and only given once it's confirmed.
 }
+
+pub Overview is Json { spare_count as "free" }
 
 // Which of someone's choices in its season a request is. Their highest is number 1. `granted_above`
 // has the titles of the higher ones that count against it, or that set it aside if it has no
@@ -49,8 +52,8 @@ pub data Position {
   waiting_ahead: Size,
 }
 
-// A spare place that someone took. `taken_by` names whoever else gave it back.
-pub data SparePlace { person_id: Text, status: Status, taken_by: Text? }
+// The reader's own SparePlace, with the name of whoever else gave it back.
+pub data MySparePlace { person_id: Text, status: Status, taken_by: Text? }
 
 // This takes several periods, so that the history and each season are only worked out once.
 pub fn overviews(db: State, user: User, period_ids: [Text]) -> List<Overview> {
@@ -66,8 +69,8 @@ fn overview(db: State, user: User, period_id: Str, past: History, seasons: Seaso
   claim if succeeds and current_list(db, period_id, past, seasons) returns current {
     result.ranked == current.entries.size
       and result.asked == db.requests_for(period_id).size
-      and result.free == current.spare_places()
-      and result.my_spare?.status == current.latecomer(user.id)?.status
+      and result.spare_count == current.spare_count()
+      and result.my_spare?.status == current.spare_of(user.id)?.status
       and if result.mine is some(mine) {
         mine.index < current.entries.size
           and current.entries[mine.index].candidate.person_id == user.id
@@ -99,7 +102,7 @@ fn overview(db: State, user: User, period_id: Str, past: History, seasons: Seaso
     my_refusals: history.refusals(outcomes, period.holiday_id).size,
     is_granted_since: history.is_granted_after(outcomes, period.holiday_id, period.plan.first_day),
     mine: list.index_of(user.id).map(index => position(db, period_id, list, index)),
-    my_spare: list.latecomer(user.id).map(it => SparePlace {
+    my_spare: list.spare_of(user.id).map(it => MySparePlace {
       person_id: it.person_id,
       status: it.status,
       taken_by: taker(db, period_id, it.person_id, it.status),
@@ -107,7 +110,7 @@ fn overview(db: State, user: User, period_id: Str, past: History, seasons: Seaso
     choice: choice(db, user.id, period_id, seasons),
     placed: list.indexes_where(status => status.holds_place()),
     waiting: list.indexes_where(status => status is :waiting),
-    free: list.spare_places(),
+    spare_count: list.spare_count(),
     away: if db.is_confirmed(period_id) { names_away(db, list) } else { [] },
   }
 }
@@ -116,7 +119,7 @@ fn names_away(db: State, list: Allocation) -> List<Text> {
   claim every name in result { is_away_on(db, list, name) }
 
   ids = list.entries.filter(it => it.status.is_away()).map(it => it.candidate.person_id)
-    + list.latecomers.filter(it => it.status.is_away()).map(it => it.person_id)
+    + list.spares_taken.filter(it => it.is_held()).map(it => it.person_id)
   ids.map(id => Text(db.name_of(id))).sorted()
 }
 
@@ -126,7 +129,7 @@ spec fn is_away_on(db: State, list: Allocation, name: Str) -> Bool {
       and db.names.row(entry.candidate.person_id) is some(theirs)
       and theirs == name
   })
-    or any it in list.latecomers {
+    or any it in list.spares_taken {
       it.status is :granted and db.names.row(it.person_id) is some(theirs) and theirs == name
     }
 }
@@ -258,7 +261,7 @@ pub fn status_to_mail(db: State, person_id: Str, period_id: Str) -> (Status, Tex
     db.allocation(period_id) is some(saved)
       and ((any entry in saved.entries {
         entry.candidate.person_id == person_id and entry.status == status
-      }) or any it in saved.latecomers { it.person_id == person_id and it.status == status })
+      }) or any it in saved.spares_taken { it.person_id == person_id and it.status == status })
   }
 
   list = try db.allocation(period_id)

@@ -5,7 +5,8 @@
 must not panic
 
 import server/store
-import ../share/status { Latecomer, Status }
+import ../share/standing { SparePlace }
+import ../share/status { Status }
 import ./ranking { Candidate }
 
 pub data Entry { candidate: Candidate, status: Status }
@@ -16,15 +17,15 @@ pub type Timing = in_good_time | short_notice
 pub type Allocation {
   pub readonly places: Size,
   pub readonly entries: List<Entry>,
-  pub readonly latecomers: List<Latecomer> = [],  // in the order that they took their places
+  pub readonly spares_taken: List<SparePlace> = [],  // in order, with those that were given back
 }
   claim is_fair(@places, @entries)
-  claim held_count(@entries) + away_count(@latecomers) <= @places
-  claim are_new(@latecomers, @entries)
+  claim held_count(@entries) + away_count(@spares_taken) <= @places
+  claim are_new(@spares_taken, @entries)
   // So the reasons that are saved with a list always explain its order.
   claim ranking.is_in_order(@entries.map(entry => entry.candidate))
 
-pub Allocation is store.Row
+pub Allocation is store.Row { spares_taken as "latecomers" }
 
 // No more are away or have an offer than there are places, and nobody waits while a place is free
 // or while someone ranked below them holds one.
@@ -42,30 +43,30 @@ fn is_fair(places: Int, entries: [Entry]) -> Bool {
   held_count(entries) == places and last_held < next
 }
 
-// No latecomer is ranked, or took a place twice.
-fn are_new(latecomers: [Latecomer], entries: [Entry]) -> Bool {
-  every j in 0..latecomers.size {
-    (every i in 0..j { latecomers[i].person_id != latecomers[j].person_id })
-      and entries.all(entry => entry.candidate.person_id != latecomers[j].person_id)
+// Nobody who took a spare place is ranked, or took two.
+fn are_new(spares_taken: [SparePlace], entries: [Entry]) -> Bool {
+  every j in 0..spares_taken.size {
+    (every i in 0..j { spares_taken[i].person_id != spares_taken[j].person_id })
+      and entries.all(entry => entry.candidate.person_id != spares_taken[j].person_id)
   }
 }
 
 // This names the statuses itself, so that it doesn't rest on `holds_place`.
 pub proof fn places_and_offers_stay_within_the_limit(list: Allocation) {
   claim list.entries.count(entry => entry.status is :granted | :promoted | :offered)
-      + list.latecomers.count(it => it.status is :granted | :promoted | :offered)
+      + list.spares_taken.count(it => it.status is :granted | :promoted | :offered)
     <= list.places
 }
 
-pub proof fn nobody_waits_behind_a_latecomer(list: Allocation) {
+pub proof fn nobody_waits_behind_a_spare_place(list: Allocation) {
   claim if any entry in list.entries { entry.status is :waiting } {
-    every it in list.latecomers { it.status is :returned | :taken_back }
+    every it in list.spares_taken { it.status is :returned | :taken_back }
   }
 }
 
 fn held_count(entries: [Entry]) -> Size { entries.count(entry => entry.status.holds_place()) }
 
-fn away_count(latecomers: [Latecomer]) -> Size { latecomers.count(it => it.status.is_away()) }
+fn away_count(spares_taken: [SparePlace]) -> Size { spares_taken.count(it => it.is_held()) }
 
 fn next_in_line(entries: [Entry]) -> Size? { entries.find_where(entry => entry.status is :waiting) }
 
@@ -73,7 +74,7 @@ fn next_in_line(entries: [Entry]) -> Size? { entries.find_where(entry => entry.s
 pub fn Allocation.new(places: Size, ranked: [Candidate]) -> Allocation {
   proved require ranking.is_ranked(ranked)
   claim result.places == places and result.entries.size == ranked.size
-  claim result.candidates() == ranked and result.latecomers.is_empty()
+  claim result.candidates() == ranked and result.spares_taken.is_empty()
   claim every i in 0..ranked.size {
     result.entries[i].candidate == ranked[i]
       and if i < places {
@@ -103,25 +104,25 @@ pub fn Allocation.index_of(self, person_id: Str) -> Size? {
   @entries.find_where(entry => entry.candidate.person_id == person_id)
 }
 
-pub fn Allocation.latecomer(self, person_id: Str) -> Latecomer? {
-  @latecomers.first_where(it => it.person_id == person_id)
+pub fn Allocation.spare_of(self, person_id: Str) -> SparePlace? {
+  @spares_taken.first_where(it => it.person_id == person_id)
 }
 
 // This is none if they weren't ranked, and haven't taken a spare place.
 pub fn Allocation.status_of(self, person_id: Str) -> Status? {
   if @index_of(person_id) is some(index) { return @entries[index].status }
-  @latecomer(person_id)?.status
+  @spare_of(person_id)?.status
 }
 
 // How many places nobody has, is offered or is waiting for.
-pub fn Allocation.spare_places(self) -> Size {
+pub fn Allocation.spare_count(self) -> Size {
   claim result
     == @places
       - @entries.count(entry => entry.status is :granted | :promoted | :offered)
-      - @latecomers.count(it => it.status is :granted)
+      - @spares_taken.count(it => it.status is :granted)
   claim if any entry in @entries { entry.status is :waiting } { result == 0 }
 
-  @places - held_count(@entries) - away_count(@latecomers)
+  @places - held_count(@entries) - away_count(@spares_taken)
 }
 
 pub fn Allocation.indexes_where(self, is_wanted: fn(Status) -> Bool) -> List<Size> {
@@ -142,7 +143,7 @@ pub fn Allocation.without(self, index: Size, by_id: Str, timing: Timing) -> Allo
     == (@entries[index].status is :returned | :stood_down | :taken_back | :struck_off)
   claim if result is some(after) {
     after.places == @places
-      and identical(after.latecomers, @latecomers)
+      and identical(after.spares_taken, @spares_taken)
       and after.entries.size == @entries.size
       and after.entries[index].candidate == @entries[index].candidate
       and after.entries[index].status
@@ -167,7 +168,7 @@ pub fn Allocation.with_another_place(self, timing: Timing) -> Allocation? {
   claim (result is none) == every entry in @entries { entry.status is not :waiting }
   claim if result is some(after) {
     after.places == @places + 1
-      and identical(after.latecomers, @latecomers)
+      and identical(after.spares_taken, @spares_taken)
       and after.entries.count(entry => entry.status.holds_place()) == after.places
       and after.entries.size == @entries.size
       and every i in 0..@entries.size { after.entries[i] == entry_after(@entries, i, true, timing) }
@@ -186,7 +187,7 @@ pub fn Allocation.with_offer_accepted(self, index: Size) -> Allocation? {
   claim (result is none) == (@entries[index].status is not :offered)
   claim if result is some(after) {
     after.places == @places
-      and identical(after.latecomers, @latecomers)
+      and identical(after.spares_taken, @spares_taken)
       and after.entries.size == @entries.size
       and after.entries[index] == Entry { ..@entries[index], status: :promoted }
       and every i in 0..@entries.size { i == index or after.entries[i] == @entries[i] }
@@ -200,46 +201,49 @@ pub fn Allocation.with_offer_accepted(self, index: Size) -> Allocation? {
 
 // The list once someone has taken a spare place. It's none if there isn't one, or if they're on the
 // list already, even with something that they've given up.
-pub fn Allocation.with_latecomer(self, person_id: Text) -> Allocation? {
+pub fn Allocation.with_spare_taken(self, person_id: Text) -> Allocation? {
   claim (result is not none)
-    == (@spare_places() > 0
+    == (@spare_count() > 0
       and (every entry in @entries { entry.candidate.person_id != person_id })
-      and every it in @latecomers { it.person_id != person_id })
+      and every it in @spares_taken { it.person_id != person_id })
   claim if result is some(after) {
     after.places == @places
       and identical(after.entries, @entries)
-      and after.latecomers == @latecomers + [Latecomer { person_id, status: :granted }]
-      and after.spare_places() == @spare_places() - 1
+      and after.spares_taken == @spares_taken + [SparePlace { person_id, status: :granted }]
+      and after.spare_count() == @spare_count() - 1
   }
 
-  if @spare_places() == 0 or @status_of(person_id) is not none { return none }
-  Allocation { ..self, latecomers: @latecomers + [Latecomer { person_id, status: :granted }] }
+  if @spare_count() == 0 or @status_of(person_id) is not none { return none }
+  Allocation { ..self, spares_taken: @spares_taken + [SparePlace { person_id, status: :granted }] }
 }
 
-// The list once `by_id` has given back the spare place of the latecomer at `index`. It's none if
-// that has been done already. Nobody can be waiting, so the place is spare again.
-pub fn Allocation.without_latecomer(self, index: Size, by_id: Str) -> Allocation? {
-  require index < @latecomers.size
-  claim (result is none) == (@latecomers[index].status is not :granted)
+// The list once `by_id` has given back the spare place at `index`. It's none if that has been done
+// already. Nobody can be waiting, so the place is spare again.
+pub fn Allocation.without_spare(self, index: Size, by_id: Str) -> Allocation? {
+  require index < @spares_taken.size
+  claim (result is none) == (@spares_taken[index].status is not :granted)
   claim if result is some(after) {
     after.places == @places
       and identical(after.entries, @entries)
-      and after.latecomers.size == @latecomers.size
-      and after.latecomers[index].person_id == @latecomers[index].person_id
-      and after.latecomers[index].status
-        == if by_id == @latecomers[index].person_id { Status.returned } else { Status.taken_back }
-      and after.spare_places() == @spare_places() + 1
-      and every i in 0..@latecomers.size { i == index or after.latecomers[i] == @latecomers[i] }
+      and after.spares_taken.size == @spares_taken.size
+      and after.spares_taken[index].person_id == @spares_taken[index].person_id
+      and after.spares_taken[index].status
+        == if by_id == @spares_taken[index].person_id { Status.returned } else { Status.taken_back }
+      and after.spare_count() == @spare_count() + 1
+      and every i in 0..@spares_taken.size {
+        i == index or after.spares_taken[i] == @spares_taken[i]
+      }
   }
 
-  Latecomer { person_id, status } = @latecomers[index]
-  var latecomers = copy @latecomers
-  latecomers[index] = Latecomer {
-    person_id,
-    status: try status.after_giving_up(by_id == person_id),
+  spare = @spares_taken[index]
+  if not spare.is_held() { return none }
+  var spares_taken = copy @spares_taken
+  spares_taken[index] = SparePlace {
+    ..spare,
+    status: if by_id == spare.person_id { :returned } else { :taken_back },
   }
 
-  Allocation { ..self, latecomers }
+  Allocation { ..self, spares_taken }
 }
 
 // The list once `by_id` has given up whatever someone has on it. It's none if they have nothing.
@@ -248,7 +252,7 @@ pub fn Allocation.without_person(self, person_id: Str, by_id: Str, timing: Timin
     == (@status_of(person_id) is some(:granted | :promoted | :offered | :waiting))
 
   if @index_of(person_id) is some(index) { return @without(index, by_id, timing) }
-  @without_latecomer(try @latecomers.find_where(it => it.person_id == person_id), by_id)
+  @without_spare(try @spares_taken.find_where(it => it.person_id == person_id), by_id)
 }
 
 fn pass_on(edit entries: List<Entry>, timing: Timing) {

@@ -62,19 +62,19 @@ test "those away are always the first who haven't given up" (steps: List<u8?>) {
 }
 
 test "a place is only spare if nobody has it, is offered it or is waiting for it" {
-  expect [list_of(0, 1), list_of(1, 3), list_of(2, 2), list_of(3, 2)].map(it => it.spare_places())
+  expect [list_of(0, 1), list_of(1, 3), list_of(2, 2), list_of(3, 2)].map(it => it.spare_count())
     == [1, 2, 0, 0]
   offered = list_of(2, 1).without(0, "0", :short_notice)
-  expect offered?.spare_places() == 0 and offered?.with_latecomer("fay") is none
-  expect offered?.without(1, "1", :short_notice)?.spare_places() == 1
+  expect offered?.spare_count() == 0 and offered?.with_spare_taken("fay") is none
+  expect offered?.without(1, "1", :short_notice)?.spare_count() == 1
 }
 
 test "spare places go to whoever takes them first, one each, and never to someone who was ranked" {
-  one_left = list_of(1, 3).with_latecomer("gus")
-  expect one_left?.with_latecomer(each("gus", "0")) is none
-  expect one_left?.without(0, "0", :in_good_time)?.with_latecomer("0") is none
+  one_left = list_of(1, 3).with_spare_taken("gus")
+  expect one_left?.with_spare_taken(each("gus", "0")) is none
+  expect one_left?.without(0, "0", :in_good_time)?.with_spare_taken("0") is none
 
-  full = one_left?.with_latecomer("fay") else panic("one was left")
-  expect full.latecomers.map(it => it.person_id) == ["gus", "fay"]
-  expect full.entries == list_of(1, 3).entries and full.with_latecomer("hal") is none
+  full = one_left?.with_spare_taken("fay") else panic("one was left")
+  expect full.spares_taken.map(it => it.person_id) == ["gus", "fay"]
+  expect full.entries == list_of(1, 3).entries and full.with_spare_taken("hal") is none
 }

@@ -7,8 +7,17 @@ pub data Outcome {
   holiday_id: Text,
   first_day: time.Date,
   status: Status,
-  period_id: Text? = none,  // This is none for a year that was copied in.
-  is_spare: Bool = false,
+  source: Source = :copied_in,
+}
+
+// A case that holds a Text has the period's id.
+pub type Source = copied_in | request(Text) | spare_place(Text)
+
+pub fn Source.period_id(self) -> Text? {
+  match self {
+    :copied_in => none
+    :request(id) | :spare_place(id) => id
+  }
 }
 
 // Everyone's outcomes, by their id. They needn't be in any order.

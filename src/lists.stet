@@ -1,8 +1,10 @@
 // A period's whole list, which a supervisor reads and confirms.
 import calls { Seen }
+import json { Json }
 import server/backend { Now, Tx }
 import ../share/plan { Plan }
-import ../share/status { Latecomer, Status }
+import ../share/standing { SparePlace }
+import ../share/status { Status }
 import ./access
 import ./allocation { Allocation, Entry }
 import ./notices
@@ -24,8 +26,10 @@ pub data RankedList {
   period_id: Text,
   plan: Plan,
   lines: List<Line>,
-  latecomers: List<Latecomer> = [],
+  spares_taken: List<SparePlace> = [],
 }
+
+pub RankedList is Json { spares_taken as "latecomers" }
 
 // `obstacle` says why the list can't be confirmed now. The `names`, by id, aren't part of the list,
 // or anyone on it could hold it up by changing theirs.
@@ -51,7 +55,7 @@ export query review(supervisor: Supervisor, db: State, now: Now, id: Text) -> Re
   }
 
   claim if succeeds {
-    every it in result.list.latecomers {
+    every it in result.list.spares_taken {
       db.names.row(it.person_id) is some(theirs)
         and result.names.get(it.person_id) is some(sent)
         and sent == theirs
@@ -59,11 +63,11 @@ export query review(supervisor: Supervisor, db: State, now: Now, id: Text) -> Re
   }
 
   list = ranked_list(db, id, access.whole_list(db, supervisor, id))
-  names = names_for(db, list.lines.map(line => line.person_id) + latecomer_ids(list))
+  names = names_for(db, list.lines.map(line => line.person_id) + spare_taker_ids(list))
   Review { list, names, obstacle: obstacle_to_confirming_alone(db, id, now) }
 }
 
-pub fn latecomer_ids(list: RankedList) -> List<Text> { list.latecomers.map(it => it.person_id) }
+pub fn spare_taker_ids(list: RankedList) -> List<Text> { list.spares_taken.map(it => it.person_id) }
 
 pub fn names_for(db: State, person_ids: [Text]) -> Map<Text, Text> {
   claim every id in person_ids {
@@ -112,7 +116,7 @@ spec fn is_current(db: State, shown: RankedList) -> Bool {
 
 pub spec fn shows(db: State, shown: RankedList, list: Allocation) -> Bool {
   db.periods.row(shown.period_id)?.plan == shown.plan
-    and shown.latecomers == list.latecomers
+    and shown.spares_taken == list.spares_taken
     and shown.lines.size == list.entries.size
     and every index, line in shown.lines {
       Entry { candidate, status } = list.entries[index]
@@ -150,7 +154,7 @@ pub fn ranked_list(db: State, id: Str, list: Allocation) -> RankedList {
     })
   }
 
-  RankedList { period_id: id, plan: db.period(id).plan, lines, latecomers: list.latecomers }
+  RankedList { period_id: id, plan: db.period(id).plan, lines, spares_taken: list.spares_taken }
 }
 
 fn obstacle_to_confirming_alone(db: State, id: Str, now: Moment) -> Text? {

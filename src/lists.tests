@@ -30,9 +30,9 @@ pub fn summary(supervisor: TestClient, id: Str) -> Text {
 }
 
 // Gives those who took a spare place in the same way.
-pub fn latecomers(supervisor: TestClient, id: Str) -> Text {
+pub fn spares_taken(supervisor: TestClient, id: Str) -> Text {
   Review { list, names, .. } = supervisor.send(Server.lists.review(id))
-  list.latecomers.map(it => "{names[it.person_id]} {it.status.name}").join(", ")
+  list.spares_taken.map(it => "{names[it.person_id]} {it.status.name}").join(", ")
 }
 
 pub fn named_lines(supervisor: TestClient, id: Str) -> List<(Text, Line)> {

@@ -157,7 +157,7 @@ pub spec fn Matching.is_list_for(
     .map(it => Candidate { ..it, higher_choices: higher(it.person_id) })
     .filter(it => it.higher_choices < @limit)
   list.places == contest.places
-    and list.latecomers.is_empty()
+    and list.spares_taken.is_empty()
     and is_permutation(list.entries.map(entry => entry.candidate), contenders)
     and every index, entry in list.entries {
       if index < list.places { entry.status is :granted } else { entry.status is :waiting }

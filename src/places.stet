@@ -70,12 +70,12 @@ fn no_offer() -> calls.CallError { calls.invalid("You have no offer to accept.")
 
 // This takes no person, since nobody can take a spare place for someone else.
 export mutation take_spare(edit db: State, edit tx: Tx, id: Text) {
-  spec after = (old db).allocation(id)?.with_latecomer((old tx).user_id)
+  spec after = (old db).allocation(id)?.with_spare_taken((old tx).user_id)
   claim succeeds == (is_yet_to_begin(old db, id, old tx.now) and after is not none)
   claim if succeeds { db.allocation(id) == after }
 
   list = movable_list(db, id, tx.now)
-  changed = list.with_latecomer(tx.user_id)
+  changed = list.with_spare_taken(tx.user_id)
     else fail calls.invalid(why_no_spare(list.status_of(tx.user_id), db.title_of(db.period(id))))
   save_moves(edit db, edit tx, id, list, changed)
 }
@@ -125,7 +125,7 @@ spec fn is_yet_to_begin(db: State, id: Str, now: Moment) -> Bool {
 spec fn status_on(saved: Allocation?, person_id: Str) -> Status? {
   list = try saved
   if list.index_of(person_id) is some(index) { return list.entries.get(index)?.status }
-  list.latecomers.first_where(it => it.person_id == person_id)?.status
+  list.spares_taken.first_where(it => it.person_id == person_id)?.status
 }
 
 spec fn after_giving_up(
@@ -140,7 +140,7 @@ spec fn after_giving_up(
     return list.without(index, by_id, timing_at(db, id, now))
   }
 
-  list.without_latecomer(try list.latecomers.find_where(it => it.person_id == person_id), by_id)
+  list.without_spare(try list.spares_taken.find_where(it => it.person_id == person_id), by_id)
 }
 
 spec fn after_accepting(saved: Allocation?, person_id: Str) -> Allocation? {
@@ -153,7 +153,7 @@ pub fn release_all(edit db: State, edit tx: Tx, person_id: Str) {
   require state.has_left(tx.members, person_id)
   claim if (old db).has_nobody_twice() { db.has_nobody_twice() }
   claim db.has_only_logged_for(old db, tx.user_id)
-  claim db.has_latecomers_of(old db, tx.user_id, old tx.now)
+  claim db.has_spares_of(old db, tx.user_id, old tx.now)
   claim every id: Text { db.has_moved_fairly(old db, id, tx.user_id, old tx.now) }
   claim if succeeds { has_released(db, old db, person_id, tx.user_id, old tx.now) }
 
@@ -161,7 +161,7 @@ pub fn release_all(edit db: State, edit tx: Tx, person_id: Str) {
   ids = db.periods.all().keys()
   for done, id in ids {
     invariant db.has_lists_of(old db)
-    invariant db.has_latecomers_of(old db, tx.user_id, old tx.now)
+    invariant db.has_spares_of(old db, tx.user_id, old tx.now)
     invariant db.has_only_logged_for(old db, tx.user_id)
     invariant every other_id: Text {
       db.has_moved_fairly(old db, other_id, tx.user_id, old tx.now)
@@ -206,7 +206,7 @@ spec fn after_leaving(db: State, id: Str, person_id: Str, by_id: Str, now: Momen
 
 fn release(edit db: State, edit tx: Tx, id: Str, person_id: Str) {
   claim db.has_lists_of(old db)
-  claim db.has_latecomers_of(old db, tx.user_id, old tx.now)
+  claim db.has_spares_of(old db, tx.user_id, old tx.now)
   claim db.has_only_logged_for(old db, tx.user_id)
   claim if succeeds {
     identical(db.allocation(id), after_leaving(old db, id, person_id, tx.user_id, old tx.now))
@@ -263,14 +263,14 @@ fn save_moves(edit db: State, edit tx: Tx, id: Str, before: Allocation, after: A
     })
   }
 
-  for index, latecomer in after.latecomers {
+  for index, spare in after.spares_taken {
     invariant db.has_only_logged_for(old db, tx.user_id)
 
-    if index >= before.latecomers.size {
-      db.add_event(edit tx, id, :took_spare(latecomer.person_id))
-    } else if latecomer != before.latecomers[index] {
-      notices.tell(edit db, edit tx, [latecomer.person_id], id, :decided)
-      db.add_event(edit tx, id, :gave_back(latecomer.person_id))
+    if index >= before.spares_taken.size {
+      db.add_event(edit tx, id, :took_spare(spare.person_id))
+    } else if spare != before.spares_taken[index] {
+      notices.tell(edit db, edit tx, [spare.person_id], id, :decided)
+      db.add_event(edit tx, id, :gave_back(spare.person_id))
     }
   }
 }

@@ -7,7 +7,7 @@ import server/scenarios {
 }
 import ./account { first_supervisor, signed_in }
 import ./earlier_years { copy_in }
-import ./lists { confirm_list, latecomers, list_of, named_lines, summary, wait_for_closing }
+import ./lists { confirm_list, spares_taken, list_of, named_lines, summary, wait_for_closing }
 import ./main { play }
 import ./notices { subjects }
 import ./people { id_of, invited }
@@ -521,7 +521,7 @@ test "spare places go to those who take them, with no mail and no change for any
   play(() => {
     Spares { id, sue, ann, fay, gus } = spare_christmas(2)
     anns = ann.send(Server.periods.one(id)).overview.mine
-    expect fay.send(Server.periods.one(id)).overview.free == 2
+    expect fay.send(Server.periods.one(id)).overview.spare_count == 2
     wait(1m)
     since = checkpoint()
     for person in [gus, fay] { take_one(person, id) }
@@ -533,10 +533,12 @@ test "spare places go to those who take them, with no mail and no change for any
 
     for person in [sue, ann, fay, gus] {
       overview = person.send(Server.periods.one(id)).overview
-      expect overview.away == ["Ann", "Fay", "Gus"] and overview.free == 0 and overview.asked == 1
+      expect overview.away == ["Ann", "Fay", "Gus"]
+        and overview.spare_count == 0
+        and overview.asked == 1
     }
 
-    expect summary(sue, id) == "Ann granted" and latecomers(sue, id) == "Gus granted, Fay granted"
+    expect summary(sue, id) == "Ann granted" and spares_taken(sue, id) == "Gus granted, Fay granted"
     expect sue.send(Server.activity.list(id)).map(it => it.text)
       == ["Sue confirmed the list.", "Gus took a spare place.", "Fay took a spare place."]
     expect fay.send(Server.activity.list(id)).map(it => it.text)[1..] == ["Fay took a spare place."]
@@ -609,8 +611,8 @@ test "someone who takes a spare place twice over has one" {
     simulate(only: [], () => {
       replies = tasks.map_index(2, _ => fay.post_call(Server.places.take_spare(id)))
       expect replies.count(reply => reply.status() == 200) == 1
-      expect latecomers(sue, id) == "Fay granted"
-      expect fay.send(Server.periods.one(id)).overview.free == 1
+      expect spares_taken(sue, id) == "Fay granted"
+      expect fay.send(Server.periods.one(id)).overview.spare_count == 1
     })
   })
 }
@@ -644,7 +646,7 @@ test "a spare place isn't for someone who is away, for a visitor, or to take for
         .post("/_calls/places/take_spare", for_fay)
         .status()
       == 400
-    expect latecomers(sue, id) == "" and sue.send(Server.activity.list(id)).size == 1
+    expect spares_taken(sue, id) == "" and sue.send(Server.activity.list(id)).size == 1
   })
 }
 
@@ -691,9 +693,9 @@ test "giving back your own spare place earns no priority and loses none, and it'
     }
 
     expect priorities(sue, next_id) == "Fay 2026, Ann, Gus" and granted_this_year(sue, "Fay") == 0
-    expect latecomers(sue, id) == "Fay returned, Gus returned"
+    expect spares_taken(sue, id) == "Fay returned, Gus returned"
     overview = ann.send(Server.periods.one(id)).overview
-    expect overview.away == ["Ann"] and overview.free == 1
+    expect overview.away == ["Ann"] and overview.spare_count == 1
   })
 }
 
@@ -715,7 +717,7 @@ test "someone whose spare place a supervisor gives back is told who did it, and 
     ]
     expect refusal_of_spare(fay, id) == had_one
     take_one(gus, id)
-    expect latecomers(sue, id) == "Fay taken_back, Gus granted"
+    expect spares_taken(sue, id) == "Fay taken_back, Gus granted"
   })
 }
 
@@ -734,7 +736,7 @@ test "a spare place that someone else gives back earns no priority, and earlier 
     sue.send(Server.people.bring_back(hal_id))
 
     // An earlier release saved just this.
-    expect latecomers(sue, id) == "Bo taken_back, Gus taken_back, Hal taken_back"
+    expect spares_taken(sue, id) == "Bo taken_back, Gus taken_back, Hal taken_back"
     plan = plan_from("2028-12-24", closing_day: "2028-03-02")
     next_id = sue.send(Server.planning.add("UTC", plan, "Christmas"))
     for person in [ann, gus, signed_in("hal"), bo] {
@@ -769,14 +771,14 @@ test "someone who leaves gives up their spare place, unless its period has begun
     for person in [fay, gus] { take_one(person, id) }
     gus_id = id_of(gus)
     sue.send(Server.people.remove(id_of(fay)))
-    expect sue.send(Server.periods.one(id)).overview.free == 1
+    expect sue.send(Server.periods.one(id)).overview.spare_count == 1
 
     wait_until("2027-12-24T00:00:00")
     office = first_supervisor()
     expect office.send(Server.places.give_up(id, gus_id, Seen.of(Status.granted))) fails e
       and e.message.contains("has begun")
     office.send(Server.people.remove(gus_id))
-    expect latecomers(office, id) == "Fay taken_back, Gus granted"
+    expect spares_taken(office, id) == "Fay taken_back, Gus granted"
   })
 }
 
@@ -827,7 +829,7 @@ test "someone who is still deciding when the last spare place goes is told that 
     tab.click("Take it")
     expect tab.has_text(css("body"), has_gone)
     expect tab.is_visible("No spare places") and not tab.is_visible("Take a place: Christmas 2027")
-    expect latecomers(sue, id) == "Gus granted"
+    expect spares_taken(sue, id) == "Gus granted"
   })
 }
 

@@ -11,8 +11,8 @@ import ./holidays { Holiday }
 import ./roles { Supervisor }
 import ./state { State }
 
-// `status` is none for a request that was set aside, and `period_id` for a year that was copied in.
-// `taken_by` names whoever else gave it up.
+// `status` is what it counts as, and is none for a request that was set aside. `period_id` is none
+// for a year that was copied in. `taken_by` names whoever else gave it up.
 pub data Mark {
   first_day: time.Date,
   status: Status?,
@@ -49,13 +49,13 @@ fn holiday_record(
   var marks = outcomes.filter(it => it.holiday_id == holiday.id).map(it => Mark {
     first_day: it.first_day,
     status: it.status,
-    period_id: it.period_id,
-    taken_by: if it.status.is_given_up() and it.period_id is some(id) {
+    period_id: it.source.period_id(),
+    taken_by: if it.status.is_given_up() and it.source.period_id() is some(id) {
       db.taker_in(access.events(db, user, id), person_id)
     } else {
       none
     },
-    is_spare: it.is_spare,
+    is_spare: it.source is :spare_place(_),
   })
 
   for id in set_aside_ids {

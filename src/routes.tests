@@ -369,7 +369,7 @@ fn Office.send(self, model: Model, action: Action) -> Bool {
 
 fn Office.expect_list(self, model: Model, number: PeriodNumber) {
   (period, list) = (model.ranked(number), list_of(@sue, @period_ids[number]))
-  expect list.latecomers.map(it => (it.person_id, some(it.status)))
+  expect list.spares_taken.map(it => (it.person_id, some(it.status)))
     == period.takings.map(it => (@person_ids[it.person], period.status_of(it.person)))
   expect list.lines.map(
     it => (
@@ -394,7 +394,7 @@ fn Office.expect_positions(self, model: Model, person: Person) {
     expect overview.away == away.map(it => "Person{it}")
     expect overview.places == period.places and overview.ranked == period.requests.size
     expect overview.asked == model.periods[number].requests.size + period.set_aside
-    expect overview.free == period.free_places()
+    expect overview.spare_count == period.free_places()
     has_taken = period.takings.any(it => it.person == person)
     expect overview.mine?.status == if has_taken { none } else { period.status_of(person) }
     expect overview.my_spare?.status == if has_taken { period.status_of(person) } else { none }

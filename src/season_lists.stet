@@ -37,7 +37,7 @@ export query review(supervisor: Supervisor, db: State, now: Now, id: Text) -> Se
   sheet = sheet_of(db, id, season, current, choices)
   SeasonReview {
     sheet,
-    names: lists.names_for(db, choices.keys() + sheet.lists.flat_map(lists.latecomer_ids)),
+    names: lists.names_for(db, choices.keys() + sheet.lists.flat_map(lists.spare_taker_ids)),
     obstacle: obstacle_to_confirming(db, season, now),
   }
 }

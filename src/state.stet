@@ -18,7 +18,8 @@ import server/saved_state
 import server/store
 import ../share/names { reading_key }
 import ../share/plan { HolidayName, Limit, Plan, SeasonName }
-import ../share/status { Latecomer, Status }
+import ../share/standing { SparePlace }
+import ../share/status { Status }
 import ./allocation { Allocation, Entry }
 import ./history { History, Outcome, outcomes_in }
 import ./matching { Contest, Lists, Matching, granted_above }

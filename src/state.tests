@@ -272,7 +272,7 @@ fn book_with_spares() -> State {
   book
 }
 
-fn take_fays(edit db: State) { move_places(edit db, list => list.with_latecomer("fay")) }
+fn take_fays(edit db: State) { move_places(edit db, list => list.with_spare_taken("fay")) }
 
 test "you take a spare place for yourself, before its period begins, and change nobody else's" {
   (starts, rule) = (christmas().starts, "you take a spare place for yourself")
@@ -281,7 +281,7 @@ test "you take a spare place for yourself, before its period begins, and change 
   expect broken_rule(book_with_spares(), each("ann", "gus", "sue"), take_fays).contains(rule)
   expect broken_rule(book_with_spares(), "sue", db => {
     take_anns(edit db)
-    move_places(edit db, list => list.with_latecomer("sue"))
+    move_places(edit db, list => list.with_spare_taken("sue"))
   }).contains(rule)
 
   var book = book_with_spares()
@@ -293,7 +293,7 @@ fn giving_back_fays(user_id: Str, as_if_by: Str, now: Moment = Moment.epoch()) -
   var book = book_with_spares()
   take_fays(edit book)
   broken_rule(book, user_id, now, db => {
-    move_places(edit db, list => list.without_latecomer(0, as_if_by))
+    move_places(edit db, list => list.without_spare(0, as_if_by))
   })
 }
 
@@ -308,12 +308,12 @@ test "a spare place is only given back in time, by you or a supervisor, and says
 
 test "those who took a spare place keep their order, and giving one back isn't undone" {
   var book = book_with_spares(), swapped = book_with_spares()
-  for id in ["fay", "gus"] { move_places(edit book, list => list.with_latecomer(id)) }
-  for id in ["gus", "fay"] { move_places(edit swapped, list => list.with_latecomer(id)) }
+  for id in ["fay", "gus"] { move_places(edit book, list => list.with_spare_taken(id)) }
+  for id in ["gus", "fay"] { move_places(edit swapped, list => list.with_spare_taken(id)) }
   expect broken_rule(book, "sue", db => db = copy swapped).contains("only given back")
 
   var returned = copy book
-  move_places(edit returned, list => list.without_latecomer(0, "fay"))
+  move_places(edit returned, list => list.without_spare(0, "fay"))
   expect broken_rule(returned, each("fay", "sue"), db => db = copy book).contains("only given back")
 }
 

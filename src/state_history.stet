@@ -19,7 +19,7 @@ pub fn State.proposal(self, period_id: Str, period: Period, past: History) -> Al
 pub spec fn State.is_fair_ranking(self, list: Allocation, period_id: Str, period: Period) -> Bool {
   requests = @requests_for(period_id)
   list.places == period.plan.places
-    and list.latecomers.is_empty()
+    and list.spares_taken.is_empty()
     and list.entries.size == requests.size
     and (every id in requests {
       any entry in list.entries { entry.candidate.person_id == id }
@@ -82,24 +82,23 @@ fn State.add_listed_outcomes(self, edit everyone: History, id: Text, period: Per
       holiday_id: period.holiday_id,
       first_day: period.plan.first_day,
       status: entry.status,
-      period_id: id,
+      source: :request(id),
     })
   }
 
-  for done, latecomer in list.latecomers {
+  for done, spare in list.spares_taken {
     invariant every person_id: Text {
       outcomes_in(everyone, person_id)
         == outcomes_in(old everyone, person_id)
           + outcomes_on(list.entries, person_id, id, period)
-          + spare_outcomes(list.latecomers[..done], person_id, id, period)
+          + spare_outcomes(list.spares_taken[..done], person_id, id, period)
     }
 
-    add_outcome(edit everyone, latecomer.person_id, Outcome {
+    add_outcome(edit everyone, spare.person_id, Outcome {
       holiday_id: period.holiday_id,
       first_day: period.plan.first_day,
-      status: latecomer.status.as_spare(),
-      period_id: id,
-      is_spare: true,
+      status: spare.standing().counts_as(),
+      source: :spare_place(id),
     })
   }
 }
@@ -170,7 +169,7 @@ spec fn State.listed_outcomes(self, person_id: Str, row: (Text, Period)) -> [Out
   (id, period) = row
   list = @allocation(id) else return []
   outcomes_on(list.entries, person_id, id, period)
-    + spare_outcomes(list.latecomers, person_id, id, period)
+    + spare_outcomes(list.spares_taken, person_id, id, period)
 }
 
 spec fn outcomes_on(entries: [Entry], person_id: Str, id: Text, period: Period) -> [Outcome] {
@@ -178,23 +177,22 @@ spec fn outcomes_on(entries: [Entry], person_id: Str, id: Text, period: Period) 
     holiday_id: period.holiday_id,
     first_day: period.plan.first_day,
     status: entry.status,
-    period_id: id,
+    source: :request(id),
   })
 }
 
 // Whoever gave a spare place back, it counts as a place that they returned themselves.
 spec fn spare_outcomes(
-  latecomers: [Latecomer],
+  spares_taken: [SparePlace],
   person_id: Str,
   id: Text,
   period: Period,
 ) -> [Outcome] {
-  latecomers.filter(it => it.person_id == person_id).map(it => Outcome {
+  spares_taken.filter(it => it.person_id == person_id).map(it => Outcome {
     holiday_id: period.holiday_id,
     first_day: period.plan.first_day,
     status: if it.status is :granted { :granted } else { :returned },
-    period_id: id,
-    is_spare: true,
+    source: :spare_place(id),
   })
 }
 

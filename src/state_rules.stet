@@ -525,12 +525,12 @@ fn only_takes_spare_places_for(person_id: Text, now: Moment, before: State, afte
   after.allocations.all_changes(before.allocations, (id, old_row, new_row) => {
     old_list = allocation_in(old_row) else return true
     new_list = allocation_in(new_row) else return false
-    new_list.latecomers.size == old_list.latecomers.size
+    new_list.spares_taken.size == old_list.spares_taken.size
       or (not after.has_begun(id, now)
         and new_list.places == old_list.places
         and new_list.entries == old_list.entries
-        and new_list.latecomers
-          == old_list.latecomers + [Latecomer { person_id, status: :granted }])
+        and new_list.spares_taken
+          == old_list.spares_taken + [SparePlace { person_id, status: :granted }])
   })
 }
 
@@ -544,7 +544,7 @@ fn keeps_spare_places_except(
 ) -> Bool {
   after.allocations.all_changes(before.allocations, (id, old_row, new_row) => {
     if old_row is none { return true }
-    (earlier, later) = (latecomers_in(old_row), latecomers_in(new_row))
+    (earlier, later) = (spares_in(old_row), spares_in(new_row))
     are_kept_except(user_id, is_supervisor, after.has_begun(id, now), earlier, later)
   })
 }
@@ -553,8 +553,8 @@ fn are_kept_except(
   user_id: Str,
   is_supervisor: Bool,
   has_begun: Bool,
-  earlier: [Latecomer],
-  later: [Latecomer],
+  earlier: [SparePlace],
+  later: [SparePlace],
 ) -> Bool {
   earlier.size <= later.size and every i in 0..earlier.size {
     later[i] == earlier[i]
@@ -569,8 +569,8 @@ fn are_kept_except(
   }
 }
 
-fn latecomers_in(row: Private<Allocation>?) -> List<Latecomer> {
-  allocation_in(row)?.latecomers else []
+fn spares_in(row: Private<Allocation>?) -> List<SparePlace> {
+  allocation_in(row)?.spares_taken else []
 }
 
 // A loop that moves places keeps this, for the proofs of the rules above.
@@ -584,10 +584,9 @@ pub spec fn State.has_lists_of(self, other: State) -> Bool {
 }
 
 // So does this, for the rules about spare places.
-pub spec fn State.has_latecomers_of(self, other: State, supervisor_id: Str, now: Moment) -> Bool {
+pub spec fn State.has_spares_of(self, other: State, supervisor_id: Str, now: Moment) -> Bool {
   every id: Text {
-    (earlier, later) =
-      (latecomers_in(other.allocations.row(id)), latecomers_in(@allocations.row(id)))
+    (earlier, later) = (spares_in(other.allocations.row(id)), spares_in(@allocations.row(id)))
     later.size == earlier.size
       and are_kept_except(supervisor_id, true, @has_begun(id, now), earlier, later)
   }

@@ -76,7 +76,7 @@ spec fn State.is_fair_list_in(
 ) -> Bool {
   season = @seasons.row(season_id) else return false
   list.places == @periods.row(period_id)?.plan.places
-    and list.latecomers.is_empty()
+    and list.spares_taken.is_empty()
     and (every id in @requests_for(period_id) {
       @higher_granted(lists, season_id, id, period_id) >= season.limit
         or any entry in list.entries { entry.candidate.person_id == id }

@@ -3,6 +3,7 @@ import locale
 import time
 import widgets/relative_time { RelativeTime }
 import ../../share/plan { Plan }
+import ../../share/standing { Standing }
 import ../../src/periods { Listing, SeasonTerms }
 import ./wording { ordinal }
 
@@ -13,9 +14,16 @@ pub fn has_asked(listing: Listing) -> Bool {
   listing.overview.mine is not none or listing.overview.choice is not none
 }
 
-// A free place is only spare from the confirmation until the period begins.
-pub fn spare_places(listing: Listing) -> Size? {
-  if listing.stage is :confirmed { listing.overview.free } else { none }
+// This is none if the reader has neither asked nor taken a spare place.
+pub fn my_standing(listing: Listing) -> Standing? {
+  if listing.overview.mine is some(mine) { return :ranked(mine.status) }
+  if listing.overview.my_spare is some(spare) { return :spare(spare.status) }
+  if has_asked(listing) { :set_aside } else { none }
+}
+
+// An empty place is only spare from the confirmation until the period begins.
+pub fn spare_count(listing: Listing) -> Size? {
+  if listing.stage is :confirmed { listing.overview.spare_count } else { none }
 }
 
 pub fn limit_sentence(season: SeasonTerms) -> Text {

@@ -1,84 +1,76 @@
 // The buttons that move a confirmed list's places.
 import calls
 import widgets/dialog
-import ../../share/status { Status }
+import ../../share/standing { Standing }
 import ../../src/periods { Listing }
 import ../../src/places
-import ./period_parts { spare_places }
+import ./period_parts { spare_count }
 
 const as_an_offer = "and is only an offer in the last 48 hours"
 
-// `name` is given when a supervisor is acting for someone.
-pub view GiveUpButton(
-  listing: Listing,
-  person_id: Text,
-  status: Status,
-  name: Text? = none,
-  is_spare: Bool = false,
-) {
-  live decision = calls.deciding_on(status)
-  live verb = match status {
-    :offered => "Give up offer"
-    :waiting => "Stop waiting"
-    else => "Give back"
-  }
+// What someone can give up, and the words for doing so.
+table Holding | button: Str     | verb: Str   | noun: Str                  | accept: Str    | decline: Str {
+  place       | "Give back"     | "Give back" | "place"                    | "Give it back" | "Keep it"
+  spare_place | "Give back"     | "Give back" | "place"                    | "Give it back" | "Keep it"
+  offer       | "Give up offer" | "Give up"   | "offer"                    | "Give it up"   | "Keep it"
+  turn        | "Stop waiting"  | "Give up"   | "turn on the waiting list" | "Give it up"   | "Keep waiting"
+}
 
+fn holding_of(standing: Standing) -> Holding? {
+  match standing {
+    :ranked(:granted | :promoted) => :place
+    :spare(:granted) => :spare_place
+    :ranked(:offered) => :offer
+    :ranked(:waiting) => :turn
+    else => none
+  }
+}
+
+fn Holding.consequence(self, is_own: Bool) -> Text {
+  passed_on = "It goes to the next person waiting, if there is one, {as_an_offer}."
+  match self {
+    :place => if is_own { passed_on } else { "{passed_on} It counts as a refusal." }
+    :spare_place => "It will be spare again, for someone else to take."
+    :offer =>
+      "It's offered to the next person waiting, if there is one, and still counts as a refusal."
+    :turn => "It still counts as a refusal."
+  }
+}
+
+table warning(is_own: Bool) -> Str {
+  true  => "This can't be undone."
+  false => "They'll be told that you did this, and it can't be undone."
+}
+
+// `name` is given on a supervisor's list, which may have the supervisor on it too.
+pub view GiveUpButton(listing: Listing, person_id: Text, standing: Standing, name: Text? = none) {
+  live decision = calls.deciding_on(standing.counts_as())
   live whose = if name is some(theirs) { "{theirs}'s" } else { "your" }
-  live label = if name is some(theirs) {
-    "{@verb} for {theirs}"
-  } else {
-    "{@verb}: {listing.title}"
-  }
+  live is_own = listing.overview.mine?.person_id == person_id
+    or listing.overview.my_spare?.person_id == person_id
 
-  fn give_up() {
-    is_own = listing.overview.mine?.person_id == person_id
-      or listing.overview.my_spare?.person_id == person_id
-    warning = if is_own {
-      "This can't be undone."
-    } else {
-      "They'll be told that you did this, and it can't be undone."
-    }
-
-    cost = if is_own or is_spare { "" } else { " It counts as a refusal." }
-    next: Text = if is_spare {
-      "It will be spare again, for someone else to take."
-    } else {
-      "It goes to the next person waiting, if there is one, {as_an_offer}."
-    }
-
-    is_sure = if status.is_away() {
-      await dialog.confirm(
-        "Give back {@whose} place for {listing.title}?",
-        "{next}{cost} {warning}",
-        accept: "Give it back",
-        decline: "Keep it",
-        is_destructive: true,
-      )
-    } else if status is :offered {
-      await dialog.confirm(
-        "Give up {@whose} offer for {listing.title}?",
-        "It's offered to the next person waiting, if there is one, and still counts as a refusal. {warning}",
-        accept: "Give it up",
-        decline: "Keep it",
-        is_destructive: true,
-      )
-    } else {
-      await dialog.confirm(
-        "Give up {@whose} turn on the waiting list for {listing.title}?",
-        "It still counts as a refusal. {warning}",
-        accept: "Give it up",
-        decline: "Keep waiting",
-        is_destructive: true,
-      )
-    }
-
-    if is_sure {
+  fn give_up(holding: Holding) {
+    if await dialog.confirm(
+      "{holding.verb} {@whose} {holding.noun} for {listing.title}?",
+      "{holding.consequence(@is_own)} {warning(@is_own)}",
+      accept: holding.accept,
+      decline: holding.decline,
+      is_destructive: true,
+    ) {
       await Server.places.give_up(listing.id, person_id, @decision.seen)
     }
   }
 
-  if listing.stage is :confirmed and not status.is_given_up() {
-    <button class="small" aria-label={@label} on.click={await give_up()}>{@verb}</button>
+  if listing.stage is :confirmed and holding_of(standing) is some(holding) {
+    label = if name is some(theirs) {
+      "{holding.button} for {theirs}"
+    } else {
+      "{holding.button}: {listing.title}"
+    }
+
+    <button class="small" aria-label={label} on.click={await give_up(holding)}>
+      {holding.button}
+    </button>
   }
 }
 
@@ -116,7 +108,7 @@ pub view TakeSpareButton(listing: Listing) {
   }
 
   // The question would close with its button, and not tell them that the last place has gone.
-  if spare_places(listing) is some(count) and (count > 0 or take_spare.running) {
+  if spare_count(listing) is some(count) and (count > 0 or take_spare.running) {
     <button
       class="primary small"
       aria-label="Take a place: {listing.title}"

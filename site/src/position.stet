@@ -2,30 +2,21 @@
 import icons { Icon }
 import locale
 import ../../share/status { Status }
-import ../../src/access { Choice, Position, SparePlace }
+import ../../src/access { Choice, MySparePlace, Position }
 import ../../src/periods { Listing }
 import ../../src/reasons { Split }
-import ./period_parts { has_asked, is_confirmed, offer_deadline }
+import ./labels
+import ./period_parts { has_asked, is_confirmed, my_standing, offer_deadline }
 import ./queue { Queue }
 import ./request_button { RequestButton }
-import ./wording { ordinal, status_tone, year_list }
+import ./wording { ordinal, year_list }
 
 // The answer in a few words.
 pub view Verdict(listing: Listing) {
   if has_asked(listing) and listing.stage is :overdue {
     <p class="verdict status muted">"You asked, but nothing was decided"</p>
-  } else if listing.overview.mine is some(mine) {
-    <p class="verdict status {status_tone(mine.status)}">{verdict(listing, mine)}</p>
-  } else if listing.overview.my_spare is some(spare) {
-    <p class="verdict status {status_tone(spare.status.as_spare())}">{spare_verdict(spare)}</p>
-  } else if has_asked(listing) {
-    <p class="verdict status muted">
-      if is_confirmed(listing) {
-        "Set aside for a higher choice"
-      } else {
-        "Set aside as things stand"
-      }
-    </p>
+  } else if my_standing(listing) is some(standing) {
+    <p class="verdict status {labels.tone(standing)}">{verdict(listing)}</p>
   } else if listing.stage is :open and listing.overview.my_refusals > 0 {
     <p class="verdict status primary">
       "You have {listing.overview.my_refusals.with_noun("refusal", "refusals")} in your favor"
@@ -37,7 +28,13 @@ pub view Verdict(listing: Listing) {
   }
 }
 
-fn verdict(listing: Listing, mine: Position) -> Text {
+fn verdict(listing: Listing) -> Text {
+  if listing.overview.mine is some(mine) { return ranked_verdict(listing, mine) }
+  if listing.overview.my_spare is some(spare) { return spare_verdict(spare) }
+  if is_confirmed(listing) { "Set aside for a higher choice" } else { "Set aside as things stand" }
+}
+
+fn ranked_verdict(listing: Listing, mine: Position) -> Text {
   if mine.taken_by is some(taker) { return mine.status.taken_message(taker) }
   match mine.status {
     :granted if not is_confirmed(listing) => "You'd get it as things stand"
@@ -55,7 +52,7 @@ fn verdict(listing: Listing, mine: Position) -> Text {
   }
 }
 
-fn spare_verdict(spare: SparePlace) -> Text {
+fn spare_verdict(spare: MySparePlace) -> Text {
   if spare.taken_by is some(taker) { return "{taker} gave back your spare place" }
   if spare.status.is_away() { "A spare place is yours" } else { "You gave back your spare place" }
 }
@@ -88,14 +85,8 @@ pub view PositionCard(listing: Listing) {
 }
 
 fn outlook(listing: Listing) -> Text {
-  if listing.overview.my_spare is some(spare) {
-    return outlook_after(listing, spare.status.as_spare())
-  }
-
-  if not has_asked(listing) {
-    return "Not asking earns you no priority for next time, and costs you none."
-  }
-
+  standing = my_standing(listing)
+    else return "Not asking earns you no priority for next time, and costs you none."
   if not is_confirmed(listing) {
     if listing.stage is :overdue {
       return "These dates have begun, so nobody can withdraw and the list can't be confirmed. A supervisor can copy in what really happened, or move it to later dates."
@@ -108,9 +99,11 @@ fn outlook(listing: Listing) -> Text {
     return "This can change until the list is confirmed, as people ask or withdraw and as other holidays are decided."
   }
 
-  mine = listing.overview.mine
-    else return "You aren't waiting for a place. This counts as neither granted nor refused, and takes nothing from your earlier refusals."
-  outlook_after(listing, mine.status)
+  if standing is :set_aside {
+    return "You aren't waiting for a place. This counts as neither granted nor refused, and takes nothing from your earlier refusals."
+  }
+
+  outlook_after(listing, standing.counts_as())
 }
 
 fn outlook_after(listing: Listing, status: Status) -> Text {

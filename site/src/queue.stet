@@ -1,6 +1,6 @@
 // A drawing of a list, with a seat for each place and then those who are waiting for one.
 import ../../src/periods { Listing }
-import ./period_parts { spare_places }
+import ./period_parts { spare_count }
 
 // More would crowd the screen, so the rest are given as a number.
 const max_seats = 8
@@ -14,8 +14,8 @@ pub view Queue(listing: Listing) {
   }
 
   // Those who took a spare place have no position, so their seats follow the list's.
-  latecomers = overview.places - overview.placed.size - overview.free
-  placed = overview.placed + List.filled_by(latecomers, i => overview.ranked + i)
+  spares_held = overview.places - overview.placed.size - overview.spare_count
+  placed = overview.placed + List.filled_by(spares_held, i => overview.ranked + i)
   mine = if overview.my_spare?.status == :granted {
     some(overview.ranked)
   } else {
@@ -25,7 +25,7 @@ pub view Queue(listing: Listing) {
   <div class="queue">
     <div class="seats" aria-hidden="true">
       <span class="within">
-        <Seats indexes={placed} ranked={overview.ranked} free={overview.free} mine={mine}/>
+        <Seats indexes={placed} ranked={overview.ranked} free={overview.spare_count} mine={mine}/>
       </span>
       if not overview.waiting.is_empty() {
         <span class="beyond">
@@ -36,7 +36,7 @@ pub view Queue(listing: Listing) {
     <p class="demand muted">
       "{overview.asked} asked for {overview.places.with_noun("place", "places")}{set_aside}"
     </p>
-    match spare_places(listing) {
+    match spare_count(listing) {
       none => {}
       some(0) => <p class="spare muted">"No spare places"</p>
       some(count) => <p class="spare success">{count.with_noun("spare place", "spare places")}</p>

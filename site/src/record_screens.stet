@@ -1,8 +1,9 @@
 // One person's record, which is for them and for supervisors.
 import icons { Icon }
-import ../../src/records { HolidayRecord, Record }
+import ../../share/standing { Standing }
+import ../../src/records { HolidayRecord, Mark, Record }
+import ./labels
 import ./layout { Shell }
-import ./wording { spare_label, status_label, status_tone, taken_label }
 
 view MyRecordScreen() at "/record" in Shell {
   live record = await Server.records.mine()
@@ -48,28 +49,24 @@ view HolidayCard(entry: HolidayRecord) {
     </header>
     <ul class="marks">
       for i, mark in entry.marks.reversed() key i {
+        standing = standing_of(mark)
         <li>
           if mark.period_id is some(id) {
             <a href="/periods/{id}">"{mark.first_day.year}"</a>
           } else {
             <span>"{mark.first_day.year}"</span>
           }
-          if mark.status is some(status) {
-            <span class="status {status_tone(status)}">
-              if mark.taken_by is some(taker) {
-                "{taken_label(status, taker, mark.is_spare)}"
-              } else if mark.is_spare {
-                "{spare_label(status)}"
-              } else {
-                "{status_label(status)}"
-              }
-            </span>
-          } else {
-            <span class="status muted">"Set aside for a higher choice"</span>
-          }
+          <span class="status {labels.tone(standing)}">
+            {labels.record_label(standing, mark.taken_by)}
+          </span>
           if mark.period_id is none { <small class="muted">"Copied in"</small> }
         </li>
       }
     </ul>
   </div>
+}
+
+fn standing_of(mark: Mark) -> Standing {
+  status = mark.status else return :set_aside
+  if mark.is_spare { :spare(status) } else { :ranked(status) }
 }

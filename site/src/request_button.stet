@@ -31,15 +31,10 @@ pub view RequestButton(listing: Listing) {
       if mine.status is :offered and listing.stage is not :over {
         <AcceptButton listing={listing}/>
       }
-      <GiveUpButton listing={listing} person_id={mine.person_id} status={mine.status}/>
+      <GiveUpButton listing={listing} person_id={mine.person_id} standing={:ranked(mine.status)}/>
     </div>
   } else if listing.overview.my_spare is some(spare) {
-    <GiveUpButton
-      listing={listing}
-      person_id={spare.person_id}
-      status={spare.status}
-      is_spare={true}
-    />
+    <GiveUpButton listing={listing} person_id={spare.person_id} standing={:spare(spare.status)}/>
   } else if is_confirmed(listing) {
     <TakeSpareButton listing={listing}/>
   } else if has_asked(listing) and listing.stage is :open | :closed {

@@ -5,14 +5,15 @@ import fields
 import locale
 import extra/data_table
 import widgets/dialog
-import ../../share/status { Status }
+import ../../share/standing { Standing }
 import ../../src/lists { Line, RankedList, Review }
 import ../../src/people
 import ../../src/periods { Listing }
+import ./labels
 import ./namesakes { Namesakes }
 import ./period_parts { is_confirmed }
 import ./place_buttons { AddPlaceButton, GiveUpButton }
-import ./wording { spare_label, status_label, status_tone, year_list }
+import ./wording { year_list }
 
 pub view WholeList(listing: Listing) {
   live review = Server.lists.review(listing.id)
@@ -58,16 +59,16 @@ view ConfirmButton(listing: Listing, review: Review) {
 }
 
 // `line` is none for someone who took a spare place.
-pub data Row { person_id: Text, name: Text, label: Text, status: Status, line: Line? }
+pub data Row { person_id: Text, name: Text, label: Text, standing: Standing, line: Line? }
 
 pub Row is fields.Fields
 
 pub fn rows_of(list: RankedList, names: Map<Text, Text>, namesakes: Namesakes) -> List<Row> {
-  people = list.lines.map(line => (line.person_id, line.status, some(copy line)))
-    + list.latecomers.map(it => (it.person_id, it.status, none))
-  people.map(((person_id, status, line)) => {
+  people = list.lines.map(line => (line.person_id, Standing.ranked(line.status), some(copy line)))
+    + list.spares_taken.map(it => (it.person_id, it.standing(), none))
+  people.map(((person_id, standing, line)) => {
     name = names.get(person_id) else panic("a review names everyone on its list")
-    Row { person_id, name, label: namesakes.label(person_id, name), status, line }
+    Row { person_id, name, label: namesakes.label(person_id, name), standing, line }
   })
 }
 
@@ -94,7 +95,7 @@ pub view Lines(listing: Listing, rows: List<Row>?) {
 
   <data_table.Table table={@table} label="Ranked requests" empty={@empty}>
     view cell(row, field) {
-      Row { person_id, name, label, status, line } = row
+      Row { person_id, name, label, standing, line } = row
       match field {
         "position" => <span class="person">
           <b class="rank">
@@ -112,13 +113,12 @@ pub view Lines(listing: Listing, rows: List<Row>?) {
           detail={grants_detail(ranked)}
         />
         "refused_in" | "granted" => <span class="muted">"Not ranked"</span>
-        "status" => <Result listing={listing} status={status} is_spare={line is none}/>
+        "status" => <Result listing={listing} standing={standing}/>
         else => <GiveUpButton
           listing={listing}
           person_id={person_id}
-          status={status}
+          standing={standing}
           name={label}
-          is_spare={line is none}
         />
       }
     }
@@ -141,25 +141,12 @@ view Tally(count: Int, detail: Str) {
   </span>
 }
 
-// `status` is none for a request that's set aside.
-pub view Result(listing: Listing, status: Status?, is_spare: Bool) {
+pub view Result(listing: Listing, standing: Standing) {
   if listing.stage is :overdue {
     <span class="status muted">"Not decided"</span>
-  } else if status is some(ranked) {
-    <span class="status {status_tone(if is_spare { ranked.as_spare() } else { ranked })}">
-      if is_spare {
-        "{spare_label(ranked)}"
-      } else if is_confirmed(listing) {
-        "{status_label(ranked)}"
-      } else if ranked.is_away() {
-        "Would be granted"
-      } else {
-        "Would be refused"
-      }
-    </span>
   } else {
-    <span class="status muted">
-      if is_confirmed(listing) { "Set aside" } else { "Would be set aside" }
+    <span class="status {labels.tone(standing)}">
+      {if is_confirmed(listing) { labels.label(standing) } else { labels.proposed_label(standing) }}
     </span>
   }
 }

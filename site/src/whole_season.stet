@@ -4,7 +4,7 @@ import calls
 import fields
 import extra/data_table
 import widgets/dialog
-import ../../share/status { Status }
+import ../../share/standing { Standing }
 import ../../src/lists { RankedList }
 import ../../src/people
 import ../../src/periods { Listing, SeasonTerms }
@@ -23,8 +23,7 @@ pub view WholeSeason(season: SeasonTerms, listings: List<Listing>) {
   }
 }
 
-// `status` is none for a choice that's set aside, unless they then took a spare place.
-data Chosen { period_id: Text, status: Status?, is_spare: Bool }
+data Chosen { period_id: Text, standing: Standing }
 
 data PersonRow { id: Text, name: Text, label: Text, choices: List<Chosen> }
 
@@ -36,11 +35,7 @@ fn people_on(review: SeasonReview, namesakes: Namesakes) -> List<PersonRow> {
     choices = period_ids.map(period_id => {
       list = review.sheet.lists.first_where(it => it.period_id == period_id)
         else panic("each choice is in the season")
-      Chosen {
-        period_id,
-        status: status_on(list, id),
-        is_spare: list.latecomers.any(it => it.person_id == id),
-      }
+      Chosen { period_id, standing: standing_on(list, id) else :set_aside }
     })
 
     PersonRow { id, name, label: namesakes.label(id, name), choices }
@@ -49,21 +44,24 @@ fn people_on(review: SeasonReview, namesakes: Namesakes) -> List<PersonRow> {
   rows.sorted_by(row => row.label)
 }
 
-fn status_on(list: RankedList, person_id: Str) -> Status? {
-  if list.lines.first_where(it => it.person_id == person_id) is some(line) { return line.status }
-  list.latecomers.first_where(it => it.person_id == person_id)?.status
+fn standing_on(list: RankedList, person_id: Str) -> Standing? {
+  if list.lines.first_where(it => it.person_id == person_id) is some(line) {
+    return :ranked(line.status)
+  }
+
+  list.spares_taken.first_where(it => it.person_id == person_id)?.standing()
 }
 
 // They may have taken a spare place in a period that wasn't among their choices.
 fn gets_nothing(person_id: Str, lists: [RankedList]) -> Bool {
-  not lists.any(list => status_on(list, person_id) is some(status) and status.holds_place())
+  not lists.any(list => standing_on(list, person_id) is some(it) and it.counts_as().holds_place())
 }
 
 fn empty_places(list: RankedList, listing: Listing) -> Int {
   places = if is_confirmed(listing) { listing.overview.places } else { list.plan.places }
   places
     - list.lines.count(line => line.status.holds_place())
-    - list.latecomers.count(it => it.status.holds_place())
+    - list.spares_taken.count(it => it.is_held())
 }
 
 view Sheet(
@@ -152,7 +150,7 @@ view People(rows: List<PersonRow>, listings: List<Listing>) {
             listing = listings.first_where(it => it.id == chosen.period_id) else continue
             <li>
               "{listing.holiday} "
-              <Result listing={listing} status={chosen.status} is_spare={chosen.is_spare}/>
+              <Result listing={listing} standing={chosen.standing}/>
             </li>
           }
         </ol>
