@@ -1,12 +1,21 @@
 // What the server saves. Rows are held in memory, and each change is synced to a log on disk before
 // the reply is sent.
+part rules/book
+part rules/confirming
+part rules/earlier_years
+part rules/events
+part rules/people
+part rules/places
+part rules/requests
+part rules/seasons
+part rules/spare_places
 part state_history
 part state_invariants
 part state_lists
+part state_loop_facts
 part state_outbox
 part state_rules
 part state_season_result
-part state_season_rules
 part state_seasons
 
 import calls
@@ -134,6 +143,10 @@ pub fn State.name_of(self, person_id: Str) -> UserName {
   @names.get(person_id) else panic("every account is given a name")
 }
 
+pub fn has_left(accounts: members.Members, person_id: Str) -> Bool {
+  accounts.get(person_id) is some(member) and member.disabled
+}
+
 // The name of whoever gave up someone's place, offer or turn, unless they did that themselves.
 // `events` is the log of the list that they were on.
 pub fn State.taker_in(self, events: [Event], person_id: Str) -> Text? {
@@ -159,6 +172,13 @@ pub fn State.period(self, id: Str) -> Period {
 
 pub fn State.has_begun(self, period_id: Str, now: Moment) -> Bool {
   @periods.get(period_id) is some(period) and now >= period.starts
+}
+
+pub fn State.is_undecided_before(self, period_id: Str, holiday_id: Str, year: Int) -> Bool {
+  not @is_confirmed(period_id)
+    and @periods.get(period_id) is some(period)
+    and period.holiday_id == holiday_id
+    and period.plan.first_day.year < year
 }
 
 pub fn State.title_of(self, period: Period) -> Text {

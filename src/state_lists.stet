@@ -72,6 +72,12 @@ pub fn State.withdraw_everywhere(edit self, person_id: Str, now: Moment) {
   }
 }
 
+proof fn withdrawing_keeps_the_queue(earlier: [Text], stays: fn(Text) -> Bool) {
+  claim is_same_queue(earlier, earlier.filter(stays))
+
+  filter_same(earlier, id => earlier.filter(stays).has(id), stays)
+}
+
 pub fn State.remove_period(edit self, period_id: Str) {
   @periods.remove(period_id)
   @requests.remove(period_id)
@@ -85,6 +91,14 @@ pub fn State.allocation(self, period_id: Str) -> Allocation? {
 }
 
 fn allocation_in(row: Private<Allocation>?) -> Allocation? { opened(try row) }
+
+fn candidates_in(row: Private<Allocation>?) -> List<ranking.Candidate>? {
+  allocation_in(row)?.candidates()
+}
+
+fn spares_in(row: Private<Allocation>?) -> List<SparePlace> {
+  allocation_in(row)?.spares_taken else []
+}
 
 pub fn State.set_allocation(edit self, period_id: Str, take list: Allocation) {
   @allocations.put(period_id, Private(team, list))
