@@ -97,7 +97,7 @@ src/routes.tests also compares the whole server with a plain model of the rules,
 ## Reading the code
 - src/history.stet, src/ranking.stet, src/allocation.stet and src/matching.stet are the rules, as plain functions. Start there.
 - src/state.stet is what's saved, src/rules/ and src/state_invariants.stet are what every change has to keep, src/state_history.stet and src/state_season_result.stet tie the rankings to the saved data, and src/access.stet says who may see what. Most other files in src/ export what the page calls.
-- Mail waits in src/state_outbox.stet, and src/notices.stet writes and sends it.
+- Mail waits in src/state_outbox.stet, where src/notices.stet queues it. src/letters.stet words it, and src/deliveries.stet sends it.
 - In the code, someone who took a spare place is a *latecomer*.
 - site/ is the page, and share/ is what both sides use.
 

@@ -7,7 +7,7 @@ import ../share/standing { SparePlace }
 import ../share/status { Status }
 import ./access
 import ./allocation { Allocation, Entry }
-import ./notices
+import ./notices { about_period }
 import ./roles { Supervisor }
 import ./state { State }
 
@@ -101,7 +101,7 @@ export mutation confirm(_: Supervisor, edit db: State, edit tx: Tx, seen: Seen<R
 
   db.set_allocation(id, list)
   db.add_event(edit tx, id, :confirmed)
-  notices.tell(edit db, edit tx, db.requests_for(id), id, :decided)
+  notices.queue_unless_known(edit db, edit tx, db.requests_for(id), about_period(db, id), :decided)
 }
 
 spec fn is_current(db: State, shown: RankedList) -> Bool {

@@ -13,9 +13,9 @@ import server/http
 import server/private_rows
 import server/saved_state
 import ./access
+import ./deliveries
 import ./invitations
 import ./lists
-import ./notices
 import ./people
 import ./places
 import ./requests
@@ -60,11 +60,11 @@ claim never uses state.State.set_allocation except [
   season_lists.confirm,
 ]
 
-claim never uses access.status_to_mail except [notices.send_all]
-claim never uses access.choices_to_mail except [notices.send_all]
+claim never uses access.status_to_mail except [deliveries.send_all]
+claim never uses access.choices_to_mail except [deliveries.send_all]
 
 // Someone's waiting mail shows what they asked for.
-claim never uses state.State.notices_for except [notices.send_all]
+claim never uses state.State.notices_for except [deliveries.send_all]
 
 fn main() {
   system.private_file_modes()  // so that this machine's other users can't read what it saves

@@ -5,6 +5,7 @@ import server/scenarios {
 }
 import ../share/plan { HolidayName, Plan }
 import ./account { first_supervisor, signed_in }
+import ./letters { headline_for }
 import ./lists { confirm_list, list_of, wait_for_closing }
 import ./main { play }
 import ./people { id_of, invited }
@@ -231,7 +232,7 @@ test "everyone is mailed each change to their result, unless they gave up themse
         if line.status == before[rank].status or untold == rank {
           expect mailed.is_empty()
         } else {
-          expect mailed == ["Christmas 2027: {headline_for(line.status)}"]
+          expect mailed == ["Christmas 2027: {headline_for(line.status, false)}"]
         }
       }
     }

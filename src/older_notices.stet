@@ -5,7 +5,7 @@ import server/backend { Tx }
 import server/jobs
 import server/rules
 import ../share/names { reading_key }
-import ./notices
+import ./notices { About, about_season }
 import ./state { database, News, State }
 
 data Notice { news: News, person_id: Text, about_id: Text, title: Text }
@@ -34,18 +34,18 @@ pub fn move_all() {
 
 fn move(edit db: State, edit tx: Tx, notice: Notice) {
   Notice { news, person_id, about_id, title } = notice
-  notices.queue(edit db, edit tx, person_id, about_id, title, news)
+  notices.queue(edit db, edit tx, person_id, About { id: about_id, title }, news)
 
   // They may already have been told that it's back, which has to be the last thing that they hear.
   if news is :canceled {
     for (id, period) in db.periods.all().to_list() {
       if reading_key(db.title_of(period)) != reading_key(title) { continue }
-      notices.queue(edit db, edit tx, person_id, id, db.title_of(period), :listed)
+      notices.queue(edit db, edit tx, person_id, About { id, title: db.title_of(period) }, :listed)
     }
   } else if news is :dissolved {
     for (id, season) in db.seasons.all().to_list() {
       if reading_key(season.name) != reading_key(title) { continue }
-      notices.queue(edit db, edit tx, person_id, id, season.name, :season_made)
+      notices.queue(edit db, edit tx, person_id, about_season(id, season), :season_made)
     }
   }
 }

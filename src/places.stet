@@ -4,7 +4,7 @@ import server/backend { Tx, User }
 import ../share/status { Status }
 import ./access
 import ./allocation { Allocation, Timing }
-import ./notices
+import ./notices { about_period }
 import ./roles { Supervisor }
 import ./state { Period, State }
 
@@ -248,9 +248,9 @@ fn save_moves(edit db: State, edit tx: Tx, id: Str, before: Allocation, after: A
 
     // A supervisor who frees a place may not see that they're next in line for it.
     if was is :waiting and entry.status.holds_place() {
-      notices.always_tell(edit db, edit tx, person_id, id, :decided)
+      notices.queue(edit db, edit tx, person_id, about_period(db, id), :decided)
     } else {
-      notices.tell(edit db, edit tx, [person_id], id, :decided)
+      notices.queue_unless_known(edit db, edit tx, [person_id], about_period(db, id), :decided)
     }
 
     db.add_event(edit tx, id, match (was, entry.status) {
@@ -269,7 +269,8 @@ fn save_moves(edit db: State, edit tx: Tx, id: Str, before: Allocation, after: A
     if index >= before.spares_taken.size {
       db.add_event(edit tx, id, :took_spare(spare.person_id))
     } else if spare != before.spares_taken[index] {
-      notices.tell(edit db, edit tx, [spare.person_id], id, :decided)
+      about = about_period(db, id)
+      notices.queue_unless_known(edit db, edit tx, [spare.person_id], about, :decided)
       db.add_event(edit tx, id, :gave_back(spare.person_id))
     }
   }

@@ -3,7 +3,7 @@ import calls { Edit, Seen }
 import server/backend { Tx }
 import ../share/plan { HolidayName, Plan }
 import ./holidays
-import ./notices
+import ./notices { about_period }
 import ./roles { Supervisor }
 import ./scheduling
 import ./seasons
@@ -23,7 +23,7 @@ export mutation add(
   scheduling.check_can_be_asked_for(period, tx.now)
   scheduling.check_fits(db, id, period)
   db.periods.insert(id, period)
-  notices.tell_everyone(edit db, edit tx, id, :listed)
+  notices.queue_unless_known(edit db, edit tx, db.team_ids(), about_period(db, id), :listed)
   id
 }
 
@@ -46,7 +46,7 @@ export mutation update(
   if saved.starts <= tx.now < period.starts { db.remove_leavers_requests(id, tx.members) }
 
   if (period.closes, period.starts, period.ends) != (saved.closes, saved.starts, saved.ends) {
-    notices.tell_everyone(edit db, edit tx, id, :rescheduled)
+    notices.queue_unless_known(edit db, edit tx, db.team_ids(), about_period(db, id), :rescheduled)
   }
 
   period.plan
@@ -55,7 +55,7 @@ export mutation update(
 // Nobody is refused by a cancellation, so it earns nobody priority.
 export mutation cancel(_: Supervisor, edit db: State, edit tx: Tx, id: Text, seen: Seen<Plan>) {
   seen.check_unchanged(unconfirmed_period(db, id).plan)
-  notices.tell_everyone(edit db, edit tx, id, :canceled)
+  notices.queue_unless_known(edit db, edit tx, db.team_ids(), about_period(db, id), :canceled)
   db.remove_period(id)
   seasons.drop_period(edit db, edit tx, id)
 }

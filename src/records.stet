@@ -83,7 +83,7 @@ pub TeamRow is fields.Fields
 export query team(supervisor: Supervisor, db: State, now: Now) -> TeamBook {
   (year, listed) = (time.date(now).year, holidays.in_use(db))
   past = access.whole_history(db, supervisor)
-  rows = db.names.all().keys().map(id => {
+  rows = db.team_ids().map(id => {
     outcomes = past.get(id) else []
     TeamRow {
       id,

@@ -3,9 +3,9 @@ import server/backend
 import server/http
 import ./account
 import ./account_mail
+import ./deliveries
 import ./periods
 import ./lists
-import ./notices
 import ./older_notices
 import ./people
 import ./activity
@@ -45,7 +45,7 @@ pub fn add(edit router: backend.Router) {
   seasons.add_routes(edit router)
   backend.add_sign_out(edit router, database)
   router.background(() => account_mail.send_links(database))
-  router.background(() => notices.send_all())
+  router.background(() => deliveries.send_all())
   router.background(() => older_notices.move_all())
 }
 

@@ -6,7 +6,7 @@ import ./access
 import ./lists
 import ./lists { RankedList }
 import ./matching { Lists }
-import ./notices
+import ./notices { about_season }
 import ./roles { Supervisor }
 import ./state { Season, State }
 
@@ -50,7 +50,8 @@ export mutation confirm(_: Supervisor, edit db: State, edit tx: Tx, seen: Seen<S
   season = db.season(id)
   proposed = checked_lists(db, seen, season, tx.now)
   save(edit db, edit tx, season, proposed)
-  notices.tell_others(edit db, edit tx, seen.value.choices.keys(), id, season.name, :season_decided)
+  asker_ids = seen.value.choices.keys()
+  notices.queue_unless_known(edit db, edit tx, asker_ids, about_season(id, season), :season_decided)
   proof state.saving_a_fair_result(old db, db, id, season, proposed)
   proof saving_what_is_shown(old db, db, seen.value, season, proposed)
 }

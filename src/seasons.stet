@@ -4,9 +4,9 @@ import time
 import unicode
 import server/backend { Tx }
 import ../share/plan { Limit, SeasonName }
-import ./notices
+import ./notices { about_season }
 import ./roles { Supervisor }
-import ./state { News, Period, Season, State }
+import ./state { Period, Season, State }
 
 // Returns the new season's id.
 export mutation add(
@@ -38,13 +38,15 @@ export mutation add(
 
   check_close_in_time(db, period_ids)
   id = tx.new_id()
-  db.seasons.insert(id, Season {
+  season = Season {
     name: SeasonName.of(unicode.trim(name)) else fail calls.invalid("Name the season."),
     limit,
     period_ids: period_ids.sorted_by(it => starting_key(db, db.period(it))),
-  })
+  }
 
-  tell_team(edit db, edit tx, id, :season_made)
+  db.seasons.insert(id, season)
+  about = about_season(id, season)
+  notices.queue_unless_known(edit db, edit tx, db.team_ids(), about, :season_made)
   id
 }
 
@@ -63,7 +65,8 @@ export mutation set_limit(
   limit = change.over(season.limit)
   if limit != season.limit {
     db.seasons.put(id, Season { ..season, limit })
-    tell_team(edit db, edit tx, id, :new_limit)
+    about = about_season(id, season)
+    notices.queue_unless_known(edit db, edit tx, db.team_ids(), about, :new_limit)
   }
 
   limit
@@ -71,8 +74,7 @@ export mutation set_limit(
 
 // The requests stay, and each list is then decided alone.
 export mutation dissolve(_: Supervisor, edit db: State, edit tx: Tx, id: Text) {
-  _ = undecided_season(db, id)
-  end(edit db, edit tx, id)
+  end(edit db, edit tx, id, undecided_season(db, id))
 }
 
 // Call this once a period has been removed.
@@ -81,20 +83,15 @@ pub fn drop_period(edit db: State, edit tx: Tx, period_id: Str) {
   season = db.season(id)
   period_ids = season.period_ids.filter(it => db.periods.has(it))
   if period_ids.size < 2 {
-    end(edit db, edit tx, id)
+    end(edit db, edit tx, id, season)
   } else {
     db.seasons.put(id, Season { ..season, period_ids })
   }
 }
 
-fn end(edit db: State, edit tx: Tx, id: Str) {
-  tell_team(edit db, edit tx, id, :dissolved)
+fn end(edit db: State, edit tx: Tx, id: Str, season: Season) {
+  notices.queue_unless_known(edit db, edit tx, db.team_ids(), about_season(id, season), :dissolved)
   db.remove_season(id)
-}
-
-fn tell_team(edit db: State, edit tx: Tx, id: Str, news: News) {
-  name = db.seasons.get(id)?.name else panic("it's told of while it's there")
-  notices.tell_others(edit db, edit tx, db.names.all().keys(), id, name, news)
 }
 
 // Call this once a period has been changed.

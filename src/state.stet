@@ -139,6 +139,8 @@ pub const store_options: saved_state.Options = saved_state.Options {
   },
 }
 
+pub fn State.team_ids(self) -> List<Text> { @names.all().keys() }
+
 pub fn State.name_of(self, person_id: Str) -> UserName {
   @names.get(person_id) else panic("every account is given a name")
 }
