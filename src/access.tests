@@ -5,17 +5,21 @@ import server/saved_state
 import server/scenarios { TestClient, anonymous, wait }
 import server/two_worlds
 import ../share/plan { HolidayName }
-import ./account { first_supervisor }
-import ./earlier_years { copy_in }
-import ./lists { RankedList, confirm_list, wait_for_closing }
+import ./earlier_years
+import ./lists { RankedList }
 import ./main { play }
-import ./people { id_of, invited }
+import ./people
 import ./periods { Stage }
-import ./places { giving_up, take_one }
-import ./planning { list_period, plan_from }
-import ./requests { ask_for, choose }
-import ./season_lists { Sheet, confirm_season, shown_sheet }
-import ./seasons { Winter, make_season, winter }
+import ./places
+import ./planning
+import ./requests
+import ./sample_books { Winter, winter }
+import ./scenes {
+  ask_for, choose, confirm_list, confirm_season, copy_in, first_supervisor, giving_up, id_of,
+  invited, list_period, make_season, plan_from, shown_sheet, take_one, wait_for_closing,
+}
+import ./season_lists { Sheet }
+import ./seasons
 import ./state { open_book }
 
 // This fails if a user can see or change what's another's, or use what's only for staff. It finds

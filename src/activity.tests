@@ -2,7 +2,9 @@ import calls { Seen }
 import test_tabs { css }
 import server/scenarios
 import ./main { play }
-import ./places { Carnival, confirmed_carnival, giving_up }
+import ./places
+import ./sample_books { Carnival, confirmed_carnival }
+import ./scenes { giving_up }
 
 test "a supervisor sees all that has happened to a list, and staff see what concerns them"
     with scenarios, test_tabs {

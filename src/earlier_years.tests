@@ -2,32 +2,17 @@ import calls { Edit }
 import tasks
 import test_tabs { BrowserTab, css }
 import server/scenarios { TestClient, kill, start, wait }
-import ./account { first_supervisor }
-import ./lists { confirm_list, list_of, summary, wait_for_closing }
+import ./account
+import ./lists
 import ./main { play }
-import ./people { id_of, invited }
-import ./places { supervisor_named_sue }
-import ./planning { list_period, plan_from }
-import ./requests { ask_for }
+import ./people
+import ./planning
+import ./scenes {
+  ask_for, confirm_list, copy_in, first_supervisor, id_of, invited, list_of, list_period, plan_from,
+  summary, supervisor_named_sue, wait_for_closing,
+}
 
 with scenarios, test_tabs
-
-pub fn copy_in(
-  supervisor: TestClient,
-  holiday: HolidayName,
-  year: Year,
-  granted: [TestClient] = [],
-  refused: [TestClient] = [],
-) {
-  supervisor.send(
-    Server.earlier_years.add(
-      holiday,
-      year,
-      granted.map(it => id_of(it)),
-      refused.map(it => id_of(it)),
-    )
-  )
-}
 
 fn choose(tab: BrowserTab, label: Str, name: Str) {
   tab.type(label, name)

@@ -1,15 +1,10 @@
 import test_tabs
 import server/saved_state
 import server/scenarios
-import ./account { first_supervisor }
-import ./earlier_years { copy_in }
-import ./lists { summary }
 import ./main { play }
-import ./people { invited }
-import ./planning { list_period }
-import ./state { CopiedResult, open_book }
-import ./requests { ask_for }
 import ./periods
+import ./scenes { ask_for, copy_in, first_supervisor, invited, list_period, summary }
+import ./state { CopiedResult, open_book }
 
 with scenarios
 

@@ -5,13 +5,14 @@ import server/saved_state
 import server/scenarios {
   Checkpoint, TestClient, anonymous, checkpoint, kill, set_peer, start, wait,
 }
-import ./account { first_supervisor, mailed_code, signed_in }
+import ./account
 import ./earlier_years
 import ./main { play, play_with }
-import ./people { id_of, invited }
+import ./people
 import ./records
 import ./reset
 import ./roles { Role }
+import ./scenes { first_supervisor, id_of, invited, mailed_code, signed_in }
 
 with scenarios
 

@@ -2,45 +2,18 @@ import calls { Edit }
 import tasks
 import test_tabs { css }
 import server/scenarios { TestClient, kill, start, wait }
-import ./account { first_supervisor }
-import ./earlier_years { copy_in }
-import ./main { play }
-import ./people { invited }
-import ./places { priorities, wait_until }
-import ./planning { list_period, plan_from }
-import ./requests { ask_for }
-import ./periods
+import ./account
 import ./activity
+import ./main { play }
+import ./periods
+import ./planning
+import ./requests
+import ./scenes {
+  ask_for, confirm_list, copy_in, first_supervisor, invited, list_of, list_period, plan_from,
+  priorities, summary, wait_for_closing, wait_until,
+}
 
 with scenarios
-
-pub fn wait_for_closing() { wait(28h) }
-
-pub fn list_of(supervisor: TestClient, id: Str) -> RankedList {
-  supervisor.send(Server.lists.review(id)).list
-}
-
-pub fn confirm_list(supervisor: TestClient, id: Str) {
-  supervisor.send(Server.lists.confirm(Seen.of(list_of(supervisor, id))))
-}
-
-// Gives the list as in "Ann granted, Bo waiting".
-pub fn summary(supervisor: TestClient, id: Str) -> Text {
-  named_lines(supervisor, id).map(((name, line)) => "{name} {line.status.name}").join(", ")
-}
-
-// Gives those who took a spare place in the same way.
-pub fn spares_taken(supervisor: TestClient, id: Str) -> Text {
-  Review { list, names, .. } = supervisor.send(Server.lists.review(id))
-  list.spares_taken.map(it => "{names[it.person_id]} {it.status.name}").join(", ")
-}
-
-pub fn named_lines(supervisor: TestClient, id: Str) -> List<(Text, Line)> {
-  Review { list, names, .. } = supervisor.send(Server.lists.review(id))
-  list.lines.map(
-    line => (copy (names.get(line.person_id) else panic("everyone is named")), copy line)
-  )
-}
 
 test "three people who always ask for one place take turns" {
   play(() => {

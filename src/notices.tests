@@ -4,25 +4,22 @@ import server/scenarios {
   Checkpoint, TestClient, checkpoint, kill, last_as_reply, set_peer, start, wait,
 }
 import ../share/plan { HolidayName, Plan }
-import ./account { first_supervisor, signed_in }
 import ./letters { headline_for }
-import ./lists { confirm_list, list_of, wait_for_closing }
 import ./main { play }
-import ./people { id_of, invited }
-import ./places { Carnival, Easter, confirmed_carnival, easter_at, giving_up, take_one, wait_until }
-import ./planning { day, list_period, plan_from }
-import ./requests { ask_for }
-import ./season_lists { confirm_season }
-import ./seasons { Winter, cancel_period, make_season, winter }
+import ./people
 import ./periods
+import ./places
+import ./planning
+import ./requests
+import ./sample_books { Carnival, Easter, Winter, confirmed_carnival, easter_at, winter }
+import ./scenes {
+  ask_for, cancel_period, confirm_list, confirm_season, day, end_outage, first_supervisor,
+  giving_up, id_of, invited, list_of, list_period, make_season, plan_from, signed_in, subjects,
+  take_one, wait_for_closing, wait_until,
+}
+import ./seasons
 
 with scenarios
-
-pub fn subjects(since: Checkpoint, name: Str) -> List<Text> {
-  wait(1m)
-  since.outgoing_calls("MAIL {name}@example.com")
-    .map(call => last_as_reply([call]).header("subject"))
-}
 
 test "the team hears of a new period, new dates and a cancellation, and a leaver doesn't" {
   play(() => {
@@ -245,14 +242,6 @@ test "everyone is mailed each change to their result, unless they gave up themse
 fn list_until_october(supervisor: TestClient, holiday: HolidayName) -> Text {
   plan = plan_from("2027-12-24", closing_day: "2027-10-01")
   supervisor.send(Server.planning.add("UTC", plan, holiday))
-}
-
-// Returns the point at which it came back, once there has been time to try every mail again.
-fn end_outage() -> Checkpoint {
-  since = checkpoint()
-  set_peer("smtp", :ok)
-  wait(15m)
-  since
 }
 
 test "after an outage, a cancellation arrives before the news that it's listed again" {

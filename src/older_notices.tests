@@ -1,11 +1,7 @@
 import server/saved_state
 import server/scenarios { checkpoint, start, wait }
-import ./account { first_supervisor }
 import ./main { play_with }
-import ./notices { subjects }
-import ./people { id_of, invited }
-import ./planning { list_period }
-import ./seasons { make_season }
+import ./scenes { first_supervisor, id_of, invited, list_period, make_season, subjects }
 
 with scenarios
 

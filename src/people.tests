@@ -1,24 +1,13 @@
 import calls { Edit }
 import test_tabs { css }
 import server/scenarios { TestClient, anonymous, checkpoint }
-import ./account { first_supervisor, mailed_code, signed_in }
-import ./earlier_years { copy_in }
+import ./account
 import ./main { play }
 import ./people
-import ./planning { list_period }
-import ./requests { ask_for }
 import ./reset
-import ./roles { Role }
-
-// Invites someone, who chooses a password and signs in.
-pub fn invited(name: Str, role: Role = :staff) -> TestClient {
-  (supervisor, since) = (first_supervisor(), checkpoint())
-  supervisor.send(Server.people.invite(name, "{name.lower_ascii()}@example.com", role))
-  anonymous().send(Server.reset.set_password(mailed_code(name, since), "a-password"))
-  signed_in(name.lower_ascii())
+import ./scenes {
+  ask_for, copy_in, first_supervisor, id_of, invited, list_period, mailed_code, signed_in,
 }
-
-pub fn id_of(person: TestClient) -> Text { person.send(Server.account.me()).id }
 
 test "a supervisor invites another, demotes them, removes them and brings them back"
     with scenarios, test_tabs {

@@ -1,11 +1,9 @@
 import test_tabs { BrowserTab, css, open_blank_tab }
 import server/scenarios { wait }
-import ./account { first_supervisor, sign_in_by_form }
 import ./main { play }
-import ./people { invited }
-import ./places { Carnival, confirmed_carnival }
-import ./planning { list_period, plan_from }
-import ./requests { ask_for }
+import ./planning
+import ./sample_books { Carnival, confirmed_carnival }
+import ./scenes { ask_for, first_supervisor, invited, list_period, plan_from, sign_in_by_form }
 
 with scenarios, test_tabs
 

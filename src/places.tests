@@ -1,52 +1,29 @@
 import calls { Edit, ExportCall }
 import tasks
 import test_tabs { css }
-import time
 import server/scenarios {
   TestClient, anonymous, checkpoint, kill, last_as_reply, start, stored_rows, wait,
 }
-import ./account { first_supervisor, signed_in }
-import ./earlier_years { copy_in }
-import ./lists { confirm_list, spares_taken, list_of, named_lines, summary, wait_for_closing }
-import ./main { play }
-import ./notices { subjects }
-import ./people { id_of, invited }
-import ./planning { list_period, plan_from }
-import ./requests { ask_for, choices, choose }
-import ./season_lists { confirm_season }
-import ./seasons { Winter, make_season, winter }
-import ./periods
+import ./account
 import ./activity
+import ./lists
+import ./main { play }
+import ./people
+import ./periods
+import ./planning
 import ./records
+import ./requests
+import ./sample_books {
+  Carnival, Easter, Spares, Winter, confirmed_carnival, easter_at, spare_christmas, winter,
+}
+import ./scenes {
+  ask_for, choices, choose, confirm_list, confirm_season, copy_in, first_supervisor, giving_up,
+  granted_this_year, id_of, invited, list_of, list_period, make_season, named_lines, plan_from,
+  priorities, signed_in, spares_taken, subjects, summary, supervisor_named_sue, take_one,
+  wait_for_closing, wait_until,
+}
 
 with scenarios, test_tabs
-
-pub data Carnival {
-  id: Text,
-  next_id: Text,
-  sue: TestClient,
-  ann: TestClient,
-  bo: TestClient,
-  cy: TestClient,
-  di: TestClient,
-}
-
-// Ann and Bo have the two places from March 5, and Cy and Di are waiting. All four have also asked
-// for next year's.
-pub fn confirmed_carnival() -> Carnival {
-  (sue, ann, bo, cy, di) =
-    (first_supervisor(), invited("Ann"), invited("Bo"), invited("Cy"), invited("Di"))
-  id = list_period(sue, "Carnival", "2027-03-05", places: 2)
-  next_id = list_period(sue, "Carnival", "2028-03-04")
-  for period_id in [id, next_id] { ask_for(period_id, [ann, bo, cy, di]) }
-  wait_for_closing()
-  confirm_list(sue, id)
-  Carnival { id, next_id, sue, ann, bo, cy, di }
-}
-
-pub fn giving_up(id: Str, person: TestClient, status: Status = :granted) -> ExportCall<()> {
-  Server.places.give_up(id, id_of(person), Seen.of(status))
-}
 
 test "returned leave goes to the next person ranked, who sees it arrive" {
   play(() => {
@@ -211,18 +188,6 @@ test "answering no gives up nothing" {
 
 // ## Places that come at short notice
 
-// Takes a time in UTC, as in "2027-03-02T23:58:00".
-pub fn wait_until(utc: Str) {
-  wait((time.parse("{utc}Z") else panic("not a time")) - Clock.now())
-}
-
-// Gives a list's order and the refusals behind it, as in "Bo 2026 2027, Ann".
-pub fn priorities(supervisor: TestClient, id: Str) -> Text {
-  named_lines(supervisor, id)
-    .map(((name, line)) => name + line.refused_in.map(year => " {year}").join(""))
-    .join(", ")
-}
-
 data LateReturn { id: Text, next_id: Text, sue: TestClient, ann: TestClient, bo: TestClient }
 
 // Ann and Bo were both refused Carnival 2026. She gives back March 3 to 5 at 23:58 on the eve.
@@ -277,10 +242,6 @@ test "whoever has an offer is asked to accept it, and has the holiday once they 
   })
 }
 
-fn granted_this_year(supervisor: TestClient, name: Str) -> Int? {
-  supervisor.send(Server.records.team()).rows.first_where(row => row.name == name)?.granted
-}
-
 test "an offer can be accepted until the last day is over" {
   play(() => {
     LateReturn { id, bo, .. } = late_return()
@@ -298,19 +259,6 @@ test "an offer can be accepted until the last day is over" {
       expect not tab.is_visible("Accept: Carnival 2027")
     }
   })
-}
-
-pub data Easter { id: Text, sue: TestClient, ann: TestClient, bo: TestClient, cy: TestClient }
-
-// Ann has the place for March 26 to 28, Bo and Cy are waiting, and the time is `utc`.
-pub fn easter_at(utc: Str) -> Easter {
-  (sue, ann, bo, cy) = (supervisor_named_sue(), invited("Ann"), invited("Bo"), invited("Cy"))
-  id = list_period(sue, "Easter", "2027-03-26")
-  ask_for(id, [ann, bo, cy])
-  wait_for_closing()
-  confirm_list(sue, id)
-  wait_until(utc)
-  Easter { id, sue, ann, bo, cy }
 }
 
 test "a place is an offer from exactly 48 hours before, however it comes" {
@@ -398,12 +346,6 @@ test "when an offer is accepted as a supervisor gives it up, only one of them su
 
 // ## Places that someone else takes away
 
-pub fn supervisor_named_sue() -> TestClient {
-  sue = first_supervisor()
-  _ = sue.send(Server.account.rename(Edit.of("Supervisor", "Sue")))
-  sue
-}
-
 data Christmas { id: Text, next_id: Text, sue: TestClient, ann: TestClient, bo: TestClient }
 
 // Ann has the place for 2027, with Bo and then Sue waiting. All three have asked for 2028.
@@ -488,20 +430,6 @@ test "someone who is removed from the team and brought back is owed the place th
 }
 
 // ## Spare places
-
-pub data Spares { id: Text, sue: TestClient, ann: TestClient, fay: TestClient, gus: TestClient }
-
-// Only Ann asked for Christmas 2027, and it's confirmed with `count` places to spare.
-pub fn spare_christmas(count: Int) -> Spares {
-  (sue, ann, fay, gus) = (supervisor_named_sue(), invited("Ann"), invited("Fay"), invited("Gus"))
-  id = list_period(sue, "Christmas", "2027-12-24", places: count + 1)
-  ask_for(id, [ann])
-  wait_for_closing()
-  confirm_list(sue, id)
-  Spares { id, sue, ann, fay, gus }
-}
-
-pub fn take_one(person: TestClient, id: Str) { person.send(Server.places.take_spare(id)) }
 
 // Gives the reason that they're refused, and checks that nothing was saved.
 fn refusal_of_spare(person: TestClient, id: Str) -> Text {

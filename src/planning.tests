@@ -1,35 +1,14 @@
 import test_tabs { css }
-import time
 import server/scenarios { TestClient }
-import ./account { first_supervisor }
-import ./lists { confirm_list, list_of, summary, wait_for_closing }
+import ./lists
 import ./main { play }
-import ./people { invited }
-import ./requests { ask_for }
+import ./requests
+import ./scenes {
+  ask_for, confirm_list, day, first_supervisor, invited, list_of, list_period, plan_from, summary,
+  wait_for_closing,
+}
 
 with scenarios
-
-pub fn day(text: Str) -> time.Date { time.Date.parse(text) else panic("not a date") }
-
-// Three days off. A scene starts on 2027-03-01 at 09:00 UTC, so requests close after 27 hours.
-pub fn plan_from(first_day: Str, places: Int = 1, closing_day: Str = "2027-03-02") -> Plan {
-  Plan {
-    first_day: day(first_day),
-    last_day: day(first_day).plus_days(2) else panic("too late"),
-    places,
-    closing_day: day(closing_day),
-    closing_time: time.TimeOfDay.of(12, 0, 0) else panic("not a time"),
-  }
-}
-
-pub fn list_period(
-  supervisor: TestClient,
-  holiday: HolidayName,
-  first_day: Str,
-  places: Int = 1,
-) -> Text {
-  supervisor.send(Server.planning.add("UTC", plan_from(first_day, places), holiday))
-}
 
 fn refusal(supervisor: TestClient, plan: Plan, zone_name: Str = "UTC") -> Text {
   _ = supervisor.send(Server.planning.add(zone_name, plan, "Christmas")) catch e {

@@ -1,15 +1,13 @@
 import test_tabs { css }
 import server/scenarios
 import ../share/status { Status }
-import ./account { first_supervisor }
 import ./history { History, outcome }
-import ./lists { confirm_list, list_of, wait_for_closing }
 import ./main { play }
-import ./people { invited }
-import ./places { giving_up }
-import ./planning { list_period }
-import ./requests { ask_for }
 import ./periods
+import ./scenes {
+  ask_for, confirm_list, first_supervisor, giving_up, invited, list_of, list_period,
+  wait_for_closing,
+}
 
 test "the reasons account for everyone ahead and behind" (events: List<(u8, Bool, u8, Status)>) {
   var past: History = Map()

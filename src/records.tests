@@ -1,14 +1,11 @@
 import calls { Edit }
 import test_tabs { css }
 import server/scenarios
-import ./earlier_years { copy_in }
+import ./earlier_years
 import ./main { play }
-import ./people { id_of, invited }
-import ./lists { wait_for_closing }
-import ./places { Carnival, confirmed_carnival }
-import ./requests { choose }
-import ./season_lists { confirm_season }
-import ./seasons { Winter, make_season, winter }
+import ./people
+import ./sample_books { Carnival, Winter, confirmed_carnival, winter }
+import ./scenes { choose, confirm_season, copy_in, id_of, invited, make_season, wait_for_closing }
 
 with scenarios, test_tabs
 

@@ -2,25 +2,19 @@ import calls { Edit }
 import tasks
 import test_tabs { css }
 import server/scenarios { TestClient, anonymous, wait }
-import ./account { first_supervisor }
-import ./earlier_years { copy_in }
-import ./lists { list_of, summary }
-import ./main { play }
-import ./people { id_of, invited }
-import ./places { wait_until }
-import ./planning { list_period, plan_from }
-import ./periods
-import ./seasons { Winter, cancel_period, make_season, results, winter }
 import ./holidays
+import ./main { play }
+import ./people
+import ./periods
+import ./planning
+import ./sample_books { Winter, winter }
+import ./scenes {
+  ask_for, cancel_period, choices, choose, copy_in, first_supervisor, id_of, invited, list_of,
+  list_period, make_season, plan_from, results, summary, wait_until,
+}
+import ./seasons
 
 with scenarios, test_tabs
-
-// Has each of them ask, in order.
-pub fn ask_for(id: Str, people: [TestClient]) {
-  for person in people {
-    person.send(Server.requests.ask(id, Seen.of(person.send(Server.periods.one(id)).plan)))
-  }
-}
 
 test "someone asks and withdraws, and a colleague's count follows" {
   play(() => {
@@ -132,20 +126,6 @@ test "someone who left after a period began gets no place if it's moved to later
 }
 
 // ## Choices in a season
-
-// Has them ask for each period, and then put those in that order.
-pub fn choose(person: TestClient, season_id: Str, period_ids: List<Text>) {
-  for id in period_ids { ask_for(id, [person]) }
-  person.send(Server.requests.reorder(season_id, period_ids))
-}
-
-pub fn choices(person: TestClient, season_id: Str) -> Text {
-  person.send(Server.periods.in_season(season_id))
-    .filter(it => it.overview.choice is not none)
-    .sorted_by(it => it.overview.choice?.number else 0)
-    .map(it => it.holiday)
-    .join(", ")
-}
 
 test "earlier requests start in date order and then by name, and a new one goes last" {
   play(() => {

@@ -3,15 +3,12 @@
 import calls { Edit, Seen }
 import server/scenarios { TestClient, kill, start }
 import ../share/status { Status }
-import ./account { first_supervisor }
-import ./lists { list_of, wait_for_closing }
 import ./main { play }
 import ./matching { Puzzle, Wish }
-import ./people { id_of, invited }
-import ./places { wait_until }
-import ./planning { list_period, plan_from }
-import ./season_lists { shown_sheet }
-import ./seasons { make_season }
+import ./scenes {
+  first_supervisor, id_of, invited, list_of, list_period, make_season, plan_from, shown_sheet,
+  wait_for_closing, wait_until,
+}
 
 type Person = Int where 0 <= it < 4
 type PeriodNumber = Int where 0 <= it < 5

@@ -1,5 +1,5 @@
 import time
-import ./planning { plan_from }
+import ./scenes { plan_from }
 
 // Gives the closing time, the start and the end of three days off, in UTC.
 fn moments(zone_name: Str, first_day: Str, closing_day: Str, hour: Int, minute: Int) -> List<Text> {

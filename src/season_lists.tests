@@ -3,34 +3,28 @@ import tasks
 import test_tabs { css }
 import server/scenarios { TestClient, checkpoint, kill, last_as_reply, set_peer, start, wait }
 import ../share/plan { Plan }
-import ./account { first_supervisor, signed_in }
-import ./earlier_years { copy_in }
-import ./lists { confirm_list, summary, wait_for_closing }
+import ./account
 import ./main { play }
-import ./notices { subjects }
-import ./people { id_of, invited }
+import ./people
 import ./periods
-import ./places { giving_up, priorities, wait_until }
-import ./planning { list_period, plan_from }
-import ./requests { ask_for, choose }
-import ./seasons { Winter, cancel_period, make_season, results, winter }
+import ./planning
+import ./requests
+import ./sample_books { Winter, winter }
+import ./scenes {
+  ask_for, cancel_period, choose, confirm_list, confirm_season, copy_in, first_supervisor,
+  giving_up, id_of, invited, list_period, make_season, plan_from, priorities, results, shown_sheet,
+  signed_in, subjects, summary, wait_for_closing, wait_until,
+}
+import ./seasons
 
 with scenarios
-
-pub fn shown_sheet(supervisor: TestClient, id: Str) -> Sheet {
-  supervisor.send(Server.season_lists.review(id)).sheet
-}
-
-pub fn confirm_season(supervisor: TestClient, id: Str) {
-  supervisor.send(Server.season_lists.confirm(Seen.of(shown_sheet(supervisor, id))))
-}
 
 fn stages(person: TestClient, id: Str) -> Text {
   person.send(Server.periods.in_season(id)).map(it => it.stage.name).join(" ")
 }
 
 // Ann and Bo asked for both before the season was made, and then put Christmas first.
-pub fn both_want_christmas(book: Winter) -> Text {
+fn both_want_christmas(book: Winter) -> Text {
   Winter { sue, ann, bo, thanksgiving, christmas, .. } = book
   for id in [thanksgiving, christmas] { ask_for(id, [ann, bo]) }
   id = make_season(sue, [thanksgiving, christmas])
@@ -82,10 +76,10 @@ test "a season is confirmed as shown, with one mail each, and setting aside earn
   })
 }
 
-pub data Four { id: Text, cy: TestClient, dee: TestClient }
+data Four { id: Text, cy: TestClient, dee: TestClient }
 
 // Cy takes Christmas from Ann, who takes Thanksgiving from Bo, who takes New Year from Dee.
-pub fn chain_of_four(book: Winter) -> Four {
+fn chain_of_four(book: Winter) -> Four {
   Winter { sue, ann, bo, thanksgiving, christmas, new_year } = book
   (id, cy, dee) =
     (make_season(sue, [thanksgiving, christmas, new_year]), invited("Cy"), invited("Dee"))

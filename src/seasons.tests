@@ -2,46 +2,17 @@ import calls { Seen }
 import test_tabs { BrowserTab, css }
 import server/scenarios { TestClient, becomes_true, checkpoint, last_as_reply, wait }
 import ../share/plan { Plan }
-import ./account { first_supervisor }
-import ./earlier_years { copy_in }
-import ./lists { confirm_list, list_of, summary, wait_for_closing }
 import ./main { play }
-import ./notices { subjects }
-import ./people { invited }
-import ./places { wait_until }
-import ./planning { day, list_period, plan_from }
 import ./periods
-import ./requests { ask_for, choices, choose }
-import ./season_lists { confirm_season }
+import ./planning
+import ./requests
+import ./sample_books { Winter, winter }
+import ./scenes {
+  ask_for, cancel_period, choices, choose, confirm_list, confirm_season, copy_in, day, list_of,
+  list_period, make_season, plan_from, results, subjects, summary, wait_for_closing, wait_until,
+}
 
 with scenarios, test_tabs
-
-// The three periods each have one place, and close together on March 2.
-pub data Winter {
-  sue: TestClient,
-  ann: TestClient,
-  bo: TestClient,
-  thanksgiving: Text,
-  christmas: Text,
-  new_year: Text,
-}
-
-// They're listed out of date order, so that their ids can't stand in for it.
-pub fn winter() -> Winter {
-  (sue, ann, bo) = (first_supervisor(), invited("Ann"), invited("Bo"))
-  christmas = list_period(sue, "Christmas", "2027-12-24")
-  new_year = list_period(sue, "New Year", "2028-01-01")
-  thanksgiving = list_period(sue, "Thanksgiving", "2027-11-25")
-  Winter { sue, ann, bo, thanksgiving, christmas, new_year }
-}
-
-pub fn make_season(supervisor: TestClient, period_ids: List<Text>, limit: Limit = 1) -> Text {
-  supervisor.send(Server.seasons.add(period_ids, "Winter", limit))
-}
-
-pub fn cancel_period(supervisor: TestClient, id: Str) {
-  supervisor.send(Server.planning.cancel(id, Seen.of(list_of(supervisor, id).plan)))
-}
 
 fn refusal(supervisor: TestClient, period_ids: List<Text>) -> Text {
   _ = make_season(supervisor, period_ids) catch e { return e.message }
@@ -181,19 +152,6 @@ test "a canceled period leaves its season, and a season with one left dissolves"
 }
 
 // ## The result as things stand
-
-// Gives what they're shown of each choice, as in "Christmas granted, New Year set aside after
-// Christmas 2027".
-pub fn results(person: TestClient, season_id: Str) -> Text {
-  person.send(Server.periods.in_season(season_id))
-    .filter(it => it.overview.choice is not none)
-    .sorted_by(it => it.overview.choice?.number else 0)
-    .map(it => {
-      above = (it.overview.choice?.granted_above else []).map(title => " after {title}").join("")
-      "{it.holiday} {it.overview.mine?.status.name else "set aside"}{above}"
-    })
-    .join(", ")
-}
 
 test "the result follows people's choices, and reordering doesn't change who asked first" {
   play(() => {

@@ -1,7 +1,7 @@
 // These tests break each rule on purpose. The mutations never do, so nothing else would notice if
 // one were weakened.
 import system
-import ./planning { day, plan_from }
+import ./scenes { day, plan_from }
 import ./scheduling
 
 fn christmas() -> Period {
