@@ -250,11 +250,12 @@ test "a place that a supervisor gave back in an older book counts as it did, and
   expect mine.taken_by.map(name => mine.status.taken_message(name)) == "Sue gave back your place"
 }
 
+fn tomorrow() -> Text { "{time.date(Clock.now() + 24h)}" }
+
 // Gives someone a record and a place, which they return.
 fn take_a_turn(supervisor: TestClient, person: TestClient, holiday: HolidayName) {
   copy_in(supervisor, holiday, 2026, refused: [person])
-  plan = plan_from("2027-12-24", closing_day: "{time.date(Clock.now() + 24h)}")
-  id = supervisor.send(Server.planning.add("UTC", plan, holiday))
+  id = list_period(supervisor, holiday, "2027-12-24", closing_day: tomorrow())
   ask_for(id, [person])
   wait(48h)
   confirm_list(supervisor, id)
@@ -263,9 +264,7 @@ fn take_a_turn(supervisor: TestClient, person: TestClient, holiday: HolidayName)
 
 // Has the supervisor return a place at short notice, which the person accepts.
 fn take_an_offer(supervisor: TestClient, person: TestClient, holiday: HolidayName) {
-  (tomorrow, first_day) = (time.date(Clock.now() + 24h), time.date(Clock.now() + 72h))
-  plan = plan_from("{first_day}", closing_day: "{tomorrow}")
-  id = supervisor.send(Server.planning.add("UTC", plan, holiday))
+  id = list_period(supervisor, holiday, "{time.date(Clock.now() + 72h)}", closing_day: tomorrow())
   ask_for(id, [supervisor, person])
   wait(48h)
   confirm_list(supervisor, id)
@@ -276,8 +275,8 @@ fn take_an_offer(supervisor: TestClient, person: TestClient, holiday: HolidayNam
 // Gives someone choices in a season that's confirmed, and in one that isn't.
 fn take_part_in_seasons(supervisor: TestClient, person: TestClient, holidays: [HolidayName]) {
   for year in [2028, 2029] {
-    plan = plan_from("{year}-07-01", closing_day: "{time.date(Clock.now() + 24h)}")
-    period_ids = holidays.map(holiday => supervisor.send(Server.planning.add("UTC", plan, holiday)))
+    period_ids =
+      holidays.map(it => list_period(supervisor, it, "{year}-07-01", closing_day: tomorrow()))
     id = make_season(supervisor, period_ids)
     choose(person, id, period_ids)
     if year == 2028 {

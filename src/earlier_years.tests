@@ -8,16 +8,11 @@ import ./main { play }
 import ./people
 import ./planning
 import ./scenes {
-  ask_for, confirm_list, copy_in, first_supervisor, id_of, invited, list_of, list_period, plan_from,
-  summary, supervisor_named_sue, wait_for_closing,
+  ask_for, confirm_list, copy_in, first_supervisor, id_of, invited, list_of, list_period, pick,
+  plan_from, summary, supervisor_named_sue, wait_for_closing,
 }
 
 with scenarios, test_tabs
-
-fn choose(tab: BrowserTab, label: Str, name: Str) {
-  tab.type(label, name)
-  tab.click(css("[role=option]", text: name))
-}
 
 test "a supervisor copies in a year, corrects it and removes it, and the ranking follows" {
   play(() => {
@@ -29,14 +24,14 @@ test "a supervisor copies in a year, corrects it and removes it, and the ranking
     tab.click("Copy in a year")
     tab.type(css("#holiday"), "christmas")
     tab.type("Year it began in", "2026")
-    choose(tab, "Who had it", "Ann")
-    choose(tab, "Who asked and was refused", "Cy")
+    pick(tab, "Who had it", "Ann")
+    pick(tab, "Who asked and was refused", "Cy")
     tab.click("Save")
     expect tab.texts(css("td"))[..4] == ["Christmas", "2026", "Ann", "Cy"]
     expect summary(sue, id) == "Cy granted, Ann waiting, Bo waiting"
 
     tab.click("Correct Christmas 2026")
-    choose(tab, "Who asked and was refused", "Bo")
+    pick(tab, "Who asked and was refused", "Bo")
     tab.click("Save")
     expect summary(sue, id) == "Bo granted, Cy waiting, Ann waiting"
 

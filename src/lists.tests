@@ -8,9 +8,10 @@ import ./main { play }
 import ./periods
 import ./planning
 import ./requests
+import ./sample_books { Easter, TwoYears, two_years_of }
 import ./scenes {
-  ask_for, confirm_list, copy_in, first_supervisor, invited, list_of, list_period, plan_from,
-  priorities, summary, wait_for_closing, wait_until,
+  ask_for, confirm_list, copy_in, first_supervisor, invited, list_of, list_period, priorities,
+  summary, wait_for_closing, wait_until,
 }
 
 with scenarios
@@ -114,8 +115,7 @@ test "a holiday's periods are decided in the order of their dates" {
     expect confirm_list(sue, later) fails e and e.message.contains("cancel Christmas 2028 first")
     confirm_list(sue, earlier)
 
-    earliest = plan_from("2027-12-24", closing_day: "2027-10-01")
-    expect sue.send(Server.planning.add("UTC", earliest, "Christmas")) fails e
+    expect list_period(sue, "Christmas", "2027-12-24", closing_day: "2027-10-01") fails e
       and e.message == "A later Christmas has already been confirmed."
   })
 }
@@ -155,21 +155,16 @@ test "a confirmation outlives a restart, and can be sent again after it" {
   })
 }
 
-data ClosedList { id: Text, next_id: Text, sue: TestClient, ann: TestClient, bo: TestClient }
-
 // Ann and Bo have asked for March 4 to 6, and for next year's. It's now the eve.
-fn closed_carnival() -> ClosedList {
-  (sue, ann, bo) = (first_supervisor(), invited("Ann"), invited("Bo"))
-  id = list_period(sue, "Carnival", "2027-03-04")
-  next_id = list_period(sue, "Carnival", "2028-03-04")
-  for period_id in [id, next_id] { ask_for(period_id, [ann, bo]) }
+fn closed_carnival() -> TwoYears {
+  book = two_years_of("Carnival", "03-04")
   wait_until("2027-03-03T12:00:00")
-  ClosedList { id, next_id, sue, ann, bo }
+  book
 }
 
 test "a list can be confirmed in the last second before its period begins" {
   play(() => {
-    ClosedList { id, sue, ann, .. } = closed_carnival()
+    TwoYears { id, sue, ann, .. } = closed_carnival()
     shown = list_of(sue, id)
     wait_until("2027-03-03T23:59:59")
     sue.send(Server.lists.confirm(Seen.of(shown)))
@@ -179,7 +174,7 @@ test "a list can be confirmed in the last second before its period begins" {
 
 test "once its period has begun a list isn't confirmed, and what happened is copied in" {
   play(() => {
-    ClosedList { id, next_id, sue, ann, bo } = closed_carnival()
+    TwoYears { id, next_id, sue, ann, bo } = closed_carnival()
     shown = list_of(sue, id)
     wait_until("2027-03-04T00:00:00")
     expect sue.send(Server.lists.confirm(Seen.of(shown))) fails e and e.message == too_late
@@ -251,7 +246,7 @@ test "a list that changes while the supervisor is deciding isn't confirmed" with
 test "no screen promises to confirm an overdue list, until it's moved to later dates"
     with test_tabs {
   play(() => {
-    ClosedList { id, next_id, sue, ann, .. } = closed_carnival()
+    TwoYears { id, next_id, sue, ann, .. } = closed_carnival()
     wait_until("2027-03-04T00:00:00")
     (office, tab) = (sue.open_tab("/"), ann.open_tab("/"))
     expect office.texts(css("h2, h3, .stage")) == [

@@ -10,7 +10,6 @@ import ./people
 import ./periods
 import ./places
 import ./planning
-import ./requests
 import ./sample_books { Carnival, Easter, Winter, confirmed_carnival, easter_at, winter }
 import ./scenes {
   ask_for, cancel_period, confirm_list, confirm_season, day, end_outage, first_supervisor,
@@ -77,9 +76,7 @@ test "news of a place still arrives after the mail relay has been down and the s
     kill()
     start([])
 
-    since = checkpoint()
-    set_peer("smtp", :ok)
-    wait(15m)
+    since = end_outage()
     expect subjects(since, "cy") == ["Carnival 2027: a place came free, and it's yours"]
   })
 }
@@ -110,9 +107,7 @@ test "mail that's held up until the period is over doesn't ask them to accept" {
     ann.send(giving_up(id, ann))
     wait_until("2027-03-04T00:00:00")
 
-    since = checkpoint()
-    set_peer("smtp", :ok)
-    wait(15m)
+    since = end_outage()
     expect subjects(since, "bo") == ["Carnival 2027: your offer has lapsed"]
   })
 }
@@ -240,15 +235,14 @@ test "everyone is mailed each change to their result, unless they gave up themse
 
 // Requests stay open for longer than any outage here.
 fn list_until_october(supervisor: TestClient, holiday: HolidayName) -> Text {
-  plan = plan_from("2027-12-24", closing_day: "2027-10-01")
-  supervisor.send(Server.planning.add("UTC", plan, holiday))
+  list_period(supervisor, holiday, "2027-12-24", closing_day: "2027-10-01")
 }
 
 test "after an outage, a cancellation arrives before the news that it's listed again" {
   play(() => {
     (sue, ann) = (first_supervisor(), invited("Ann"))
     id = list_until_october(sue, "Christmas")
-    ann.send(Server.requests.ask(id, Seen.of(list_of(sue, id).plan)))
+    ask_for(id, [ann])
     wait(1m)
     set_peer("smtp", :down)
     cancel_period(sue, id)

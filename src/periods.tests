@@ -92,9 +92,7 @@ test "free places are drawn, and counted when there are many" {
 test "the year shows each period under its month, and which are the reader's" {
   play(() => {
     Carnival { sue, ann, cy, .. } = confirmed_carnival()
-    _ = sue.send(
-      Server.planning.add("UTC", plan_from("2028-01-26", closing_day: "2027-11-01"), "Tet")
-    )
+    _ = list_period(sue, "Tet", "2028-01-26", closing_day: "2027-11-01")
     (anns, cys) = (ann.open_tab("/"), cy.open_tab("/"))
     expect anns.texts(css(".year li > *")).join(" ")
       == "Mar Carnival Apr May Jun Jul Aug Sep Oct Nov Dec Jan Tet Feb"

@@ -10,17 +10,17 @@ import ./lists
 import ./main { play }
 import ./people
 import ./periods
-import ./planning
 import ./records
 import ./requests
 import ./sample_books {
-  Carnival, Easter, Spares, Winter, confirmed_carnival, easter_at, spare_christmas, winter,
+  Carnival, Easter, Spares, TwoYears, Winter, confirmed_carnival, easter_at, spare_christmas,
+  two_years_of, winter,
 }
 import ./scenes {
   ask_for, choices, choose, confirm_list, confirm_season, copy_in, first_supervisor, giving_up,
-  granted_this_year, id_of, invited, list_of, list_period, make_season, named_lines, plan_from,
-  priorities, signed_in, spares_taken, subjects, summary, supervisor_named_sue, take_one,
-  wait_for_closing, wait_until,
+  granted_this_year, id_of, invited, list_of, list_period, make_season, named_lines, priorities,
+  signed_in, spares_taken, subjects, summary, supervisor_named_sue, take_one, wait_for_closing,
+  wait_until,
 }
 
 with scenarios, test_tabs
@@ -188,25 +188,21 @@ test "answering no gives up nothing" {
 
 // ## Places that come at short notice
 
-data LateReturn { id: Text, next_id: Text, sue: TestClient, ann: TestClient, bo: TestClient }
-
 // Ann and Bo were both refused Carnival 2026. She gives back March 3 to 5 at 23:58 on the eve.
-fn late_return() -> LateReturn {
-  (sue, ann, bo) = (first_supervisor(), invited("Ann"), invited("Bo"))
+fn late_return() -> TwoYears {
+  book = two_years_of("Carnival", "03-03")
+  TwoYears { id, sue, ann, bo, .. } = book
   copy_in(sue, "Carnival", 2026, refused: [ann, bo])
-  id = list_period(sue, "Carnival", "2027-03-03")
-  next_id = list_period(sue, "Carnival", "2028-03-03")
-  for period_id in [id, next_id] { ask_for(period_id, [ann, bo]) }
   wait_for_closing()
   confirm_list(sue, id)
   wait_until("2027-03-02T23:58:00")
   ann.send(giving_up(id, ann))
-  LateReturn { id, next_id, sue, ann, bo }
+  book
 }
 
 test "a place that comes on the eve costs no refusals if it's never accepted" {
   play(() => {
-    LateReturn { id, next_id, sue, ann, .. } = late_return()
+    TwoYears { id, next_id, sue, ann, .. } = late_return()
     for moment in ["2027-03-02T23:59:00", "2027-03-04T12:00:00", "2027-03-06T00:00:00"] {
       wait_until(moment)
       expect priorities(sue, next_id) == "Bo 2026 2027, Ann 2026"
@@ -217,7 +213,7 @@ test "a place that comes on the eve costs no refusals if it's never accepted" {
 
 test "whoever has an offer is asked to accept it, and has the holiday once they do" {
   play(() => {
-    LateReturn { id, next_id, sue, bo, .. } = late_return()
+    TwoYears { id, next_id, sue, bo, .. } = late_return()
     wait_until("2027-03-04T12:00:00")
     (tab, office) = (bo.open_tab(each("/", "/periods/{id}")), sue.open_tab("/periods/{id}"))
     expect tab.is_visible("A place came free. Accept it by the end of Fri Mar 5 (UTC)")
@@ -244,7 +240,7 @@ test "whoever has an offer is asked to accept it, and has the holiday once they 
 
 test "an offer can be accepted until the last day is over" {
   play(() => {
-    LateReturn { id, bo, .. } = late_return()
+    TwoYears { id, bo, .. } = late_return()
     if each(true, false) {
       wait_until("2027-03-05T23:59:59")
       bo.send(Server.places.accept(id))
@@ -293,9 +289,7 @@ test "an offer that's given up keeps its refusal, and is offered to the next per
 test "an offer is at the top of the first screen until it's answered or over" {
   play(() => {
     Easter { id, sue, ann, bo, cy } = easter_at("2027-03-24T00:00:00")
-    _ = sue.send(
-      Server.planning.add("UTC", plan_from("2027-12-24", closing_day: "2027-10-01"), "Yule")
-    )
+    _ = list_period(sue, "Yule", "2027-12-24", closing_day: "2027-10-01")
     ann.send(giving_up(id, ann))
     sue.send(Server.places.add_one(id, Seen.of(1)))
     (tab, parts) = (bo.open_tab("/"), css("h2, h3, .year li:first-child small"))
@@ -346,22 +340,18 @@ test "when an offer is accepted as a supervisor gives it up, only one of them su
 
 // ## Places that someone else takes away
 
-data Christmas { id: Text, next_id: Text, sue: TestClient, ann: TestClient, bo: TestClient }
-
 // Ann has the place for 2027, with Bo and then Sue waiting. All three have asked for 2028.
-fn confirmed_christmas() -> Christmas {
-  (sue, ann, bo) = (supervisor_named_sue(), invited("Ann"), invited("Bo"))
-  id = list_period(sue, "Christmas", "2027-12-24")
-  next_id = list_period(sue, "Christmas", "2028-12-24")
-  for period_id in [id, next_id] { ask_for(period_id, [ann, bo, sue]) }
+fn confirmed_christmas() -> TwoYears {
+  book = two_years_of("Christmas", "12-24")
+  for id in [book.id, book.next_id] { ask_for(id, [book.sue]) }
   wait_for_closing()
-  confirm_list(sue, id)
-  Christmas { id, next_id, sue, ann, bo }
+  confirm_list(book.sue, book.id)
+  book
 }
 
 test "those whom a supervisor takes off a list are owed the holiday, and told who did it" {
   play(() => {
-    Christmas { id, next_id, sue, ann, bo } = confirmed_christmas()
+    TwoYears { id, next_id, sue, ann, bo } = confirmed_christmas()
     sue.send(giving_up(id, bo, :waiting))
     sue.send(giving_up(id, ann))
     expect priorities(sue, next_id) == "Ann 2027, Bo 2027, Sue"
@@ -409,7 +399,7 @@ test "a supervisor is asked before giving up a turn or an offer, and each stays 
 
 test "someone who gives their own place back isn't owed it" {
   play(() => {
-    Christmas { id, next_id, sue, ann, .. } = confirmed_christmas()
+    TwoYears { id, next_id, sue, ann, .. } = confirmed_christmas()
     ann.send(giving_up(id, ann))
     expect priorities(sue, next_id) == "Sue 2027, Ann, Bo"
   })
@@ -417,7 +407,7 @@ test "someone who gives their own place back isn't owed it" {
 
 test "someone who is removed from the team and brought back is owed the place that they lost" {
   play(() => {
-    Christmas { id, ann, .. } = confirmed_christmas()
+    TwoYears { id, ann, .. } = confirmed_christmas()
     ann_id = id_of(ann)
     wait_until("2027-04-10T09:00:00")
     sue = first_supervisor()
@@ -605,12 +595,8 @@ test "giving back your own spare place earns no priority and loses none, and it'
   play(() => {
     Spares { id, sue, ann, fay, gus } = spare_christmas(1)
     copy_in(sue, "Christmas", 2026, refused: [fay])
-    next_id = sue.send(
-      Server.planning.add("UTC", plan_from("2028-12-24", closing_day: "2028-03-02"), "Christmas")
-    )
-    for person in [ann, gus, fay] {
-      person.send(Server.requests.ask(next_id, Seen.of(list_of(sue, next_id).plan)))
-    }
+    next_id = list_period(sue, "Christmas", "2028-12-24", closing_day: "2028-03-02")
+    ask_for(next_id, [ann, gus, fay])
 
     for person in [fay, gus] {
       take_one(person, id)
@@ -665,12 +651,8 @@ test "a spare place that someone else gives back earns no priority, and earlier 
 
     // An earlier release saved just this.
     expect spares_taken(sue, id) == "Bo taken_back, Gus taken_back, Hal taken_back"
-    plan = plan_from("2028-12-24", closing_day: "2028-03-02")
-    next_id = sue.send(Server.planning.add("UTC", plan, "Christmas"))
-    for person in [ann, gus, signed_in("hal"), bo] {
-      person.send(Server.requests.ask(next_id, Seen.of(plan)))
-    }
-
+    next_id = list_period(sue, "Christmas", "2028-12-24", closing_day: "2028-03-02")
+    ask_for(next_id, [ann, gus, signed_in("hal"), bo])
     expect priorities(sue, next_id) == "Bo 2026, Ann, Gus, Hal"
   })
 }

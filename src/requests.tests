@@ -170,9 +170,7 @@ test "moving, renaming or canceling a holiday reorders nobody, and a new season 
 test "an order has to be your own, have each request once, and come before the first closing" {
   play(() => {
     Winter { sue, ann, thanksgiving, christmas, .. } = winter()
-    easter = sue.send(
-      Server.planning.add("UTC", plan_from("2028-04-14", closing_day: "2027-04-01"), "Easter")
-    )
+    easter = list_period(sue, "Easter", "2028-04-14", closing_day: "2027-04-01")
     id = make_season(sue, [thanksgiving, christmas, easter])
     choose(ann, id, [thanksgiving, christmas])
     expect sue.send(Server.requests.reorder(id, [christmas, thanksgiving])) fails e
@@ -205,9 +203,7 @@ test "reordering opens again when the period that had closed is reopened" {
   play(() => {
     (sue, ann) = (first_supervisor(), invited("Ann"))
     thanksgiving = list_period(sue, "Thanksgiving", "2027-11-25")
-    christmas = sue.send(
-      Server.planning.add("UTC", plan_from("2027-12-24", closing_day: "2027-04-01"), "Christmas")
-    )
+    christmas = list_period(sue, "Christmas", "2027-12-24", closing_day: "2027-04-01")
     id = make_season(sue, [thanksgiving, christmas])
     choose(ann, id, [thanksgiving, christmas])
     wait_until("2027-03-02T12:00:00")

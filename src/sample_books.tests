@@ -1,8 +1,21 @@
 // The books that several scenes start from.
 import server/scenarios { TestClient }
+import ../share/plan { HolidayName }
 import ./scenes {
   ask_for, confirm_list, first_supervisor, invited, list_period, supervisor_named_sue,
   wait_for_closing, wait_until,
+}
+
+pub data TwoYears { id: Text, next_id: Text, sue: TestClient, ann: TestClient, bo: TestClient }
+
+// Ann and then Bo have asked for a holiday's one place in 2027 and in 2028. It starts on the same
+// day in both, as in "12-24".
+pub fn two_years_of(holiday: HolidayName, month_and_day: Str) -> TwoYears {
+  (sue, ann, bo) = (supervisor_named_sue(), invited("Ann"), invited("Bo"))
+  id = list_period(sue, holiday, "2027-{month_and_day}")
+  next_id = list_period(sue, holiday, "2028-{month_and_day}")
+  for period_id in [id, next_id] { ask_for(period_id, [ann, bo]) }
+  TwoYears { id, next_id, sue, ann, bo }
 }
 
 pub data Carnival {

@@ -49,12 +49,6 @@ pub fn signed_in(name: Str) -> TestClient {
   as_user(name).with_login(anonymous().post_call(signing_in))
 }
 
-pub fn sign_in_by_form(tab: BrowserTab, name: Str, password: Str) {
-  tab.type("Email", "{name}@example.com")
-  tab.type("Password", password)
-  tab.click("Sign in")
-}
-
 // ## Time
 
 pub fn day(text: Str) -> time.Date { time.Date.parse(text) else panic("not a date") }
@@ -64,12 +58,15 @@ pub fn wait_until(utc: Str) {
   wait((time.parse("{utc}Z") else panic("not a time")) - Clock.now())
 }
 
+// A scene starts on 2027-03-01 at 09:00 UTC, so requests close after 27 hours.
+const usual_closing_day = "2027-03-02"
+
 pub fn wait_for_closing() { wait(28h) }
 
 // ## Periods and earlier years
 
-// Three days off. A scene starts on 2027-03-01 at 09:00 UTC, so requests close after 27 hours.
-pub fn plan_from(first_day: Str, places: Int = 1, closing_day: Str = "2027-03-02") -> Plan {
+// Three days off, with requests closing at noon.
+pub fn plan_from(first_day: Str, places: Int = 1, closing_day: Str = usual_closing_day) -> Plan {
   Plan {
     first_day: day(first_day),
     last_day: day(first_day).plus_days(2) else panic("too late"),
@@ -84,8 +81,9 @@ pub fn list_period(
   holiday: HolidayName,
   first_day: Str,
   places: Int = 1,
+  closing_day: Str = usual_closing_day,
 ) -> Text {
-  supervisor.send(Server.planning.add("UTC", plan_from(first_day, places), holiday))
+  supervisor.send(Server.planning.add("UTC", plan_from(first_day, places, closing_day), holiday))
 }
 
 pub fn cancel_period(supervisor: TestClient, id: Str) {
@@ -218,10 +216,25 @@ pub fn mailed_code(name: Str, since: Checkpoint) -> Text {
   Text(line.cut('#').1 else line)
 }
 
-// Returns the point at which it came back, once there has been time to try every mail again.
+// Brings the relay back. Returns the point at which it did, once there has been time to try every
+// mail again.
 pub fn end_outage() -> Checkpoint {
   since = checkpoint()
   set_peer("smtp", :ok)
   wait(15m)
   since
+}
+
+// ## Forms
+
+pub fn sign_in_by_form(tab: BrowserTab, name: Str, password: Str) {
+  tab.type("Email", "{name}@example.com")
+  tab.type("Password", password)
+  tab.click("Sign in")
+}
+
+// Types an option's first word in a combobox, and picks that option.
+pub fn pick(tab: BrowserTab, label: Str, option: Str) {
+  tab.type(label, option.cut(' ').0)
+  tab.click(css("[role=option]", text: option))
 }

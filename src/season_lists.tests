@@ -11,9 +11,9 @@ import ./planning
 import ./requests
 import ./sample_books { Winter, winter }
 import ./scenes {
-  ask_for, cancel_period, choose, confirm_list, confirm_season, copy_in, first_supervisor,
-  giving_up, id_of, invited, list_period, make_season, plan_from, priorities, results, shown_sheet,
-  signed_in, subjects, summary, wait_for_closing, wait_until,
+  ask_for, cancel_period, choose, confirm_list, confirm_season, copy_in, end_outage,
+  first_supervisor, giving_up, id_of, invited, list_period, make_season, plan_from, priorities,
+  results, shown_sheet, signed_in, subjects, summary, wait_for_closing, wait_until,
 }
 import ./seasons
 
@@ -297,9 +297,7 @@ test "a season's mail that's held up has the latest results, and says who took a
     set_peer("smtp", :down)
     confirm_season(book.sue, id)
     book.sue.send(giving_up(book.christmas, book.ann))
-    since = checkpoint()
-    set_peer("smtp", :ok)
-    wait(15m)
+    since = end_outage()
     expect since.outgoing_calls("MAIL ann@example.com").count(
       call => last_as_reply([call]).body.contains("2027: Supervisor gave back your place.")
     ) == 1

@@ -9,7 +9,8 @@ import ./requests
 import ./sample_books { Winter, winter }
 import ./scenes {
   ask_for, cancel_period, choices, choose, confirm_list, confirm_season, copy_in, day, list_of,
-  list_period, make_season, plan_from, results, subjects, summary, wait_for_closing, wait_until,
+  list_period, make_season, pick, plan_from, results, subjects, summary, wait_for_closing,
+  wait_until,
 }
 
 with scenarios, test_tabs
@@ -55,9 +56,7 @@ test "a limit of 0 is refused" {
 test "a period can't join a season from its closing time on" {
   play(() => {
     Winter { sue, christmas, .. } = winter()
-    later = sue.send(
-      Server.planning.add("UTC", plan_from("2027-10-31", closing_day: "2027-04-01"), "Halloween")
-    )
+    later = list_period(sue, "Halloween", "2027-10-31", closing_day: "2027-04-01")
     wait_until("2027-03-02T12:00:00")
     expect refusal(sue, [later, christmas]) == "Requests for Christmas 2027 have closed."
   })
@@ -319,10 +318,10 @@ test "a supervisor makes a season, changes its limit and dissolves it, and staff
     expect not tab.is_visible("Make a season")
     office.click("Make a season")
     office.type("Name", " Midwinter ")
-    pick(office, "Christmas 2027 (Fri Dec 24 – Sun Dec 26)")
+    pick(office, "Holidays to decide as one", "Christmas 2027 (Fri Dec 24 – Sun Dec 26)")
     office.click("Make it")
     expect office.is_visible("Choose at least two holidays.")
-    pick(office, "New Year 2028 (Sat Jan 1 – Mon Jan 3)")
+    pick(office, "Holidays to decide as one", "New Year 2028 (Sat Jan 1 – Mon Jan 3)")
     office.type("Most that one person is granted", "0")
     office.click("Make it")
     expect sue.send(Server.periods.one(christmas)).season is none
@@ -346,11 +345,6 @@ test "a supervisor makes a season, changes its limit and dissolves it, and staff
     wait(5s)
     expect tab.is_visible("There's no such season. It may have been dissolved.")
   })
-}
-
-fn pick(tab: BrowserTab, option: Str) {
-  tab.type("Holidays to decide as one", option.cut(' ').0)
-  tab.click(css("[role=option]", text: option))
 }
 
 test "the largest limit there is can still be shown and lowered" {
