@@ -1,5 +1,5 @@
-import calls { Seen }
-import test_tabs { BrowserTab, css }
+import calls
+import test_tabs { css }
 import server/scenarios { TestClient, becomes_true, checkpoint, last_as_reply, wait }
 import ../share/plan { Plan }
 import ./main { play }
