@@ -5,31 +5,19 @@ The first supervisor lists a holiday on the released server, and a server that's
 has to have it. It exits with 77 if all went well up to a step that needs Stet's extra tools, and
 this machine doesn't have them.
 """
-import contextlib, os, pathlib, subprocess, sys, tempfile
+import os, pathlib, subprocess, sys, tempfile
 
 PROJECT = pathlib.Path(__file__).resolve().parent.parent
 os.environ.setdefault("PORT", "18080")
 sys.path.insert(0, str(PROJECT / "test"))
-from large_season import PASSWORD, PORT, Person, from_now, log, plan, wait_for
+from harness import PORT, from_now, plan, running_server
 
 
-@contextlib.contextmanager
-def first_supervisor(**storage):
-    settings = {
-        "HOST": "127.0.0.1", "HOSTS": "book.example.com", "STET_BEHIND_PROXY": "none",
-        "ADMIN_EMAIL": "sue@example.com", "ADMIN_PASSWORD": PASSWORD, "SMTP": f"127.0.0.1:{PORT + 1}",
-        "MAIL_FROM": "book@example.com", "SITE_URL": "https://book.example.com", **storage,
-    }
-    with open("server.log", "w") as file:
-        server = subprocess.Popen(["out/main"], env={**os.environ, **settings}, stdout=file, stderr=file)
-    try:
-        wait_for(lambda: "listening" in log().lower())
-        sue = Person(0)
-        sue.call("account/sign_in", email="sue@example.com", password=PASSWORD)
-        yield sue
-    finally:
-        server.terminate()
-        server.wait()
+def released_server(**storage):
+    return running_server(
+        "out/main", HOST="127.0.0.1", HOSTS="book.example.com", STET_BEHIND_PROXY="none",
+        SMTP=f"127.0.0.1:{PORT + 1}", SITE_URL="https://book.example.com", **storage,
+    )
 
 
 def holidays(sue):
@@ -39,9 +27,9 @@ def holidays(sue):
 def go_online():
     subprocess.run(["stet", "release", "--verify", "--target", "x86_64-linux-gnu"], check=True)
     deploy = subprocess.run(["stet", "deploy", "docker"], capture_output=True, text=True)
-    with first_supervisor(DATA="data") as sue:
+    with released_server(DATA="data") as sue:
         sue.call("planning/add", zone_name="UTC", plan=plan(0, from_now(3600)), holiday="Christmas")
-    with first_supervisor(DATA="data", DATA_THERE="1") as sue:
+    with released_server(DATA="data", DATA_THERE="1") as sue:
         assert holidays(sue) == ["Christmas"]
         print("The released server works, and keeps its data.")
 
@@ -51,7 +39,7 @@ def go_online():
             sys.exit(77)
         assert deploy.returncode == 0, said
         subprocess.run(["out/backup", "--from", "data", "--to", "backup"], check=True)
-    with first_supervisor(DATA="backup", DATA_THERE="1") as sue:
+    with released_server(DATA="backup", DATA_THERE="1") as sue:
         assert holidays(sue) == ["Christmas"]
         print("So does one that's started on a backup.")
 

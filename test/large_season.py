@@ -4,59 +4,10 @@
 They then all take a spare place at once, in a period with one too few.
 It fails if any of a screen's queries takes a second, or if the result breaks the limit.
 """
-import concurrent.futures, datetime, http.client, json, os, random, re, subprocess, time, uuid
+import concurrent.futures, os, random, re
+from harness import PASSWORD, PLACES, Person, Refused, from_now, log, plan, running_server, wait_for
 
-PEOPLE, PERIODS, PLACES, PASSWORD = 80, 12, 6, "a-long-password"
-PORT = int(os.environ["PORT"])
-
-
-def wait_for(find):
-    deadline = time.time() + 60
-    while not (found := find()):
-        assert time.time() < deadline, "gave up waiting"
-        time.sleep(0.05)
-    return found
-
-
-class Refused(Exception):
-    pass
-
-
-class Person:
-    def __init__(self, number):
-        # Sign-ins are limited by address, so each has a loopback address of their own.
-        self.address, self.cookie = f"127.0.0.{number + 1}", ""
-
-    def call(self, path, **arguments):
-        connection = http.client.HTTPConnection("127.0.0.1", PORT, 60, (self.address, 0))
-        connection.request("POST", f"/_calls/{path}", json.dumps(arguments), {
-            "content-type": "application/json",
-            "idempotency-key": str(uuid.uuid4()),
-            "cookie": self.cookie,
-        })
-        reply = connection.getresponse()
-        body = reply.read()
-        connection.close()
-        if reply.status != 200:
-            raise Refused(path, reply.status, body)
-        self.cookie = reply.getheader("set-cookie", self.cookie).split(";")[0]
-        return json.loads(body)
-
-    def timed(self, path, **arguments):
-        """Takes the best of three, so that a busy machine doesn't fail it."""
-        times = []
-        for _ in range(3):
-            start = time.time()
-            result = self.call(path, **arguments)
-            times.append(time.time() - start)
-        print(f"{path}: {min(times) * 1000:.0f} ms")
-        assert min(times) < 1
-        return result
-
-
-def log():
-    with open("server.log") as file:
-        return file.read()
+PEOPLE, PERIODS = 80, 12
 
 
 def invite_team(sue):
@@ -71,21 +22,8 @@ def invite_team(sue):
     return team
 
 
-def plan(number, closes):
-    day = str(datetime.date.today() + datetime.timedelta(days=30 + 20 * number))
-    return {
-        "first_day": day, "last_day": day, "places": PLACES, "note": "",
-        "closing_day": f"{closes:%Y-%m-%d}", "closing_time": f"{closes:%H:%M:%S}",
-    }
-
-
-def from_now(seconds):
-    return datetime.datetime.now(datetime.timezone.utc) + datetime.timedelta(seconds=seconds)
-
-
-def play():
-    sue, chance = Person(0), random.Random(1)
-    sue.call("account/sign_in", email="sue@example.com", password=PASSWORD)
+def play(sue):
+    chance = random.Random(1)
     team = invite_team(sue)
     team_ids = [person.call("account/me")["id"] for person in team]
     plans = {}
@@ -146,20 +84,5 @@ def rush_for_spare_places(sue, team):
     team[0].timed("periods/list")
 
 
-def start(program):
-    settings = {
-        "DATA": "data", "ADMIN_EMAIL": "sue@example.com", "ADMIN_PASSWORD": PASSWORD, "SMTP": "log",
-        "MAIL_FROM": "book@example.com", "SITE_URL": f"http://127.0.0.1:{PORT}",
-    }
-    with open("server.log", "w") as file:
-        return subprocess.Popen([program], env={**os.environ, **settings}, stdout=file, stderr=file)
-
-
-if __name__ == "__main__":
-    server = start(os.environ["PROGRAM"])
-    try:
-        wait_for(lambda: "listening" in log().lower())
-        play()
-    finally:
-        server.terminate()
-        server.wait()
+with running_server(os.environ["PROGRAM"]) as supervisor:
+    play(supervisor)

@@ -3,8 +3,8 @@
 
 The rest have to get their mail at once, even after one message that the relay won't take.
 """
-import email, email.policy, os, re, socketserver, subprocess, threading, time
-from large_season import PASSWORD, PORT, Person, from_now, log, plan, wait_for
+import email, email.policy, os, re, socketserver, threading, time
+from harness import PASSWORD, Person, from_now, plan, running_server, wait_for
 
 REFUSED = {f"p{number}@example.com": 550 if number % 2 else 450 for number in range(1, 21)}
 WORKING = ["p21@example.com", "p22@example.com"]
@@ -45,9 +45,7 @@ def subjects(address):
     return [mail["subject"] for mail in inboxes[address][1:]]
 
 
-def play():
-    sue = Person(0)
-    sue.call("account/sign_in", email="sue@example.com", password=PASSWORD)
+def play(sue):
     for number, address in enumerate([*REFUSED, *WORKING], 1):
         sue.call("people/invite", name=address, email=address, role="staff")
         link = wait_for(lambda: inboxes.get(address))[0].get_content()
@@ -71,16 +69,5 @@ socketserver.ThreadingTCPServer.daemon_threads = True
 socketserver.ThreadingTCPServer.request_queue_size = 64
 relay = socketserver.ThreadingTCPServer(("127.0.0.1", 0), Relay)
 threading.Thread(target=relay.serve_forever, daemon=True).start()
-settings = {
-    "DATA": "data", "ADMIN_EMAIL": "sue@example.com", "ADMIN_PASSWORD": PASSWORD,
-    "SMTP": f"127.0.0.1:{relay.server_address[1]}", "MAIL_FROM": "book@example.com",
-    "SITE_URL": f"http://127.0.0.1:{PORT}",
-}
-with open("server.log", "w") as file:
-    server = subprocess.Popen([os.environ["PROGRAM"]], env={**os.environ, **settings}, stdout=file, stderr=file)
-try:
-    wait_for(lambda: "listening" in log().lower())
-    play()
-finally:
-    server.terminate()
-    server.wait()
+with running_server(os.environ["PROGRAM"], SMTP=f"127.0.0.1:{relay.server_address[1]}") as supervisor:
+    play(supervisor)
