@@ -318,12 +318,14 @@ fn seasons_of(db: State, period_ids: [Text], past: History) -> Seasons {
 fn season_lists(db: State, season_id: Str, past: History) -> Lists {
   proved require db.is_recorded_in(past)
   claim if succeeds { are_lists_of(db, season_id, result) }
-  claim if succeeds and db.seasons.row(season_id) is some(listed) and not db.is_decided(listed) {
+  claim if succeeds
+      and db.seasons.row(season_id) is some(listed)
+      and not db.is_season_confirmed(listed) {
     identical(result, db.season_proposal(season_id, past))
   }
 
   season = db.season(season_id)
-  if not db.is_decided(season) { return db.season_proposal(season_id, past) }
+  if not db.is_season_confirmed(season) { return db.season_proposal(season_id, past) }
   Map.of(season.period_ids, id => (id, saved_list(db, id)))
 }
 
@@ -333,7 +335,7 @@ spec fn are_current(db: State, seasons: Seasons) -> Bool {
 
 spec fn are_lists_of(db: State, season_id: Str, lists: Lists) -> Bool {
   season = db.seasons.row(season_id) else return false
-  if db.is_decided(season) {
+  if db.is_season_confirmed(season) {
     every id in season.period_ids { identical(lists.get(id), db.allocation(id)) }
   } else {
     db.is_fair_season(lists, season_id)

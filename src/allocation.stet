@@ -52,7 +52,7 @@ fn are_new(spares_taken: [SparePlace], entries: [Entry]) -> Bool {
 }
 
 // This names the statuses itself, so that it doesn't rest on `holds_place`.
-pub proof fn places_and_offers_stay_within_the_limit(list: Allocation) {
+pub proof fn places_and_offers_never_exceed_the_places(list: Allocation) {
   claim list.entries.count(entry => entry.status is :granted | :promoted | :offered)
       + list.spares_taken.count(it => it.status is :granted | :promoted | :offered)
     <= list.places

@@ -81,7 +81,7 @@ export mutation add(
   }
 
   for id in db.periods.all().keys() {
-    if db.is_undecided_before(id, holiday_id, year) {
+    if db.is_unconfirmed_before(id, holiday_id, year) {
       title = db.title_of(db.period(id))
       fail calls.invalid(
         "Move or cancel {title} first, or this year would count toward it.",

@@ -8,9 +8,9 @@ import ../share/names { reading_key }
 import ./notices { About, about_season }
 import ./state { database, News, State }
 
-data Notice { news: News, person_id: Text, about_id: Text, title: Text }
+data OlderNotice { news: News, person_id: Text, about_id: Text, title: Text }
 
-Notice is Json {
+OlderNotice is Json {
   is_saved = true
   about_id as "period_id"
 }
@@ -19,7 +19,7 @@ data OlderNotices {}
 
 OlderNotices is jobs.Queue {
   name = "notices"
-  Value = Notice
+  Value = OlderNotice
 }
 
 pub fn move_all() {
@@ -32,8 +32,8 @@ pub fn move_all() {
   )
 }
 
-fn move(edit db: State, edit tx: Tx, notice: Notice) {
-  Notice { news, person_id, about_id, title } = notice
+fn move(edit db: State, edit tx: Tx, notice: OlderNotice) {
+  OlderNotice { news, person_id, about_id, title } = notice
   notices.queue(edit db, edit tx, person_id, About { id: about_id, title }, news)
 
   // They may already have been told that it's back, which has to be the last thing that they hear.

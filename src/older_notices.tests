@@ -17,7 +17,12 @@ fn leave_endings(person_id: Str) {
   with saved_state.Store = database.open(state.store_options) {
     database.change(rules.no_caller(), (_, tx) => {
       for (news, title) in [(News.canceled, "Christmas 2027"), (News.dissolved, "Winter")] {
-        OlderNotices {}.add(edit tx, "gone", Notice { news, person_id, about_id: "gone", title })
+        OlderNotices {}.add(edit tx, "gone", OlderNotice {
+          news,
+          person_id,
+          about_id: "gone",
+          title,
+        })
       }
     })
 

@@ -54,20 +54,20 @@ export query list(supervisor: Supervisor) -> List<Person> {
 
 // Adds someone, and mails them a link. Until they've used it, inviting them again sends a new one.
 // Checking the mail settings needs a port, which a transaction can't use. So this returns `After`,
-// and Invitation's `save` is the transaction.
+// and `Inviting.save` is the transaction.
 export mutation invite(
   _: Supervisor,
   name: UserName,
   email: Text,
   role: Role,
-) -> After<Invitation, ()> {
+) -> After<Inviting, ()> {
   account_mail.check_can_send()
-  After(Invitation { name, email, role })
+  After(Inviting { name, email, role })
 }
 
-data Invitation { name: UserName, email: Text, role: Role }
+data Inviting { name: UserName, email: Text, role: Role }
 
-Invitation is backend.Change {
+Inviting is backend.Change {
   fn save(self, supervisor: Supervisor, edit db: State, edit tx: Tx) {
     member = password_reset.invite(edit tx, @email, members.as_staff(supervisor), database)
 

@@ -25,7 +25,7 @@ export query review(supervisor: Supervisor, db: State, now: Now, id: Text) -> Se
   claim if succeeds {
     result.sheet.season_id == id
       and db.seasons.row(id) is some(listed)
-      and if db.is_decided(listed) {
+      and if db.is_season_confirmed(listed) {
         is_saved(db, result.sheet)
       } else {
         is_current(db, result.sheet)
@@ -144,7 +144,7 @@ fn obstacle_to_confirming(db: State, season: Season, now: Moment) -> Text? {
   claim if succeeds { (result is none) == are_all_due(db, season, now) }
   claim if are_all_due(db, season, now) { succeeds }
 
-  if db.is_decided(season) { return "{season.name} has already been confirmed." }
+  if db.is_season_confirmed(season) { return "{season.name} has already been confirmed." }
   for id in season.period_ids {
     period = db.period(id)
     if now >= period.starts {

@@ -61,7 +61,7 @@ export mutation set_limit(
   id: Text,
   change: Edit<Limit>,
 ) -> Limit {
-  season = undecided_season(db, id)
+  season = unconfirmed_season(db, id)
   limit = change.over(season.limit)
   if limit != season.limit {
     db.seasons.put(id, Season { ..season, limit })
@@ -74,7 +74,7 @@ export mutation set_limit(
 
 // The requests stay, and each list is then decided alone.
 export mutation dissolve(_: Supervisor, edit db: State, edit tx: Tx, id: Text) {
-  end(edit db, edit tx, id, undecided_season(db, id))
+  end(edit db, edit tx, id, unconfirmed_season(db, id))
 }
 
 // Call this once a period has been removed.
@@ -114,9 +114,9 @@ fn check_close_in_time(db: State, period_ids: [Text]) {
   }
 }
 
-fn undecided_season(db: State, id: Str) -> Season {
+fn unconfirmed_season(db: State, id: Str) -> Season {
   season = db.season(id)
-  if db.is_decided(season) {
+  if db.is_season_confirmed(season) {
     fail calls.invalid("{season.name} has been confirmed, so it can't be changed or dissolved.")
   }
 

@@ -176,7 +176,7 @@ pub fn State.has_begun(self, period_id: Str, now: Moment) -> Bool {
   @periods.get(period_id) is some(period) and now >= period.starts
 }
 
-pub fn State.is_undecided_before(self, period_id: Str, holiday_id: Str, year: Int) -> Bool {
+pub fn State.is_unconfirmed_before(self, period_id: Str, holiday_id: Str, year: Int) -> Bool {
   not @is_confirmed(period_id)
     and @periods.get(period_id) is some(period)
     and period.holiday_id == holiday_id

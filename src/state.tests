@@ -350,7 +350,7 @@ test "a year that hasn't come can't be copied in" {
     .contains("hasn't come")
 }
 
-test "an undecided period never comes before a copied year of its holiday" {
+test "an unconfirmed period never comes before a copied year of its holiday" {
   (now, rule) = (day("2028-01-01").start_of_day(), "comes before a copied year")
   expect broken_rule(confirmed_book(), "sue", now, db => copy_in(edit db, 2028, now)) == ""
   expect broken_rule(open_book(), "sue", now, db => copy_in(edit db, 2028, now)).contains(rule)

@@ -118,7 +118,7 @@ fn State.is_in_turn(self, id: Str) -> Bool {
     .all(other_id => not @is_passed_over(id, other_id) and not @is_passed_over(other_id, id))
 }
 
-// Whether the first period is undecided, though the second is a later one that has been confirmed.
+// Whether the first period isn't confirmed, though the second is a later one that is.
 fn State.is_passed_over(self, earlier_id: Str, later_id: Str) -> Bool {
   @is_confirmed(later_id)
     and not @is_confirmed(earlier_id)

@@ -28,7 +28,7 @@ pub fn State.season_id_of(self, period_id: Str) -> Text? {
   none
 }
 
-pub fn State.is_decided(self, season: Season) -> Bool {
+pub fn State.is_season_confirmed(self, season: Season) -> Bool {
   season.period_ids.all(id => @is_confirmed(id))
 }
 
@@ -142,7 +142,7 @@ pub fn State.set_choices(edit self, season_id: Str, person_id: Str, take period_
 }
 
 pub fn State.allows_reordering(self, season: Season, now: Moment) -> Bool {
-  not @is_decided(season)
+  not @is_season_confirmed(season)
     and season.period_ids.all(id => @periods.get(id) is some(period) and now < period.closes)
 }
 

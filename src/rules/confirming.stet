@@ -51,7 +51,7 @@ fn only_confirms_whole_seasons(before: State, after: State) -> Bool {
   after.allocations.all_changes(before.allocations, (id, old_row, _) => {
     if old_row is not none { return true }
     season_id = before.season_id_of(id) else return true
-    before.seasons.get(season_id) is some(season) and after.is_decided(season)
+    before.seasons.get(season_id) is some(season) and after.is_season_confirmed(season)
   })
 }
 

@@ -12,7 +12,7 @@ fn check_earlier_year_rules(before: State, after: State, edit tx: saved_state.Tx
   proved require kept_past
 
   kept_sequence = tx.keeps_rule(
-    "an undecided period never comes before a copied year of its holiday",
+    "an unconfirmed period never comes before a copied year of its holiday",
     keeps_copied_years_first(before, after),
   )
   proved require kept_sequence
@@ -35,11 +35,13 @@ fn check_earlier_year_rules(before: State, after: State, edit tx: saved_state.Tx
 fn keeps_copied_years_first(before: State, after: State) -> Bool {
   after.periods.all_changes(before.periods, (id, _, _) => {
     after.copied_years()
-      .all(((holiday_id, year)) => not after.is_undecided_before(id, holiday_id, year))
+      .all(((holiday_id, year)) => not after.is_unconfirmed_before(id, holiday_id, year))
   })
     and after.copied.all_changes(before.copied, ((holiday_id, year), old_row, _) => {
       old_row is not none
-        or after.periods.all().keys().all(id => not after.is_undecided_before(id, holiday_id, year))
+        or after.periods.all()
+          .keys()
+          .all(id => not after.is_unconfirmed_before(id, holiday_id, year))
     })
 }
 

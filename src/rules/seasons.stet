@@ -4,7 +4,7 @@ part of state
 fn check_season_rules(before: State, after: State, edit tx: saved_state.Tx) {
   kept_seasons = tx.keeps_rule(
     "a season is made of open periods, only loses canceled ones, and is fixed once confirmed",
-    only_shapes_undecided_seasons(tx.now, before, after),
+    only_shapes_unconfirmed_seasons(tx.now, before, after),
   )
   proved require kept_seasons
 
@@ -17,14 +17,14 @@ fn check_season_rules(before: State, after: State, edit tx: saved_state.Tx) {
 
 // A season starts with open periods. It then only loses those that are canceled, and keeps the rest
 // in their order, since people's choices start from that.
-fn only_shapes_undecided_seasons(now: Moment, before: State, after: State) -> Bool {
+fn only_shapes_unconfirmed_seasons(now: Moment, before: State, after: State) -> Bool {
   after.seasons.all_changes(before.seasons, (_, old_row, new_row) => match (old_row, new_row) {
     (none, none) => true
     (none, some(made)) => made.period_ids.all(id => {
       after.periods.get(id) is some(period) and now < period.closes and not after.is_confirmed(id)
     })
-    (some(was), none) => not before.is_decided(was)
-    (some(was), some(kept)) => not before.is_decided(was)
+    (some(was), none) => not before.is_season_confirmed(was)
+    (some(was), some(kept)) => not before.is_season_confirmed(was)
       and (kept.period_ids == was.period_ids
         or kept.period_ids == was.period_ids.filter(id => after.periods.has(id)))
   })
@@ -35,7 +35,7 @@ fn only_reorders_for(user_id: Str, now: Moment, before: State, after: State) -> 
   after.orders.all_changes(before.orders, ((season_id, person_id), _, new_row) => {
     season = after.seasons.get(season_id) else return new_row is none
     person_id == user_id
-      and not before.is_decided(season)
+      and not before.is_season_confirmed(season)
       and (before.allows_reordering(season, now)
         or starts_with(order_in(new_row), before.choices_of(season_id, person_id)))
   })
