@@ -9,11 +9,14 @@ part rules/places
 part rules/requests
 part rules/seasons
 part rules/spare_places
+part state_earlier_years
+part state_events
 part state_history
 part state_invariants
 part state_lists
 part state_loop_facts
 part state_outbox
+part state_requests
 part state_rules
 part state_season_result
 part state_seasons
@@ -130,6 +133,17 @@ pub State is store.Tables
 
 pub const database = saved_state.Database<State>.new()
 
+// A ranking needs everyone's private rows at once, so they belong to the team and not to one
+// person.
+const team = "team"
+
+// The only way to look inside a private row. A claim in main.stet says who may come this way.
+fn opened<T>(row: Private<T>) -> read T? {
+  from row
+
+  row.read(private_rows.read_as(team))
+}
+
 // Users sign in with an email address that they've shown is theirs. Their session is in a cookie.
 pub const store_options: saved_state.Options = saved_state.Options {
   members: members.Options {
@@ -149,16 +163,6 @@ pub fn has_left(accounts: members.Members, person_id: Str) -> Bool {
   accounts.get(person_id) is some(member) and member.disabled
 }
 
-// The name of whoever gave up someone's place, offer or turn, unless they did that themselves.
-// `events` is the log of the list that they were on.
-pub fn State.taker_in(self, events: [Event], person_id: Str) -> Text? {
-  loss = try events.last_where(event => {
-    event.what is :gave_back(id) | :gave_up_offer(id) | :stopped_waiting(id) and id == person_id
-  })
-
-  if loss.by_id == person_id { none } else { Text(@name_of(loss.by_id)) }
-}
-
 pub fn State.holiday_name(self, holiday_id: Str) -> HolidayName {
   @holidays.get(holiday_id)?.name else panic("a holiday is never removed")
 }
@@ -170,6 +174,11 @@ pub fn State.holiday_names(self, ids: [Text]) -> List<Text> {
 pub fn State.period(self, id: Str) -> Period {
   @periods.get(id)
     else fail calls.not_found("That holiday isn't listed. It may have been canceled.")
+}
+
+pub fn State.remove_period(edit self, period_id: Str) {
+  @periods.remove(period_id)
+  @requests.remove(period_id)
 }
 
 pub fn State.has_begun(self, period_id: Str, now: Moment) -> Bool {
