@@ -229,14 +229,18 @@ spec fn subject_of(event: Event) -> Text? {
   }
 }
 
+// ## For supervisors
 // Only the server library can make a Supervisor, so a query for staff can't call these.
+
+// Unlike `current_list`, this works the list out afresh. `lists.review` claims to show the very
+// list that confirming would save, and all that's known of a `Seasons` is that its lists are fair.
 pub fn whole_list(db: State, _: Supervisor, period_id: Str) -> Allocation {
-  past = db.history()
-  if not db.is_confirmed(period_id) and db.season_id_of(period_id) is some(season_id) {
-    return db.season_proposal(season_id, past)[period_id]
+  if db.is_confirmed(period_id) { return saved_list(db, period_id) }
+  if db.season_id_of(period_id) is some(season_id) {
+    return db.season_proposal(season_id, db.history())[period_id]
   }
 
-  current_list(db, period_id, past, Map())
+  db.proposal(period_id, db.period(period_id), db.history())
 }
 
 // A season's confirmed or proposed lists, and everyone's choices.
@@ -253,6 +257,8 @@ pub fn copied_result(db: State, _: Supervisor, holiday_id: Str, year: Int) -> Co
 pub fn year_change(db: State, _: Supervisor, id: Str) -> YearChange {
   db.year_change(id) else panic("a log entry is never removed")
 }
+
+// ## For mail
 
 // Someone's result, and who took their place or their turn. This is only for a mail to that same
 // person, as a claim in main.stet says.
@@ -273,6 +279,8 @@ pub fn status_to_mail(db: State, person_id: Str, period_id: Str) -> (Status, Tex
 pub fn choices_to_mail(db: State, person_id: Str, season_id: Str) -> List<Text> {
   db.choices_of(season_id, person_id)
 }
+
+// ## The lists as they stand
 
 // The confirmed list, or else the one that's proposed.
 fn current_list(db: State, period_id: Str, past: History, seasons: Seasons) -> Allocation {
