@@ -27,10 +27,6 @@ pub spec fn outcomes_in(past: History, person_id: Str) -> [Outcome] { past.get(p
 
 // The times that they've been refused this holiday since they last got it.
 pub fn refusals(outcomes: [Outcome], holiday_id: Str) -> List<Outcome> {
-  claim every outcome in outcomes {
-    result.has(outcome) == is_owed(outcome, outcomes, holiday_id)
-  }
-
   // The ranking goes by the size, so each counts exactly once.
   claim result == outcomes.filter(outcome => is_owed(outcome, outcomes, holiday_id))
   claim result.size == refusal_count(outcomes, holiday_id)

@@ -132,7 +132,7 @@ proof fn who_is_granted(
   prove every index, it in ranked {
     ranked.count(other => has_better_claim(other, it)) == index
   } by {
-    position_counts_those_ahead(ranked, index, it)
+    ranking.counts_around(ranked, index, it)
   }
 
   prove every mine in contest.candidates {
@@ -154,11 +154,6 @@ proof fn who_is_granted(
       it == Candidate { ..mine, higher_choices: higher(mine.person_id) }
     }
   }
-}
-
-proof fn position_counts_those_ahead(ranked: [Candidate], index: Int, mine: Candidate) {
-  require ranking.is_ranked(ranked), 0 <= index < ranked.size, ranked[index] == mine
-  claim ranked.count(it => has_better_claim(it, mine)) == index
 }
 
 // Counting more against someone's rivals never costs them their place.

@@ -32,8 +32,6 @@ pub fn rank(requests: [Text], past: History, holiday_id: Str, year: Int) -> List
   claim is_ranked(result)
 
   // Someone who didn't ask never takes a position from someone who did.
-  claim every ranked in result { requests.has(ranked.person_id) }
-
   claim every ranked in result {
     ranked.request_order < requests.size and ranked.person_id == requests[ranked.request_order]
   }
@@ -61,6 +59,13 @@ pub spec fn is_ranked(candidates: [Candidate]) -> Bool {
   every j in 0..candidates.size {
     every i in 0..j { has_better_claim(candidates[i], candidates[j]) }
   }
+}
+
+// A position says how many have a better claim, and how many a worse one.
+pub proof fn counts_around(ranked: [Candidate], index: Int, mine: Candidate) {
+  require is_ranked(ranked), 0 <= index < ranked.size, ranked[index] == mine
+  claim ranked.count(it => has_better_claim(it, mine)) == index
+  claim ranked.count(it => has_better_claim(mine, it)) == ranked.size - 1 - index
 }
 
 pub fn is_in_order(candidates: [Candidate]) -> Bool {

@@ -53,7 +53,7 @@ pub fn explain(mine: Candidate, ranked: [Candidate]) -> Reasons {
   prove every index in 0..ranked.size {
     if ranking.is_ranked(ranked) and ranked[index] == mine { reasons.add_up_to(index, ranked.size) }
   } by {
-    counts_around(ranked, index, mine)
+    ranking.counts_around(ranked, index, mine)
   }
 
   reasons
@@ -70,10 +70,4 @@ pub spec fn Split.divides(self, mine: Candidate, ranked: [Candidate], step: Step
 spec fn deciding_step(a: Candidate, b: Candidate) -> Step {
   if a.refused_in.size != b.refused_in.size { return :refusals }
   if a.grants() != b.grants() { :grants } else { :request_order }
-}
-
-proof fn counts_around(ranked: [Candidate], index: Int, mine: Candidate) {
-  require ranking.is_ranked(ranked), 0 <= index < ranked.size, ranked[index] == mine
-  claim ranked.count(it => has_better_claim(it, mine)) == index
-  claim ranked.count(it => has_better_claim(mine, it)) == ranked.size - 1 - index
 }
