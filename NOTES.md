@@ -12,7 +12,7 @@ A *holiday* comes round again, as Christmas does. A *period* is one stretch of d
 - Every change to an earlier year is logged for good, with who made it, when, and who was granted and refused before and after. Only supervisors can read that log, and nobody can change or erase an entry.
 
 ### Asking
-- Nobody can ask in someone else's name, ask twice for one period, or ask once it has closed.
+- Nobody can ask in someone else's name, ask twice for one period, or ask once it has closed. Requests stay in the order that they were made.
 - Only you can withdraw your request, unless a supervisor removes you from the team or cancels the period. None of those counts as a refusal.
 - Nobody's request is withdrawn once its list is confirmed. Nor is it once its period has begun, unless that's canceled or moved to later dates.
 
@@ -60,13 +60,13 @@ A *holiday* comes round again, as Christmas does. A *period* is one stretch of d
 ## Other rules
 
 ### Holidays and periods
-- A holiday is known by its name, and renaming it keeps everyone's refusals. Spacing and most capitals, apostrophes and dashes make no difference, but a few make a second holiday, such as "Bayramı" and "BAYRAMI", or a full-width dash. The form warns when a name is new.
+- A holiday is known by its name, and renaming it keeps everyone's refusals. Spacing and most capitals, apostrophes and dashes make no difference, but a few make a second holiday, such as a full-width dash. The form warns when a name is new.
 - A period's dates and closing time are in the time zone of the device that listed it. A closing time that the clocks skip or repeat has the later of its two meanings. Requests have to close before its first day, even then.
 - Two periods of one holiday can't share a day, and are confirmed in date order. Different holidays may overlap, and each has its own places.
 - Until it's confirmed, a period can be changed or canceled. Its closing time can be moved to any time that hasn't passed, which may open it again.
 - Apart from higher choices in a season, only confirmed lists and copied-in years count toward a ranking. So confirming one holiday can reorder another that isn't confirmed yet.
 - A list that wasn't confirmed in time counts for nothing. It holds up that holiday's later lists until it's canceled or moved to later dates. It still counts in its season's result as things stand, and holds that up too, unless the season is dissolved.
-- Once a list is confirmed, a supervisor can add a place while someone is waiting, but can't take one away.
+- Once a list is confirmed, a supervisor can add a place while someone is waiting, until the period begins, but can't take one away. A place whose offer is never answered isn't spare.
 
 ### Seasons
 - Requests that predate a season start in date order, then by the holiday's name, and a new request goes last. Moving a period or renaming a holiday reorders nobody's choices.
