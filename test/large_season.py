@@ -79,7 +79,8 @@ def rush_for_spare_places(sue, team):
     with concurrent.futures.ThreadPoolExecutor(16) as pool:
         assert list(pool.map(take, team)).count(False) == 1
     print("Once the spare places are taken")
-    assert len(team[0].timed("periods/one", id=period)["overview"]["away"]) == len(team) - 1
+    overview = team[0].timed("periods/one", id=period)["overview"]
+    assert len(overview["away"]) == len(team) - 1 and overview["free"] == 0
     assert len(sue.timed("lists/review", id=period)["list"]["latecomers"]) == len(team) - 1
     team[0].timed("periods/list")
 
