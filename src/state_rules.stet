@@ -37,9 +37,11 @@ pub State is saved_state.Stored {
     check_event_rules(before, after, edit tx)
     check_season_rules(before, after, edit tx)
 
-    // This proves what the invariants only guard.
+    // These prove what's only guarded about repeats, and about confirming a list as it's ranked.
+    // Keep them last, or `stet prove --thorough` proves no rule for `season_lists.confirm`.
     if not tx.skips_proof {
       proved require if before.has_nobody_twice() { after.has_nobody_twice() }
+      proved require only_confirms_fair_rankings(before, after)
     }
   }
 

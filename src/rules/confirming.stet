@@ -21,11 +21,6 @@ fn check_confirming_rules(before: State, after: State, edit tx: saved_state.Tx) 
     is_confirmed_as_ranked(before, after),
   )
 
-  // This proves what that rule only guards.
-  if not tx.skips_proof {
-    proved require only_confirms_fair_rankings(before, after)
-  }
-
   kept_results = tx.keeps_rule(
     "a confirmed list keeps its dates, its order and its reasons",
     keeps_confirmed_lists(before, after),
@@ -80,6 +75,7 @@ fn is_season_confirmed_as_ranked(
     .all((id, list) => after.allocation(id) == list)
 }
 
+// `State.rules` has this proved of every change.
 spec fn only_confirms_fair_rankings(before: State, after: State) -> Bool {
   every id: Text {
     if after.is_confirmed(id) and not before.is_confirmed(id) {
